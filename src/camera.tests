@@ -1,0 +1,88 @@
+const no_margin = Dots { diameter: 0.1, max_radius: 0 }
+const square = Frame { width: 100, height: 100 }
+
+// The column, row and depth at which a point lands.
+fn landing(camera: Camera, x: F64, y: F64, z: F64) -> (Int, Int, F32)? {
+  hit = try camera.project(Points.of([vec3(x, y, z)])).first()
+  (hit.cell % camera.buffer_width(), hit.cell / camera.buffer_width(), sample.depth(hit.sample))
+}
+
+fn looking_at(x: F64, y: F64, z: F64, dots: Dots = no_margin) -> Camera {
+  Camera.view(vec3(0.0, 0.0, 0.0), vec3(x, y, z), 90.0, square, dots)
+}
+
+// Ten pixels to the metre, looking north.
+fn slab(dots: Dots = no_margin) -> Camera {
+  Camera.section(vec3(0.0, 0.0, 5.0), vec3(10.0, 0.0, 0.0), 2.0, 100, dots)
+}
+
+test "looking north, east is to the right and up is up" {
+  camera = looking_at(0.0, 1.0, 0.0)
+  expect landing(camera, 0.0, 10.0, 0.0) == (50, 50, 10.0)
+  expect landing(camera, 5.1, 10.0, 2.1) == (75, 39, 10.0)
+  expect landing(camera, 5.1, 20.0, 2.1) == (62, 44, 20.0)
+}
+
+test "looking straight down or up, north is at the top" {
+  expect landing(looking_at(0.0, 0.0, -1.0), 5.1, 2.1, -10.0) == (75, 39, 10.0)
+  expect landing(looking_at(0.0, 0.0, 1.0), 5.1, 2.1, 10.0) == (24, 39, 10.0)
+}
+
+test "nothing behind the eye, at it or outside the frame is seen" {
+  (x, y, z) =
+    each((0.0, -1.0, 0.0), (0.0, 0.0, 0.0), (1.1, 1.0, 0.0), (0.0, 1.0, -1.1), (0.0, 1e300, 0.0))
+  expect landing(looking_at(0.0, 1.0, 0.0), x, y, z) is none
+}
+
+test "a point just outside the frame lands in the margin" {
+  camera = looking_at(0.0, 1.0, 0.0, Dots { diameter: 0.1, max_radius: 3 })
+  expect landing(camera, -10.5, 10.0, 0.0) == (0, 53, 10.0)
+  expect landing(camera, -10.7, 10.0, 0.0) is none
+}
+
+test "survey coordinates keep their millimetres" {
+  eye = vec3(712_000.0, 9_650_000.0, 80.0)
+  camera = Camera.view(eye, eye + vec3(1.0, 0.0, 0.0), 90.0, square, no_margin)
+  expect landing(camera, 712_000.03125, 9_649_999.999, 80.0) == (51, 50, 0.03125)
+}
+
+test "a section shows its slab, with both faces, and nothing else" {
+  expect slab().frame == Frame { width: 100, height: 50 }
+  expect landing(slab(), 0.05, -1.0, 4.95) == (0, 0, 0.0)
+  expect landing(slab(), 9.95, 1.0, 0.05) == (99, 49, 2.0)
+  expect landing(slab(), 5.0, each(-1.001, 1.001), 2.0) is none
+}
+
+test "a section can run in any direction" {
+  camera = Camera.section(vec3(0.0, 0.0, 5.0), vec3(-6.0, 8.0, 0.0), 2.0, 100, no_margin)
+
+  // This is 2.55 m along the line, and 0.5 m beyond it.
+  expect landing(camera, -1.93, 1.74, 1.05) == (25, 39, 1.5)
+}
+
+test "dots shrink with distance, from their limit" {
+  dots = Dots { diameter: 0.4, max_radius: 4 }
+  expect looking_at(0.0, 1.0, 0.0, dots).dot_radius(1.0) == 4.0
+  expect looking_at(0.0, 1.0, 0.0, dots).dot_radius(5.0).is_near(2.0, 1e-9)
+  expect looking_at(0.0, 1.0, 0.0, dots).dot_radius(10.0).is_near(1.0, 1e-9)
+  expect slab(dots).dot_radius(0.0) == 2.0
+  expect slab(dots).dot_radius(2.0) == 1.0
+}
+
+test "a view that can't be drawn is refused" {
+  expect looking_at(0.0, 0.0, 0.0) fails BadView.no_direction
+  expect Camera.section(
+    vec3(1.0, 1.0, 5.0),
+    vec3(1.0, 1.0, 0.0),
+    1.0,
+    100,
+    no_margin,
+  ) fails BadView.no_length
+  expect Camera.section(
+    vec3(0.0, 0.0, 700.0),
+    vec3(1.0, 0.0, 0.0),
+    1.0,
+    100,
+    no_margin,
+  ) fails BadView.too_tall
+}

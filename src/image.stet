@@ -1,0 +1,9 @@
+// A picture before it's colored: a sample for each pixel, row by row from the top.
+import ./sample { Sample }
+
+pub type Side = Int where 1 <= it <= 65_535
+
+pub data Frame { width: Side, height: Side }
+
+pub data Image { frame: Frame, samples: List<Sample> }
+  where samples.size == frame.width * frame.height
