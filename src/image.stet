@@ -7,3 +7,12 @@ pub data Frame { width: Side, height: Side }
 
 pub data Image { frame: Frame, samples: List<Sample> }
   where samples.size == frame.width * frame.height
+
+// Nothing is known of what's outside the frame, so it's empty.
+pub inline fn Image.at(self, x: Int, y: Int) -> Sample {
+  if 0 <= x < @frame.width and 0 <= y < @frame.height {
+    @samples[y * @frame.width + x]
+  } else {
+    sample.empty
+  }
+}

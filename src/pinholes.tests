@@ -1,0 +1,91 @@
+import random
+import ./image { Frame }
+
+// A digit is a depth in metres, and a dot is an empty pixel.
+fn image_of(rows: [Str]) -> Image {
+  samples = rows.flat_map(row => row.bytes.map(mark => {
+    if mark.to_digit(10) is some(metres) {
+      sample.of(F32(metres), 0.0)
+    } else {
+      Sample(sample.empty)
+    }
+  }))
+
+  Image { frame: Frame { width: rows[0].size, height: rows.size }, samples }
+}
+
+fn after_closing(rows: [Str], max_gap: Gap, min_jump: F64 = 0.5) -> Image {
+  close(image_of(rows), Limits { max_gap, min_jump }).image
+}
+
+test "background and sky are removed from a trunk's pinholes, and masked" {
+  closed = close(image_of(["922222.", "9292.2.", "922222."]), Limits { max_gap: 1, min_jump: 0.5 })
+  expect closed.image == image_of(["922222.", "922222.", "922222."])
+  expect List.filled_by(21, i => i).filter(i => closed.mask[i]) == [9, 11]
+}
+
+test "a gap as wide as the limit is filled, and one a pixel wider is left whole" {
+  rows = ["11111", "19991", "19991", "19991", "11111"]
+  expect after_closing(rows, 3) == image_of(["11111"; 5])
+  expect after_closing(rows, each(0, 1, 2)) == image_of(rows)
+}
+
+test "a thin slit stays open, whichever way it runs" {
+  rows = each(
+    ["11111", "11111", "19991", "11111", "11111"],
+    ["11111", "11911", "11911", "11911", "11111"],
+    ["11111", "19111", "11911", "11191", "11111"],
+    ["11111", "11191", "11911", "19111", "11111"],
+  )
+
+  expect after_closing(rows, 2) == image_of(rows)
+}
+
+test "a pinhole that shows two backgrounds is closed at the surface's depth" {
+  expect after_closing(["1111", "1591", "1111"], 2) == image_of(["1111"; 3])
+}
+
+test "a near surface doesn't grow into a wide gap through a pinhole at its edge" {
+  expect after_closing(["11111", "19551", "11111"], 2) == image_of(["11111", "15551", "11111"])
+}
+
+test "a dent that's no deeper than the jump is a measurement, and stays" {
+  expect after_closing(["111", "121", "111"], 1, 1.0) == image_of(["111", "121", "111"])
+}
+
+test "a gap at the picture's edge may be wider than it looks, so it stays" {
+  expect after_closing(["191", "111", "11."], 5) == image_of(["191", "111", "11."])
+}
+
+// The plain version tries every pair of pixels on opposite sides.
+fn is_hemmed_in(measured: Image, x: Int, y: Int, max_gap: Int, surface: Sample) -> Bool {
+  [(1, 0), (0, 1), (1, 1), (1, -1)].all(((dx, dy)) => {
+    for back in 1..=max_gap {
+      for on in 1..=max_gap + 1 - back {
+        ends = [measured.at(x - back * dx, y - back * dy), measured.at(x + on * dx, y + on * dy)]
+        if ends.all(end => end <= surface) { return true }
+      }
+    }
+
+    false
+  })
+}
+
+type SmallGap = Int where 0 <= it <= 4
+
+test "it agrees with a plain search" (seed: u64, max_gap: SmallGap) {
+  var rng = random.new(seed)
+  marks = ["1", "1", "1", "2", "2", "4", "7", "."]
+  rows = List.filled_by(7, _ => List.filled_by(9, _ => Text(marks[rng.below(8)])).join(""))
+  measured = image_of(rows.map(row => row[..]))
+  closed = close(measured, Limits { max_gap, min_jump: 1.5 })
+  for i, own in measured.samples {
+    surfaces = image_of(["1247"]).samples.filter(surface => {
+      sample.depth(own) - sample.depth(surface) > 1.5
+        and is_hemmed_in(measured, i % 9, i / 9, max_gap, surface)
+    })
+
+    expect closed.image.samples[i] == (surfaces.min() else own)
+    expect closed.mask[i] == (surfaces.size > 0)
+  }
+}
