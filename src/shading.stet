@@ -1,0 +1,95 @@
+// Colors an image by height, and darkens the far side of each sudden change in depth.
+import arrays
+import ./camera { Camera }
+import ./image { Image }
+import ./sample { Sample }
+
+// The heights at the two ends of the color ramp, in metres.
+pub data Heights { low: F64, high: F64 }
+
+type Color = [F64; 3]
+
+const background: Color = [16.0, 20.0, 32.0]
+
+// Earth, understory, mid-story, canopy and emergent crowns. Each is lighter than the one below, so
+// that the layers can be told apart in gray too.
+const ramp: [Color; 5] = [
+  [156.0, 112.0, 84.0],
+  [52.0, 156.0, 148.0],
+  [96.0, 194.0, 104.0],
+  [196.0, 224.0, 88.0],
+  [255.0, 244.0, 190.0],
+]
+
+// A step in depth of this many pixel widths counts as half of an edge. Gentler ones are mostly the
+// slope of one surface.
+const half_edge = 24.0
+
+// Deep shadow keeps this much light, so that a point that's seen through a gap isn't taken for sky.
+const min_light = 0.2
+
+const neighbors = [(-1, -1), (0, -1), (1, -1), (-1, 0), (1, 0), (-1, 1), (0, 1), (1, 1)]
+
+// The range of the heights that are in view, or none if nothing is. It leaves out a hundredth of
+// the pixels at each end, so that a bird or a stray echo doesn't use up the ramp.
+pub fn visible_heights(image: Image) -> Heights? {
+  var heights = List<u32>()
+  for seen in image.samples {
+    if seen != sample.empty { heights.push(sample.height(seen).ordered_bits()) }
+  }
+
+  if heights.is_empty() { return none }
+  heights.sort_by_int(bits => Int(bits))
+  strays = heights.size / 100
+  Heights {
+    low: F64(F32.from_ordered_bits(heights[strays])),
+    high: F64(F32.from_ordered_bits(heights[heights.size - 1 - strays])),
+  }
+}
+
+// Returns red, green and blue bytes for each pixel. A `strength` of 0 darkens nothing.
+pub fn paint(image: Image, camera: Camera, heights: Heights, strength: F64) -> List<u8> {
+  width = image.frame.width
+  var pixels = List<u8>.filled(3 * image.samples.size, 0)
+  pixels.parallel_chunks(3 * width, (start, edit row) => {
+    y = start / (3 * width)
+    for x in 0..width {
+      color = color_of(image.at(x, y), heights)
+      light = light_at(image, x, y, camera, strength)
+      for channel in 0..3 {
+        row[3 * x + channel] = u8((color[channel] * light + 0.5).to_int_clamped(0, 255))
+      }
+    }
+  })
+
+  pixels
+}
+
+inline fn color_of(seen: Sample, heights: Heights) -> Color {
+  if seen == sample.empty { return background }
+  span = heights.high - heights.low
+  share = if span > 0.0 { (F64(sample.height(seen)) - heights.low) / span } else { 0.5 }
+  place = share.clamp(0.0, 1.0) * F64(ramp.size - 1)
+  below = place.to_int_clamped(0, ramp.size - 2)
+  mix = place - F64(below)
+  arrays.map(
+    [0, 1, 2],
+    channel => ramp[below][channel] * (1.0 - mix) + ramp[below + 1][channel] * mix,
+  )
+}
+
+// Eye-dome lighting: each neighbor that's in front of the pixel takes away some of its light.
+inline fn light_at(image: Image, x: Int, y: Int, camera: Camera, strength: F64) -> F64 {
+  depth = F64(sample.depth(image.at(x, y)))
+  var edges = 0.0
+  for (dx, dy) in neighbors {
+    other = F64(sample.depth(image.at(x + dx, y + dy)))
+    if other < depth {
+      // This runs from 0 for no step to 1 for an infinite one, as from a leaf to the sky.
+      half = half_edge * camera.pixel_size(other)
+      edges += 1.0 - half / (half + (depth - other))
+    }
+  }
+
+  min_light + (1.0 - min_light) / (1.0 + strength * edges / 2.0)
+}

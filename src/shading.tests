@@ -1,0 +1,46 @@
+import vectors { vec3 }
+import ./camera { Dots }
+import ./image { Frame }
+
+fn row_of(points: [(F32, F32)]) -> Image {
+  samples = points.map(((depth, height)) => sample.of(depth, height))
+  Image { frame: Frame { width: samples.size, height: 1 }, samples }
+}
+
+// Paints a section in which a pixel is a centimetre wide, and the ramp runs from 0 to 40 m.
+fn painted(image: Image, strength: F64 = 1.0) -> List<List<u8>> {
+  dots = Dots { diameter: 0.0, max_radius: 0 }
+  view = Camera.section(vec3(0.0, 0.0, 1.0), vec3(1.0, 0.0, 0.0), 50.0, 100, dots)
+  paint(image, view, Heights { low: 0.0, high: 40.0 }, strength).chunks(3).map(color => copy color)
+}
+
+test "color follows height, and stops at the ends of the ramp" {
+  colors = painted(row_of([(1.0, -9.0), (1.0, 0.0), (1.0, 15.0), (1.0, 40.0), (1.0, 99.0)]))
+  expect colors
+    == [[156, 112, 84], [156, 112, 84], [74, 175, 126], [255, 244, 190], [255, 244, 190]]
+}
+
+test "only the pixel just behind a jump in depth is darkened" {
+  colors = painted(row_of([(1.0, 40.0), (1.0, 40.0), (9.0, 40.0), (9.0, 40.0)]))
+  expect colors.map(color => color[0]) == [255, 255, 188, 255]
+}
+
+test "a larger jump is darker, and a gentle slope is hardly touched" {
+  reds = [F32(1.01), 1.2, 30.0].map(depth => painted(row_of([(1.0, 40.0), (depth, 40.0)]))[1][0])
+  expect reds == [251, 217, 187]
+}
+
+test "a strength of 0 darkens nothing" {
+  expect painted(row_of([(1.0, 40.0), (9.0, 40.0)]), 0.0)[1] == [255, 244, 190]
+}
+
+test "an empty image is all background, and has no heights" {
+  blank = Image { frame: Frame { width: 2, height: 1 }, samples: [sample.empty, sample.empty] }
+  expect painted(blank) == [[16, 20, 32], [16, 20, 32]]
+  expect visible_heights(blank) is none
+}
+
+test "a stray point doesn't stretch the ramp" {
+  heights = List.filled_by(200, i => (F32(1.0), if i == 7 { F32(900.0) } else { F32(i % 4 - 1) }))
+  expect visible_heights(row_of(heights)) == Heights { low: -1.0, high: 2.0 }
+}
