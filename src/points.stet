@@ -14,3 +14,9 @@ pub type Points {
 pub fn Points.of(positions: [Position]) -> Points {
   Points { xs: positions.map(p => p.x), ys: positions.map(p => p.y), zs: positions.map(p => p.z) }
 }
+
+pub inline fn Points.push(edit self, position: Position) {
+  @xs.push(position.x)
+  @ys.push(position.y)
+  @zs.push(position.z)
+}

@@ -1,0 +1,61 @@
+// Scans as text: a line of x, y and z for each point, separated by blanks or by commas. Further
+// columns are ignored, as are blank lines, comments and a line that names the columns.
+import vectors { vec3 }
+import ./points { Points, Position }
+
+pub data BadLine { number: Int }
+
+const blanks = ascii_set(" \t\r")
+const separators = ascii_set(" \t\r,")
+
+// `text` is whole lines, of which the first has the number `first_line`.
+pub fn parse(text: [u8], first_line: Int) -> Points {
+  var points = Points.of([]), number = first_line
+  for line in text.split('\n') {
+    if parse_point(line) is some(position) {
+      points.push(position)
+    } else if not is_ignored(line) {
+      fail BadLine { number }
+    }
+
+    number += 1
+  }
+
+  points
+}
+
+fn parse_point(line: [u8]) -> Position? {
+  (x, y, z) = try first_columns(line)
+  vec3(try parse_number(x), try parse_number(y), try parse_number(z))
+}
+
+pub fn parse_number(word: [u8]) -> F64? {
+  number = try word.to_float()
+  if number.is_finite() { number } else { none }
+}
+
+// Commas have to separate all three or none, or decimal commas, as in `1,5 2,5 3,5`, would be
+// misread.
+inline fn first_columns(line: [u8]) -> ([u8], [u8], [u8])? {
+  (x, x_has_comma, after_x) = next_column(line)
+  (y, y_has_comma, after_y) = next_column(after_x)
+  (z, z_has_comma, rest) = next_column(after_y)
+  is_consistent = x_has_comma == y_has_comma and (z_has_comma == y_has_comma or rest.is_empty())
+  if is_consistent { (x, y, z) } else { none }
+}
+
+// Returns the first column, whether a comma follows it, and the rest of the line.
+inline fn next_column(line: [u8]) -> ([u8], Bool, [u8]) {
+  start = line.skip(0, blanks)
+  end = start + line[start..].find_in_or_end(separators)
+  next = line.skip(end, blanks)
+  has_comma = line.get(next) == ','
+  (line[start..end], has_comma, line[next + Int(has_comma)..])
+}
+
+fn is_ignored(line: [u8]) -> Bool {
+  text = line.trim()
+  if text.is_empty() or text.starts_with("#") or text.starts_with("//") { return true }
+  names = text.lower_ascii().replace("\"", "")
+  first_columns(names) is some((x, y, z)) and x == "x" and y == "y" and z == "z"
+}
