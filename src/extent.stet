@@ -1,0 +1,42 @@
+// How many points a scan has and where they lie, which is what it takes to choose a view.
+import ./points { Points }
+
+data Range { low: F64 = F64.infinity(), high: F64 = -F64.infinity() }
+
+pub type Extent { count: Int, x: Range, y: Range, z: Range }
+
+pub fn Extent.of(points: Points) -> Extent {
+  Extent {
+    count: points.xs.size,
+    x: Range.of(points.xs),
+    y: Range.of(points.ys),
+    z: Range.of(points.zs),
+  }
+}
+
+pub fn Extent.add(edit self, other: Extent) {
+  @count += other.count
+  @x = @x.union(other.x)
+  @y = @y.union(other.y)
+  @z = @z.union(other.z)
+}
+
+pub fn Extent.report(self) -> Text {
+  if @count == 0 { return "points 0" }
+  "points {@count}\nx {@x.text()}\ny {@y.text()}\nz {@z.text()}"
+}
+
+fn Range.of(values: [F64]) -> Range {
+  var range = Range {}
+  for value in values { range = range.union(Range { low: value, high: value }) }
+  range
+}
+
+fn Range.union(self, other: Range) -> Range {
+  Range {
+    low: if other.low < @low { other.low } else { @low },
+    high: if other.high > @high { other.high } else { @high },
+  }
+}
+
+fn Range.text(self) -> Text { "{@low.to_fixed(3)} to {@high.to_fixed(3)}" }
