@@ -3,6 +3,7 @@ import cli
 import io
 import system
 import ./extent { Extent }
+import ./las
 import ./options { Command, Scans }
 import ./points { Points }
 import ./scan
@@ -48,6 +49,7 @@ fn fold_scans<S: Owned, R: Copy + Owned>(
       message = match e {
         io.Error(error) => error.unquoted()
         scan.Problem(problem) => "{file.text()}: {problem.message}"
+        las.Problem(problem) => "{file.text()}: {problem.message}"
         xyz.BadLine(line) => "{file.text()}: line {line.number} doesn't start with x, y and z"
       }
 

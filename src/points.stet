@@ -20,3 +20,9 @@ pub inline fn Points.push(edit self, position: Position) {
   @ys.push(position.y)
   @zs.push(position.z)
 }
+
+pub fn Points.reserve(edit self, count: Size) {
+  @xs.reserve(count)
+  @ys.reserve(count)
+  @zs.reserve(count)
+}

@@ -1,6 +1,7 @@
 // Streams a scan a piece at a time, so that only a few pieces for each core are ever in memory.
 import cores
 import io
+import ./las
 import ./points { Points }
 import ./xyz
 
@@ -14,10 +15,15 @@ pub table Problem | message: LogLine {
 
 const byte_order_mark: [u8; 3] = [0xef, 0xbb, 0xbf]
 
-type Source { reader: io.Reader, next_line: Int = 1 }
+type Source { reader: io.Reader, rest: Rest }
 
-// Whole lines, which any core can decode.
-type Piece { bytes: List<u8>, first_line: Int }
+// What's still to come from the reader.
+type Rest = lines(next_number: Int) | records(count: Size, header: las.Header)
+
+// Whole lines or whole records, which any core can decode.
+type Piece =
+  | lines(bytes: List<u8>, first_number: Int)
+  | records(bytes: List<u8>, layout: las.Layout)
 
 // Calls `digest` on each batch of points, on all cores, and `add` on its results one at a time. It
 // fails unless it has read the whole scan.
@@ -40,12 +46,35 @@ pub fn fold<S: Owned, R: Copy + Owned>(
 
 fn Source.open(take reader: io.Reader) -> Source {
   // An empty input is far more often a command that failed than a scan with no points.
-  if reader.fill(byte_order_mark.size) == 0 { fail Problem.empty }
+  if reader.fill(las.max_header_size) == 0 { fail Problem.empty }
+  if reader.buffered().starts_with(las.signature) {
+    header = las.parse_header(reader.buffered())
+    skip_exactly(edit reader, header.points_at)
+    return Source { reader, rest: :records(header.count, header) }
+  }
+
   if reader.buffered().starts_with(byte_order_mark) { reader.skip(byte_order_mark.size) }
-  Source { reader }
+  Source { reader, rest: :lines(1) }
+}
+
+fn skip_exactly(edit reader: io.Reader, size: Size) {
+  var left = size
+  while left > 0 {
+    step = min(left, reader.fill(1))
+    if step == 0 { fail las.Problem.cut_short }
+    reader.skip(step)
+    left -= step
+  }
 }
 
 fn Source.next(edit self) -> Piece? {
+  match @rest {
+    :lines(number) => @next_lines(number)
+    :records(count, header) => @next_records(count, header)
+  }
+}
+
+fn Source.next_lines(edit self, number: Int) -> Piece? {
   available = @reader.fill(piece_bytes)
   if available == 0 { return none }
   size = if available < piece_bytes {
@@ -54,10 +83,37 @@ fn Source.next(edit self) -> Piece? {
     1 + (@reader.buffered()[..piece_bytes].find_last('\n') else fail Problem.long_line)
   }
 
-  piece = Piece { bytes: @reader.buffered()[..size], first_line: @next_line }
-  @reader.skip(size)
-  @next_line += piece.bytes.count(byte => byte == '\n')
-  piece
+  bytes = @take_bytes(size)
+  @rest = :lines(number + bytes.count(byte => byte == '\n'))
+  :lines(bytes, number)
 }
 
-fn Piece.points(self) -> Points { xyz.parse(@bytes, @first_line) }
+fn Source.next_records(edit self, left: Size, header: las.Header) -> Piece? {
+  record_size = header.layout.record_size
+  if left == 0 {
+    // A writer that crashed, or that couldn't seek, leaves a count that's too low.
+    if not header.has_trailer and @reader.fill(record_size) >= record_size {
+      fail las.Problem.uncounted
+    }
+
+    return none
+  }
+
+  count = min(left, piece_bytes / record_size)
+  if @reader.fill(count * record_size) < count * record_size { fail las.Problem.cut_short }
+  @rest = :records(left - count, header)
+  :records(@take_bytes(count * record_size), header.layout)
+}
+
+fn Source.take_bytes(edit self, size: Int) -> List<u8> {
+  bytes = copy @reader.buffered()[..size]
+  @reader.skip(size)
+  bytes
+}
+
+fn Piece.points(self) -> Points {
+  match self {
+    :lines(bytes, first_number) => xyz.parse(bytes, first_number)
+    :records(bytes, layout) => layout.decode(bytes)
+  }
+}

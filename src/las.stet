@@ -1,0 +1,123 @@
+// Scans in ASPRS LAS, versions 1.0 to 1.4, with any of the point formats 0 to 10.
+import vectors { vec3 }
+import ./points { Points, Position }
+
+pub const signature = "LASF"
+
+// The size of the header in each minor version.
+const header_sizes = [227, 227, 227, 235, 375]
+pub const max_header_size = 375
+
+// The size of a record in each point format. A file may add bytes of its own to each.
+const record_sizes = [20, 28, 26, 34, 57, 63, 30, 36, 38, 59, 67]
+
+pub table Problem | message: LogLine {
+  cut_short       | "it ends before the last point that its header counts"
+  uncounted       | "it has more points than its header counts"
+  compressed      | "it's compressed (LAZ), so decompress it to LAS first, as through a pipe"
+  unknown_version | "its LAS version isn't one of 1.0 to 1.4"
+  unknown_format  | "its point format isn't one of 0 to 10"
+  bad_header      | "its LAS header is damaged"
+}
+
+pub data Header {
+  points_at: Size,
+  count: Size,
+  layout: Layout,
+  has_trailer: Bool,  // Whether waveforms or extended records follow the points.
+}
+
+pub data Layout {
+  record_size: Int where 20 <= it <= 65_535,
+  scale: Position,
+  offset: Position,
+  withheld_bit: u8,  // The bit of a record's byte 15 that marks it as deleted.
+}
+
+// `bytes` is the start of the file, up to `max_header_size` bytes if it has that many.
+pub fn parse_header(bytes: [u8]) -> Header {
+  claim never panics
+
+  if bytes.size < 227 { fail Problem.cut_short }
+  minor = Int(bytes[25])
+  if bytes[24] != 1 or minor > 4 { fail Problem.unknown_version }
+  if bytes.size < header_sizes[minor] { fail Problem.cut_short }
+
+  points_at = Int(bytes.load_le32(96))
+  if not header_sizes[minor] <= Int(bytes.load_le16(94)) <= points_at { fail Problem.bad_header }
+
+  // Version 1.4 has a wider count, and a writer may fill in either of the two or both.
+  legacy_count = u64(bytes.load_le32(107))
+  wide_count = if minor == 4 { bytes.load_le64(247) } else { 0 }
+  if legacy_count != 0 and wide_count != 0 and legacy_count != wide_count {
+    fail Problem.bad_header
+  }
+
+  Header {
+    points_at,
+    count: Size.of(max(legacy_count, wide_count)) else fail Problem.bad_header,
+    layout: parse_layout(bytes, minor),
+    has_trailer: (minor >= 3 and bytes.load_le64(227) != 0)
+      or (minor == 4 and bytes.load_le32(243) != 0),
+  }
+}
+
+fn parse_layout(bytes: [u8], minor: Int) -> Layout {
+  require bytes.size >= 227
+
+  format = Int(bytes[104])
+  if format >= 64 { fail Problem.compressed }  // LAZ sets one of the top two bits.
+  min_size = record_sizes.get(format) else fail Problem.unknown_format
+  record_size = Int(bytes.load_le16(105))
+  if record_size < min_size { fail Problem.bad_header }
+
+  (scale, offset) = (load_position(bytes[131..155]), load_position(bytes[155..179]))
+  if not (is_usable(scale.x, offset.x)
+      and is_usable(scale.y, offset.y)
+      and is_usable(scale.z, offset.z)) {
+    fail Problem.bad_header
+  }
+
+  Layout {
+    record_size,
+    scale,
+    offset,
+    withheld_bit: if format >= 6 { 0x04 } else if minor > 0 { 0x80 } else { 0 },
+  }
+}
+
+// Whether an axis tells its coordinates apart, and keeps all of them finite.
+fn is_usable(scale: F64, offset: F64) -> Bool {
+  scale != 0.0 and (scale.abs() * F64(1 << 31) + offset.abs()).is_finite()
+}
+
+fn load_position(bytes: [u8]) -> Position {
+  require bytes.size == 24
+
+  vec3(
+    F64.from_bits(bytes.load_le64(0)),
+    F64.from_bits(bytes.load_le64(8)),
+    F64.from_bits(bytes.load_le64(16)),
+  )
+}
+
+// Returns the points of whole records, without those that are withheld.
+pub fn Layout.decode(self, records: [u8]) -> Points {
+  require records.size % @record_size == 0
+
+  var points = Points.of([])
+  points.reserve(records.size / @record_size)
+  for at in 0..records.size by @record_size {
+    record = records[at..at + 16]
+    if (record[15] & @withheld_bit) != 0 { continue }
+    points.push(
+      vec3(
+        F64(i32.wrap(record.load_le32(0))) * @scale.x + @offset.x,
+        F64(i32.wrap(record.load_le32(4))) * @scale.y + @offset.y,
+        F64(i32.wrap(record.load_le32(8))) * @scale.z + @offset.z,
+      )
+    )
+  }
+
+  points
+}

@@ -1,0 +1,58 @@
+import ./las_writer { Record, las_file }
+
+fn points_in(file: [u8]) -> Points {
+  header = parse_header(file)
+  header.layout.decode(file[header.points_at..][..header.count * header.layout.record_size])
+}
+
+test "every version and format reads back" (records: List<(i32, i32, i32)>) {
+  expected =
+    records.map(((x, y, z)) => vec3(F64(x) / 4.0 + 1000.0, F64(y) / 4.0 + 2000.0, F64(z) / 4.0))
+  for (minor, format, size) in [
+    (0, 1, 28),
+    (1, 0, 20),
+    (2, 2, 26),
+    (2, 3, 39),
+    (3, 4, 57),
+    (3, 5, 63),
+    (4, 6, 30),
+    (4, 7, 36),
+    (4, 8, 38),
+    (4, 9, 59),
+    (4, 10, 67),
+  ] {
+    file =
+      las_file(records.map(((x, y, z)) => Record { x, y, z }), u8(minor), u8(format), u16(size))
+    expect points_in(file) == Points.of(expected)
+  }
+}
+
+test "a withheld point is left out" {
+  records = [Record { x: 0, y: 0, z: 4, flags: 0x80 }, Record { x: 0, y: 0, z: 8, flags: 0x04 }]
+  expect points_in(las_file(records, 0)).zs == [1.0, 2.0]
+  expect points_in(las_file(records, 2)).zs == [2.0]
+  expect points_in(las_file(records, 4, 6, 30)).zs == [1.0]
+}
+
+fn problem_with(at: Int, bytes: [u8]) -> Problem? {
+  var file = las_file([Record { x: 1, y: 2, z: 3 }], 4, 6, 30)
+  file[at..at + bytes.size].copy_from(bytes)
+  _ = parse_header(file) catch problem { return problem }
+  none
+}
+
+test problem_with {
+  107, [1]          => none
+  107, [2]          => :bad_header
+  254, [0xff]       => :bad_header
+  24, [2]           => :unknown_version
+  25, [5]           => :unknown_version
+  104, [0x86]       => :compressed
+  104, [11]         => :unknown_format
+  105, [29]         => :bad_header
+  94, [227, 0]      => :bad_header
+  96, [100, 0]      => :bad_header
+  137, [0, 0]       => :bad_header
+  145, [0xe0, 0x7f] => :bad_header
+  177, [0xf8, 0x7f] => :bad_header
+}

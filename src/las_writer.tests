@@ -1,0 +1,43 @@
+// Makes LAS files for tests, from the standard's tables.
+
+pub data Record { x: i32, y: i32, z: i32, flags: u8 = 0 }
+
+// The scale is a quarter of a metre, and the offset is (1000, 2000, 0). A variable-length record
+// comes before the points.
+pub fn las_file(
+  records: [Record],
+  minor: u8 = 2,
+  format: u8 = 0,
+  record_size: u16 = 20,
+) -> List<u8> {
+  header_size = match minor {
+    4 => 375
+    3 => 235
+    else => 227
+  }
+
+  var file = List<u8>.filled(header_size + 54, 0)
+  file[..4].copy_from("LASF")
+  (file[24], file[25], file[104]) = (1, minor, format)
+  file.store_le16(94, u16(header_size))
+  file.store_le32(96, u32(file.size))
+  file.store_le32(100, 1)
+  file.store_le16(105, record_size)
+  if minor == 4 {
+    file.store_le64(247, u64(records.size))
+  } else {
+    file.store_le32(107, u32(records.size))
+  }
+
+  for i, number in [0.25, 0.25, 0.25, 1000.0, 2000.0, 0.0] {
+    file.store_le64(131 + 8 * i, number.bits())
+  }
+
+  for record in records {
+    for number in [record.x, record.y, record.z] { file.put_le32(u32.wrap(number)) }
+    file.extend([0xff, 0xff, 0xff, record.flags])
+    file.grow_by(Int(record_size) - 16, 0xff)
+  }
+
+  file
+}
