@@ -2,24 +2,36 @@
 import cli
 import io
 import system
+import ./camera { Camera }
 import ./extent { Extent }
 import ./las
-import ./options { Command, Scans }
+import ./options { Command, Drawing, Scans }
 import ./points { Points }
+import ./render { Batch, Exposure, Style }
 import ./scan
 import ./xyz
 
 type Failure { exit_code: u8, message: Text }
 
 const bad_scan: u8 = 1
+const bad_usage: u8 = 2
+const not_saved: u8 = 3
 
 fn main() -> u8 {
   command = cli.read<Command>("splat") catch e { return cli.report(e) }
-  run(command) catch failure {
-    return io.report(failure.exit_code, "splat: {system.unquoted_line(failure.message)}")
+  run(command) catch e {
+    return match e {
+      Failure(failure) => report(failure.exit_code, failure.message)
+      camera.BadView(problem) => report(bad_usage, "{problem.message}")
+      io.Error(error) => report(not_saved, error.unquoted())
+    }
   }
 
   0
+}
+
+fn report(exit_code: u8, message: Str) -> u8 {
+  io.report(exit_code, "splat: {system.unquoted_line(message)}")
 }
 
 fn run(command: Command) {
@@ -33,7 +45,18 @@ fn run(command: Command) {
       )
       Console.print(extent.report())
     }
+    :view(scans, view, drawing) => draw(scans, view.camera(drawing), view.style(drawing), drawing)
+    :section(scans, section, drawing) =>
+      draw(scans, section.camera(drawing), section.style(drawing), drawing)
   }
+}
+
+fn draw(scans: Scans, view: Camera, style: Style, drawing: Drawing) {
+  exposure = fold_scans(scans, Exposure.new(view), points => Batch.of(points, view), Exposure.add)
+  rendered = exposure.develop(view, style)
+  io.save(drawing.out.path(), rendered.picture)
+  io.save(drawing.mask.path(), rendered.mask)
+  Console.print(rendered.summary)
 }
 
 // Does what `scan.fold` does, for each scan in turn.

@@ -1,6 +1,8 @@
 // These tests run the real main on a simulated machine.
-import server/scenarios { CommandResult, run_command, write_file }
+import random
+import server/scenarios { CommandResult, read_file_bytes, run_command, write_file }
 import ./las_writer { Record, las_file }
+import ./png_reader
 
 fn with_tool(scene: fn()) {
   scenarios.run(main, autostart: false, files: [("a.xyz", "1 2 3\n-4 5.5 6\n")], scene)
@@ -81,5 +83,115 @@ test "what follows the counted points has to be padding or a declared trailer" w
     expect info_of(file) == refusal(1, "scan: it has more points than its header counts")
     file[243] = 1
     expect info_of(file).stdout.starts_with("points 3\n")
+  })
+}
+
+// A section of 9 by 5 pixels, in which each point has one pixel.
+const wall_section =
+  "--from 0,0 --to 9,0 --heights 0,5 --thickness 20 --width 9 --max-radius 0 -o p.png -m m.png"
+
+// A digit is a point at that y, and a dot is no point.
+fn wall_lines() -> List<Text> {
+  var lines = List<Text>()
+  for row, marks in ["111111111", "191119991", "11111.9.1", "1.1119991", "111111111"] {
+    for column, mark in marks.bytes {
+      if mark != '.' { lines.push("{column}.5 {Char(mark)} {4 - row}.5\n") }
+    }
+  }
+
+  lines
+}
+
+fn saved(path: Str) -> List<u8> { read_file_bytes(path) else panic("the file was saved") }
+
+fn mask_rows() -> List<Text> {
+  mask = png_reader.decode(saved("m.png"))
+  mask.pixels.chunks(mask.width).map(
+    row => row
+      .map(gray => match gray {
+        0 => "."
+        255 => "#"
+        else => "?"
+      })
+      .join("")
+  )
+}
+
+test "the mask marks exactly the pixels that filling changed" with scenarios {
+  with_tool(() => {
+    write_file("wall.xyz", wall_lines().join(""))
+    expect run_command("section wall.xyz {wall_section} --shade 0 --max-gap 0").stdout
+      .ends_with("filled pixels 0\n")
+    measured = png_reader.decode(saved("p.png")).pixels
+
+    // The window on the right is too wide, but the wall that's seen through it has two pinholes.
+    expect run_command("section wall.xyz {wall_section} --shade 0 --max-gap 2")
+      == CommandResult { stdout: "points 42\nin view 42\nfilled pixels 4\n" }
+    expect mask_rows() == [".........", ".#.......", ".....#.#.", ".#.......", "........."]
+    filled = png_reader.decode(saved("p.png")).pixels
+    expect List.filled_by(45, i => i).filter(i => filled.chunk(i, 3) != measured.chunk(i, 3))
+      == [10, 23, 25, 28]
+
+    _ = run_command("section wall.xyz {wall_section} --max-gap 3")
+    expect mask_rows() == [".........", ".#...###.", ".....###.", ".#...###.", "........."]
+  })
+}
+
+type Cell = Int where 0 <= it <= 3
+
+test "neither the order of the points nor their format changes a byte" (
+  places: List<(Cell, Cell, Cell)>,
+  seed: u64,
+  is_section: Bool,
+) with scenarios {
+  command = if is_section {
+    "section --from 1000,2000 --to 1001,2000 --heights 0,1"
+  } else {
+    "view --eye 1000,1997,0 --target 1000,2000,0 --fov 50 --height 8"
+  }
+
+  options = "--width 8 --dot 0.5 -o p.png -m m.png"
+  var records = places.map(((x, y, z)) => Record { x: i32(x), y: i32(y), z: i32(z) })
+  in_order = las_file(records)
+  var rng = random.new(seed)
+  rng.shuffle(edit records)
+  half = records.size / 2
+  text = records[half..].map(
+    p => "{1000.0 + F64(p.x) / 4.0} {2000.0 + F64(p.y) / 4.0} {F64(p.z) / 4.0}\n"
+  )
+  with_tool(() => {
+    write_file("all.las", in_order)
+    write_file("half.las", las_file(records[..half], 4, 6, 30))
+    first = run_command("{command} all.las {options}")
+    expect first.exit_code == 0
+    files = (saved("p.png"), saved("m.png"))
+    expect run_command("{command} - half.las {options}", input: "x y z\n" + text.join("")) == first
+    expect (saved("p.png"), saved("m.png")) == files
+  })
+}
+
+test "a view shows the nearer of two points, in its height's color" with scenarios {
+  with_tool(() => {
+    options = "--eye 0,0,50 --target 0,0,0 --width 1 --height 1 --heights 0,40 -o p.png -m m.png"
+    expect run_command("view - {options}", input: "0 0 0\n0 0 40\n0 0 10\n0 0 60\n")
+      == CommandResult { stdout: "points 4\nin view 3\nfilled pixels 0\n" }
+    expect png_reader.decode(saved("p.png")).pixels == [255, 244, 190]
+  })
+}
+
+test "options that make no sense are refused" with scenarios {
+  with_tool(() => {
+    view = "view a.xyz -o p.png -m m.png --eye -1,0,0"
+    expect run_command("{view} --target -1,0,0")
+      == refusal(2, "--eye and --target have to be different places")
+    for bad in [
+      "--target 1,2", "--target 1,2,1e10", "--fov 180", "--width 0", "--dot -1", "--shade nan",
+      "--heights 5,5", "--max-radius 256",
+    ] {
+      result = run_command("{view} --target 0,0,0 {bad}")
+      expect result.exit_code == 2 and result.stderr.contains(bad.cut(' ').0)
+    }
+
+    expect read_file_bytes("p.png") is none
   })
 }

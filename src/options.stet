@@ -1,10 +1,148 @@
 // The command line. Each number's range is checked here, as it comes in.
 import cli
+import vectors { vec3 }
+import ./camera { Camera, Dots, Radius }
+import ./image { Frame, Side }
+import ./pinholes { Gap, Limits }
+import ./points { Position }
+import ./render { Style }
+import ./shading { Heights }
+import ./xyz
 
 // Draws laser scans of forest. A SCAN is a LAS file or lines of x y z, and - is standard input.
 pub type Command =
-  | info(scans: Scans)  // count the points, and print their bounds
+  | info(scans: Scans)                       // count the points, and print their bounds
+  | view(scans: Scans, View, Drawing)        // draw what an eye would see
+  | section(scans: Scans, Section, Drawing)  // draw a thin upright slice, to scale
+
+pub data View {
+  eye: Place,           // where to look from
+  target: Place,        // what's in the middle of the picture
+  fov: Degrees = 60.0,  // the angle from the left edge to the right
+  height: Side = 1080,  // of the picture
+  heights: Span?,       // the heights at the ends of the color ramp (those in view by default)
+}
+
+pub data Section {
+  from: Spot,                  // the slice's left end
+  to: Spot,                    // its right end
+  heights: Span,               // its bottom and top
+  thickness: Thickness = 2.0,  // half of it is on each side of the line
+}
+
+pub data Drawing {
+  out: cli.File,            // where to save the picture
+  mask: cli.File,           // where to save the mask, which is white where a pixel was filled in
+  width: Side = 1920,       // of the picture
+  dot: Amount = 0.05,       // a dot's diameter
+  max_radius: Radius = 4,   // the largest that a dot gets
+  max_gap: Gap = 3,         // the widest gap to fill, or 0 to fill none
+  min_jump: Amount = 0.25,  // how far behind a surface its background starts
+  shade: Amount = 1.0,      // how much to darken edges, or 0 for not at all
+}
 
 pub Command is cli.Cli
 
+View is cli.Cli {
+  eye as "--eye X,Y,Z",
+  target as "--target X,Y,Z",
+  fov as "--fov DEGREES",
+  height as "--height PIXELS",
+  heights as "--heights LOW,HIGH"
+}
+
+Section is cli.Cli {
+  from as "--from X,Y",
+  to as "--to X,Y",
+  heights as "--heights LOW,HIGH",
+  thickness as "--thickness METRES"
+}
+
+Drawing is cli.Cli {
+  out as "-o --out PNG",
+  mask as "-m --mask PNG",
+  width as "--width PIXELS",
+  dot as "--dot METRES",
+  max_radius as "--max-radius PIXELS",
+  max_gap as "--max-gap PIXELS",
+  min_jump as "--min-jump METRES",
+  shade as "--shade STRENGTH"
+}
+
+// Far beyond any survey, and small enough that nothing computed from an option overflows.
+const max_number = 1e9
+
 pub type Scans = List<cli.FileOrDash> where it.size > 0
+type Degrees = F64 where 0.0 < it < 180.0, "has to be between 0 and 180"
+type Thickness = F64 where 0.0 < it <= max_number, "has to be above 0, and at most a billion"
+type Amount = F64 where 0.0 <= it <= max_number, "has to be from 0 to a billion"
+
+type Place { position: Position }
+type Spot { x: F64, y: F64 }
+type Span { heights: Heights }
+
+pub Place is Shown {
+  fn text(self) -> Text { "{@position.x},{@position.y},{@position.z}" }
+}
+
+pub Spot is Shown {
+  fn text(self) -> Text { "{@x},{@y}" }
+}
+
+pub Span is Shown {
+  fn text(self) -> Text { "{@heights.low},{@heights.high}" }
+}
+
+pub Place is FromText {
+  misfit = "has to be three numbers, as in 10,-4.5,1.6"
+
+  fn read(text: Str) -> Place? {
+    [x, y, z] = try parse_numbers(text) else return none
+    Place { position: vec3(x, y, z) }
+  }
+}
+
+pub Spot is FromText {
+  misfit = "has to be two numbers, as in 10,-4.5"
+
+  fn read(text: Str) -> Spot? {
+    [x, y] = try parse_numbers(text) else return none
+    Spot { x, y }
+  }
+}
+
+pub Span is FromText {
+  misfit = "has to be two numbers with the lower first, as in 0,45"
+
+  fn read(text: Str) -> Span? {
+    [low, high] = try parse_numbers(text) else return none
+    if low < high { Span { heights: Heights { low, high } } } else { none }
+  }
+}
+
+fn parse_numbers(text: Str) -> List<F64>? {
+  var numbers = List<F64>()
+  for word in text.split(',') { numbers.push(try xyz.parse_number(word.trim())) }
+  if numbers.all(number => number.abs() <= max_number) { numbers } else { none }
+}
+
+pub fn View.camera(self, drawing: Drawing) -> Camera {
+  frame = Frame { width: drawing.width, height: @height }
+  Camera.view(@eye.position, @target.position, @fov, frame, drawing.dots())
+}
+
+pub fn Section.camera(self, drawing: Drawing) -> Camera {
+  top_left = vec3(@from.x, @from.y, @heights.heights.high)
+  bottom_right = vec3(@to.x, @to.y, @heights.heights.low)
+  Camera.section(top_left, bottom_right, @thickness, drawing.width, drawing.dots())
+}
+
+pub fn View.style(self, drawing: Drawing) -> Style { drawing.style(@heights?.heights) }
+
+pub fn Section.style(self, drawing: Drawing) -> Style { drawing.style(@heights.heights) }
+
+fn Drawing.dots(self) -> Dots { Dots { diameter: @dot, max_radius: @max_radius } }
+
+fn Drawing.style(self, heights: Heights?) -> Style {
+  Style { limits: Limits { max_gap: @max_gap, min_jump: @min_jump }, heights, shade: @shade }
+}
