@@ -6,6 +6,7 @@ import ./camera { Camera }
 import ./extent { Extent }
 import ./las
 import ./options { Command, Drawing, Scans }
+import ./outputs
 import ./points { Points }
 import ./render { Batch, Exposure, Style }
 import ./scan
@@ -23,6 +24,9 @@ fn main() -> u8 {
     return match e {
       Failure(failure) => report(failure.exit_code, failure.message)
       camera.BadView(problem) => report(bad_usage, "{problem.message}")
+      outputs.Refusal(:same_file) => report(bad_usage, "--out and --mask are the same file")
+      outputs.Refusal(:not_a_picture(name)) =>
+        report(bad_usage, "{name} isn't a PNG file, so it won't be replaced")
       io.Error(error) => report(not_saved, error.unquoted())
     }
   }
@@ -52,10 +56,10 @@ fn run(command: Command) {
 }
 
 fn draw(scans: Scans, view: Camera, style: Style, drawing: Drawing) {
+  outputs.check(drawing.out.path(), drawing.mask.path())
   exposure = fold_scans(scans, Exposure.new(view), points => Batch.of(points, view), Exposure.add)
   rendered = exposure.develop(view, style)
-  io.save(drawing.out.path(), rendered.picture)
-  io.save(drawing.mask.path(), rendered.mask)
+  outputs.save(drawing.out.path(), rendered.picture, drawing.mask.path(), rendered.mask)
   Console.print(rendered.summary)
 }
 

@@ -195,3 +195,44 @@ test "options that make no sense are refused" with scenarios {
     expect read_file_bytes("p.png") is none
   })
 }
+
+const small_view = "view --eye 0,0,50 --target 0,0,0 --width 2 --height 2"
+
+test "a scan is never overwritten" with scenarios {
+  with_tool(() => {
+    for names in ["a.xyz -o a.xyz -m m.png", "a.xyz -o p.png -m ./a.xyz", "- -o a.xyz -m m.png"] {
+      result = run_command("{small_view} {names}", input: "1 1 1")
+      expect result.exit_code == 2
+      expect result.stderr.ends_with("a.xyz isn't a PNG file, so it won't be replaced\n")
+    }
+
+    expect saved("a.xyz") == "1 2 3\n-4 5.5 6\n".bytes
+  })
+}
+
+test "the mask can't take the picture's place" with scenarios {
+  with_tool(() => {
+    expect run_command("{small_view} a.xyz -o p.png -m {each("p.png", "./p.png")}")
+      == refusal(2, "--out and --mask are the same file")
+  })
+}
+
+test "an output that can't be saved is reported before any scan is read" with scenarios {
+  with_tool(() => {
+    expect run_command("{small_view} missing.las -o p.png -m nowhere/m.png")
+      == refusal(3, "nowhere/m.png: no such file or folder")
+    expect read_file_bytes("p.png") is none
+  })
+}
+
+test "a bad scan leaves the old picture and mask alone" with scenarios {
+  with_tool(() => {
+    expect run_command("{small_view} a.xyz -o p.png -m m.png").exit_code == 0
+    files = (saved("p.png"), saved("m.png"))
+    expect run_command(
+      "{small_view} a.xyz - -o p.png -m m.png --width 3",
+      input: las_column(2)[..300],
+    ).exit_code == 1
+    expect (saved("p.png"), saved("m.png")) == files
+  })
+}

@@ -1,0 +1,39 @@
+// Saves a picture and its mask, without harming a scan or leaving a pair that doesn't match.
+import io
+import ./png
+
+pub type Refusal = same_file | not_a_picture(name: Text)
+
+type TrialOver {}
+
+// Finds what would stop a save, so that it's reported before minutes are spent on a scan.
+pub fn check(picture: Path, mask: Path) {
+  if "{picture}" == "{mask}" or io.is_same_file(picture, mask) { fail Refusal.same_file }
+  check_replaceable(picture)
+  check_replaceable(mask)
+}
+
+// Only a PNG file or an empty one is replaced. That protects the inputs however they're named, and
+// also the scan that a slip such as `--out *.las` would take for the output.
+fn check_replaceable(path: Path) {
+  if io.stat(path) is some(stat) and stat.kind is :file and stat.size > 0 {
+    file = io.open(path)
+    is_png =
+      file.read_exact(0, png.signature.size) is some(start) and start[..] == png.signature[..]
+    if not is_png { fail Refusal.not_a_picture(file.name) }
+  }
+
+  // A save that's abandoned changes nothing, but it does find a missing or read-only folder.
+  io.save_with(path, _ => fail TrialOver {}) catch TrialOver(_) {}
+}
+
+// Two files can't be replaced at once. So the mask is emptied first, and if the run stops partway,
+// an empty mask shows that, where an old one would vouch for the wrong picture.
+pub fn save(picture: Path, picture_bytes: [u8], mask: Path, mask_bytes: [u8]) {
+  io.save(mask, [])
+
+  // Two spellings of a new file's name can only be found to be the same once it exists.
+  if io.is_same_file(picture, mask) { fail Refusal.same_file }
+  io.save(picture, picture_bytes)
+  io.save(mask, mask_bytes)
+}
