@@ -35,8 +35,8 @@ pub data Drawing {
   mask: cli.File,           // where to save the mask, which is white where a pixel was filled in
   width: Side = 1920,       // of the picture
   dot: Amount = 0.05,       // a dot's diameter
-  max_radius: Radius = 4,   // the largest that a dot gets
-  max_gap: Gap = 3,         // the widest gap to fill, or 0 to fill none
+  max_radius: Radius = 6,   // the largest that a dot gets
+  max_gap: Gap = 5,         // the widest gap to fill, or 0 to fill none
   min_jump: Amount = 0.25,  // how far behind a surface its background starts
   shade: Amount = 1.0,      // how much to darken edges, or 0 for not at all
 }

@@ -11,24 +11,42 @@ type Color = [F64; 3]
 
 const background: Color = [16.0, 20.0, 32.0]
 
-// Earth, understory, mid-story, canopy and emergent crowns. Each is lighter than the one below, so
-// that the layers can be told apart in gray too.
-const ramp: [Color; 5] = [
-  [156.0, 112.0, 84.0],
-  [52.0, 156.0, 148.0],
+// From bare earth, through shrubs and mid-story, to the canopy and the crowns that rise above it.
+const ramp: [Color; 9] = [
+  [164.0, 120.0, 88.0],
+  [72.0, 156.0, 96.0],
+  [44.0, 160.0, 160.0],
+  [64.0, 180.0, 132.0],
   [96.0, 194.0, 104.0],
+  [146.0, 210.0, 90.0],
   [196.0, 224.0, 88.0],
+  [236.0, 232.0, 120.0],
   [255.0, 244.0, 190.0],
 ]
 
-// A step in depth of this many pixel widths counts as half of an edge. Gentler ones are mostly the
-// slope of one surface.
+// A step in depth of this many times its width counts as half of an edge. Gentler ones are mostly
+// the slope of one surface.
 const half_edge = 24.0
 
 // Deep shadow keeps this much light, so that a point that's seen through a gap isn't taken for sky.
 const min_light = 0.2
 
-const neighbors = [(-1, -1), (0, -1), (1, -1), (-1, 0), (1, 0), (-1, 1), (0, 1), (1, 1)]
+// Each neighbor's place and distance. The adjacent ones draw a sharp outline, and the others a soft
+// shadow, which sets a whole crown off from the one behind it.
+const neighbors: [(Int, Int, F64); 12] = [
+  (-1, 0, 1.0),
+  (1, 0, 1.0),
+  (0, -1, 1.0),
+  (0, 1, 1.0),
+  (-2, -2, 3.0),
+  (2, -2, 3.0),
+  (-2, 2, 3.0),
+  (2, 2, 3.0),
+  (-6, 0, 6.0),
+  (6, 0, 6.0),
+  (0, -6, 6.0),
+  (0, 6, 6.0),
+]
 
 // The range of the heights that are in view, or none if nothing is. It leaves out a hundredth of
 // the pixels at each end, so that a bird or a stray echo doesn't use up the ramp.
@@ -82,11 +100,11 @@ inline fn color_of(seen: Sample, heights: Heights) -> Color {
 inline fn light_at(image: Image, x: Int, y: Int, camera: Camera, strength: F64) -> F64 {
   depth = F64(sample.depth(image.at(x, y)))
   var edges = 0.0
-  for (dx, dy) in neighbors {
+  for (dx, dy, distance) in neighbors {
     other = F64(sample.depth(image.at(x + dx, y + dy)))
     if other < depth {
       // This runs from 0 for no step to 1 for an infinite one, as from a leaf to the sky.
-      half = half_edge * camera.pixel_size(other)
+      half = half_edge * distance * camera.pixel_size(other)
       edges += 1.0 - half / (half + (depth - other))
     }
   }

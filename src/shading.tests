@@ -15,14 +15,16 @@ fn painted(image: Image, strength: F64 = 1.0) -> List<List<u8>> {
 }
 
 test "color follows height, and stops at the ends of the ramp" {
-  colors = painted(row_of([(1.0, -9.0), (1.0, 0.0), (1.0, 15.0), (1.0, 40.0), (1.0, 99.0)]))
+  colors = painted(row_of([(1.0, -9.0), (1.0, 0.0), (1.0, 12.5), (1.0, 40.0), (1.0, 99.0)]))
   expect colors
-    == [[156, 112, 84], [156, 112, 84], [74, 175, 126], [255, 244, 190], [255, 244, 190]]
+    == [[164, 120, 88], [164, 120, 88], [54, 170, 146], [255, 244, 190], [255, 244, 190]]
 }
 
-test "only the pixel just behind a jump in depth is darkened" {
-  colors = painted(row_of([(1.0, 40.0), (1.0, 40.0), (9.0, 40.0), (9.0, 40.0)]))
-  expect colors.map(color => color[0]) == [255, 255, 188, 255]
+test "only the far side of a jump in depth is darkened, and most at its edge" {
+  colors =
+    painted(row_of(List.filled_by(14, x => (if x < 7 { F32(1.0) } else { F32(9.0) }, F32(40.0)))))
+  expect colors.map(color => color[0])
+    == [255, 255, 255, 255, 255, 255, 255, 158, 194, 194, 194, 194, 194, 255]
 }
 
 test "a larger jump is darker, and a gentle slope is hardly touched" {
