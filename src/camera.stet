@@ -87,26 +87,60 @@ pub fn Camera.buffer_height(self) -> Size { @frame.height + 2 * @dots.max_radius
 
 // Returns a hit for each point that's in view, on the cell of the buffer that holds its center.
 pub fn Camera.project(self, points: Points) -> List<Hit> {
-  (columns, rows) = (@buffer_width(), @buffer_height())
+  count = points.xs.size
+  var cells = List.filled(count, 0), samples = List.filled(count, 0)
+  @locate(points.xs, points.ys, points.zs, edit cells, edit samples)
+
+  var hits = List<Hit>()
+  hits.reserve(count)
+  for i, cell in cells {
+    if cell >= 0 { hits.push(Hit { cell, sample: samples[i] }) }
+  }
+
+  hits
+}
+
+// Adding this to a whole number below it leaves that number in the float's low bits. AVX2 has no
+// instruction that converts to an Int.
+const two_to_the_52 = F64(1 << 52)
+
+// Finds each point's cell and sample, in a loop without branches so that it's vectorized. For a
+// point that's out of view, the cell is -1 and the sample means nothing.
+simd fn Camera.locate(
+  self,
+  xs: [F64],
+  ys: [F64],
+  zs: [F64],
+  edit cells: [Int],
+  edit samples: [Int],
+) {
+  require ys.size == xs.size, zs.size == xs.size, cells.size == xs.size, samples.size == xs.size
+
+  (columns, rows) = (F64(@buffer_width()), F64(@buffer_height()))
+  (origin, right, down, forward, pixels_per_metre) =
+    (@origin, @right, @down, @forward, @pixels_per_metre)
+  is_perspective = @lens is :perspective
   (depth_offset, max_depth) = match @lens {
     :perspective => (0.0, F64(F32.max_value()))
     :slab(thickness) => (thickness / 2.0, thickness)
   }
 
-  var hits = List<Hit>()
-  for i in 0..points.xs.size {
-    offset = vec3(points.xs[i], points.ys[i], points.zs[i]) - @origin
-    depth = offset.dot(@forward) + depth_offset
-    scale = if @lens is :perspective { @pixels_per_metre / depth } else { @pixels_per_metre }
-    column = offset.dot(@right) * scale + F64(columns) / 2.0
-    row = offset.dot(@down) * scale + F64(rows) / 2.0
-    if 0.0 <= depth <= max_depth and 0.0 <= column < F64(columns) and 0.0 <= row < F64(rows) {
-      cell = row.to_int_clamped(0, rows - 1) * columns + column.to_int_clamped(0, columns - 1)
-      hits.push(Hit { cell, sample: sample.of(F32(depth), F32(points.zs[i])) })
-    }
+  for i in 0..xs.size {
+    offset = vec3(xs[i], ys[i], zs[i]) - origin
+    depth = offset.dot(forward) + depth_offset
+    scale = pixels_per_metre / (if is_perspective { depth } else { 1.0 })
+    column = offset.dot(right) * scale + columns / 2.0
+    row = offset.dot(down) * scale + rows / 2.0
+    is_in_view = (0.0 <= depth)
+      & (depth <= max_depth)
+      & (0.0 <= column)
+      & (column < columns)
+      & (0.0 <= row)
+      & (row < rows)
+    cell = Int((row.floor() * columns + column.floor() + two_to_the_52).bits() & ((1 << 52) - 1))
+    cells[i] = if is_in_view { cell } else { -1 }
+    samples[i] = sample.pack(F32(depth), F32(zs[i]))
   }
-
-  hits
 }
 
 // How wide a pixel is at that depth, in metres.

@@ -86,3 +86,36 @@ test "a view that can't be drawn is refused" {
     no_margin,
   ) fails BadView.too_tall
 }
+
+// The plain version of `project`.
+fn project_plainly(camera: Camera, positions: [Position]) -> List<Hit> {
+  (columns, rows) = (camera.buffer_width(), camera.buffer_height())
+  positions.filter_map(position => {
+    offset = position - camera.origin
+    var depth = offset.dot(camera.forward), scale = camera.pixels_per_metre
+    match camera.lens {
+      :perspective => scale /= depth
+      :slab(thickness) => {
+        if depth.abs() > thickness / 2.0 { return none }
+        depth += thickness / 2.0
+      }
+    }
+
+    if depth < 0.0 { return none }
+    column =
+      try (offset.dot(camera.right) * scale + F64(columns) / 2.0).floor().to_int(0, columns - 1)
+    row = try (offset.dot(camera.down) * scale + F64(rows) / 2.0).floor().to_int(0, rows - 1)
+    Hit { cell: row * columns + column, sample: sample.of(F32(depth), F32(position.z)) }
+  })
+}
+
+test "the vector loop agrees with the plain version" (
+  places: List<(i8, i8, i8)>,
+  is_section: Bool,
+  max_radius: Radius,
+) {
+  dots = Dots { diameter: 0.1, max_radius }
+  camera = if is_section { slab(dots) } else { looking_at(1.0, 3.0, -0.5, dots) }
+  positions = places.map(((x, y, z)) => vec3(F64(x) / 8.0, F64(y) / 8.0, F64(z) / 8.0))
+  expect camera.project(Points.of(positions)) == project_plainly(camera, positions)
+}

@@ -19,7 +19,9 @@ pub fn keep_nearest(edit cells: [Sample], hits: [Hit]) {
     }
 
     if hits.get(index + prefetch_distance) is some(later) { cells.prefetch(later.cell) }
-    cells[hit.cell] = min(cells[hit.cell], hit.sample)
+
+    // Most hits lose, and not storing those lets the cores share the cache line.
+    if hit.sample < cells[hit.cell] { cells[hit.cell] = hit.sample }
   }
 }
 

@@ -10,8 +10,11 @@ pub type Sample = Int where 0 <= it <= empty
 pub const empty = 0x7f80_0000 << 32
 
 // `depth` has to be finite, and not negative.
-pub inline fn of(depth: F32, height: F32) -> Sample {
-  Sample((Int(depth.bits()) << 32) | Int(height.ordered_bits()))
+pub inline fn of(depth: F32, height: F32) -> Sample { Sample(pack(depth, height)) }
+
+// The same for any depth, with no check, for a vector loop that discards the bad ones afterward.
+pub inline fn pack(depth: F32, height: F32) -> Int {
+  Int.wrap((u64(depth.bits()) << 32) | u64(height.ordered_bits()))
 }
 
 pub inline fn depth(sample: Sample) -> F32 { F32.from_bits(u32(sample >> 32)) }
