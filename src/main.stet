@@ -72,7 +72,7 @@ fn fold_scans<S: Owned, R: Copy + Owned>(
 ) -> S {
   var total = initial
   for file in scans {
-    total = scan.fold(io.reader_or_stdin(file.path()), total, digest, add) catch e {
+    total = scan.fold(file.path(), total, digest, add) catch e {
       message = match e {
         io.Error(error) => error.unquoted()
         scan.Problem(problem) => "{file.text()}: {problem.message}"

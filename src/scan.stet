@@ -15,7 +15,8 @@ pub table Problem | message: LogLine {
 
 const byte_order_mark: [u8; 3] = [0xef, 0xbb, 0xbf]
 
-type Source { reader: io.Reader, rest: Rest }
+// If `can_seek`, the cores read their own pieces of the file, and the reader only steps over them.
+type Source { reader: io.Reader, can_seek: Bool, rest: Rest }
 
 // What's still to come from the reader.
 type Rest = lines(next_number: Int) | records(count: Size, header: las.Header)
@@ -24,47 +25,41 @@ type Rest = lines(next_number: Int) | records(count: Size, header: las.Header)
 type Piece =
   | lines(bytes: List<u8>, first_number: Int)
   | records(bytes: List<u8>, layout: las.Layout)
+  | unread_records(at: Int, size: Int, layout: las.Layout)
 
 // Calls `digest` on each batch of points, on all cores, and `add` on its results one at a time. It
-// fails unless it has read the whole scan.
+// fails unless it has read the whole scan. With no `path`, it reads standard input.
 pub fn fold<S: Owned, R: Copy + Owned>(
-  take reader: io.Reader,
+  path: Path?,
   take initial: S,
   digest: concurrent fn(Points) -> R,
   add: concurrent fn(edit S, take R),
 ) -> S {
+  file = if path is some(named) { io.open(named) } else { none }
+  reader = if file is some(opened) { opened.reader() } else { io.stdin() }
+  can_seek = file is not none and reader.size() is not none
   (total, _) = cores.fold_stream(
-    Source.open(reader),
+    Source.open(reader, can_seek),
     Source.next,
     :in_order,
     initial,
-    piece => digest(piece.points()),
+    piece => digest(piece.points(file)),
     add,
   )
   total
 }
 
-fn Source.open(take reader: io.Reader) -> Source {
+fn Source.open(take reader: io.Reader, can_seek: Bool) -> Source {
   // An empty input is far more often a command that failed than a scan with no points.
   if reader.fill(las.max_header_size) == 0 { fail Problem.empty }
   if reader.buffered().starts_with(las.signature) {
     header = las.parse_header(reader.buffered())
-    skip_exactly(edit reader, header.points_at)
-    return Source { reader, rest: :records(header.count, header) }
+    if not reader.seek(header.points_at) { fail las.Problem.cut_short }
+    return Source { reader, can_seek, rest: :records(header.count, header) }
   }
 
   if reader.buffered().starts_with(byte_order_mark) { reader.skip(byte_order_mark.size) }
-  Source { reader, rest: :lines(1) }
-}
-
-fn skip_exactly(edit reader: io.Reader, size: Size) {
-  var left = size
-  while left > 0 {
-    step = min(left, reader.fill(1))
-    if step == 0 { fail las.Problem.cut_short }
-    reader.skip(step)
-    left -= step
-  }
+  Source { reader, can_seek, rest: :lines(1) }
 }
 
 fn Source.next(edit self) -> Piece? {
@@ -100,9 +95,15 @@ fn Source.next_records(edit self, left: Size, header: las.Header) -> Piece? {
   }
 
   count = min(left, piece_bytes / record_size)
-  if @reader.fill(count * record_size) < count * record_size { fail las.Problem.cut_short }
+  (at, size) = (@reader.position(), count * record_size)
   @rest = :records(left - count, header)
-  :records(@take_bytes(count * record_size), header.layout)
+  if @can_seek {
+    if not @reader.seek(at + size) { fail las.Problem.cut_short }
+    return :unread_records(at, size, header.layout)
+  }
+
+  if @reader.fill(size) < size { fail las.Problem.cut_short }
+  :records(@take_bytes(size), header.layout)
 }
 
 fn Source.take_bytes(edit self, size: Int) -> List<u8> {
@@ -111,9 +112,13 @@ fn Source.take_bytes(edit self, size: Int) -> List<u8> {
   bytes
 }
 
-fn Piece.points(self) -> Points {
+fn Piece.points(self, file: io.File?) -> Points {
   match self {
     :lines(bytes, first_number) => xyz.parse(bytes, first_number)
     :records(bytes, layout) => layout.decode(bytes)
+    :unread_records(at, size, layout) => {
+      some(opened) = file else panic("only a file's pieces are left unread")
+      layout.decode(opened.read_exact(at, size) else fail las.Problem.cut_short)
+    }
   }
 }
