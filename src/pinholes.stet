@@ -3,7 +3,6 @@
 // A pixel is a pinhole if nearer pixels hem it in along its row, its column and both diagonals,
 // with at most `max_gap` pixels between them. Every pixel is judged on the measured image, so one
 // fill never leads to another.
-import parallel
 import ./image { Image }
 import ./sample { Sample }
 
@@ -40,10 +39,11 @@ pub fn close(measured: Image, limits: Limits) -> Closed {
   claim every i in 0..measured.samples.size { result.image.samples[i] <= measured.samples[i] }
 
   width = measured.frame.width
-  samples = parallel.filled_by(
-    measured.samples.size,
-    i => closed_pixel(measured, i % width, i / width, limits),
-  )
+  var samples = List<Sample>.filled(measured.samples.size, sample.empty)
+  samples.parallel_each((i, edit shown) => {
+    shown = closed_pixel(measured, i % width, i / width, limits)
+  })
+
   mask = List.filled_by(samples.size, i => samples[i] != measured.samples[i])
   Closed { image: Image { frame: measured.frame, samples }, mask }
 }

@@ -2,7 +2,8 @@
 import ./camera { Camera }
 import ./depth_buffer { Hit }
 import ./disks
-import ./pinholes { Limits }
+import ./image { Image }
+import ./pinholes { Closed, Limits }
 import ./png
 import ./points { Points }
 import ./sample { Sample }
@@ -36,7 +37,8 @@ pub fn Exposure.add(edit self, take batch: Batch) {
 }
 
 pub fn Exposure.develop(take self, camera: Camera, style: Style) -> Rendered {
-  closed = pinholes.close(disks.stamp(@centers, camera), style.limits)
+  counts = "points {@point_count}\nin view {@hit_count}"
+  closed = close_pinholes(stamp_disks(@centers, camera), style.limits)
 
   // If nothing is in view, then no pixel takes a color from the ramp.
   heights = style.heights
@@ -54,6 +56,13 @@ pub fn Exposure.develop(take self, camera: Camera, style: Style) -> Rendered {
     } else {
       0
     })),
-    summary: "points {@point_count}\nin view {@hit_count}\nfilled pixels {filled_count}",
+    summary: "{counts}\nfilled pixels {filled_count}",
   }
+}
+
+// These take their input so that it's freed as they return, and at most two images are ever alive.
+fn stamp_disks(take centers: List<Sample>, camera: Camera) -> Image { disks.stamp(centers, camera) }
+
+fn close_pinholes(take measured: Image, limits: Limits) -> Closed {
+  pinholes.close(measured, limits)
 }
