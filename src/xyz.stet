@@ -12,6 +12,8 @@ const separators = ascii_set(" \t\r,")
 pub fn parse(text: [u8], first_line: Int) -> Points {
   var points = Points.of([]), number = first_line
   for line in text.split('\n') {
+    // If lines end with CR alone, all but the first would pass for further columns.
+    if line.trim_end().has('\r') { fail BadLine { number } }
     if parse_point(line) is some(position) {
       points.push(position)
     } else if not is_ignored(line) {

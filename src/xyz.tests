@@ -32,3 +32,7 @@ test "printed points read back" (millimetres: List<(i32, i32, i32)>) {
   text = positions.map(p => "{p.x.to_fixed(3)} {p.y.to_fixed(3)} {p.z.to_fixed(3)}\n").join("")
   expect parse(text, 1) == Points.of(positions)
 }
+
+test "lines that end with CR alone are refused, and not taken for one point" {
+  expect parse(each("1 2 3\r4 5 6\r", "# plot 7\r1 2 3\r"), 1) fails BadLine { number: 1 }
+}
