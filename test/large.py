@@ -1,0 +1,84 @@
+#!/usr/bin/env python3
+"""Runs the built program on large scans, and reads its pictures with another PNG decoder."""
+import os
+import random
+import struct
+import subprocess
+import zlib
+from pathlib import Path
+
+WIDTH, HEIGHT = 1000, 600
+VIEW = f"view --eye 0,-6,5 --target 0,0,5 --width {WIDTH} --height {HEIGHT} -o p.png -m m.png".split()
+
+
+def las_header(count):
+    header = bytearray(b"LASF".ljust(227, b"\0"))
+    struct.pack_into("<BB", header, 24, 1, 2)
+    struct.pack_into("<HIIBHI", header, 94, 227, 227, 0, 0, 20, count)
+    struct.pack_into("<3d", header, 131, 0.01, 0.01, 0.01)
+    return bytes(header)
+
+
+def read_png(path, channels):
+    """Returns the pixels, having checked every checksum."""
+    file, at, stream = Path(path).read_bytes(), 8, b""
+    assert file[:8] == b"\x89PNG\r\n\x1a\n"
+    assert struct.unpack_from(">IIBB", file, 16) == (WIDTH, HEIGHT, 8, {1: 0, 3: 2}[channels])
+    while at < len(file):
+        (size,) = struct.unpack_from(">I", file, at)
+        chunk = file[at + 4 : at + 8 + size]
+        assert struct.unpack_from(">I", file, at + 8 + size) == (zlib.crc32(chunk),)
+        stream += chunk[4:] if chunk[:4] == b"IDAT" else b""
+        at += 12 + size
+    rows = bytearray(zlib.decompress(stream))
+    assert len(rows) == HEIGHT * (1 + WIDTH * channels) and not any(rows[:: 1 + WIDTH * channels])
+    del rows[:: 1 + WIDTH * channels]
+    return [bytes(rows[i : i + channels]) for i in range(0, len(rows), channels)]
+
+
+def draw(arguments, cores=4, piped=()):
+    """Returns the bytes of the picture and the mask, and the peak memory in kilobytes."""
+    process = subprocess.Popen(
+        [os.environ["PROGRAM"], *VIEW, *arguments],
+        stdin=subprocess.PIPE,
+        stdout=subprocess.DEVNULL,
+        env={**os.environ, "STET_CORES": str(cores)},
+    )
+    with process.stdin:
+        process.stdin.writelines(piped)
+    _, status, usage = os.wait4(process.pid, 0)
+    assert status == 0, status
+    return (Path("p.png").read_bytes(), Path("m.png").read_bytes()), usage.ru_maxrss
+
+
+# A thinly sampled trunk in front of a thicket, on a centimetre grid so that many depths tie.
+rng = random.Random(1)
+points = [(rng.randint(-60, 60), 0, rng.randint(200, 800)) for _ in range(10_000)]
+points += [(rng.randint(-700, 700), rng.randint(300, 600), rng.randint(0, 999)) for _ in range(190_000)]
+records = [struct.pack("<3i8x", *point) for point in points]
+Path("scan.las").write_bytes(las_header(len(records)) + b"".join(records))
+expected, small_peak = draw(["scan.las"], cores=1)
+
+# Any order, on any number of cores, makes the same files.
+for cores in [2, 4, 7]:
+    rng.shuffle(records)
+    Path("shuffled.las").write_bytes(las_header(len(records)) + b"".join(records))
+    assert draw(["shuffled.las"], cores)[0] == expected, cores
+
+# So do 500 times as many points, which is 2 GB, and they take no more memory than a few buffers do.
+files, large_peak = draw(["-"], piped=[las_header(500 * len(records))] + [b"".join(records)] * 500)
+assert files == expected
+assert large_peak < small_peak + 64_000, (small_peak, large_peak)
+
+# Without shading, filling changes no pixel that the mask leaves black.
+draw(["scan.las", "--shade", "0", "--heights", "0,10", "--max-gap", "0"])
+measured = read_png("p.png", 3)
+assert set(read_png("m.png", 1)) == {b"\0"}
+draw(["scan.las", "--shade", "0", "--heights", "0,10"])
+filled, mask = read_png("p.png", 3), read_png("m.png", 1)
+assert set(mask) == {b"\0", b"\xff"}
+assert all(before == after for before, after, mark in zip(measured, filled, mask) if mark == b"\0")
+
+# A shaded picture of this size has more than one chunk of data.
+draw(["scan.las"])
+assert expected[0].count(b"IDAT") > 1 and len(read_png("p.png", 3)) == WIDTH * HEIGHT
