@@ -17,3 +17,25 @@
 5. Memory depends on the size of the picture, and not on the size of the scan.
 6. A scan that I can't read to its end gives an error, and never a picture of part of it.
 7. My scans are never overwritten, and a picture never sits beside another picture's mask.
+
+## Other rules
+- Depth is measured along the direction of view, and compared to about seven digits. Of two points at
+  the same depth, the lower wins.
+- A dot is centered on the pixel that its point lands in, and always covers that pixel.
+- A section is seen with `--from` on the left, and includes both of its faces. Its dots shrink to half
+  their size at the back, and its height in pixels follows from its width.
+- A view keeps the horizon level. Straight up or down, north is at the top.
+- A filled pixel takes the depth and the height of a measured pixel on the pinhole's rim. A gap that
+  runs off the picture's edge counts as wide.
+- Without `--heights`, a view's colors span the heights in the picture, apart from the top and bottom 1%.
+- The count `in view` includes points up to `--max-radius` pixels outside the frame. If it's 0, the
+  picture is blank, and that's no error.
+- LAS points that are flagged as withheld are left out. Those classed as noise are drawn.
+- A LAS file is refused if it has fewer points than its header counts, or more, unless it declares other
+  data after them. Text has no count, so a text scan that was cut short can't always be noticed.
+- In text, blanks or commas separate the columns. Blank lines, lines that start with `#` or `//` and a
+  line of the names x, y and z are skipped. Any other line that isn't a point is an error, as are a line
+  of over 256 KB and an input with no bytes.
+- An output only replaces a PNG file or an empty one, and can't be a pipe. A run that stops while it's
+  saving may leave the mask empty.
+- A picture's sides are at most 65,535 pixels, and coordinates and lengths in options at most a billion.
