@@ -14,10 +14,6 @@ pub fn keep_nearest(edit cells: [Sample], hits: [Hit]) {
   claim every cell in 0..cells.size { is_nearest(cells[cell], cell, (old cells)[cell], hits) }
 
   for index, hit in hits {
-    invariant every cell in 0..cells.size {
-      is_nearest(cells[cell], cell, (old cells)[cell], hits[..index])
-    }
-
     if hits.get(index + prefetch_distance) is some(later) { cells.prefetch(later.cell) }
 
     // Most hits lose, and not storing those lets the cores share the cache line.

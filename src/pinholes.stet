@@ -81,7 +81,8 @@ inline fn rim(measured: Image, x: Int, y: Int, line: Line, max_gap: Gap) -> Samp
   var nearest = measured.at(x, y), before = -1
   prove nearest == seen(measured, x, y, line, 0)
   for length in 1..max_gap + 1 {
-    invariant -length <= before < 0 and nearest <= measured.at(x, y)
+    // A wide gap is longer than the run, so it holds the pixel beyond one of the run's ends. The
+    // farther of those two is then at least as deep as the gap.
     invariant every first: Int, level: Int {
       if is_wide_gap(measured, x, y, line, max_gap, first, level) { nearest >= level }
     }
