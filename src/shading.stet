@@ -1,5 +1,4 @@
 // Colors an image by height, and darkens the far side of each sudden change in depth.
-import arrays
 import ./camera { Camera }
 import ./image { Image }
 import ./sample { Sample }
@@ -90,10 +89,12 @@ inline fn color_of(seen: Sample, heights: Heights) -> Color {
   place = share.clamp(0.0, 1.0) * F64(ramp.size - 1)
   below = place.to_int_clamped(0, ramp.size - 2)
   mix = place - F64(below)
-  arrays.map(
-    [0, 1, 2],
-    channel => ramp[below][channel] * (1.0 - mix) + ramp[below + 1][channel] * mix,
-  )
+  var color = ramp[below]
+  for channel in 0..3 {
+    color[channel] = color[channel] * (1.0 - mix) + ramp[below + 1][channel] * mix
+  }
+
+  color
 }
 
 // Eye-dome lighting: each neighbor that's in front of the pixel takes away some of its light.
