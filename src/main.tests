@@ -137,6 +137,126 @@ test "the mask marks exactly the pixels that filling changed" with scenarios {
   })
 }
 
+// Returns what's printed for a wall. A digit is a point that many quarters of a metre back, and a
+// dot is no point.
+fn summary_of_wall(rows: [Str], max_gap: Int) -> Text {
+  var scan = ""
+  for row, marks in rows {
+    for column, mark in marks.bytes {
+      quarters = mark.to_digit(10) else continue
+      scan.add("{column}.5 {F64(quarters) / 4.0} {rows.size - 1 - row}.5\n")
+    }
+  }
+
+  write_file("wall.txt", scan)
+  frame = "--from 0,0 --to {rows[0].size},0 --heights 0,{rows.size} --width {rows[0].size}"
+  result =
+    run_command("section wall.txt {frame} --max-radius 0 --max-gap {max_gap} -o p.png -m m.png")
+  expect result.exit_code == 0
+  result.stdout
+}
+
+test "a round gap is left whole or filled whole" with scenarios {
+  rows = [
+    "000000000",
+    "0000.0000",
+    "00.....00",
+    "00.....00",
+    "0.......0",
+    "00.....00",
+    "00.....00",
+    "0000.0000",
+    "000000000",
+  ]
+
+  with_tool(() => {
+    expect summary_of_wall(rows, 5) == "points 52\nin view 52\nfilled pixels 0\n"
+    expect summary_of_wall(rows, 7) == "points 52\nin view 52\nfilled pixels 29\n"
+  })
+}
+
+test "a leaning slit that's longer than the limit stays open" with scenarios {
+  rows = [
+    "000000",
+    "0.0000",
+    "0.0000",
+    "00.000",
+    "00.000",
+    "000.00",
+    "000.00",
+    "0000.0",
+    "000000",
+  ]
+
+  with_tool(() => {
+    expect summary_of_wall(rows, 5) == "points 47\nin view 47\nfilled pixels 0\n"
+  })
+}
+
+test "holes that touch at a corner are one gap" with scenarios {
+  rows = [
+    "000000000",
+    "0...00.00",
+    "0...00000",
+    "0...00000",
+    "0000...00",
+    "0000...00",
+    "000000000",
+  ]
+
+  with_tool(() => {
+    expect summary_of_wall(rows, 5) == "points 47\nin view 47\nfilled pixels 1\n"
+  })
+}
+
+test "a pinhole in a far trunk is closed, though it's seen through a wide gap" with scenarios {
+  rows = [
+    "000000000",
+    "000030000",
+    "003333300",
+    "003333300",
+    "0333.3330",
+    "003333300",
+    "003333300",
+    "000030000",
+    "000000000",
+  ]
+
+  with_tool(() => {
+    expect summary_of_wall(rows, 5) == "points 80\nin view 80\nfilled pixels 1\n"
+  })
+}
+
+test "a narrow gap is filled along with the gap inside it" with scenarios {
+  rows = [
+    "0000000",
+    "0333330",
+    "0333330",
+    "033.330",
+    "0333330",
+    "0333330",
+    "0000000",
+  ]
+
+  with_tool(() => {
+    expect summary_of_wall(rows, 5) == "points 48\nin view 48\nfilled pixels 25\n"
+  })
+}
+
+test "a gap that winds to the picture's edge stays open" with scenarios {
+  rows = [
+    "000000",
+    "..0000",
+    "00.000",
+    "00.000",
+    "000000",
+  ]
+
+  with_tool(() => {
+    expect summary_of_wall(rows, 5) == "points 26\nin view 26\nfilled pixels 0\n"
+  })
+}
+
 type Cell = Int where 0 <= it <= 3
 
 test "neither the order of the points nor their format changes a byte" (
