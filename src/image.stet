@@ -5,6 +5,11 @@ pub type Side = Int where 1 <= it <= 65_535
 
 pub data Frame { width: Side, height: Side }
 
+// A pixel is named by its index among the samples.
+pub inline fn Frame.column(self, pixel: Size) -> Int { pixel % @width }
+
+pub inline fn Frame.row(self, pixel: Size) -> Int { pixel / @width }
+
 pub data Image { frame: Frame, samples: List<Sample> }
   where samples.size == frame.width * frame.height
 

@@ -3,6 +3,7 @@
 // A pixel is a pinhole if nearer pixels hem it in along its row, its column and both diagonals,
 // with at most `max_gap` pixels between them. Every pixel is judged on the measured image, so one
 // fill never leads to another.
+import ./gaps
 import ./image { Image }
 import ./sample { Sample }
 
@@ -33,6 +34,24 @@ pub fn close(measured: Image, limits: Limits) -> Closed {
       limits.max_gap,
       result.image.samples[i],
     )
+  }
+
+  // No part of a gap that's wider than the limit is brought forward to its rim, whatever its shape.
+  claim every walk: List<Size>, level: Int {
+    if gaps.is_wide_gap(measured, walk, level, limits.max_gap) {
+      every pixel in walk { result.image.samples[pixel] >= level }
+    }
+  }
+
+  // Every pinhole within the limit is closed.
+  claim every hole: List<Size>, rim: Sample {
+    if gaps.is_pinhole(measured, hole, rim, limits.max_gap) {
+      every pixel in hole {
+        if is_background(measured.samples[pixel], rim, limits.min_jump) {
+          result.image.samples[pixel] <= rim
+        }
+      }
+    }
   }
 
   // A pixel is only ever replaced by something nearer.

@@ -89,3 +89,89 @@ test "it agrees with a plain search" (seed: u64, max_gap: SmallGap) {
     expect closed.mask[i] == (surfaces.size > 0)
   }
 }
+
+// The plain version follows the rule word for word.
+data PlainGap { pixels: List<(Int, Int)>, rim: List<Sample> }
+
+// The gap that holds a pixel, and all that's joined to it by nothing nearer than `level`.
+fn plain_gap(measured: Image, pixel: (Int, Int), level: Sample) -> PlainGap {
+  var gap = PlainGap { pixels: [pixel], rim: [] }, done = 0
+  while gap.pixels.get(done) is some((x, y)) {
+    done += 1
+    for row in max(y - 1, 0)..min(y + 2, measured.frame.height) {
+      for column in max(x - 1, 0)..min(x + 2, measured.frame.width) {
+        seen = measured.at(column, row)
+        if seen >= level { _ = gap.pixels.push_unique((column, row)) } else { gap.rim.push(seen) }
+      }
+    }
+  }
+
+  gap
+}
+
+fn PlainGap.is_too_wide(self, frame: Frame, max_gap: Int) -> Bool {
+  columns = Set.of(@pixels.map(pixel => pixel.0))
+  rows = Set.of(@pixels.map(pixel => pixel.1))
+  max(columns.size, rows.size) > max_gap
+    or columns.has(0)
+    or columns.has(frame.width - 1)
+    or rows.has(0)
+    or rows.has(frame.height - 1)
+}
+
+// What a pixel is filled with, if anything.
+fn plain_fill(measured: Image, x: Int, y: Int, limits: Limits) -> Sample? {
+  own = measured.at(x, y)
+  var farthest_rim: Sample? = none
+  loop {
+    // The next larger gap is the one that takes in the farthest pixel of this one's rim.
+    gap = plain_gap(measured, (x, y), farthest_rim else own)
+    if gap.is_too_wide(measured.frame, limits.max_gap) { break }
+    farthest_rim = gap.rim.max()
+  }
+
+  rim = try farthest_rim
+  if F64(sample.depth(own) - sample.depth(rim)) > limits.min_jump { rim } else { none }
+}
+
+// A rough wall with winding holes, which cross each other and show several depths and heights.
+fn holed_wall(frame: Frame, seed: u64) -> Image {
+  var rng = random.new(seed)
+  size = frame.width * frame.height
+  var samples = List.filled_by(size, _ => sample.of(1.0, F32(rng.below(3) - 1)))
+  for _ in 0..rng.below(size / 4 + 1) {
+    var x = rng.below(frame.width), y = rng.below(frame.height)
+    depth = 2 + rng.below(5)
+    for _ in 0..=rng.below(8) {
+      if not (0 <= x < frame.width and 0 <= y < frame.height) { break }
+      samples[y * frame.width + x] = if depth == 6 {
+        sample.empty
+      } else {
+        sample.of(F32(depth), F32(rng.below(2)))
+      }
+
+      x += rng.below(3) - 1
+      y += rng.below(3) - 1
+    }
+  }
+
+  Image { frame, samples }
+}
+
+fn expect_plain_result(measured: Image, limits: Limits) {
+  closed = close(measured, limits)
+  for i, own in measured.samples {
+    fill = plain_fill(measured, i % measured.frame.width, i / measured.frame.width, limits)
+    expect closed.image.samples[i] == (fill else own)
+    expect closed.mask[i] == (fill is not none)
+  }
+}
+
+type SmallJump = Int where 0 <= it <= 2
+
+test "gaps of any shape are judged whole" (seed: u64, min_jump: SmallJump) {
+  var rng = random.new(seed)
+  frame = Frame { width: 1 + rng.below(12), height: 1 + rng.below(12) }
+  limits = Limits { max_gap: rng.below(9), min_jump: F64(min_jump) }
+  expect_plain_result(holed_wall(frame, seed), limits)
+}
