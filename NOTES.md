@@ -3,8 +3,6 @@
 ## Open questions
 - **Is the gap limit in pixels or in metres?** It's taken to be pixels, so the same limit closes wider
   real gaps far from the eye than near it.
-- **How wide is a long, thin gap?** It's measured along the row, the column and both diagonals, and the
-  longest counts. So a slit between two trunks stays open.
 - **Is the rim of a dot a measurement?** It's taken to be one, so the mask marks only closed pinholes.
   With `--max-radius 0`, each unmarked pixel that isn't empty has a point of its own.
 - **Which formats do the scans come in?** The spec doesn't say. Uncompressed LAS and plain text are read.
@@ -12,11 +10,12 @@
 ## Rules that must always hold
 1. Each pixel shows the nearest point whose dot covers it, unless it's a closed pinhole.
 2. The same points make the same picture, in any order, in any number of files and on any number of cores.
-3. A gap that's wider than my limit is never filled.
-4. The mask marks every pixel that was filled in, and no other.
-5. Memory depends on the size of the picture, and not on the size of the scan.
-6. A scan that I can't read to its end gives an error, and never a picture of part of it.
-7. My scans are never overwritten, and a picture never sits beside another picture's mask.
+3. No part of a gap wider than my limit is brought forward to its rim, whatever its shape.
+4. Every pinhole within my limit is closed.
+5. The mask marks every pixel that was filled in, and no other.
+6. Memory depends on the size of the picture, and not on the size of the scan.
+7. A scan that I can't read to its end gives an error, and never a picture of part of it.
+8. My scans are never overwritten, and a picture never sits beside another picture's mask.
 
 ## Other rules
 - Depth is measured along the direction of view, and compared to about seven digits. Of two points at
@@ -25,8 +24,14 @@
 - A section is seen with `--from` on the left, and includes both of its faces. Its dots shrink to half
   their size at the back, and its height in pixels follows from its width.
 - A view keeps the horizon level. Straight up or down, north is at the top.
-- A filled pixel takes the depth and the height of a measured pixel on the pinhole's rim. A gap that
-  runs off the picture's edge counts as wide.
+- A gap is a patch of pixels, joined by sides or corners, each farther than every pixel on its rim. The
+  rim is the other pixels that touch it. An empty pixel is farthest of all, and at equal depth the higher
+  counts as farther. Gaps may lie inside gaps, and each is judged whole, before any filling.
+- A gap's width is the number of columns or of rows that it spans, whichever is larger. One that reaches
+  the picture's edge is too wide.
+- Of the gaps that hold a pixel and are no wider than the limit, the largest counts. The pixel takes the
+  depth and the height of that gap's farthest rim pixel, if it's more than `--min-jump` behind that one.
+  Nothing else is filled.
 - Without `--heights`, a view's colors span the heights in the picture, apart from the top and bottom 1%.
 - The count `in view` includes points up to `--max-radius` pixels outside the frame. If it's 0, the
   picture is blank, and that's no error.

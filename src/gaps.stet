@@ -4,7 +4,9 @@ import ./image { Frame, Image }
 // Whether nothing is nearer than `level` along a walk that's too wide to fill. A walk may double
 // back, so one can cover a gap of any shape.
 pub spec fn is_wide_gap(measured: Image, walk: [Size], level: Int, max_gap: Int) -> Bool {
-  every pixel in walk { pixel < measured.samples.size and measured.samples[pixel] >= level }
+  every pixel in walk {
+    pixel < measured.samples.size and measured.samples[pixel] >= level
+  }
     and every step in 1..walk.size { touches(measured.frame, walk[step - 1], walk[step]) }
     and not is_narrow(measured.frame, walk, max_gap)
 }
@@ -21,7 +23,8 @@ pub spec fn is_pinhole(measured: Image, hole: [Size], rim: Int, max_gap: Int) ->
 // Whether the pixels keep off the picture's edge, and span at most `max_gap` columns and rows.
 spec fn is_narrow(frame: Frame, pixels: [Size], max_gap: Int) -> Bool {
   every a in pixels {
-    0 < frame.column(a) < frame.width - 1 and 0 < frame.row(a) < frame.height - 1
+    0 < frame.column(a) < frame.width - 1
+      and 0 < frame.row(a) < frame.height - 1
       and every b in pixels {
         frame.column(b) - frame.column(a) < max_gap and frame.row(b) - frame.row(a) < max_gap
       }

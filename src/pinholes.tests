@@ -57,39 +57,6 @@ test "a gap at the picture's edge may be wider than it looks, so it stays" {
   expect after_closing(["191", "111", "11."], 5) == image_of(["191", "111", "11."])
 }
 
-// The plain version tries every pair of pixels on opposite sides.
-fn is_hemmed_in(measured: Image, x: Int, y: Int, max_gap: Int, surface: Sample) -> Bool {
-  [(1, 0), (0, 1), (1, 1), (1, -1)].all(((dx, dy)) => {
-    for back in 1..=max_gap {
-      for on in 1..=max_gap + 1 - back {
-        ends = [measured.at(x - back * dx, y - back * dy), measured.at(x + on * dx, y + on * dy)]
-        if ends.all(end => end <= surface) { return true }
-      }
-    }
-
-    false
-  })
-}
-
-type SmallGap = Int where 0 <= it <= 4
-
-test "it agrees with a plain search" (seed: u64, max_gap: SmallGap) {
-  var rng = random.new(seed)
-  marks = ["1", "1", "1", "2", "2", "4", "7", "."]
-  rows = List.filled_by(7, _ => List.filled_by(9, _ => Text(marks[rng.below(8)])).join(""))
-  measured = image_of(rows.map(row => row[..]))
-  closed = close(measured, Limits { max_gap, min_jump: 1.5 })
-  for i, own in measured.samples {
-    surfaces = image_of(["1247"]).samples.filter(surface => {
-      sample.depth(own) - sample.depth(surface) > 1.5
-        and is_hemmed_in(measured, i % 9, i / 9, max_gap, surface)
-    })
-
-    expect closed.image.samples[i] == (surfaces.min() else own)
-    expect closed.mask[i] == (surfaces.size > 0)
-  }
-}
-
 // The plain version follows the rule word for word.
 data PlainGap { pixels: List<(Int, Int)>, rim: List<Sample> }
 
@@ -165,6 +132,15 @@ fn expect_plain_result(measured: Image, limits: Limits) {
     expect closed.image.samples[i] == (fill else own)
     expect closed.mask[i] == (fill is not none)
   }
+}
+
+type SmallGap = Int where 0 <= it <= 4
+
+test "it agrees with a plain search" (seed: u64, max_gap: SmallGap) {
+  var rng = random.new(seed)
+  marks = ["1", "1", "1", "2", "2", "4", "7", "."]
+  rows = List.filled_by(7, _ => List.filled_by(9, _ => Text(marks[rng.below(8)])).join(""))
+  expect_plain_result(image_of(rows.map(row => row[..])), Limits { max_gap, min_jump: 1.5 })
 }
 
 type SmallJump = Int where 0 <= it <= 2
