@@ -19,6 +19,10 @@ type Cell =
 // For each pixel, the farthest sample on the rim of the largest narrow gap that holds it. A pixel
 // that's in no narrow gap gets its own.
 pub fn rims(measured: Image, max_gap: Int) -> List<Sample> {
+  claim result.size == measured.samples.size
+
+  if max_gap == 0 { return measured.samples }
+
   var order = List.filled_by(measured.samples.size, pixel => u32(pixel))
   order.sort_by_int(pixel => sample.empty - measured.samples[pixel])
 

@@ -23,14 +23,14 @@ pub fn close(measured: Image, limits: Limits) -> Closed {
   }
 
   // No part of a gap that's wider than the limit is brought forward to its rim, whatever its shape.
-  claim every walk: List<Size>, level: Int {
+  tested claim every walk: List<Size>, level: Int {
     if gaps.is_wide_gap(measured, walk, level, limits.max_gap) {
       every pixel in walk { result.image.samples[pixel] >= level }
     }
   }
 
   // Every pinhole within the limit is closed.
-  claim every hole: List<Size>, rim: Sample {
+  tested claim every hole: List<Size>, rim: Sample {
     if gaps.is_pinhole(measured, hole, rim, limits.max_gap) {
       every pixel in hole {
         if is_background(measured.samples[pixel], rim, limits.min_jump) {
@@ -45,7 +45,8 @@ pub fn close(measured: Image, limits: Limits) -> Closed {
 
   var samples = flood.rims(measured, limits.max_gap)
   for i, own in measured.samples {
-    if not is_background(own, samples[i], limits.min_jump) { samples[i] = own }
+    is_filled = samples[i] < own and is_background(own, samples[i], limits.min_jump)
+    if not is_filled { samples[i] = own }
   }
 
   mask = List.filled_by(samples.size, i => samples[i] != measured.samples[i])

@@ -70,6 +70,12 @@ files, large_peak = draw(["-"], piped=[las_header(500 * len(records))] + [b"".jo
 assert files == expected
 assert large_peak < small_peak + 64_000, (small_peak, large_peak)
 
+# Nor does a large gap limit take more memory.
+for limit in ["300", "65535"]:
+    _, wide_peak = draw(["scan.las", "--max-gap", limit], cores=1)
+    _, narrow_peak = draw(["scan.las"], cores=1)
+    assert wide_peak < narrow_peak + 4_000, (limit, narrow_peak, wide_peak)
+
 # Without shading, filling changes no pixel that the mask leaves black.
 draw(["scan.las", "--shade", "0", "--heights", "0,10", "--max-gap", "0"])
 measured = read_png("p.png", 3)
