@@ -10,7 +10,7 @@ picture comes a mask, which is white where a pixel was filled in without a measu
     stet build -o tmp/splat
     stet build demo/forest.stet -o tmp/forest
     cd tmp
-    ./forest 20000000 > plot.las    # an invented forest, of 400 MB
+    ./forest 20000000 > plot.las    # an invented forest, of 600 MB
 
     ./splat info plot.las           # the bounds, to choose a view by
     ./splat view plot.las --eye 50,-65,40 --target 50,25,22 --fov 75 -o view.png -m view-mask.png

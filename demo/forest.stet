@@ -1,13 +1,18 @@
-// Prints a LAS scan of an invented forest plot, 100 by 60 metres, to try the splatter on. Its
-// points come in no order at all, which is the slowest case to draw.
+// Prints a scan of an invented forest plot, 100 by 60 metres, to try the splatter on. Its points
+// come in no order at all, which is the slowest case to draw.
 import cli
 import io
 import math { tau }
 import random
 import vectors { Vec3, vec3 }
 
-// Prints a LAS scan of an invented forest.
-data Options { points: u32 }
+// Prints a scan of an invented forest.
+data Options {
+  points: u32,
+  survey: Bool,   // use survey coordinates, with the plot's corner at 712000,9650000
+  text: Bool,     // print lines of x, y, z and intensity, in place of LAS
+  seed: u64 = 0,  // each seed measures other points of the same forest
+}
 
 Options is cli.Cli { points as "POINTS" }
 
@@ -26,9 +31,18 @@ fn main() -> u8 {
     for _ in 0..count { forest.plant(edit rng, height * (0.8 + 0.35 * rng.float())) }
   }
 
+  rng = random.new(options.seed)
+  corner = if options.survey { vec3(712_000.0, 9_650_000.0, 0.0) } else { vec3(0.0, 0.0, 0.0) }
   io.with_stdout(add => {
-    add(las_header(options.points))
-    for _ in 0..options.points { add(las_record(forest.measure(edit rng))) }
+    if not options.text { add(las_header(options.points, corner)) }
+    for _ in 0..options.points {
+      (position, intensity) = (forest.measure(edit rng), u16(rng.below(1 << 16)))
+      if options.text {
+        add(text_line(corner + position, intensity))
+      } else {
+        add(las_record(position, intensity))
+      }
+    }
   }) catch e {
     return io.report(1, "forest: {e}")
   }
@@ -80,29 +94,36 @@ fn Forest.measure(self, edit rng: random.Rng) -> Position {
     + axis.cross(way).normalize_or_zero().scale(limb.radius * (1.0 - 0.4 * along + buttress))
 }
 
-// LAS 1.2, point format 0, in millimetres.
-fn las_header(count: u32) -> List<u8> {
-  var header = List<u8>.filled(227, 0)
+fn text_line(position: Position, intensity: u16) -> Text {
+  "{position.x.to_fixed(3)} {position.y.to_fixed(3)} {position.z.to_fixed(3)} {intensity}\n"
+}
+
+// LAS 1.4, point format 6, in millimetres from `corner`.
+fn las_header(count: u32, corner: Position) -> List<u8> {
+  var header = List<u8>.filled(375, 0)
   header[..4].copy_from("LASF")
-  (header[24], header[25]) = (1, 2)
-  header.store_le16(94, 227)
-  header.store_le32(96, 227)
-  header.store_le16(105, 20)
-  header.store_le32(107, count)
-  for axis in 0..3 { header.store_le64(131 + 8 * axis, F64(0.001).bits()) }
-  for i, bound in [120.0, -20.0, 80.0, -20.0, 60.0, -5.0] {
-    header.store_le64(179 + 8 * i, bound.bits())
+  (header[24], header[25], header[104]) = (1, 4, 6)
+  header.store_le16(94, 375)
+  header.store_le32(96, 375)
+  header.store_le16(105, 30)
+  header.store_le64(247, count)
+  for axis, (offset, size) in [(corner.x, 100.0), (corner.y, 60.0), (corner.z, 40.0)] {
+    header.store_le64(131 + 8 * axis, F64(0.001).bits())
+    header.store_le64(155 + 8 * axis, offset.bits())
+    header.store_le64(179 + 16 * axis, (offset + size + 20.0).bits())
+    header.store_le64(187 + 16 * axis, (offset - 20.0).bits())
   }
 
   header
 }
 
-fn las_record(position: Position) -> [u8; 20] {
-  var record = [u8(0); 20]
+fn las_record(position: Position, intensity: u16) -> [u8; 30] {
+  var record = [u8(0); 30]
   for i, metres in [position.x, position.y, position.z] {
     millimetres = (1000.0 * metres).round().to_int() else panic("the plot is small")
     record.store_le32(4 * i, u32.wrap(millimetres))
   }
 
+  record.store_le16(12, intensity)
   record
 }
