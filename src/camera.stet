@@ -1,9 +1,8 @@
 // Where a point lands in the picture, and how large its dot is.
 import vectors { vec3 }
-import ./depth_buffer { Hit }
+import ./depth_buffer { Landings }
 import ./image { Frame, Side }
-import ./points { Points, Position }
-import ./sample
+import ./points { Points, Position, block_size }
 
 pub type Radius = Int where 0 <= it <= 255
 
@@ -81,41 +80,12 @@ pub fn Camera.section(
 }
 
 // The depth buffer has a margin, since a point just outside the picture may reach in with its dot.
-pub fn Camera.buffer_width(self) -> Size { @frame.width + 2 * @dots.max_radius }
+pub inline fn Camera.buffer_width(self) -> Size { @frame.width + 2 * @dots.max_radius }
 
 pub fn Camera.buffer_height(self) -> Size { @frame.height + 2 * @dots.max_radius }
 
-// Returns a hit for each point that's in view, on the cell of the buffer that holds its center.
-pub fn Camera.project(self, points: Points) -> List<Hit> {
-  count = points.xs.size
-  var cells = List.filled(count, 0), samples = List.filled(count, 0)
-  @locate(points.xs, points.ys, points.zs, edit cells, edit samples)
-
-  var hits = List<Hit>()
-  hits.reserve(count)
-  for i, cell in cells {
-    if cell >= 0 { hits.push(Hit { cell, sample: samples[i] }) }
-  }
-
-  hits
-}
-
-// Adding this to a whole number below it leaves that number in the float's low bits. AVX2 has no
-// instruction that converts to an Int.
-const two_to_the_52 = F64(1 << 52)
-
-// Finds each point's cell and sample, in a loop without branches so that it's vectorized. For a
-// point that's out of view, the cell is -1 and the sample means nothing.
-simd fn Camera.locate(
-  self,
-  xs: [F64],
-  ys: [F64],
-  zs: [F64],
-  edit cells: [Int],
-  edit samples: [Int],
-) {
-  require ys.size == xs.size, zs.size == xs.size, cells.size == xs.size, samples.size == xs.size
-
+// Finds the cell of the buffer that holds each point's center, and which of them are in view.
+pub simd fn Camera.project(self, points: Points, edit landings: Landings) {
   (columns, rows) = (F64(@buffer_width()), F64(@buffer_height()))
   (origin, right, down, forward, pixels_per_metre) =
     (@origin, @right, @down, @forward, @pixels_per_metre)
@@ -125,23 +95,53 @@ simd fn Camera.locate(
     :slab(thickness) => (thickness / 2.0, thickness)
   }
 
-  for i in 0..xs.size {
-    offset = vec3(xs[i], ys[i], zs[i]) - origin
-    depth = offset.dot(forward) + depth_offset
-    scale = pixels_per_metre / (if is_perspective { depth } else { 1.0 })
-    column = offset.dot(right) * scale + columns / 2.0
-    row = offset.dot(down) * scale + rows / 2.0
-    is_in_view = (0.0 <= depth)
-      & (depth <= max_depth)
-      & (0.0 <= column)
-      & (column < columns)
-      & (0.0 <= row)
-      & (row < rows)
-    cell = Int((row.floor() * columns + column.floor() + two_to_the_52).bits() & ((1 << 52) - 1))
-    cells[i] = if is_in_view { cell } else { -1 }
-    samples[i] = sample.pack(F32(depth), F32(zs[i]))
+  for group in 0..(points.count + 15) / 16 {
+    first = 16 * group
+    var depths = [0.0; 16], across = [0.0; 16], below = [0.0; 16]
+    for k in 0..16 {
+      offset = vec3(points.xs[first + k], points.ys[first + k], points.zs[first + k]) - origin
+      depths[k] = offset.dot(forward) + depth_offset
+      across[k] = offset.dot(right)
+      below[k] = offset.dot(down)
+    }
+
+    var scales = [pixels_per_metre; 16]
+    if is_perspective {
+      for k in 0..16 { scales[k] /= depths[k] }
+    }
+
+    for k in 0..16 {
+      across[k] = across[k] * scales[k] + columns / 2.0
+      below[k] = below[k] * scales[k] + rows / 2.0
+    }
+
+    for half in 0..2 {
+      var in_view: u8 = 0
+      for k in 0..8 {
+        (depth, column, row) = (depths[8 * half + k], across[8 * half + k], below[8 * half + k])
+        is_in_view = (0.0 <= depth)
+          & (depth <= max_depth)
+          & (0.0 <= column)
+          & (column < columns)
+          & (0.0 <= row)
+          & (row < rows)
+        in_view |= if is_in_view { u8(1) << k } else { 0 }
+      }
+
+      landings.marks[2 * group + half] = in_view
+    }
+
+    for k in 0..16 { landings.columns[first + k] = whole_pixels(across[k]) }
+    for k in 0..16 { landings.rows[first + k] = whole_pixels(below[k]) }
+    for k in 0..16 { landings.depths[first + k] = F32(depths[k]) }
+    for k in 0..16 { landings.heights[first + k] = F32(points.zs[first + k]) }
   }
+
+  for i in points.count..block_size { landings.marks[i / 8] &= ~(u8(1) << (i % 8)) }
 }
+
+// The limits only affect points that are out of view.
+inline fn whole_pixels(place: F64) -> u32 { u32(place.to_int_clamped(0, 1 << 17)) }
 
 // How wide a pixel is at that depth, in metres.
 pub fn Camera.pixel_size(self, depth: F64) -> F64 {

@@ -1,9 +1,27 @@
+import ./blocks { block_of }
+import ./depth_buffer { Hit }
+import ./sample
+
 const no_margin = Dots { diameter: 0.1, max_radius: 0 }
 const square = Frame { width: 100, height: 100 }
 
+// The hits that `project` finds, in a buffer that's all one band.
+fn projected(camera: Camera, positions: [Position]) -> List<Hit> {
+  var landings = Landings {}, hits = List<Hit>()
+  for block in positions.chunks(block_size) {
+    camera.project(block_of(block), edit landings)
+    landings.each_marked(i => hits.push(Hit {
+      cell: Int(landings.rows[i]) * camera.buffer_width() + landings.columns[i],
+      sample: sample.of(landings.depths[i], landings.heights[i]),
+    }))
+  }
+
+  hits
+}
+
 // The column, row and depth at which a point lands.
 fn landing(camera: Camera, x: F64, y: F64, z: F64) -> (Int, Int, F32)? {
-  hit = try camera.project(Points.of([vec3(x, y, z)])).first()
+  hit = try projected(camera, [vec3(x, y, z)]).first()
   (hit.cell % camera.buffer_width(), hit.cell / camera.buffer_width(), sample.depth(hit.sample))
 }
 
@@ -117,5 +135,5 @@ test "the vector loop agrees with the plain version" (
   dots = Dots { diameter: 0.1, max_radius }
   camera = if is_section { slab(dots) } else { looking_at(1.0, 3.0, -0.5, dots) }
   positions = places.map(((x, y, z)) => vec3(F64(x) / 8.0, F64(y) / 8.0, F64(z) / 8.0))
-  expect camera.project(Points.of(positions)) == project_plainly(camera, positions)
+  expect projected(camera, positions) == project_plainly(camera, positions)
 }

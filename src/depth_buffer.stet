@@ -1,8 +1,105 @@
 // The depth test, which is all that's remembered of a scan as it streams past.
+//
+// The cores share one buffer, which is cut into bands of rows that each have a lock. A core sorts
+// its hits into a bin for each band, and takes a band's lock only when that bin is full.
+import hint
+import masks
+import ./points { block_size }
 import ./sample { Sample }
 
-// A point that has landed on a cell of the buffer.
+pub const band_rows = 32
+
+// Where a block of points has landed. `marks` has a bit for each point that's to be drawn, and the
+// numbers of the others mean nothing.
+pub data Landings {
+  columns: [u32; block_size] = [0; block_size],
+  rows: [u32; block_size] = [0; block_size],
+  depths: [F32; block_size] = [0.0; block_size],
+  heights: [F32; block_size] = [0.0; block_size],
+  marks: [u8; block_size / 8] = [0; block_size / 8],
+}
+
+pub simd fn Landings.count(self) -> Int {
+  var count = 0
+  for word in 0..block_size / 64 { count += @marks.load_le64(8 * word).count_ones() }
+  count
+}
+
+pub inline fn Landings.each_marked(self, visit: fn(Int)) {
+  for word in 0..block_size / 64 {
+    var left = @marks.load_le64(8 * word)
+    while left != 0 {
+      visit(64 * word + masks.first_set_bit(left))
+      left = masks.clear_first_set_bit(left)
+    }
+  }
+}
+
+// A point that has landed on a cell of a band.
 pub data Hit { cell: Size, sample: Sample }
+
+pub port Buffer {
+  add(band: Int, hits: [Hit])
+  remove(band: Int) -> List<Sample>
+}
+
+// A band has no cells until something lands on it.
+pub locked type Band { size: Size, cells: List<Sample> = [] }
+
+pub fn new(width: Size, height: Size) -> List<Band> {
+  List.filled_by(height.ceil_div(band_rows), _ => Band { size: band_rows * width })
+}
+
+pub Band is Buffer {
+  fn add(edit self, _band: Int, hits: [Hit]) {
+    if @cells.is_empty() { @cells = List<Sample>.filled(@size, sample.empty) }
+    keep_nearest(edit @cells, hits)
+  }
+
+  fn remove(edit self, _band: Int) -> List<Sample> { @cells.take() }
+}
+
+const bin_size = 1024
+
+// The hits that one core has yet to add to the buffer. `ends` is where each bin's next one goes.
+pub type Bins { width: u32, hits: List<Hit>, ends: List<u32> }
+
+pub fn Bins.new(width: Size, height: Size) -> Bins {
+  count = height.ceil_div(band_rows)
+  Bins {
+    width: u32(width),
+    hits: List.filled(count * bin_size, Hit { cell: 0, sample: 0 }),
+    ends: List.filled_by(count, band => u32(band * bin_size)),
+  }
+}
+
+pub simd fn Bins.add(edit self, landings: Landings) {
+  width = Int(@width)
+  edit hits = @hits[..]
+  edit ends = @ends[..]
+  landings.each_marked(i => {
+    row = Int(landings.rows[i])
+    band = row / band_rows
+    end = Int(ends[band]) + 1
+    hits[end - 1] = Hit {
+      cell: row % band_rows * width + landings.columns[i],
+      sample: sample.of(landings.depths[i], landings.heights[i]),
+    }
+
+    ends[band] = u32(end)
+    if end % bin_size == 0 {
+      hint.cold_path()
+      Buffer.add(band, hits[end - bin_size..end])
+      ends[band] -= bin_size
+    }
+  })
+}
+
+pub fn Bins.flush(self) {
+  for band, end in @ends {
+    if end > band * bin_size { Buffer.add(band, @hits[band * bin_size..end]) }
+  }
+}
 
 // How many hits ahead a cell is fetched. A scan can land anywhere, and the buffer outgrows the
 // cache.

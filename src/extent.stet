@@ -5,13 +5,16 @@ data Range { low: F64 = F64.infinity(), high: F64 = -F64.infinity() }
 
 pub type Extent { count: Int, x: Range, y: Range, z: Range }
 
-pub fn Extent.of(points: Points) -> Extent {
-  Extent {
-    count: points.xs.size,
-    x: Range.of(points.xs),
-    y: Range.of(points.ys),
-    z: Range.of(points.zs),
-  }
+pub fn Extent.new() -> Extent { Extent { count: 0, x: Range {}, y: Range {}, z: Range {} } }
+
+pub fn Extent.add_points(edit self, points: Points) {
+  count = points.count
+  @add(Extent {
+    count,
+    x: Range.of(points.xs[..count]),
+    y: Range.of(points.ys[..count]),
+    z: Range.of(points.zs[..count]),
+  })
 }
 
 pub fn Extent.add(edit self, other: Extent) {

@@ -1,6 +1,6 @@
 // Scans in ASPRS LAS, versions 1.0 to 1.4, with any of the point formats 0 to 10.
 import vectors { vec3 }
-import ./points { Points, Position }
+import ./points { Points, Position, block_size }
 
 pub const signature = "LASF"
 
@@ -101,14 +101,61 @@ fn load_position(bytes: [u8]) -> Position {
   )
 }
 
-// Returns the points of whole records, without those that are withheld.
-pub fn Layout.decode(self, records: [u8]) -> Points {
+// Passes on the points of whole records, without those that are withheld.
+pub fn Layout.decode(self, records: [u8], use: fn(Points)) {
   require records.size % @record_size == 0
 
-  var points = Points.of([])
-  points.reserve(records.size / @record_size)
-  for at in 0..records.size by @record_size {
-    record = records[at..at + 16]
+  var points = Points {}
+  for block in records.chunks(block_size * @record_size) {
+    count = block.size / @record_size
+    if not (count % 8 == 0 and @decode_groups(block, count / 8, edit points)) {
+      @decode_each(block, edit points)
+    }
+
+    use(points)
+  }
+}
+
+// Decodes groups of eight records with vectors. Returns false if any should have been left out.
+simd fn Layout.decode_groups(self, block: [u8], groups: Int, edit points: Points) -> Bool {
+  require 0 <= groups <= block_size / 8, block.size == 8 * groups * @record_size
+
+  (size, scale, offset) = (@record_size, @scale, @offset)
+  var flags = [u32(0); 8]
+  for group in 0..groups {
+    (first, records) = (8 * group, block.chunk(group, 8 * size))
+    var xs = [u32(0); 8], ys = [u32(0); 8], zs = [u32(0); 8]
+    for k in 0..8 {
+      at = k * size
+      xs[k] = records.load_le32(at)
+      ys[k] = records.load_le32(at + 4)
+      zs[k] = records.load_le32(at + 8)
+      flags[k] |= records.load_le32(at + 12)
+    }
+
+    for k in 0..8 {
+      points.xs[first + k] = F64(i32.wrap(xs[k])) * scale.x + offset.x
+    }
+
+    for k in 0..8 {
+      points.ys[first + k] = F64(i32.wrap(ys[k])) * scale.y + offset.y
+    }
+
+    for k in 0..8 {
+      points.zs[first + k] = F64(i32.wrap(zs[k])) * scale.z + offset.z
+    }
+  }
+
+  points.count = 8 * groups
+  var any_flags: u32 = 0
+  for k in 0..8 { any_flags |= flags[k] }
+  ((any_flags >> 24) & @withheld_bit) == 0
+}
+
+fn Layout.decode_each(self, block: [u8], edit points: Points) {
+  points.count = 0
+  for at in 0..block.size by @record_size {
+    record = block[at..at + 16]
     if (record[15] & @withheld_bit) != 0 { continue }
     points.push(
       vec3(
@@ -118,6 +165,4 @@ pub fn Layout.decode(self, records: [u8]) -> Points {
       )
     )
   }
-
-  points
 }

@@ -1,8 +1,12 @@
+import ./blocks { positions_in }
 import ./las_writer { Record, las_file }
 
-fn points_in(file: [u8]) -> Points {
+fn points_in(file: [u8]) -> List<Position> {
   header = parse_header(file)
-  header.layout.decode(file[header.points_at..][..header.count * header.layout.record_size])
+  var found = List<Position>()
+  records = file[header.points_at..][..header.count * header.layout.record_size]
+  header.layout.decode(records, points => found.append(positions_in(points)))
+  found
 }
 
 test "every version and format reads back" (records: List<(i32, i32, i32)>) {
@@ -23,15 +27,29 @@ test "every version and format reads back" (records: List<(i32, i32, i32)>) {
   ] {
     file =
       las_file(records.map(((x, y, z)) => Record { x, y, z }), u8(minor), u8(format), u16(size))
-    expect points_in(file) == Points.of(expected)
+    expect points_in(file) == expected
   }
 }
 
 test "a withheld point is left out" {
   records = [Record { x: 0, y: 0, z: 4, flags: 0x80 }, Record { x: 0, y: 0, z: 8, flags: 0x04 }]
-  expect points_in(las_file(records, 0)).zs == [1.0, 2.0]
-  expect points_in(las_file(records, 2)).zs == [2.0]
-  expect points_in(las_file(records, 4, 6, 30)).zs == [1.0]
+  expect points_in(las_file(records, 0)).map(p => p.z) == [1.0, 2.0]
+  expect points_in(las_file(records, 2)).map(p => p.z) == [2.0]
+  expect points_in(las_file(records, 4, 6, 30)).map(p => p.z) == [1.0]
+}
+
+test "a withheld point is left out wherever it is in a block" {
+  gone = each(0, 7, 100, 255, 256, 519, 520)
+  records = List.filled_by(520, i => Record {
+    x: i32(i),
+    y: i32(-i),
+    z: i32(3 * i),
+    flags: if i == gone { 0x04 } else { 0xfb },
+  })
+
+  expect points_in(las_file(records, 4, 6, 30)) == records
+    .filter(p => p.x != gone)
+    .map(p => vec3(F64(p.x) / 4.0 + 1000.0, F64(p.y) / 4.0 + 2000.0, F64(p.z) / 4.0))
 }
 
 fn problem_with(at: Int, bytes: [u8]) -> Problem? {

@@ -3,12 +3,13 @@ import cli
 import io
 import system
 import ./camera { Camera }
+import ./depth_buffer { Buffer }
 import ./extent { Extent }
 import ./las
 import ./options { Command, Drawing, Scans }
 import ./outputs
 import ./points { Points }
-import ./render { Batch, Exposure, Style }
+import ./render { Exposure, Style }
 import ./scan
 import ./xyz
 
@@ -41,12 +42,8 @@ fn report(exit_code: u8, message: Str) -> u8 {
 fn run(command: Command) {
   match command {
     :info(scans) => {
-      extent = fold_scans(
-        scans,
-        Extent.of(Points.of([])),
-        Extent.of,
-        (edit all, take part) => all.add(part),
-      )
+      var extent = Extent.new()
+      for part in fold_scans(scans, Extent.new, Extent.add_points) { extent.add(part) }
       Console.print(extent.report())
     }
     :view(scans, view, drawing) => draw(scans, view.camera(drawing), view.style(drawing), drawing)
@@ -57,22 +54,29 @@ fn run(command: Command) {
 
 fn draw(scans: Scans, view: Camera, style: Style, drawing: Drawing) {
   outputs.check(drawing.out.path(), drawing.mask.path())
-  exposure = fold_scans(scans, Exposure.new(view), points => Batch.of(points, view), Exposure.add)
-  rendered = exposure.develop(view, style)
+  bands = depth_buffer.new(view.buffer_width(), view.buffer_height())
+  rendered = with Buffer = take bands {
+    exposures = fold_scans(
+      scans,
+      () => Exposure.new(view),
+      (edit exposure, points) => exposure.add(points, view),
+    )
+    render.develop(exposures, view, style)
+  }
+
   outputs.save(drawing.out.path(), rendered.picture, drawing.mask.path(), rendered.mask)
   Console.print(rendered.summary)
 }
 
 // Does what `scan.fold` does, for each scan in turn.
-fn fold_scans<S: Owned, R: Copy + Owned>(
+fn fold_scans<T: Copy + Owned>(
   scans: Scans,
-  take initial: S,
-  digest: concurrent fn(Points) -> R,
-  add: concurrent fn(edit S, take R),
-) -> S {
-  var total = initial
+  start: concurrent fn() -> T,
+  add: concurrent fn(edit T, Points),
+) -> List<T> {
+  var tallies = List<T>()
   for file in scans {
-    total = scan.fold(file.path(), total, digest, add) catch e {
+    tallies = scan.fold(file.path(), tallies, start, add) catch e {
       message = match e {
         io.Error(error) => error.unquoted()
         scan.Problem(problem) => "{file.text()}: {problem.message}"
@@ -84,5 +88,5 @@ fn fold_scans<S: Owned, R: Copy + Owned>(
     }
   }
 
-  total
+  tallies
 }

@@ -1,28 +1,26 @@
-// A batch of measured points. x runs east, y north and z up, in metres.
-import vectors { Vec3, vec3 }
+// A block of measured points. x runs east, y north and z up, in metres.
+import vectors { Vec3 }
 
 // A double, since survey coordinates run to millions of metres and are measured to a millimetre.
 pub type Position = Vec3<F64>
 
-// Each axis has a list of its own, so that a loop can work on several points at once.
-pub type Points {
-  pub readonly xs: List<F64> = [],
-  pub readonly ys: List<F64> = [],
-  pub readonly zs: List<F64> = [],
-} where xs.size == ys.size and ys.size == zs.size
+// A block stays in the fastest cache from the time that it's decoded until it has been projected.
+pub const block_size = 256
 
-pub fn Points.of(positions: [Position]) -> Points {
-  Points { xs: positions.map(p => p.x), ys: positions.map(p => p.y), zs: positions.map(p => p.z) }
+pub type Count = Int where 0 <= it <= block_size
+
+// Each axis has an array of its own, so that a loop can work on several points at once. What's
+// beyond `count` means nothing.
+pub data Points {
+  xs: [F64; block_size] = [0.0; block_size],
+  ys: [F64; block_size] = [0.0; block_size],
+  zs: [F64; block_size] = [0.0; block_size],
+  count: Count = 0,
 }
 
 pub inline fn Points.push(edit self, position: Position) {
-  @xs.push(position.x)
-  @ys.push(position.y)
-  @zs.push(position.z)
-}
+  require @count < block_size
 
-pub fn Points.reserve(edit self, count: Size) {
-  @xs.reserve(count)
-  @ys.reserve(count)
-  @zs.reserve(count)
+  (@xs[@count], @ys[@count], @zs[@count]) = (position.x, position.y, position.z)
+  @count += 1
 }

@@ -1,6 +1,6 @@
 // The stages of a drawing, from batches of points to the bytes of the two files.
 import ./camera { Camera }
-import ./depth_buffer { Hit }
+import ./depth_buffer { Bins, Buffer, Landings, band_rows }
 import ./disks
 import ./image { Image }
 import ./pinholes { Closed, Limits }
@@ -12,33 +12,44 @@ import ./shading { Heights }
 // With no `heights`, the color ramp spans those that are in view.
 pub data Style { limits: Limits, heights: Heights?, shade: F64 }
 
-// A batch of points, once it has been through the camera.
-pub type Batch { hits: List<Hit>, point_count: Size }
-
-// All that's kept while the scans stream past. Its size is set by the camera alone.
-pub type Exposure { centers: List<Sample>, point_count: Int = 0, hit_count: Int = 0 }
+// What a core keeps while the scans stream past. Its size is set by the camera alone.
+pub type Exposure {
+  landings: Landings = Landings {},
+  bins: Bins,
+  point_count: Int = 0,
+  hit_count: Int = 0,
+}
 
 pub data Rendered { picture: List<u8>, mask: List<u8>, summary: Text }
 
-pub fn Batch.of(points: Points, camera: Camera) -> Batch {
-  Batch { hits: camera.project(points), point_count: points.xs.size }
-}
-
 pub fn Exposure.new(camera: Camera) -> Exposure {
-  Exposure {
-    centers: List<Sample>.filled(camera.buffer_width() * camera.buffer_height(), sample.empty),
+  Exposure { bins: Bins.new(camera.buffer_width(), camera.buffer_height()) }
+}
+
+pub fn Exposure.add(edit self, points: Points, camera: Camera) {
+  camera.project(points, edit @landings)
+  @point_count += points.count
+  @hit_count += @landings.count()
+  @bins.add(@landings)
+}
+
+pub fn develop(take exposures: List<Exposure>, camera: Camera, style: Style) -> Rendered {
+  var point_count = 0, hit_count = 0
+  for exposure in take exposures {
+    exposure.bins.flush()
+    point_count += exposure.point_count
+    hit_count += exposure.hit_count
   }
-}
 
-pub fn Exposure.add(edit self, take batch: Batch) {
-  depth_buffer.keep_nearest(edit @centers, batch.hits)
-  @point_count += batch.point_count
-  @hit_count += batch.hits.size
-}
+  var centers = List<Sample>()
+  for band in 0..camera.buffer_height().ceil_div(band_rows) {
+    centers.append(Buffer.remove(band))
+    centers.grow_to((band + 1) * band_rows * camera.buffer_width(), sample.empty)
+  }
 
-pub fn Exposure.develop(take self, camera: Camera, style: Style) -> Rendered {
-  counts = "points {@point_count}\nin view {@hit_count}"
-  closed = close_pinholes(stamp_disks(@centers, camera), style.limits)
+  centers.truncate(camera.buffer_width() * camera.buffer_height())
+  counts = "points {point_count}\nin view {hit_count}"
+  closed = close_pinholes(stamp_disks(centers, camera), style.limits)
 
   // If nothing is in view, then no pixel takes a color from the ramp.
   heights = style.heights

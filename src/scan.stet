@@ -2,11 +2,14 @@
 import cores
 import io
 import ./las
-import ./points { Points }
+import ./points { Points, block_size }
 import ./xyz
 
-// A piece and its points fit in a core's cache.
+// This much is read at a time, which fits in a core's cache.
 const piece_bytes = 1 << 18
+
+// A core reads up to this much of a file before it asks for more.
+const max_span_bytes = 1 << 25
 
 pub table Problem | message: LogLine {
   empty           | "it's empty"
@@ -27,26 +30,52 @@ type Piece =
   | records(bytes: List<u8>, layout: las.Layout)
   | unread_records(at: Int, size: Int, layout: las.Layout)
 
-// Calls `digest` on each batch of points, on all cores, and `add` on its results one at a time. It
-// fails unless it has read the whole scan. With no `path`, it reads standard input.
-pub fn fold<S: Owned, R: Copy + Owned>(
+// Holds each tally between one piece and the next.
+port Idle<T: Owned> {
+  push(take tally: T)
+  pop() -> T?
+  remove_all() -> List<T>
+}
+
+locked type Shelf<T: Owned> { tallies: List<T> }
+
+Shelf<T> is Idle<T> {
+  fn push(edit self, take tally: T) { @tallies.push(tally) }
+
+  fn pop(edit self) -> T? { @tallies.pop() }
+
+  fn remove_all(edit self) -> List<T> { @tallies.take() }
+}
+
+// Adds each block of points to one of the tallies, on all cores. A core that finds them all in use
+// starts another. It fails unless it has read the whole scan. With no `path`, it reads standard
+// input.
+pub fn fold<T: Copy + Owned>(
   path: Path?,
-  take initial: S,
-  digest: concurrent fn(Points) -> R,
-  add: concurrent fn(edit S, take R),
-) -> S {
+  take tallies: List<T>,
+  start: concurrent fn() -> T,
+  add: concurrent fn(edit T, Points),
+) -> List<T> {
   file = if path is some(named) { io.open(named) } else { none }
   reader = if file is some(opened) { opened.reader() } else { io.stdin() }
   can_seek = file is not none and reader.size() is not none
-  (total, _) = cores.fold_stream(
-    Source.open(reader, can_seek),
-    Source.next,
-    :in_order,
-    initial,
-    piece => digest(piece.points(file)),
-    add,
-  )
-  total
+  source = Source.open(reader, can_seek)
+  with Idle<T> = Shelf { tallies } {
+    _ = cores.fold_stream(
+      source,
+      Source.next,
+      :in_order,
+      0,
+      piece => {
+        var tally = Idle<T>.pop() else start()
+        piece.decode(file, points => add(edit tally, points))
+        Idle<T>.push(tally)
+        0
+      },
+      (edit _, take _) => {},
+    )
+    Idle<T>.remove_all()
+  }
 }
 
 fn Source.open(take reader: io.Reader, can_seek: Bool) -> Source {
@@ -94,7 +123,8 @@ fn Source.next_records(edit self, left: Size, header: las.Header) -> Piece? {
     return none
   }
 
-  count = min(left, piece_bytes / record_size)
+  wanted = if @can_seek { span_bytes(left.saturating_mul(record_size)) } else { piece_bytes }
+  count = min(left, wanted / record_size)
   (at, size) = (@reader.position(), count * record_size)
   @rest = :records(left - count, header)
   if @can_seek {
@@ -112,13 +142,29 @@ fn Source.take_bytes(edit self, size: Int) -> List<u8> {
   bytes
 }
 
-fn Piece.points(self, file: io.File?) -> Points {
+// Spans shrink toward the end of a file, so that the cores finish together.
+fn span_bytes(left: Int) -> Int { (left / 8).clamp(4 * piece_bytes, max_span_bytes) }
+
+fn Piece.decode(self, file: io.File?, use: fn(Points)) {
   match self {
-    :lines(bytes, first_number) => xyz.parse(bytes, first_number)
-    :records(bytes, layout) => layout.decode(bytes)
+    :lines(bytes, first_number) => xyz.parse(bytes, first_number, use)
+    :records(bytes, layout) => layout.decode(bytes, use)
     :unread_records(at, size, layout) => {
       some(opened) = file else panic("only a file's pieces are left unread")
-      layout.decode(opened.read_exact(at, size) else fail las.Problem.cut_short)
+      read_records(opened, at, size, layout, use)
     }
+  }
+}
+
+fn read_records(file: io.File, at: Int, size: Int, layout: las.Layout, use: fn(Points)) {
+  // Full blocks are the quickest to decode.
+  fitting = piece_bytes / layout.record_size
+  step = (if fitting < block_size { fitting } else { fitting - fitting % block_size })
+    * layout.record_size
+  var buffer = List<u8>.filled(min(step, size), 0)
+  for done in 0..size by step {
+    edit records = buffer[..min(step, size - done)]
+    if file.read_at(at + done, edit records) < records.size { fail las.Problem.cut_short }
+    layout.decode(records, use)
   }
 }

@@ -1,7 +1,7 @@
 // Scans as text: a line of x, y and z for each point, separated by blanks or by commas. Further
 // columns are ignored, as are blank lines, comments and a line that names the columns.
 import vectors { vec3 }
-import ./points { Points, Position }
+import ./points { Points, Position, block_size }
 
 pub data BadLine { number: Int }
 
@@ -9,8 +9,8 @@ const blanks = ascii_set(" \t\r")
 const separators = ascii_set(" \t\r,")
 
 // `text` is whole lines, of which the first has the number `first_line`.
-pub fn parse(text: [u8], first_line: Int) -> Points {
-  var points = Points.of([]), number = first_line
+pub fn parse(text: [u8], first_line: Int, use: fn(Points)) {
+  var points = Points {}, number = first_line
   for line in text.split('\n') {
     // If lines end with CR alone, all but the first would pass for further columns.
     if line.trim_end().has('\r') { fail BadLine { number } }
@@ -21,9 +21,13 @@ pub fn parse(text: [u8], first_line: Int) -> Points {
     }
 
     number += 1
+    if points.count == block_size {
+      use(points)
+      points.count = 0
+    }
   }
 
-  points
+  use(points)
 }
 
 fn parse_point(line: [u8]) -> Position? {
