@@ -59,7 +59,7 @@ pub Band is Buffer {
   fn remove(edit self, _band: Int) -> List<Sample> { @cells.take() }
 }
 
-const bin_size = 1024
+const bin_size = 256
 
 // The hits that one core has yet to add to the buffer. `ends` is where each bin's next one goes.
 pub type Bins { width: u32, hits: List<Hit>, ends: List<u32> }
@@ -87,6 +87,7 @@ pub simd fn Bins.add(edit self, landings: Landings) {
     }
 
     ends[band] = u32(end)
+    hits.prefetch(end + 4)
     if end % bin_size == 0 {
       hint.cold_path()
       Buffer.add(band, hits[end - bin_size..end])
@@ -110,11 +111,10 @@ pub fn keep_nearest(edit cells: [Sample], hits: [Hit]) {
   claim cells.size == old cells.size
   claim every cell in 0..cells.size { is_nearest(cells[cell], cell, (old cells)[cell], hits) }
 
+  for hit in hits.first_items(prefetch_distance) { cells.prefetch(hit.cell) }
   for index, hit in hits {
     if hits.get(index + prefetch_distance) is some(later) { cells.prefetch(later.cell) }
-
-    // Most hits lose, and not storing those lets the cores share the cache line.
-    if hit.sample < cells[hit.cell] { cells[hit.cell] = hit.sample }
+    cells[hit.cell] = min(cells[hit.cell], hit.sample)
   }
 }
 

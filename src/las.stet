@@ -123,14 +123,14 @@ simd fn Layout.decode_groups(self, block: [u8], groups: Int, edit points: Points
   (size, scale, offset) = (@record_size, @scale, @offset)
   var flags = [u32(0); 8]
   for group in 0..groups {
-    (first, records) = (8 * group, block.chunk(group, 8 * size))
+    first = 8 * group
     var xs = [u32(0); 8], ys = [u32(0); 8], zs = [u32(0); 8]
     for k in 0..8 {
-      at = k * size
-      xs[k] = records.load_le32(at)
-      ys[k] = records.load_le32(at + 4)
-      zs[k] = records.load_le32(at + 8)
-      flags[k] |= records.load_le32(at + 12)
+      at = (first + k) * size
+      xs[k] = block.load_le32(at)
+      ys[k] = block.load_le32(at + 4)
+      zs[k] = block.load_le32(at + 8)
+      flags[k] |= block.load_le32(at + 12)
     }
 
     for k in 0..8 {

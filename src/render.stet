@@ -8,6 +8,7 @@ import ./png
 import ./points { Points }
 import ./sample { Sample }
 import ./shading { Heights }
+import ./sieve { Sieve }
 
 // With no `heights`, the color ramp spans those that are in view.
 pub data Style { limits: Limits, heights: Heights?, shade: F64 }
@@ -15,6 +16,7 @@ pub data Style { limits: Limits, heights: Heights?, shade: F64 }
 // What a core keeps while the scans stream past. Its size is set by the camera alone.
 pub type Exposure {
   landings: Landings = Landings {},
+  sieve: Sieve?,
   bins: Bins,
   point_count: Int = 0,
   hit_count: Int = 0,
@@ -23,13 +25,17 @@ pub type Exposure {
 pub data Rendered { picture: List<u8>, mask: List<u8>, summary: Text }
 
 pub fn Exposure.new(camera: Camera) -> Exposure {
-  Exposure { bins: Bins.new(camera.buffer_width(), camera.buffer_height()) }
+  Exposure {
+    sieve: Sieve.new(camera.buffer_width(), camera.buffer_height()),
+    bins: Bins.new(camera.buffer_width(), camera.buffer_height()),
+  }
 }
 
 pub fn Exposure.add(edit self, points: Points, camera: Camera) {
   camera.project(points, edit @landings)
   @point_count += points.count
   @hit_count += @landings.count()
+  if edit @sieve is some(filter) { filter.sift(edit @landings) }
   @bins.add(@landings)
 }
 
