@@ -21,3 +21,5 @@ pub inline fn Image.at(self, x: Int, y: Int) -> Sample {
     sample.empty
   }
 }
+
+pub inline fn Image.row(self, y: Int) -> [Sample] { @samples.chunk(y, @frame.width) }

@@ -1,10 +1,13 @@
 // Closes the small holes in a surface through which the background, or nothing, shows.
 //
 // Each gap is judged whole, and on the measured image, so one fill never leads to another.
-import ./flood
+import parallel
+import ./depth_buffer { Hit, band_rows }
+import ./flood { Flood }
 import ./gaps
 import ./image { Image }
 import ./sample { Sample }
+import ./suspects
 
 pub type Gap = Int where 0 <= it <= 65_535
 
@@ -43,14 +46,51 @@ pub fn close(measured: Image, limits: Limits) -> Closed {
   // A pixel is only ever replaced by something nearer.
   claim every i in 0..measured.samples.size { result.image.samples[i] <= measured.samples[i] }
 
-  var samples = flood.rims(measured, limits.max_gap)
-  for i, own in measured.samples {
-    is_filled = samples[i] < own and is_background(own, samples[i], limits.min_jump)
-    if not is_filled { samples[i] = own }
+  var samples = copy measured.samples
+  for band, fills in find_fills(measured, limits) {
+    for fill in fills {
+      edit own = samples[band * band_rows * measured.frame.width + fill.cell]
+      own = min(own, fill.sample)
+    }
   }
 
   mask = List.filled_by(samples.size, i => samples[i] != measured.samples[i])
   Closed { image: Image { frame: measured.frame, samples }, mask }
+}
+
+// Returns what to fill in, for each band.
+fn find_fills(measured: Image, limits: Limits) -> List<List<Hit>> {
+  height = measured.frame.height
+  if limits.max_gap == 0 { return List.filled(height.ceil_div(band_rows), List<Hit>()) }
+
+  // A strip's floods reach up to the limit beyond it, so thinner strips would repeat much work.
+  rows = max(4 * (limits.max_gap + 1), 64).round_up(band_rows)
+  var fills = List<List<Hit>>()
+  strips = parallel.filled_by(height.ceil_div(rows), strip => {
+    fills_in_strip(measured, strip * rows, min((strip + 1) * rows, height), limits)
+  })
+
+  for strip in take strips { fills.append(strip) }
+  fills
+}
+
+fn fills_in_strip(measured: Image, top: Size, end: Size, limits: Limits) -> List<List<Hit>> {
+  (max_gap, min_jump) = (limits.max_gap, limits.min_jump)
+  bottom = min(end + max_gap, measured.frame.height) - 1
+  var water = Flood.new(measured, max(top - max_gap, 0), bottom, max_gap)
+  var fills = List.filled((end - top).ceil_div(band_rows), List<Hit>())
+  suspects.find(measured, top, end, max_gap, min_jump, suspect => {
+    water.settle(measured, suspect, (pixel, rim) => {
+      (x, y) = (Int(pixel.x), Int(pixel.y))
+      own = measured.at(x, y)
+      if top <= y < end and rim < own and is_background(own, rim, min_jump) {
+        cell = y % band_rows * measured.frame.width + x
+        fills[(y - top) / band_rows].push(Hit { cell, sample: rim })
+      }
+    })
+  })
+
+  fills
 }
 
 inline fn is_background(pixel: Sample, surface: Sample, min_jump: F64) -> Bool {

@@ -1,5 +1,6 @@
 import random
 import ./image { Frame }
+import ./whole_flood
 
 // A digit is a depth in metres, and a dot is an empty pixel.
 fn image_of(rows: [Str]) -> Image {
@@ -150,4 +151,38 @@ test "gaps of any shape are judged whole" (seed: u64, min_jump: SmallJump) {
   frame = Frame { width: 1 + rng.below(12), height: 1 + rng.below(12) }
   limits = Limits { max_gap: rng.below(9), min_jump: F64(min_jump) }
   expect_plain_result(holed_wall(frame, seed), limits)
+}
+
+fn expect_whole_flood_result(measured: Image, limits: Limits) {
+  rims = whole_flood.rims(measured, limits.max_gap)
+  var expected = copy measured.samples
+  for i, rim in rims {
+    if F64(sample.depth(expected[i]) - sample.depth(rim)) > limits.min_jump { expected[i] = rim }
+  }
+
+  expect close(measured, limits).image.samples == expected
+}
+
+test "gaps are judged whole across strips and tiles" (
+  seed: u64,
+  is_tall: Bool,
+  min_jump: SmallJump,
+) {
+  var rng = random.new(seed)
+  (long, short) = (250 + rng.below(30), 3 + rng.below(10))
+  frame = if is_tall {
+    Frame { width: short, height: long }
+  } else {
+    Frame { width: long, height: short }
+  }
+
+  limits = Limits { max_gap: [1, 2, 3, 5, 15, 20, 300][rng.below(7)], min_jump: F64(min_jump) }
+  expect_whole_flood_result(holed_wall(frame, seed), limits)
+}
+
+test "a slit that crosses into the next strip is measured in full" {
+  (top, length) = (each(58..=64), each(5, 6))
+  rows = List<Str>.filled_by(72, y => if top <= y < top + length { "191" } else { "111" })
+  expect after_closing(rows, 5)
+    == (if length == 5 { image_of(["111"; 72]) } else { image_of(rows) })
 }
