@@ -3,6 +3,7 @@ import ./camera { Camera }
 import ./depth_buffer { Bins, Buffer, Landings, band_rows }
 import ./disks
 import ./image { Image }
+import ./painter
 import ./pinholes { Closed, Limits }
 import ./png
 import ./points { Points }
@@ -61,13 +62,27 @@ pub fn develop(take exposures: List<Exposure>, camera: Camera, style: Style) -> 
   heights = style.heights
     else shading.visible_heights(closed.image)
     else Heights { low: 0.0, high: 0.0 }
+  var pixels = List<u8>.filled(3 * closed.image.samples.size, 0)
+  row_size = 3 * camera.frame.width
+  pixels.parallel_chunks(band_rows * row_size, (start, edit band) => {
+    var done = 0
+    painter.paint(
+      closed.image,
+      start / row_size,
+      (start + band.size) / row_size,
+      camera,
+      heights,
+      style.shade,
+      row => {
+        band.chunk(done, row_size).copy_from(row)
+        done += 1
+      },
+    )
+  })
+
   filled_count = closed.mask.count(is_filled => is_filled)
   Rendered {
-    picture: png.encode(
-      camera.frame,
-      :rgb,
-      shading.paint(closed.image, camera, heights, style.shade),
-    ),
+    picture: png.encode(camera.frame, :rgb, pixels),
     mask: png.encode(camera.frame, :gray, closed.mask.map(is_filled => if is_filled {
       u8(255)
     } else {

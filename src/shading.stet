@@ -8,10 +8,10 @@ pub data Heights { low: F64, high: F64 }
 
 type Color = [F64; 3]
 
-const background: Color = [16.0, 20.0, 32.0]
+pub const background: Color = [16.0, 20.0, 32.0]
 
 // From bare earth, through shrubs and mid-story, to the canopy and the crowns that rise above it.
-const ramp: [Color; 9] = [
+pub const ramp: [Color; 9] = [
   [164.0, 120.0, 88.0],
   [72.0, 156.0, 96.0],
   [44.0, 160.0, 160.0],
@@ -25,10 +25,10 @@ const ramp: [Color; 9] = [
 
 // A step in depth of this many times its width counts as half of an edge. Gentler ones are mostly
 // the slope of one surface.
-const half_edge = 24.0
+pub const half_edge = 24.0
 
 // Deep shadow keeps this much light, so that a point that's seen through a gap isn't taken for sky.
-const min_light = 0.2
+pub const min_light = 0.2
 
 // Each neighbor's place and distance. The adjacent ones draw a sharp outline, and the others a soft
 // shadow, which sets a whole crown off from the one behind it.
@@ -64,22 +64,24 @@ pub fn visible_heights(image: Image) -> Heights? {
   }
 }
 
-// Returns red, green and blue bytes for each pixel. A `strength` of 0 darkens nothing.
-pub fn paint(image: Image, camera: Camera, heights: Heights, strength: F64) -> List<u8> {
-  width = image.frame.width
-  var pixels = List<u8>.filled(3 * image.samples.size, 0)
-  pixels.parallel_chunks(3 * width, (start, edit row) => {
-    y = start / (3 * width)
-    for x in 0..width {
-      color = color_of(image.at(x, y), heights)
-      light = light_at(image, x, y, camera, strength)
-      for channel in 0..3 {
-        row[3 * x + channel] = u8((color[channel] * light + 0.5).to_int_clamped(0, 255))
-      }
-    }
-  })
+// Returns a pixel's red, green and blue. A `strength` of 0 darkens nothing. The painter has a
+// vector version of this, which has to change with it.
+pub fn shade(
+  image: Image,
+  x: Int,
+  y: Int,
+  camera: Camera,
+  heights: Heights,
+  strength: F64,
+) -> [u8; 3] {
+  color = color_of(image.at(x, y), heights)
+  light = light_at(image, x, y, camera, strength)
+  var pixel = [u8(0); 3]
+  for channel in 0..3 {
+    pixel[channel] = u8((color[channel] * light + 0.5).to_int_clamped(0, 255))
+  }
 
-  pixels
+  pixel
 }
 
 inline fn color_of(seen: Sample, heights: Heights) -> Color {

@@ -11,7 +11,8 @@ fn row_of(points: [(F32, F32)]) -> Image {
 fn painted(image: Image, strength: F64 = 1.0) -> List<List<u8>> {
   dots = Dots { diameter: 0.0, max_radius: 0 }
   view = Camera.section(vec3(0.0, 0.0, 1.0), vec3(1.0, 0.0, 0.0), 50.0, 100, dots)
-  paint(image, view, Heights { low: 0.0, high: 40.0 }, strength).chunks(3).map(color => copy color)
+  heights = Heights { low: 0.0, high: 40.0 }
+  List.filled_by(image.frame.width, x => shade(image, x, 0, view, heights, strength).list())
 }
 
 test "color follows height, and stops at the ends of the ramp" {
