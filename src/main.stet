@@ -55,7 +55,7 @@ fn run(command: Command) {
 fn draw(scans: Scans, view: Camera, style: Style, drawing: Drawing) {
   outputs.check(drawing.out.path(), drawing.mask.path())
   bands = depth_buffer.new(view.buffer_width(), view.buffer_height())
-  rendered = with Buffer = take bands {
+  developed = with Buffer = take bands {
     exposures = fold_scans(
       scans,
       () => Exposure.new(view),
@@ -64,8 +64,12 @@ fn draw(scans: Scans, view: Camera, style: Style, drawing: Drawing) {
     render.develop(exposures, view, style)
   }
 
-  outputs.save(drawing.out.path(), rendered.picture, drawing.mask.path(), rendered.mask)
-  Console.print(rendered.summary)
+  outputs.save(drawing.out.path(), drawing.mask.path(), (output, take out) => match output {
+    :picture => developed.write_picture(out)
+    :mask => developed.write_mask(out)
+  })
+
+  Console.print(developed.summary)
 }
 
 // Does what `scan.fold` does, for each scan in turn.

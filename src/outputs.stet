@@ -1,6 +1,9 @@
 // Saves a picture and its mask, without harming a scan or leaving a pair that doesn't match.
+import file_changes { Writer }
 import io
 import ./png
+
+pub type Output = picture | mask
 
 pub type Refusal = same_file | not_a_picture(name: Text)
 
@@ -29,11 +32,20 @@ fn check_replaceable(path: Path) {
 
 // Two files can't be replaced at once. So the mask is emptied first, and if the run stops partway,
 // an empty mask shows that, where an old one would vouch for the wrong picture.
-pub fn save(picture: Path, picture_bytes: [u8], mask: Path, mask_bytes: [u8]) {
+pub fn save(picture: Path, mask: Path, write: fn(Output, take Writer) -> Writer fails io.Error) {
   io.save(mask, [])
 
   // Two spellings of a new file's name can only be found to be the same once it exists.
   if io.is_same_file(picture, mask) { fail Refusal.same_file }
-  io.save(picture, picture_bytes)
-  io.save(mask, mask_bytes)
+  save_one(picture, (take out) => write(:picture, out))
+  save_one(mask, (take out) => write(:mask, out))
+}
+
+fn save_one(path: Path, write: fn(take Writer) -> Writer fails io.Error) {
+  // A Writer can't write to /dev/null, which is the only device that `save_with` accepts.
+  if io.stat(path) is some(stat) and stat.kind is not :file {
+    return io.save_with(path, _ => {})
+  }
+
+  file_changes.save_by_writer(path, (edit out) => { out = write(out.take()) })
 }

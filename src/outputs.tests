@@ -14,10 +14,15 @@ fn mask_is_right_or_empty() -> Bool {
   Fs.files.get("mask") is some(mask) and (mask.is_empty() or Fs.files.get("picture") == mask)
 }
 
+fn write_new(_output: Output, take out: Writer) -> Writer {
+  out.add("new")
+  out
+}
+
 test "whatever fails, a picture is never beside another picture's mask" {
   always(mask_is_right_or_empty, () => {
     simulate(() => sim.with_crashes(() => {
-      save("picture", "new", "mask", "new") catch _ { return }
+      save("picture", "mask", write_new) catch _ { return }
       expect Fs.files.get("mask") == copy "new".bytes
     }))
 

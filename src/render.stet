@@ -1,4 +1,5 @@
 // The stages of a drawing, from batches of points to the bytes of the two files.
+import file_changes { Writer }
 import ./camera { Camera }
 import ./depth_buffer { Bins, Buffer, Landings, band_rows }
 import ./disks
@@ -23,7 +24,14 @@ pub type Exposure {
   hit_count: Int = 0,
 }
 
-pub data Rendered { picture: List<u8>, mask: List<u8>, summary: Text }
+// A picture that only has to be colored, which is done as it's saved.
+pub type Developed {
+  closed: Closed,
+  camera: Camera,
+  heights: Heights,
+  shade: F64,
+  pub readonly summary: Text,
+}
 
 pub fn Exposure.new(camera: Camera) -> Exposure {
   Exposure {
@@ -40,7 +48,7 @@ pub fn Exposure.add(edit self, points: Points, camera: Camera) {
   @bins.add(@landings)
 }
 
-pub fn develop(take exposures: List<Exposure>, camera: Camera, style: Style) -> Rendered {
+pub fn develop(take exposures: List<Exposure>, camera: Camera, style: Style) -> Developed {
   var point_count = 0, hit_count = 0
   for exposure in take exposures {
     exposure.bins.flush()
@@ -62,34 +70,37 @@ pub fn develop(take exposures: List<Exposure>, camera: Camera, style: Style) -> 
   heights = style.heights
     else shading.visible_heights(closed.image)
     else Heights { low: 0.0, high: 0.0 }
-  var pixels = List<u8>.filled(3 * closed.image.samples.size, 0)
-  row_size = 3 * camera.frame.width
-  pixels.parallel_chunks(band_rows * row_size, (start, edit band) => {
-    var done = 0
-    painter.paint(
-      closed.image,
-      start / row_size,
-      (start + band.size) / row_size,
-      camera,
-      heights,
-      style.shade,
-      row => {
-        band.chunk(done, row_size).copy_from(row)
-        done += 1
-      },
-    )
-  })
-
   filled_count = closed.mask.count(is_filled => is_filled)
-  Rendered {
-    picture: png.encode(camera.frame, :rgb, pixels),
-    mask: png.encode(camera.frame, :gray, closed.mask.map(is_filled => if is_filled {
-      u8(255)
-    } else {
-      0
-    })),
+  Developed {
+    closed,
+    camera,
+    heights,
+    shade: style.shade,
     summary: "{counts}\nfilled pixels {filled_count}",
   }
+}
+
+pub fn Developed.write_picture(self, take out: Writer) -> Writer {
+  png.encode(@camera.frame, :rgb, out, Writer.add, (top, end, edit compressor) => {
+    painter.paint(
+      @closed.image,
+      top,
+      end,
+      @camera,
+      @heights,
+      @shade,
+      row => compressor.add_row(row),
+    )
+  })
+}
+
+pub fn Developed.write_mask(self, take out: Writer) -> Writer {
+  png.encode(@camera.frame, :gray, out, Writer.add, (top, end, edit compressor) => {
+    for y in top..end {
+      compressor.add_row(@closed.mask.chunk(y, @camera.frame.width)
+        .map(is_filled => if is_filled { u8(255) } else { 0 }))
+    }
+  })
 }
 
 // These take their input so that it's freed as they return, and at most two images are ever alive.

@@ -22,6 +22,9 @@ printf '1 2 3\n4 5 6\n' > in
 expect_exit 0 "$PROGRAM" info in
 expect_text out 'points 2'
 
+expect_exit 0 "$PROGRAM" view in --eye 0,0,50 --target 0,0,0 -o p.png -m /dev/null
+expect_text out 'in view 2'
+
 expect_exit 1 "$PROGRAM" info missing
 expect_text err 'no such file or folder'
 
