@@ -3,6 +3,7 @@ import file_changes { Writer }
 import ./camera { Camera }
 import ./depth_buffer { Bins, Buffer, Landings, band_rows }
 import ./disks
+import ./heights { visible }
 import ./image { Image }
 import ./painter
 import ./pinholes { Closed, Limits }
@@ -67,9 +68,7 @@ pub fn develop(take exposures: List<Exposure>, camera: Camera, style: Style) -> 
   closed = close_pinholes(stamp_disks(centers, camera), style.limits)
 
   // If nothing is in view, then no pixel takes a color from the ramp.
-  heights = style.heights
-    else shading.visible_heights(closed.image)
-    else Heights { low: 0.0, high: 0.0 }
+  heights = style.heights else visible(closed.image) else Heights { low: 0.0, high: 0.0 }
   filled_count = closed.mask.count(is_filled => is_filled)
   Developed {
     closed,

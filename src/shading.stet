@@ -47,23 +47,6 @@ const neighbors: [(Int, Int, F64); 12] = [
   (0, 6, 6.0),
 ]
 
-// The range of the heights that are in view, or none if nothing is. It leaves out a hundredth of
-// the pixels at each end, so that a bird or a stray echo doesn't use up the ramp.
-pub fn visible_heights(image: Image) -> Heights? {
-  var heights = List<u32>()
-  for seen in image.samples {
-    if seen != sample.empty { heights.push(sample.height(seen).ordered_bits()) }
-  }
-
-  if heights.is_empty() { return none }
-  heights.sort_by_int(bits => Int(bits))
-  strays = heights.size / 100
-  Heights {
-    low: F64(F32.from_ordered_bits(heights[strays])),
-    high: F64(F32.from_ordered_bits(heights[heights.size - 1 - strays])),
-  }
-}
-
 // Returns a pixel's red, green and blue. A `strength` of 0 darkens nothing. The painter has a
 // vector version of this, which has to change with it.
 pub fn shade(

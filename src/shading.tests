@@ -1,5 +1,6 @@
 import vectors { vec3 }
 import ./camera { Dots }
+import ./heights { visible }
 import ./image { Frame }
 
 fn row_of(points: [(F32, F32)]) -> Image {
@@ -40,10 +41,10 @@ test "a strength of 0 darkens nothing" {
 test "an empty image is all background, and has no heights" {
   blank = Image { frame: Frame { width: 2, height: 1 }, samples: [sample.empty, sample.empty] }
   expect painted(blank) == [[16, 20, 32], [16, 20, 32]]
-  expect visible_heights(blank) is none
+  expect visible(blank) is none
 }
 
 test "a stray point doesn't stretch the ramp" {
   heights = List.filled_by(200, i => (F32(1.0), if i == 7 { F32(900.0) } else { F32(i % 4 - 1) }))
-  expect visible_heights(row_of(heights)) == Heights { low: -1.0, high: 2.0 }
+  expect visible(row_of(heights)) == Heights { low: -1.0, high: 2.0 }
 }
