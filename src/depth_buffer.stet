@@ -4,10 +4,9 @@
 // its hits into a bin for each band, and takes a band's lock only when that bin is full.
 import hint
 import masks
+import ./image { band_rows }
 import ./points { block_size }
 import ./sample { Sample }
-
-pub const band_rows = 32
 
 // Where a block of points has landed. `marks` has a bit for each point that's to be drawn, and the
 // numbers of the others mean nothing.

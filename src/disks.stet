@@ -3,46 +3,249 @@
 // Of the points whose centers share a pixel, the nearest has the largest dot, and so hides the
 // others completely. Stamping only that one, once the scan has ended, makes the same picture as
 // stamping every point would, and the work no longer depends on how many points there were.
-import ./camera { Camera }
-import ./image { Image }
+//
+// The picture is stamped a tile at a time, in layers from the largest dots to the smallest. Each
+// layer is behind those before it, so it can skip the dots that touch no pixel that's still empty.
+import masks
+import ./camera { Camera, Radius }
+import ./image { Image, band_rows }
 import ./sample { Sample }
 
-// One thread stamps this many rows at a time, which stay in its cache.
-const band_rows = 32
+// The dots from `nearest` up to just before `end`, none of which reaches more than `reach` pixels.
+data Layer { nearest: Sample, end: Sample, reach: Radius }
+
+// A tile is a band's height, and has a bit of a u64 for each column. Dots are stamped in patches of
+// `lanes` columns by `patch_rows` rows, which may hang over its bottom.
+const tile_width = 64
+const lanes = 8
+const patch_rows = 4
+const stored_rows = band_rows + patch_rows
+
+// Each group of columns is stored by itself, from its top row down.
+type Tile = [Sample; tile_width * stored_rows]
 
 // A dot covers each pixel whose distance from the center pixel is no more than its radius.
-pub fn stamp(centers: [Sample], camera: Camera) -> Image {
-  require centers.size == camera.buffer_width() * camera.buffer_height()
+// `centers` is the depth buffer's bands. It stamps `at_once` bands at a time, and reuses those that
+// it's done with, so there's never much more than one image in memory.
+pub fn stamp(take centers: List<List<Sample>>, camera: Camera, at_once: Size) -> Image {
+  layers = layers_of(camera)
+  count = camera.frame.height.ceil_div(band_rows)
+  var bands = List<List<Sample>>(), spares = List<List<Sample>>()
+  for first in 0..count by at_once {
+    end = min(first + at_once, count)
+    for band in first..end {
+      last = ((band + 1) * band_rows - 1 + 2 * camera.dots.max_radius) / band_rows
+      is_blank = centers[band..].first_items(last + 1 - band).all(cells => cells.is_empty())
+      size = band_rows * camera.frame.width
+      var samples: List<Sample> = if is_blank {
+        []
+      } else {
+        spares.pop() else List<Sample>.filled(size, 0)
+      }
 
-  width = camera.frame.width
-  var samples = List<Sample>.filled(width * camera.frame.height, sample.empty)
-  samples.parallel_chunks(band_rows * width, (start, edit band) => {
-    stamp_band(edit band, start / width, centers, camera)
-  })
+      samples.truncate(size)
+      bands.push(samples)
+    }
 
-  Image { frame: camera.frame, samples }
+    bands[first..].parallel_each((index, edit band) => {
+      if not band.is_empty() {
+        stamp_band(edit band, (first + index) * band_rows, centers, camera, layers)
+      }
+    })
+
+    for edit used in centers[first..end] {
+      if not used.is_empty() { spares.push(used.take()) }
+    }
+  }
+
+  Image.new(camera.frame, bands)
+}
+
+// A layer's largest dot is at most a third wider than its smallest.
+fn layers_of(camera: Camera) -> List<Layer> {
+  var layers = List<Layer>(), nearest: Sample = 0, reach: Int = camera.dots.max_radius
+  while reach >= 0 {
+    smallest = reach - reach / 4
+    end = if reach == 0 { Sample(sample.empty) } else { nearest_below(F64(smallest), camera) }
+    if nearest < end { layers.push(Layer { nearest, end, reach }) }
+    (nearest, reach) = (end, smallest - 1)
+  }
+
+  layers
+}
+
+// The nearest sample whose dot is smaller than `radius`, by a binary search of the depth's bits.
+fn nearest_below(radius: F64, camera: Camera) -> Sample {
+  var low = 0, high = sample.empty >> 32
+  while low < high {
+    middle = (low + high) / 2
+    if camera.dot_radius(F64(sample.depth(middle << 32))) < radius {
+      high = middle
+    } else {
+      low = middle + 1
+    }
+  }
+
+  low << 32
 }
 
 // `band` is the picture's rows from `top` on. Its dots are centered up to a margin outside it.
-fn stamp_band(edit band: [Sample], top: Int, centers: [Sample], camera: Camera) {
-  (width, margin) = (camera.frame.width, camera.dots.max_radius)
-  for y in -margin..band.size / width + margin {
-    for column, center in centers.chunk(top + y + margin, camera.buffer_width()) {
-      if center == sample.empty { continue }
-      radius = camera.dot_radius(F64(sample.depth(center)))
-      stamp_disk(edit band, width, column - margin, y, radius, center)
+simd fn stamp_band(
+  edit band: [Sample],
+  top: Size,
+  centers: [List<Sample>],
+  camera: Camera,
+  layers: [Layer],
+) {
+  (width, margin, stride) = (camera.frame.width, camera.dots.max_radius, camera.buffer_width())
+  rows = min(band_rows, camera.frame.height - top)
+  var tile: Tile = [0; tile_width * stored_rows], open = [u64(0); band_rows / patch_rows]
+  for left in 0..width by tile_width {
+    columns = min(tile_width, width - left)
+    tile.fill(sample.empty)
+    open.fill(~u64(0) >> (tile_width - columns))
+    for layer in layers {
+      reach = layer.reach
+      var has_changed = false
+      for y in -reach..rows + reach {
+        var wanted: u64 = 0
+        for patch in max(y - reach, 0) / patch_rows..min(y + reach, rows - 1) / patch_rows + 1 {
+          wanted |= open[patch]
+        }
+
+        buffer_row: Size = top + y + margin
+        cells = centers[buffer_row / band_rows][..]
+        if wanted == 0 or cells.is_empty() { continue }
+        row = cells.chunk(buffer_row % band_rows, stride)[left + margin - reach..]
+        has_changed |= stamp_row(edit tile, row, y, wanted, layer, camera)
+      }
+
+      if has_changed and not find_open(tile, edit open) { break }
+    }
+
+    for y in 0..rows { copy_row(tile, y, edit band[y * width + left..][..columns]) }
+  }
+}
+
+// Stamps the layer's dots that reach any of the `wanted` columns, and returns whether there were
+// any. `centers` starts as far to the left of the tile as those reach.
+inline fn stamp_row(
+  edit tile: Tile,
+  centers: [Sample],
+  y: Int,
+  wanted: u64,
+  layer: Layer,
+  camera: Camera,
+) -> Bool {
+  reach = layer.reach
+  (first_row, end_row) = (max(y - reach, 0), min(y + reach + 1, band_rows))
+  var has_stamped = false
+  for start in wanted.trailing_zeros()..wanted.bit_width() + 2 * reach by 32 {
+    var found = u64(in_layer(centers[start..], layer))
+    while found != 0 {
+      index = start + masks.first_set_bit(found)
+      found = masks.clear_first_set_bit(found)
+
+      // The dot's last column is at `index`.
+      first_column = max(index - 2 * reach, 0)
+      if first_column >= tile_width { break }
+      touched = wanted & (~u64(0) <<% first_column) & (~u64(0) >> max(63 - index, 0))
+      if touched == 0 { continue }
+
+      dot = centers[index]
+      radius = camera.dot_radius(F64(sample.depth(dot)))
+      for group in touched.trailing_zeros() / lanes..(touched.bit_width() + lanes - 1) / lanes {
+        stamp_group(edit tile, group, first_row, end_row, index - reach, y, radius * radius, dot)
+      }
+
+      has_stamped = true
+    }
+  }
+
+  has_stamped
+}
+
+// A bit for each of the first 32 centers that's in the layer.
+inline fn in_layer(centers: [Sample], layer: Layer) -> u32 {
+  if centers.size >= 32 {
+    span = u64.wrap(layer.end - layer.nearest)
+    return masks.bitmask_x32(k => u64.wrap(centers[k] - layer.nearest) < span)
+  }
+
+  var found: u32 = 0
+  for k, center in centers { found |= u32(layer.nearest <= center < layer.end) << k }
+  found
+}
+
+// The square of each distance that a patch's pixel can be from a dot's center, on either side.
+const max_distance = 512
+const squares: List<F64> = List.filled_by(2 * max_distance, i => F64((i - max_distance).pow(2)))
+
+// Stamps the part of a dot that's in one group of columns.
+inline fn stamp_group(
+  edit tile: Tile,
+  group: Int,
+  first_row: Int,
+  end_row: Int,
+  x: Int,
+  y: Int,
+  squared_radius: F64,
+  dot: Sample,
+) {
+  across = squares[max_distance + lanes * group - x..][..lanes]
+  var room = [0.0; lanes]
+  for k in 0..lanes { room[k] = squared_radius - across[k] }
+  for row in first_row..end_row by patch_rows {
+    down = squares[max_distance + row - y..][..patch_rows]
+    edit patch = tile[(group * stored_rows + row) * lanes..][..patch_rows * lanes]
+    for i in 0..patch_rows {
+      var pixels: [Sample; lanes] = [0; lanes]
+      for k in 0..lanes { pixels[k] = patch[lanes * i + k] }
+      for k in 0..lanes {
+        pixels[k] = if down[i] <= room[k] { min(pixels[k], dot) } else { pixels[k] }
+      }
+
+      for k in 0..lanes { patch[lanes * i + k] = pixels[k] }
     }
   }
 }
 
-// Stamps the part of a disk that's inside the band.
-inline fn stamp_disk(edit band: [Sample], width: Int, x: Int, y: Int, radius: F64, dot: Sample) {
-  reach = radius.to_int() else panic("a dot's radius is finite")
-  squared = (radius * radius).to_int() else panic("a dot's radius is small")
-  for row in max(y - reach, 0)..min(y + reach + 1, band.size / width) {
-    half = (squared - (row - y) * (row - y)).isqrt()
-    for column in max(x - half, 0)..min(x + half + 1, width) {
-      band[row * width + column] = min(band[row * width + column], dot)
+// For each row of patches, clears the columns that have no empty pixel. Returns whether any are
+// left.
+inline fn find_open(tile: Tile, edit open: [u64; band_rows / patch_rows]) -> Bool {
+  var any_open: u64 = 0
+  for patch, edit columns in open {
+    if columns == 0 { continue }
+    var empty: u64 = 0
+    for group in 0..tile_width / lanes {
+      first = (group * stored_rows + patch * patch_rows) * lanes
+      var farthest = [0; lanes], bits: u8 = 0
+      for i in 0..patch_rows {
+        for k in 0..lanes { farthest[k] = max(farthest[k], tile[first + lanes * i + k]) }
+      }
+
+      for k in 0..lanes {
+        bits |= if farthest[k] == sample.empty { u8(1) << k } else { 0 }
+      }
+
+      empty |= u64(bits) << (lanes * group)
     }
+
+    columns &= empty
+    any_open |= columns
+  }
+
+  any_open != 0
+}
+
+inline fn copy_row(tile: Tile, y: Int, edit row: [Sample]) {
+  for group in 0..row.size / lanes {
+    from = tile.chunk(group * stored_rows + y, lanes)
+    edit to = row.chunk(group, lanes)
+    for k in 0..lanes { to[k] = from[k] }
+  }
+
+  for x in row.size - row.size % lanes..row.size {
+    row[x] = tile[(x / lanes * stored_rows + y) * lanes + x % lanes]
   }
 }

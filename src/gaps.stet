@@ -4,9 +4,7 @@ import ./image { Frame, Image }
 // Whether nothing is nearer than `level` along a walk that's too wide to fill. A walk may double
 // back, so one can cover a gap of any shape.
 pub spec fn is_wide_gap(measured: Image, walk: [Size], level: Int, max_gap: Int) -> Bool {
-  every pixel in walk {
-    pixel < measured.samples.size and measured.samples[pixel] >= level
-  }
+  every pixel in walk { pixel < measured.size() and measured.pixel(pixel) >= level }
     and every step in 1..walk.size { touches(measured.frame, walk[step - 1], walk[step]) }
     and not is_narrow(measured.frame, walk, max_gap)
 }
@@ -14,8 +12,8 @@ pub spec fn is_wide_gap(measured: Image, walk: [Size], level: Int, max_gap: Int)
 // Whether `hole` is narrow enough to fill, and nothing on its rim is farther than `rim`.
 pub spec fn is_pinhole(measured: Image, hole: [Size], rim: Int, max_gap: Int) -> Bool {
   is_narrow(measured.frame, hole, max_gap) and every pixel in hole {
-    pixel < measured.samples.size and every other in 0..measured.samples.size {
-      if touches(measured.frame, pixel, other) { hole.has(other) or measured.samples[other] <= rim }
+    pixel < measured.size() and every other in 0..measured.size() {
+      if touches(measured.frame, pixel, other) { hole.has(other) or measured.pixel(other) <= rim }
     }
   }
 }

@@ -1,5 +1,6 @@
 import random
 import ./image { Frame }
+import ./images { banded }
 
 test "the range is the one that sorting gives" (seed: u64) {
   var rng = random.new(seed)
@@ -15,6 +16,6 @@ test "the range is the one that sorting gives" (seed: u64) {
     .map(seen => F64(sample.height(seen)))
     .sorted_by(height => height)
   strays = sorted.size / 100
-  expect visible(Image { frame, samples })
+  expect visible(banded(frame, samples))
     == Heights { low: sorted[strays], high: sorted[sorted.size - 1 - strays] }
 }

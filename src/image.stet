@@ -5,21 +5,32 @@ pub type Side = Int where 1 <= it <= 65_535
 
 pub data Frame { width: Side, height: Side }
 
-// A pixel is named by its index among the samples.
+// A pixel is named by its index, counting row by row.
 pub inline fn Frame.column(self, pixel: Size) -> Int { pixel % @width }
 
 pub inline fn Frame.row(self, pixel: Size) -> Int { pixel / @width }
 
-pub data Image { frame: Frame, samples: List<Sample> }
-  where samples.size == frame.width * frame.height
+// A picture is kept in bands of this many rows, so that each stage can reuse the last one's memory.
+pub const band_rows = 32
+
+// A band that has no samples is all empty, and `blank` stands for each of its rows.
+pub data Image { frame: Frame, bands: List<List<Sample>>, blank: List<Sample> }
+  where blank.size == frame.width and bands.size == frame.height.ceil_div(band_rows)
+
+pub fn Image.new(frame: Frame, take bands: List<List<Sample>>) -> Image {
+  Image { frame, bands, blank: List<Sample>.filled(frame.width, sample.empty) }
+}
+
+pub inline fn Image.row(self, y: Size) -> [Sample] {
+  band = @bands[y / band_rows][..]
+  if band.is_empty() { @blank[..] } else { band.chunk(y % band_rows, @frame.width) }
+}
 
 // Nothing is known of what's outside the frame, so it's empty.
 pub inline fn Image.at(self, x: Int, y: Int) -> Sample {
-  if 0 <= x < @frame.width and 0 <= y < @frame.height {
-    @samples[y * @frame.width + x]
-  } else {
-    sample.empty
-  }
+  if 0 <= x < @frame.width and 0 <= y < @frame.height { @row(y)[x] } else { sample.empty }
 }
 
-pub inline fn Image.row(self, y: Int) -> [Sample] { @samples.chunk(y, @frame.width) }
+pub fn Image.size(self) -> Size { @frame.width * @frame.height }
+
+pub fn Image.pixel(self, index: Size) -> Sample { @at(@frame.column(index), @frame.row(index)) }

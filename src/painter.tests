@@ -2,6 +2,7 @@ import random
 import vectors { vec3 }
 import ./camera { Dots }
 import ./image { Frame }
+import ./images { banded }
 
 // Sky, a rough surface and scattered points, at a scale that may be far from the usual one.
 fn scene(frame: Frame, scale: F64, heights: Heights, edit rng: random.Rng) -> Image {
@@ -14,7 +15,7 @@ fn scene(frame: Frame, scale: F64, heights: Heights, edit rng: random.Rng) -> Im
     }
   })
 
-  Image { frame, samples }
+  banded(frame, samples)
 }
 
 fn expect_plain_colors(seed: u64, is_section: Bool) {

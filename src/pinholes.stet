@@ -2,10 +2,10 @@
 //
 // Each gap is judged whole, and on the measured image, so one fill never leads to another.
 import parallel
-import ./depth_buffer { Hit, band_rows }
+import ./depth_buffer { Hit }
 import ./flood { Flood }
 import ./gaps
-import ./image { Image }
+import ./image { Image, band_rows }
 import ./sample { Sample }
 import ./suspects
 
@@ -14,48 +14,62 @@ pub type Gap = Int where 0 <= it <= 65_535
 // `max_gap` is in pixels. `min_jump` is how many metres behind a surface its background starts.
 pub data Limits { max_gap: Gap, min_jump: F64 }
 
-// `mask` is true for each pixel of `image` that doesn't show a measurement.
-pub data Closed { image: Image, mask: List<Bool> }
+// For each band, `mask` lists the cells that don't show a measurement.
+pub data Closed { image: Image, mask: List<List<Size>> }
 
-pub fn close(measured: Image, limits: Limits) -> Closed {
-  claim result.image.frame == measured.frame and result.mask.size == measured.samples.size
-
-  // The mask marks every pixel that was changed, and no other.
-  claim every i in 0..measured.samples.size {
-    result.mask[i] == (result.image.samples[i] != measured.samples[i])
+pub fn close(take measured: Image, limits: Limits) -> Closed {
+  claim result.image.frame == (old measured).frame and result.image.blank == (old measured).blank
+  claim result.image.bands.size == (old measured).bands.size == result.mask.size
+  claim every band in 0..result.mask.size {
+    is_filled_as_marked((old measured).bands[band], result.image.bands[band], result.mask[band])
   }
 
   // No part of a gap that's wider than the limit is brought forward to its rim, whatever its shape.
   tested claim every walk: List<Size>, level: Int {
-    if gaps.is_wide_gap(measured, walk, level, limits.max_gap) {
-      every pixel in walk { result.image.samples[pixel] >= level }
+    if gaps.is_wide_gap(old measured, walk, level, limits.max_gap) {
+      every pixel in walk { result.image.pixel(pixel) >= level }
     }
   }
 
   // Every pinhole within the limit is closed.
   tested claim every hole: List<Size>, rim: Sample {
-    if gaps.is_pinhole(measured, hole, rim, limits.max_gap) {
+    if gaps.is_pinhole(old measured, hole, rim, limits.max_gap) {
       every pixel in hole {
-        if is_background(measured.samples[pixel], rim, limits.min_jump) {
-          result.image.samples[pixel] <= rim
+        if is_background((old measured).pixel(pixel), rim, limits.min_jump) {
+          result.image.pixel(pixel) <= rim
         }
       }
     }
   }
 
-  // A pixel is only ever replaced by something nearer.
-  claim every i in 0..measured.samples.size { result.image.samples[i] <= measured.samples[i] }
+  fills = find_fills(measured, limits)
+  var mask = List.filled(measured.bands.size, List<Size>())
+  edit bands = measured.bands[..]
+  parallel.each_index(bands.size, band => { mask[band] = fill_band(edit bands[band], fills[band]) })
+  Closed { image: measured, mask }
+}
 
-  var samples = copy measured.samples
-  for band, fills in find_fills(measured, limits) {
-    for fill in fills {
-      edit own = samples[band * band_rows * measured.frame.width + fill.cell]
-      own = min(own, fill.sample)
+// The marks are of every cell that was changed, and no other, and none was moved farther away.
+spec fn is_filled_as_marked(before: [Sample], after: [Sample], marks: [Size]) -> Bool {
+  after.size == before.size
+    and every cell in marks { cell < before.size }
+    and every cell in 0..before.size { marks.has(cell) == (after[cell] != before[cell]) }
+    and every cell in 0..before.size { after[cell] <= before[cell] }
+}
+
+// Returns the cells that it changed.
+fn fill_band(edit band: [Sample], fills: [Hit]) -> List<Size> {
+  claim is_filled_as_marked(old band, band, result)
+
+  var marks = List<Size>()
+  for fill in fills {
+    if fill.sample < band[fill.cell] {
+      band[fill.cell] = fill.sample
+      marks.push(fill.cell)
     }
   }
 
-  mask = List.filled_by(samples.size, i => samples[i] != measured.samples[i])
-  Closed { image: Image { frame: measured.frame, samples }, mask }
+  marks
 }
 
 // Returns what to fill in, for each band.

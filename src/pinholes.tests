@@ -1,5 +1,6 @@
 import random
 import ./image { Frame }
+import ./images { banded, samples_of }
 import ./whole_flood
 
 // A digit is a depth in metres, and a dot is an empty pixel.
@@ -12,7 +13,7 @@ fn image_of(rows: [Str]) -> Image {
     }
   }))
 
-  Image { frame: Frame { width: rows[0].size, height: rows.size }, samples }
+  banded(Frame { width: rows[0].size, height: rows.size }, samples)
 }
 
 fn after_closing(rows: [Str], max_gap: Gap, min_jump: F64 = 0.5) -> Image {
@@ -22,7 +23,7 @@ fn after_closing(rows: [Str], max_gap: Gap, min_jump: F64 = 0.5) -> Image {
 test "background and sky are removed from a trunk's pinholes, and masked" {
   closed = close(image_of(["922222.", "9292.2.", "922222."]), Limits { max_gap: 1, min_jump: 0.5 })
   expect closed.image == image_of(["922222.", "922222.", "922222."])
-  expect List.filled_by(21, i => i).filter(i => closed.mask[i]) == [9, 11]
+  expect closed.mask[0].sorted() == [9, 11]
 }
 
 test "a gap as wide as the limit is filled, and one a pixel wider is left whole" {
@@ -123,15 +124,15 @@ fn holed_wall(frame: Frame, seed: u64) -> Image {
     }
   }
 
-  Image { frame, samples }
+  banded(frame, samples)
 }
 
 fn expect_plain_result(measured: Image, limits: Limits) {
   closed = close(measured, limits)
-  for i, own in measured.samples {
+  for i, own in samples_of(measured) {
     fill = plain_fill(measured, i % measured.frame.width, i / measured.frame.width, limits)
-    expect closed.image.samples[i] == (fill else own)
-    expect closed.mask[i] == (fill is not none)
+    expect closed.image.pixel(i) == (fill else own)
+    expect closed.mask[0].count(cell => cell == i) == Int(fill is not none)
   }
 }
 
@@ -155,12 +156,12 @@ test "gaps of any shape are judged whole" (seed: u64, min_jump: SmallJump) {
 
 fn expect_whole_flood_result(measured: Image, limits: Limits) {
   rims = whole_flood.rims(measured, limits.max_gap)
-  var expected = copy measured.samples
+  var expected = samples_of(measured)
   for i, rim in rims {
     if F64(sample.depth(expected[i]) - sample.depth(rim)) > limits.min_jump { expected[i] = rim }
   }
 
-  expect close(measured, limits).image.samples == expected
+  expect samples_of(close(measured, limits).image) == expected
 }
 
 test "gaps are judged whole across strips and tiles" (

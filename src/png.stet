@@ -3,7 +3,7 @@
 import cores
 import crc
 import ./deflate { Compressor, Part }
-import ./image { Frame }
+import ./image { Frame, band_rows }
 
 pub table Colors | channels: Int | code: u8 {
   gray           | 1             | 0
@@ -14,11 +14,8 @@ pub const signature: [u8; 8] = [0x89, 'P', 'N', 'G', '\r', '\n', 0x1a, '\n']
 
 const max_chunk_bytes = 1 << 20
 
-// One core compresses this many rows at a time.
-const part_rows = 32
-
 // Adds a file to `out` in pieces, so that it's never all in memory. `add_rows` has to add the rows
-// from its first argument up to its second, and is called on all cores.
+// from its first argument up to its second, which are one band, and is called on all cores.
 pub fn encode<S: Owned, E: Copy>(
   frame: Frame,
   colors: Colors,
@@ -34,12 +31,12 @@ pub fn encode<S: Owned, E: Copy>(
   write_chunk(edit out, "IHDR", header, write)
 
   var file = cores.fold(
-    List.filled_by(frame.height.ceil_div(part_rows), part => part * part_rows),
+    List.filled_by(frame.height.ceil_div(band_rows), band => band * band_rows),
     :in_order,
     Unfinished { out, stream: Part.start() },
     top => {
       var compressor = Compressor.new(frame.width, colors.channels)
-      add_rows(top, min(top + part_rows, frame.height), edit compressor)
+      add_rows(top, min(top + band_rows, frame.height), edit compressor)
       compressor.finish()
     },
     (edit so_far, take part) => {

@@ -1,15 +1,15 @@
 // The stages of a drawing, from batches of points to the bytes of the two files.
+import cores
 import file_changes { Writer }
 import ./camera { Camera }
-import ./depth_buffer { Bins, Buffer, Landings, band_rows }
+import ./depth_buffer { Bins, Buffer, Landings }
 import ./disks
 import ./heights { visible }
-import ./image { Image }
+import ./image { band_rows }
 import ./painter
 import ./pinholes { Closed, Limits }
 import ./png
 import ./points { Points }
-import ./sample { Sample }
 import ./shading { Heights }
 import ./sieve { Sieve }
 
@@ -57,19 +57,13 @@ pub fn develop(take exposures: List<Exposure>, camera: Camera, style: Style) -> 
     hit_count += exposure.hit_count
   }
 
-  var centers = List<Sample>()
-  for band in 0..camera.buffer_height().ceil_div(band_rows) {
-    centers.append(Buffer.remove(band))
-    centers.grow_to((band + 1) * band_rows * camera.buffer_width(), sample.empty)
-  }
-
-  centers.truncate(camera.buffer_width() * camera.buffer_height())
   counts = "points {point_count}\nin view {hit_count}"
-  closed = close_pinholes(stamp_disks(centers, camera), style.limits)
+  centers = List.filled_by(camera.buffer_height().ceil_div(band_rows), band => Buffer.remove(band))
+  closed = pinholes.close(disks.stamp(centers, camera, 2 * cores.count()), style.limits)
 
   // If nothing is in view, then no pixel takes a color from the ramp.
   heights = style.heights else visible(closed.image) else Heights { low: 0.0, high: 0.0 }
-  filled_count = closed.mask.count(is_filled => is_filled)
+  filled_count = closed.mask.sum(cells => cells.size)
   Developed {
     closed,
     camera,
@@ -94,17 +88,10 @@ pub fn Developed.write_picture(self, take out: Writer) -> Writer {
 }
 
 pub fn Developed.write_mask(self, take out: Writer) -> Writer {
+  width = @camera.frame.width
   png.encode(@camera.frame, :gray, out, Writer.add, (top, end, edit compressor) => {
-    for y in top..end {
-      compressor.add_row(@closed.mask.chunk(y, @camera.frame.width)
-        .map(is_filled => if is_filled { u8(255) } else { 0 }))
-    }
+    var grays = List<u8>.filled((end - top) * width, 0)
+    for cell in @closed.mask[top / band_rows] { grays[cell] = 255 }
+    for row in grays.chunks(width) { compressor.add_row(row) }
   })
-}
-
-// These take their input so that it's freed as they return, and at most two images are ever alive.
-fn stamp_disks(take centers: List<Sample>, camera: Camera) -> Image { disks.stamp(centers, camera) }
-
-fn close_pinholes(take measured: Image, limits: Limits) -> Closed {
-  pinholes.close(measured, limits)
 }

@@ -2,10 +2,11 @@ import vectors { vec3 }
 import ./camera { Dots }
 import ./heights { visible }
 import ./image { Frame }
+import ./images { banded }
 
 fn row_of(points: [(F32, F32)]) -> Image {
   samples = points.map(((depth, height)) => sample.of(depth, height))
-  Image { frame: Frame { width: samples.size, height: 1 }, samples }
+  banded(Frame { width: samples.size, height: 1 }, samples)
 }
 
 // Paints a section in which a pixel is a centimetre wide, and the ramp runs from 0 to 40 m.
@@ -39,7 +40,7 @@ test "a strength of 0 darkens nothing" {
 }
 
 test "an empty image is all background, and has no heights" {
-  blank = Image { frame: Frame { width: 2, height: 1 }, samples: [sample.empty, sample.empty] }
+  blank = banded(Frame { width: 2, height: 1 }, [sample.empty, sample.empty])
   expect painted(blank) == [[16, 20, 32], [16, 20, 32]]
   expect visible(blank) is none
 }

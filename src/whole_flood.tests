@@ -5,6 +5,7 @@
 // takes in each narrow pool that it touches, and becomes their root, as in a union-find. A pool
 // that's too wide is never taken in, so its root stays the pixel that made it so.
 import ./image { Frame, Image }
+import ./images { samples_of }
 import ./sample { Sample }
 
 // The columns and the rows that a pool spans, including those at both ends.
@@ -19,14 +20,15 @@ type Cell =
 // For each pixel, the farthest sample on the rim of the largest narrow gap that holds it. A pixel
 // that's in no narrow gap gets its own.
 pub fn rims(measured: Image, max_gap: Int) -> List<Sample> {
-  if max_gap == 0 { return measured.samples }
+  samples = samples_of(measured)
+  if max_gap == 0 { return samples }
 
-  var order = List.filled_by(measured.samples.size, pixel => u32(pixel))
-  order.sort_by_int(pixel => sample.empty - measured.samples[pixel])
+  var order = List.filled_by(samples.size, pixel => u32(pixel))
+  order.sort_by_int(pixel => sample.empty - samples[pixel])
 
-  var cells = List.filled(measured.samples.size, Cell.dry)
+  var cells = List.filled(samples.size, Cell.dry)
   for pixel in order { reach(edit cells, pixel, measured.frame, max_gap) }
-  List.filled_by(cells.size, pixel => measured.samples[find_root(edit cells, pixel)])
+  List.filled_by(cells.size, pixel => samples[find_root(edit cells, pixel)])
 }
 
 fn reach(edit cells: [Cell], pixel: u32, frame: Frame, max_gap: Int) {
