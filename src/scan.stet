@@ -22,13 +22,20 @@ const byte_order_mark: [u8; 3] = [0xef, 0xbb, 0xbf]
 type Source { reader: io.Reader, can_seek: Bool, rest: Rest }
 
 // What's still to come from the reader.
-type Rest = lines(next_number: Int) | records(count: Size, header: las.Header)
+type Rest = lines | unread_lines(start: Size, end: Size) | records(count: Size, header: las.Header)
 
 // Whole lines or whole records, which any core can decode.
 type Piece =
-  | lines(bytes: List<u8>, first_number: Int)
+  | lines(bytes: List<u8>)
+  | unread_lines(LineSpan)
   | records(bytes: List<u8>, layout: las.Layout)
   | unread_records(at: Int, size: Int, layout: las.Layout)
+
+// The lines that start from `at` up to `until`, in a text that runs from `start` up to `end`.
+data LineSpan { at: Size, until: Size, start: Size, end: Size }
+
+// A piece doesn't know how many lines came before it, so it numbers its own from 1.
+type Outcome = finished(line_count: Int) | bad_line(number: Int)
 
 // Holds each tally between one piece and the next.
 port Idle<T: Owned> {
@@ -56,25 +63,31 @@ pub fn fold<T: Copy + Owned>(
   start: concurrent fn() -> T,
   add: concurrent fn(edit T, Points),
 ) -> List<T> {
-  file = if path is some(named) { io.open(named) } else { none }
+  file = if path is some(named) { io.open(named) } else { io.open_stdin() }
   reader = if file is some(opened) { opened.reader() } else { io.stdin() }
   can_seek = file is not none and reader.size() is not none
   source = Source.open(reader, can_seek)
   with Idle<T> = Shelf { tallies } {
-    _ = cores.fold_stream(
-      source,
-      Source.next,
-      :in_order,
-      0,
-      piece => {
-        var tally = Idle<T>.pop() else start()
+    _ = cores.fold_stream(source, Source.next, :in_order, 0, piece => {
+      var tally = Idle<T>.pop() else start()
+      outcome = Outcome.finished(
         piece.decode(file, points => add(edit tally, points))
-        Idle<T>.push(tally)
-        0
-      },
-      (edit _, take _) => {},
-    )
+      ) catch xyz.BadLine(line) {
+        Outcome.bad_line(line.number)
+      }
+
+      Idle<T>.push(tally)
+      outcome
+    }, count_lines)
+
     Idle<T>.remove_all()
+  }
+}
+
+fn count_lines(edit total: Int, outcome: Outcome) {
+  match outcome {
+    :finished(line_count) => total += line_count
+    :bad_line(number) => fail xyz.BadLine { number: total + number }
   }
 }
 
@@ -88,28 +101,36 @@ fn Source.open(take reader: io.Reader, can_seek: Bool) -> Source {
   }
 
   if reader.buffered().starts_with(byte_order_mark) { reader.skip(byte_order_mark.size) }
-  Source { reader, can_seek, rest: :lines(1) }
+  rest: Rest = if can_seek and reader.size() is some(size) and size > piece_bytes {
+    :unread_lines(reader.position(), size)
+  } else {
+    :lines
+  }
+
+  Source { reader, can_seek, rest }
 }
 
 fn Source.next(edit self) -> Piece? {
   match @rest {
-    :lines(number) => @next_lines(number)
+    :lines => @next_lines()
+    :unread_lines(start, end) => @next_line_span(start, end)
     :records(count, header) => @next_records(count, header)
   }
 }
 
-fn Source.next_lines(edit self, number: Int) -> Piece? {
+fn Source.next_lines(edit self) -> Piece? {
   available = @reader.fill(piece_bytes)
   if available == 0 { return none }
-  size = if available < piece_bytes {
-    available
-  } else {
-    1 + (@reader.buffered()[..piece_bytes].find_last('\n') else fail Problem.long_line)
-  }
+  size = whole_lines(@reader.buffered().first_items(piece_bytes)).size
+  :lines(@take_bytes(size))
+}
 
-  bytes = @take_bytes(size)
-  @rest = :lines(number + bytes.count(byte => byte == '\n'))
-  :lines(bytes, number)
+fn Source.next_line_span(edit self, start: Size, end: Size) -> Piece? {
+  at = @reader.position()
+  if at == end { return none }
+  until = min(at + span_bytes(end - at), end)
+  if not @reader.seek(until) { panic("a reader can seek up to its size") }
+  :unread_lines(LineSpan { at, until, start, end })
 }
 
 fn Source.next_records(edit self, left: Size, header: las.Header) -> Piece? {
@@ -145,15 +166,47 @@ fn Source.take_bytes(edit self, size: Int) -> List<u8> {
 // Spans shrink toward the end of a file, so that the cores finish together.
 fn span_bytes(left: Int) -> Int { (left / 8).clamp(4 * piece_bytes, max_span_bytes) }
 
-fn Piece.decode(self, file: io.File?, use: fn(Points)) {
+// Returns how many lines of text it had.
+fn Piece.decode(self, file: io.File?, use: fn(Points)) -> Int {
   match self {
-    :lines(bytes, first_number) => xyz.parse(bytes, first_number, use)
+    :lines(bytes) => return xyz.parse(bytes, 1, use) - 1
+    :unread_lines(span) => {
+      some(opened) = file else panic("only a file's pieces are left unread")
+      return read_lines(opened, span, use)
+    }
     :records(bytes, layout) => layout.decode(bytes, use)
     :unread_records(at, size, layout) => {
       some(opened) = file else panic("only a file's pieces are left unread")
       read_records(opened, at, size, layout, use)
     }
   }
+
+  0
+}
+
+fn read_lines(file: io.File, span: LineSpan, use: fn(Points)) -> Int {
+  var buffer = List<u8>.filled(piece_bytes, 0), number = 1
+
+  // The line that holds the byte before the span belongs to an earlier one.
+  var is_mid_line = span.at > span.start
+  var at = span.at - Int(is_mid_line)
+  while at < span.until {
+    edit bytes = buffer[..min(piece_bytes, span.end - at)]
+    if file.read_at(at, edit bytes) < bytes.size { fail file.error(:busy) }
+    lines = whole_lines(bytes)
+    last_byte = if is_mid_line { 0 } else { min(span.until - at, lines.size) - 1 }
+    size = min(last_byte + lines[last_byte..].find_or_end('\n') + 1, lines.size)
+    if not is_mid_line { number = xyz.parse(lines[..size], number, use) }
+    (at, is_mid_line) = (at + size, false)
+  }
+
+  number - 1
+}
+
+// `bytes` is a full piece, or else the end of the text.
+fn whole_lines(bytes: [u8]) -> [u8] {
+  if bytes.size < piece_bytes { return bytes }
+  bytes[..1 + (bytes.find_last('\n') else fail Problem.long_line)]
 }
 
 fn read_records(file: io.File, at: Int, size: Int, layout: las.Layout, use: fn(Points)) {

@@ -1,6 +1,7 @@
 // Scans as text: a line of x, y and z for each point, separated by blanks or by commas. Further
 // columns are ignored, as are blank lines, comments and a line that names the columns.
 import vectors { vec3 }
+import ./decimals
 import ./points { Points, Position, block_size }
 
 pub data BadLine { number: Int }
@@ -8,26 +9,34 @@ pub data BadLine { number: Int }
 const blanks = ascii_set(" \t\r")
 const separators = ascii_set(" \t\r,")
 
-// `text` is whole lines, of which the first has the number `first_line`.
-pub fn parse(text: [u8], first_line: Int, use: fn(Points)) {
-  var points = Points {}, number = first_line
-  for line in text.split('\n') {
-    // If lines end with CR alone, all but the first would pass for further columns.
-    if line.trim_end().has('\r') { fail BadLine { number } }
-    if parse_point(line) is some(position) {
-      points.push(position)
-    } else if not is_ignored(line) {
-      fail BadLine { number }
-    }
-
-    number += 1
+// `text` is whole lines, of which the first has the number `first_line`. Returns the next one's.
+pub fn parse(text: [u8], first_line: Int, use: fn(Points)) -> Int {
+  var points = Points {}, usual = decimals.Reader.new(), number = first_line, at: Size = 0
+  while at < text.size {
+    before = points.count
+    at = usual.read(text, at, edit points)
+    number += points.count - before
     if points.count == block_size {
       use(points)
       points.count = 0
+    } else if at < text.size {
+      line = text[at..].cut('\n').0
+      if parse_line(line, number) is some(position) { points.push(position) }
+      (at, number) = (at + line.size + 1, number + 1)
     }
   }
 
   use(points)
+  number
+}
+
+// Returns none for a line that's ignored.
+fn parse_line(line: [u8], number: Int) -> Position? {
+  // If lines end with CR alone, all but the first would pass for further columns.
+  if line.trim_end().has('\r') { fail BadLine { number } }
+  position = parse_point(line)
+  if position is none and not is_ignored(line) { fail BadLine { number } }
+  position
 }
 
 fn parse_point(line: [u8]) -> Position? {

@@ -1,8 +1,9 @@
+import random
 import ./blocks { positions_in }
 
 fn parsed(text: [u8], first_line: Int) -> List<Position> {
   var found = List<Position>()
-  parse(text, first_line, points => found.append(positions_in(points)))
+  _ = parse(text, first_line, points => found.append(positions_in(points)))
   found
 }
 
@@ -43,4 +44,82 @@ test "printed points read back" (millimetres: List<(i32, i32, i32)>) {
 
 test "lines that end with CR alone are refused, and not taken for one point" {
   expect parsed(each("1 2 3\r4 5 6\r", "# plot 7\r1 2 3\r"), 1) fails BadLine { number: 1 }
+}
+
+fn any_digits(most: Int, edit rng: random.Rng) -> Text {
+  var digits = ""
+  for _ in 0..rng.below(most + 1) {
+    digits.add_int([0, 9, rng.below(10), rng.below(10)][rng.below(4)])
+  }
+
+  digits
+}
+
+// A line that's usual or nearly so.
+fn any_line(edit rng: random.Rng) -> List<u8> {
+  separator = [" ", " ", ",", "\t"][rng.below(4)]
+  numbers = List.filled_by([3, 3, 4, 9][rng.below(4)], _ => {
+    fraction = if rng.below(5) == 0 { "" } else { ".{any_digits(9, edit rng)}" }
+    "{["", "-"][rng.below(2)]}{rng.below(10)}{any_digits(8, edit rng)}{fraction}"
+  })
+
+  var line = (numbers.join(separator) + ["", "", "\r"][rng.below(3)]).into_bytes()
+  strays = " ,\t\r.-+e#/:"
+  for _ in 0..[0, 0, 1, 2][rng.below(4)] {
+    line.insert(rng.below(line.size + 1), strays[rng.below(strays.size)])
+  }
+
+  line
+}
+
+// The bits tell 0 from -0.
+fn bits_of(positions: [Position]) -> List<[u64; 3]> {
+  positions.map(p => [p.x.bits(), p.y.bits(), p.z.bits()])
+}
+
+const long_comment = "#".repeat(100)
+
+fn expect_plain_reading(line: [u8]) {
+  text = concat([line, "\n", long_comment])
+  expected = parse_line(line, 1) catch bad {
+    expect parsed(text, 1) fails BadLine { number: 1 }
+    return
+  }
+
+  expect bits_of(parsed(text, 1))
+    == (if expected is some(position) { bits_of([position]) } else { [] })
+}
+
+test "the quick reader agrees with the plain one" (seed: u64) {
+  var rng = random.new(seed)
+  for _ in 0..40 { expect_plain_reading(any_line(edit rng)) }
+}
+
+test "it agrees at the edges of what's usual" {
+  expect_plain_reading(
+    each(
+      "89999999.99999999 -89999999.99999999 -0.0",
+      "99999999.99999999 1 2",
+      "1. 2. 3.",
+      "1 2 3 ,4",
+      "1 2 3  ,4",
+      "1 2 3,",
+      "1,2,3 4",
+      "1 2 3 4\r5",
+      "1 2 3\r\r",
+      "1 2 .3",
+      "1 2 -",
+      "1 2 3.4.5",
+      "1 2",
+    )
+  )
+}
+
+test "usual lines are read quickly, and still counted" {
+  text = "712345.678 9650012.345 -3.25 1234\n1,2,3\r\n".repeat(150)
+  var points = Points {}, usual = decimals.Reader.new()
+  expect usual.read(text, 0, edit points) == text.size * block_size / 300
+  expect parsed(text, 1)
+    == [vec3(712_345.678, 9_650_012.345, -3.25), vec3(1.0, 2.0, 3.0)].repeat(150)
+  expect parsed("{text}\n{text}oops", 1) fails BadLine { number: 602 }
 }

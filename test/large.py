@@ -65,7 +65,29 @@ for cores in [2, 4, 7]:
     Path("shuffled.las").write_bytes(las_header(len(records)) + b"".join(records))
     assert draw(["shuffled.las"], cores)[0] == expected, cores
 
-# So do 500 times as many points, which is 2 GB, and they take no more memory than a few buffers do.
+# So does text.
+text = "".join(f"{x * 0.01} {y * 0.01} {z * 0.01} 7\n" for x, y, z in points)
+Path("scan.xyz").write_text(text)
+assert draw(["scan.xyz"])[0] == draw(["-"], piped=[text.encode()])[0] == expected
+
+
+def info(text):
+    Path("info.xyz").write_bytes(text.encode())
+    result = subprocess.run([os.environ["PROGRAM"], "info", "info.xyz"], capture_output=True, text=True)
+    return (result.stdout + result.stderr).splitlines()[0].removeprefix("splat: info.xyz: ")
+
+
+# No line is lost or miscounted, wherever the cores' spans cut it.
+lines = "1 2 3\n" * 500_000
+for shift in range(6):
+    assert info("\ufeff" + "\n" * shift + lines + "4 5 6") == "points 500001"
+    assert info("\n" * shift + lines + "oops\n" + lines + "oops").startswith(f"line {500_001 + shift} doesn't")
+for count in [0, 140_000, 174_000]:
+    assert info(lines[: 6 * count] + "#" * 262_143 + "\n" + lines) == f"points {count + 500_000}"
+    assert info(lines[: 6 * count] + "#" * 262_144 + "\n" + lines).endswith("a line of over 256 KB")
+
+# The same files come from 500 times as many points, which is 2 GB, and those take no more memory
+# than a few buffers do.
 files, large_peak = draw(["-"], piped=[las_header(500 * len(records))] + [b"".join(records)] * 500)
 assert files == expected
 assert large_peak < small_peak + 64_000, (small_peak, large_peak)
