@@ -123,3 +123,17 @@ test "usual lines are read quickly, and still counted" {
     == [vec3(712_345.678, 9_650_012.345, -3.25), vec3(1.0, 2.0, 3.0)].repeat(150)
   expect parsed("{text}\n{text}oops", 1) fails BadLine { number: 602 }
 }
+
+test "a line isn't taken for one that has other marks in the same places" {
+  expect parsed("1.2 3 4\n1 2.3 4\n1,2.3,4\n-1 2 3\n 1 2 3\n#1 2 3\n{long_comment}", 1) == [
+    vec3(1.2, 3.0, 4.0),
+    vec3(1.0, 2.3, 4.0),
+    vec3(1.0, 2.3, 4.0),
+    vec3(-1.0, 2.0, 3.0),
+    vec3(1.0, 2.0, 3.0),
+  ]
+  expect parsed(
+    "1.2 3 4\n{each("1x2 3 4", "1.2,3 4", "1.2 3 4,5")}\n{long_comment}",
+    1,
+  ) fails BadLine { number: 2 }
+}
