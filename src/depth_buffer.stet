@@ -34,6 +34,24 @@ pub inline fn Landings.each_marked(self, visit: fn(Int)) {
   }
 }
 
+// Finds each point's cell in its band, and its sample. A cell only wraps if its point isn't marked.
+simd fn Landings.pack(
+  self,
+  width: u32,
+  edit cells: [u32; block_size],
+  edit samples: [Int; block_size],
+) {
+  hint.no_inline()
+  for first in 0..block_size by 16 {
+    var row = [u32(0); 16]
+    for k in 0..16 { row[k] = (@rows[first + k] % band_rows) *% width }
+    for k in 0..16 { cells[first + k] = row[k] +% @columns[first + k] }
+    for k in 0..16 {
+      samples[first + k] = sample.pack(@depths[first + k], @heights[first + k])
+    }
+  }
+}
+
 // A point that has landed on a cell of a band.
 pub data Hit { cell: Size, sample: Sample }
 
@@ -58,10 +76,17 @@ pub Band is Buffer {
   fn remove(edit self, _band: Int) -> List<Sample> { @cells.take() }
 }
 
-const bin_size = 256
+const bin_size = 512
 
 // The hits that one core has yet to add to the buffer. `ends` is where each bin's next one goes.
-pub type Bins { width: u32, hits: List<Hit>, ends: List<u32> }
+// The arrays are scratch space for one block.
+pub type Bins {
+  width: u32,
+  hits: List<Hit>,
+  ends: List<u32>,
+  cells: [u32; block_size] = [0; block_size],
+  samples: [Int; block_size] = [0; block_size],
+}
 
 pub fn Bins.new(width: Size, height: Size) -> Bins {
   count = height.ceil_div(band_rows)
@@ -73,18 +98,13 @@ pub fn Bins.new(width: Size, height: Size) -> Bins {
 }
 
 pub simd fn Bins.add(edit self, landings: Landings) {
-  width = Int(@width)
+  landings.pack(@width, edit @cells, edit @samples)
   edit hits = @hits[..]
   edit ends = @ends[..]
   landings.each_marked(i => {
-    row = Int(landings.rows[i])
-    band = row / band_rows
+    band = landings.rows[i] / band_rows
     end = Int(ends[band]) + 1
-    hits[end - 1] = Hit {
-      cell: row % band_rows * width + landings.columns[i],
-      sample: sample.of(landings.depths[i], landings.heights[i]),
-    }
-
+    hits[end - 1] = Hit { cell: @cells[i], sample: Sample(@samples[i]) }
     ends[band] = u32(end)
     hits.prefetch(end + 4)
     if end % bin_size == 0 {
@@ -103,7 +123,7 @@ pub fn Bins.flush(self) {
 
 // How many hits ahead a cell is fetched. A scan can land anywhere, and the buffer outgrows the
 // cache.
-const prefetch_distance = 24
+const prefetch_distance = 48
 
 // Leaves the nearest sample in each cell.
 pub fn keep_nearest(edit cells: [Sample], hits: [Hit]) {

@@ -1,5 +1,6 @@
 // The command itself: it opens the scans, and reports what happened.
 import cli
+import cores
 import io
 import system
 import ./camera { Camera }
@@ -54,6 +55,9 @@ fn run(command: Command) {
 
 fn draw(scans: Scans, view: Camera, style: Style, drawing: Drawing) {
   outputs.check(drawing.out.path(), drawing.mask.path())
+
+  // Points land all over the buffer, so with small pages most would miss the TLB.
+  cores.use_huge_pages()
   bands = depth_buffer.new(view.buffer_width(), view.buffer_height())
   developed = with Buffer = take bands {
     exposures = fold_scans(

@@ -44,7 +44,9 @@ pub fn Exposure.new(camera: Camera) -> Exposure {
 pub fn Exposure.add(edit self, points: Points, camera: Camera) {
   camera.project(points, edit @landings)
   @point_count += points.count
-  @hit_count += @landings.count()
+  in_view = @landings.count()
+  if in_view == 0 { return }
+  @hit_count += in_view
   if edit @sieve is some(filter) { filter.sift(edit @landings) }
   @bins.add(@landings)
 }

@@ -5,8 +5,9 @@ import ./las
 import ./points { Points, block_size }
 import ./xyz
 
-// This much is read at a time, which fits in a core's cache.
+// This much text is read at a time, or this much of a LAS file. Each fits in a core's cache.
 const piece_bytes = 1 << 18
+const las_piece_bytes = 1 << 17
 
 // A core reads up to this much of a file before it asks for more.
 const max_span_bytes = 1 << 25
@@ -144,8 +145,15 @@ fn Source.next_records(edit self, left: Size, header: las.Header) -> Piece? {
     return none
   }
 
-  wanted = if @can_seek { span_bytes(left.saturating_mul(record_size)) } else { piece_bytes }
-  count = min(left, wanted / record_size)
+  step = records_per_read(record_size)
+  count = min(
+    left,
+    if @can_seek {
+      (span_bytes(left.saturating_mul(record_size)) / record_size).round_up(step)
+    } else {
+      step
+    },
+  )
   (at, size) = (@reader.position(), count * record_size)
   @rest = :records(left - count, header)
   if @can_seek {
@@ -161,6 +169,12 @@ fn Source.take_bytes(edit self, size: Int) -> List<u8> {
   bytes = copy @reader.buffered()[..size]
   @reader.skip(size)
   bytes
+}
+
+// Full blocks are the quickest to decode.
+fn records_per_read(record_size: Int) -> Int {
+  fitting = las_piece_bytes / record_size
+  if fitting < block_size { fitting } else { fitting - fitting % block_size }
 }
 
 // Spans shrink toward the end of a file, so that the cores finish together.
@@ -210,10 +224,7 @@ fn whole_lines(bytes: [u8]) -> [u8] {
 }
 
 fn read_records(file: io.File, at: Int, size: Int, layout: las.Layout, use: fn(Points)) {
-  // Full blocks are the quickest to decode.
-  fitting = piece_bytes / layout.record_size
-  step = (if fitting < block_size { fitting } else { fitting - fitting % block_size })
-    * layout.record_size
+  step = records_per_read(layout.record_size) * layout.record_size
   var buffer = List<u8>.filled(min(step, size), 0)
   for done in 0..size by step {
     edit records = buffer[..min(step, size - done)]
