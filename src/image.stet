@@ -15,7 +15,9 @@ pub const band_rows = 32
 
 // A band that has no samples is all empty, and `blank` stands for each of its rows.
 pub data Image { frame: Frame, bands: List<List<Sample>>, blank: List<Sample> }
-  where blank.size == frame.width and bands.size == frame.height.ceil_div(band_rows)
+  where blank.size == frame.width
+    and bands.size == frame.height.ceil_div(band_rows)
+    and every band in bands { band.size == 0 or band.size == band_rows * frame.width }
 
 pub fn Image.new(frame: Frame, take bands: List<List<Sample>>) -> Image {
   Image { frame, bands, blank: List<Sample>.filled(frame.width, sample.empty) }
