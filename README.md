@@ -30,9 +30,23 @@ start with x, y and z. Decompress LAZ first, or pipe it in. Coordinates are in m
 `splat view --help` and `splat section --help` list the rest. The exit code is 1 for a scan that can't
 be read, 2 for a wrong command line, and 3 for an output that can't be saved.
 
-On four cores, with the file in the system's cache, a 1920 by 1080 view of 20 million LAS points
-(400 MB) takes about 0.6 seconds and 60 MB, whatever the gap limit. More points take the same memory,
-which is about 25 bytes a pixel. Text is read at about 25 million points a second.
+## Speed
+
+These are for a plot of 200 million points in eight LAS files (6 GB), on four cores with AVX-512 and
+with the files in the system's cache. With AVX2 alone they take about a fifth longer. `demo/time.py`
+makes the plot and times them.
+
+| Drawing | Seconds | MB |
+|-|-|-|
+| The whole plot at 1920 by 1080 | 0.6 | 43 |
+| Among the trunks at 7680 by 4320, with `--max-radius 16 --max-gap 15` | 1.3 | 320 |
+| A section 2 m thick and 3840 pixels wide | 0.5 | 70 |
+| 25 million of the points as text, at 1920 by 1080 | 0.25 | 44 |
+| The same as LAS through a pipe | 0.5 | 45 |
+
+Memory is bounded by the picture, however many points there are. It's 8 bytes a pixel and a few
+megabytes a core, and in a picture of up to 4 million pixels, 2 more bytes a pixel for each core. A
+`--max-gap` in the hundreds, or a picture that's mostly pinholes, can add about 10 bytes a pixel.
 
 ## What's proved
 
@@ -43,18 +57,20 @@ which is about 25 bytes a pixel. Text is read at about 25 million points a secon
 - No LAS header can crash the code that parses it.
 
 The first three are about numbers that stand for a depth and a height. That those are ordered by depth
-is only tested.
+is only tested. The first is about the points that reach the depth test. Dropping hidden points before
+it, and carrying the others from each core to it, are only tested.
 
 ## What's only tested
 
 - That no part of a gap wider than `--max-gap` is brought forward to its rim, whatever its shape, and
   that every pinhole within the limit is closed. Small walls with winding and nested holes are compared
-  with a plain version of the rule in NOTES.md.
+  with a plain version of the rule in NOTES.md, and longer ones with a flood of the whole picture.
 - Where a point lands, and which pixels its dot covers. Each is compared with a plain version.
 - That the saved files are the same for any order, format and number of cores.
-- Reading LAS and text, colors, shading, and writing the picture and the mask as PNG. The LAS files were
-  all made by the tests, and none came from a real scanner.
-- That memory doesn't grow with the scan or with `--max-gap`.
+- Reading LAS and text, colors, shading, and writing the picture and the mask as PNG. The vector code
+  for each is compared with a plain version. The LAS files were all made by the tests, and none came
+  from a real scanner.
+- That memory doesn't grow with the scan, and that the largest `--max-gap` adds under 16 bytes a pixel.
 - That a damaged scan saves nothing, that a scan is never overwritten, and that no crash or failing disk
   leaves a picture beside the wrong mask.
 
