@@ -45,9 +45,17 @@ data Column {
   fractions: [u64; block_size] = [0; block_size],
 }
 
-pub type Reader { shapes: [Shape; 256] = [Shape {}; 256], columns: [Column; 3] = [Column {}; 3] }
+// Each line that's read earns a `credit`, and working out a shape costs about three plain lines.
+pub type Reader {
+  shapes: [Shape; 256] = [Shape {}; 256],
+  columns: [Column; 3] = [Column {}; 3],
+  credit: Int = 1000,
+}
 
 pub fn Reader.new() -> Reader { Reader {} }
+
+// This turns false if the lines have too many shapes, or too few of them are usual.
+pub fn Reader.is_paying_off(self) -> Bool { @credit > 0 }
 
 // Adds a point for each line from `start` on, until one isn't usual or the block is full. Returns
 // where it stopped.
@@ -69,6 +77,7 @@ pub simd fn Reader.read(edit self, text: [u8], start: Size, edit points: Points)
     edit shape = @shapes[Int((marks *% 0x9e37_79b9_7f4a_7c15) >> 56)]
     if shape.marks != marks or (bits_where(k => bytes[k] != shape.example[k]) & marks) != 0 {
       hint.cold_path()
+      @credit -= 3
       shape = Shape.of(line, marks) else break
     }
 
@@ -96,6 +105,7 @@ pub simd fn Reader.read(edit self, text: [u8], start: Size, edit points: Points)
     @columns[1].convert(first, edit points.ys[first..count])
     @columns[2].convert(first, edit points.zs[first..count])
     points.count = count
+    @credit += count - first
   }
 
   at

@@ -14,7 +14,7 @@ pub fn parse(text: [u8], first_line: Int, use: fn(Points)) -> Int {
   var points = Points {}, usual = decimals.Reader.new(), number = first_line, at: Size = 0
   while at < text.size {
     before = points.count
-    at = usual.read(text, at, edit points)
+    if usual.is_paying_off() { at = usual.read(text, at, edit points) }
     number += points.count - before
     if points.count == block_size {
       use(points)
