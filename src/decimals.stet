@@ -7,7 +7,6 @@
 //
 // A scan's lines have only a few shapes. So it works out where the numbers are once for each shape,
 // and looks that up by which of a line's bytes aren't digits.
-import hint
 import ./points { Points, block_size }
 
 // A line is only read if there are this many bytes from its start, since loads go past its end.
@@ -76,7 +75,6 @@ pub simd fn Reader.read(edit self, text: [u8], start: Size, edit points: Points)
 
     edit shape = @shapes[Int((marks *% 0x9e37_79b9_7f4a_7c15) >> 56)]
     if shape.marks != marks or (bits_where(k => bytes[k] != shape.example[k]) & marks) != 0 {
-      hint.cold_path()
       @credit -= 3
       shape = Shape.of(line, marks) else break
     }
@@ -122,7 +120,6 @@ inline fn bits_where(is_set: fn(Offset) -> Bool) -> u64 {
 
 // Returns none if the line doesn't start in the usual way.
 fn Shape.of(line: [u8], marks: u64) -> Shape? {
-  hint.no_inline()
   (x, x_end) = try Field.at(line, 0)
   (y, y_end) = try Field.at(line, x_end + 1)
   (z, z_end) = try Field.at(line, y_end + 1)
@@ -167,7 +164,6 @@ inline fn Column.load(edit self, index: Size, line: [u8], field: Field) {
 }
 
 simd fn Column.convert(self, first: Size, edit numbers: [F64]) {
-  hint.no_inline()
   (wholes, fractions) = (@wholes[first..][..numbers.size], @fractions[first..][..numbers.size])
   for group in 0..numbers.size / 8 {
     var row = [0.0; 8]

@@ -2,7 +2,6 @@
 //
 // The cores share one buffer, which is cut into bands of rows that each have a lock. A core sorts
 // its hits into a bin for each band, and takes a band's lock only when that bin is full.
-import hint
 import masks
 import ./image { band_rows }
 import ./points { block_size }
@@ -41,7 +40,6 @@ simd fn Landings.pack(
   edit cells: [u32; block_size],
   edit samples: [Int; block_size],
 ) {
-  hint.no_inline()
   for first in 0..block_size by 16 {
     var row = [u32(0); 16]
     for k in 0..16 { row[k] = (@rows[first + k] % band_rows) *% width }
@@ -108,7 +106,6 @@ pub simd fn Bins.add(edit self, landings: Landings) {
     ends[band] = u32(end)
     hits.prefetch(end + 4)
     if end % bin_size == 0 {
-      hint.cold_path()
       Buffer.add(band, hits[end - bin_size..end])
       ends[band] -= bin_size
     }
