@@ -1,6 +1,6 @@
 // Where a point lands in the picture, and how large its dot is.
 import vectors { vec3 }
-import ./depth_buffer { Landings }
+import ./depth_buffer { GroupStart, Landings }
 import ./image { Frame, Side }
 import ./points { Points, Position, block_size }
 
@@ -84,8 +84,14 @@ pub inline fn Camera.buffer_width(self) -> Size { @frame.width + 2 * @dots.max_r
 
 pub fn Camera.buffer_height(self) -> Size { @frame.height + 2 * @dots.max_radius }
 
-// Finds the cell of the buffer that holds each point's center, and which of them are in view.
-pub simd fn Camera.project(self, points: Points, edit landings: Landings) {
+// Finds the cell of the buffer that holds each point's center, and which of them are in view. It
+// calls `landed` after each group of points, with the index of the group's first.
+pub simd fn Camera.project(
+  self,
+  points: Points,
+  edit landings: Landings,
+  landed: fn(Landings, GroupStart),
+) {
   (columns, rows) = (F64(@buffer_width()), F64(@buffer_height()))
   (origin, right, down, forward, pixels_per_metre) =
     (@origin, @right, @down, @forward, @pixels_per_metre)
@@ -135,6 +141,7 @@ pub simd fn Camera.project(self, points: Points, edit landings: Landings) {
     for k in 0..16 { landings.rows[first + k] = whole_pixels(below[k]) }
     for k in 0..16 { landings.depths[first + k] = F32(depths[k]) }
     for k in 0..16 { landings.heights[first + k] = F32(points.zs[first + k]) }
+    landed(landings, first)
   }
 
   for i in points.count..block_size { landings.marks[i / 8] &= ~(u8(1) << (i % 8)) }

@@ -9,7 +9,7 @@ const square = Frame { width: 100, height: 100 }
 fn projected(camera: Camera, positions: [Position]) -> List<Hit> {
   var landings = Landings {}, hits = List<Hit>()
   for block in positions.chunks(block_size) {
-    camera.project(block_of(block), edit landings)
+    camera.project(block_of(block), edit landings, (_, _) => {})
     landings.each_marked(i => hits.push(Hit {
       cell: Int(landings.rows[i]) * camera.buffer_width() + landings.columns[i],
       sample: sample.of(landings.depths[i], landings.heights[i]),

@@ -17,6 +17,9 @@ pub data Landings {
   marks: [u8; block_size / 8] = [0; block_size / 8],
 }
 
+// Vectors work on groups of 16 points.
+pub type GroupStart = Int where 0 <= it <= block_size - 16
+
 pub simd fn Landings.count(self) -> Int {
   var count = 0
   for word in 0..block_size / 64 { count += @marks.load_le64(8 * word).count_ones() }

@@ -42,7 +42,12 @@ pub fn Exposure.new(camera: Camera) -> Exposure {
 }
 
 pub fn Exposure.add(edit self, points: Points, camera: Camera) {
-  camera.project(points, edit @landings)
+  if edit @sieve is some(filter) {
+    camera.project(points, edit @landings, (landings, first) => filter.look_up(landings, first))
+  } else {
+    camera.project(points, edit @landings, (_, _) => {})
+  }
+
   @point_count += points.count
   in_view = @landings.count()
   if in_view == 0 { return }

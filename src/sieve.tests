@@ -5,6 +5,7 @@ fn passing(points: [(u32, F32)]) -> List<Bool> {
     var landings = Landings {}
     (landings.columns[77], landings.rows[77], landings.depths[77]) = (cell % 2, cell / 2, depth)
     landings.marks[9] = 1 << 5
+    filter.look_up(landings, 64)
     filter.sift(edit landings)
     landings.count() == 1
   })
