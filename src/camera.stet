@@ -139,8 +139,11 @@ pub simd fn Camera.project(
 
     for k in 0..16 { landings.columns[first + k] = whole_pixels(across[k]) }
     for k in 0..16 { landings.rows[first + k] = whole_pixels(below[k]) }
-    for k in 0..16 { landings.depths[first + k] = F32(depths[k]) }
-    for k in 0..16 { landings.heights[first + k] = F32(points.zs[first + k]) }
+    for k in 0..16 { landings.depths[first + k] = F32(depths[k]).bits() }
+    for k in 0..16 {
+      landings.heights[first + k] = F32(points.zs[first + k]).ordered_bits()
+    }
+
     landed(landings, first)
   }
 

@@ -12,7 +12,7 @@ fn projected(camera: Camera, positions: [Position]) -> List<Hit> {
     camera.project(block_of(block), edit landings, (_, _) => {})
     landings.each_marked(i => hits.push(Hit {
       cell: Int(landings.rows[i]) * camera.buffer_width() + landings.columns[i],
-      sample: sample.of(landings.depths[i], landings.heights[i]),
+      sample: sample.of_bits(landings.depths[i], landings.heights[i]),
     }))
   }
 

@@ -8,12 +8,12 @@ import ./points { block_size }
 import ./sample { Sample }
 
 // Where a block of points has landed. `marks` has a bit for each point that's to be drawn, and the
-// numbers of the others mean nothing.
+// numbers of the others mean nothing. The depths and the heights are the halves of their samples.
 pub data Landings {
   columns: [u32; block_size] = [0; block_size],
   rows: [u32; block_size] = [0; block_size],
-  depths: [F32; block_size] = [0.0; block_size],
-  heights: [F32; block_size] = [0.0; block_size],
+  depths: [u32; block_size] = [0; block_size],
+  heights: [u32; block_size] = [0; block_size],
   marks: [u8; block_size / 8] = [0; block_size / 8],
 }
 
@@ -32,23 +32,6 @@ pub inline fn Landings.each_marked(self, visit: fn(Int)) {
     while left != 0 {
       visit(64 * word + masks.first_set_bit(left))
       left = masks.clear_first_set_bit(left)
-    }
-  }
-}
-
-// Finds each point's cell in its band, and its sample. A cell only wraps if its point isn't marked.
-simd fn Landings.pack(
-  self,
-  width: u32,
-  edit cells: [u32; block_size],
-  edit samples: [Int; block_size],
-) {
-  for first in 0..block_size by 16 {
-    var row = [u32(0); 16]
-    for k in 0..16 { row[k] = (@rows[first + k] % band_rows) *% width }
-    for k in 0..16 { cells[first + k] = row[k] +% @columns[first + k] }
-    for k in 0..16 {
-      samples[first + k] = sample.pack(@depths[first + k], @heights[first + k])
     }
   }
 }
@@ -80,14 +63,7 @@ pub Band is Buffer {
 const bin_size = 512
 
 // The hits that one core has yet to add to the buffer. `ends` is where each bin's next one goes.
-// The arrays are scratch space for one block.
-pub type Bins {
-  width: u32,
-  hits: List<Hit>,
-  ends: List<u32>,
-  cells: [u32; block_size] = [0; block_size],
-  samples: [Int; block_size] = [0; block_size],
-}
+pub type Bins { width: u32, hits: List<Hit>, ends: List<u32> }
 
 pub fn Bins.new(width: Size, height: Size) -> Bins {
   count = height.ceil_div(band_rows)
@@ -99,13 +75,18 @@ pub fn Bins.new(width: Size, height: Size) -> Bins {
 }
 
 pub simd fn Bins.add(edit self, landings: Landings) {
-  landings.pack(@width, edit @cells, edit @samples)
+  width = Int(@width)
   edit hits = @hits[..]
   edit ends = @ends[..]
   landings.each_marked(i => {
-    band = landings.rows[i] / band_rows
+    row = Int(landings.rows[i])
+    band = row / band_rows
     end = Int(ends[band]) + 1
-    hits[end - 1] = Hit { cell: @cells[i], sample: Sample(@samples[i]) }
+    hits[end - 1] = Hit {
+      cell: row % band_rows * width + landings.columns[i],
+      sample: sample.of_bits(landings.depths[i], landings.heights[i]),
+    }
+
     ends[band] = u32(end)
     hits.prefetch(end + 4)
     if end % bin_size == 0 {

@@ -25,7 +25,8 @@ fn land_everywhere(core: Int, width: Size, height: Size) -> Bool {
   for first in 0..width * height by block_size {
     for i in 0..block_size {
       (landings.columns[i], landings.rows[i]) = (u32((first + i) % width), u32((first + i) / width))
-      (landings.depths[i], landings.heights[i]) = (F32((first + i + core) % 3), F32(first + i))
+      landings.depths[i] = F32((first + i + core) % 3).bits()
+      landings.heights[i] = F32(first + i).ordered_bits()
     }
 
     bins.add(landings)

@@ -10,11 +10,11 @@ pub type Sample = Int where 0 <= it <= empty
 pub const empty = 0x7f80_0000 << 32
 
 // `depth` has to be finite, and not negative.
-pub inline fn of(depth: F32, height: F32) -> Sample { Sample(pack(depth, height)) }
+pub inline fn of(depth: F32, height: F32) -> Sample { of_bits(depth.bits(), height.ordered_bits()) }
 
-// The same for any depth, with no check, for a vector loop that discards the bad ones afterward.
-pub inline fn pack(depth: F32, height: F32) -> Int {
-  Int.wrap((u64(depth.bits()) << 32) | u64(height.ordered_bits()))
+// The same, from a depth's `bits` and a height's `ordered_bits`, which vectors have worked out.
+pub inline fn of_bits(depth: u32, height: u32) -> Sample {
+  Sample((u64(depth) << 32) | u64(height))
 }
 
 pub inline fn depth(sample: Sample) -> F32 { F32.from_bits(u32(sample >> 32)) }

@@ -59,7 +59,7 @@ pub simd fn Sieve.sift(edit self, edit landings: Landings) {
 }
 
 // A grade never rises with depth. It falls by 4,096 for each doubling, from 12.5 cm to 8 km.
-inline fn grade(depth: F32) -> u16 {
+inline fn grade(depth_bits: u32) -> u16 {
   nearest: u32 = (127 - 3) << 12
-  u16(nearest + 0xffff - (depth.bits() >> 11).clamp(nearest, nearest + 0xffff))
+  u16(nearest + 0xffff - (depth_bits >> 11).clamp(nearest, nearest + 0xffff))
 }

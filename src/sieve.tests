@@ -3,7 +3,8 @@ fn passing(points: [(u32, F32)]) -> List<Bool> {
   var filter = Sieve.new(2, 2) else panic("the picture is small")
   points.map(((cell, depth)) => {
     var landings = Landings {}
-    (landings.columns[77], landings.rows[77], landings.depths[77]) = (cell % 2, cell / 2, depth)
+    (landings.columns[77], landings.rows[77], landings.depths[77]) =
+      (cell % 2, cell / 2, depth.bits())
     landings.marks[9] = 1 << 5
     filter.look_up(landings, 64)
     filter.sift(edit landings)
@@ -28,5 +29,5 @@ test "no point is dropped unless a nearer one has passed" (drawn: List<(Cell, u1
 }
 
 test "a grade never rises with depth" (a: DepthBits, b: DepthBits) {
-  expect grade(F32.from_bits(min(a, b))) >= grade(F32.from_bits(max(a, b)))
+  expect grade(min(a, b)) >= grade(max(a, b))
 }
