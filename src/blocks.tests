@@ -1,5 +1,4 @@
 // Converts between blocks of points and plain lists, for tests.
-import vectors { vec3 }
 import ./points { Points, Position }
 
 pub fn block_of(positions: [Position]) -> Points {
@@ -9,5 +8,5 @@ pub fn block_of(positions: [Position]) -> Points {
 }
 
 pub fn positions_in(points: Points) -> List<Position> {
-  List.filled_by(points.count, i => vec3(points.xs[i], points.ys[i], points.zs[i]))
+  List.filled_by(points.count, i => points.at(i))
 }

@@ -84,6 +84,29 @@ pub inline fn Camera.buffer_width(self) -> Size { @frame.width + 2 * @dots.max_r
 
 pub fn Camera.buffer_height(self) -> Size { @frame.height + 2 * @dots.max_radius }
 
+// Marks the points that are between a section's faces, at a fraction of what `project` costs.
+// Returns false, and does nothing, if this isn't a section.
+pub simd fn Camera.mark_slab(self, points: Points, edit landings: Landings) -> Bool {
+  :slab(thickness) = @lens else return false
+  (origin, forward) = (@origin, @forward)
+  for first in 0..block_size by 8 {
+    var depths = [0.0; 8], in_slab: u8 = 0
+    for k in 0..8 {
+      offset = vec3(points.xs[first + k], points.ys[first + k], points.zs[first + k]) - origin
+      depths[k] = offset.dot(forward) + thickness / 2.0
+    }
+
+    for k in 0..8 {
+      in_slab |= if (0.0 <= depths[k]) & (depths[k] <= thickness) { u8(1) << k } else { 0 }
+    }
+
+    landings.marks[first / 8] = in_slab
+  }
+
+  landings.unmark_from(points.count)
+  true
+}
+
 // Finds the cell of the buffer that holds each point's center, and which of them are in view. It
 // calls `landed` after each group of points, with the index of the group's first.
 pub simd fn Camera.project(
@@ -147,7 +170,7 @@ pub simd fn Camera.project(
     landed(landings, first)
   }
 
-  for i in points.count..block_size { landings.marks[i / 8] &= ~(u8(1) << (i % 8)) }
+  landings.unmark_from(points.count)
 }
 
 // The limits only affect points that are out of view.

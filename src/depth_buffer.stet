@@ -4,7 +4,7 @@
 // its hits into a bin for each band, and takes a band's lock only when that bin is full.
 import masks
 import ./image { band_rows }
-import ./points { block_size }
+import ./points { Count, block_size }
 import ./sample { Sample }
 
 // Where a block of points has landed. `marks` has a bit for each point that's to be drawn, and the
@@ -24,6 +24,12 @@ pub simd fn Landings.count(self) -> Int {
   var count = 0
   for word in 0..block_size / 64 { count += @marks.load_le64(8 * word).count_ones() }
   count
+}
+
+pub inline fn Landings.unmark_from(edit self, first: Count) {
+  if first == block_size { return }
+  @marks[first / 8] &= (u8(1) << (first % 8)) - 1
+  @marks[first / 8 + 1..].fill(0)
 }
 
 pub inline fn Landings.each_marked(self, visit: fn(Int)) {

@@ -1,5 +1,5 @@
 // A block of measured points. x runs east, y north and z up, in metres.
-import vectors { Vec3 }
+import vectors { Vec3, vec3 }
 
 // A double, since survey coordinates run to millions of metres and are measured to a millimetre.
 pub type Position = Vec3<F64>
@@ -17,6 +17,8 @@ pub data Points {
   zs: [F64; block_size] = [0.0; block_size],
   count: Count = 0,
 }
+
+pub inline fn Points.at(self, index: Size) -> Position { vec3(@xs[index], @ys[index], @zs[index]) }
 
 pub inline fn Points.push(edit self, position: Position) {
   require @count < block_size

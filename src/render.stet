@@ -9,15 +9,17 @@ import ./image { band_rows }
 import ./painter
 import ./pinholes { Closed, Limits }
 import ./png
-import ./points { Points }
+import ./points { Points, block_size }
 import ./shading { Heights }
 import ./sieve { Sieve }
 
 // With no `heights`, the color ramp spans those that are in view.
 pub data Style { limits: Limits, heights: Heights?, shade: F64 }
 
-// What a core keeps while the scans stream past. Its size is set by the camera alone.
+// What a core keeps while the scans stream past. Its size is set by the camera alone. The
+// `held` points are in a section's slab, and are waiting to be drawn as one block.
 pub type Exposure {
+  held: Points = Points {},
   landings: Landings = Landings {},
   sieve: Sieve?,
   bins: Bins,
@@ -41,14 +43,39 @@ pub fn Exposure.new(camera: Camera) -> Exposure {
   }
 }
 
+// If a block has more points than this in the slab, it's quicker to project all of it.
+const max_picked = block_size / 8
+
 pub fn Exposure.add(edit self, points: Points, camera: Camera) {
+  @point_count += points.count
+  if camera.mark_slab(points, edit @landings) and @landings.count() <= max_picked {
+    @landings.each_marked(i => @held.push(points.at(i)))
+    if @held.count > block_size - max_picked { @draw_held(camera) }
+  } else {
+    @draw(points, camera)
+  }
+}
+
+// Sends all that it still has to the buffer. Returns how many points it had, and how many of those
+// were in view.
+fn Exposure.finish(take self, camera: Camera) -> (Int, Int) {
+  @draw_held(camera)
+  @bins.flush()
+  (@point_count, @hit_count)
+}
+
+fn Exposure.draw_held(edit self, camera: Camera) {
+  @draw(@held, camera)
+  @held.count = 0
+}
+
+fn Exposure.draw(edit self, points: Points, camera: Camera) {
   if edit @sieve is some(filter) {
     camera.project(points, edit @landings, (landings, first) => filter.look_up(landings, first))
   } else {
     camera.project(points, edit @landings, (_, _) => {})
   }
 
-  @point_count += points.count
   in_view = @landings.count()
   if in_view == 0 { return }
   @hit_count += in_view
@@ -59,9 +86,9 @@ pub fn Exposure.add(edit self, points: Points, camera: Camera) {
 pub fn develop(take exposures: List<Exposure>, camera: Camera, style: Style) -> Developed {
   var point_count = 0, hit_count = 0
   for exposure in take exposures {
-    exposure.bins.flush()
-    point_count += exposure.point_count
-    hit_count += exposure.hit_count
+    (seen, in_view) = exposure.finish(camera)
+    point_count += seen
+    hit_count += in_view
   }
 
   counts = "points {point_count}\nin view {hit_count}"

@@ -12,9 +12,10 @@ test "blocks of any size leave the nearest point in each cell" (seed: u64) {
   var rng = random.new(seed), exposure = Exposure.new(camera), in_view = 0
   var expected = List<Sample>.filled(2 * band_rows * 4, sample.empty)
   with Buffer = depth_buffer.new(4, 40) {
-    for _ in 0..6 {
+    for _ in 0..24 {
       var positions = List<points.Position>()
-      (count, spread) = ([block_size, rng.below(block_size)][rng.below(2)], 10 + rng.below(60))
+      (count, spread) =
+        ([block_size, rng.below(block_size)][rng.below(2)], [12, 70, 90][rng.below(3)])
       for _ in 0..count {
         (column, row) = (rng.below(5), rng.below(41))
         (depth, height) = (F64(rng.below(spread) - 1), 39.75 - F64(row) - F64(rng.below(2)) / 2.0)
@@ -29,8 +30,7 @@ test "blocks of any size leave the nearest point in each cell" (seed: u64) {
       exposure.add(block_of(positions), camera)
     }
 
-    exposure.bins.flush()
-    expect exposure.hit_count == in_view
+    expect exposure.finish(camera).1 == in_view
     for band in 0..2 {
       var cells = Buffer.remove(band)
       cells.grow_to(band_rows * 4, sample.empty)
