@@ -6,7 +6,9 @@
 //
 // The picture is stamped a tile at a time, in layers from the largest dots to the smallest. Each
 // layer is behind those before it, so it can skip the dots that touch no pixel that's still empty.
+// A tile skips the whole layer if all the centers within its reach are behind it.
 import masks
+import parallel
 import ./camera { Camera, Radius }
 import ./image { Image, band_rows }
 import ./sample { Sample }
@@ -29,6 +31,7 @@ type Tile = [Sample; tile_width * stored_rows]
 // it's done with, so there's never much more than one image in memory.
 pub fn stamp(take centers: List<List<Sample>>, camera: Camera, at_once: Size) -> Image {
   layers = layers_of(camera)
+  fronts = parallel.map(centers, band => fronts_of(band, camera.buffer_width()))
   count = camera.frame.height.ceil_div(band_rows)
   var bands = List<List<Sample>>(), spares = List<List<Sample>>()
   for first in 0..count by at_once {
@@ -49,7 +52,7 @@ pub fn stamp(take centers: List<List<Sample>>, camera: Camera, at_once: Size) ->
 
     bands[first..].parallel_each((index, edit band) => {
       if not band.is_empty() {
-        stamp_band(edit band, (first + index) * band_rows, centers, camera, layers)
+        stamp_band(edit band, (first + index) * band_rows, centers, fronts, camera, layers)
       }
     })
 
@@ -89,11 +92,38 @@ fn nearest_below(radius: F64, camera: Camera) -> Sample {
   low << 32
 }
 
+// The nearest center in each tile of one of the buffer's bands.
+simd fn fronts_of(band: [Sample], stride: Size) -> List<Sample> {
+  var fronts = List<Sample>.filled(stride.ceil_div(tile_width), sample.empty)
+  for row in band.chunks(stride) {
+    for tile, edit front in fronts {
+      var nearest = front
+      for center in row.chunk_up_to(tile, tile_width) { nearest = min(nearest, center) }
+      front = nearest
+    }
+  }
+
+  fronts
+}
+
+// No center in that rectangle of the buffer is nearer than this.
+fn front_of(fronts: [List<Sample>], left: Size, top: Size, width: Size, height: Size) -> Sample {
+  var nearest: Sample = sample.empty
+  for band in fronts[top / band_rows..(top + height).ceil_div(band_rows)] {
+    for front in band[left / tile_width..(left + width).ceil_div(tile_width)] {
+      nearest = min(nearest, front)
+    }
+  }
+
+  nearest
+}
+
 // `band` is the picture's rows from `top` on. Its dots are centered up to a margin outside it.
 simd fn stamp_band(
   edit band: [Sample],
   top: Size,
   centers: [List<Sample>],
+  fronts: [List<Sample>],
   camera: Camera,
   layers: [Layer],
 ) {
@@ -106,6 +136,9 @@ simd fn stamp_band(
     open.fill(~u64(0) >> (tile_width - columns))
     for layer in layers {
       reach = layer.reach
+      (x, above) = (left + margin - reach, top + margin - reach)
+      if front_of(fronts, x, above, columns + 2 * reach, rows + 2 * reach) >= layer.end { continue }
+
       var has_changed = false
       for y in -reach..rows + reach {
         var wanted: u64 = 0
@@ -116,7 +149,7 @@ simd fn stamp_band(
         buffer_row: Size = top + y + margin
         cells = centers[buffer_row / band_rows][..]
         if wanted == 0 or cells.is_empty() { continue }
-        row = cells.chunk(buffer_row % band_rows, stride)[left + margin - reach..]
+        row = cells.chunk(buffer_row % band_rows, stride)[x..]
         has_changed |= stamp_row(edit tile, row, y, wanted, layer, camera)
       }
 
