@@ -33,20 +33,23 @@ be read, 2 for a wrong command line, and 3 for an output that can't be saved.
 ## Speed
 
 These are for a plot of 200 million points in eight LAS files (6 GB), on four cores with AVX-512 and
-with the files in the system's cache. With AVX2 alone they take about a fifth longer. `demo/time.py`
-makes the plot and times them.
+with the files in the system's cache. The machine was a shared one, and in its quiet spells runs took
+up to 40% less. With AVX2 alone they take up to a fifth longer. `demo/time.py` makes the plot and
+times them.
 
 | Drawing | Seconds | MB |
 |-|-|-|
-| The whole plot at 1920 by 1080 | 0.6 | 43 |
-| Among the trunks at 7680 by 4320, with `--max-radius 16 --max-gap 15` | 1.3 | 320 |
-| A section 2 m thick and 3840 pixels wide | 0.5 | 70 |
-| 25 million of the points as text, at 1920 by 1080 | 0.25 | 44 |
-| The same as LAS through a pipe | 0.5 | 45 |
+| The whole plot at 1920 by 1080 | 1.0 | 41 |
+| Among the trunks at 1920 by 1080 | 1.0 | 43 |
+| The same at 7680 by 4320, with `--max-radius 16 --max-gap 15` | 1.9 | 320 |
+| A section 2 m thick and 3840 pixels wide | 0.6 | 70 |
+| 25 million of the points as text, at 1920 by 1080 | 0.4 | 40 |
+| The same as LAS through a pipe | 0.6 | 43 |
 
-Memory is bounded by the picture, however many points there are. It's 8 bytes a pixel and a few
-megabytes a core, and in a picture of up to 4 million pixels, 2 more bytes a pixel for each core. A
-`--max-gap` in the hundreds, or a picture that's mostly pinholes, can add about 10 bytes a pixel.
+Memory is bounded by the picture, however many points there are. It's 8 bytes a pixel, counting a
+margin of `--max-radius` on each side, and a few megabytes a core. A picture of up to 4 million pixels
+takes 2 more bytes a pixel for each core. A `--max-gap` in the hundreds, or a picture that's mostly
+pinholes, can add about 10 bytes a pixel.
 
 ## What's proved
 
@@ -57,8 +60,8 @@ megabytes a core, and in a picture of up to 4 million pixels, 2 more bytes a pix
 - No LAS header can crash the code that parses it.
 
 The first three are about numbers that stand for a depth and a height. That those are ordered by depth
-is only tested. The first is about the points that reach the depth test. Dropping hidden points before
-it, and carrying the others from each core to it, are only tested.
+is only tested. The first is about the points that reach the depth test. Dropping points before it,
+because they're hidden or out of view, and carrying the others from each core to it, are only tested.
 
 ## What's only tested
 
