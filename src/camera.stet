@@ -3,14 +3,17 @@ import vectors { vec3 }
 import ./depth_buffer { GroupStart, Landings }
 import ./image { Frame, Side }
 import ./points { Points, Position, block_size }
+import ./sample { Sample }
 
 pub type Radius = Int where 0 <= it <= 255
 
 // A dot is `diameter` metres across, but never reaches more than `max_radius` pixels from its
 // center.
-pub data Dots { diameter: F64, max_radius: Radius }
+pub data Dots { diameter: F64 where it >= 0.0, max_radius: Radius }
 
-type Lens = perspective | slab(thickness: F64)
+pub type Thickness = F64 where 0.0 < it <= 1e9, "has to be above 0, and at most a billion"
+
+type Lens = perspective | slab(thickness: Thickness)
 
 // `right`, `down` and `forward` are unit vectors, and `origin` is in the middle of the picture.
 pub type Camera {
@@ -22,7 +25,7 @@ pub type Camera {
   down: Position,
   forward: Position,
   pixels_per_metre: F64,  // In perspective, this is at a depth of one metre.
-}
+} where pixels_per_metre >= 0.0
 
 pub table BadView | message: LogLine {
   no_direction    | "--eye and --target have to be different places"
@@ -58,7 +61,7 @@ pub fn Camera.view(
 pub fn Camera.section(
   top_left: Position,
   bottom_right: Position,
-  thickness: F64,
+  thickness: Thickness,
   width: Side,
   dots: Dots,
 ) -> Camera {
@@ -181,14 +184,48 @@ pub fn Camera.pixel_size(self, depth: F64) -> F64 {
   (if @lens is :perspective { depth } else { 1.0 }) / @pixels_per_metre
 }
 
-// The radius of a dot in pixels. It must never grow with depth, which the disks module relies on.
-// A section has no perspective, so there dots shrink evenly, to half their size at the back.
+// The radius of a dot in pixels. A section has no perspective, so there dots shrink evenly, to half
+// their size at the back.
 pub fn Camera.dot_radius(self, depth: F64) -> F64 {
   half = @dots.diameter / 2.0 * @pixels_per_metre
   radius = match @lens {
     :perspective => half / depth
-    :slab(thickness) => half * (1.0 - depth / thickness / 2.0)
+    :slab(thickness) => half * shrinkage(depth, thickness)
   }
 
   radius.min_ignoring_nan(F64(@dots.max_radius))
+}
+
+// The search for layers also asks far behind the slab, where the ratio may be infinite.
+inline fn shrinkage(depth: F64, thickness: Thickness) -> F64 {
+  1.0 - (depth / thickness).min_ignoring_nan(2.0) / 2.0
+}
+
+// The radius of a sample's dot.
+pub spec fn Camera.radius_of(self, dot: Sample) -> F64 {
+  opaque
+  @dot_radius(F64(sample.depth(dot)))
+}
+
+// A dot's radius never grows with depth, and is within its limit.
+pub proof fn dots_never_grow(camera: Camera, near: Sample, far: Sample) {
+  require near <= far < sample.empty
+  claim 0.0 <= camera.radius_of(far) <= camera.radius_of(near) <= F64(camera.dots.max_radius)
+
+  sample.smaller_is_no_deeper(near, far)
+  prove sample.depth(far) <= F32.max_value()
+  (a, b) = (F64(sample.depth(near)), F64(sample.depth(far)))
+  prove 0.0 <= a <= b
+  prove a.bits() < 1 << 63
+  unfold camera.radius_of(near)
+  unfold camera.radius_of(far)
+  half = camera.dots.diameter / 2.0 * camera.pixels_per_metre
+  if camera.lens is :slab(thickness) {
+    prove 0.0 <= a / thickness <= b / thickness
+    (large, small) = (shrinkage(a, thickness), shrinkage(b, thickness))
+    prove 0.0 <= small <= large <= 1.0
+    prove if 0.0 <= half < F64.infinity() { 0.0 <= half * small <= half * large }
+  }
+
+  cases camera.lens, half.is_nan(), half == 0.0, half == F64.infinity()
 }

@@ -1,6 +1,5 @@
 import ./blocks { block_of }
 import ./depth_buffer { Hit }
-import ./sample
 
 const no_margin = Dots { diameter: 0.1, max_radius: 0 }
 const square = Frame { width: 100, height: 100 }
@@ -85,6 +84,12 @@ test "dots shrink with distance, from their limit" {
   expect looking_at(0.0, 1.0, 0.0, dots).dot_radius(10.0).is_near(1.0, 1e-9)
   expect slab(dots).dot_radius(0.0) == 2.0
   expect slab(dots).dot_radius(2.0) == 1.0
+}
+
+test "a dot of no size doesn't grow far behind the thinnest slab" {
+  dots = Dots { diameter: 0.0, max_radius: 1 }
+  camera = Camera.section(vec3(0.0, 0.0, 5.0), vec3(10.0, 0.0, 0.0), 5e-324, 100, dots)
+  expect camera.dot_radius(each(0.0, 0.26)) == 0.0
 }
 
 test "a view that can't be drawn is refused" {

@@ -1,7 +1,7 @@
 // The command line. Each number's range is checked here, as it comes in.
 import cli
 import vectors { vec3 }
-import ./camera { Camera, Dots, Radius }
+import ./camera { Camera, Dots, Radius, Thickness }
 import ./image { Frame, Side }
 import ./pinholes { Gap, Limits }
 import ./points { Position }
@@ -74,7 +74,6 @@ const max_number = 1e9
 
 pub type Scans = List<cli.FileOrDash> where it.size > 0
 type Degrees = F64 where 0.0 < it < 180.0, "has to be between 0 and 180"
-type Thickness = F64 where 0.0 < it <= max_number, "has to be above 0, and at most a billion"
 type Amount = F64 where 0.0 <= it <= max_number, "has to be from 0 to a billion"
 
 type Place { position: Position }
