@@ -4,7 +4,8 @@
 // It stops once a pool is too wide, and the level that it has then fallen to is the farthest sample
 // on the rim of the last narrow one. That settles every pixel that it has reached, and a later
 // flood stops when it runs into one, so no pixel is flooded twice.
-import ./image { Image }
+import ./flooding { Spill }
+import ./image { Image, Pixel }
 import ./sample { Sample }
 
 type State =
@@ -13,15 +14,11 @@ type State =
   | pooled   // This flood has reached it.
   | settled  // An earlier flood has.
 
-pub data Pixel { x: u16, y: u16 }
-
 // The columns and the rows that a pool spans, including those at both ends.
 data Bounds { left: u16, right: u16, top: u16, bottom: u16 }
 
 // A pool holds the reached pixels from `first` up to the next pool's first.
 data Pool { level: Sample, first: Size, bounds: Bounds }
-
-data Spill { level: Sample, pixel: Pixel }
 
 // It works on the rows from `top` to `bottom`, and a pool that reaches either is too wide. Where it
 // spills into something farther, it starts another pool, so each of `pools` is inside the one

@@ -5,7 +5,7 @@ import parallel
 import ./depth_buffer { Hit }
 import ./flood { Flood }
 import ./gaps
-import ./image { Image, band_rows }
+import ./image { Image, Pixel, band_rows }
 import ./sample { Sample }
 import ./suspects
 
@@ -25,18 +25,18 @@ pub fn close(take measured: Image, limits: Limits) -> Closed {
   }
 
   // No part of a gap that's wider than the limit is brought forward to its rim, whatever its shape.
-  tested claim every walk: List<Size>, level: Int {
+  tested claim every walk: List<Pixel>, level: Int {
     if gaps.is_wide_gap(old measured, walk, level, limits.max_gap) {
-      every pixel in walk { result.image.pixel(pixel) >= level }
+      every pixel in walk { result.image.sample_at(pixel) >= level }
     }
   }
 
   // Every pinhole within the limit is closed.
-  tested claim every hole: List<Size>, rim: Sample {
+  tested claim every hole: List<Pixel>, rim: Sample {
     if gaps.is_pinhole(old measured, hole, rim, limits.max_gap) {
       every pixel in hole {
-        if is_background((old measured).pixel(pixel), rim, limits.min_jump) {
-          result.image.pixel(pixel) <= rim
+        if is_background((old measured).sample_at(pixel), rim, limits.min_jump) {
+          result.image.sample_at(pixel) <= rim
         }
       }
     }

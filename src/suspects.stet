@@ -4,8 +4,7 @@
 // column that's longer than the limit is part of a wide gap, so its nearest depth is a floor for
 // them all. A floor also holds for each neighbor, as far back as that neighbor's own depth.
 import masks
-import ./flood { Pixel }
-import ./image { Image }
+import ./image { Image, Pixel }
 import ./sample
 
 // This many columns are examined at a time, which stay in the cache.
