@@ -4,127 +4,339 @@
 // It stops once a pool is too wide, and the level that it has then fallen to is the farthest sample
 // on the rim of the last narrow one. That settles every pixel that it has reached, and a later
 // flood stops when it runs into one, so no pixel is flooded twice.
-import ./flooding { Spill }
+part proofs/flood
+
+import ./depth_buffer { Hit }
+import ./fills { Strip }
+import ./flooding { Spill, Window, is_explored, is_flood, is_level, is_open, level_of, spill_at }
+import ./gaps { touches }
 import ./image { Image, Pixel }
+import ./pools { Pool, are_level, are_nested, start_of }
 import ./sample { Sample }
+import ./states { States }
 
-type State =
-  | dry      // No flood has reached this pixel.
-  | on_rim   // This flood touches it.
-  | pooled   // This flood has reached it.
-  | settled  // An earlier flood has.
-
-// The columns and the rows that a pool spans, including those at both ends.
-data Bounds { left: u16, right: u16, top: u16, bottom: u16 }
-
-// A pool holds the reached pixels from `first` up to the next pool's first.
-data Pool { level: Sample, first: Size, bounds: Bounds }
-
-// It works on the rows from `top` to `bottom`, and a pool that reaches either is too wide. Where it
-// spills into something farther, it starts another pool, so each of `pools` is inside the one
-// before.
+// Where it spills into something farther, it starts another pool inside the last.
 pub type Flood {
-  top: Size,
-  bottom: Size,
-  max_gap: Int,
-  states: List<State>,
+  window: Window,
+  states: States,
   pools: List<Pool> = [],
   reached: List<Pixel> = [],
   rim: Heap<Spill> = Heap(),
 }
 
-pub fn Flood.new(measured: Image, top: Size, bottom: Size, max_gap: Int) -> Flood {
-  states = List.filled((bottom + 1 - top) * measured.frame.width, State.dry)
-  Flood { top, bottom, max_gap, states }
+pub fn Flood.new(measured: Image, strip: Strip) -> Flood {
+  claim every fills: List<List<Hit>> { result.is_ready(measured, strip, fills) }
+
+  window = strip.window(measured)
+  Flood { window, states: States.new(window.top, window.bottom, measured.frame.width) }
 }
 
-// Settles `start` and whatever else it has to, and passes each of those pixels to `report`, with
-// the farthest sample on the rim of its largest narrow gap. A pixel that's in none gets its own.
-pub fn Flood.settle(edit self, measured: Image, start: Pixel, report: fn(Pixel, Sample)) {
-  width = measured.frame.width
-  if @states[@index(start, width)] is :settled { return }
-  @spread(measured, Spill { level: measured.at(start.x, start.y), pixel: start })
+// Whether it's between floods, and each pixel that they've settled has any fill that it needs.
+pub spec fn Flood.is_ready(self, measured: Image, strip: Strip, fills: [List<Hit>]) -> Bool {
+  @window == strip.window(measured) and @is_idle(measured) and every pixel: Pixel {
+    if @states.of(pixel) is :settled { strip.is_served(measured, pixel, fills) }
+  }
+}
 
-  for spill in @rim.unordered() {
-    at = @index(spill.pixel, width)
-    if @states[at] is :on_rim { @states[at] = :dry }
+spec fn Flood.is_idle(self, measured: Image) -> Bool {
+  @pools.is_empty()
+    and @reached.is_empty()
+    and @rim.items().is_empty()
+    and is_sealed(measured, @window, @states)
+    and every pixel: Pixel { @states.of(pixel) is :dry | :settled }
+}
+
+// Settles `start` and whatever else it has to, and adds to the fills for those pixels.
+pub fn Flood.settle(
+  edit self,
+  measured: Image,
+  start: Pixel,
+  strip: Strip,
+  edit fills: [List<Hit>],
+) {
+  proved require @is_ready(measured, strip, fills), strip.are_due(measured, fills)
+  claim @is_ready(measured, strip, fills), strip.are_due(measured, fills)
+  claim fills.size == old fills.size, strip.is_served(measured, start, fills)
+  claim every pixel: Pixel {
+    if strip.is_served(measured, pixel, old fills) { strip.is_served(measured, pixel, fills) }
   }
 
+  if @states.get(start) is :settled { return }
+  @spread(measured, Spill { level: measured.at(start.x, start.y), pixel: start })
+  spec flooded = @states
+  dry_off(edit @states, @rim.unordered())
   @rim.clear()
+
+  spec (all_pools, all_reached) = (@pools, @reached)
   while @pools.pop() is some(pool) {
-    for pixel in @reached[pool.first..] {
-      @states[@index(pixel, width)] = :settled
-      report(pixel, pool.level)
+    invariant @pools.size <= all_pools.size and @pools == all_pools[..@pools.size]
+    invariant @reached.size == start_of(all_pools, @pools.size, all_reached.size)
+    invariant @reached.size <= all_reached.size and @reached == all_reached[..@reached.size]
+    invariant is_draining(flooded, @states, @reached)
+    invariant fills.size == old fills.size, strip.are_due(measured, fills)
+    invariant every pixel: Pixel {
+      if strip.is_served(measured, pixel, old fills) or @states.of(pixel) is :settled {
+        strip.is_served(measured, pixel, fills)
+      }
+    }
+
+    prove pool == all_pools[@pools.size]
+    spec draining = @states
+    drain(edit @states, measured, @reached[pool.first..], pool.level, strip, edit fills)
+    prove every pixel in @reached {
+      @reached[..pool.first].has(pixel) or @reached[pool.first..].has(pixel)
     }
 
     @reached.truncate(pool.first)
+  }
+
+  prove every pixel: Pixel { is_wet(@states, pixel) == is_wet(flooded, pixel) }
+  prove is_sealed(measured, @window, @states) by {
+    unfold is_sealed(measured, @window, flooded)
+    unfold is_sealed(measured, @window, @states)
+  }
+}
+
+fn dry_off(edit states: States, rim: [Spill]) {
+  claim every pixel: Pixel {
+    was = (old states).of(pixel)
+    states.of(pixel)
+      == if was is :on_rim and rim.any(spill => spill.pixel == pixel) { :dry } else { was }
+  }
+
+  for done, spill in rim {
+    invariant every pixel: Pixel {
+      was = (old states).of(pixel)
+      states.of(pixel)
+        == if was is :on_rim and (any k in 0..done { rim[k].pixel == pixel }) { :dry } else { was }
+    }
+
+    if states.get(spill.pixel) is :on_rim { states.set(spill.pixel, :dry) }
+  }
+}
+
+// Settles a pool's pixels, apart from one that an earlier flood did.
+inline fn drain(
+  edit states: States,
+  measured: Image,
+  pool: [Pixel],
+  level: Sample,
+  strip: Strip,
+  edit fills: [List<Hit>],
+) {
+  proved require strip.are_due(measured, fills)
+  proved require every pixel in pool {
+    if states.of(pixel) is :pooled { is_level(measured, strip.window(measured), pixel, level) }
+  }
+
+  claim fills.size == old fills.size, strip.are_due(measured, fills)
+  claim every pixel: Pixel {
+    was = (old states).of(pixel)
+    states.of(pixel) == (if was is :pooled and pool.has(pixel) { :settled } else { was })
+      and if strip.is_served(measured, pixel, old fills) or states.of(pixel) != was {
+        strip.is_served(measured, pixel, fills)
+      }
+  }
+
+  for done, pixel in pool {
+    invariant fills.size == old fills.size, strip.are_due(measured, fills)
+    invariant every other: Pixel {
+      was = (old states).of(other)
+      states.of(other) == (if was is :pooled and pool[..done].has(other) { :settled } else { was })
+        and if strip.is_served(measured, other, old fills) or states.of(other) != was {
+          strip.is_served(measured, other, fills)
+        }
+    }
+
+    if states.get(pixel) is not :pooled { continue }
+    states.set(pixel, :settled)
+    strip.add(measured, pixel, level, edit fills)
   }
 }
 
 // Spreads until the innermost pool is part of a wide gap, which makes those around it so too.
 fn Flood.spread(edit self, measured: Image, start: Spill) {
-  width = measured.frame.width
-  var next = start
-  loop {
-    (level, pixel) = (next.level, next.pixel)
-    pool = @join(next)
-    at = @index(pixel, width)
-    if @states[at] is :settled { return }
-    if @states[at] is not :pooled { @reached.push(pixel) }
-    @states[at] = :pooled
+  spec before = (old self).states
+  proved require @is_idle(measured), @window.bottom < measured.frame.height
+  proved require start == spill_at(measured, start.pixel), @states.of(start.pixel) is :dry
+  claim @window == old @window, are_nested(@pools, @reached), @reached.has(start.pixel)
+  claim is_marked(before, @states, @reached, @rim.items())
+  claim is_finished(measured, @window, @states, @pools, @reached)
 
-    is_enclosed = 0 < pixel.x < width - 1 and @top < pixel.y < @bottom
-    if not is_enclosed or pool.width() > @max_gap { return }
-    if @look_around(measured, pixel, level) is some(farther) {
-      @rim.push(next, is_farther)  // The flood comes back for its other neighbors.
+  var next = start
+  spec var trail: List<Pixel> = []
+  proof flooding.starts(measured, @window.max_gap, start.pixel)
+  prove every pixel: Pixel { level_of(measured, trail, pixel) == -1 }
+  prove trail + [start.pixel] == [start.pixel]
+  loop {
+    invariant next == spill_at(measured, next.pixel), is_heap(@rim.items(), is_farther)
+    invariant is_flood(measured, @window.max_gap, trail + [next.pixel], next.pixel, @rim.items())
+    invariant are_nested(@pools, @reached), are_level(measured, trail, @pools, @reached)
+    invariant every pixel: Pixel {
+      @reached.has(pixel) == (level_of(measured, trail, pixel) >= 0)
+    }
+
+    invariant every pixel in @reached {
+      is_enclosed(measured, @window, pixel) and before.of(pixel) is :dry
+    }
+
+    invariant is_marked(before, @states, @reached, @rim.items() + [next])
+    invariant @reached.has(start.pixel) or next == start
+    invariant if before.of(next.pixel) is :settled {
+      is_way_out(measured, @window, trail, next.pixel)
+    }
+
+    (level, pixel) = (next.level, next.pixel)
+    spec (old_pools, old_reached, old_trail, old_states) = (@pools, @reached, trail, @states)
+    pool = pools.join(edit @pools, next, @reached)
+    state = @states.get(pixel)
+    if state is not :pooled { @reached.push(pixel) }
+    if state is not :settled { @states.set(pixel, :pooled) }
+    spec trail = trail + [pixel]
+    prove level_of(measured, trail, pixel) == level by {
+      unfold flooding.is_connected(measured, @window.max_gap, trail, pixel)
+    }
+
+    proof pools.follow_step(measured, old_trail, old_pools, old_reached, next, @pools, @reached)
+    proof marks_step(before, old_states, old_reached, @rim.items(), next, @states, @reached)
+    proof innermost_is_at_head(measured, @window.max_gap, trail, pixel, @pools, @reached)
+
+    if state is :settled {
+      proof ends_at_settled(measured, @window, before, @states, old_trail, pixel)
+      proof finishes(
+        measured,
+        @window,
+        before,
+        @states,
+        trail,
+        pixel,
+        @pools,
+        @reached,
+        @rim.items(),
+      )
+      return
+    }
+
+    if not is_enclosed(measured, @window, pixel) or pool.bounds.width() > @window.max_gap {
+      proof ends_too_wide(
+        measured,
+        @window,
+        @states,
+        trail,
+        pixel,
+        pool.bounds,
+        @reached[pool.first..],
+      )
+      proof finishes(
+        measured,
+        @window,
+        before,
+        @states,
+        trail,
+        pixel,
+        @pools,
+        @reached,
+        @rim.items(),
+      )
+      return
+    }
+
+    spec (old_rim, unmarked) = (@rim.items(), @states)
+    found = look_around(edit @states, edit @rim, measured, pixel, level)
+    spec looked = @rim.items()
+    proof looked_around(
+      measured, @window.max_gap, before, unmarked, @states, @reached, trail, pixel, old_rim, looked,
+      found,
+    )
+    if found is some(farther) {
+      add_to_rim(edit @rim, next)  // The flood comes back for its other neighbors.
+      proof flooding.rim_grows(measured, @window.max_gap, trail, pixel, looked, @rim.items())
+      proof flooding.deepens(measured, @window.max_gap, trail, pixel, @rim.items(), farther.pixel)
       next = farther
     } else {
-      next = @rim.pop(is_farther) else panic("an enclosed pool has a rim")
+      next = pop_farthest(edit @rim)
+      proof pool_is_narrow(measured, @window, pool.bounds, @reached[pool.first..])
+      proof flooding.spills(
+        measured,
+        @window.max_gap,
+        trail,
+        pixel,
+        looked,
+        next,
+        @rim.items(),
+        @reached[pool.first..],
+      )
     }
+
+    proof finds_way_out(measured, @window, before, trail, pixel, next.pixel)
+    proof marks_stay(before, @states, @reached, looked, @rim.items() + [next])
   }
 }
 
-// Makes one pool of a pixel and all the pools that are no nearer, and returns its bounds.
-inline fn Flood.join(edit self, spill: Spill) -> Bounds {
-  (x, y) = (spill.pixel.x, spill.pixel.y)
-  var first: Size = @reached.size, bounds = Bounds { left: x, right: x, top: y, bottom: y }
-  while @pools.last() is some(inner) and inner.level >= spill.level {
-    (first, bounds) = (inner.first, bounds.union(inner.bounds))
-    @pools.pop()
-  }
-
-  @pools.push(Pool { level: spill.level, first, bounds })
-  bounds
+inline fn is_enclosed(measured: Image, window: Window, pixel: Pixel) -> Bool {
+  0 < pixel.x < measured.frame.width - 1 and window.top < pixel.y < window.bottom
 }
 
 // Adds a pixel's neighbors to the rim, but stops at one that's farther, and returns that.
-inline fn Flood.look_around(edit self, measured: Image, pixel: Pixel, level: Sample) -> Spill? {
-  for y in Int(pixel.y) - 1..=Int(pixel.y) + 1 {
+inline fn look_around(
+  edit states: States,
+  edit rim: Heap<Spill>,
+  measured: Image,
+  pixel: Pixel,
+  level: Sample,
+) -> Spill? {
+  proved require is_heap(rim.items(), is_farther)
+  proved require 0 < pixel.x < measured.frame.width - 1, 0 < pixel.y < measured.frame.height - 1
+  claim is_heap(rim.items(), is_farther)
+  claim is_grown(measured, pixel, level, old states, (old rim).items(), states, rim.items())
+  claim has_looked(measured, pixel, level, states, rim.items(), result)
+
+  for y in Int(pixel.y) - 1..Int(pixel.y) + 2 {
+    invariant is_heap(rim.items(), is_farther)
+    invariant is_grown(measured, pixel, level, old states, (old rim).items(), states, rim.items())
+    invariant every other: Pixel {
+      if touches(pixel, other) and other.y < y { is_known(measured, states, rim.items(), other) }
+    }
+
     row = measured.row(y)
-    for x in Int(pixel.x) - 1..=Int(pixel.x) + 1 {
-      edit state = @states[(y - @top) * row.size + x]
+    for x in Int(pixel.x) - 1..Int(pixel.x) + 2 {
+      invariant is_heap(rim.items(), is_farther)
+      invariant is_grown(measured, pixel, level, old states, (old rim).items(), states, rim.items())
+      invariant every other: Pixel {
+        if touches(pixel, other) and (other.y < y or other.y == y and other.x < x) {
+          is_known(measured, states, rim.items(), other)
+        }
+      }
+
+      neighbor = Pixel { x: u16(x), y: u16(y) }
+      state = states.get(neighbor)
       if state is :on_rim | :pooled { continue }
-      spill = Spill { level: row[x], pixel: Pixel { x: u16(x), y: u16(y) } }
+      spill = Spill { level: row[x], pixel: neighbor }
+      prove spill == spill_at(measured, neighbor)
       if spill.level > level { return spill }
-      if state is :dry { state = :on_rim }
-      @rim.push(spill, is_farther)
+      if state is :dry { states.set(neighbor, :on_rim) }
+      add_to_rim(edit rim, spill)
     }
   }
 
   none
 }
 
-inline fn is_farther(a: Spill, b: Spill) -> Bool { a.level > b.level }
-
-inline fn Flood.index(self, pixel: Pixel, width: Int) -> Int { (pixel.y - @top) * width + pixel.x }
-
-inline fn Bounds.union(self, other: Bounds) -> Bounds {
-  Bounds {
-    left: min(@left, other.left),
-    right: max(@right, other.right),
-    top: min(@top, other.top),
-    bottom: max(@bottom, other.bottom),
+inline fn add_to_rim(edit rim: Heap<Spill>, spill: Spill) {
+  proved require is_heap(rim.items(), is_farther)
+  claim is_heap(rim.items(), is_farther)
+  claim every other: Spill {
+    rim.items().has(other) == (other == spill or (old rim).items().has(other))
   }
+
+  rim.push(spill, is_farther)
 }
 
-inline fn Bounds.width(self) -> Int { max(Int(@right) - @left, Int(@bottom) - @top) + 1 }
+inline fn pop_farthest(edit rim: Heap<Spill>) -> Spill {
+  proved require is_heap(rim.items(), is_farther)
+  claim is_heap(rim.items(), is_farther), flooding.is_popped((old rim).items(), result, rim.items())
+
+  rim.pop(is_farther) else panic("an enclosed pool has a rim")
+}
+
+inline fn is_farther(a: Spill, b: Spill) -> Bool { a.level > b.level }

@@ -42,6 +42,16 @@ pub spec fn is_in_pinhole(measured: Image, pixel: Pixel, rim: Sample, max_gap: I
   any hole: List<Pixel> { is_pinhole(measured, hole, rim, max_gap) and hole.has(pixel) }
 }
 
+// Whether `fill` is the farthest sample on the rim of a pinhole that holds the pixel. It says that
+// of every such pinhole, so no stray pixels can be counted in to reach a sample from elsewhere.
+pub spec fn is_from_rim(measured: Image, pixel: Pixel, fill: Sample, max_gap: Int) -> Bool {
+  is_in_pinhole(measured, pixel, fill, max_gap) and every hole: List<Pixel> {
+    if is_pinhole(measured, hole, fill, max_gap) and hole.has(pixel) {
+      any other: Pixel { is_on_rim(hole, other) and measured.sample_at(other) == fill }
+    }
+  }
+}
+
 // The only way out of a pinhole is over its rim.
 pub proof fn stays_inside(
   measured: Image,

@@ -60,3 +60,8 @@ pub inline fn Image.at(self, x: Int, y: Int) -> Sample {
 pub fn Image.size(self) -> Size { @frame.width * @frame.height }
 
 pub fn Image.pixel(self, index: Size) -> Sample { @at(@frame.column(index), @frame.row(index)) }
+
+pub proof fn cells_differ(frame: Frame, a: Pixel, b: Pixel) {
+  require frame.has(a), frame.has(b), a.y / band_rows == b.y / band_rows
+  claim if frame.cell_of(a) == frame.cell_of(b) { a == b }
+}

@@ -2,8 +2,8 @@
 import cli
 import vectors { vec3 }
 import ./camera { Camera, Dots, Radius, Thickness }
+import ./fills { Gap, Limits }
 import ./image { Frame, Side }
-import ./pinholes { Gap, Limits }
 import ./points { Position }
 import ./render { Style }
 import ./shading { Heights }

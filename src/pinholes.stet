@@ -1,18 +1,16 @@
 // Closes the small holes in a surface through which the background, or nothing, shows.
 //
 // Each gap is judged whole, and on the measured image, so one fill never leads to another.
+part proofs/pinholes
+
 import parallel
 import ./depth_buffer { Hit }
+import ./fills { Limits, Strip, is_background }
 import ./flood { Flood }
 import ./gaps
 import ./image { Image, Pixel, band_rows }
 import ./sample { Sample }
 import ./suspects
-
-pub type Gap = Int where 0 <= it <= 65_535
-
-// `max_gap` is in pixels. `min_jump` is how many metres behind a surface its background starts.
-pub data Limits { max_gap: Gap, min_jump: F64 }
 
 // For each band, `mask` lists the cells that don't show a measurement.
 pub data Closed { image: Image, mask: List<List<Size>> }
@@ -25,9 +23,19 @@ pub fn close(take measured: Image, limits: Limits) -> Closed {
   }
 
   // No part of a gap that's wider than the limit is brought forward to its rim, whatever its shape.
-  tested claim every walk: List<Pixel>, level: Int {
+  claim every walk: List<Pixel>, level: Int {
     if gaps.is_wide_gap(old measured, walk, level, limits.max_gap) {
       every pixel in walk { result.image.sample_at(pixel) >= level }
+    }
+  }
+
+  // A pixel only changes if it's in a pinhole, and is more than `min_jump` behind what it becomes.
+  // That's the very sample of the farthest pixel on the pinhole's rim.
+  claim every pixel: Pixel {
+    (own, shown) = ((old measured).sample_at(pixel), result.image.sample_at(pixel))
+    if shown != own {
+      is_background(own, shown, limits.min_jump)
+        and gaps.is_from_rim(old measured, pixel, shown, limits.max_gap)
     }
   }
 
@@ -42,10 +50,30 @@ pub fn close(take measured: Image, limits: Limits) -> Closed {
     }
   }
 
-  fills = find_fills(measured, limits)
+  spec before = measured
+  found = find_fills(measured, limits)
   var mask = List.filled(measured.bands.size, List<Size>())
   edit bands = measured.bands[..]
-  parallel.each_index(bands.size, band => { mask[band] = fill_band(edit bands[band], fills[band]) })
+  parallel.each_index(bands.size, band => {
+    invariant bands.size == before.bands.size == mask.size
+    invariant every done in 0..band {
+      is_filled_as_marked(before.bands[done], bands[done], mask[done])
+        and is_filled_by(before.bands[done], bands[done], found[done])
+    }
+
+    invariant every later in band..bands.size { bands[later] == before.bands[later] }
+
+    mask[band] = fill_band(edit bands[band], found[band])
+  })
+
+  prove every pixel: Pixel { is_kept_or_due(before, measured, limits, pixel) } by {
+    if before.frame.has(pixel) {
+      fills_as_found(before, measured, limits, found[pixel.y / band_rows], pixel)
+    }
+  }
+
+  proof spares_wide_gaps(before, measured, limits)
+  proof fills_from_rims(before, measured, limits)
   Closed { image: measured, mask }
 }
 
@@ -57,12 +85,31 @@ spec fn is_filled_as_marked(before: [Sample], after: [Sample], marks: [Size]) ->
     and every cell in 0..before.size { after[cell] <= before[cell] }
 }
 
+// Each cell is as it was or has one of its fills, and is no farther than any of them.
+spec fn is_filled_by(before: [Sample], after: [Sample], found: [Hit]) -> Bool {
+  opaque
+  after.size == before.size
+    and every fill in found { fill.cell < after.size and after[fill.cell] <= fill.sample }
+    and every cell in 0..before.size {
+      after[cell] == before[cell] or found.has(Hit { cell, sample: after[cell] })
+    }
+}
+
 // Returns the cells that it changed.
-fn fill_band(edit band: [Sample], fills: [Hit]) -> List<Size> {
-  claim is_filled_as_marked(old band, band, result)
+fn fill_band(edit band: [Sample], found: [Hit]) -> List<Size> {
+  claim is_filled_as_marked(old band, band, result), is_filled_by(old band, band, found)
 
   var marks = List<Size>()
-  for fill in fills {
+  for done, fill in found {
+    invariant is_filled_as_marked(old band, band, marks)
+    invariant every k in 0..done {
+      found[k].cell < band.size and band[found[k].cell] <= found[k].sample
+    }
+
+    invariant every cell in 0..band.size {
+      band[cell] == (old band)[cell] or found.has(Hit { cell, sample: band[cell] })
+    }
+
     if fill.sample < band[fill.cell] {
       band[fill.cell] = fill.sample
       marks.push(fill.cell)
@@ -74,39 +121,59 @@ fn fill_band(edit band: [Sample], fills: [Hit]) -> List<Size> {
 
 // Returns what to fill in, for each band.
 fn find_fills(measured: Image, limits: Limits) -> List<List<Hit>> {
+  claim result.size == measured.bands.size
+  claim every band in 0..result.size { fills.are_due(measured, limits, band, result[band]) }
+
   height = measured.frame.height
   if limits.max_gap == 0 { return List.filled(height.ceil_div(band_rows), List<Hit>()) }
 
   // A strip's floods reach up to the limit beyond it, so thinner strips would repeat much work.
   rows = max(4 * (limits.max_gap + 1), 64).round_up(band_rows)
-  var fills = List<List<Hit>>()
-  strips = parallel.filled_by(height.ceil_div(rows), strip => {
-    fills_in_strip(measured, strip * rows, min((strip + 1) * rows, height), limits)
+  strips = List.filled_by(height.ceil_div(rows), index => Strip {
+    top: index * rows,
+    end: min((index + 1) * rows, height),
+    limits,
   })
 
-  for strip in take strips { fills.append(strip) }
-  fills
+  parts = parallel.map(strips, strip => fills_in_strip(measured, strip))
+  spec all_parts = parts
+  prove every i in 0..strips.size { is_strip_done(measured, strips[i], parts[i]) }
+  var found = List<List<Hit>>()
+  for index, part in take parts {
+    invariant found.size == min(index * rows, height).ceil_div(band_rows)
+    invariant every band in 0..found.size { fills.are_due(measured, limits, band, found[band]) }
+
+    prove is_strip_done(measured, strips[index], part)
+      and strips[index].top == found.size * band_rows
+    found.append(part)
+  }
+
+  found
 }
 
-fn fills_in_strip(measured: Image, top: Size, end: Size, limits: Limits) -> List<List<Hit>> {
-  (max_gap, min_jump) = (limits.max_gap, limits.min_jump)
-  bottom = min(end + max_gap, measured.frame.height) - 1
-  var water = Flood.new(measured, max(top - max_gap, 0), bottom, max_gap)
-  var fills = List.filled((end - top).ceil_div(band_rows), List<Hit>())
-  suspects.find(measured, top, end, max_gap, min_jump, suspect => {
-    water.settle(measured, suspect, (pixel, rim) => {
-      (x, y) = (Int(pixel.x), Int(pixel.y))
-      own = measured.at(x, y)
-      if top <= y < end and rim < own and is_background(own, rim, min_jump) {
-        cell = y % band_rows * measured.frame.width + x
-        fills[(y - top) / band_rows].push(Hit { cell, sample: rim })
-      }
-    })
-  })
-
-  fills
+spec fn is_strip_done(measured: Image, strip: Strip, found: [List<Hit>]) -> Bool {
+  found.size == (strip.end - strip.top).ceil_div(band_rows) and strip.are_due(measured, found)
 }
 
-inline fn is_background(pixel: Sample, surface: Sample, min_jump: F64) -> Bool {
-  F64(sample.depth(surface)) + min_jump < F64(sample.depth(pixel))
+fn fills_in_strip(measured: Image, strip: Strip) -> List<List<Hit>> {
+  claim is_strip_done(measured, strip, result)
+
+  var water = Flood.new(measured, strip)
+  var found = List.filled((strip.end - strip.top).ceil_div(band_rows), List<Hit>())
+  prove strip.are_due(measured, found)
+  suspects.find(
+    measured,
+    strip.top,
+    strip.end,
+    strip.limits.max_gap,
+    strip.limits.min_jump,
+    suspect => {
+      invariant found.size == (strip.end - strip.top).ceil_div(band_rows)
+      invariant water.is_ready(measured, strip, found), strip.are_due(measured, found)
+
+      water.settle(measured, suspect, strip, edit found)
+    },
+  )
+
+  found
 }

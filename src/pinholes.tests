@@ -1,4 +1,5 @@
 import random
+import ./fills { Gap }
 import ./image { Frame }
 import ./images { banded, samples_of }
 import ./whole_flood

@@ -4,10 +4,11 @@ import file_changes { Writer }
 import ./camera { Camera }
 import ./depth_buffer { Bins, Buffer, Landings }
 import ./disks
+import ./fills { Limits }
 import ./heights { visible }
 import ./image { band_rows }
 import ./painter
-import ./pinholes { Closed, Limits }
+import ./pinholes { Closed }
 import ./png
 import ./points { Points, block_size }
 import ./shading { Heights }
