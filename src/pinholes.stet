@@ -10,7 +10,7 @@ import ./flood { Flood }
 import ./gaps
 import ./image { Image, Pixel, band_rows }
 import ./sample { Sample }
-import ./suspects
+import ./suspects { Search, tile_width }
 
 // For each band, `mask` lists the cells that don't show a measurement.
 pub data Closed { image: Image, mask: List<List<Size>> }
@@ -40,7 +40,7 @@ pub fn close(take measured: Image, limits: Limits) -> Closed {
   }
 
   // Every pinhole within the limit is closed.
-  tested claim every hole: List<Pixel>, rim: Sample {
+  claim every hole: List<Pixel>, rim: Sample {
     if gaps.is_pinhole(old measured, hole, rim, limits.max_gap) {
       every pixel in hole {
         if is_background((old measured).sample_at(pixel), rim, limits.min_jump) {
@@ -66,7 +66,7 @@ pub fn close(take measured: Image, limits: Limits) -> Closed {
     mask[band] = fill_band(edit bands[band], found[band])
   })
 
-  prove every pixel: Pixel { is_kept_or_due(before, measured, limits, pixel) } by {
+  prove every pixel: Pixel { is_closed(before, measured, limits, pixel) } by {
     if before.frame.has(pixel) {
       fills_as_found(before, measured, limits, found[pixel.y / band_rows], pixel)
     }
@@ -74,6 +74,7 @@ pub fn close(take measured: Image, limits: Limits) -> Closed {
 
   proof spares_wide_gaps(before, measured, limits)
   proof fills_from_rims(before, measured, limits)
+  proof closes_pinholes(before, measured, limits)
   Closed { image: measured, mask }
 }
 
@@ -122,10 +123,13 @@ fn fill_band(edit band: [Sample], found: [Hit]) -> List<Size> {
 // Returns what to fill in, for each band.
 fn find_fills(measured: Image, limits: Limits) -> List<List<Hit>> {
   claim result.size == measured.bands.size
-  claim every band in 0..result.size { fills.are_due(measured, limits, band, result[band]) }
+  claim every band in 0..result.size { is_band_done(measured, limits, band, result[band]) }
 
   height = measured.frame.height
-  if limits.max_gap == 0 { return List.filled(height.ceil_div(band_rows), List<Hit>()) }
+  if limits.max_gap == 0 {
+    proof nothing_is_narrow(measured, limits)
+    return List.filled(height.ceil_div(band_rows), List<Hit>())
+  }
 
   // A strip's floods reach up to the limit beyond it, so thinner strips would repeat much work.
   rows = max(4 * (limits.max_gap + 1), 64).round_up(band_rows)
@@ -141,39 +145,49 @@ fn find_fills(measured: Image, limits: Limits) -> List<List<Hit>> {
   var found = List<List<Hit>>()
   for index, part in take parts {
     invariant found.size == min(index * rows, height).ceil_div(band_rows)
-    invariant every band in 0..found.size { fills.are_due(measured, limits, band, found[band]) }
+    invariant every band in 0..found.size { is_band_done(measured, limits, band, found[band]) }
 
     prove is_strip_done(measured, strips[index], part)
       and strips[index].top == found.size * band_rows
+    proof strip_has_bands(measured, strips[index], part)
     found.append(part)
   }
 
   found
 }
 
-spec fn is_strip_done(measured: Image, strip: Strip, found: [List<Hit>]) -> Bool {
-  found.size == (strip.end - strip.top).ceil_div(band_rows) and strip.are_due(measured, found)
-}
-
 fn fills_in_strip(measured: Image, strip: Strip) -> List<List<Hit>> {
   claim is_strip_done(measured, strip, result)
 
-  var water = Flood.new(measured, strip)
+  var water = Flood.new(measured, strip), search = Search.new(strip)
   var found = List.filled((strip.end - strip.top).ceil_div(band_rows), List<Hit>())
   prove strip.are_due(measured, found)
-  suspects.find(
-    measured,
-    strip.top,
-    strip.end,
-    strip.limits.max_gap,
-    strip.limits.min_jump,
-    suspect => {
+  for tile in 0..measured.frame.width.ceil_div(tile_width) {
+    invariant found.size == (strip.end - strip.top).ceil_div(band_rows)
+    invariant water.is_ready(measured, strip, found), strip.are_due(measured, found)
+    invariant every pixel: Pixel {
+      if pixel.x < tile * tile_width { strip.is_served(measured, pixel, found) }
+    }
+
+    suspects = search.find(measured, strip, tile * tile_width)
+    for done, suspect in suspects {
       invariant found.size == (strip.end - strip.top).ceil_div(band_rows)
       invariant water.is_ready(measured, strip, found), strip.are_due(measured, found)
+      invariant every pixel: Pixel {
+        if pixel.x < tile * tile_width or suspects[..done].has(pixel) {
+          strip.is_served(measured, pixel, found)
+        }
+      }
 
       water.settle(measured, suspect, strip, edit found)
-    },
-  )
+    }
+
+    prove every pixel: Pixel {
+      if pixel.x < (tile + 1) * tile_width { strip.is_served(measured, pixel, found) }
+    } by {
+      unfold strip.is_served(measured, pixel, found)
+    }
+  }
 
   found
 }

@@ -3,86 +3,250 @@
 // A pixel's floor is a depth that no filling can bring it in front of. A run of pixels down a
 // column that's longer than the limit is part of a wide gap, so its nearest depth is a floor for
 // them all. A floor also holds for each neighbor, as far back as that neighbor's own depth.
+part proofs/suspects
+
 import masks
+import ./fills { Jump, Strip, needs_fill }
 import ./image { Image, Pixel }
 import ./sample
 
 // This many columns are examined at a time, which stay in the cache.
-const tile_width = 256
+pub const tile_width = 256
 
 type Depths = [F32; tile_width]
 
 // These have an extra column at each end, where nothing is known.
 type Floors = [F32; tile_width + 2]
 
-// Passes on each pixel in the rows `top..end` that may be more than `min_jump` behind its floor.
-pub fn find(measured: Image, top: Size, end: Size, max_gap: Size, min_jump: F64, use: fn(Pixel)) {
-  // This is a little short, so that rounding can only add suspects.
-  jump = if min_jump > 1e-30 { F32(min_jump * 0.999) } else { 0.0 }
-  var depths = List<Depths>.filled(end - top, [0.0; tile_width])
-  var floors = List<Floors>.filled(end - top, [0.0; tile_width + 2])
-  for left in 0..measured.frame.width by tile_width {
-    for first in top..end by max_gap + 1 {
-      // A run that reaches the picture's edge is too wide however short it is.
-      var nearest = [F32.infinity(); tile_width], row = [F32(0); tile_width]
-      for y in first..min(first + max_gap + 1, measured.frame.height) {
-        samples = measured.row(y)[left..].first_items(tile_width)
-        if y < end {
-          read_depths(samples, edit depths[y - top], edit nearest)
-        } else {
-          read_depths(samples, edit row, edit nearest)
-        }
-      }
+// Room for one tile of a strip.
+pub type Search { depths: List<Depths>, floors: List<Floors> }
 
-      for y in first..min(first + max_gap + 1, end) {
-        floors[y - top][1..=tile_width].copy_from(nearest)
-      }
-    }
+pub fn Search.new(strip: Strip) -> Search {
+  rows = strip.end - strip.top
+  Search {
+    depths: List<Depths>.filled(rows, [0.0; tile_width]),
+    floors: List<Floors>.filled(rows, [0.0; tile_width + 2]),
+  }
+}
 
-    for y in 1..floors.size { raise(edit floors[y], floors[y - 1], depths[y]) }
-    for y in reverse 1..floors.size { raise(edit floors[y - 1], floors[y], depths[y - 1]) }
-    for y in top..end {
-      for word, bits in far_behind(depths[y - top], floors[y - top], jump) {
-        var rest = bits
-        while rest != 0 {
-          use(Pixel { x: u16(left + 64 * word + masks.first_set_bit(rest)), y: u16(y) })
-          rest = masks.clear_first_set_bit(rest)
-        }
-      }
+// Returns the pixels of the tile at `left` that may be more than `min_jump` behind their floors.
+pub fn Search.find(edit self, measured: Image, strip: Strip, left: Size) -> List<Pixel> {
+  require strip.top <= strip.end <= measured.frame.height
+  require @depths.size == @floors.size == strip.end - strip.top
+  claim every pixel: Pixel {
+    if strip.top <= pixel.y < strip.end
+        and left <= pixel.x < left + tile_width
+        and needs_fill(measured, strip.limits, pixel) {
+      result.has(pixel)
     }
   }
+
+  tile = Tile { left, top: strip.top, max_gap: strip.limits.max_gap }
+  edit depths = @depths[..]
+  edit floors = @floors[..]
+  var done = 0
+  while done < depths.size {
+    invariant 0 <= done <= depths.size, depths.size == floors.size == strip.end - strip.top
+    invariant are_known(measured, tile, depths, floors, done)
+
+    done = read_run(measured, tile, done, edit depths, edit floors)
+  }
+
+  for y in 1..floors.size {
+    invariant floors.size == depths.size, are_known(measured, tile, depths, floors, depths.size)
+
+    raise_row(measured, tile, depths, edit floors, y, y - 1)
+  }
+
+  for y in reverse 1..floors.size {
+    invariant floors.size == depths.size, are_known(measured, tile, depths, floors, depths.size)
+
+    raise_row(measured, tile, depths, edit floors, y - 1, y)
+  }
+
+  var found = List<Pixel>()
+  for row in 0..depths.size {
+    invariant every pixel: Pixel {
+      if strip.top <= pixel.y < strip.top + row
+          and left <= pixel.x < left + tile_width
+          and needs_fill(measured, strip.limits, pixel) {
+        found.has(pixel)
+      }
+    }
+
+    words = far_behind(depths[row], floors[row], short_of(strip.limits.min_jump))
+    prove every pixel: Pixel {
+      if pixel.y == strip.top + row
+          and left <= pixel.x < left + tile_width
+          and needs_fill(measured, strip.limits, pixel) {
+        has_column(words, pixel.x - left)
+      }
+    } by {
+      is_suspected(measured, strip.limits, tile, row, depths[row], floors[row], pixel)
+    }
+
+    list_pixels(words, left, strip.top + row, edit found)
+  }
+
+  found
+}
+
+data Tile { left: Size, top: Size, max_gap: fills.Gap }
+
+// Reads the run of rows that starts at `first`, and returns where the next one does.
+inline fn read_run(
+  measured: Image,
+  tile: Tile,
+  first: Size,
+  edit depths: [Depths],
+  edit floors: [Floors],
+) -> Size {
+  proved require first < depths.size, depths.size == floors.size <= measured.frame.height - tile.top
+  proved require are_known(measured, tile, depths, floors, first)
+  claim first < result <= depths.size, depths.size == floors.size == old depths.size
+  claim are_known(measured, tile, depths, floors, result)
+
+  // A run that reaches the picture's edge is too wide however short it is.
+  run_end = min(first + tile.max_gap + 1, measured.frame.height - tile.top)
+  var nearest = [F32.infinity(); tile_width], spare = [F32(0); tile_width]
+  for row in first..run_end {
+    invariant depths.size == old depths.size
+    invariant every k in 0..min(row, depths.size) { are_depths(measured, tile, k, depths[k]) }
+    invariant are_nearest(measured, tile, first, row, nearest)
+
+    spec before = nearest
+    samples = measured.row(tile.top + row)[tile.left..].first_items(tile_width)
+    proof reads_a_row(measured, tile, row, samples)
+    edit read = if row < depths.size { depths[row] } else { spare }
+    read_depths(samples, edit read, edit nearest)
+    prove are_depths(measured, tile, row, read)
+    proof stay_nearest(measured, tile, first, row, before, read, nearest)
+  }
+
+  end = min(run_end, depths.size)
+  var floor: Floors = [0.0; tile_width + 2]
+  floor[1..=tile_width].copy_from(nearest)
+  prove every x in 1..tile_width + 1 { identical(floor[x], nearest[x - 1]) }
+  for row in first..end {
+    invariant floors.size == depths.size,
+      every k in 0..row { are_floors(measured, tile, k, floors[k]) }
+
+    proof run_is_a_floor(measured, tile, first, run_end, nearest, row, floor)
+    floors[row] = floor
+  }
+
+  end
 }
 
 // Columns beyond the picture get a depth of 0, which is behind nothing.
 simd fn read_depths(samples: [sample.Sample], edit depths: Depths, edit nearest: Depths) {
   require samples.size <= tile_width
+  claim every x in 0..tile_width { identical(depths[x], depth_in(samples, x)) }
+  claim every x in 0..tile_width { identical(nearest[x], nearer((old nearest)[x], depths[x])) }
 
   for x, seen in samples { depths[x] = sample.depth(seen) }
   depths[samples.size..].fill(0.0)
   for x in 0..tile_width { nearest[x] = nearer(nearest[x], depths[x]) }
 }
 
+inline fn raise_row(
+  measured: Image,
+  tile: Tile,
+  depths: [Depths],
+  edit floors: [Floors],
+  row: Size,
+  beside: Size,
+) {
+  require row != beside
+  proved require row < depths.size == floors.size, beside < depths.size, -1 <= row - beside <= 1
+  proved require are_known(measured, tile, depths, floors, depths.size)
+  claim floors.size == depths.size, are_known(measured, tile, depths, floors, depths.size)
+
+  raise(edit floors[row], floors[beside], depths[row])
+  proof stay_floors(
+    measured,
+    tile,
+    row,
+    beside,
+    depths[row],
+    (old floors)[row],
+    floors[beside],
+    floors[row],
+  )
+}
+
 simd fn raise(edit floors: Floors, beside: Floors, depths: Depths) {
-  for first in 0..tile_width by 16 {
+  claim is_raised(old floors, beside, depths, floors, tile_width)
+
+  for group in 0..tile_width / 16 {
+    invariant is_raised(old floors, beside, depths, floors, 16 * group)
+
+    first = 16 * group
     var best = [F32(0); 16]
     for k in 0..16 { best[k] = farther(beside[first + k], beside[first + k + 1]) }
     for k in 0..16 {
       best[k] = nearer(farther(best[k], beside[first + k + 2]), depths[first + k])
     }
 
+    prove every k in 0..16 { identical(best[k], from_beside(beside, depths, first + k)) }
     for k in 0..16 {
+      invariant is_raised(old floors, beside, depths, floors, first + k)
+
       floors[first + k + 1] = farther(floors[first + k + 1], best[k])
     }
   }
 }
 
+// This is a little short, so that rounding can only add suspects.
+inline fn short_of(min_jump: Jump) -> F32 {
+  if min_jump > 1e-30 { F32(min_jump * 0.999) } else { 0.0 }
+}
+
 simd fn far_behind(depths: Depths, floors: Floors, jump: F32) -> [u64; tile_width / 64] {
+  claim every x in 0..tile_width { has_column(result, x) == (depths[x] - floors[x + 1] > jump) }
+
   var found = [u64(0); tile_width / 64]
   for word in 0..tile_width / 64 {
+    invariant every x in 0..64 * word { has_column(found, x) == (depths[x] - floors[x + 1] > jump) }
+
     found[word] = masks.bitmask_x64(k => depths[64 * word + k] - floors[64 * word + k + 1] > jump)
   }
 
   found
+}
+
+inline fn list_pixels(words: [u64; tile_width / 64], left: Size, y: Size, edit found: List<Pixel>) {
+  claim every pixel: Pixel {
+    if (old found).has(pixel) or pixel.y == y and has_column(words, pixel.x - left) {
+      found.has(pixel)
+    }
+  }
+
+  for word, bits in words {
+    invariant every pixel: Pixel {
+      if (old found).has(pixel)
+          or pixel.y == y and pixel.x - left < 64 * word and has_column(words, pixel.x - left) {
+        found.has(pixel)
+      }
+    }
+
+    var rest = bits
+    while rest != 0 {
+      invariant every pixel: Pixel {
+        x = pixel.x - left
+        if (old found).has(pixel)
+            or pixel.y == y
+              and x < 64 * word + 64
+              and has_column(words, x)
+              and not has_bit(rest, x - 64 * word) {
+          found.has(pixel)
+        }
+      }
+
+      found.push(Pixel { x: u16(left + 64 * word + masks.first_set_bit(rest)), y: u16(y) })
+      rest = masks.clear_first_set_bit(rest)
+    }
+  }
 }
 
 // Unlike `min` and `max`, these needn't look for NaN, and so take one instruction.

@@ -1,9 +1,48 @@
 // From what's due to each pixel, to the rules about whole gaps.
 part of pinholes
 
-spec fn is_kept_or_due(before: Image, after: Image, limits: Limits, pixel: Pixel) -> Bool {
-  after.sample_at(pixel) == before.sample_at(pixel)
-    or fills.is_due(before, limits, pixel, after.sample_at(pixel))
+spec fn is_band_done(measured: Image, limits: Limits, band: Int, found: [Hit]) -> Bool {
+  fills.are_due(measured, limits, band, found) and every pixel: Pixel {
+    if measured.frame.has(pixel) and pixel.y / band_rows == band {
+      fills.is_served(measured, limits, pixel, found)
+    }
+  }
+}
+
+spec fn is_strip_done(measured: Image, strip: Strip, found: [List<Hit>]) -> Bool {
+  found.size == (strip.end - strip.top).ceil_div(band_rows)
+    and strip.are_due(measured, found)
+    and every pixel: Pixel {
+      if measured.frame.has(pixel) { strip.is_served(measured, pixel, found) }
+    }
+}
+
+// Whether the pixel has what's due to it, or else is as it was and needs no fill.
+spec fn is_closed(before: Image, after: Image, limits: Limits, pixel: Pixel) -> Bool {
+  fills.is_due(before, limits, pixel, after.sample_at(pixel))
+    or after.sample_at(pixel) == before.sample_at(pixel)
+      and not (before.frame.has(pixel) and fills.needs_fill(before, limits, pixel))
+}
+
+proof fn nothing_is_narrow(measured: Image, limits: Limits) {
+  require limits.max_gap == 0
+  claim every pixel: Pixel { not fills.needs_fill(measured, limits, pixel) }
+}
+
+proof fn strip_has_bands(measured: Image, strip: Strip, found: [List<Hit>]) {
+  require is_strip_done(measured, strip, found)
+  require strip.end % band_rows == 0 or strip.end == measured.frame.height
+  claim every k in 0..found.size {
+    is_band_done(measured, strip.limits, strip.top / band_rows + k, found[k])
+  } by {
+    prove every pixel: Pixel {
+      if measured.frame.has(pixel) and pixel.y / band_rows == strip.top / band_rows + k {
+        fills.is_served(measured, strip.limits, pixel, found[k])
+      }
+    } by {
+      unfold strip.is_served(measured, pixel, found)
+    }
+  }
 }
 
 proof fn fills_as_found(before: Image, after: Image, limits: Limits, found: [Hit], pixel: Pixel) {
@@ -11,18 +50,46 @@ proof fn fills_as_found(before: Image, after: Image, limits: Limits, found: [Hit
 
   require after.frame == before.frame, before.frame.has(pixel)
   require is_filled_by(before.bands[band], after.bands[band], found)
-  require fills.are_due(before, limits, band, found)
+  require is_band_done(before, limits, band, found)
 
-  claim is_kept_or_due(before, after, limits, pixel)
+  claim is_closed(before, after, limits, pixel)
 
   unfold is_filled_by(before.bands[band], after.bands[band], found)
   unfold fills.are_due(before, limits, band, found)
   unfold before.sample_at(pixel)
   unfold after.sample_at(pixel)
+  prove every fill in found {
+    if fill.cell == before.frame.cell_of(pixel) { after.sample_at(pixel) < before.sample_at(pixel) }
+  } by {
+    unfold fills.is_due(before, limits, pixel, fill.sample)
+  }
+}
+
+proof fn closes_pinholes(before: Image, after: Image, limits: Limits) {
+  require every pixel: Pixel { is_closed(before, after, limits, pixel) }
+  claim every hole: List<Pixel>, rim: Sample {
+    if gaps.is_pinhole(before, hole, rim, limits.max_gap) {
+      every pixel in hole {
+        if is_background(before.sample_at(pixel), rim, limits.min_jump) {
+          after.sample_at(pixel) <= rim
+        }
+      }
+    }
+  } by {
+    prove every pixel in hole {
+      if is_background(before.sample_at(pixel), rim, limits.min_jump) {
+        after.sample_at(pixel) <= rim
+      }
+    } by {
+      prove before.frame.has(pixel) by { unfold gaps.is_pinhole(before, hole, rim, limits.max_gap) }
+      unfold fills.needs_fill(before, limits, pixel)
+      unfold fills.is_due(before, limits, pixel, after.sample_at(pixel))
+    }
+  }
 }
 
 proof fn spares_wide_gaps(before: Image, after: Image, limits: Limits) {
-  require every pixel: Pixel { is_kept_or_due(before, after, limits, pixel) }
+  require every pixel: Pixel { is_closed(before, after, limits, pixel) }
   claim every walk: List<Pixel>, level: Int {
     if gaps.is_wide_gap(before, walk, level, limits.max_gap) {
       every pixel in walk { after.sample_at(pixel) >= level }
@@ -76,7 +143,7 @@ proof fn crosses_the_rim(
 
 // If no pixel on a rim had the fill's sample, the pinhole would have a nearer rim.
 proof fn fills_from_rims(before: Image, after: Image, limits: Limits) {
-  require every pixel: Pixel { is_kept_or_due(before, after, limits, pixel) }
+  require every pixel: Pixel { is_closed(before, after, limits, pixel) }
   claim every pixel: Pixel {
     (own, shown) = (before.sample_at(pixel), after.sample_at(pixel))
     if shown != own {
