@@ -1,5 +1,5 @@
 import ./blocks { block_of }
-import ./depth_buffer { Hit }
+import ./depth_buffer { Cursor, Hit }
 
 const no_margin = Dots { diameter: 0.1, max_radius: 0 }
 const square = Frame { width: 100, height: 100 }
@@ -9,10 +9,13 @@ fn projected(camera: Camera, positions: [Position]) -> List<Hit> {
   var landings = Landings {}, hits = List<Hit>()
   for block in positions.chunks(block_size) {
     camera.project(block_of(block), edit landings, (_, _) => {})
-    landings.each_marked(i => hits.push(Hit {
-      cell: Int(landings.rows[i]) * camera.buffer_width() + landings.columns[i],
-      sample: sample.of_bits(landings.depths[i], landings.heights[i]),
-    }))
+    var cursor = Cursor.new(landings.marks)
+    while cursor.next(landings.marks) is some(i) {
+      hits.push(Hit {
+        cell: Int(landings.rows[i]) * camera.buffer_width() + landings.columns[i],
+        sample: sample.of_bits(landings.depths[i], landings.heights[i]),
+      })
+    }
   }
 
   hits

@@ -20,26 +20,142 @@ pub data Landings {
 // Vectors work on groups of 16 points.
 pub type GroupStart = Int where 0 <= it <= block_size - 16
 
+// Where one point has landed, as the claims see it.
+pub spec data Landing { band: Int, cell: Int, sample: Int }
+
+pub spec fn Landing.of(width: Int, column: u32, row: u32, depth: u32, height: u32) -> Landing {
+  Landing {
+    band: row / band_rows,
+    cell: row % band_rows * width + column,
+    sample: depth * (1 << 32) + height,
+  }
+}
+
+// Whether `other` can't win its cell without this one winning too.
+pub spec fn Landing.covers(self, other: Landing) -> Bool {
+  @band == other.band and @cell == other.cell and @sample <= other.sample
+}
+
+pub spec fn is_set(marks: [u8; block_size / 8], i: Int) -> Bool {
+  opaque
+  0 <= i < block_size and (marks[i / 8] >> (i % 8)) & 1 == 1
+}
+
+// The landing of point `i` in a buffer of that width, if it's marked.
+pub spec fn Landings.at(self, width: Int, i: Int) -> Landing? {
+  if not (0 <= i < block_size and is_set(@marks, i)) { return none }
+  Landing.of(width, @columns[i], @rows[i], @depths[i], @heights[i])
+}
+
+pub spec fn Landings.has(self, width: Int, landing: Landing) -> Bool {
+  any i in 0..block_size { @at(width, i) == landing }
+}
+
+pub spec fn Landings.has_same_numbers(self, other: Landings) -> Bool {
+  @columns == other.columns
+    and @rows == other.rows
+    and @depths == other.depths
+    and @heights == other.heights
+}
+
 pub simd fn Landings.count(self) -> Int {
+  claim if result == 0 {
+    every i in 0..block_size { not is_set(@marks, i) }
+  }
+
   var count = 0
-  for word in 0..block_size / 64 { count += @marks.load_le64(8 * word).count_ones() }
+  for word in 0..block_size / 64 {
+    invariant count >= 0
+    invariant if count == 0 {
+      every i in 0..64 * word { not is_set(@marks, i) }
+    }
+
+    bits = word_of(@marks, word)
+    prove bits.count_ones() > 0 or bits == 0
+    count += bits.count_ones()
+  }
+
   count
 }
 
+inline fn word_of(marks: [u8; block_size / 8], word: Int) -> u64 {
+  require 0 <= word < block_size / 64
+  claim every i in 64 * word..64 * word + 64 { is_set(marks, i) == has_bit(result, i - 64 * word) }
+
+  bits = marks.load_le64(8 * word)
+  prove every byte in 0..8 { marks[8 * word + byte] == u8.wrap(bits >> (8 * byte)) } by {
+    cases byte
+  }
+
+  prove every k in 0..64 {
+    has_bit(bits, k) == ((u8.wrap(bits >> (8 * (k / 8))) >> (k % 8)) & 1 == 1)
+  } by bits
+
+  bits
+}
+
+// Sets the marks of the eight points from `first` on.
+pub inline fn set_eight(edit marks: [u8; block_size / 8], first: Int, is_marked: fn(Int) -> Bool) {
+  require 0 <= first < block_size, first % 8 == 0
+  claim every i in 0..block_size {
+    is_set(marks, i)
+      == if first <= i < first + 8 { is_marked(i - first) } else { is_set(old marks, i) }
+  }
+
+  var bits: u8 = 0
+  for k in 0..8 {
+    invariant every j in 0..8 { ((bits >> j) & 1 == 1) == (j < k and is_marked(j)) }
+
+    bits |= if is_marked(k) { u8(1) << k } else { 0 }
+  }
+
+  marks[first / 8] = bits
+}
+
 pub inline fn Landings.unmark_from(edit self, first: Count) {
+  claim @has_same_numbers(old self)
+  claim every i in 0..block_size { is_set(@marks, i) == (i < first and is_set(old @marks, i)) }
+
   if first == block_size { return }
   @marks[first / 8] &= (u8(1) << (first % 8)) - 1
   @marks[first / 8 + 1..].fill(0)
 }
 
-pub inline fn Landings.each_marked(self, visit: fn(Int)) {
-  for word in 0..block_size / 64 {
-    var left = @marks.load_le64(8 * word)
-    while left != 0 {
-      visit(64 * word + masks.first_set_bit(left))
-      left = masks.clear_first_set_bit(left)
-    }
+// Goes through the marked points. `bits` is those that are left of one word's.
+pub type Cursor { word: Int where 0 <= it < block_size / 64, bits: u64 }
+
+pub inline fn Cursor.new(marks: [u8; block_size / 8]) -> Cursor {
+  claim every i: Int { result.has(marks, i) == is_set(marks, i) }
+
+  Cursor { word: 0, bits: word_of(marks, 0) }
+}
+
+// Whether point `i` is still to come.
+pub spec fn Cursor.has(self, marks: [u8; block_size / 8], i: Int) -> Bool {
+  opaque
+  has_bit(@bits, i - 64 * @word) or i >= 64 * @word + 64 and is_set(marks, i)
+}
+
+pub inline fn Cursor.next(edit self, marks: [u8; block_size / 8]) -> Int? {
+  claim if result is some(found) {
+    0 <= found < block_size and (old self).has(marks, found)
+  } else {
+    every i in 0..block_size { not (old self).has(marks, i) }
   }
+
+  claim every i in 0..block_size { @has(marks, i) == ((old self).has(marks, i) and result != i) }
+
+  while @bits == 0 {
+    invariant every i in 0..block_size { @has(marks, i) == (old self).has(marks, i) }
+
+    if @word == block_size / 64 - 1 { return none }
+    @word += 1
+    @bits = word_of(marks, @word)
+  }
+
+  found = 64 * @word + masks.first_set_bit(@bits)
+  @bits = masks.clear_first_set_bit(@bits)
+  found
 }
 
 // A point that has landed on a cell of a band.
@@ -48,6 +164,14 @@ pub data Hit { cell: Size, sample: Sample }
 pub port Buffer {
   add(band: Int, hits: [Hit])
   remove(band: Int) -> List<Sample>
+}
+
+pub spec fn is_among(landing: Landing, hits: [Hit]) -> Bool {
+  any hit in hits { hit.cell == landing.cell and hit.sample == landing.sample }
+}
+
+pub spec fn was_sent(landing: Landing) -> Bool {
+  any Buffer.add(band, hits) returned _ { band == landing.band and is_among(landing, hits) }
 }
 
 // A band has no cells until something lands on it.
@@ -59,19 +183,46 @@ pub fn new(width: Size, height: Size) -> List<Band> {
 
 pub Band is Buffer {
   fn add(edit self, _band: Int, hits: [Hit]) {
+    claim every cell in 0..@cells.size {
+      is_nearest(@cells[cell], cell, (old @cells).get(cell) else sample.empty, hits)
+    }
+
+    claim @cells.size >= old @cells.size, every hit in hits { hit.cell < @cells.size }
+
     if @cells.is_empty() { @cells = List<Sample>.filled(@size, sample.empty) }
     keep_nearest(edit @cells, hits)
   }
 
-  fn remove(edit self, _band: Int) -> List<Sample> { @cells.take() }
+  fn remove(edit self, _band: Int) -> List<Sample> {
+    claim result == old @cells
+
+    @cells.take()
+  }
 }
 
 const bin_size = 512
 
 // The hits that one core has yet to add to the buffer. `ends` is where each bin's next one goes.
-pub type Bins { width: u32, hits: List<Hit>, ends: List<u32> }
+pub type Bins { pub readonly width: u32, hits: List<Hit>, ends: List<u32> }
+  claim are_bins(@hits, @ends)
+
+spec fn are_bins(hits: [Hit], ends: [u32]) -> Bool {
+  hits.size == ends.size * bin_size
+    and every band, end in ends { band * bin_size <= end < (band + 1) * bin_size }
+}
+
+spec fn is_binned(hits: [Hit], ends: [u32], landing: Landing) -> Bool {
+  opaque
+  0 <= landing.band < ends.size and any k in landing.band * bin_size..ends[landing.band] {
+    0 <= k < hits.size and hits[k].cell == landing.cell and hits[k].sample == landing.sample
+  }
+}
+
+pub spec fn Bins.holds(self, landing: Landing) -> Bool { is_binned(@hits, @ends, landing) }
 
 pub fn Bins.new(width: Size, height: Size) -> Bins {
+  claim result.width == width, every landing: Landing { not result.holds(landing) }
+
   count = height.ceil_div(band_rows)
   Bins {
     width: u32(width),
@@ -81,29 +232,91 @@ pub fn Bins.new(width: Size, height: Size) -> Bins {
 }
 
 pub simd fn Bins.add(edit self, landings: Landings) {
+  claim @width == old @width
+
+  // Nothing is lost or made up.
+  claim every landing: Landing {
+    (@holds(landing) or was_sent(landing))
+      == ((old self).holds(landing) or landings.has(@width, landing))
+  }
+
   width = Int(@width)
   edit hits = @hits[..]
   edit ends = @ends[..]
-  landings.each_marked(i => {
+  var cursor = Cursor.new(landings.marks)
+  while cursor.next(landings.marks) is some(i) {
+    invariant are_bins(hits, ends)
+    invariant every k in 0..block_size {
+      if cursor.has(landings.marks, k) { is_set(landings.marks, k) }
+    }
+
+    invariant every landing: Landing {
+      (is_binned(hits, ends, landing) or was_sent(landing))
+        == ((old self).holds(landing) or any k in 0..block_size {
+          not cursor.has(landings.marks, k) and landings.at(width, k) == landing
+        })
+    }
+
     row = Int(landings.rows[i])
-    band = row / band_rows
-    end = Int(ends[band]) + 1
-    hits[end - 1] = Hit {
+    hit = Hit {
       cell: row % band_rows * width + landings.columns[i],
       sample: sample.of_bits(landings.depths[i], landings.heights[i]),
     }
 
-    ends[band] = u32(end)
-    hits.prefetch(end + 4)
-    if end % bin_size == 0 {
-      Buffer.add(band, hits[end - bin_size..end])
-      ends[band] -= bin_size
+    prove landings.at(width, i)
+      == Landing { band: row / band_rows, cell: hit.cell, sample: hit.sample }
+    add_to_bin(edit hits, edit ends, row / band_rows, hit)
+  }
+}
+
+inline fn add_to_bin(edit hits: [Hit], edit ends: [u32], band: Size, hit: Hit) {
+  proved require are_bins(hits, ends)
+  claim are_bins(hits, ends)
+  claim every landing: Landing {
+    (is_binned(hits, ends, landing) or was_sent(landing))
+      == (is_binned(old hits, old ends, landing)
+        or landing == Landing { band, cell: hit.cell, sample: hit.sample })
+  }
+
+  end = Int(ends[band]) + 1
+  hits[end - 1] = hit
+  ends[band] = u32(end)
+  hits.prefetch(end + 4)
+  prove every landing: Landing {
+    is_binned(hits, ends, landing)
+      == (is_binned(old hits, old ends, landing)
+        or landing == Landing { band, cell: hit.cell, sample: hit.sample })
+  }
+
+  if end % bin_size == 0 {
+    spec full = ends
+    proof bin_is_a_slice(hits, full, band)
+    Buffer.add(band, hits[end - bin_size..end])
+    ends[band] -= bin_size
+    prove every landing: Landing {
+      is_binned(hits, ends, landing) == (landing.band != band and is_binned(hits, full, landing))
     }
-  })
+  }
+}
+
+proof fn bin_is_a_slice(hits: [Hit], ends: [u32], band: Int) {
+  require 0 <= band < ends.size, band * bin_size <= ends[band] <= hits.size
+  claim every landing: Landing {
+    if landing.band == band {
+      is_binned(hits, ends, landing) == is_among(landing, hits[band * bin_size..ends[band]])
+    }
+  }
 }
 
 pub fn Bins.flush(self) {
+  claim every landing: Landing { was_sent(landing) == @holds(landing) }
+
   for band, end in @ends {
+    invariant every landing: Landing {
+      was_sent(landing) == (landing.band < band and @holds(landing))
+    }
+
+    proof bin_is_a_slice(@hits, @ends, band)
     if end > band * bin_size { Buffer.add(band, @hits[band * bin_size..end]) }
   }
 }
@@ -114,7 +327,7 @@ const prefetch_distance = 48
 
 // Leaves the nearest sample in each cell.
 pub fn keep_nearest(edit cells: [Sample], hits: [Hit]) {
-  claim cells.size == old cells.size
+  claim cells.size == old cells.size, every hit in hits { hit.cell < cells.size }
   claim every cell in 0..cells.size { is_nearest(cells[cell], cell, (old cells)[cell], hits) }
 
   for hit in hits.first_items(prefetch_distance) { cells.prefetch(hit.cell) }

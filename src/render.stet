@@ -2,7 +2,7 @@
 import cores
 import file_changes { Writer }
 import ./camera { Camera }
-import ./depth_buffer { Bins, Buffer, Landings }
+import ./depth_buffer { Bins, Buffer, Cursor, Landings }
 import ./disks
 import ./fills { Limits }
 import ./heights { visible }
@@ -50,7 +50,8 @@ const max_picked = block_size / 8
 pub fn Exposure.add(edit self, points: Points, camera: Camera) {
   @point_count += points.count
   if camera.mark_slab(points, edit @landings) and @landings.count() <= max_picked {
-    @landings.each_marked(i => @held.push(points.at(i)))
+    var cursor = Cursor.new(@landings.marks)
+    while cursor.next(@landings.marks) is some(i) { @held.push(points.at(i)) }
     if @held.count > block_size - max_picked { @draw_held(camera) }
   } else {
     @draw(points, camera)

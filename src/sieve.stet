@@ -3,7 +3,7 @@
 // Each core has a sieve, which remembers for each cell roughly how near the nearest point that it
 // has passed is. In a large scan, nine points in ten are plainly behind that one.
 import masks
-import ./depth_buffer { GroupStart, Landings }
+import ./depth_buffer { Cursor, GroupStart, Landings }
 import ./points { block_size }
 
 // In a larger picture, too few points share a cell to pay for a sieve.
@@ -55,7 +55,8 @@ pub simd fn Sieve.sift(edit self, edit landings: Landings) {
     landings.marks.store_le16(first / 8, landings.marks.load_le16(first / 8) & passed)
   }
 
-  landings.each_marked(i => { grades[@cells[i]] = @own[i] })
+  var cursor = Cursor.new(landings.marks)
+  while cursor.next(landings.marks) is some(i) { grades[@cells[i]] = @own[i] }
 }
 
 // A grade never rises with depth. It falls by 4,096 for each doubling, from 12.5 cm to 8 km.
