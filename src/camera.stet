@@ -1,6 +1,6 @@
 // Where a point lands in the picture, and how large its dot is.
 import vectors { vec3 }
-import ./depth_buffer { GroupStart, Landings }
+import ./depth_buffer { GroupStart, Landing, Landings, is_set }
 import ./image { Frame, Side }
 import ./points { Points, Position, block_size }
 import ./sample { Sample }
@@ -87,93 +87,209 @@ pub inline fn Camera.buffer_width(self) -> Size { @frame.width + 2 * @dots.max_r
 
 pub fn Camera.buffer_height(self) -> Size { @frame.height + 2 * @dots.max_radius }
 
+// Where a point lands, if it's in view. The vector code is proved to agree with this.
+pub spec fn Camera.landing(self, position: Position) -> Landing? {
+  opaque
+  (depth, column, row) = (@depth_of(position), @column_of(position), @row_of(position))
+  if not @is_in_view(depth, column, row) { return none }
+  Landing.of(
+    @buffer_width(),
+    whole_pixels(column),
+    whole_pixels(row),
+    F32(depth).bits(),
+    F32(position.z).ordered_bits(),
+  )
+}
+
+spec fn Camera.depth_of(self, position: Position) -> F64 {
+  (position - @origin).dot(@forward) + match @lens {
+    :perspective => 0.0
+    :slab(thickness) => thickness / 2.0
+  }
+}
+
+spec fn Camera.scale_at(self, depth: F64) -> F64 {
+  if @lens is :perspective { @pixels_per_metre / depth } else { @pixels_per_metre }
+}
+
+spec fn Camera.column_of(self, position: Position) -> F64 {
+  (position - @origin).dot(@right) * @scale_at(@depth_of(position)) + F64(@buffer_width()) / 2.0
+}
+
+spec fn Camera.row_of(self, position: Position) -> F64 {
+  (position - @origin).dot(@down) * @scale_at(@depth_of(position)) + F64(@buffer_height()) / 2.0
+}
+
+spec fn Camera.is_in_view(self, depth: F64, column: F64, row: F64) -> Bool {
+  max_depth = match @lens {
+    :perspective => F64(F32.max_value())
+    :slab(thickness) => thickness
+  }
+
+  0.0 <= depth <= max_depth
+    and 0.0 <= column < F64(@buffer_width())
+    and 0.0 <= row < F64(@buffer_height())
+}
+
+// Whether one of the points lands there.
+pub spec fn Camera.sees(self, points: Points, landing: Landing) -> Bool {
+  any i in 0..points.count { @landing(points.at(i)) == landing }
+}
+
+// Whether point `i` is marked just if it's in view, and then has its landing, inside the buffer.
+pub spec fn Camera.has_projected(self, points: Points, landings: Landings, i: Int) -> Bool {
+  0 <= i < block_size
+    and landings.at(@buffer_width(), i) == @landing(points.at(i))
+    and if is_set(landings.marks, i) {
+      landings.columns[i] < @buffer_width() and landings.rows[i] < @buffer_height()
+    }
+}
+
+// Whether just those of the points that are in view are marked, each with its landing.
+pub spec fn Camera.has_projected_all(self, points: Points, landings: Landings) -> Bool {
+  every i in 0..block_size {
+    if i < points.count {
+      @has_projected(points, landings, i)
+    } else {
+      not is_set(landings.marks, i)
+    }
+  }
+}
+
 // Marks the points that are between a section's faces, at a fraction of what `project` costs.
 // Returns false, and does nothing, if this isn't a section.
 pub simd fn Camera.mark_slab(self, points: Points, edit landings: Landings) -> Bool {
+  claim if result {
+    every i in 0..block_size {
+      if is_set(landings.marks, i) {
+        i < points.count
+      } else {
+        i >= points.count or @landing(points.at(i)) is none
+      }
+    }
+  }
+
   :slab(thickness) = @lens else return false
   (origin, forward) = (@origin, @forward)
-  for first in 0..block_size by 8 {
-    var depths = [0.0; 8], in_slab: u8 = 0
-    for k in 0..8 {
-      offset = vec3(points.xs[first + k], points.ys[first + k], points.zs[first + k]) - origin
-      depths[k] = offset.dot(forward) + thickness / 2.0
+  for group in 0..block_size / 8 {
+    invariant every i in 0..8 * group {
+      is_set(landings.marks, i) or @landing(points.at(i)) is none
     }
 
+    first = 8 * group
+    var depths = [0.0; 8]
     for k in 0..8 {
-      in_slab |= if (0.0 <= depths[k]) & (depths[k] <= thickness) { u8(1) << k } else { 0 }
+      invariant every j in 0..k { identical(depths[j], @depth_of(points.at(first + j))) }
+
+      depths[k] = (points.at(first + k) - origin).dot(forward) + thickness / 2.0
     }
 
-    landings.marks[first / 8] = in_slab
+    prove every i in first..first + 8 {
+      0.0 <= depths[i - first] <= thickness or @landing(points.at(i)) is none
+    } by {
+      unfold @landing(points.at(i))
+    }
+
+    depth_buffer.set_eight(
+      edit landings.marks,
+      first,
+      k => (0.0 <= depths[k]) & (depths[k] <= thickness),
+    )
   }
 
   landings.unmark_from(points.count)
   true
 }
 
-// Finds the cell of the buffer that holds each point's center, and which of them are in view. It
-// calls `landed` after each group of points, with the index of the group's first.
-pub simd fn Camera.project(
+// Finds the cell of the buffer that holds each point's center, and which of them are in view.
+pub simd fn Camera.project(self, points: Points, edit landings: Landings) {
+  claim @has_projected_all(points, landings)
+
+  for group in 0..(points.count + 15) / 16 {
+    invariant every i in 0..16 * group { @has_projected(points, landings, i) }
+
+    @project_group(points, 16 * group, edit landings)
+  }
+
+  landings.unmark_from(points.count)
+}
+
+// Does that for the group of points from `first` on, even those beyond the count.
+pub inline fn Camera.project_group(
   self,
   points: Points,
+  first: GroupStart,
   edit landings: Landings,
-  landed: fn(Landings, GroupStart),
 ) {
+  require first % 16 == 0
+  claim every i in first..first + 16 { @has_projected(points, landings, i) }
+  claim every i in 0..first { landings.is_same_at(old landings, i) }
+
   (columns, rows) = (F64(@buffer_width()), F64(@buffer_height()))
-  (origin, right, down, forward, pixels_per_metre) =
-    (@origin, @right, @down, @forward, @pixels_per_metre)
-  is_perspective = @lens is :perspective
+  (origin, right, down, forward) = (@origin, @right, @down, @forward)
   (depth_offset, max_depth) = match @lens {
     :perspective => (0.0, F64(F32.max_value()))
     :slab(thickness) => (thickness / 2.0, thickness)
   }
 
-  for group in 0..(points.count + 15) / 16 {
-    first = 16 * group
-    var depths = [0.0; 16], across = [0.0; 16], below = [0.0; 16]
-    for k in 0..16 {
-      offset = vec3(points.xs[first + k], points.ys[first + k], points.zs[first + k]) - origin
-      depths[k] = offset.dot(forward) + depth_offset
-      across[k] = offset.dot(right)
-      below[k] = offset.dot(down)
-    }
-
-    var scales = [pixels_per_metre; 16]
-    if is_perspective {
-      for k in 0..16 { scales[k] /= depths[k] }
-    }
-
-    for k in 0..16 {
-      across[k] = across[k] * scales[k] + columns / 2.0
-      below[k] = below[k] * scales[k] + rows / 2.0
-    }
-
-    for half in 0..2 {
-      var in_view: u8 = 0
-      for k in 0..8 {
-        (depth, column, row) = (depths[8 * half + k], across[8 * half + k], below[8 * half + k])
-        is_in_view = (0.0 <= depth)
-          & (depth <= max_depth)
-          & (0.0 <= column)
-          & (column < columns)
-          & (0.0 <= row)
-          & (row < rows)
-        in_view |= if is_in_view { u8(1) << k } else { 0 }
-      }
-
-      landings.marks[2 * group + half] = in_view
-    }
-
-    for k in 0..16 { landings.columns[first + k] = whole_pixels(across[k]) }
-    for k in 0..16 { landings.rows[first + k] = whole_pixels(below[k]) }
-    for k in 0..16 { landings.depths[first + k] = F32(depths[k]).bits() }
-    for k in 0..16 {
-      landings.heights[first + k] = F32(points.zs[first + k]).ordered_bits()
-    }
-
-    landed(landings, first)
+  var depths = [0.0; 16], across = [0.0; 16], below = [0.0; 16]
+  for k in 0..16 {
+    offset = points.at(first + k) - origin
+    depths[k] = offset.dot(forward) + depth_offset
+    across[k] = offset.dot(right)
+    below[k] = offset.dot(down)
   }
 
-  landings.unmark_from(points.count)
+  prove every k in 0..16 { identical(depths[k], @depth_of(points.at(first + k))) }
+  var scales = [@pixels_per_metre; 16]
+  if @lens is :perspective {
+    for k in 0..16 { scales[k] /= depths[k] }
+  }
+
+  prove every k in 0..16 { identical(scales[k], @scale_at(depths[k])) }
+  for k in 0..16 {
+    across[k] = across[k] * scales[k] + columns / 2.0
+    below[k] = below[k] * scales[k] + rows / 2.0
+  }
+
+  prove every k in 0..16 { identical(across[k], @column_of(points.at(first + k))) }
+  prove every k in 0..16 { identical(below[k], @row_of(points.at(first + k))) }
+  for half in 0..2 {
+    invariant every i in 0..first { is_set(landings.marks, i) == is_set((old landings).marks, i) }
+    invariant every k in 0..8 * half {
+      is_set(landings.marks, first + k) == @is_in_view(depths[k], across[k], below[k])
+    }
+
+    depth_buffer.set_eight(edit landings.marks, first + 8 * half, k => {
+      (depth, column, row) = (depths[8 * half + k], across[8 * half + k], below[8 * half + k])
+      (0.0 <= depth)
+        & (depth <= max_depth)
+        & (0.0 <= column)
+        & (column < columns)
+        & (0.0 <= row)
+        & (row < rows)
+    })
+  }
+
+  for k in 0..16 { landings.columns[first + k] = whole_pixels(across[k]) }
+  for k in 0..16 { landings.rows[first + k] = whole_pixels(below[k]) }
+  for k in 0..16 { landings.depths[first + k] = F32(depths[k]).bits() }
+  for k in 0..16 {
+    landings.heights[first + k] = F32(points.zs[first + k]).ordered_bits()
+  }
+
+  prove every i in first..first + 16 { @has_projected(points, landings, i) } by {
+    k = i - first
+    prove is_set(landings.marks, first + k) == @is_in_view(depths[k], across[k], below[k])
+    unfold @landing(points.at(i))
+    stays_inside(across[k], @buffer_width())
+    stays_inside(below[k], @buffer_height())
+  }
+}
+
+proof fn stays_inside(place: F64, size: Int) {
+  require 0 < size < 1 << 17
+  claim if 0.0 <= place < F64(size) { whole_pixels(place) < size }
 }
 
 // The limits only affect points that are out of view.

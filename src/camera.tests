@@ -8,7 +8,7 @@ const square = Frame { width: 100, height: 100 }
 fn projected(camera: Camera, positions: [Position]) -> List<Hit> {
   var landings = Landings {}, hits = List<Hit>()
   for block in positions.chunks(block_size) {
-    camera.project(block_of(block), edit landings, (_, _) => {})
+    camera.project(block_of(block), edit landings)
     var cursor = Cursor.new(landings.marks)
     while cursor.next(landings.marks) is some(i) {
       hits.push(Hit {

@@ -58,6 +58,15 @@ pub spec fn Landings.has_same_numbers(self, other: Landings) -> Bool {
     and @heights == other.heights
 }
 
+pub spec fn Landings.is_same_at(self, other: Landings, i: Int) -> Bool {
+  0 <= i < block_size
+    and is_set(@marks, i) == is_set(other.marks, i)
+    and @columns[i] == other.columns[i]
+    and @rows[i] == other.rows[i]
+    and @depths[i] == other.depths[i]
+    and @heights[i] == other.heights[i]
+}
+
 pub simd fn Landings.count(self) -> Int {
   claim if result == 0 {
     every i in 0..block_size { not is_set(@marks, i) }
@@ -110,6 +119,36 @@ pub inline fn set_eight(edit marks: [u8; block_size / 8], first: Int, is_marked:
   }
 
   marks[first / 8] = bits
+}
+
+// The marks of the group from `first` on.
+pub inline fn sixteen(marks: [u8; block_size / 8], first: GroupStart) -> u16 {
+  require first % 16 == 0
+  claim every i in first..first + 16 { is_set(marks, i) == has_bit(result, i - first) }
+
+  bits = marks.load_le16(first / 8)
+  prove every byte in 0..2 { marks[first / 8 + byte] == u8.wrap(bits >> (8 * byte)) } by {
+    cases byte
+  }
+
+  prove every k in 0..16 {
+    has_bit(bits, k) == ((u8.wrap(bits >> (8 * (k / 8))) >> (k % 8)) & 1 == 1)
+  } by bits
+
+  bits
+}
+
+// Unmarks those of the group that have no bit in `kept`.
+pub inline fn keep_sixteen(edit marks: [u8; block_size / 8], first: GroupStart, kept: u16) {
+  require first % 16 == 0
+  claim every i in 0..block_size {
+    is_set(marks, i)
+      == (is_set(old marks, i) and (not first <= i < first + 16 or has_bit(kept, i - first)))
+  }
+
+  bits = sixteen(marks, first) & kept
+  marks.store_le16(first / 8, bits)
+  prove sixteen(marks, first) == bits
 }
 
 pub inline fn Landings.unmark_from(edit self, first: Count) {

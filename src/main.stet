@@ -60,11 +60,8 @@ fn draw(scans: Scans, view: Camera, style: Style, drawing: Drawing) {
   cores.use_huge_pages()
   bands = depth_buffer.new(view.buffer_width(), view.buffer_height())
   developed = with Buffer = take bands {
-    exposures = fold_scans(
-      scans,
-      () => Exposure.new(view),
-      (edit exposure, points) => exposure.add(points, view),
-    )
+    exposures =
+      fold_scans(scans, () => Exposure.new(view), (edit exposure, points) => exposure.add(points))
     render.develop(exposures, view, style)
   }
 

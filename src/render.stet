@@ -20,6 +20,7 @@ pub data Style { limits: Limits, heights: Heights?, shade: F64 }
 // What a core keeps while the scans stream past. Its size is set by the camera alone. The
 // `held` points are in a section's slab, and are waiting to be drawn as one block.
 pub type Exposure {
+  camera: Camera,
   held: Points = Points {},
   landings: Landings = Landings {},
   sieve: Sieve?,
@@ -27,6 +28,8 @@ pub type Exposure {
   point_count: Int = 0,
   hit_count: Int = 0,
 }
+  claim @bins.width == @camera.buffer_width()
+  claim if @sieve is some(filter) { filter.fits(@camera) }
 
 // A picture that only has to be colored, which is done as it's saved.
 pub type Developed {
@@ -39,7 +42,8 @@ pub type Developed {
 
 pub fn Exposure.new(camera: Camera) -> Exposure {
   Exposure {
-    sieve: Sieve.new(camera.buffer_width(), camera.buffer_height()),
+    camera,
+    sieve: Sieve.new(camera),
     bins: Bins.new(camera.buffer_width(), camera.buffer_height()),
   }
 }
@@ -47,48 +51,47 @@ pub fn Exposure.new(camera: Camera) -> Exposure {
 // If a block has more points than this in the slab, it's quicker to project all of it.
 const max_picked = block_size / 8
 
-pub fn Exposure.add(edit self, points: Points, camera: Camera) {
+pub fn Exposure.add(edit self, points: Points) {
   @point_count += points.count
-  if camera.mark_slab(points, edit @landings) and @landings.count() <= max_picked {
+  if @camera.mark_slab(points, edit @landings) and @landings.count() <= max_picked {
     var cursor = Cursor.new(@landings.marks)
     while cursor.next(@landings.marks) is some(i) { @held.push(points.at(i)) }
-    if @held.count > block_size - max_picked { @draw_held(camera) }
+    if @held.count > block_size - max_picked { @draw_held() }
   } else {
-    @draw(points, camera)
+    @draw(points)
   }
 }
 
 // Sends all that it still has to the buffer. Returns how many points it had, and how many of those
 // were in view.
-fn Exposure.finish(take self, camera: Camera) -> (Int, Int) {
-  @draw_held(camera)
+fn Exposure.finish(take self) -> (Int, Int) {
+  @draw_held()
   @bins.flush()
   (@point_count, @hit_count)
 }
 
-fn Exposure.draw_held(edit self, camera: Camera) {
-  @draw(@held, camera)
+fn Exposure.draw_held(edit self) {
+  @draw(@held)
   @held.count = 0
 }
 
-fn Exposure.draw(edit self, points: Points, camera: Camera) {
-  if edit @sieve is some(filter) {
-    camera.project(points, edit @landings, (landings, first) => filter.look_up(landings, first))
+fn Exposure.draw(edit self, points: Points) {
+  in_view = if edit @sieve is some(filter) {
+    filter.project(@camera, points, edit @landings)
   } else {
-    camera.project(points, edit @landings, (_, _) => {})
+    @camera.project(points, edit @landings)
+    @landings.count()
   }
 
-  in_view = @landings.count()
   if in_view == 0 { return }
   @hit_count += in_view
-  if edit @sieve is some(filter) { filter.sift(edit @landings) }
   @bins.add(@landings)
 }
 
 pub fn develop(take exposures: List<Exposure>, camera: Camera, style: Style) -> Developed {
   var point_count = 0, hit_count = 0
   for exposure in take exposures {
-    (seen, in_view) = exposure.finish(camera)
+    (seen, in_view) = exposure.finish()
     point_count += seen
     hit_count += in_view
   }

@@ -1,13 +1,17 @@
-// Returns which of the points pass, if each comes in a block of its own.
-fn passing(points: [(u32, F32)]) -> List<Bool> {
-  var filter = Sieve.new(2, 2) else panic("the picture is small")
-  points.map(((cell, depth)) => {
-    var landings = Landings {}
-    (landings.columns[77], landings.rows[77], landings.depths[77]) =
-      (cell % 2, cell / 2, depth.bits())
-    landings.marks[9] = 1 << 5
-    filter.look_up(landings, 64)
-    filter.sift(edit landings)
+import vectors { vec3 }
+import ./blocks { block_of }
+import ./camera { Dots }
+
+// Returns which of the points pass, if each comes in a block of its own, after some out of view.
+fn passing(drawn: [(u32, F32)]) -> List<Bool> {
+  // There are 2 by 2 cells, each a metre square, and the slab starts at y = 0.
+  dots = Dots { diameter: 0.1, max_radius: 0 }
+  camera = Camera.section(vec3(0.0, 8192.0, 2.0), vec3(2.0, 8192.0, 0.0), 16_384.0, 2, dots)
+  var filter = Sieve.new(camera) else panic("the picture is small")
+  drawn.map(((cell, depth)) => {
+    var landings = Landings {}, positions = List.filled(77, vec3(9.0, 9.0, 9.0))
+    positions.push(vec3(F64(cell % 2) + 0.5, F64(depth), 1.5 - F64(cell / 2)))
+    expect filter.project(camera, block_of(positions), edit landings) == 1
     landings.count() == 1
   })
 }
