@@ -2,7 +2,7 @@
 import cores
 import file_changes { Writer }
 import ./camera { Camera }
-import ./depth_buffer { Bins, Buffer, Cursor, Landings }
+import ./depth_buffer { Bins, Buffer, Cursor, Landing, Landings, is_set, was_sent }
 import ./disks
 import ./fills { Limits }
 import ./heights { visible }
@@ -41,6 +41,9 @@ pub type Developed {
 }
 
 pub fn Exposure.new(camera: Camera) -> Exposure {
+  claim identical(result.camera, camera), result.held.count == 0
+  claim every landing: Landing { not result.bins.holds(landing) and not result.hides(landing) }
+
   Exposure {
     camera,
     sieve: Sieve.new(camera),
@@ -52,30 +55,93 @@ pub fn Exposure.new(camera: Camera) -> Exposure {
 const max_picked = block_size / 8
 
 pub fn Exposure.add(edit self, points: Points) {
+  claim identical(@camera, old @camera)
+  claim every landing: Landing {
+    is_given = (old self).is_holding(landing) or @camera.sees(points, landing)
+    (if @is_holding(landing) { is_given })
+      and @has_taken(old self, landing, is_given, is_given and not @is_holding(landing))
+  }
+
   @point_count += points.count
   if @camera.mark_slab(points, edit @landings) and @landings.count() <= max_picked {
-    var cursor = Cursor.new(@landings.marks)
-    while cursor.next(@landings.marks) is some(i) { @held.push(points.at(i)) }
+    hold(edit @held, points, @landings, proof_only(@camera))
     if @held.count > block_size - max_picked { @draw_held() }
   } else {
     @draw(points)
   }
 }
 
+// Adds the marked points to `held`.
+inline fn hold(edit held: Points, points: Points, landings: Landings, camera: ProofOnly<Camera>) {
+  proved require every i in 0..block_size {
+    if is_set(landings.marks, i) {
+      i < points.count
+    } else {
+      i >= points.count or camera.landing(points.at(i)) is none
+    }
+  }
+
+  claim every landing: Landing {
+    camera.sees(held, landing) == (camera.sees(old held, landing) or camera.sees(points, landing))
+  }
+
+  var cursor = Cursor.new(landings.marks)
+  while cursor.next(landings.marks) is some(i) {
+    invariant every k in 0..block_size {
+      if cursor.has(landings.marks, k) { is_set(landings.marks, k) }
+    }
+
+    invariant every landing: Landing {
+      camera.sees(held, landing)
+        == (camera.sees(old held, landing) or any k in 0..points.count {
+          not cursor.has(landings.marks, k) and camera.landing(points.at(k)) == landing
+        })
+    }
+
+    spec before = held
+    held.push(points.at(i))
+    prove identical(held.at(before.count), points.at(i))
+    prove every k in 0..before.count { identical(held.at(k), before.at(k)) }
+    prove every landing: Landing {
+      camera.sees(held, landing)
+        == (camera.sees(before, landing) or camera.landing(points.at(i)) == landing)
+    }
+  }
+}
+
 // Sends all that it still has to the buffer. Returns how many points it had, and how many of those
 // were in view.
 fn Exposure.finish(take self) -> (Int, Int) {
+  claim every landing: Landing {
+    before = old self
+    (if was_sent(landing) { before.bins.holds(landing) or before.is_holding(landing) })
+      and (if before.bins.holds(landing) { was_sent(landing) })
+      and (if before.is_holding(landing) { was_sent(landing) or before.hides(landing) })
+  }
+
   @draw_held()
   @bins.flush()
   (@point_count, @hit_count)
 }
 
 fn Exposure.draw_held(edit self) {
+  claim identical(@camera, old @camera), @held.count == 0
+  claim every landing: Landing {
+    is_given = (old self).is_holding(landing)
+    @has_taken(old self, landing, is_given, is_given)
+  }
+
   @draw(@held)
   @held.count = 0
 }
 
 fn Exposure.draw(edit self, points: Points) {
+  claim identical(@camera, old @camera), identical(@held, old @held)
+  claim every landing: Landing {
+    is_given = @camera.sees(points, landing)
+    @has_taken(old self, landing, is_given, is_given)
+  }
+
   in_view = if edit @sieve is some(filter) {
     filter.project(@camera, points, edit @landings)
   } else {
@@ -86,6 +152,76 @@ fn Exposure.draw(edit self, points: Points) {
   if in_view == 0 { return }
   @hit_count += in_view
   @bins.add(@landings)
+}
+
+spec fn Exposure.is_holding(self, landing: Landing) -> Bool { @camera.sees(@held, landing) }
+
+spec fn Exposure.hides(self, landing: Landing) -> Bool {
+  @sieve is some(filter) and filter.hides(landing)
+}
+
+// Whether it has gone to the buffer, or is in a bin on its way there.
+spec fn Exposure.has_passed(self, landing: Landing) -> Bool {
+  @bins.holds(landing) or was_sent(landing)
+}
+
+// What a call has done about one landing. It's only passed on if it `is_given` to the call, and it
+// has to be if it `is_due`, unless it was hidden. It only becomes hidden behind one that's passed
+// on.
+spec fn Exposure.has_taken(
+  self,
+  before: Exposure,
+  landing: Landing,
+  is_given: Bool,
+  is_due: Bool,
+) -> Bool {
+  (if @has_passed(landing) { before.bins.holds(landing) or is_given })
+    and (if before.bins.holds(landing) or is_due and not before.hides(landing) {
+      @has_passed(landing)
+    })
+    and if @hides(landing) and not before.hides(landing) {
+      any other: Landing { @has_passed(other) and other.covers(landing) }
+    }
+}
+
+// This is all that a core does with its blocks of points, however many there are.
+pub fn no_point_is_lost(camera: Camera, blocks: [Points]) {
+  // Each point that's in view reaches the depth buffer, or one that's no farther reaches its cell.
+  claim every landing: Landing {
+    if is_seen(camera, blocks, landing) {
+      any sent: Landing { was_sent(sent) and sent.covers(landing) }
+    }
+  }
+
+  // Nothing else reaches it.
+  claim every landing: Landing {
+    if was_sent(landing) { is_seen(camera, blocks, landing) }
+  }
+
+  var exposure = Exposure.new(camera)
+  for done, points in blocks {
+    invariant identical(exposure.camera, camera)
+    invariant every landing: Landing {
+      if exposure.has_passed(landing) or exposure.is_holding(landing) {
+        is_seen(camera, blocks[..done], landing)
+      }
+    }
+
+    invariant every landing: Landing {
+      if exposure.hides(landing)
+          or is_seen(camera, blocks[..done], landing) and not exposure.is_holding(landing) {
+        any other: Landing { exposure.has_passed(other) and other.covers(landing) }
+      }
+    }
+
+    exposure.add(points)
+  }
+
+  _ = exposure.finish()
+}
+
+spec fn is_seen(camera: Camera, blocks: [Points], landing: Landing) -> Bool {
+  any points in blocks { camera.sees(points, landing) }
 }
 
 pub fn develop(take exposures: List<Exposure>, camera: Camera, style: Style) -> Developed {

@@ -51,6 +51,10 @@ spec fn index_of(width: Int, landing: Landing) -> Int {
 pub fn Sieve.project(edit self, camera: Camera, points: Points, edit landings: Landings) -> Int {
   proved require @fits(camera)
   claim @fits(camera)
+  claim if result == 0 {
+    every landing: Landing { not landings.has(camera.buffer_width(), landing) }
+  }
+
   claim every landing: Landing {
     if landings.has(@width, landing) { camera.sees(points, landing) }
   }
