@@ -323,6 +323,49 @@ pub spec fn Camera.radius_of(self, dot: Sample) -> F64 {
   @dot_radius(F64(sample.depth(dot)))
 }
 
+// Rounding this down loses nothing, since the square of a distance between pixels is whole.
+pub inline fn Camera.squared_radius(self, dot: Sample) -> Int {
+  claim result == @squared_radius_of(dot)
+
+  radius = @dot_radius(F64(sample.depth(dot)))
+  (radius * radius).to_int_clamped(0, @dots.max_radius * @dots.max_radius)
+}
+
+pub spec fn Camera.squared_radius_of(self, dot: Sample) -> Int {
+  opaque
+  (@radius_of(dot) * @radius_of(dot)).to_int_clamped(0, @dots.max_radius * @dots.max_radius)
+}
+
+// Whether a dot covers the pixel that's so far from its center.
+pub spec fn Camera.covers(self, dot: Sample, across: Int, down: Int) -> Bool {
+  opaque
+  dot < sample.empty and across * across + down * down <= @squared_radius_of(dot)
+}
+
+// Of two dots with the same center, the nearer hides the other completely.
+pub proof fn nearer_dots_cover_more(
+  camera: Camera,
+  near: Sample,
+  far: Sample,
+  across: Int,
+  down: Int,
+) {
+  require near <= far, camera.covers(far, across, down)
+  claim camera.covers(near, across, down)
+
+  unfold camera.covers(far, across, down)
+  camera.nearer_dots_are_no_smaller(near, far)
+}
+
+pub proof fn Camera.nearer_dots_are_no_smaller(self, near: Sample, far: Sample) {
+  require near <= far < sample.empty
+  claim @squared_radius_of(far) <= @squared_radius_of(near) <= @dots.max_radius * @dots.max_radius
+
+  dots_never_grow(self, near, far)
+  (large, small) = (@radius_of(near), @radius_of(far))
+  prove small * small <= small * large <= large * large
+}
+
 // A dot's radius never grows with depth, and is within its limit.
 pub proof fn dots_never_grow(camera: Camera, near: Sample, far: Sample) {
   require near <= far < sample.empty

@@ -9,12 +9,10 @@
 // A tile skips the whole layer if all the centers within its reach are behind it.
 import masks
 import parallel
-import ./camera { Camera, Radius }
+import ./camera { Camera }
 import ./image { Image, band_rows }
+import ./layers { Layer }
 import ./sample { Sample }
-
-// The dots from `nearest` up to just before `end`, none of which reaches more than `reach` pixels.
-data Layer { nearest: Sample, end: Sample, reach: Radius }
 
 // A tile is a band's height, and has a bit of a u64 for each column. Dots are stamped in patches of
 // `lanes` columns by `patch_rows` rows, which may hang over its bottom.
@@ -30,7 +28,7 @@ type Tile = [Sample; tile_width * stored_rows]
 // `centers` is the depth buffer's bands. It stamps `at_once` bands at a time, and reuses those that
 // it's done with, so there's never much more than one image in memory.
 pub fn stamp(take centers: List<List<Sample>>, camera: Camera, at_once: Size) -> Image {
-  layers = layers_of(camera)
+  layers = layers.of(camera)
   fronts = parallel.map(centers, band => fronts_of(band, camera.buffer_width()))
   count = camera.frame.height.ceil_div(band_rows)
   var bands = List<List<Sample>>(), spares = List<List<Sample>>()
@@ -62,34 +60,6 @@ pub fn stamp(take centers: List<List<Sample>>, camera: Camera, at_once: Size) ->
   }
 
   Image.new(camera.frame, bands)
-}
-
-// A layer's largest dot is at most a third wider than its smallest.
-fn layers_of(camera: Camera) -> List<Layer> {
-  var layers = List<Layer>(), nearest: Sample = 0, reach: Int = camera.dots.max_radius
-  while reach >= 0 {
-    smallest = reach - reach / 4
-    end = if reach == 0 { Sample(sample.empty) } else { nearest_below(F64(smallest), camera) }
-    if nearest < end { layers.push(Layer { nearest, end, reach }) }
-    (nearest, reach) = (end, smallest - 1)
-  }
-
-  layers
-}
-
-// The nearest sample whose dot is smaller than `radius`, by a binary search of the depth's bits.
-fn nearest_below(radius: F64, camera: Camera) -> Sample {
-  var low = 0, high = sample.empty >> 32
-  while low < high {
-    middle = (low + high) / 2
-    if camera.dot_radius(F64(sample.depth(middle << 32))) < radius {
-      high = middle
-    } else {
-      low = middle + 1
-    }
-  }
-
-  low << 32
 }
 
 // The nearest center in each tile of one of the buffer's bands.
@@ -186,9 +156,9 @@ inline fn stamp_row(
       if touched == 0 { continue }
 
       dot = centers[index]
-      radius = camera.dot_radius(F64(sample.depth(dot)))
+      squared_radius = camera.squared_radius(dot)
       for group in touched.trailing_zeros() / lanes..(touched.bit_width() + lanes - 1) / lanes {
-        stamp_group(edit tile, group, first_row, end_row, index - reach, y, radius * radius, dot)
+        stamp_group(edit tile, group, first_row, end_row, index - reach, y, squared_radius, dot)
       }
 
       has_stamped = true
@@ -212,7 +182,7 @@ inline fn in_layer(centers: [Sample], layer: Layer) -> u32 {
 
 // The square of each distance that a patch's pixel can be from a dot's center, on either side.
 const max_distance = 512
-const squares: List<F64> = List.filled_by(2 * max_distance, i => F64((i - max_distance).pow(2)))
+const squares: List<Int> = List.filled_by(2 * max_distance, i => (i - max_distance).pow(2))
 
 // Stamps the part of a dot that's in one group of columns.
 inline fn stamp_group(
@@ -222,11 +192,11 @@ inline fn stamp_group(
   end_row: Int,
   x: Int,
   y: Int,
-  squared_radius: F64,
+  squared_radius: Int,
   dot: Sample,
 ) {
   across = squares[max_distance + lanes * group - x..][..lanes]
-  var room = [0.0; lanes]
+  var room = [0; lanes]
   for k in 0..lanes { room[k] = squared_radius - across[k] }
   for row in first_row..end_row by patch_rows {
     down = squares[max_distance + row - y..][..patch_rows]
