@@ -7,119 +7,448 @@
 // The picture is stamped a tile at a time, in layers from the largest dots to the smallest. Each
 // layer is behind those before it, so it can skip the dots that touch no pixel that's still empty.
 // A tile skips the whole layer if all the centers within its reach are behind it.
+part proofs/disks
+
 import parallel
 import ./camera { Camera }
-import ./image { Image, band_rows }
-import ./layers { Layer, are_layers }
+import ./image { Image, Pixel, band_rows }
+import ./layers { Layer, are_layers, is_within_reach }
 import ./sample { Sample }
-import ./tiles { Tile, patch_rows, stored_rows, tile_width }
+import ./tiles { Open, Tile, at, is_open, patch_rows, stored_rows, tile_width }
+
+// What one of the depth buffer's cells holds.
+pub spec fn center_at(centers: [List<Sample>], stride: Int, column: Int, row: Int) -> Sample {
+  opaque
+  if not (0 <= column < stride and 0 <= row < centers.size * band_rows) { return sample.empty }
+  centers[row / band_rows].get(row % band_rows * stride + column) else sample.empty
+}
+
+// Whether the dot that's centered on a cell of the buffer covers a pixel of the picture.
+pub spec fn is_covering(
+  centers: [List<Sample>],
+  camera: Camera,
+  column: Int,
+  row: Int,
+  x: Int,
+  y: Int,
+) -> Bool {
+  opaque
+  margin = camera.dots.max_radius
+  camera.covers(
+    center_at(centers, camera.buffer_width(), column, row),
+    x + margin - column,
+    y + margin - row,
+  )
+}
+
+// Whether `shown` is the nearest of the dots that cover the pixel, or is empty if none does.
+pub spec fn is_in_front(
+  centers: [List<Sample>],
+  camera: Camera,
+  x: Int,
+  y: Int,
+  shown: Sample,
+) -> Bool {
+  opaque
+  is_real(centers, camera, x, y, shown) and hides_all(centers, camera, x, y, shown, sample.empty)
+}
+
+// Whether `shown` is empty, or is a dot that covers the pixel.
+pub spec fn is_real(
+  centers: [List<Sample>],
+  camera: Camera,
+  x: Int,
+  y: Int,
+  shown: Sample,
+) -> Bool {
+  opaque
+  shown == sample.empty or any column: Int, row: Int {
+    is_covering(centers, camera, column, row, x, y)
+      and center_at(centers, camera.buffer_width(), column, row) == shown
+  }
+}
+
+// Whether no dot that covers the pixel is nearer than both `shown` and `end`.
+pub spec fn hides_all(
+  centers: [List<Sample>],
+  camera: Camera,
+  x: Int,
+  y: Int,
+  shown: Sample,
+  end: Int,
+) -> Bool {
+  opaque
+  every column: Int, row: Int {
+    if is_covering(centers, camera, column, row, x, y) {
+      center_at(centers, camera.buffer_width(), column, row) >= min(shown, end)
+    }
+  }
+}
 
 // A dot covers each pixel whose distance from the center pixel is no more than its radius.
 // `centers` is the depth buffer's bands. It stamps `at_once` bands at a time, and reuses those that
 // it's done with, so there's never much more than one image in memory.
 pub fn stamp(take centers: List<List<Sample>>, camera: Camera, at_once: Size) -> Image {
-  layers = layers.of(camera)
+  require at_once > 0
+  claim result.frame == camera.frame
+
+  // Each pixel shows the nearest of the dots that cover it.
+  claim every pixel: Pixel {
+    if camera.frame.has(pixel) {
+      is_in_front(old centers, camera, pixel.x, pixel.y, result.sample_at(pixel))
+    }
+  }
+
+  spec buffer = centers
+  all_layers = layers.of(camera)
   fronts = parallel.map(centers, band => fronts_of(band, camera.buffer_width()))
   count = camera.frame.height.ceil_div(band_rows)
   var bands = List<List<Sample>>(), spares = List<List<Sample>>()
-  for first in 0..count by at_once {
-    end = min(first + at_once, count)
+  while bands.size < count {
+    invariant bands.size <= count, every spare in spares { spare.size > 0 }
+    invariant is_intact(buffer, centers, bands.size),
+      are_fronts(centers, camera.buffer_width(), fronts)
+    invariant every band in 0..bands.size { is_stamped(buffer, camera, band, bands[band]) }
+
+    (first, end) = (bands.size, min(bands.size + at_once, count))
+    var batch = List<List<Sample>>()
     for band in first..end {
-      last = ((band + 1) * band_rows - 1 + 2 * camera.dots.max_radius) / band_rows
-      is_blank = centers[band..].first_items(last + 1 - band).all(cells => cells.is_empty())
+      invariant batch.size == band - first, every spare in spares { spare.size > 0 }
+      invariant every k in 0..batch.size {
+        if batch[k].is_empty() { is_stamped(centers, camera, first + k, []) }
+      }
+
       size = band_rows * camera.frame.width
-      var samples: List<Sample> = if is_blank {
+      var samples: List<Sample> = if is_blank(centers, camera, band) {
         []
       } else {
         spares.pop() else List<Sample>.filled(size, 0)
       }
 
       samples.truncate(size)
-      bands.push(samples)
+      batch.push(samples)
     }
 
-    bands[first..].parallel_each((index, edit band) => {
+    batch.parallel_each((index, edit band) => {
+      invariant batch.size == end - first
+      invariant every k in 0..batch.size {
+        if k < index or batch[k].is_empty() { is_stamped(centers, camera, first + k, batch[k]) }
+      }
+
       if not band.is_empty() {
-        stamp_band(edit band, (first + index) * band_rows, centers, fronts, camera, layers)
+        stamp_band(edit band, first + index, centers, fronts, camera, all_layers)
       }
     })
 
-    for edit used in centers[first..end] {
-      if not used.is_empty() { spares.push(used.take()) }
+    prove every k in 0..batch.size { is_stamped(buffer, camera, first + k, batch[k]) } by {
+      only_needs_later_bands(buffer, centers, camera, first + k, batch[k])
+    }
+
+    bands.append(batch)
+    for band in first..end {
+      invariant every spare in spares { spare.size > 0 }
+      invariant is_intact(buffer, centers, end), are_fronts(centers, camera.buffer_width(), fronts)
+
+      if not centers[band].is_empty() { spares.push(centers[band].take()) }
     }
   }
 
-  Image.new(camera.frame, bands)
+  picture = Image.new(camera.frame, bands)
+  prove every pixel: Pixel {
+    if camera.frame.has(pixel) {
+      is_in_front(buffer, camera, pixel.x, pixel.y, picture.sample_at(pixel))
+    }
+  } by {
+    unfold picture.sample_at(pixel)
+    unfold is_stamped(buffer, camera, pixel.y / band_rows, picture.bands[pixel.y / band_rows])
+  }
+
+  picture
+}
+
+// Whether no dot is centered near enough to reach one of the picture's bands.
+fn is_blank(centers: [List<Sample>], camera: Camera, band: Size) -> Bool {
+  claim if result { is_stamped(centers, camera, band, []) }
+
+  last = ((band + 1) * band_rows - 1 + 2 * camera.dots.max_radius) / band_rows
+  is_empty = centers[band..].first_items(last + 1 - band).all(cells => cells.is_empty())
+  proof if is_empty {
+    prove every near in band..min(last + 1, centers.size) { centers[near].is_empty() } by {
+      prove centers[near] == centers[band..].first_items(last + 1 - band)[near - band]
+    }
+
+    stays_blank(centers, camera, band)
+  }
+
+  is_empty
 }
 
 // The nearest center in each tile of one of the buffer's bands.
 simd fn fronts_of(band: [Sample], stride: Size) -> List<Sample> {
+  claim is_front(band, stride, result, band_rows)
+
   var fronts = List<Sample>.filled(stride.ceil_div(tile_width), sample.empty)
-  for row in band.chunks(stride) {
-    for tile, edit front in fronts {
-      var nearest = front
-      for center in row.chunk_up_to(tile, tile_width) { nearest = min(nearest, center) }
-      front = nearest
+  if band.is_empty() { return fronts }
+  for y in 0..band_rows {
+    invariant is_front(band, stride, fronts, y)
+
+    row = band.chunk(y, stride)
+    spec before = fronts
+    for tile in 0..fronts.size {
+      invariant fronts.size == before.size == stride.ceil_div(tile_width)
+      invariant every k in 0..fronts.size { fronts[k] <= before[k] }
+      invariant every x in 0..min(tile * tile_width, stride) { fronts[x / tile_width] <= row[x] }
+
+      part = row.chunk_up_to(tile, tile_width)
+      fronts[tile] = nearest_of(part, fronts[tile])
+      prove every x in tile * tile_width..min((tile + 1) * tile_width, stride) {
+        row[x] == part[x - tile * tile_width]
+      }
     }
+
+    prove every x in 0..stride { row[x] == band[y * stride + x] }
   }
 
   fronts
 }
 
+inline fn nearest_of(samples: [Sample], start: Sample) -> Sample {
+  claim result <= start, every seen in samples { result <= seen }
+
+  var nearest = start
+  for seen in samples { nearest = min(nearest, seen) }
+  nearest
+}
+
 // No center in that rectangle of the buffer is nearer than this.
 fn front_of(fronts: [List<Sample>], left: Size, top: Size, width: Size, height: Size) -> Sample {
-  var nearest: Sample = sample.empty
-  for band in fronts[top / band_rows..(top + height).ceil_div(band_rows)] {
-    for front in band[left / tile_width..(left + width).ceil_div(tile_width)] {
-      nearest = min(nearest, front)
+  claim every row in top..top + height {
+    every column in left..left + width {
+      result <= front_at(fronts, row / band_rows, column / tile_width)
     }
+  }
+
+  (first, end) = (left / tile_width, (left + width).ceil_div(tile_width))
+  var nearest: Sample = sample.empty
+  for band in top / band_rows..(top + height).ceil_div(band_rows) {
+    invariant every done in top / band_rows..band {
+      every tile in first..end { nearest <= front_at(fronts, done, tile) }
+    }
+
+    part = fronts[band][first..end]
+    nearest = nearest_of(part, nearest)
+    prove every tile in first..end { front_at(fronts, band, tile) == part[tile - first] }
   }
 
   nearest
 }
 
-// `band` is the picture's rows from `top` on. Its dots are centered up to a margin outside it.
+// The part of the picture that a tile is being used for.
+data Area {
+  left: Size,
+  top: Size,
+  columns: Int where 0 < it <= tile_width,
+  rows: Int where 0 < it <= band_rows,
+}
+
+// Fills one of the picture's bands. Its dots are centered up to a margin outside it.
 simd fn stamp_band(
   edit band: [Sample],
-  top: Size,
+  number: Size,
   centers: [List<Sample>],
   fronts: [List<Sample>],
   camera: Camera,
-  layers: [Layer],
+  all_layers: [Layer],
 ) {
-  proved require are_layers(camera, layers)
+  proved require are_layers(camera, all_layers), are_fronts(centers, camera.buffer_width(), fronts)
+  claim is_stamped(centers, camera, number, band)
 
-  (width, margin, stride) = (camera.frame.width, camera.dots.max_radius, camera.buffer_width())
+  (width, top) = (camera.frame.width, number * band_rows)
   rows = min(band_rows, camera.frame.height - top)
-  var tile: Tile = [0; tile_width * stored_rows], open = [u64(0); band_rows / patch_rows]
-  for left in 0..width by tile_width {
-    columns = min(tile_width, width - left)
-    tile.fill(sample.empty)
-    open.fill(~u64(0) >> (tile_width - columns))
-    for layer in layers {
-      reach = layer.reach
-      (x, above) = (left + margin - reach, top + margin - reach)
-      if front_of(fronts, x, above, columns + 2 * reach, rows + 2 * reach) >= layer.end { continue }
-
-      var has_changed = false
-      for y in -reach..rows + reach {
-        var wanted: u64 = 0
-        for patch in max(y - reach, 0) / patch_rows..min(y + reach, rows - 1) / patch_rows + 1 {
-          wanted |= open[patch]
-        }
-
-        buffer_row: Size = top + y + margin
-        cells = centers[buffer_row / band_rows][..]
-        if wanted == 0 or cells.is_empty() { continue }
-        row = cells.chunk(buffer_row % band_rows, stride)[x..]
-        has_changed |= tiles.stamp_row(edit tile, row, y, wanted, layer, camera)
+  var tile: Tile = [0; tile_width * stored_rows]
+  for count in 0..width.ceil_div(tile_width) {
+    invariant every y in 0..rows {
+      every x in 0..min(count * tile_width, width) {
+        is_in_front(centers, camera, x, top + y, shown_at(band, width, x, y))
       }
-
-      if has_changed and not tiles.find_open(tile, edit open) { break }
     }
 
-    for y in 0..rows {
-      tiles.copy_row(tile, y, edit band[y * width + left..][..columns])
+    left = count * tile_width
+    area = Area { left, top, columns: min(tile_width, width - left), rows }
+    stamp_tile(edit tile, area, centers, fronts, camera, all_layers)
+    copy_tile(tile, area, width, edit band)
+    prove every y in 0..rows {
+      every x in left..left + area.columns {
+        is_in_front(centers, camera, left + (x - left), top + y, at(tile, x - left, y))
+      }
     }
   }
+
+  prove every pixel: Pixel {
+    if camera.frame.has(pixel) and pixel.y / band_rows == number {
+      is_in_front(
+        centers,
+        camera,
+        pixel.x,
+        pixel.y,
+        band.get(camera.frame.cell_of(pixel)) else sample.empty,
+      )
+    }
+  } by {
+    prove is_in_front(
+      centers,
+      camera,
+      pixel.x,
+      top + pixel.y % band_rows,
+      shown_at(band, width, pixel.x, pixel.y % band_rows),
+    )
+    unfold shown_at(band, width, pixel.x, pixel.y % band_rows)
+  }
+}
+
+inline fn copy_tile(tile: Tile, area: Area, width: Size, edit band: [Sample]) {
+  proved require area.left + area.columns <= width
+  claim every y in 0..area.rows {
+    every x in 0..area.left + area.columns {
+      shown_at(band, width, x, y)
+        == if x < area.left { shown_at(old band, width, x, y) } else { at(tile, x - area.left, y) }
+    }
+  }
+
+  for row in 0..area.rows {
+    invariant every y in 0..area.rows {
+      every x in 0..area.left + area.columns {
+        shown_at(band, width, x, y)
+          == if x < area.left or y >= row {
+            shown_at(old band, width, x, y)
+          } else {
+            at(tile, x - area.left, y)
+          }
+      }
+    }
+
+    spec before = band
+    first = row * width + area.left
+    tiles.copy_row(tile, row, edit band[first..first + area.columns])
+    proof copies_a_row(before, band, tile, area, width, row)
+  }
+}
+
+inline fn stamp_tile(
+  edit tile: Tile,
+  area: Area,
+  centers: [List<Sample>],
+  fronts: [List<Sample>],
+  camera: Camera,
+  all_layers: [Layer],
+) {
+  proved require are_layers(camera, all_layers), are_fronts(centers, camera.buffer_width(), fronts)
+  claim is_finished(tile, area, centers, camera)
+
+  tile.fill(sample.empty)
+  var open: Open = [~u64(0) >> (tile_width - area.columns); band_rows / patch_rows]
+  prove every column in 0..area.columns { has_bit(~u64(0) >> (tile_width - area.columns), column) }
+  proof starts_empty(tile, open, area, centers, camera)
+  for index, layer in all_layers {
+    invariant is_stamped_up_to(
+      tile,
+      open,
+      area,
+      centers,
+      camera,
+      layers.start_of(all_layers, index),
+    )
+
+    reach = layer.reach
+    (left, top) =
+      (area.left + camera.dots.max_radius - reach, area.top + camera.dots.max_radius - reach)
+    if front_of(fronts, left, top, area.columns + 2 * reach, area.rows + 2 * reach) >= layer.end {
+      proof skips_a_layer(tile, open, area, centers, fronts, camera, layer)
+      continue
+    }
+
+    if not stamp_layer(edit tile, open, area, centers, camera, layer) { continue }
+    spec before = open
+    has_open = tiles.find_open(tile, edit open)
+    prove is_stamped_up_to(tile, open, area, centers, camera, layer.end) by {
+      unfold is_stamped_up_to(tile, before, area, centers, camera, layer.end)
+    }
+
+    if not has_open {
+      prove every column in 0..area.columns {
+        every row in 0..area.rows { at(tile, column, row) < layer.end }
+      } by {
+        unfold is_stamped_up_to(tile, before, area, centers, camera, layer.end)
+      }
+
+      proof finishes(tile, open, area, centers, camera, layer.end)
+      return
+    }
+  }
+
+  proof finishes(tile, open, area, centers, camera, sample.empty)
+}
+
+// Returns whether it stamped anything.
+inline fn stamp_layer(
+  edit tile: Tile,
+  open: Open,
+  area: Area,
+  centers: [List<Sample>],
+  camera: Camera,
+  layer: Layer,
+) -> Bool {
+  proved require is_within_reach(camera, layer.nearest, layer.reach), layer.nearest < layer.end
+  proved require is_stamped_up_to(tile, open, area, centers, camera, layer.nearest)
+  claim is_stamped_up_to(tile, open, area, centers, camera, layer.end)
+
+  (margin, reach) = (camera.dots.max_radius, layer.reach)
+  var has_changed = false
+  proof starts_a_layer(tile, open, area, centers, camera, layer)
+  for y in -reach..area.rows + reach {
+    invariant is_stamped_above(tile, open, area, centers, camera, layer, y)
+
+    wanted = open_near(open, max(y - reach, 0), min(y + reach + 1, area.rows))
+    buffer_row: Size = area.top + y + margin
+    cells = centers[buffer_row / band_rows][..]
+    if wanted == 0 or cells.is_empty() {
+      proof skips_a_row(tile, open, area, centers, camera, layer, y)
+      continue
+    }
+
+    spec before = tile
+    left = area.left + margin - reach
+    row = cells.chunk(buffer_row % band_rows, camera.buffer_width())[left..]
+    prove every index in 0..row.size {
+      row[index] == center_at(centers, camera.buffer_width(), left + index, buffer_row)
+    }
+
+    has_changed |= tiles.stamp_row(edit tile, row, y, wanted, layer, camera)
+    proof stamps_a_row(before, tile, open, area, centers, camera, layer, y, row, wanted)
+  }
+
+  proof ends_a_layer(tile, open, area, centers, camera, layer)
+  has_changed
+}
+
+// The columns that are open in any of the rows `first..end`.
+inline fn open_near(open: Open, first: Size, end: Size) -> u64 {
+  claim every column in 0..tile_width {
+    every row in first..end {
+      if is_open(open, column, row) { has_bit(result, column) }
+    }
+  }
+
+  var wanted: u64 = 0
+  for patch in first / patch_rows..(end + patch_rows - 1) / patch_rows {
+    invariant every column in 0..tile_width {
+      every row in first..patch * patch_rows {
+        if is_open(open, column, row) { has_bit(wanted, column) }
+      }
+    }
+
+    wanted |= open[patch]
+  }
+
+  wanted
 }
