@@ -1,8 +1,12 @@
 // These tests run the real main on a simulated machine.
 import random
 import server/scenarios { CommandResult, read_file_bytes, run_command, write_file }
+import ./image { Frame }
+import ./images { banded }
 import ./las_writer { Record, las_file }
 import ./png_reader
+import ./sample { Sample }
+import ./whole_flood
 
 fn with_tool(scene: fn()) {
   scenarios.run(main, autostart: false, files: [("a.xyz", "1 2 3\n-4 5.5 6\n")], scene)
@@ -134,6 +138,30 @@ test "the mask marks exactly the pixels that filling changed" with scenarios {
 
     _ = run_command("section wall.xyz {wall_section} --max-gap 3")
     expect mask_rows() == [".........", ".#...###.", ".....###.", ".#...###.", "........."]
+  })
+}
+
+test "a mask of several bands and strips marks just the pinholes" (seed: u64) with scenarios {
+  var rng = random.new(seed), scan = "", samples = List<Sample>()
+  frame = Frame { width: 5 + rng.below(4), height: 65 + rng.below(40) }
+  for i in 0..frame.width * frame.height {
+    (depth, height) =
+      ([0, 0, 0, 0, 0, 2, 5, 9][rng.below(8)], F64(frame.height - frame.row(i)) - 0.5)
+    samples.push(if depth == 9 { sample.empty } else { sample.of(F32(depth), F32(height)) })
+    if depth != 9 { scan.add("{frame.column(i)}.5 {depth} {height}\n") }
+  }
+
+  var expected = List<u8>()
+  for i, rim in whole_flood.rims(banded(frame, samples), 3) {
+    expected.push(if sample.depth(samples[i]) > sample.depth(rim) { 255 } else { 0 })
+  }
+
+  slab = "--from 0,4 --to {frame.width},4 --heights 0,{frame.height} --thickness 8"
+  options = "--width {frame.width} --max-radius 0 --max-gap 3 -o p.png -m m.png"
+  with_tool(() => {
+    expect run_command("section - {slab} {options}", input: scan).stdout
+      .ends_with("filled pixels {expected.count(gray => gray == 255)}\n")
+    expect png_reader.decode(saved("m.png")).pixels == expected
   })
 }
 

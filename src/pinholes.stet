@@ -12,10 +12,58 @@ import ./image { Image, Pixel, band_rows }
 import ./sample { Sample }
 import ./suspects { Search, tile_width }
 
-// For each band, `mask` lists the cells that don't show a measurement.
-pub data Closed { image: Image, mask: List<List<Size>> }
+// For each band, `mask` lists the cells that don't show a measurement. Only proofs have `measured`,
+// which is the image before it was closed.
+pub type Closed {
+  pub readonly image: Image,
+  pub readonly mask: List<List<Size>>,
+  pub readonly measured: ProofOnly<Image>,
+}
+  claim @image.frame == @measured.frame, @image.bands.size == @measured.bands.size == @mask.size
+  claim every band in 0..@mask.size {
+    is_filled_as_marked(@measured.bands[band], @image.bands[band], @mask[band])
+  }
+
+pub spec fn Closed.is_filled(self, pixel: Pixel) -> Bool {
+  @image.sample_at(pixel) != @measured.sample_at(pixel)
+}
+
+// The mask's rows `top..end`, which are one band.
+pub fn Closed.grays(self, top: Size, end: Size) -> List<u8> {
+  require top % band_rows == 0, top < end <= min(top + band_rows, @image.frame.height)
+  claim result.size == (end - top) * @image.frame.width
+  claim every pixel: Pixel {
+    if @image.frame.has(pixel) and top <= pixel.y < end {
+      result[@image.frame.cell_of(pixel)] == if @is_filled(pixel) { 255 } else { 0 }
+    }
+  }
+
+  marks = @mask[top / band_rows][..]
+  var grays = List<u8>.filled((end - top) * @image.frame.width, 0)
+  for done, cell in marks {
+    invariant grays.size == (end - top) * @image.frame.width
+    invariant every k in 0..grays.size {
+      grays[k] == if marks[..done].has(k) { 255 } else { 0 }
+    }
+
+    grays[cell] = 255
+  }
+
+  prove every pixel: Pixel {
+    if @image.frame.has(pixel) and top <= pixel.y < end {
+      @is_filled(pixel) == marks.has(@image.frame.cell_of(pixel))
+        and @image.frame.cell_of(pixel) < grays.size
+    }
+  } by {
+    unfold @image.sample_at(pixel)
+    unfold @measured.sample_at(pixel)
+  }
+
+  grays
+}
 
 pub fn close(take measured: Image, limits: Limits) -> Closed {
+  claim result.measured == old measured
   claim result.image.frame == (old measured).frame and result.image.blank == (old measured).blank
   claim result.image.bands.size == (old measured).bands.size == result.mask.size
   claim every band in 0..result.mask.size {
@@ -75,7 +123,7 @@ pub fn close(take measured: Image, limits: Limits) -> Closed {
   proof spares_wide_gaps(before, measured, limits)
   proof fills_from_rims(before, measured, limits)
   proof closes_pinholes(before, measured, limits)
-  Closed { image: measured, mask }
+  Closed { image: measured, mask, measured: proof_only(before) }
 }
 
 // The marks are of every cell that was changed, and no other, and none was moved farther away.

@@ -1,16 +1,18 @@
 // The stages of a drawing, from batches of points to the bytes of the two files.
 import cores
 import file_changes { Writer }
-import ./camera { Camera }
+import ./camera { Camera, nearer_dots_cover_more }
+import ./deflate { Compressor }
 import ./depth_buffer { Bins, Buffer, Cursor, Landing, Landings, is_set, was_sent }
 import ./disks
 import ./fills { Limits }
 import ./heights { visible }
-import ./image { band_rows }
+import ./image { Pixel, band_rows }
 import ./painter
 import ./pinholes { Closed }
 import ./png
 import ./points { Points, block_size }
+import ./sample { Sample }
 import ./shading { Heights }
 import ./sieve { Sieve }
 
@@ -234,7 +236,7 @@ pub fn develop(take exposures: List<Exposure>, camera: Camera, style: Style) -> 
 
   counts = "points {point_count}\nin view {hit_count}"
   centers = List.filled_by(camera.buffer_height().ceil_div(band_rows), band => Buffer.remove(band))
-  closed = pinholes.close(disks.stamp(centers, camera, 2 * cores.count()), style.limits)
+  closed = stamp_and_close(centers, camera, style.limits, 2 * cores.count())
 
   // If nothing is in view, then no pixel takes a color from the ramp.
   heights = style.heights else visible(closed.image) else Heights { low: 0.0, high: 0.0 }
@@ -246,6 +248,55 @@ pub fn develop(take exposures: List<Exposure>, camera: Camera, style: Style) -> 
     shade: style.shade,
     summary: "{counts}\nfilled pixels {filled_count}",
   }
+}
+
+fn stamp_and_close(
+  take centers: List<List<Sample>>,
+  camera: Camera,
+  limits: Limits,
+  at_once: Size,
+) -> Closed {
+  spec buffer = old centers
+  spec margin = camera.dots.max_radius
+  claim result.image.frame == camera.frame
+
+  // A pixel that wasn't filled in shows the nearest dot that covers it.
+  claim every pixel: Pixel {
+    if camera.frame.has(pixel) and not result.is_filled(pixel) {
+      disks.is_in_front(buffer, camera, pixel.x, pixel.y, result.image.sample_at(pixel))
+    }
+  }
+
+  // No point that lost the depth test would have shown there, if its dot had been stamped too.
+  claim every pixel: Pixel, column: Int, row: Int, hidden: Sample {
+    if camera.frame.has(pixel)
+        and not result.is_filled(pixel)
+        and hidden >= disks.center_at(buffer, camera.buffer_width(), column, row)
+        and camera.covers(hidden, pixel.x + margin - column, pixel.y + margin - row) {
+      result.image.sample_at(pixel) <= hidden
+    }
+  } by {
+    center = disks.center_at(buffer, camera.buffer_width(), column, row)
+    nearer_dots_cover_more(
+      camera,
+      center,
+      hidden,
+      pixel.x + margin - column,
+      pixel.y + margin - row,
+    )
+    prove disks.is_covering(buffer, camera, column, row, pixel.x, pixel.y)
+    unfold disks.is_in_front(buffer, camera, pixel.x, pixel.y, result.image.sample_at(pixel))
+    unfold disks.hides_all(
+      buffer,
+      camera,
+      pixel.x,
+      pixel.y,
+      result.image.sample_at(pixel),
+      sample.empty,
+    )
+  }
+
+  pinholes.close(disks.stamp(centers, camera, at_once), limits)
 }
 
 pub fn Developed.write_picture(self, take out: Writer) -> Writer {
@@ -263,10 +314,34 @@ pub fn Developed.write_picture(self, take out: Writer) -> Writer {
 }
 
 pub fn Developed.write_mask(self, take out: Writer) -> Writer {
-  width = @camera.frame.width
-  png.encode(@camera.frame, :gray, out, Writer.add, (top, end, edit compressor) => {
-    var grays = List<u8>.filled((end - top) * width, 0)
-    for cell in @closed.mask[top / band_rows] { grays[cell] = 255 }
-    for row in grays.chunks(width) { compressor.add_row(row) }
+  png.encode(@closed.image.frame, :gray, out, Writer.add, (top, end, edit compressor) => {
+    add_mask_rows(@closed, top, end, edit compressor)
   })
+}
+
+fn add_mask_rows(closed: Closed, top: Size, end: Size, edit compressor: Compressor) {
+  // Each row is added once and in order, and is white where a pixel was filled in and black
+  // elsewhere.
+  claim Compressor.add_row.calls.size == end - top
+  claim before Compressor.add_row(_, row) {
+    is_mask_row(closed, top + Compressor.add_row.calls.size, row)
+  }
+
+  width = closed.image.frame.width
+  grays = closed.grays(top, end)
+  for y in top..end {
+    invariant Compressor.add_row.calls.size == y - top
+
+    row = grays.chunk(y - top, width)
+    prove is_mask_row(closed, y, row)
+    compressor.add_row(row)
+  }
+}
+
+spec fn is_mask_row(closed: Closed, y: Int, row: [u8]) -> Bool {
+  row.size == closed.image.frame.width and every pixel: Pixel {
+    if pixel.y == y and pixel.x < row.size {
+      row[pixel.x] == if closed.is_filled(pixel) { 255 } else { 0 }
+    }
+  }
 }
