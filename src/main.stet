@@ -1,6 +1,7 @@
 // The command itself: it opens the scans, and reports what happened.
 import cli
 import cores
+import file_changes { Writer }
 import io
 import system
 import ./camera { Camera }
@@ -21,6 +22,9 @@ const bad_usage: u8 = 2
 const not_saved: u8 = 3
 
 fn main() -> u8 {
+  claim never uses files except [files.read, outputs.check, outputs.save, Writer.add]
+  claim never uses outputs.save except [draw]
+
   command = cli.read<Command>("splat") catch e { return cli.report(e) }
   run(command) catch e {
     return match e {
@@ -54,6 +58,14 @@ fn run(command: Command) {
 }
 
 fn draw(scans: Scans, view: Camera, style: Style, drawing: Drawing) {
+  // Nothing is saved until both outputs have been found safe to replace, and every scan has been
+  // read.
+  claim before outputs.save(picture, mask, _) {
+    outputs.check(picture, mask) returned _
+      and scan.fold.calls.size == scans.size
+      and scan.fold never failed
+  }
+
   outputs.check(drawing.out.path(), drawing.mask.path())
 
   // Points land all over the buffer, so with small pages most would miss the TLB.
@@ -79,8 +91,14 @@ fn fold_scans<T: Copy + Owned>(
   start: concurrent fn() -> T,
   add: concurrent fn(edit T, Points),
 ) -> List<T> {
+  claim if succeeds {
+    scan.fold.calls.size == scans.size and scan.fold never failed
+  }
+
   var tallies = List<T>()
-  for file in scans {
+  for done, file in scans {
+    invariant scan.fold.calls.size == done, scan.fold never failed
+
     tallies = scan.fold(file.path(), tallies, start, add) catch e {
       message = match e {
         io.Error(error) => error.unquoted()
