@@ -159,6 +159,7 @@ pub spec fn Camera.has_projected_all(self, points: Points, landings: Landings) -
 // Marks the points that are between a section's faces, at a fraction of what `project` costs.
 // Returns false, and does nothing, if this isn't a section.
 pub simd fn Camera.mark_slab(self, points: Points, edit landings: Landings) -> Bool {
+  claim result == (@lens is :slab(..))
   claim if result {
     every i in 0..block_size {
       if is_set(landings.marks, i) {

@@ -68,19 +68,16 @@ pub spec fn Landings.is_same_at(self, other: Landings, i: Int) -> Bool {
 }
 
 pub simd fn Landings.count(self) -> Int {
-  claim if result == 0 {
-    every i in 0..block_size { not is_set(@marks, i) }
-  }
+  claim (result == 0) == every i in 0..block_size { not is_set(@marks, i) }
 
   var count = 0
   for word in 0..block_size / 64 {
     invariant count >= 0
-    invariant if count == 0 {
-      every i in 0..64 * word { not is_set(@marks, i) }
-    }
+    invariant (count == 0) == every i in 0..64 * word { not is_set(@marks, i) }
 
     bits = word_of(@marks, word)
-    prove bits.count_ones() > 0 or bits == 0
+    prove (bits.count_ones() == 0) == (bits == 0)
+    prove bits == 0 or is_set(@marks, 64 * word + masks.first_set_bit(bits))
     count += bits.count_ones()
   }
 

@@ -36,6 +36,11 @@ pub spec fn is_narrow(frame: Frame, pixels: [Pixel], max_gap: Int) -> Bool {
 // Pixels touch by their sides or their corners.
 pub spec fn touches(a: Pixel, b: Pixel) -> Bool { -1 <= a.x - b.x <= 1 and -1 <= a.y - b.y <= 1 }
 
+// Whether a sample is more than `min_jump` metres behind a surface.
+pub spec fn is_behind(seen: Sample, surface: Sample, min_jump: F64) -> Bool {
+  F64(sample.depth(seen)) > F64(sample.depth(surface)) + min_jump
+}
+
 // Whether the pixel is in some pinhole that has nothing farther than `rim` on its rim.
 pub spec fn is_in_pinhole(measured: Image, pixel: Pixel, rim: Sample, max_gap: Int) -> Bool {
   opaque

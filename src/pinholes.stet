@@ -82,7 +82,7 @@ pub fn close(take measured: Image, limits: Limits) -> Closed {
   claim every pixel: Pixel {
     (own, shown) = ((old measured).sample_at(pixel), result.image.sample_at(pixel))
     if shown != own {
-      is_background(own, shown, limits.min_jump)
+      gaps.is_behind(own, shown, limits.min_jump)
         and gaps.is_from_rim(old measured, pixel, shown, limits.max_gap)
     }
   }
@@ -91,7 +91,7 @@ pub fn close(take measured: Image, limits: Limits) -> Closed {
   claim every hole: List<Pixel>, rim: Sample {
     if gaps.is_pinhole(old measured, hole, rim, limits.max_gap) {
       every pixel in hole {
-        if is_background((old measured).sample_at(pixel), rim, limits.min_jump) {
+        if gaps.is_behind((old measured).sample_at(pixel), rim, limits.min_jump) {
           result.image.sample_at(pixel) <= rim
         }
       }
