@@ -180,15 +180,7 @@ pub simd fn Camera.mark_slab(self, points: Points, edit landings: Landings) -> B
     first = 8 * group
     var depths = [0.0; 8]
     for k in 0..8 {
-      invariant every j in 0..k { identical(depths[j], @depth_of(points.at(first + j))) }
-
       depths[k] = (points.at(first + k) - origin).dot(forward) + thickness / 2.0
-    }
-
-    prove every i in first..first + 8 {
-      0.0 <= depths[i - first] <= thickness or @landing(points.at(i)) is none
-    } by {
-      unfold @landing(points.at(i))
     }
 
     depth_buffer.set_eight(
@@ -241,13 +233,11 @@ pub inline fn Camera.project_group(
     below[k] = offset.dot(down)
   }
 
-  prove every k in 0..16 { identical(depths[k], @depth_of(points.at(first + k))) }
   var scales = [@pixels_per_metre; 16]
   if @lens is :perspective {
     for k in 0..16 { scales[k] /= depths[k] }
   }
 
-  prove every k in 0..16 { identical(scales[k], @scale_at(depths[k])) }
   for k in 0..16 {
     across[k] = across[k] * scales[k] + columns / 2.0
     below[k] = below[k] * scales[k] + rows / 2.0
@@ -256,7 +246,6 @@ pub inline fn Camera.project_group(
   prove every k in 0..16 { identical(across[k], @column_of(points.at(first + k))) }
   prove every k in 0..16 { identical(below[k], @row_of(points.at(first + k))) }
   for half in 0..2 {
-    invariant every i in 0..first { is_set(landings.marks, i) == is_set((old landings).marks, i) }
     invariant every k in 0..8 * half {
       is_set(landings.marks, first + k) == @is_in_view(depths[k], across[k], below[k])
     }
@@ -282,7 +271,6 @@ pub inline fn Camera.project_group(
   prove every i in first..first + 16 { @has_projected(points, landings, i) } by {
     k = i - first
     prove is_set(landings.marks, first + k) == @is_in_view(depths[k], across[k], below[k])
-    unfold @landing(points.at(i))
     stays_inside(across[k], @buffer_width())
     stays_inside(below[k], @buffer_height())
   }
@@ -354,7 +342,6 @@ pub proof fn nearer_dots_cover_more(
   require near <= far, camera.covers(far, across, down)
   claim camera.covers(near, across, down)
 
-  unfold camera.covers(far, across, down)
   camera.nearer_dots_are_no_smaller(near, far)
 }
 

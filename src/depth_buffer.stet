@@ -89,9 +89,6 @@ inline fn word_of(marks: [u8; block_size / 8], word: Int) -> u64 {
   claim every i in 64 * word..64 * word + 64 { is_set(marks, i) == has_bit(result, i - 64 * word) }
 
   bits = marks.load_le64(8 * word)
-  prove every byte in 0..8 { marks[8 * word + byte] == u8.wrap(bits >> (8 * byte)) } by {
-    cases byte
-  }
 
   prove every k in 0..64 {
     has_bit(bits, k) == ((u8.wrap(bits >> (8 * (k / 8))) >> (k % 8)) & 1 == 1)
@@ -124,13 +121,7 @@ pub inline fn sixteen(marks: [u8; block_size / 8], first: GroupStart) -> u16 {
   claim every i in first..first + 16 { is_set(marks, i) == has_bit(result, i - first) }
 
   bits = marks.load_le16(first / 8)
-  prove every byte in 0..2 { marks[first / 8 + byte] == u8.wrap(bits >> (8 * byte)) } by {
-    cases byte
-  }
-
-  prove every k in 0..16 {
-    has_bit(bits, k) == ((u8.wrap(bits >> (8 * (k / 8))) >> (k % 8)) & 1 == 1)
-  } by bits
+  prove every byte in 0..2 { marks[first / 8 + byte] == u8.wrap(bits >> (8 * byte)) }
 
   bits
 }
@@ -145,7 +136,6 @@ pub inline fn keep_sixteen(edit marks: [u8; block_size / 8], first: GroupStart, 
 
   bits = sixteen(marks, first) & kept
   marks.store_le16(first / 8, bits)
-  prove sixteen(marks, first) == bits
 }
 
 pub inline fn Landings.unmark_from(edit self, first: Count) {
@@ -281,7 +271,6 @@ pub simd fn Bins.add(edit self, landings: Landings) {
   edit ends = @ends[..]
   var cursor = Cursor.new(landings.marks)
   while cursor.next(landings.marks) is some(i) {
-    invariant are_bins(hits, ends)
     invariant every k in 0..block_size {
       if cursor.has(landings.marks, k) { is_set(landings.marks, k) }
     }
@@ -318,29 +307,10 @@ inline fn add_to_bin(edit hits: [Hit], edit ends: [u32], band: Size, hit: Hit) {
   hits[end - 1] = hit
   ends[band] = u32(end)
   hits.prefetch(end + 4)
-  prove every landing: Landing {
-    is_binned(hits, ends, landing)
-      == (is_binned(old hits, old ends, landing)
-        or landing == Landing { band, cell: hit.cell, sample: hit.sample })
-  }
 
   if end % bin_size == 0 {
-    spec full = ends
-    proof bin_is_a_slice(hits, full, band)
     Buffer.add(band, hits[end - bin_size..end])
     ends[band] -= bin_size
-    prove every landing: Landing {
-      is_binned(hits, ends, landing) == (landing.band != band and is_binned(hits, full, landing))
-    }
-  }
-}
-
-proof fn bin_is_a_slice(hits: [Hit], ends: [u32], band: Int) {
-  require 0 <= band < ends.size, band * bin_size <= ends[band] <= hits.size
-  claim every landing: Landing {
-    if landing.band == band {
-      is_binned(hits, ends, landing) == is_among(landing, hits[band * bin_size..ends[band]])
-    }
   }
 }
 
@@ -348,11 +318,6 @@ pub fn Bins.flush(self) {
   claim every landing: Landing { was_sent(landing) == @holds(landing) }
 
   for band, end in @ends {
-    invariant every landing: Landing {
-      was_sent(landing) == (landing.band < band and @holds(landing))
-    }
-
-    proof bin_is_a_slice(@hits, @ends, band)
     if end > band * bin_size { Buffer.add(band, @hits[band * bin_size..end]) }
   }
 }

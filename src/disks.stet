@@ -172,13 +172,7 @@ fn is_blank(centers: [List<Sample>], camera: Camera, band: Size) -> Bool {
 
   last = ((band + 1) * band_rows - 1 + 2 * camera.dots.max_radius) / band_rows
   is_empty = centers[band..].first_items(last + 1 - band).all(cells => cells.is_empty())
-  proof if is_empty {
-    prove every near in band..min(last + 1, centers.size) { centers[near].is_empty() } by {
-      prove centers[near] == centers[band..].first_items(last + 1 - band)[near - band]
-    }
-
-    stays_blank(centers, camera, band)
-  }
+  proof if is_empty { stays_blank(centers, camera, band) }
 
   is_empty
 }
@@ -190,23 +184,11 @@ simd fn fronts_of(band: [Sample], stride: Size) -> List<Sample> {
   var fronts = List<Sample>.filled(stride.ceil_div(tile_width), sample.empty)
   if band.is_empty() { return fronts }
   for y in 0..band_rows {
-    invariant is_front(band, stride, fronts, y)
-
     row = band.chunk(y, stride)
-    spec before = fronts
     for tile in 0..fronts.size {
-      invariant fronts.size == before.size == stride.ceil_div(tile_width)
-      invariant every k in 0..fronts.size { fronts[k] <= before[k] }
-      invariant every x in 0..min(tile * tile_width, stride) { fronts[x / tile_width] <= row[x] }
-
       part = row.chunk_up_to(tile, tile_width)
       fronts[tile] = nearest_of(part, fronts[tile])
-      prove every x in tile * tile_width..min((tile + 1) * tile_width, stride) {
-        row[x] == part[x - tile * tile_width]
-      }
     }
-
-    prove every x in 0..stride { row[x] == band[y * stride + x] }
   }
 
   fronts
@@ -231,13 +213,8 @@ fn front_of(fronts: [List<Sample>], left: Size, top: Size, width: Size, height: 
   (first, end) = (left / tile_width, (left + width).ceil_div(tile_width))
   var nearest: Sample = sample.empty
   for band in top / band_rows..(top + height).ceil_div(band_rows) {
-    invariant every done in top / band_rows..band {
-      every tile in first..end { nearest <= front_at(fronts, done, tile) }
-    }
-
     part = fronts[band][first..end]
     nearest = nearest_of(part, nearest)
-    prove every tile in first..end { front_at(fronts, band, tile) == part[tile - first] }
   }
 
   nearest
@@ -277,32 +254,6 @@ simd fn stamp_band(
     area = Area { left, top, columns: min(tile_width, width - left), rows }
     stamp_tile(edit tile, area, centers, fronts, camera, all_layers)
     copy_tile(tile, area, width, edit band)
-    prove every y in 0..rows {
-      every x in left..left + area.columns {
-        is_in_front(centers, camera, left + (x - left), top + y, at(tile, x - left, y))
-      }
-    }
-  }
-
-  prove every pixel: Pixel {
-    if camera.frame.has(pixel) and pixel.y / band_rows == number {
-      is_in_front(
-        centers,
-        camera,
-        pixel.x,
-        pixel.y,
-        band.get(camera.frame.cell_of(pixel)) else sample.empty,
-      )
-    }
-  } by {
-    prove is_in_front(
-      centers,
-      camera,
-      pixel.x,
-      top + pixel.y % band_rows,
-      shown_at(band, width, pixel.x, pixel.y % band_rows),
-    )
-    unfold shown_at(band, width, pixel.x, pixel.y % band_rows)
   }
 }
 
@@ -327,10 +278,8 @@ inline fn copy_tile(tile: Tile, area: Area, width: Size, edit band: [Sample]) {
       }
     }
 
-    spec before = band
     first = row * width + area.left
     tiles.copy_row(tile, row, edit band[first..first + area.columns])
-    proof copies_a_row(before, band, tile, area, width, row)
   }
 }
 
@@ -347,8 +296,6 @@ inline fn stamp_tile(
 
   tile.fill(sample.empty)
   var open: Open = [~u64(0) >> (tile_width - area.columns); band_rows / patch_rows]
-  prove every column in 0..area.columns { has_bit(~u64(0) >> (tile_width - area.columns), column) }
-  proof starts_empty(tile, open, area, centers, camera)
   for index, layer in all_layers {
     invariant is_stamped_up_to(
       tile,
@@ -368,25 +315,13 @@ inline fn stamp_tile(
     }
 
     if not stamp_layer(edit tile, open, area, centers, camera, layer) { continue }
-    spec before = open
     has_open = tiles.find_open(tile, edit open)
-    prove is_stamped_up_to(tile, open, area, centers, camera, layer.end) by {
-      unfold is_stamped_up_to(tile, before, area, centers, camera, layer.end)
-    }
 
     if not has_open {
-      prove every column in 0..area.columns {
-        every row in 0..area.rows { at(tile, column, row) < layer.end }
-      } by {
-        unfold is_stamped_up_to(tile, before, area, centers, camera, layer.end)
-      }
-
       proof finishes(tile, open, area, centers, camera, layer.end)
       return
     }
   }
-
-  proof finishes(tile, open, area, centers, camera, sample.empty)
 }
 
 // Returns whether it stamped anything.
@@ -404,7 +339,6 @@ inline fn stamp_layer(
 
   (margin, reach) = (camera.dots.max_radius, layer.reach)
   var has_changed = false
-  proof starts_a_layer(tile, open, area, centers, camera, layer)
   for y in -reach..area.rows + reach {
     invariant is_stamped_above(tile, open, area, centers, camera, layer, y)
 
@@ -419,9 +353,6 @@ inline fn stamp_layer(
     spec before = tile
     left = area.left + margin - reach
     row = cells.chunk(buffer_row % band_rows, camera.buffer_width())[left..]
-    prove every index in 0..row.size {
-      row[index] == center_at(centers, camera.buffer_width(), left + index, buffer_row)
-    }
 
     has_changed |= tiles.stamp_row(edit tile, row, y, wanted, layer, camera)
     proof stamps_a_row(before, tile, open, area, centers, camera, layer, y, row, wanted)

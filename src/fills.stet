@@ -107,28 +107,8 @@ pub inline fn Strip.add(
   if @top <= y < @end and level < own and is_background(own, level, @limits.min_jump) {
     cell = y % band_rows * measured.frame.width + x
     band = (y - @top) / band_rows
-    proof if band < fills.size {
-      stays_due(measured, @limits, pixel, Hit { cell, sample: level }, fills[band])
-    }
 
     fills[band].push(Hit { cell, sample: level })
-  }
-}
-
-proof fn stays_due(measured: Image, limits: Limits, pixel: Pixel, fill: Hit, fills: [Hit]) {
-  require are_due(measured, limits, pixel.y / band_rows, fills),
-    is_due(measured, limits, pixel, fill.sample)
-  require measured.frame.has(pixel), fill.cell == measured.frame.cell_of(pixel)
-  claim are_due(measured, limits, pixel.y / band_rows, fills + [fill])
-
-  prove every other: Pixel {
-    if measured.frame.has(other)
-        and other.y / band_rows == pixel.y / band_rows
-        and measured.frame.cell_of(other) == fill.cell {
-      other == pixel
-    }
-  } by {
-    image.cells_differ(measured.frame, pixel, other)
   }
 }
 
@@ -148,9 +128,6 @@ proof fn settles(strip: Strip, measured: Image, pixel: Pixel, level: Sample) {
     if is_pinhole(measured, hole, rim, limits.max_gap) and hole.has(pixel) {
       level <= rim and measured.frame.has(pixel)
     }
-  } by {
-    unfold is_open(measured, strip.window(measured), pixel, level)
-    unfold is_pinhole(measured, hole, rim, limits.max_gap)
   }
 
   prove every rim: Sample {
@@ -168,9 +145,7 @@ pub proof fn nearer_surface(own: Sample, surface: Sample, nearer: Sample, min_ju
 
   sample.smaller_is_no_deeper(nearer, surface)
   prove sample.depth(surface) <= F32.max_value()
-  prove F64(sample.depth(nearer)) <= F64(sample.depth(surface))
   if own <= surface {
-    sample.smaller_is_no_deeper(own, surface)
     prove F64(sample.depth(own))
       <= F64(sample.depth(surface))
       <= F64(sample.depth(surface)) + min_jump

@@ -73,28 +73,12 @@ pub fn Flood.settle(
     invariant @reached.size == start_of(all_pools, @pools.size, all_reached.size)
     invariant @reached.size <= all_reached.size and @reached == all_reached[..@reached.size]
     invariant is_draining(flooded, @states, @reached)
-    invariant fills.size == old fills.size, strip.are_due(measured, fills)
-    invariant every pixel: Pixel {
-      if strip.is_served(measured, pixel, old fills) or @states.of(pixel) is :settled {
-        strip.is_served(measured, pixel, fills)
-      }
-    }
 
-    prove pool == all_pools[@pools.size]
-    spec draining = @states
     drain(edit @states, measured, @reached[pool.first..], pool.level, strip, edit fills)
-    prove every pixel in @reached {
-      @reached[..pool.first].has(pixel) or @reached[pool.first..].has(pixel)
-    }
-
     @reached.truncate(pool.first)
   }
 
-  prove every pixel: Pixel { is_wet(@states, pixel) == is_wet(flooded, pixel) }
-  prove is_sealed(measured, @window, @states) by {
-    unfold is_sealed(measured, @window, flooded)
-    unfold is_sealed(measured, @window, @states)
-  }
+  prove is_sealed(measured, @window, @states)
 }
 
 fn dry_off(edit states: States, rim: [Spill]) {
@@ -104,13 +88,7 @@ fn dry_off(edit states: States, rim: [Spill]) {
       == if was is :on_rim and rim.any(spill => spill.pixel == pixel) { :dry } else { was }
   }
 
-  for done, spill in rim {
-    invariant every pixel: Pixel {
-      was = (old states).of(pixel)
-      states.of(pixel)
-        == if was is :on_rim and (any k in 0..done { rim[k].pixel == pixel }) { :dry } else { was }
-    }
-
+  for spill in rim {
     if states.get(spill.pixel) is :on_rim { states.set(spill.pixel, :dry) }
   }
 }
@@ -138,16 +116,7 @@ inline fn drain(
       }
   }
 
-  for done, pixel in pool {
-    invariant fills.size == old fills.size, strip.are_due(measured, fills)
-    invariant every other: Pixel {
-      was = (old states).of(other)
-      states.of(other) == (if was is :pooled and pool[..done].has(other) { :settled } else { was })
-        and if strip.is_served(measured, other, old fills) or states.of(other) != was {
-          strip.is_served(measured, other, fills)
-        }
-    }
-
+  for pixel in pool {
     if states.get(pixel) is not :pooled { continue }
     states.set(pixel, :settled)
     strip.add(measured, pixel, level, edit fills)
@@ -165,40 +134,31 @@ fn Flood.spread(edit self, measured: Image, start: Spill) {
 
   var next = start
   spec var trail: List<Pixel> = []
+
+  // The proof is a step ahead of the code: the pools follow `trail`, and the rim already has `next`
+  // at its head.
   proof flooding.starts(measured, @window.max_gap, start.pixel)
-  prove every pixel: Pixel { level_of(measured, trail, pixel) == -1 }
-  prove trail + [start.pixel] == [start.pixel]
   loop {
-    invariant next == spill_at(measured, next.pixel), is_heap(@rim.items(), is_farther)
     invariant is_flood(measured, @window.max_gap, trail + [next.pixel], next.pixel, @rim.items())
-    invariant are_nested(@pools, @reached), are_level(measured, trail, @pools, @reached)
-    invariant every pixel: Pixel {
-      @reached.has(pixel) == (level_of(measured, trail, pixel) >= 0)
-    }
 
     invariant every pixel in @reached {
       is_enclosed(measured, @window, pixel) and before.of(pixel) is :dry
     }
 
     invariant is_marked(before, @states, @reached, @rim.items() + [next])
-    invariant @reached.has(start.pixel) or next == start
     invariant if before.of(next.pixel) is :settled {
       is_way_out(measured, @window, trail, next.pixel)
     }
 
     (level, pixel) = (next.level, next.pixel)
-    spec (old_pools, old_reached, old_trail, old_states) = (@pools, @reached, trail, @states)
+    spec (old_pools, old_reached, old_trail) = (@pools, @reached, trail)
     pool = pools.join(edit @pools, next, @reached)
     state = @states.get(pixel)
     if state is not :pooled { @reached.push(pixel) }
     if state is not :settled { @states.set(pixel, :pooled) }
     spec trail = trail + [pixel]
-    prove level_of(measured, trail, pixel) == level by {
-      unfold flooding.is_connected(measured, @window.max_gap, trail, pixel)
-    }
 
     proof pools.follow_step(measured, old_trail, old_pools, old_reached, next, @pools, @reached)
-    proof marks_step(before, old_states, old_reached, @rim.items(), next, @states, @reached)
     proof innermost_is_at_head(measured, @window.max_gap, trail, pixel, @pools, @reached)
 
     if state is :settled {
@@ -292,15 +252,8 @@ inline fn look_around(
   claim has_looked(measured, pixel, level, states, rim.items(), result)
 
   for y in Int(pixel.y) - 1..Int(pixel.y) + 2 {
-    invariant is_heap(rim.items(), is_farther)
-    invariant is_grown(measured, pixel, level, old states, (old rim).items(), states, rim.items())
-    invariant every other: Pixel {
-      if touches(pixel, other) and other.y < y { is_known(measured, states, rim.items(), other) }
-    }
-
     row = measured.row(y)
     for x in Int(pixel.x) - 1..Int(pixel.x) + 2 {
-      invariant is_heap(rim.items(), is_farther)
       invariant is_grown(measured, pixel, level, old states, (old rim).items(), states, rim.items())
       invariant every other: Pixel {
         if touches(pixel, other) and (other.y < y or other.y == y and other.x < x) {

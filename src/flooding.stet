@@ -49,8 +49,6 @@ pub spec fn is_step(measured: Image, trail: [Pixel], next: Pixel, after: [Pixel]
 
 pub proof fn steps(measured: Image, trail: [Pixel], next: Pixel) {
   claim is_step(measured, trail, next, trail + [next])
-
-  prove (trail + [next])[..trail.size] == trail
 }
 
 // Whether no pinhole whose rim is nearer than `level` holds just one of the two pixels.
@@ -149,15 +147,6 @@ pub spec fn is_flood(
 
 pub proof fn starts(measured: Image, max_gap: Int, start: Pixel) {
   claim is_flood(measured, max_gap, [start], start, [])
-
-  prove every pixel: Pixel {
-    level_of(measured, [start], pixel)
-      == if pixel == start { measured.sample_at(start) } else { -1 }
-  } by {
-    unfold level_of(measured, [start], pixel) 2
-  }
-
-  prove are_joined(measured, max_gap, start, start, measured.sample_at(start))
 }
 
 // The rim may grow by the head and any of its neighbors that are no farther.
@@ -179,26 +168,11 @@ pub proof fn rim_grows(
   }
 
   claim is_rim(measured, trail, head, grown)
-
-  unfold is_connected(measured, max_gap, trail, head)
-  unfold is_rim(measured, trail, head, rim)
-  unfold is_rim(measured, trail, head, grown)
-  prove every spill in grown { is_touched(measured, trail, spill.pixel, spill.level) }
-  prove every pixel: Pixel {
-    if is_explored(measured, trail, rim, pixel) { is_explored(measured, trail, grown, pixel) }
-  }
 }
 
 proof fn joins(measured: Image, max_gap: Int, a: Pixel, b: Pixel, level: Int) {
   require touches(a, b), level <= measured.sample_at(a), level <= measured.sample_at(b)
   claim are_joined(measured, max_gap, a, b, level)
-
-  prove every hole: List<Pixel>, rim: Sample {
-    if is_pinhole(measured, hole, rim, max_gap) and rim < level { hole.has(a) == hole.has(b) }
-  } by {
-    if hole.has(a) { gaps.stays_inside(measured, hole, rim, max_gap, a, b) }
-    if hole.has(b) { gaps.stays_inside(measured, hole, rim, max_gap, b, a) }
-  }
 }
 
 proof fn stays_connected(
@@ -217,29 +191,12 @@ proof fn stays_connected(
 
   claim is_connected(measured, max_gap, after, next)
 
-  unfold is_connected(measured, max_gap, trail, head)
-  unfold is_connected(measured, max_gap, after, next)
-  prove level_of(measured, after, next) == now by { unfold is_thorough(measured, max_gap, trail) }
   prove every source: Pixel {
     if level_of(measured, trail, source) >= min(was, now) and touches(source, next) {
       are_joined(measured, max_gap, head, next, min(was, now))
     }
   } by {
     joins(measured, max_gap, source, next, min(was, now))
-    unfold are_joined(measured, max_gap, source, head, level_of(measured, trail, source))
-    unfold are_joined(measured, max_gap, source, next, min(was, now))
-    unfold are_joined(measured, max_gap, head, next, min(was, now))
-  }
-
-  prove are_joined(measured, max_gap, head, next, min(was, now))
-  prove every pixel: Pixel {
-    if level_of(measured, after, pixel) >= 0 {
-      are_joined(measured, max_gap, pixel, next, level_of(measured, after, pixel))
-    }
-  } by {
-    unfold are_joined(measured, max_gap, pixel, head, level_of(measured, trail, pixel))
-    unfold are_joined(measured, max_gap, head, next, min(was, now))
-    unfold are_joined(measured, max_gap, pixel, next, level_of(measured, after, pixel))
   }
 }
 
@@ -259,26 +216,7 @@ pub proof fn deepens(
   claim is_touched(measured, trail, next, measured.sample_at(head))
 
   after = trail + [next]
-  steps(measured, trail, next)
-  unfold is_connected(measured, max_gap, trail, head)
   stays_connected(measured, max_gap, trail, head, next, after)
-  prove every pixel: Pixel {
-    pixel == next or level_of(measured, after, pixel) == level_of(measured, trail, pixel)
-  }
-
-  prove is_thorough(measured, max_gap, after) by {
-    unfold is_thorough(measured, max_gap, trail)
-    unfold is_thorough(measured, max_gap, after)
-  }
-
-  prove is_rim(measured, after, next, rim) by {
-    unfold is_rim(measured, trail, head, rim)
-    unfold is_rim(measured, after, next, rim)
-    prove every spill in rim { is_touched(measured, after, spill.pixel, spill.level) }
-    prove every pixel: Pixel {
-      if is_explored(measured, trail, rim, pixel) { is_explored(measured, after, rim, pixel) }
-    }
-  }
 }
 
 // Whether `next` is the farthest on the rim, and `rest` is what's left without it.
@@ -307,20 +245,6 @@ proof fn pool_is_closed(
   claim level_of(measured, trail, pixel) == measured.sample_at(head)
   claim measured.sample_at(other) <= level
     or level_of(measured, trail, other) == measured.sample_at(head)
-
-  unfold is_connected(measured, max_gap, trail, head)
-  unfold is_rim(measured, trail, head, rim)
-  prove level_of(measured, trail, pixel) == measured.sample_at(head)
-  prove is_explored(measured, trail, rim, pixel)
-  prove not rim.has(spill_at(measured, pixel))
-  if measured.sample_at(other) > level {
-    prove not rim.has(spill_at(measured, other))
-    prove level_of(measured, trail, other) >= 0
-    prove level_of(measured, trail, other) > level by {
-      unfold is_thorough(measured, max_gap, trail)
-      prove touches(other, pixel)
-    }
-  }
 }
 
 // The flood steps to the farthest pixel on its rim. `pool` is its innermost one, which is narrow.
@@ -345,15 +269,8 @@ pub proof fn spills(
   claim is_touched(measured, trail, next.pixel, next.level)
 
   after = trail + [next.pixel]
-  steps(measured, trail, next.pixel)
   prove next.level == measured.sample_at(next.pixel)
-      and is_touched(measured, trail, next.pixel, next.level) by {
-    unfold is_rim(measured, trail, head, rim)
-  }
-
-  prove next.level <= measured.sample_at(head) by {
-    unfold is_connected(measured, max_gap, trail, head)
-  }
+    and is_touched(measured, trail, next.pixel, next.level)
 
   stays_connected(measured, max_gap, trail, head, next.pixel, after)
   stays_thorough(measured, max_gap, trail, head, rim, next, after, pool)
@@ -380,6 +297,7 @@ proof fn stays_thorough(
 
   claim is_thorough(measured, max_gap, after)
 
+  // Only the innermost pool falls, and the flood has left no way out of it but over its rim.
   prove every pixel: Pixel, other: Pixel {
     if level_of(measured, trail, pixel) > next.level and touches(pixel, other) {
       pool.has(pixel) and (measured.sample_at(other) <= next.level or pool.has(other))
@@ -388,24 +306,7 @@ proof fn stays_thorough(
     pool_is_closed(measured, max_gap, trail, head, rim, next.level, pixel, other)
   }
 
-  prove if next.level < measured.sample_at(head) {
-    is_pinhole(measured, pool, next.level, max_gap)
-  } by {
-    unfold is_pinhole(measured, pool, next.level, max_gap)
-  }
-
-  prove every pixel: Pixel {
-    if level_of(measured, trail, pixel) > next.level {
-      pool.has(pixel) and is_in_pinhole(measured, pixel, next.level, max_gap)
-    }
-  } by {
-    prove touches(pixel, pixel)
-    prove pool.has(pixel)
-    unfold is_in_pinhole(measured, pixel, next.level, max_gap)
-  }
-
-  unfold is_thorough(measured, max_gap, trail)
-  unfold is_thorough(measured, max_gap, after)
+  prove if next.level < measured.sample_at(head) { is_pinhole(measured, pool, next.level, max_gap) }
 }
 
 proof fn stays_rim(
@@ -421,17 +322,6 @@ proof fn stays_rim(
   require is_popped(rim, next, rest), is_step(measured, trail, next.pixel, after)
   require next.level == measured.sample_at(next.pixel) <= measured.sample_at(head)
   claim is_rim(measured, after, next.pixel, rest)
-
-  unfold is_rim(measured, trail, head, rim)
-  unfold is_rim(measured, after, next.pixel, rest)
-  prove every spill in rest { is_touched(measured, after, spill.pixel, spill.level) }
-  prove every pixel: Pixel {
-    if level_of(measured, after, pixel) >= 0 and pixel != next.pixel {
-      is_explored(measured, after, rest, pixel)
-    }
-  } by {
-    prove is_explored(measured, trail, rim, pixel)
-  }
 }
 
 // Once the head is known to be in a wide gap, every pixel has fallen to its true level.
@@ -443,12 +333,6 @@ pub proof fn ends(measured: Image, window: Window, trail: [Pixel], head: Pixel, 
   require level >= 0, is_open(measured, window, head, level)
 
   claim is_level(measured, window, pixel, level)
-
-  unfold is_connected(measured, window.max_gap, trail, head)
-  unfold is_thorough(measured, window.max_gap, trail)
-  unfold are_joined(measured, window.max_gap, pixel, head, level)
-  unfold is_open(measured, window, head, level)
-  unfold is_open(measured, window, pixel, level)
 }
 
 pub proof fn is_open_when_nearer(

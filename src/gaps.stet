@@ -68,7 +68,4 @@ pub proof fn stays_inside(
 ) {
   require is_pinhole(measured, hole, rim, max_gap), hole.has(from), touches(from, to)
   claim hole.has(to) or measured.sample_at(to) <= rim
-
-  unfold is_pinhole(measured, hole, rim, max_gap)
-  prove hole.has(to) or is_on_rim(hole, to)
 }

@@ -37,10 +37,8 @@ pub fn of(camera: Camera) -> List<Layer> {
   claim are_layers(camera, result)
 
   var layers = List<Layer>(), nearest: Sample = 0, reach: Int = camera.dots.max_radius
-  proof all_are_within_limit(camera)
   while reach >= 0 {
     invariant are_in_order(camera, layers), nearest == start_of(layers, layers.size)
-    invariant reach <= camera.dots.max_radius
     invariant if reach >= 0 {
       is_within_reach(camera, nearest, reach)
     } else {
@@ -64,7 +62,6 @@ fn nearest_below(radius: Radius, start: Sample, camera: Camera) -> Sample {
   var low = 0, high = sample.empty >> 32
   while low < high {
     invariant 0 <= low <= high <= sample.empty >> 32
-    invariant high << 32 == sample.empty or camera.squared_radius_of(high << 32) < radius * radius
 
     middle = (low + high) / 2
     if camera.squared_radius(middle << 32) < radius * radius {
@@ -88,21 +85,11 @@ proof fn later_ones_are_smaller(camera: Camera, first: Sample, later: Sample, ra
       -radius < across < radius and -radius < down < radius
     }
   } by {
-    unfold camera.covers(dot, across, down)
     camera.nearer_dots_are_no_smaller(first, dot)
-    prove across * across < radius * radius and down * down < radius * radius
   }
 }
 
 pub proof fn all_are_within_limit(camera: Camera) {
   spec limit = camera.dots.max_radius
   claim is_within_reach(camera, 0, limit)
-
-  prove every dot: Sample, across: Int, down: Int {
-    if camera.covers(dot, across, down) { -limit <= across <= limit and -limit <= down <= limit }
-  } by {
-    unfold camera.covers(dot, across, down)
-    camera.nearer_dots_are_no_smaller(dot, dot)
-    prove across * across <= limit * limit and down * down <= limit * limit
-  }
 }

@@ -96,9 +96,7 @@ fn fold_scans<T: Copy + Owned>(
   }
 
   var tallies = List<T>()
-  for done, file in scans {
-    invariant scan.fold.calls.size == done, scan.fold never failed
-
+  for file in scans {
     tallies = scan.fold(file.path(), tallies, start, add) catch e {
       message = match e {
         io.Error(error) => error.unquoted()

@@ -41,7 +41,6 @@ pub fn Closed.grays(self, top: Size, end: Size) -> List<u8> {
   marks = @mask[top / band_rows][..]
   var grays = List<u8>.filled((end - top) * @image.frame.width, 0)
   for done, cell in marks {
-    invariant grays.size == (end - top) * @image.frame.width
     invariant every k in 0..grays.size {
       grays[k] == if marks[..done].has(k) { 255 } else { 0 }
     }
@@ -54,9 +53,6 @@ pub fn Closed.grays(self, top: Size, end: Size) -> List<u8> {
       @is_filled(pixel) == marks.has(@image.frame.cell_of(pixel))
         and @image.frame.cell_of(pixel) < grays.size
     }
-  } by {
-    unfold @image.sample_at(pixel)
-    unfold @measured.sample_at(pixel)
   }
 
   grays
@@ -102,17 +98,7 @@ pub fn close(take measured: Image, limits: Limits) -> Closed {
   found = find_fills(measured, limits)
   var mask = List.filled(measured.bands.size, List<Size>())
   edit bands = measured.bands[..]
-  parallel.each_index(bands.size, band => {
-    invariant bands.size == before.bands.size == mask.size
-    invariant every done in 0..band {
-      is_filled_as_marked(before.bands[done], bands[done], mask[done])
-        and is_filled_by(before.bands[done], bands[done], found[done])
-    }
-
-    invariant every later in band..bands.size { bands[later] == before.bands[later] }
-
-    mask[band] = fill_band(edit bands[band], found[band])
-  })
+  parallel.each_index(bands.size, band => { mask[band] = fill_band(edit bands[band], found[band]) })
 
   prove every pixel: Pixel { is_closed(before, measured, limits, pixel) } by {
     if before.frame.has(pixel) {
@@ -149,16 +135,7 @@ fn fill_band(edit band: [Sample], found: [Hit]) -> List<Size> {
   claim is_filled_as_marked(old band, band, result), is_filled_by(old band, band, found)
 
   var marks = List<Size>()
-  for done, fill in found {
-    invariant is_filled_as_marked(old band, band, marks)
-    invariant every k in 0..done {
-      found[k].cell < band.size and band[found[k].cell] <= found[k].sample
-    }
-
-    invariant every cell in 0..band.size {
-      band[cell] == (old band)[cell] or found.has(Hit { cell, sample: band[cell] })
-    }
-
+  for fill in found {
     if fill.sample < band[fill.cell] {
       band[fill.cell] = fill.sample
       marks.push(fill.cell)
@@ -174,10 +151,7 @@ fn find_fills(measured: Image, limits: Limits) -> List<List<Hit>> {
   claim every band in 0..result.size { is_band_done(measured, limits, band, result[band]) }
 
   height = measured.frame.height
-  if limits.max_gap == 0 {
-    proof nothing_is_narrow(measured, limits)
-    return List.filled(height.ceil_div(band_rows), List<Hit>())
-  }
+  if limits.max_gap == 0 { return List.filled(height.ceil_div(band_rows), List<Hit>()) }
 
   // A strip's floods reach up to the limit beyond it, so thinner strips would repeat much work.
   rows = max(4 * (limits.max_gap + 1), 64).round_up(band_rows)
@@ -189,14 +163,10 @@ fn find_fills(measured: Image, limits: Limits) -> List<List<Hit>> {
 
   parts = parallel.map(strips, strip => fills_in_strip(measured, strip))
   spec all_parts = parts
-  prove every i in 0..strips.size { is_strip_done(measured, strips[i], parts[i]) }
   var found = List<List<Hit>>()
   for index, part in take parts {
     invariant found.size == min(index * rows, height).ceil_div(band_rows)
-    invariant every band in 0..found.size { is_band_done(measured, limits, band, found[band]) }
 
-    prove is_strip_done(measured, strips[index], part)
-      and strips[index].top == found.size * band_rows
     proof strip_has_bands(measured, strips[index], part)
     found.append(part)
   }
@@ -209,17 +179,11 @@ fn fills_in_strip(measured: Image, strip: Strip) -> List<List<Hit>> {
 
   var water = Flood.new(measured, strip), search = Search.new(strip)
   var found = List.filled((strip.end - strip.top).ceil_div(band_rows), List<Hit>())
-  prove strip.are_due(measured, found)
   for tile in 0..measured.frame.width.ceil_div(tile_width) {
-    invariant found.size == (strip.end - strip.top).ceil_div(band_rows)
     invariant water.is_ready(measured, strip, found), strip.are_due(measured, found)
-    invariant every pixel: Pixel {
-      if pixel.x < tile * tile_width { strip.is_served(measured, pixel, found) }
-    }
 
     suspects = search.find(measured, strip, tile * tile_width)
     for done, suspect in suspects {
-      invariant found.size == (strip.end - strip.top).ceil_div(band_rows)
       invariant water.is_ready(measured, strip, found), strip.are_due(measured, found)
       invariant every pixel: Pixel {
         if pixel.x < tile * tile_width or suspects[..done].has(pixel) {
@@ -228,12 +192,6 @@ fn fills_in_strip(measured: Image, strip: Strip) -> List<List<Hit>> {
       }
 
       water.settle(measured, suspect, strip, edit found)
-    }
-
-    prove every pixel: Pixel {
-      if pixel.x < (tile + 1) * tile_width { strip.is_served(measured, pixel, found) }
-    } by {
-      unfold strip.is_served(measured, pixel, found)
     }
   }
 

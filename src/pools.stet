@@ -29,23 +29,11 @@ pub inline fn join(edit pools: List<Pool>, spill: Spill, reached: [Pixel]) -> Po
   (x, y) = (spill.pixel.x, spill.pixel.y)
   var first: Size = reached.size, bounds = Bounds { left: x, right: x, top: y, bottom: y }
   spec before = pools
-  proof bounds_of_one(spill.pixel)
-  prove reached[first..] + [spill.pixel] == [spill.pixel]
   while pools.last() is some(inner) and inner.level >= spill.level {
     invariant pools.size <= before.size and pools == before[..pools.size]
     invariant first == start_of(before, pools.size, reached.size) and first <= reached.size
-    invariant every j in pools.size..before.size { before[j].level >= spill.level }
     invariant is_bounds(bounds, reached[first..] + [spill.pixel])
 
-    prove inner == before[pools.size - 1]
-    proof bounds_of_both(
-      inner.bounds,
-      reached[inner.first..first],
-      bounds,
-      reached[first..] + [spill.pixel],
-    )
-    prove reached[inner.first..first] + (reached[first..] + [spill.pixel])
-      == reached[inner.first..] + [spill.pixel]
     (first, bounds) = (inner.first, bounds.union(inner.bounds))
     pools.pop()
   }
@@ -107,20 +95,6 @@ pub spec fn is_joined(before: [Pool], spill: Spill, reached: [Pixel], after: [Po
     and is_bounds(after[kept].bounds, reached[after[kept].first..] + [spill.pixel])
 }
 
-proof fn bounds_of_one(pixel: Pixel) {
-  claim is_bounds(Bounds { left: pixel.x, right: pixel.x, top: pixel.y, bottom: pixel.y }, [pixel])
-}
-
-proof fn bounds_of_both(a: Bounds, in_a: [Pixel], b: Bounds, in_b: [Pixel]) {
-  require is_bounds(a, in_a), is_bounds(b, in_b)
-  claim is_bounds(b.union(a), in_a + in_b)
-}
-
-proof fn bounds_of_repeat(bounds: Bounds, pixels: [Pixel], pixel: Pixel) {
-  require is_bounds(bounds, pixels + [pixel]), pixels.has(pixel)
-  claim is_bounds(bounds, pixels)
-}
-
 // The pools follow a step of the flood.
 pub proof fn follow_step(
   measured: Image,
@@ -145,34 +119,11 @@ pub proof fn follow_step(
   claim are_nested(after, grown), are_level(measured, longer, after, grown)
   claim every pixel: Pixel { grown.has(pixel) == (level_of(measured, longer, pixel) >= 0) }
 
-  flooding.steps(measured, trail, next.pixel)
   kept = after.size - 1
-  first = after[kept].first
-  unfold are_level(measured, trail, before, reached)
-  prove every k in 0..reached.size {
-    level_of(measured, longer, reached[k]) == min(level_of(measured, trail, reached[k]), next.level)
-  }
 
-  prove every k in 0..reached.size {
-    (k >= first) == (level_of(measured, trail, reached[k]) >= next.level)
-  } by {
-    if kept > 0 { prove before[kept - 1].level < next.level }
-  }
-
-  if reached.has(next.pixel) {
-    prove reached[first..].has(next.pixel)
-    bounds_of_repeat(after[kept].bounds, reached[first..], next.pixel)
-  } else {
-    prove grown[first..] == reached[first..] + [next.pixel]
-  }
-
-  prove is_bounds(after[kept].bounds, grown[first..])
   prove every j in 0..kept {
     start_of(after, j + 1, grown.size) == start_of(before, j + 1, reached.size)
       and grown[before[j].first..start_of(before, j + 1, reached.size)]
         == reached[before[j].first..start_of(before, j + 1, reached.size)]
   }
-
-  prove are_nested(after, grown)
-  unfold are_level(measured, longer, after, grown)
 }

@@ -100,14 +100,7 @@ inline fn hold(edit held: Points, points: Points, landings: Landings, camera: Pr
         })
     }
 
-    spec before = held
     held.push(points.at(i))
-    prove identical(held.at(before.count), points.at(i))
-    prove every k in 0..before.count { identical(held.at(k), before.at(k)) }
-    prove every landing: Landing {
-      camera.sees(held, landing)
-        == (camera.sees(before, landing) or camera.landing(points.at(i)) == landing)
-    }
   }
 }
 
@@ -186,7 +179,8 @@ spec fn Exposure.has_taken(
     }
 }
 
-// This is all that a core does with its blocks of points, however many there are.
+// This is all that a core does with its blocks of points. Nothing calls it, as it's only here to be
+// proved.
 pub fn no_point_is_lost(camera: Camera, blocks: [Points]) {
   // Each point that's in view reaches the depth buffer, or one that's no farther reaches its cell.
   claim every landing: Landing {
@@ -202,7 +196,6 @@ pub fn no_point_is_lost(camera: Camera, blocks: [Points]) {
 
   var exposure = Exposure.new(camera)
   for done, points in blocks {
-    invariant identical(exposure.camera, camera)
     invariant every landing: Landing {
       if exposure.has_passed(landing) or exposure.is_holding(landing) {
         is_seen(camera, blocks[..done], landing)
@@ -285,15 +278,6 @@ fn stamp_and_close(
       pixel.y + margin - row,
     )
     prove disks.is_covering(buffer, camera, column, row, pixel.x, pixel.y)
-    unfold disks.is_in_front(buffer, camera, pixel.x, pixel.y, result.image.sample_at(pixel))
-    unfold disks.hides_all(
-      buffer,
-      camera,
-      pixel.x,
-      pixel.y,
-      result.image.sample_at(pixel),
-      sample.empty,
-    )
   }
 
   pinholes.close(disks.stamp(centers, camera, at_once), limits)

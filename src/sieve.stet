@@ -72,12 +72,8 @@ pub fn Sieve.project(edit self, camera: Camera, points: Points, edit landings: L
   }
 
   @look_up_all(camera, points, edit landings)
-  spec projected = landings
   in_view = landings.count()
   if in_view != 0 { @sift(edit landings) }
-  prove every i in 0..block_size {
-    landings.at(@width, i) == projected.at(@width, i) or not is_set(landings.marks, i)
-  }
 
   in_view
 }
@@ -88,7 +84,6 @@ simd fn Sieve.look_up_all(edit self, camera: Camera, points: Points, edit landin
   claim every i in 0..block_size { @has_looked_up(landings, i) }
 
   for group in 0..(points.count + 15) / 16 {
-    invariant @width == old @width, @grades == old @grades
     invariant every i in 0..16 * group {
       camera.has_projected(points, landings, i) and @has_looked_up(landings, i)
     }
@@ -130,15 +125,6 @@ inline fn Sieve.look_up(edit self, landings: Landings, first: GroupStart, height
     cells[k] = landings.rows[first + k] *% @width +% landings.columns[first + k]
   }
 
-  prove every k in 0..16 {
-    if is_set(landings.marks, first + k) {
-      cells[k] == landings.rows[first + k] * @width + landings.columns[first + k]
-    }
-  } by {
-    never_wraps(landings.columns[first + k], landings.rows[first + k], @width, height)
-  }
-
-  prove every k in 0..16 { ((u32(marks) & (u32(1) << k)) != 0) == has_bit(marks, k) }
   for k in 0..16 {
     @cells[first + k] = if (u32(marks) & (u32(1) << k)) != 0 { cells[k] } else { 0 }
   }
@@ -148,13 +134,6 @@ inline fn Sieve.look_up(edit self, landings: Landings, first: GroupStart, height
   // This runs a group behind, so that it needn't wait for the stores above.
   grades = @grades[..]
   for k in 0..16 { grades.prefetch(@cells[max(first - 16, 0) + k]) }
-}
-
-proof fn never_wraps(column: u32, row: u32, width: u32, height: Int) {
-  require column < width, row < height, width * height <= max_cells
-  claim row *% width +% column == row * width + column
-
-  prove row * width + column < width * height
 }
 
 simd fn Sieve.sift(edit self, edit landings: Landings) {
@@ -177,7 +156,6 @@ simd fn Sieve.sift(edit self, edit landings: Landings) {
 
   edit grades = @grades[..]
   for group in 0..block_size / 16 {
-    invariant landings.has_same_numbers(old landings)
     invariant every i in 0..block_size {
       is_set(landings.marks, i)
         == (is_set((old landings).marks, i)
@@ -199,32 +177,10 @@ simd fn Sieve.sift(edit self, edit landings: Landings) {
     )
   }
 
-  prove every i in 0..block_size {
-    if (old landings).at(@width, i) is some(landing) {
-      is_set(landings.marks, i) or is_behind(grades, @width, landing)
-    }
-  } by {
-    is_graded(
-      grades,
-      @width,
-      landings.columns[i],
-      landings.rows[i],
-      landings.depths[i],
-      landings.heights[i],
-    )
-  }
-
   var cursor = Cursor.new(landings.marks)
   while cursor.next(landings.marks) is some(i) {
     invariant every k in 0..block_size {
       if cursor.has(landings.marks, k) { is_set(landings.marks, k) }
-    }
-
-    invariant every landing: Landing {
-      if is_behind(grades, @width, landing) {
-        (old self).hides(landing)
-          or any passed: Landing { landings.has(@width, passed) and passed.covers(landing) }
-      }
     }
 
     spec before = grades
@@ -238,31 +194,7 @@ simd fn Sieve.sift(edit self, edit landings: Landings) {
       landings.depths[i],
       landings.heights[i],
     )
-    prove landings.has(
-      @width,
-      Landing.of(
-        @width,
-        landings.columns[i],
-        landings.rows[i],
-        landings.depths[i],
-        landings.heights[i],
-      ),
-    )
   }
-}
-
-proof fn is_graded(grades: [u16], width: Int, column: u32, row: u32, depth: u32, height: u32) {
-  spec landing = Landing.of(width, column, row, depth, height)
-
-  require column < width
-
-  claim index_of(width, landing) == row * width + column, 0 <= landing.cell < band_rows * width
-  claim is_behind(grades, width, landing)
-    == ((grades.get(row * width + column) else 0) > grade_of(depth))
-
-  prove landing.sample >> 32 == depth
-  prove row == row / band_rows * band_rows + row % band_rows
-  prove index_of(width, landing) == row * width + column
 }
 
 proof fn hides_only_covered(
@@ -282,14 +214,6 @@ proof fn hides_only_covered(
   claim every landing: Landing {
     if is_behind(after, width, landing) {
       is_behind(before, width, landing) or passed.covers(landing)
-    }
-  } by {
-    is_graded(after, width, column, row, depth, height)
-    unfold is_behind(after, width, landing)
-    unfold is_behind(before, width, landing)
-    if index_of(width, landing) == at {
-      prove landing.band == passed.band
-      prove depth < landing.sample >> 32
     }
   }
 }

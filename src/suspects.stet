@@ -46,23 +46,12 @@ pub fn Search.find(edit self, measured: Image, strip: Strip, left: Size) -> List
   edit floors = @floors[..]
   var done = 0
   while done < depths.size {
-    invariant 0 <= done <= depths.size, depths.size == floors.size == strip.end - strip.top
-    invariant are_known(measured, tile, depths, floors, done)
-
     done = read_run(measured, tile, done, edit depths, edit floors)
   }
 
-  for y in 1..floors.size {
-    invariant floors.size == depths.size, are_known(measured, tile, depths, floors, depths.size)
+  for y in 1..floors.size { raise_row(measured, tile, depths, edit floors, y, y - 1) }
 
-    raise_row(measured, tile, depths, edit floors, y, y - 1)
-  }
-
-  for y in reverse 1..floors.size {
-    invariant floors.size == depths.size, are_known(measured, tile, depths, floors, depths.size)
-
-    raise_row(measured, tile, depths, edit floors, y - 1, y)
-  }
+  for y in reverse 1..floors.size { raise_row(measured, tile, depths, edit floors, y - 1, y) }
 
   var found = List<Pixel>()
   for row in 0..depths.size {
@@ -110,23 +99,16 @@ inline fn read_run(
   run_end = min(first + tile.max_gap + 1, measured.frame.height - tile.top)
   var nearest = [F32.infinity(); tile_width], spare = [F32(0); tile_width]
   for row in first..run_end {
-    invariant depths.size == old depths.size
     invariant every k in 0..min(row, depths.size) { are_depths(measured, tile, k, depths[k]) }
-    invariant are_nearest(measured, tile, first, row, nearest)
 
-    spec before = nearest
     samples = measured.row(tile.top + row)[tile.left..].first_items(tile_width)
-    proof reads_a_row(measured, tile, row, samples)
     edit read = if row < depths.size { depths[row] } else { spare }
     read_depths(samples, edit read, edit nearest)
-    prove are_depths(measured, tile, row, read)
-    proof stay_nearest(measured, tile, first, row, before, read, nearest)
   }
 
   end = min(run_end, depths.size)
   var floor: Floors = [0.0; tile_width + 2]
   floor[1..=tile_width].copy_from(nearest)
-  prove every x in 1..tile_width + 1 { identical(floor[x], nearest[x - 1]) }
   for row in first..end {
     invariant floors.size == depths.size,
       every k in 0..row { are_floors(measured, tile, k, floors[k]) }
@@ -179,8 +161,6 @@ simd fn raise(edit floors: Floors, beside: Floors, depths: Depths) {
   claim is_raised(old floors, beside, depths, floors, tile_width)
 
   for group in 0..tile_width / 16 {
-    invariant is_raised(old floors, beside, depths, floors, 16 * group)
-
     first = 16 * group
     var best = [F32(0); 16]
     for k in 0..16 { best[k] = farther(beside[first + k], beside[first + k + 1]) }
@@ -188,10 +168,7 @@ simd fn raise(edit floors: Floors, beside: Floors, depths: Depths) {
       best[k] = nearer(farther(best[k], beside[first + k + 2]), depths[first + k])
     }
 
-    prove every k in 0..16 { identical(best[k], from_beside(beside, depths, first + k)) }
     for k in 0..16 {
-      invariant is_raised(old floors, beside, depths, floors, first + k)
-
       floors[first + k + 1] = farther(floors[first + k + 1], best[k])
     }
   }
@@ -223,13 +200,6 @@ inline fn list_pixels(words: [u64; tile_width / 64], left: Size, y: Size, edit f
   }
 
   for word, bits in words {
-    invariant every pixel: Pixel {
-      if (old found).has(pixel)
-          or pixel.y == y and pixel.x - left < 64 * word and has_column(words, pixel.x - left) {
-        found.has(pixel)
-      }
-    }
-
     var rest = bits
     while rest != 0 {
       invariant every pixel: Pixel {

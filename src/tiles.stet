@@ -48,23 +48,14 @@ pub inline fn stamp_row(
   proof bits_are_between(wanted)
   prove every index in 0..centers.size {
     start <= index < end or has_stamped(tile, centers, index, y, wanted, layer, camera)
-  } by {
-    if not start <= index < end { misses(tile, centers, index, y, wanted, layer, camera) }
   }
 
   while start < end {
-    invariant start >= 0, is_from_row(old tile, tile, centers, y, layer, camera)
     invariant every index in 0..centers.size {
       start <= index < end or has_stamped(tile, centers, index, y, wanted, layer, camera)
     }
 
     var found = u64(in_layer(centers[start..], layer))
-    prove every index in start..min(start + 32, centers.size) {
-      has_bit(found, index - start) or has_stamped(tile, centers, index, y, wanted, layer, camera)
-    } by {
-      prove centers[start..][index - start] == centers[index]
-      unfold has_stamped(tile, centers, index, y, wanted, layer, camera)
-    }
 
     while found != 0 {
       invariant is_from_row(old tile, tile, centers, y, layer, camera)
@@ -84,15 +75,7 @@ pub inline fn stamp_row(
 
       // The dot's last column is at `index`.
       index = start + masks.first_set_bit(found)
-      if index - 2 * reach >= tile_width {
-        prove every later in index..centers.size {
-          has_stamped(tile, centers, later, y, wanted, layer, camera)
-        } by {
-          misses(tile, centers, later, y, wanted, layer, camera)
-        }
-
-        break
-      }
+      if index - 2 * reach >= tile_width { break }
 
       found = masks.clear_first_set_bit(found)
       touched = columns_between(wanted, max(index - 2 * reach, 0), index)
@@ -154,13 +137,7 @@ inline fn in_layer(centers: [Sample], layer: Layer) -> u32 {
   }
 
   var found: u32 = 0
-  for k, center in centers {
-    invariant every j in 0..64 {
-      has_bit(found, j) == (j < k and layer.nearest <= centers[j] < layer.end)
-    }
-
-    found |= u32(layer.nearest <= center < layer.end) << k
-  }
+  for k, center in centers { found |= u32(layer.nearest <= center < layer.end) << k }
 
   found
 }
@@ -176,7 +153,6 @@ inline fn stamp_dot(edit tile: Tile, touched: u64, disk: Disk) {
 
   proof bits_are_between(touched)
   for group in touched.trailing_zeros() / lanes..(touched.bit_width() + lanes - 1) / lanes {
-    invariant is_stamp(old tile, tile, disk)
     invariant every column in 0..min(lanes * group, tile_width) {
       if has_bit(touched, column) { is_whole(tile, column, disk) }
     }
@@ -214,7 +190,6 @@ inline fn stamp_group(edit tile: Tile, group: Int, disk: Disk) {
   for k in 0..lanes { room[k] = disk.squared_radius - across[k] }
   var row = max(disk.y - disk.reach, 0)
   while row < min(disk.y + disk.reach + 1, band_rows) {
-    invariant row >= max(disk.y - disk.reach, 0), is_stamp(old tile, tile, disk)
     invariant every column in lanes * group..lanes * group + lanes {
       every done in max(disk.y - disk.reach, 0)..min(row, band_rows) {
         if is_inside(disk, column, done) { at(tile, column, done) <= disk.dot }
@@ -238,15 +213,6 @@ inline fn stamp_patch(edit patch: [Sample], down: [Int], room: [Int; lanes], dot
   }
 
   for i in 0..patch_rows {
-    invariant every j in 0..patch_rows * lanes {
-      patch[j]
-        == if j < lanes * i and down[j / lanes] <= room[j % lanes] {
-          min((old patch)[j], dot)
-        } else {
-          (old patch)[j]
-        }
-    }
-
     var pixels: [Sample; lanes] = [0; lanes]
     for k in 0..lanes { pixels[k] = patch[lanes * i + k] }
     for k in 0..lanes {
@@ -274,7 +240,6 @@ pub inline fn find_open(tile: Tile, edit open: Open) -> Bool {
 
   var any_open = false
   for patch in 0..band_rows / patch_rows {
-    invariant every later in patch..band_rows / patch_rows { open[later] == (old open)[later] }
     invariant every column in 0..tile_width {
       every row in 0..patch * patch_rows {
         if is_open(old open, column, row) and at(tile, column, row) == sample.empty {
@@ -302,21 +267,11 @@ inline fn empty_columns(tile: Tile, top: Int) -> u64 {
 
   var empty: u64 = 0
   for group in 0..tile_width / lanes {
-    invariant every column in 0..lanes * group {
-      every row in top..top + patch_rows {
-        if at(tile, column, row) == sample.empty { has_bit(empty, column) }
-      }
-    }
-
     first = (group * stored_rows + top) * lanes
     var farthest: [Sample; lanes] = [0; lanes], bits: u8 = 0
     for i in 0..patch_rows {
       invariant every k in 0..lanes {
         every row in top..top + i { at(tile, lanes * group + k, row) <= farthest[k] }
-      }
-
-      prove every k in 0..lanes {
-        at(tile, lanes * group + k, top + i) == tile[first + lanes * i + k]
       }
 
       for k in 0..lanes { farthest[k] = max(farthest[k], tile[first + lanes * i + k]) }
@@ -330,13 +285,6 @@ inline fn empty_columns(tile: Tile, top: Int) -> u64 {
       bits |= if farthest[k] == sample.empty { u8(1) << k } else { 0 }
     }
 
-    proof adds_a_byte(empty, bits, group)
-    prove every column in lanes * group..lanes * group + lanes {
-      every row in top..top + patch_rows {
-        at(tile, column, row) <= farthest[column - lanes * group]
-      }
-    }
-
     empty |= u64(bits) << (lanes * group)
   }
 
@@ -348,20 +296,13 @@ pub inline fn copy_row(tile: Tile, y: Int, edit row: [Sample]) {
   claim every x in 0..row.size { row[x] == at(tile, x, y) }
 
   for group in 0..row.size / lanes {
-    invariant every x in 0..lanes * group { row[x] == at(tile, x, y) }
-
     from = tile.chunk(group * stored_rows + y, lanes)
-    prove every x in lanes * group..lanes * group + lanes {
-      from[x - lanes * group] == at(tile, x, y)
-    }
 
     edit to = row.chunk(group, lanes)
     for k in 0..lanes { to[k] = from[k] }
   }
 
   for x in row.size - row.size % lanes..row.size {
-    invariant every done in 0..x { row[done] == at(tile, done, y) }
-
     row[x] = tile[(x / lanes * stored_rows + y) * lanes + x % lanes]
   }
 }

@@ -135,47 +135,6 @@ spec fn is_finished(tile: Tile, area: Area, centers: [List<Sample>], camera: Cam
   }
 }
 
-// A dot that covers the pixel is centered within its layer's reach.
-proof fn is_near(
-  centers: [List<Sample>],
-  camera: Camera,
-  nearest: Int,
-  reach: Int,
-  x: Int,
-  y: Int,
-) {
-  spec margin = camera.dots.max_radius
-
-  require is_within_reach(camera, nearest, reach), 0 <= x < 1 << 60, 0 <= y < 1 << 60
-
-  claim every column: Int, row: Int {
-    dot = center_at(centers, camera.buffer_width(), column, row)
-    if is_covering(centers, camera, column, row, x, y) and dot >= nearest {
-      dot < sample.empty
-        and -reach <= x + margin - column <= reach
-        and -reach <= y + margin - row <= reach
-    }
-  } by {
-    dot = center_at(centers, camera.buffer_width(), column, row)
-    unfold is_covering(centers, camera, column, row, x, y)
-    prove dot < sample.empty by {
-      unfold camera.covers(dot, x + margin - column, y + margin - row)
-    }
-
-    unfold center_at(centers, camera.buffer_width(), column, row)
-    unfold is_within_reach(camera, nearest, reach)
-  }
-}
-
-proof fn starts_empty(tile: Tile, open: Open, area: Area, centers: [List<Sample>], camera: Camera) {
-  require every shown in tile { shown == sample.empty }
-  require every x in 0..area.columns {
-    every y in 0..area.rows { is_open(open, x, y) }
-  }
-
-  claim is_stamped_up_to(tile, open, area, centers, camera, 0)
-}
-
 proof fn skips_a_layer(
   tile: Tile,
   open: Open,
@@ -198,49 +157,11 @@ proof fn skips_a_layer(
 
   claim is_stamped_up_to(tile, open, area, centers, camera, layer.end)
 
-  unfold is_stamped_up_to(tile, open, area, centers, camera, layer.nearest)
   prove every column: Int, row: Int {
     front_at(fronts, row / band_rows, column / tile_width)
       <= center_at(centers, camera.buffer_width(), column, row)
   } by {
-    unfold center_at(centers, camera.buffer_width(), column, row)
-    unfold front_at(fronts, row / band_rows, column / tile_width)
     unfold shown_at(centers[row / band_rows], camera.buffer_width(), column, row % band_rows)
-  }
-
-  prove every x in 0..area.columns {
-    every y in 0..area.rows {
-      hides_all(centers, camera, area.left + x, area.top + y, at(tile, x, y), layer.end)
-    }
-  } by {
-    is_near(centers, camera, layer.nearest, reach, area.left + x, area.top + y)
-    unfold hides_all(centers, camera, area.left + x, area.top + y, at(tile, x, y), layer.nearest)
-  }
-}
-
-proof fn starts_a_layer(
-  tile: Tile,
-  open: Open,
-  area: Area,
-  centers: [List<Sample>],
-  camera: Camera,
-  layer: Layer,
-) {
-  spec next = area.top + camera.dots.max_radius - layer.reach
-
-  require is_within_reach(camera, layer.nearest, layer.reach), layer.nearest < layer.end
-  require is_stamped_up_to(tile, open, area, centers, camera, layer.nearest)
-
-  claim is_stamped_above(tile, open, area, centers, camera, layer, -layer.reach)
-
-  unfold is_stamped_up_to(tile, open, area, centers, camera, layer.nearest)
-  prove every x: Int, y: Int {
-    if 0 <= x < area.columns and 0 <= y < area.rows {
-      hides_above(centers, camera, layer, next, area.left + x, area.top + y, at(tile, x, y))
-    }
-  } by {
-    is_near(centers, camera, layer.nearest, layer.reach, area.left + x, area.top + y)
-    unfold hides_all(centers, camera, area.left + x, area.top + y, at(tile, x, y), layer.nearest)
   }
 }
 
@@ -262,22 +183,6 @@ proof fn skips_a_row(
   }
 
   claim is_stamped_above(tile, open, area, centers, camera, layer, next + 1)
-
-  unfold is_stamped_above(tile, open, area, centers, camera, layer, next)
-  prove if centers[row / band_rows].is_empty() {
-    every column: Int {
-      center_at(centers, camera.buffer_width(), column, row) == sample.empty
-    }
-  }
-
-  prove every x: Int, y: Int {
-    if 0 <= x < area.columns and 0 <= y < area.rows {
-      hides_above(centers, camera, layer, row + 1, area.left + x, area.top + y, at(tile, x, y))
-    }
-  } by {
-    is_near(centers, camera, layer.nearest, reach, area.left + x, area.top + y)
-    unfold hides_above(centers, camera, layer, row, area.left + x, area.top + y, at(tile, x, y))
-  }
 }
 
 proof fn stamps_a_row(
@@ -313,19 +218,9 @@ proof fn stamps_a_row(
   claim is_stamped_above(after, open, area, centers, camera, layer, next + 1)
 
   unfold is_stamped_above(before, open, area, centers, camera, layer, next)
-  unfold tiles.is_from_row(before, after, dots, next, layer, camera)
   prove every x: Int, y: Int {
     if 0 <= x < area.columns and 0 <= y < area.rows {
       is_real(centers, camera, area.left + x, area.top + y, at(after, x, y))
-    }
-  } by {
-    prove every index in 0..dots.size {
-      if dots[index] == at(after, x, y)
-          and camera.covers(dots[index], x - (index - reach), y - next) {
-        is_real(centers, camera, area.left + x, area.top + y, dots[index])
-      }
-    } by {
-      prove is_covering(centers, camera, left + index, row, area.left + x, area.top + y)
     }
   }
 
@@ -334,8 +229,6 @@ proof fn stamps_a_row(
       hides_above(centers, camera, layer, row + 1, area.left + x, area.top + y, at(after, x, y))
     }
   } by {
-    is_near(centers, camera, layer.nearest, reach, area.left + x, area.top + y)
-    prove at(after, x, y) <= at(before, x, y)
     prove every column: Int {
       dot = center_at(centers, stride, column, row)
       if is_covering(centers, camera, column, row, area.left + x, area.top + y)
@@ -343,13 +236,8 @@ proof fn stamps_a_row(
         at(after, x, y) <= dot
       }
     } by {
-      prove column < stride by { unfold center_at(centers, stride, column, row) }
-      prove dots[column - left] == center_at(centers, stride, column, row)
-      unfold is_covering(centers, camera, column, row, area.left + x, area.top + y)
       unfold tiles.has_stamped(after, dots, column - left, next, wanted, layer, camera)
     }
-
-    unfold hides_above(centers, camera, layer, row, area.left + x, area.top + y, at(before, x, y))
   }
 }
 
@@ -367,24 +255,6 @@ proof fn ends_a_layer(
   require is_stamped_above(tile, open, area, centers, camera, layer, next)
 
   claim is_stamped_up_to(tile, open, area, centers, camera, layer.end)
-
-  unfold is_stamped_above(tile, open, area, centers, camera, layer, next)
-  prove every x: Int, y: Int {
-    if 0 <= x < area.columns and 0 <= y < area.rows {
-      hides_all(centers, camera, area.left + x, area.top + y, at(tile, x, y), layer.end)
-    }
-  } by {
-    is_near(centers, camera, layer.nearest, layer.reach, area.left + x, area.top + y)
-    unfold hides_above(
-      centers,
-      camera,
-      layer,
-      area.top + camera.dots.max_radius + next,
-      area.left + x,
-      area.top + y,
-      at(tile, x, y),
-    )
-  }
 }
 
 // No later layer can show on a tile that has no empty pixel.
@@ -402,50 +272,6 @@ proof fn finishes(
   }
 
   claim is_finished(tile, area, centers, camera)
-
-  unfold is_stamped_up_to(tile, open, area, centers, camera, end)
-  prove every x: Int, y: Int {
-    if 0 <= x < area.columns and 0 <= y < area.rows {
-      is_in_front(centers, camera, area.left + x, area.top + y, at(tile, x, y))
-    }
-  } by {
-    unfold hides_all(centers, camera, area.left + x, area.top + y, at(tile, x, y), end)
-  }
-}
-
-proof fn copies_a_row(
-  before: [Sample],
-  after: [Sample],
-  tile: Tile,
-  area: Area,
-  width: Int,
-  row: Int,
-) {
-  spec first = row * width + area.left
-
-  require area.left + area.columns <= width,
-    row >= 0,
-    first + area.columns <= after.size,
-    after.size == before.size
-  require every i in 0..after.size {
-    after[i] == if first <= i < first + area.columns { at(tile, i - first, row) } else { before[i] }
-  }
-
-  claim every x: Int, y: Int {
-    if 0 <= x < area.left + area.columns {
-      shown_at(after, width, x, y)
-        == if y == row and x >= area.left {
-          at(tile, x - area.left, y)
-        } else {
-          shown_at(before, width, x, y)
-        }
-    }
-  } by {
-    unfold shown_at(after, width, x, y)
-    unfold shown_at(before, width, x, y)
-    prove if y < row { y * width + width <= row * width }
-    prove if y > row { row * width + width <= y * width }
-  }
 }
 
 proof fn stays_blank(centers: [List<Sample>], camera: Camera, band: Size) {
@@ -456,16 +282,6 @@ proof fn stays_blank(centers: [List<Sample>], camera: Camera, band: Size) {
   claim is_stamped(centers, camera, band, [])
 
   layers.all_are_within_limit(camera)
-  prove every pixel: Pixel {
-    if pixel.y / band_rows == band { is_in_front(centers, camera, pixel.x, pixel.y, sample.empty) }
-  } by {
-    is_near(centers, camera, 0, camera.dots.max_radius, pixel.x, pixel.y)
-    prove every column: Int, row: Int {
-      not is_covering(centers, camera, column, row, pixel.x, pixel.y)
-    } by {
-      unfold center_at(centers, camera.buffer_width(), column, row)
-    }
-  }
 }
 
 // The buffer's margin puts every center that can reach a band in the same band or a later one.
@@ -486,26 +302,10 @@ proof fn only_needs_later_bands(
       is_in_front(buffer, camera, pixel.x, pixel.y, shown)
     }
   } by {
-    is_near(centers, camera, 0, camera.dots.max_radius, pixel.x, pixel.y)
-    is_near(buffer, camera, 0, camera.dots.max_radius, pixel.x, pixel.y)
     prove every column: Int, row: Int {
       if row >= pixel.y {
         center_at(centers, stride, column, row) == center_at(buffer, stride, column, row)
       }
     }
-
-    prove every column: Int, row: Int {
-      is_covering(centers, camera, column, row, pixel.x, pixel.y)
-        == is_covering(buffer, camera, column, row, pixel.x, pixel.y)
-    } by {
-      unfold is_covering(centers, camera, column, row, pixel.x, pixel.y)
-      unfold is_covering(buffer, camera, column, row, pixel.x, pixel.y)
-    }
-
-    unfold is_in_front(centers, camera, pixel.x, pixel.y, shown)
-    unfold is_real(centers, camera, pixel.x, pixel.y, shown)
-    unfold hides_all(centers, camera, pixel.x, pixel.y, shown, sample.empty)
   }
-
-  unfold is_stamped(centers, camera, number, band)
 }

@@ -129,29 +129,6 @@ spec fn has_looked(
   }
 }
 
-proof fn marks_step(
-  before: States,
-  states: States,
-  reached: [Pixel],
-  rim: [Spill],
-  next: Spill,
-  after: States,
-  grown: [Pixel],
-) {
-  require is_marked(before, states, reached, rim + [next])
-  require grown == if states.of(next.pixel) is :pooled { reached } else { reached + [next.pixel] }
-  require every pixel: Pixel {
-    after.of(pixel)
-      == if pixel == next.pixel and states.of(pixel) is not :settled {
-        :pooled
-      } else {
-        states.of(pixel)
-      }
-  }
-
-  claim is_marked(before, after, grown, rim)
-}
-
 proof fn marks_stay(
   before: States,
   states: States,
@@ -194,10 +171,6 @@ proof fn looked_around(
   }
 
   flooding.rim_grows(measured, max_gap, trail, head, rim, grown)
-  prove is_marked(before, after, reached, grown)
-  prove every spill in grown { spill == spill_at(measured, spill.pixel) } by {
-    unfold flooding.is_rim(measured, trail, head, grown)
-  }
 }
 
 proof fn innermost_is_at_head(
@@ -218,13 +191,6 @@ proof fn innermost_is_at_head(
   claim every pixel: Pixel {
     reached[pools[pools.size - 1].first..].has(pixel)
       == (level_of(measured, trail, pixel) == measured.sample_at(head))
-  }
-
-  unfold is_connected(measured, max_gap, trail, head)
-  unfold are_level(measured, trail, pools, reached)
-  prove every k in 0..reached.size {
-    (k >= pools[pools.size - 1].first)
-      == (level_of(measured, trail, reached[k]) == measured.sample_at(head))
   }
 }
 
@@ -252,41 +218,6 @@ proof fn finds_way_out(
   }
 
   claim if before.of(next) is :settled { is_way_out(measured, window, trail, next) }
-
-  if before.of(next) is :settled {
-    prove every source: Pixel {
-      if level_of(measured, trail, source) >= level and touches(source, next) {
-        is_open(measured, window, next, level)
-      }
-    } by {
-      unfold is_sealed(measured, window, before)
-      flooding.is_open_when_nearer(
-        measured,
-        window,
-        next,
-        min(measured.sample_at(next), measured.sample_at(source)),
-        level,
-      )
-    }
-
-    unfold is_connected(measured, window.max_gap, trail, head)
-    prove every pixel: Pixel {
-      is_open(
-        measured,
-        window,
-        next,
-        min(level_of(measured, trail, pixel), measured.sample_at(next)),
-      )
-    } by {
-      flooding.is_open_when_nearer(
-        measured,
-        window,
-        next,
-        level,
-        min(level_of(measured, trail, pixel), measured.sample_at(next)),
-      )
-    }
-  }
 }
 
 proof fn ends_at_settled(
@@ -299,9 +230,6 @@ proof fn ends_at_settled(
 ) {
   require is_way_out(measured, window, trail, next), states.of(next) is :settled
   claim has_run_out(measured, window, states, trail + [next], next)
-
-  flooding.steps(measured, trail, next)
-  unfold is_way_out(measured, window, trail, next)
 }
 
 proof fn ends_too_wide(
@@ -321,27 +249,12 @@ proof fn ends_too_wide(
 
   claim has_run_out(measured, window, states, trail, head)
 
-  unfold is_connected(measured, max_gap, trail, head)
   prove every hole: List<Pixel>, rim: Sample {
     if gaps.is_pinhole(measured, hole, rim, max_gap) and hole.has(head) and rim < level {
       any part in hole { not window.top < part.y < window.bottom }
     }
   } by {
-    prove every pixel in pool { hole.has(pixel) } by {
-      unfold flooding.are_joined(measured, max_gap, pixel, head, level)
-    }
-
-    unfold gaps.is_pinhole(measured, hole, rim, max_gap)
-    unfold is_bounds(bounds, pool)
-    prove bounds.right - bounds.left < max_gap
-    prove bounds.bottom - bounds.top < max_gap
-  }
-
-  prove is_open(measured, window, head, level)
-  prove every pixel: Pixel {
-    is_open(measured, window, head, level_of(measured, trail, pixel))
-  } by {
-    flooding.is_open_when_nearer(measured, window, head, level, level_of(measured, trail, pixel))
+    prove every pixel in pool { hole.has(pixel) }
   }
 }
 
@@ -370,31 +283,11 @@ proof fn finishes(
   prove every pixel: Pixel {
     level = level_of(measured, trail, pixel)
     if states.of(pixel) is :pooled { level >= 0 and is_level(measured, window, pixel, level) }
-  } by {
-    flooding.ends(measured, window, trail, head, pixel)
   }
 
   prove every wet: Pixel, dry: Pixel {
     if is_wet(states, wet) and not is_wet(states, dry) and touches(dry, wet) {
       is_open(measured, window, wet, min(measured.sample_at(wet), measured.sample_at(dry)))
     }
-  } by {
-    if states.of(wet) is :pooled {
-      unfold is_thorough(measured, window.max_gap, trail)
-      prove touches(wet, dry) and level_of(measured, trail, dry) < 0
-      flooding.is_open_when_nearer(
-        measured,
-        window,
-        wet,
-        level_of(measured, trail, wet),
-        min(measured.sample_at(wet), measured.sample_at(dry)),
-      )
-    } else {
-      unfold is_sealed(measured, window, before)
-    }
   }
-
-  prove is_sealed(measured, window, states)
-
-  unfold are_level(measured, trail, pools, reached)
 }

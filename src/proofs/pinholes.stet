@@ -24,24 +24,11 @@ spec fn is_closed(before: Image, after: Image, limits: Limits, pixel: Pixel) -> 
       and not (before.frame.has(pixel) and fills.needs_fill(before, limits, pixel))
 }
 
-proof fn nothing_is_narrow(measured: Image, limits: Limits) {
-  require limits.max_gap == 0
-  claim every pixel: Pixel { not fills.needs_fill(measured, limits, pixel) }
-}
-
 proof fn strip_has_bands(measured: Image, strip: Strip, found: [List<Hit>]) {
   require is_strip_done(measured, strip, found)
   require strip.end % band_rows == 0 or strip.end == measured.frame.height
   claim every k in 0..found.size {
     is_band_done(measured, strip.limits, strip.top / band_rows + k, found[k])
-  } by {
-    prove every pixel: Pixel {
-      if measured.frame.has(pixel) and pixel.y / band_rows == strip.top / band_rows + k {
-        fills.is_served(measured, strip.limits, pixel, found[k])
-      }
-    } by {
-      unfold strip.is_served(measured, pixel, found)
-    }
   }
 }
 
@@ -53,16 +40,6 @@ proof fn fills_as_found(before: Image, after: Image, limits: Limits, found: [Hit
   require is_band_done(before, limits, band, found)
 
   claim is_closed(before, after, limits, pixel)
-
-  unfold is_filled_by(before.bands[band], after.bands[band], found)
-  unfold fills.are_due(before, limits, band, found)
-  unfold before.sample_at(pixel)
-  unfold after.sample_at(pixel)
-  prove every fill in found {
-    if fill.cell == before.frame.cell_of(pixel) { after.sample_at(pixel) < before.sample_at(pixel) }
-  } by {
-    unfold fills.is_due(before, limits, pixel, fill.sample)
-  }
 }
 
 proof fn closes_pinholes(before: Image, after: Image, limits: Limits) {
@@ -74,16 +51,6 @@ proof fn closes_pinholes(before: Image, after: Image, limits: Limits) {
           after.sample_at(pixel) <= rim
         }
       }
-    }
-  } by {
-    prove every pixel in hole {
-      if is_background(before.sample_at(pixel), rim, limits.min_jump) {
-        after.sample_at(pixel) <= rim
-      }
-    } by {
-      prove before.frame.has(pixel) by { unfold gaps.is_pinhole(before, hole, rim, limits.max_gap) }
-      unfold fills.needs_fill(before, limits, pixel)
-      unfold fills.is_due(before, limits, pixel, after.sample_at(pixel))
     }
   }
 }
@@ -97,8 +64,6 @@ proof fn spares_wide_gaps(before: Image, after: Image, limits: Limits) {
   } by {
     prove every k in 0..walk.size { after.sample_at(walk[k]) >= level } by {
       shown = after.sample_at(walk[k])
-      unfold fills.is_due(before, limits, walk[k], shown)
-      unfold gaps.is_in_pinhole(before, walk[k], shown, limits.max_gap)
       prove every hole: List<Pixel> {
         if gaps.is_pinhole(before, hole, shown, limits.max_gap) and hole.has(walk[k]) {
           shown >= level
@@ -126,18 +91,7 @@ proof fn crosses_the_rim(
   claim rim >= level
 
   if rim < level {
-    prove every k in 1..walk.size { hole.has(walk[k]) == hole.has(walk[k - 1]) } by {
-      if hole.has(walk[k]) {
-        gaps.stays_inside(measured, hole, rim, max_gap, walk[k], walk[k - 1])
-      }
-
-      if hole.has(walk[k - 1]) {
-        gaps.stays_inside(measured, hole, rim, max_gap, walk[k - 1], walk[k])
-      }
-    }
-
-    prove every k in 0..walk.size { hole.has(walk[k]) == hole.has(walk[0]) }
-    unfold gaps.is_pinhole(measured, hole, rim, max_gap)
+    prove every k in 1..walk.size { hole.has(walk[k]) == hole.has(walk[k - 1]) }
   }
 }
 
@@ -152,7 +106,6 @@ proof fn fills_from_rims(before: Image, after: Image, limits: Limits) {
     }
   } by {
     shown = after.sample_at(pixel)
-    unfold fills.is_due(before, limits, pixel, shown)
     prove every hole: List<Pixel> {
       if gaps.is_pinhole(before, hole, shown, limits.max_gap) and hole.has(pixel) {
         any other: Pixel {
@@ -160,7 +113,6 @@ proof fn fills_from_rims(before: Image, after: Image, limits: Limits) {
         }
       }
     } by {
-      unfold gaps.is_pinhole(before, hole, shown, limits.max_gap)
       if shown > 0 {
         unfold gaps.is_pinhole(before, hole, shown - 1, limits.max_gap)
       } else {
@@ -176,9 +128,5 @@ proof fn has_a_rim(frame: image.Frame, hole: [Pixel], max_gap: Int, pixel: Pixel
   claim any other: Pixel { gaps.is_on_rim(hole, other) }
 
   left = Pixel { x: pixel.x - 1, y: pixel.y }
-  if hole.has(left) {
-    has_a_rim(frame, hole, max_gap, left)
-  } else {
-    prove gaps.is_on_rim(hole, left)
-  }
+  if hole.has(left) { has_a_rim(frame, hole, max_gap, left) }
 }

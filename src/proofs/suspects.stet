@@ -95,36 +95,6 @@ spec fn has_column(words: [u64; tile_width / 64], x: Int) -> Bool {
   0 <= x < tile_width and has_bit(words[x / 64], x % 64)
 }
 
-proof fn reads_a_row(measured: Image, tile: Tile, row: Int, samples: [Sample]) {
-  require 0 <= tile.top + row < measured.frame.height
-  require samples.size == min(tile_width, measured.frame.width - tile.left)
-  require every pixel: Pixel {
-    if pixel.y == tile.top + row and 0 <= pixel.x - tile.left < samples.size {
-      samples[pixel.x - tile.left] == measured.sample_at(pixel)
-    }
-  }
-
-  claim every x in 0..tile_width {
-    identical(depth_in(samples, x), depth_at(measured, tile.left + x, tile.top + row))
-  } by {
-    unfold depth_at(measured, tile.left + x, tile.top + row)
-  }
-}
-
-proof fn stay_nearest(
-  measured: Image,
-  tile: Tile,
-  first: Int,
-  row: Int,
-  before: Depths,
-  depths: Depths,
-  after: Depths,
-) {
-  require are_nearest(measured, tile, first, row, before), are_depths(measured, tile, row, depths)
-  require every x in 0..tile_width { identical(after[x], nearer(before[x], depths[x])) }
-  claim are_nearest(measured, tile, first, row + 1, after)
-}
-
 // A run that's too long for a pinhole, and has a pixel in it, has one on its rim.
 proof fn run_leaves(
   measured: Image,
@@ -143,16 +113,7 @@ proof fn run_leaves(
   require every y in first..end { nearest <= depth_at(measured, inside.x, y) }
   claim nearest <= sample.depth(rim)
 
-  prove gaps.is_narrow(measured.frame, hole, max_gap) by {
-    unfold is_pinhole(measured, hole, rim, max_gap)
-  }
-
   if not nearest <= sample.depth(rim) {
-    prove every y in first..end { measured.sample_at(Pixel { x: inside.x, y: u16(y) }) > rim } by {
-      unfold depth_at(measured, inside.x, y)
-      sample.smaller_is_no_deeper(measured.sample_at(Pixel { x: inside.x, y: u16(y) }), rim)
-    }
-
     follows_column(measured, hole, rim, max_gap, inside, first, end, first)
     follows_column(measured, hole, rim, max_gap, inside, first, end, end - 1)
   }
@@ -177,19 +138,7 @@ proof fn follows_column(
   if y != inside.y {
     closer = if y < inside.y { y + 1 } else { y - 1 }
     follows_column(measured, hole, rim, max_gap, inside, first, end, closer)
-    gaps.stays_inside(
-      measured,
-      hole,
-      rim,
-      max_gap,
-      Pixel { x: inside.x, y: u16(closer) },
-      Pixel { x: inside.x, y: u16(y) },
-    )
   }
-}
-
-proof fn zero_is_a_floor(measured: Image, max_gap: Int, x: Int, y: Int) {
-  claim is_floor(measured, max_gap, x, y, 0.0)
 }
 
 proof fn run_is_a_floor(
@@ -207,18 +156,9 @@ proof fn run_is_a_floor(
   require every x in 1..tile_width + 1 { identical(floors[x], nearest[x - 1]) }
   claim are_floors(measured, tile, row, floors)
 
-  zero_is_a_floor(measured, tile.max_gap, tile.left - 1, tile.top + row)
-  zero_is_a_floor(measured, tile.max_gap, tile.left + tile_width, tile.top + row)
-  unfold are_nearest(measured, tile, first, end, nearest)
   prove every x in 0..tile_width {
     is_floor(measured, tile.max_gap, tile.left + x, tile.top + row, nearest[x])
   } by {
-    prove every y in tile.top + first..tile.top + end {
-      nearest[x] <= depth_at(measured, tile.left + x, y)
-    } by {
-      prove nearest[x] <= depth_at(measured, tile.left + x, tile.top + (y - tile.top))
-    }
-
     prove every hole: List<Pixel>, rim: Sample {
       if is_pinhole(measured, hole, rim, tile.max_gap) {
         every pixel in hole {
@@ -265,28 +205,6 @@ proof fn floor_spreads(
     -1 <= y - from_y <= 1
 
   claim is_floor(measured, max_gap, x, y, spread)
-
-  unfold is_floor(measured, max_gap, from_x, from_y, floor)
-  prove every hole: List<Pixel>, rim: Sample {
-    if is_pinhole(measured, hole, rim, max_gap) {
-      every pixel in hole {
-        if pixel.x == x and pixel.y == y { floor <= sample.depth(rim) }
-      }
-    }
-  } by {
-    prove every pixel in hole {
-      if pixel.x == x and pixel.y == y { floor <= sample.depth(rim) }
-    } by {
-      prove 0 < x < measured.frame.width - 1 and 0 < y < measured.frame.height - 1 by {
-        unfold is_pinhole(measured, hole, rim, max_gap)
-      }
-
-      from = Pixel { x: u16(from_x), y: u16(from_y) }
-      gaps.stays_inside(measured, hole, rim, max_gap, pixel, from)
-      unfold depth_at(measured, from_x, from_y)
-      if not hole.has(from) { sample.smaller_is_no_deeper(measured.sample_at(from), rim) }
-    }
-  }
 }
 
 proof fn stay_floors(
@@ -304,9 +222,6 @@ proof fn stay_floors(
   require is_raised(before, beside, depths, after, tile_width)
   claim are_floors(measured, tile, row, after)
 
-  unfold are_depths(measured, tile, row, depths)
-  unfold are_floors(measured, tile, row, before)
-  unfold are_floors(measured, tile, other, beside)
   prove every x in 0..tile_width {
     is_floor(measured, tile.max_gap, tile.left + x, tile.top + row, from_beside(beside, depths, x))
   } by {
@@ -341,11 +256,6 @@ proof fn is_suspected(
 
   claim depths[x] - floors[x + 1] > short_of(limits.min_jump)
 
-  unfold are_depths(measured, tile, row, depths)
-  unfold are_floors(measured, tile, row, floors)
-  prove is_floor(measured, limits.max_gap, pixel.x, pixel.y, floors[x + 1])
-  unfold is_floor(measured, limits.max_gap, pixel.x, pixel.y, floors[x + 1])
-  unfold needs_fill(measured, limits, pixel)
   prove every hole: List<Pixel>, rim: Sample {
     if is_pinhole(measured, hole, rim, limits.max_gap)
         and hole.has(pixel)
@@ -353,8 +263,6 @@ proof fn is_suspected(
       depths[x] - floors[x + 1] > short_of(limits.min_jump)
     }
   } by {
-    prove measured.frame.has(pixel) by { unfold is_pinhole(measured, hole, rim, limits.max_gap) }
-    unfold depth_at(measured, pixel.x, pixel.y)
     rounding_adds_suspects(depths[x], sample.depth(rim), floors[x + 1], limits.min_jump)
   }
 }

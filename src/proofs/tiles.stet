@@ -72,16 +72,6 @@ proof fn bits_are_between(bits: u64) {
   }
 }
 
-proof fn adds_a_byte(word: u64, byte: u8, group: Int) {
-  require 0 <= group < 8
-  claim every k in 0..64 {
-    has_bit(word | u64(byte) << (8 * group), k)
-      == (has_bit(word, k) or has_bit(byte, k - 8 * group))
-  } by {
-    cases group
-  }
-}
-
 proof fn misses(
   tile: Tile,
   centers: [Sample],
@@ -97,8 +87,6 @@ proof fn misses(
   }
 
   claim has_stamped(tile, centers, index, y, wanted, layer, camera)
-
-  unfold is_within_reach(camera, layer.nearest, layer.reach)
 }
 
 proof fn stamps_one_more(
@@ -138,12 +126,7 @@ proof fn stamps_one_more(
     }
   }
 
-  prove has_stamped(after, centers, index, y, wanted, layer, camera) by {
-    unfold is_within_reach(camera, layer.nearest, layer.reach)
-  }
-
-  unfold is_from_row(start, before, centers, y, layer, camera)
-  unfold is_from_row(start, after, centers, y, layer, camera)
+  prove has_stamped(after, centers, index, y, wanted, layer, camera)
 }
 
 spec fn disk_of(dot: Sample, index: Int, y: Int, layer: Layer, camera: Camera) -> Disk {
@@ -193,13 +176,7 @@ proof fn patch_is_stamped(
             at(before, column, row)
           }
   } by {
-    unfold at(after, column, row)
-    unfold at(before, column, row)
-    unfold is_inside(disk, column, row)
     if lanes * group <= column < lanes * group + lanes and top <= row < top + patch_rows {
-      j = lanes * (row - top) + column - lanes * group
-      prove j / lanes == row - top and j % lanes == column - lanes * group
-      prove (column / lanes * stored_rows + row) * lanes + column % lanes == first + j
       prove is_inside(disk, column, row) == (down[row - top] <= room[column - lanes * group])
     }
   }
