@@ -46,35 +46,66 @@ times them.
 | 25 million of the points as text, at 1920 by 1080 | 0.4 | 40 |
 | The same as LAS through a pipe | 0.6 | 43 |
 
-Memory is bounded by the picture, however many points there are. It's 8 bytes a pixel, counting a
-margin of `--max-radius` on each side, and a few megabytes a core. A picture of up to 4 million pixels
-takes 2 more bytes a pixel for each core. A `--max-gap` in the hundreds, or a picture that's mostly
-pinholes, can add about 10 bytes a pixel.
+## Memory
+
+Memory is bounded by the picture, however many points there are. These bounds are measured, and
+test/memory.py checks them on the worst pictures that we could make.
+
+- The picture takes up to 10 bytes a pixel, counting a margin of `--max-radius` on each side.
+- Each core takes up to 8 MB, 512 bytes a column and 256 bytes a row. In a picture of up to 4 million
+  pixels, it takes 2 bytes a pixel too.
+- Closing pinholes adds under 100 bytes a pixel, 2 KB a row and 4 MB a core, whatever `--max-gap` is.
+  Most of that is only needed where pixels are filled, at about 30 bytes each:
+
+| Picture | `--max-gap` | Filled | Added bytes a pixel |
+|-|-|-|-|
+| The demo among the trunks, at 7680 by 4320 | 5 | 1% | under 1 |
+| The same | 300 | 12% | 4 |
+| The same | 65535 | 59% | 19 |
+| A mesh with holes 5 pixels wide | 5 | 69% | 20 |
+| One flat gap | 65535 | nearly all | 30 to 45 |
+| One gap that winds deeper at each pixel, the worst that we know | 65535 | nearly all | 50 to 65 |
 
 ## What's proved
 
-- The depth test leaves each pixel with the nearest of the points that were centered on it, and the
-  same points leave the same result in any order.
-- Filling never moves a pixel farther away.
-- The mask marks every pixel that filling changed, and no other.
-- No LAS header can crash the code that parses it.
+These hold of the code that runs, for every run that doesn't panic. A pixel holds a depth and a height,
+and of two, the nearer comes first, or at the same depth the lower.
 
-The first three are about numbers that stand for a depth and a height. That those are ordered by depth
-is only tested. The first is about the points that reach the depth test. Dropping points before it,
-because they're hidden or out of view, and carrying the others from each core to it, are only tested.
+- **No point is lost.** Each point in view that a core is given reaches the depth test, unless one that's
+  no farther reaches the same cell. Nothing else reaches it. That covers the vector code that projects,
+  a section's slab pass and held points, the sieve and the bins (`render.no_point_is_lost`).
+- **The nearest point wins.** The depth test leaves each cell with the nearest of the points that reached
+  it, and the same points leave the same result in any order (`depth_buffer.keep_nearest`).
+- **Each pixel that isn't filled shows the nearest dot that covers it,** or nothing if none does, whatever
+  the stamping skipped. A dot never grows with depth, so no point that lost the depth test could have
+  shown (`render.stamp_and_close`).
+- **No part of a gap wider than `--max-gap` is brought forward to its rim,** whatever its shape
+  (`pinholes.close`, as are the next two).
+- **Every pinhole within the limit is closed,** where it's more than `--min-jump` behind its rim.
+- **Nothing else is filled.** A pixel only changes if it's in a pinhole and more than `--min-jump` behind
+  the farthest pixel on that one's rim. It then takes that pixel's own depth and height.
+- **The mask is white for every pixel that filling changed, and black for every other,** in the rows that
+  are handed to the PNG compressor (`render.add_mask_rows`).
+- **Nothing is saved** until both outputs have passed their check, and the reader has been called once for
+  each scan and hasn't failed (`main.draw`). Only that check and that save can write a file.
+- No LAS header can crash the code that parses it.
 
 ## What's only tested
 
-- That no part of a gap wider than `--max-gap` is brought forward to its rim, whatever its shape, and
-  that every pinhole within the limit is closed. Small walls with winding and nested holes are compared
-  with a plain version of the rule in NOTES.md, and longer ones with a flood of the whole picture.
-- Where a point lands, and which pixels its dot covers. Each is compared with a plain version.
-- That the saved files are the same for any order, format and number of cores.
-- Reading LAS and text, colors, shading, and writing the picture and the mask as PNG. The vector code
-  for each is compared with a plain version. The LAS files were all made by the tests, and none came
-  from a real scanner.
-- That memory doesn't grow with the scan, and that the largest `--max-gap` adds under 16 bytes a pixel.
-- That a damaged scan saves nothing, that a scan is never overwritten, and that no crash or failing disk
-  leaves a picture beside the wrong mask.
+- The steps between those proofs: that each block of points is given to a core, that every core is
+  finished, that each band's hits reach that band and come back to be stamped, and that the PNG encoder
+  asks for each band of the mask in turn. Whole runs are compared with a plain flood, and with each
+  other in any order, format and number of cores.
+- The formulas for where a point lands and for how large its dot is. The proofs take those as given.
+- Compressing the picture and the mask, and writing them as PNG. The files are compared with a plain
+  encoder's, and read back by two decoders, one of which is zlib.
+- Reading LAS and text, colors and shading. The vector code for each is compared with a plain version.
+  The LAS files were all made by the tests, and none came from a real scanner.
+- The counts that are printed.
+- That memory doesn't grow with the scan, and keeps to the bounds above.
+- That the reader notices a damaged scan, that the check of the outputs refuses a scan, and that no crash
+  or failing disk leaves a picture beside the wrong mask.
+- That a drawing ends, and doesn't panic.
 
-Indexes and arithmetic that aren't proved safe are checked as the program runs.
+Indexes, arithmetic and the sizes of an image's bands are checked as the program runs, where they aren't
+proved safe.
