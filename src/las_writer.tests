@@ -41,3 +41,23 @@ pub fn las_file(
 
   file
 }
+
+// Adds an extended record of each size after the points. In version 1.3, that's the one that holds
+// the waveforms.
+pub fn with_trailer(take file: List<u8>, sizes: [Size]) -> List<u8> {
+  if sizes.is_empty() { return file }
+  if file[25] == 3 {
+    file.store_le64(227, u64(file.size))
+  } else {
+    file.store_le64(235, u64(file.size))
+    file.store_le32(243, u32(sizes.size))
+  }
+
+  for size in sizes {
+    start = file.size
+    file.grow_by(60 + size, 'a')
+    file.store_le64(start + 20, u64(size))
+  }
+
+  file
+}

@@ -3,7 +3,7 @@ import random
 import server/scenarios { CommandResult, read_file_bytes, run_command, write_file }
 import ./image { Frame }
 import ./images { banded }
-import ./las_writer { Record, las_file }
+import ./las_writer { Record, las_file, with_trailer }
 import ./png_reader
 import ./sample { Sample }
 import ./whole_flood
@@ -87,6 +87,20 @@ test "what follows the counted points has to be padding or a declared trailer" w
     expect info_of(file) == refusal(1, "scan: it has more points than its header counts")
     file[243] = 1
     expect info_of(file).stdout.starts_with("points 3\n")
+  })
+}
+
+test "a trailer hides neither a wrong count nor a second scan" with scenarios {
+  whole = with_trailer(las_column(3, 4), [100])
+  (count, copies, message) = each(
+    (0, 1, "it has more points than its header counts"),
+    (4, 1, "it has fewer points than its header counts"),
+    (3, 2, "it has more points than its header counts"),
+  )
+  with_tool(() => {
+    var file = whole.repeat(copies)
+    file.store_le64(247, u64(count))
+    expect info_of(file) == refusal(1, "scan: {message}")
   })
 }
 
