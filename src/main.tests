@@ -104,6 +104,28 @@ test "a trailer hides neither a wrong count nor a second scan" with scenarios {
   })
 }
 
+type Few = Int where 0 <= it <= 5
+
+test "a LAS file is only read if it's all that its header says, and no more" (
+  count: Few,
+  counted: Few,
+  extras: [Few; 2],
+  seed: u64,
+) with scenarios {
+  var rng = random.new(seed)
+  minor = rng.below(5)
+  sizes = extras.first_items(rng.below(max(minor - 1, 1))).map(few => Size(30 * few))
+  whole = with_trailer(las_column(count, u8(minor)), sizes)
+  var miscounted = copy whole
+  miscounted.store_le32(if minor == 4 { 247 } else { 107 }, u32(counted))
+  with_tool(() => {
+    expect info_of(whole).stdout.starts_with("points {count}\n")
+    expect info_of(miscounted).exit_code == Int(counted != count)
+    expect info_of(whole + whole).exit_code == 1
+    expect info_of(whole[..whole.size - 1 - rng.below(whole.size)]).exit_code == 1
+  })
+}
+
 // A section of 9 by 5 pixels, in which each point has one pixel.
 const wall_section =
   "--from 0,0 --to 9,0 --heights 0,5 --thickness 20 --width 9 --max-radius 0 -o p.png -m m.png"
