@@ -36,8 +36,9 @@
 - The count `in view` includes points up to `--max-radius` pixels outside the frame. If it's 0, the
   picture is blank, and that's no error.
 - LAS points that are flagged as withheld are left out. Those classed as noise are drawn.
-- A LAS file is refused if it has fewer points than its header counts, or more, unless it declares other
-  data after them. Text has no count, so a text scan that was cut short can't always be noticed.
+- A LAS file has to hold just the points and the extended records that its header counts, apart from
+  padding that's shorter than a point. So two that are joined end to end are refused. Text has no count,
+  so a text scan that was cut short can't always be noticed.
 - In text, blanks or commas separate the columns. Blank lines, lines that start with `#` or `//` and a
   line of the names x, y and z are skipped. Any other line that isn't a point is an error, as are a line
   of over 256 KB and an input with no bytes.

@@ -14,18 +14,21 @@ const record_sizes = [20, 28, 26, 34, 57, 63, 30, 36, 38, 59, 67]
 pub table Problem | message: LogLine {
   cut_short       | "it ends before the last point that its header counts"
   uncounted       | "it has more points than its header counts"
+  overcounted     | "it has fewer points than its header counts"
+  cut_in_trailer  | "it ends before the last extended record that its header counts"
   compressed      | "it's compressed (LAZ), so decompress it to LAS first, as through a pipe"
   unknown_version | "its LAS version isn't one of 1.0 to 1.4"
   unknown_format  | "its point format isn't one of 0 to 10"
   bad_header      | "its LAS header is damaged"
 }
 
-pub data Header {
-  points_at: Size,
-  count: Size,
-  layout: Layout,
-  has_trailer: Bool,  // Whether waveforms or extended records follow the points.
-}
+pub data Header { points_at: Size, count: Size, layout: Layout, trailer: Trailer? }
+
+// The extended records that follow the points, which hold waveforms, a projection or an index.
+pub data Trailer { at: Size, count: Int }
+
+// An extended record has a header of its own, which says how many more bytes it has.
+pub const extended_header_size = 60
 
 pub data Layout {
   record_size: Int where 20 <= it <= 65_535,
@@ -37,6 +40,12 @@ pub data Layout {
 // `bytes` is the start of the file, up to `max_header_size` bytes if it has that many.
 pub fn parse_header(bytes: [u8]) -> Header {
   claim never panics
+
+  // The counted points neither run into a trailer, nor leave room for another before it.
+  claim if succeeds and result.trailer is some(trailer) {
+    end = result.points_at + result.count * result.layout.record_size
+    end <= trailer.at < end + result.layout.record_size
+  }
 
   if bytes.size < 227 { fail Problem.cut_short }
   minor = Int(bytes[25])
@@ -53,13 +62,41 @@ pub fn parse_header(bytes: [u8]) -> Header {
     fail Problem.bad_header
   }
 
-  Header {
-    points_at,
-    count: Size.of(max(legacy_count, wide_count)) else fail Problem.bad_header,
-    layout: parse_layout(bytes, minor),
-    has_trailer: (minor >= 3 and bytes.load_le64(227) != 0)
-      or (minor == 4 and bytes.load_le32(243) != 0),
+  count = Size.of(max(legacy_count, wide_count)) else fail Problem.bad_header
+  layout = parse_layout(bytes, minor)
+  trailer = parse_trailer(bytes, minor)
+  if trailer is some(found) {
+    if found.at < points_at { fail Problem.bad_header }
+    room = (found.at - points_at) / layout.record_size
+    if room > count { fail Problem.uncounted }
+    if room < count { fail Problem.overcounted }
   }
+
+  Header { points_at, count, layout, trailer }
+}
+
+fn parse_trailer(bytes: [u8], minor: Int) -> Trailer? {
+  require 0 <= minor <= 4, bytes.size >= header_sizes[minor]
+
+  // This bit says that the waveforms are in another file.
+  waveforms_at = if minor >= 3 and (bytes[6] & 4) == 0 { bytes.load_le64(227) } else { 0 }
+  count = if minor == 4 { Int(bytes.load_le32(243)) } else { 0 }
+
+  // The waveforms have a record to themselves, unless they're among those that are counted.
+  if waveforms_at != 0 and (count == 0 or waveforms_at < bytes.load_le64(235)) {
+    return Trailer { at: Size.of(waveforms_at) else fail Problem.bad_header, count: count + 1 }
+  }
+
+  if count == 0 { return none }
+  Trailer { at: Size.of(bytes.load_le64(235)) else fail Problem.bad_header, count }
+}
+
+// Where the extended record that starts `at` ends, or none if no file could be that long.
+pub fn extended_record_end(at: Int, header: [u8]) -> Size? {
+  require header.size >= extended_header_size
+
+  size = try Size.of(header.load_le64(20))
+  Size.of(at + extended_header_size + size)
 }
 
 fn parse_layout(bytes: [u8], minor: Int) -> Layout {

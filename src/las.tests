@@ -74,3 +74,23 @@ test problem_with {
   145, [0xe0, 0x7f] => :bad_header
   177, [0xf8, 0x7f] => :bad_header
 }
+
+// The trailer of a file that has no points, and whose records would start at 429.
+fn trailer_of(encoding: u8, waveforms_at: u64, records_at: u64, count: u32) -> Trailer? {
+  var file = las_file([], 4, 6, 30)
+  file[6] = encoding
+  file.store_le64(227, waveforms_at)
+  file.store_le64(235, records_at)
+  file.store_le32(243, count)
+  parse_header(file).trailer
+}
+
+test "waveforms count as one extended record, unless they're in another file" {
+  expect trailer_of(0, 0, 429, 0) is none
+  expect trailer_of(4, 999, 0, 0) is none
+  expect trailer_of(2, 429, 0, 0) == Trailer { at: 429, count: 1 }
+  expect trailer_of(2, 429, 429, 2) == Trailer { at: 429, count: 2 }
+  expect trailer_of(2, 999, 429, 2) == Trailer { at: 429, count: 2 }
+  expect trailer_of(2, 429, 999, 2) == Trailer { at: 429, count: 3 }
+  expect trailer_of(0, 0, each(0, 428, u64.max_value()), 1) fails Problem.bad_header
+}

@@ -85,8 +85,8 @@ test "what follows the counted points has to be padding or a declared trailer" w
     expect info_of(file).stdout.starts_with("points 3\n")
     file.grow_by(1, 0)
     expect info_of(file) == refusal(1, "scan: it has more points than its header counts")
-    file[243] = 1
-    expect info_of(file).stdout.starts_with("points 3\n")
+    file.pop()
+    expect info_of(with_trailer(file, [0])).stdout.starts_with("points 3\n")
   })
 }
 

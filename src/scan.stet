@@ -137,11 +137,10 @@ fn Source.next_line_span(edit self, start: Size, end: Size) -> Piece? {
 fn Source.next_records(edit self, left: Size, header: las.Header) -> Piece? {
   record_size = header.layout.record_size
   if left == 0 {
-    // A writer that crashed, or that couldn't seek, leaves a count that's too low.
-    if not header.has_trailer and @reader.fill(record_size) >= record_size {
-      fail las.Problem.uncounted
-    }
+    if header.trailer is some(trailer) { @skip_trailer(trailer) }
 
+    // A writer that crashed, or that couldn't seek, leaves a count that's too low.
+    if @reader.fill(record_size) >= record_size { fail las.Problem.uncounted }
     return none
   }
 
@@ -163,6 +162,16 @@ fn Source.next_records(edit self, left: Size, header: las.Header) -> Piece? {
 
   if @reader.fill(size) < size { fail las.Problem.cut_short }
   :records(@take_bytes(size), header.layout)
+}
+
+fn Source.skip_trailer(edit self, trailer: las.Trailer) {
+  if not @reader.seek(trailer.at) { fail las.Problem.cut_in_trailer }
+  for _ in 0..trailer.count {
+    is_skipped = @reader.fill(las.extended_header_size) >= las.extended_header_size
+      and las.extended_record_end(@reader.position(), @reader.buffered()) is some(end)
+      and @reader.seek(end)
+    if not is_skipped { fail las.Problem.cut_in_trailer }
+  }
 }
 
 fn Source.take_bytes(edit self, size: Int) -> List<u8> {
