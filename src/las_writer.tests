@@ -61,3 +61,13 @@ pub fn with_trailer(take file: List<u8>, sizes: [Size]) -> List<u8> {
 
   file
 }
+
+// Gives all three axes that scale and that offset.
+pub fn with_grid(take file: List<u8>, scale: F64, offset: F64) -> List<u8> {
+  for axis in 0..3 {
+    file.store_le64(131 + 8 * axis, scale.bits())
+    file.store_le64(155 + 8 * axis, offset.bits())
+  }
+
+  file
+}

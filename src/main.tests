@@ -3,7 +3,7 @@ import random
 import server/scenarios { CommandResult, read_file_bytes, run_command, write_file }
 import ./image { Frame }
 import ./images { banded }
-import ./las_writer { Record, las_file, with_trailer }
+import ./las_writer { Record, las_file, with_grid, with_trailer }
 import ./png_reader
 import ./sample { Sample }
 import ./whole_flood
@@ -351,6 +351,25 @@ test "neither the order of the points nor their format changes a byte" (
     files = (saved("p.png"), saved("m.png"))
     expect run_command("{command} - half.las {options}", input: "x y z\n" + text.join("")) == first
     expect (saved("p.png"), saved("m.png")) == files
+  })
+}
+
+test "a scan in centimetres makes the same picture with any offset, and as text" with scenarios {
+  places = List.filled_by(60, i => (7 * i, i % 3, 11 * i % 100))
+  text = places.map(((x, y, z)) => "{F64(x) / 100.0} {F64(y) / 100.0} {F64(z) / 100.0}\n")
+  metres = each(0, 50)
+  records = places.map(((x, y, z)) => Record {
+    x: i32(x - 100 * metres),
+    y: i32(y - 100 * metres),
+    z: i32(z - 100 * metres),
+  })
+
+  command = "section - --from 0,0 --to 5,0 --heights 0,1 --width 50 -o p.png -m m.png"
+  with_tool(() => {
+    first = run_command(command, input: text.join(""))
+    picture = saved("p.png")
+    expect run_command(command, input: with_grid(las_file(records), 0.01, F64(metres))) == first
+    expect saved("p.png") == picture
   })
 }
 

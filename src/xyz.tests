@@ -137,3 +137,9 @@ test "a line isn't taken for one that has other marks in the same places" {
     1,
   ) fails BadLine { number: 2 }
 }
+
+test "a number doesn't depend on the line before it" {
+  first = each("99999999.99999999", "10000000.00000000")
+  expect parsed("{first} 0 0\n99999999.99999999 0 0\n{long_comment}", 1)[1].x
+    == 99_999_999.999_999_99
+}
