@@ -1,5 +1,6 @@
+import random
 import ./blocks { positions_in }
-import ./las_writer { Record, las_file }
+import ./las_writer { Record, las_file, with_grid }
 
 fn points_in(file: [u8]) -> List<Position> {
   header = parse_header(file)
@@ -29,6 +30,31 @@ test "every version and format reads back" (records: List<(i32, i32, i32)>) {
       las_file(records.map(((x, y, z)) => Record { x, y, z }), u8(minor), u8(format), u16(size))
     expect points_in(file) == expected
   }
+}
+
+// What a text scan would give for that many hundred-millionths of a metre.
+fn as_text_reads(units: Int) -> F64 { "{units}e-8".to_float() else panic("that's a number") }
+
+test "a coordinate is the number that its decimals would be in text" (seed: u64) {
+  var rng = random.new(seed)
+  scale = [1, 1, 5, 25][rng.below(4)] * 10.pow(rng.below(7))
+  offset =
+    (rng.below(2_000_000_000_000_000) - 1_000_000_000_000_000).round_up(10.pow(rng.below(15)))
+  spread = min(1 << 31, 1_000_000_000_000_000 / scale)
+  records = List.filled_by(rng.below(17), _ => Record {
+    x: i32(rng.below(2 * spread) - spread),
+    y: i32(rng.below(2 * spread) - spread),
+    z: i32(rng.below(2 * spread) - spread),
+  })
+
+  file = with_grid(las_file(records), as_text_reads(scale), as_text_reads(offset))
+  expect points_in(file) == records.map(
+    p => vec3(
+      as_text_reads(p.x * scale + offset),
+      as_text_reads(p.y * scale + offset),
+      as_text_reads(p.z * scale + offset),
+    )
+  )
 }
 
 test "a withheld point is left out" {

@@ -95,6 +95,17 @@ test "the quick reader agrees with the plain one" (seed: u64) {
   for _ in 0..40 { expect_plain_reading(any_line(edit rng)) }
 }
 
+test "it agrees after a line of the same shape, whatever that one's digits" (seed: u64) {
+  var rng = random.new(seed)
+  for _ in 0..40 {
+    line = any_line(edit rng)
+    expected = (parse_line(line, 1) catch _ { continue }) else continue
+    before = line.map(byte => if byte.is_digit() { '0' } else { byte })
+    expect bits_of(parsed(concat([before, "\n", line, "\n", long_comment]), 1)[1..])
+      == bits_of([expected])
+  }
+}
+
 test "it agrees at the edges of what's usual" {
   expect_plain_reading(
     each(
