@@ -35,6 +35,8 @@
 - Without `--heights`, a view's colors span the heights in the picture, apart from the top and bottom 1%.
 - The count `in view` includes points up to `--max-radius` pixels outside the frame. If it's 0, the
   picture is blank, and that's no error.
+- A LAS scale and offset are taken as decimals of up to nine places, so a point is the same with any
+  offset, and as text. If either has more places, its points may be off in the sixteenth digit.
 - LAS points that are flagged as withheld are left out. Those classed as noise are drawn.
 - A LAS file has to hold just the points and the extended records that its header counts, apart from
   padding that's shorter than a point. So two that are joined end to end are refused. Text has no count,

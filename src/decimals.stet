@@ -1,9 +1,9 @@
 // Reads the usual lines of a text scan quickly, and leaves every other line to the xyz module.
 //
-// A usual line starts with three decimals such as -12.345, which are below 90 million and have at
-// most eight places, with one blank or comma after each. Such a number is a whole count of
-// hundred-millionths that a double holds exactly, so one division rounds it just as `to_float`
-// would.
+// A usual line starts with three decimals such as -12.345, with one blank or comma after each. They
+// have at most eight digits on each side of the point, and fifteen in all. Such a number is a whole
+// count of hundred-millionths that a double holds exactly, so one division rounds it just as
+// `to_float` would.
 //
 // A scan's lines have only a few shapes. So it works out where the numbers are once for each shape,
 // and looks that up by which of a line's bytes aren't digits.
@@ -134,18 +134,19 @@ fn Shape.of(line: [u8], marks: u64) -> Shape? {
   shape
 }
 
-// Returns the number at `start`, and its end.
+// Returns the number at `start`, and its end. That holds for each line of this shape, so it can't
+// depend on which the digits are.
 inline fn Field.at(line: [u8], start: Size) -> (Field, Size)? {
   is_negative = line[start] == '-'
   whole_at = start + Int(is_negative)
   point = line.skip(whole_at, digits)
   size = point - whole_at
-  if not (1 <= size <= 7 or (size == 8 and line[whole_at] != '9')) { return none }
+  if not 1 <= size <= 8 { return none }
 
   fraction_at = point + Int(line[point] == '.')
   end = line.skip(fraction_at, digits)
   places = end - fraction_at
-  if places > 8 { return none }
+  if places > 8 or size + places > 15 { return none }
 
   field = Field {
     whole_at,

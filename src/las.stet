@@ -1,6 +1,6 @@
 // Scans in ASPRS LAS, versions 1.0 to 1.4, with any of the point formats 0 to 10.
 import vectors { vec3 }
-import ./points { Points, Position, block_size }
+import ./points { Points, block_size }
 
 pub const signature = "LASF"
 
@@ -32,10 +32,18 @@ pub const extended_header_size = 60
 
 pub data Layout {
   record_size: Int where 20 <= it <= 65_535,
-  scale: Position,
-  offset: Position,
+  x: Axis,
+  y: Axis,
+  z: Axis,
   withheld_bit: u8,  // The bit of a record's byte 15 that marks it as deleted.
 }
+
+// An axis's scale and offset, in a unit such as the millimetre that makes both of them whole. Then
+// only the division rounds, so a point is the same numbers with any offset, and as text.
+data Axis { scale: F64, offset: F64, units_per_metre: F64 }
+
+// The units run from a metre to a nanometre.
+const max_places = 9
 
 // `bytes` is the start of the file, up to `max_header_size` bytes if it has that many.
 pub fn parse_header(bytes: [u8]) -> Header {
@@ -108,34 +116,45 @@ fn parse_layout(bytes: [u8], minor: Int) -> Layout {
   record_size = Int(bytes.load_le16(105))
   if record_size < min_size { fail Problem.bad_header }
 
-  (scale, offset) = (load_position(bytes[131..155]), load_position(bytes[155..179]))
-  if not (is_usable(scale.x, offset.x)
-      and is_usable(scale.y, offset.y)
-      and is_usable(scale.z, offset.z)) {
-    fail Problem.bad_header
-  }
-
   Layout {
     record_size,
-    scale,
-    offset,
+    x: Axis.of(bytes.load_le64(131), bytes.load_le64(155)),
+    y: Axis.of(bytes.load_le64(139), bytes.load_le64(163)),
+    z: Axis.of(bytes.load_le64(147), bytes.load_le64(171)),
     withheld_bit: if format >= 6 { 0x04 } else if minor > 0 { 0x80 } else { 0 },
   }
 }
 
-// Whether an axis tells its coordinates apart, and keeps all of them finite.
-fn is_usable(scale: F64, offset: F64) -> Bool {
-  scale != 0.0 and (scale.abs() * F64(1 << 31) + offset.abs()).is_finite()
+fn Axis.of(scale_bits: u64, offset_bits: u64) -> Axis {
+  (scale, offset) = (F64.from_bits(scale_bits), F64.from_bits(offset_bits))
+
+  // It has to tell its coordinates apart, and keep all of them finite.
+  if scale == 0.0 or not (scale.abs() * F64(1 << 31) + offset.abs()).is_finite() {
+    fail Problem.bad_header
+  }
+
+  var units_per_metre = 1.0
+  for _ in 0..=max_places {
+    if as_whole(scale * units_per_metre) is some(whole_scale)
+        and as_whole(offset * units_per_metre) is some(whole_offset) {
+      return Axis { scale: whole_scale, offset: whole_offset, units_per_metre }
+    }
+
+    units_per_metre *= 10.0
+  }
+
+  Axis { scale, offset, units_per_metre: 1.0 }
 }
 
-fn load_position(bytes: [u8]) -> Position {
-  require bytes.size == 24
+// The whole number that this is, but for rounding, if a double holds all of its digits.
+fn as_whole(number: F64) -> F64? {
+  whole = number.round()
+  is_close = (number - whole).abs() <= 2.0 * F64.epsilon() * whole.abs()
+  if is_close and whole.abs() < F64(1 << 53) { whole } else { none }
+}
 
-  vec3(
-    F64.from_bits(bytes.load_le64(0)),
-    F64.from_bits(bytes.load_le64(8)),
-    F64.from_bits(bytes.load_le64(16)),
-  )
+inline fn Axis.metres(self, stored: u32) -> F64 {
+  (F64(i32.wrap(stored)) * @scale + @offset) / @units_per_metre
 }
 
 // Passes on the points of whole records, without those that are withheld.
@@ -157,7 +176,7 @@ pub fn Layout.decode(self, records: [u8], use: fn(Points)) {
 simd fn Layout.decode_groups(self, block: [u8], groups: Int, edit points: Points) -> Bool {
   require 0 <= groups <= block_size / 8, block.size == 8 * groups * @record_size
 
-  (size, scale, offset) = (@record_size, @scale, @offset)
+  (size, x, y, z) = (@record_size, @x, @y, @z)
   var flags = [u32(0); 8]
   for group in 0..groups {
     first = 8 * group
@@ -170,17 +189,9 @@ simd fn Layout.decode_groups(self, block: [u8], groups: Int, edit points: Points
       flags[k] |= block.load_le32(at + 12)
     }
 
-    for k in 0..8 {
-      points.xs[first + k] = F64(i32.wrap(xs[k])) * scale.x + offset.x
-    }
-
-    for k in 0..8 {
-      points.ys[first + k] = F64(i32.wrap(ys[k])) * scale.y + offset.y
-    }
-
-    for k in 0..8 {
-      points.zs[first + k] = F64(i32.wrap(zs[k])) * scale.z + offset.z
-    }
+    for k in 0..8 { points.xs[first + k] = x.metres(xs[k]) }
+    for k in 0..8 { points.ys[first + k] = y.metres(ys[k]) }
+    for k in 0..8 { points.zs[first + k] = z.metres(zs[k]) }
   }
 
   points.count = 8 * groups
@@ -196,9 +207,9 @@ fn Layout.decode_each(self, block: [u8], edit points: Points) {
     if (record[15] & @withheld_bit) != 0 { continue }
     points.push(
       vec3(
-        F64(i32.wrap(record.load_le32(0))) * @scale.x + @offset.x,
-        F64(i32.wrap(record.load_le32(4))) * @scale.y + @offset.y,
-        F64(i32.wrap(record.load_le32(8))) * @scale.z + @offset.z,
+        @x.metres(record.load_le32(0)),
+        @y.metres(record.load_le32(4)),
+        @z.metres(record.load_le32(8)),
       )
     )
   }

@@ -1,5 +1,6 @@
 import random
 import ./blocks { positions_in }
+import ./points { Position }
 import ./las_writer { Record, las_file, with_grid }
 
 fn points_in(file: [u8]) -> List<Position> {
@@ -55,6 +56,18 @@ test "a coordinate is the number that its decimals would be in text" (seed: u64)
       as_text_reads(p.z * scale + offset),
     )
   )
+}
+
+fn x_of(stored: i32, scale: F64, offset: F64) -> F64 {
+  points_in(with_grid(las_file([Record { x: stored, y: 0, z: 0 }]), scale, offset))[0].x
+}
+
+test "an offset may have been rounded by its writer, and a scale needn't be a decimal" {
+  expect x_of(3, 0.01, 0.1 + 0.2) == 0.33
+  expect x_of(-7, -0.01, 0.0) == 0.07
+  expect x_of(6, 1.0 / 3.0, 0.5) == 2.5
+  expect x_of(2, 1e-12, 0.0) == 2e-12
+  expect x_of(1 << 30, 1e298, 0.5).is_finite()
 }
 
 test "a withheld point is left out" {

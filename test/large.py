@@ -75,7 +75,7 @@ for cores in [2, 4, 7]:
     assert draw(["shuffled.las"], cores)[0] == expected, cores
 
 # So does text.
-text = "".join(f"{x * 0.01} {y * 0.01} {z * 0.01} 7\n" for x, y, z in points)
+text = "".join(f"{x / 100} {y / 100} {z / 100} 7\n" for x, y, z in points)
 Path("scan.xyz").write_text(text)
 assert draw(["scan.xyz"])[0] == draw(["-"], piped=[text.encode()])[0] == expected
 
