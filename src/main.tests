@@ -373,6 +373,37 @@ test "a scan in centimetres makes the same picture with any offset, and as text"
   })
 }
 
+const sky: [u8; 3] = [16, 20, 32]
+
+// How many pixels of a section show a point.
+fn pixels_shown(options: Str, scan: Str) -> Int {
+  command = "section - {options} --max-radius 0 --max-gap 0 --shade 0 -o p.png -m m.png"
+  expect run_command(command, input: scan).exit_code == 0
+  png_reader.decode(saved("p.png")).pixels.chunks(3).filter(color => color != sky[..]).size
+}
+
+test "a section shows the points that lie just on its faces" with scenarios {
+  with_tool(() => {
+    slab = "--from 0,30 --to 4,30 --heights 0,4 --thickness 0.2 --width 4"
+    expect pixels_shown(slab, "0.5 29.9 0.5\n2.5 30.1 0.5\n1.5 30.101 0.5\n") == 2
+  })
+}
+
+test "a section shows the ground at its very bottom, and a crown near its top" with scenarios {
+  top = each(5.0, 5.4, 5.6)
+  with_tool(() => {
+    slab = "--from 0,0 --to 4,0 --heights 0,{top} --width 4"
+    expect pixels_shown(slab, "0.5 0 0\n2.5 0 {top - 0.01}\n") == 2
+  })
+}
+
+test "a wall that has a point for each pixel has no empty columns" with scenarios {
+  wall = List.filled_by(40, x => "712000.{x.zero_pad(2)} 0 0.005\n").join("")
+  with_tool(() => {
+    expect pixels_shown("--from 712000,0 --to 712000.4,0 --heights 0,0.01 --width 40", wall) == 40
+  })
+}
+
 test "a view shows the nearer of two points, in its height's color" with scenarios {
   with_tool(() => {
     options = "--eye 0,0,50 --target 0,0,0 --width 1 --height 1 --heights 0,40 -o p.png -m m.png"
