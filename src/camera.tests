@@ -1,3 +1,4 @@
+import random
 import ./blocks { block_of }
 import ./depth_buffer { Cursor, Hit }
 
@@ -78,6 +79,44 @@ test "a section can run in any direction" {
 
   // This is 2.55 m along the line, and 0.5 m beyond it.
   expect landing(camera, -1.93, 1.74, 1.05) == (25, 39, 1.5)
+}
+
+// Whole centimetres say exactly where a point is, with no rounding to share with the code.
+test "a point lands in the pixel of a section that its decimals put it in" (seed: u64) {
+  var rng = random.new(seed)
+  (east, north) = [(5, 0), (0, 5), (-5, 0), (0, -5), (3, 4), (-4, 3)][rng.below(6)]
+  (x, y, bottom) = (rng.below(10.pow(rng.below(11))), -rng.below(10.pow(10)), rng.below(900) - 99)
+  (width, pixel, half, span) =
+    (1 + rng.below(9), 1 + rng.below(4), 1 + rng.below(4), 1 + rng.below(12))
+  top_left = vec3(F64(x) / 100.0, F64(y) / 100.0, F64(bottom + span) / 100.0)
+  bottom_right = vec3(
+    F64(5 * x + east * width * pixel) / 500.0,
+    F64(5 * y + north * width * pixel) / 500.0,
+    F64(bottom) / 100.0,
+  )
+
+  camera = Camera.section(top_left, bottom_right, F64(half) / 50.0, width, no_margin)
+  rows = span.ceil_div(pixel)
+  expect camera.frame == Frame { width, height: rows }
+  for _ in 0..100 {
+    along = rng.below(width * pixel + 2) - 1
+    behind = rng.below(2 * half + 3) - half - 1
+    up = rng.below(rows * pixel + 2) - 1
+    found = landing(
+      camera,
+      F64(5 * x + east * along - north * behind) / 500.0,
+      F64(5 * y + north * along + east * behind) / 500.0,
+      F64(bottom + up) / 100.0,
+    )
+
+    if 0 <= along < width * pixel and behind.abs() <= half and 0 <= up < rows * pixel {
+      expect found is some((column, row, depth))
+        and (column, row) == (along / pixel, rows - 1 - up / pixel)
+        and (F64(depth) - F64(behind + half) / 100.0).abs() < 1e-6
+    } else {
+      expect found is none
+    }
+  }
 }
 
 test "dots shrink with distance, from their limit" {
