@@ -21,8 +21,10 @@
 - Depth is measured along the direction of view, and compared to about seven digits. Of two points at
   the same depth, the lower wins.
 - A dot is centered on the pixel that its point lands in, and always covers that pixel.
-- A section is seen with `--from` on the left, and includes both of its faces. Its dots shrink to half
-  their size at the back, and its height in pixels follows from its width.
+- A section is seen with `--from` on the left, and its dots shrink to half their size at the back. Its
+  rows start at the lower of `--heights`, and there are as many as it takes to reach the higher.
+- A section includes both of its faces, and each of its pixels includes its left side and its bottom, all
+  to within a micrometre. So a point exactly at `--to` is just outside the picture.
 - A view keeps the horizon level. Straight up or down, north is at the top.
 - A gap is a patch of pixels, joined by sides or corners, each farther than every pixel on its rim. The
   rim is the other pixels that touch it. An empty pixel is farthest of all, and at equal depth the higher

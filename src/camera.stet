@@ -13,6 +13,11 @@ pub data Dots { diameter: F64 where it >= 0.0, max_radius: Radius }
 
 pub type Thickness = F64 where 0.0 < it <= 1e9, "has to be above 0, and at most a billion"
 
+// Scans and options are in decimals, which put many points exactly on a section's faces and on the
+// lines between its pixels. This many metres is more than rounding moves them, and less than any
+// scanner can measure.
+const slack = 1e-6
+
 type Lens = perspective | slab(thickness: Thickness)
 
 // `right`, `down` and `forward` are unit vectors, and `origin` is in the middle of the picture.
@@ -57,7 +62,7 @@ pub fn Camera.view(
 
 // Looks square on at an upright slab, which is centered on the line from `top_left` to
 // `bottom_right`. The scale is the same across and up, so the picture's height follows from its
-// width.
+// width. Each pixel includes its left side and its bottom.
 pub fn Camera.section(
   top_left: Position,
   bottom_right: Position,
@@ -68,13 +73,16 @@ pub fn Camera.section(
   across = vec3(bottom_right.x - top_left.x, bottom_right.y - top_left.y, 0.0)
   right = across.normalize() else fail BadView.no_length
   pixels_per_metre = F64(width) / across.length()
-  rows = max(((top_left.z - bottom_right.z) * pixels_per_metre).round(), 1.0)
+  rows = max(((top_left.z - bottom_right.z - slack) * pixels_per_metre).ceil(), 1.0)
   height = Side.of(rows.to_int() else fail BadView.too_tall) else fail BadView.too_tall
+  bottom_left = vec3(top_left.x, top_left.y, bottom_right.z)
+  up = vec3(0.0, 0.0, 1.0)
+  to_middle = (across + up.scale(rows / pixels_per_metre)).scale(0.5)
   Camera {
     frame: Frame { width, height },
     dots,
     lens: :slab(thickness),
-    origin: (top_left + bottom_right).scale(0.5),
+    origin: bottom_left + to_middle - (right + up).scale(slack),
     right,
     down: vec3(0.0, 0.0, -1.0),
     forward: vec3(-right.y, right.x, 0.0),
@@ -96,7 +104,7 @@ pub spec fn Camera.landing(self, position: Position) -> Landing? {
     @buffer_width(),
     whole_pixels(column),
     whole_pixels(row),
-    F32(depth).bits(),
+    depth_bits(depth),
     F32(position.z).ordered_bits(),
   )
 }
@@ -121,12 +129,12 @@ spec fn Camera.row_of(self, position: Position) -> F64 {
 }
 
 spec fn Camera.is_in_view(self, depth: F64, column: F64, row: F64) -> Bool {
-  max_depth = match @lens {
-    :perspective => F64(F32.max_value())
-    :slab(thickness) => thickness
+  (min_depth, max_depth) = match @lens {
+    :perspective => (0.0, F64(F32.max_value()))
+    :slab(thickness) => (-slack, thickness + slack)
   }
 
-  0.0 <= depth <= max_depth
+  min_depth <= depth <= max_depth
     and 0.0 <= column < F64(@buffer_width())
     and 0.0 <= row < F64(@buffer_height())
 }
@@ -186,7 +194,7 @@ pub simd fn Camera.mark_slab(self, points: Points, edit landings: Landings) -> B
     depth_buffer.set_eight(
       edit landings.marks,
       first,
-      k => (0.0 <= depths[k]) & (depths[k] <= thickness),
+      k => (-slack <= depths[k]) & (depths[k] <= thickness + slack),
     )
   }
 
@@ -220,9 +228,9 @@ pub inline fn Camera.project_group(
 
   (columns, rows) = (F64(@buffer_width()), F64(@buffer_height()))
   (origin, right, down, forward) = (@origin, @right, @down, @forward)
-  (depth_offset, max_depth) = match @lens {
-    :perspective => (0.0, F64(F32.max_value()))
-    :slab(thickness) => (thickness / 2.0, thickness)
+  (depth_offset, min_depth, max_depth) = match @lens {
+    :perspective => (0.0, 0.0, F64(F32.max_value()))
+    :slab(thickness) => (thickness / 2.0, -slack, thickness + slack)
   }
 
   var depths = [0.0; 16], across = [0.0; 16], below = [0.0; 16]
@@ -252,7 +260,7 @@ pub inline fn Camera.project_group(
 
     depth_buffer.set_eight(edit landings.marks, first + 8 * half, k => {
       (depth, column, row) = (depths[8 * half + k], across[8 * half + k], below[8 * half + k])
-      (0.0 <= depth)
+      (min_depth <= depth)
         & (depth <= max_depth)
         & (0.0 <= column)
         & (column < columns)
@@ -263,7 +271,7 @@ pub inline fn Camera.project_group(
 
   for k in 0..16 { landings.columns[first + k] = whole_pixels(across[k]) }
   for k in 0..16 { landings.rows[first + k] = whole_pixels(below[k]) }
-  for k in 0..16 { landings.depths[first + k] = F32(depths[k]).bits() }
+  for k in 0..16 { landings.depths[first + k] = depth_bits(depths[k]) }
   for k in 0..16 {
     landings.heights[first + k] = F32(points.zs[first + k]).ordered_bits()
   }
@@ -283,6 +291,12 @@ proof fn stays_inside(place: F64, size: Int) {
 
 // The limits only affect points that are out of view.
 inline fn whole_pixels(place: F64) -> u32 { u32(place.to_int_clamped(0, 1 << 17)) }
+
+// A point that's just in front of a section is on its face.
+inline fn depth_bits(depth: F64) -> u32 {
+  rounded = F32(depth)
+  (if rounded > 0.0 { rounded } else { 0.0 }).bits()
+}
 
 // How wide a pixel is at that depth, in metres.
 pub fn Camera.pixel_size(self, depth: F64) -> F64 {
