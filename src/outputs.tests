@@ -1,5 +1,6 @@
 import sim
 import system { FakeDisk }
+import tasks
 
 fn disk_with_old_pair() -> FakeDisk {
   var disk = FakeDisk.new()
@@ -28,4 +29,25 @@ test "whatever fails, a picture is never beside another picture's mask" {
 
     Disk.restart(Sim.below(9))
   })
+}
+
+// Both of a run's files hold its name.
+fn save_as(name: Str, mask_delay: Duration) {
+  save("picture", "mask", (output, take out) => {
+    if output is :mask { _ = tasks.sleep(mask_delay) }
+    out.add(name)
+    out
+  })
+}
+
+test "a run that's slow to write its mask doesn't leave it beside a quicker run's picture" {
+  _ = tasks.all(
+    () => save_as("slow", 2s),
+    () => {
+      _ = tasks.sleep(1s)
+      save_as("quick", 0s)
+    },
+  )
+
+  expect Fs.files.get("picture") == Fs.files.get("mask")
 }
