@@ -1,6 +1,8 @@
 // These tests run the real main on a simulated machine.
 import random
-import server/scenarios { CommandResult, read_file_bytes, run_command, write_file }
+import server/scenarios {
+  CommandResult, check_concurrent, read_file_bytes, run_command, write_file,
+}
 import ./image { Frame }
 import ./images { banded }
 import ./las_writer { Record, las_file, with_grid, with_trailer }
@@ -468,5 +470,14 @@ test "a bad scan leaves the old picture and mask alone" with scenarios {
       input: las_column(2)[..300],
     ).exit_code == 1
     expect (saved("p.png"), saved("m.png")) == files
+  })
+}
+
+test "two runs with the same outputs leave what one after the other would" with scenarios {
+  has_old_pair = each(false, true)
+  command = "view a.xyz --eye 0,0,50 --target 0,0,0 --height 1 -o p.png -m m.png"
+  with_tool(() => {
+    if has_old_pair { expect run_command("{command} --width 1").exit_code == 0 }
+    check_concurrent("{command} --width 2", "{command} --width 3")
   })
 }

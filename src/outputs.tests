@@ -51,3 +51,13 @@ test "a run that's slow to write its mask doesn't leave it beside a quicker run'
 
   expect Fs.files.get("picture") == Fs.files.get("mask")
 }
+
+test "whatever fails while several runs save, a picture is never beside another's mask" {
+  always(mask_is_right_or_empty, () => {
+    simulate(() => sim.with_crashes(() => {
+      _ = tasks.map(["a", "b", "c"], name => save_as(name, 1ms) catch _ {})
+    }))
+
+    Disk.restart(Sim.below(9))
+  })
+}
