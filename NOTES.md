@@ -47,5 +47,5 @@
   line of the names x, y and z are skipped. Any other line that isn't a point is an error, as are a line
   of over 256 KB and an input with no bytes.
 - An output only replaces a PNG file or an empty one, and can't be a pipe. A run that stops while it's
-  saving may leave the mask empty.
+  saving may leave the mask empty. Runs that save the same mask take turns, by a lock on it.
 - A picture's sides are at most 65,535 pixels, and coordinates and lengths in options at most a billion.

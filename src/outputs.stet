@@ -11,19 +11,26 @@ type TrialOver {}
 
 // Finds what would stop a save, so that it's reported before minutes are spent on a scan.
 pub fn check(picture: Path, mask: Path) {
-  if "{picture}" == "{mask}" or io.is_same_file(picture, mask) { fail Refusal.same_file }
+  if "{picture}" == "{mask}" or is_same_file(picture, mask) { fail Refusal.same_file }
   check_replaceable(picture)
   check_replaceable(mask)
+}
+
+// It holds the picture open, or another run could replace that and reuse its inode for the mask.
+fn is_same_file(picture: Path, mask: Path) -> Bool {
+  if io.stat(picture)?.kind != :file { return false }
+  file = io.open(picture)
+  io.stat(mask) is some(stat) and stat.is_same_file(file.stat())
 }
 
 // Only a PNG file or an empty one is replaced. That protects the inputs however they're named, and
 // also the scan that a slip such as `--out *.las` would take for the output.
 fn check_replaceable(path: Path) {
-  if io.stat(path) is some(stat) and stat.kind is :file and stat.size > 0 {
+  if io.stat(path) is some(stat) and stat.kind is :file {
     file = io.open(path)
     is_png =
       file.read_exact(0, png.signature.size) is some(start) and start[..] == png.signature[..]
-    if not is_png { fail Refusal.not_a_picture(file.name) }
+    if not is_png and file.size() > 0 { fail Refusal.not_a_picture(file.name) }
   }
 
   // A save that's abandoned changes nothing, but it does find a missing or read-only folder.
@@ -33,19 +40,35 @@ fn check_replaceable(path: Path) {
 // Two files can't be replaced at once. So the mask is emptied first, and if the run stops partway,
 // an empty mask shows that, where an old one would vouch for the wrong picture.
 pub fn save(picture: Path, mask: Path, write: fn(Output, take Writer) -> Writer fails io.Error) {
-  io.save(mask, [])
+  _turn = hold_empty(mask)
 
   // Two spellings of a new file's name can only be found to be the same once it exists.
-  if io.is_same_file(picture, mask) { fail Refusal.same_file }
+  if is_same_file(picture, mask) { fail Refusal.same_file }
   save_one(picture, (take out) => write(:picture, out))
   save_one(mask, (take out) => write(:mask, out))
 }
 
+// Empties the mask and locks it, so that runs take turns. A run only replaces the file that it has
+// locked, so one that was waiting for that file has to start again with the new one.
+fn hold_empty(mask: Path) -> io.File? {
+  if is_device(mask) { return none }
+  loop {
+    file = io.open_to_write(mask)
+    file.lock()
+    if io.stat(mask) is some(named) and named.is_same_file(file.stat()) {
+      if named.size == 0 { return file }
+      io.save(mask, [])
+    }
+  }
+}
+
 fn save_one(path: Path, write: fn(take Writer) -> Writer fails io.Error) {
   // A Writer can't write to /dev/null, which is the only device that `save_with` accepts.
-  if io.stat(path) is some(stat) and stat.kind is not :file {
+  if is_device(path) {
     return io.save_with(path, _ => {})
   }
 
   file_changes.save_by_writer(path, (edit out) => { out = write(out.take()) })
 }
+
+fn is_device(path: Path) -> Bool { io.stat(path) is some(stat) and stat.kind is not :file }

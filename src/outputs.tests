@@ -61,3 +61,10 @@ test "whatever fails while several runs save, a picture is never beside another'
     Disk.restart(Sim.below(9))
   })
 }
+
+test "a mask that another run empties during the check isn't taken for a scan" {
+  expect io.stat("mask")?.size == 3
+  Fs.files["mask"] = []
+  FileInfo.stat.answer_next(FileInfo.stat.calls[0].result else panic("the call returned"))
+  check_replaceable("mask")
+}
