@@ -4,7 +4,12 @@
 - **Is the gap limit in pixels or in metres?** It's taken to be pixels, so the same limit closes wider
   real gaps far from the eye than near it.
 - **Is the rim of a dot a measurement?** It's taken to be one, so the mask marks only closed pinholes.
-  With `--max-radius 0`, each unmarked pixel that isn't empty has a point of its own.
+  Close up, that matters: among the demo's trunks, at 20 million points, two in five of the unmarked
+  pixels that show something have no point of their own. With `--max-radius 0`, they all have one.
+- **Should a text scan have to end with a line break?** It needn't, since many files don't. So one that's
+  cut after the first digit of a z is drawn as if it were whole, even with `30.5` read as `3`, which falls
+  short of rule 7. Asking for the line break would catch that, but not a cut between lines. Likewise, a
+  text file that's still being written is read as far as it went when it was opened.
 - **Which formats do the scans come in?** The spec doesn't say. Uncompressed LAS and plain text are read.
 
 ## Rules that must always hold
@@ -24,7 +29,7 @@
 - A section is seen with `--from` on the left, and its dots shrink to half their size at the back. Its
   rows start at the lower of `--heights`, and there are as many as it takes to reach the higher.
 - A section includes both of its faces, and each of its pixels includes its left side and its bottom, all
-  to within a micrometre. So a point exactly at `--to` is just outside the picture.
+  to within a micrometre. So a point exactly at `--to`, or on the top row's top, is just outside.
 - A view keeps the horizon level. Straight up or down, north is at the top.
 - A gap is a patch of pixels, joined by sides or corners, each farther than every pixel on its rim. The
   rim is the other pixels that touch it. An empty pixel is farthest of all, and at equal depth the higher
@@ -37,12 +42,11 @@
 - Without `--heights`, a view's colors span the heights in the picture, apart from the top and bottom 1%.
 - The count `in view` includes points up to `--max-radius` pixels outside the frame. If it's 0, the
   picture is blank, and that's no error.
-- A LAS scale and offset are taken as decimals of up to nine places, so a point is the same with any
-  offset, and as text. If either has more places, its points may be off in the sixteenth digit.
+- A LAS scale and offset are taken as decimals, so a point is the same with any offset, and as text.
+  Beyond nine places or fifteen digits, a coordinate may be off in its last digit.
 - LAS points that are flagged as withheld are left out. Those classed as noise are drawn.
 - A LAS file has to hold just the points and the extended records that its header counts, apart from
-  padding that's shorter than a point. So two that are joined end to end are refused. Text has no count,
-  so a text scan that was cut short can't always be noticed.
+  padding that's shorter than a point. So two that are joined end to end are refused.
 - In text, blanks or commas separate the columns. Blank lines, lines that start with `#` or `//` and a
   line of the names x, y and z are skipped. Any other line that isn't a point is an error, as are a line
   of over 256 KB and an input with no bytes.

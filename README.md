@@ -86,25 +86,29 @@ and of two, the nearer comes first, or at the same depth the lower.
   the farthest pixel on that one's rim. It then takes that pixel's own depth and height.
 - **The mask is white for every pixel that filling changed, and black for every other,** in the rows that
   are handed to the PNG compressor (`render.add_mask_rows`).
-- **Nothing is saved** until both outputs have passed their check, and the reader has been called once for
-  each scan and hasn't failed (`main.draw`). Only that check and that save can write a file.
-- No LAS header can crash the code that parses it.
+- **Nothing is saved** until both outputs have passed their check, and the reader has run as many times
+  as there are scans, without failing (`main.draw`). Only that check and that save can write a file.
+- No LAS header can crash the code that parses it, or count points that run into its extended records or
+  stop a point short of them (`las.parse_header`).
 
 ## What's only tested
 
+- That the proved code is handed your own options, such as `--max-gap`, and each of your scans.
 - The steps between those proofs: that each block of points is given to a core, that every core is
   finished, that each band's hits reach that band and come back to be stamped, and that the PNG encoder
   asks for each band of the mask in turn. Whole runs are compared with a plain flood, and with each
   other in any order, format and number of cores.
-- The formulas for where a point lands and for how large its dot is. The proofs take those as given.
+- The formulas for which points are in view, where they land and how large their dots are. The proofs
+  take those as given. A section's landings are compared with exact ones.
 - Compressing the picture and the mask, and writing them as PNG. The files are compared with a plain
   encoder's, and read back by two decoders, one of which is zlib.
-- Reading LAS and text, colors and shading. The vector code for each is compared with a plain version.
-  The LAS files were all made by the tests, and none came from a real scanner.
+- Reading LAS and text, colors and shading. The vector code for each is compared with a plain version,
+  and LAS coordinates with the same decimals as text. The LAS files were all made by the tests, and
+  none came from a real scanner.
 - The counts that are printed.
 - That memory doesn't grow with the scan, and keeps to the bounds above.
-- That the reader notices a damaged scan, that the check of the outputs refuses a scan, and that no crash
-  or failing disk leaves a picture beside the wrong mask.
+- That the reader notices a damaged scan, that the check of the outputs refuses a scan, and that no crash,
+  failing disk or second run leaves a picture beside the wrong mask.
 - That a drawing ends, and doesn't panic.
 
 Indexes, arithmetic and the sizes of an image's bands are checked as the program runs, where they aren't
