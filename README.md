@@ -18,6 +18,8 @@ picture comes a mask, which is white where a pixel was filled in without a measu
 
 Name as many scans as you like, or `-` for standard input. Each is LAS 1.0 to 1.4, or text whose lines
 start with x, y and z. Decompress LAZ first, or pipe it in. Coordinates are in metres, with z up.
+Text needn't end with a line break, so a text scan that's cut short can go unnoticed: one that's cut
+between lines looks whole, and a last z of `30.5` that's cut to `3` is read as 3.
 
 | Option | Default | Meaning |
 |-|-|-|
