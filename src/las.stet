@@ -35,8 +35,13 @@ pub data Layout {
   x: Axis,
   y: Axis,
   z: Axis,
-  withheld_bit: u8,  // The bit of a record's byte 15 that marks it as deleted.
+  withheld_bit: u8,                       // The bit of a record's byte 15 that marks it as deleted.
+  class_shift: Int where 16 <= it <= 24,  // Where the class is, in the four bytes at `flags_at`.
+  class_mask: u8,
 }
+
+// These four bytes of a record hold both its withheld bit and its class, in any format.
+const flags_at = 13
 
 // An axis's scale and offset, in a unit such as the millimetre that makes both of them whole. Then
 // only the division rounds, so a point is the same numbers with any offset, and as text.
@@ -122,6 +127,8 @@ fn parse_layout(bytes: [u8], minor: Int) -> Layout {
     y: Axis.of(bytes.load_le64(139), bytes.load_le64(163)),
     z: Axis.of(bytes.load_le64(147), bytes.load_le64(171)),
     withheld_bit: if format >= 6 { 0x04 } else if minor > 0 { 0x80 } else { 0 },
+    class_shift: if format >= 6 { 24 } else { 16 },
+    class_mask: if format < 6 and minor > 0 { 0x1f } else { 0xff },
   }
 }
 
@@ -157,6 +164,8 @@ inline fn Axis.metres(self, stored: u32) -> F64 {
   (F64(i32.wrap(stored)) * @scale + @offset) / @units_per_metre
 }
 
+inline fn Layout.class_in(self, flags: u32) -> u8 { u8.wrap(flags >> @class_shift) & @class_mask }
+
 // Passes on the points of whole records, without those that are withheld.
 pub fn Layout.decode(self, records: [u8], use: fn(Points)) {
   require records.size % @record_size == 0
@@ -177,34 +186,37 @@ simd fn Layout.decode_groups(self, block: [u8], groups: Int, edit points: Points
   require 0 <= groups <= block_size / 8, block.size == 8 * groups * @record_size
 
   (size, x, y, z) = (@record_size, @x, @y, @z)
-  var flags = [u32(0); 8]
+  var all_flags = [u32(0); 8]
   for group in 0..groups {
     first = 8 * group
-    var xs = [u32(0); 8], ys = [u32(0); 8], zs = [u32(0); 8]
+    var xs = [u32(0); 8], ys = [u32(0); 8], zs = [u32(0); 8], flags = [u32(0); 8]
     for k in 0..8 {
       at = (first + k) * size
       xs[k] = block.load_le32(at)
       ys[k] = block.load_le32(at + 4)
       zs[k] = block.load_le32(at + 8)
-      flags[k] |= block.load_le32(at + 12)
+      flags[k] = block.load_le32(at + flags_at)
     }
 
     for k in 0..8 { points.xs[first + k] = x.metres(xs[k]) }
     for k in 0..8 { points.ys[first + k] = y.metres(ys[k]) }
     for k in 0..8 { points.zs[first + k] = z.metres(zs[k]) }
+    for k in 0..8 { points.classes[first + k] = @class_in(flags[k]) }
+    for k in 0..8 { all_flags[k] |= flags[k] }
   }
 
   points.count = 8 * groups
   var any_flags: u32 = 0
-  for k in 0..8 { any_flags |= flags[k] }
-  ((any_flags >> 24) & @withheld_bit) == 0
+  for k in 0..8 { any_flags |= all_flags[k] }
+  ((any_flags >> 16) & @withheld_bit) == 0
 }
 
 fn Layout.decode_each(self, block: [u8], edit points: Points) {
   points.count = 0
   for at in 0..block.size by @record_size {
-    record = block[at..at + 16]
+    record = block[at..at + flags_at + 4]
     if (record[15] & @withheld_bit) != 0 { continue }
+    points.classes[points.count] = @class_in(record.load_le32(flags_at))
     points.push(
       vec3(
         @x.metres(record.load_le32(0)),

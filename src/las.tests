@@ -91,6 +91,26 @@ test "a withheld point is left out wherever it is in a block" {
     .map(p => vec3(F64(p.x) / 4.0 + 1000.0, F64(p.y) / 4.0 + 2000.0, F64(p.z) / 4.0))
 }
 
+fn classes_in(file: [u8]) -> List<u8> {
+  header = parse_header(file)
+  var found = List<u8>()
+  header.layout.decode(file[header.points_at..], points => {
+    found.extend(points.classes[..points.count])
+  })
+
+  found
+}
+
+test "each point keeps its class, in whole groups or not" (bytes: List<(u8, u8)>) {
+  records =
+    bytes.map(((flags, byte_16)) => Record { x: 0, y: 0, z: 0, flags, byte_16 }).repeat(each(1, 8))
+  expect classes_in(las_file(records, 0)) == records.map(p => p.flags)
+  expect classes_in(las_file(records, each(1, 4)))
+    == records.filter(p => p.flags < 0x80).map(p => p.flags % 32)
+  expect classes_in(las_file(records, 4, 6, 30))
+    == records.filter(p => (p.flags & 0x04) == 0).map(p => p.byte_16)
+}
+
 fn problem_with(at: Int, bytes: [u8]) -> Problem? {
   var file = las_file([Record { x: 1, y: 2, z: 3 }], 4, 6, 30)
   file[at..at + bytes.size].copy_from(bytes)

@@ -1,6 +1,7 @@
 // Makes LAS files for tests, from the standard's tables.
 
-pub data Record { x: i32, y: i32, z: i32, flags: u8 = 0 }
+// `flags` is byte 15, which also holds the class before format 6. From then on, byte 16 does.
+pub data Record { x: i32, y: i32, z: i32, flags: u8 = 0, byte_16: u8 = 0xff }
 
 // The scale is a quarter of a metre, and the offset is (1000, 2000, 0). A variable-length record
 // comes before the points.
@@ -35,8 +36,8 @@ pub fn las_file(
 
   for record in records {
     for number in [record.x, record.y, record.z] { file.put_le32(u32.wrap(number)) }
-    file.extend([0xff, 0xff, 0xff, record.flags])
-    file.grow_by(Int(record_size) - 16, 0xff)
+    file.extend([0xff, 0xff, 0xff, record.flags, record.byte_16])
+    file.grow_by(Int(record_size) - 17, 0xff)
   }
 
   file

@@ -10,11 +10,12 @@ pub const block_size = 256
 pub type Count = Int where 0 <= it <= block_size
 
 // Each axis has an array of its own, so that a loop can work on several points at once. What's
-// beyond `count` means nothing.
+// beyond `count` means nothing. The `classes` are those of LAS, where 0 is never classified.
 pub data Points {
   xs: [F64; block_size] = [0.0; block_size],
   ys: [F64; block_size] = [0.0; block_size],
   zs: [F64; block_size] = [0.0; block_size],
+  classes: [u8; block_size] = [0; block_size],
   count: Count = 0,
 }
 
