@@ -2,7 +2,7 @@
 import vectors { vec3 }
 import ./depth_buffer { GroupStart, Landing, Landings, is_set }
 import ./image { Frame, Side }
-import ./points { Points, Position, block_size }
+import ./points { Points, Position, block_size, slack }
 import ./sample { Sample }
 
 pub type Radius = Int where 0 <= it <= 255
@@ -12,11 +12,6 @@ pub type Radius = Int where 0 <= it <= 255
 pub data Dots { diameter: F64 where it >= 0.0, max_radius: Radius }
 
 pub type Thickness = F64 where 0.0 < it <= 1e9, "has to be above 0, and at most a billion"
-
-// Scans and options are in decimals, which put many points exactly on a section's faces and on the
-// lines between its pixels. This many metres is more than rounding moves them, and less than any
-// scanner can measure.
-const slack = 1e-6
 
 type Lens = perspective | slab(thickness: Thickness)
 

@@ -4,6 +4,11 @@ import vectors { Vec3, vec3 }
 // A double, since survey coordinates run to millions of metres and are measured to a millimetre.
 pub type Position = Vec3<F64>
 
+// Scans and options are in decimals, which put many points exactly on a section's faces, and on the
+// lines between pixels, cells and layers. This many metres is more than rounding moves them, and
+// less than any scanner can measure.
+pub const slack = 1e-6
+
 // A block stays in the fastest cache from the time that it's decoded until it has been projected.
 pub const block_size = 256
 

@@ -1,0 +1,50 @@
+// The ground's elevation, in square cells.
+import ./points { slack }
+
+pub const max_cells = 100_000_000
+
+pub type Span = Int where 1 <= it <= max_cells
+
+// Where a grid's cells are. They're numbered row by row from the northwest, as they're printed.
+pub data Lattice { west: F64, south: F64, cell_size: F64, columns: Span, rows: Span }
+  where cell_size > 0.0 and columns * rows <= max_cells
+
+// A cell whose ground is unknown holds NaN.
+pub data Grid { lattice: Lattice, elevations: List<F64> } where elevations.size == lattice.size()
+
+// Returns none if that's too many cells.
+pub fn Lattice.new(west: F64, south: F64, cell_size: F64, columns: F64, rows: F64) -> Lattice? {
+  require cell_size > 0.0
+
+  (across, up) = (try columns.to_int(1, max_cells), try rows.to_int(1, max_cells))
+  if across * up > max_cells { return none }
+  Lattice { west, south, cell_size, columns: across, rows: up }
+}
+
+// How many cells it takes to reach that far.
+pub fn cells_to_reach(length: F64, cell_size: F64) -> F64 {
+  max(((length - slack_for(cell_size)) / cell_size).ceil(), 1.0)
+}
+
+// However small a cell is, it holds its own center.
+inline fn slack_for(cell_size: F64) -> F64 { min(slack, cell_size / 4.0) }
+
+pub inline fn Lattice.size(self) -> Int { @columns * @rows }
+
+// The number of the cell that holds a place, if one does.
+pub inline fn Lattice.cell_at(self, x: F64, y: F64) -> Int? {
+  (column, row) = try @locate(x, y)
+  @number(column, row)
+}
+
+// Its column and its row, counting from the southwest. A cell includes its west and south sides.
+inline fn Lattice.locate(self, x: F64, y: F64) -> (Int, Int)? {
+  margin = slack_for(@cell_size)
+  (across, up) = ((x - @west + margin) / @cell_size, (y - @south + margin) / @cell_size)
+  if not (0.0 <= across < F64(@columns) and 0.0 <= up < F64(@rows)) { return none }
+  (across.to_int_clamped(0, max_cells), up.to_int_clamped(0, max_cells))
+}
+
+inline fn Lattice.number(self, column: Int, row: Int) -> Int {
+  (@rows - 1 - row) * @columns + column
+}
