@@ -13,7 +13,12 @@ pub fn write<E>(ground: Grid, add: fn([u8]) fails E) {
   text.add("cellsize {plain(lattice.cell_size)}\nNODATA_value {usual_no_data}\n")
   for row in ground.elevations.chunks(lattice.columns) {
     for column, elevation in row {
-      if elevation.is_nan() { text.add_int(usual_no_data) } else { text.add(fixed(elevation)) }
+      if elevation == grid.unknown {
+        text.add_int(usual_no_data)
+      } else {
+        text.add(fixed(elevation))
+      }
+
       text.push(if column + 1 < row.size { ' ' } else { '\n' })
       if text.size >= piece_bytes {
         add(text)

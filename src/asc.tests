@@ -8,7 +8,7 @@ fn written(ground: Grid) -> Text {
 
 test "the header has plain decimals, and the cells have three places" {
   lattice = Lattice { west: -0.0, south: -9_650_000.25, cell_size: 1e-7, columns: 3, rows: 2 }
-  expect written(Grid { lattice, elevations: [1.0, F64.nan(), -2.34567, -0.0004, -0.0, 1e21] })
+  expect written(Grid { lattice, elevations: [1.0, grid.unknown, -2.34567, -0.0004, -0.0, 1e21] })
     == """
       ncols 3
       nrows 2

@@ -9,7 +9,9 @@ pub type Span = Int where 1 <= it <= max_cells
 pub data Lattice { west: F64, south: F64, cell_size: F64, columns: Span, rows: Span }
   where cell_size > 0.0 and columns * rows <= max_cells
 
-// A cell whose ground is unknown holds NaN.
+// What a cell holds if its ground is unknown. It's above every point, since those are finite.
+pub const unknown = F64.infinity()
+
 pub data Grid { lattice: Lattice, elevations: List<F64> } where elevations.size == lattice.size()
 
 // Returns none if that's too many cells.

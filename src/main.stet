@@ -4,11 +4,13 @@ import cores
 import file_changes { Writer }
 import io
 import system
+import ./asc
 import ./camera { Camera }
 import ./depth_buffer { Buffer }
 import ./extent { Extent }
 import ./las
-import ./options { Command, Drawing, Scans }
+import ./lowest { Batch, Floor, Levels }
+import ./options { Area, Command, Drawing, Scans }
 import ./outputs
 import ./points { Points }
 import ./render { Exposure, Style }
@@ -51,10 +53,28 @@ fn run(command: Command) {
       for part in fold_scans(scans, Extent.new, Extent.add_points) { extent.add(part) }
       Console.print(extent.report())
     }
+    :ground(scans, area) => print_grid(scans, area)
     :view(scans, view, drawing) => draw(scans, view.camera(drawing), view.style(drawing), drawing)
     :section(scans, section, drawing) =>
       draw(scans, section.camera(drawing), section.style(drawing), drawing)
   }
+}
+
+fn print_grid(scans: Scans, area: Area) {
+  lattice = area.lattice() else fail Failure {
+    exit_code: bad_usage,
+    message: "the grid would have over 100 million cells, so raise --cell or bring --to closer",
+  }
+
+  cores.use_huge_pages()
+  made = with Floor = Levels.new(lattice) {
+    lowest.finish(
+      fold_scans(scans, () => Batch.new(lattice), (edit batch, points) => batch.add(points)),
+      lattice,
+    )
+  }
+
+  io.with_stdout(add => asc.write(made, add))
 }
 
 fn draw(scans: Scans, view: Camera, style: Style, drawing: Drawing) {

@@ -481,3 +481,71 @@ test "two runs with the same outputs leave what one after the other would" with 
     check_concurrent("{command} --width 2", "{command} --width 3")
   })
 }
+
+fn grid_text(columns: Int, rows: [Str], cell: Str = "1", corner: (Str, Str) = ("0", "0")) -> Text {
+  "ncols {columns}\nnrows {rows.size}\nxllcorner {corner.0}\nyllcorner {corner.1}\n"
+    + "cellsize {cell}\nNODATA_value -9999\n{rows.join("\n")}\n"
+}
+
+// The tests below write a scan on one line, with a semicolon after each point.
+fn write_scan(path: Str, points: Str) { write_file(path, points.replace(";", "\n")) }
+
+test "a grid has the lowest point in each cell, with the north first" with scenarios {
+  with_tool(() => {
+    write_scan(
+      "scan.txt",
+      "0.5 0.5 100.2; 0.6 0.4 131; 0.2 0.7 100.05; 1 0 100.4; 2.5 0.5 100.75; 0.5 1 101;"
+        + "2.9 1.9 101.5; 3 0.5 90; 0.5 2 90; -0.1 0.5 90;",
+    )
+    expect run_command("ground scan.txt --from 0,0 --to 3,2") == CommandResult {
+      stdout: grid_text(3, ["101.000 -9999 101.500", "100.050 100.400 100.750"]),
+    }
+  })
+}
+
+test "a grid in survey coordinates has as many cells as it takes" with scenarios {
+  input = "712000.48 9650000.09 3.1236\n712000.35 9650000 2.5\n712000.5 9650000.05 -7\n"
+    + "712000.25 9650000.1 -7\n"
+  area = "--from 712000.1,9650000 --to 712000.45,9650000.1 --cell 0.10"
+  with_tool(() => {
+    write_scan("a.txt", "712000.1 9650000 -1.25; 712000.3 9650000.05 2; 712000.4 9650000.05 3.5;")
+    expect run_command("ground a.txt - {area}", input: input) == CommandResult {
+      stdout: grid_text(4, ["-1.250 -9999 2.000 3.124"], "0.1", ("712000.1", "9650000")),
+    }
+  })
+}
+
+test "one ground point in the grid, in any scan, makes the others not count" with scenarios {
+  // The plant is in the first cell, over the noise, and the ground point is in the third.
+  records = [(0, 8, 5), (0, 0, 7), (4, 0, 18), (8, 12, 2)].map(((x, z, class)) => Record {
+    x: i32(x),
+    y: 0,
+    z: i32(z),
+    flags: u8(class),
+  })
+
+  command = "ground {each("a.las b.txt", "b.txt a.las")} --from 1000,2000"
+  with_tool(() => {
+    write_file("a.las", las_file(records))
+    write_file("b.txt", "1001.5 2000.5 1")
+    expect run_command("{command} --to 1002,2001").stdout.ends_with("\n2.000 1.000\n")
+    expect run_command("{command} --to 1003,2001").stdout.ends_with("\n-9999 -9999 3.000\n")
+  })
+}
+
+test "a grid that can't be made prints nothing" with scenarios {
+  with_tool(() => {
+    for bad in ["--to 0,1", "--to 1,0", "--to -1,-1", "--cell 0", "--cell -1", "--cell 1e-320"] {
+      result = run_command("ground a.xyz --from 0,0 --to 1,1 {bad}")
+      expect result.exit_code == 2 and result.stdout == ""
+      expect result.stderr.contains(bad.cut(' ').0)
+    }
+
+    expect run_command("ground a.xyz --from 0,0 --to 10000,10000.01") == refusal(
+      2,
+      "the grid would have over 100 million cells, so raise --cell or bring --to closer",
+    )
+    expect run_command("ground a.xyz - --from 0,0 --to 1,1", input: "1 2")
+      == refusal(1, "-: line 1 doesn't start with x, y and z")
+  })
+}

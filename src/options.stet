@@ -3,6 +3,7 @@ import cli
 import vectors { vec3 }
 import ./camera { Camera, Dots, Radius, Thickness }
 import ./fills { Gap, Limits }
+import ./grid { Lattice }
 import ./image { Frame, Side }
 import ./points { Position }
 import ./render { Style }
@@ -12,8 +13,15 @@ import ./xyz
 // Draws laser scans of forest. A SCAN is a LAS file or lines of x y z, and - is standard input.
 pub type Command =
   | info(scans: Scans)                       // count the points, and print their bounds
+  | ground(scans: Scans, Area)               // print a grid of the ground's elevation
   | view(scans: Scans, View, Drawing)        // draw what an eye would see
   | section(scans: Scans, Section, Drawing)  // draw a thin upright slice, to scale
+
+pub data Area {
+  from: Spot,          // the grid's southwest corner
+  to: Spot,            // the northeast corner that it has to reach
+  cell: Length = 1.0,  // the side of a cell
+} where from.x < to.x and from.y < to.y, "--to has to be northeast of --from"
 
 pub data View {
   eye: Place,           // where to look from
@@ -42,6 +50,10 @@ pub data Drawing {
 }
 
 pub Command is cli.Cli
+
+Area is cli.Cli {
+  from as "--from X,Y", to as "--to X,Y", cell as "--cell METRES"
+}
 
 View is cli.Cli {
   eye as "--eye X,Y,Z",
@@ -75,6 +87,7 @@ const max_number = 1e9
 pub type Scans = List<cli.FileOrDash> where it.size > 0
 type Degrees = F64 where 0.0 < it < 180.0, "has to be between 0 and 180"
 type Amount = F64 where 0.0 <= it <= max_number, "has to be from 0 to a billion"
+type Length = F64 where 0.0 < it <= max_number, "has to be above 0, and at most a billion"
 
 type Place { position: Position }
 type Spot { x: F64, y: F64 }
@@ -123,6 +136,13 @@ fn parse_numbers(text: Str) -> List<F64>? {
   var numbers = List<F64>()
   for word in text.split(',') { numbers.push(try xyz.parse_number(word.trim())) }
   if numbers.all(number => number.abs() <= max_number) { numbers } else { none }
+}
+
+// Returns none if that's too many cells.
+pub fn Area.lattice(self) -> Lattice? {
+  columns = grid.cells_to_reach(@to.x - @from.x, @cell)
+  rows = grid.cells_to_reach(@to.y - @from.y, @cell)
+  Lattice.new(@from.x, @from.y, @cell, columns, rows)
 }
 
 pub fn View.camera(self, drawing: Drawing) -> Camera {
