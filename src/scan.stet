@@ -17,7 +17,7 @@ pub table Problem | message: LogLine {
   long_line       | "it isn't a scan, since it has a line of over 256 KB"
 }
 
-const byte_order_mark: [u8; 3] = [0xef, 0xbb, 0xbf]
+pub const byte_order_mark: [u8; 3] = [0xef, 0xbb, 0xbf]
 
 // If `can_seek`, the cores read their own pieces of the file, and the reader only steps over them.
 type Source { reader: io.Reader, can_seek: Bool, rest: Rest }
