@@ -2,7 +2,7 @@
 import vectors { vec3 }
 import ./depth_buffer { GroupStart, Landing, Landings, is_set }
 import ./image { Frame, Side }
-import ./points { Points, Position, block_size, slack }
+import ./points { Point, Points, Position, block_size, slack }
 import ./sample { Sample }
 
 pub type Radius = Int where 0 <= it <= 255
@@ -91,8 +91,9 @@ pub inline fn Camera.buffer_width(self) -> Size { @frame.width + 2 * @dots.max_r
 pub fn Camera.buffer_height(self) -> Size { @frame.height + 2 * @dots.max_radius }
 
 // Where a point lands, if it's in view. The vector code is proved to agree with this.
-pub spec fn Camera.landing(self, position: Position) -> Landing? {
+pub spec fn Camera.landing(self, point: Point) -> Landing? {
   opaque
+  position = point.position
   (depth, column, row) = (@depth_of(position), @column_of(position), @row_of(position))
   if not @is_in_view(depth, column, row) { return none }
   Landing.of(
@@ -100,7 +101,7 @@ pub spec fn Camera.landing(self, position: Position) -> Landing? {
     whole_pixels(column),
     whole_pixels(row),
     depth_bits(depth),
-    F32(position.z).ordered_bits(),
+    point.height.ordered_bits(),
   )
 }
 
@@ -136,13 +137,13 @@ spec fn Camera.is_in_view(self, depth: F64, column: F64, row: F64) -> Bool {
 
 // Whether one of the points lands there.
 pub spec fn Camera.sees(self, points: Points, landing: Landing) -> Bool {
-  any i in 0..points.count { @landing(points.at(i)) == landing }
+  any i in 0..points.count { @landing(points.point(i)) == landing }
 }
 
 // Whether point `i` is marked just if it's in view, and then has its landing, inside the buffer.
 pub spec fn Camera.has_projected(self, points: Points, landings: Landings, i: Int) -> Bool {
   0 <= i < block_size
-    and landings.at(@buffer_width(), i) == @landing(points.at(i))
+    and landings.at(@buffer_width(), i) == @landing(points.point(i))
     and if is_set(landings.marks, i) {
       landings.columns[i] < @buffer_width() and landings.rows[i] < @buffer_height()
     }
@@ -168,7 +169,7 @@ pub simd fn Camera.mark_slab(self, points: Points, edit landings: Landings) -> B
       if is_set(landings.marks, i) {
         i < points.count
       } else {
-        i >= points.count or @landing(points.at(i)) is none
+        i >= points.count or @landing(points.point(i)) is none
       }
     }
   }
@@ -177,7 +178,7 @@ pub simd fn Camera.mark_slab(self, points: Points, edit landings: Landings) -> B
   (origin, forward) = (@origin, @forward)
   for group in 0..block_size / 8 {
     invariant every i in 0..8 * group {
-      is_set(landings.marks, i) or @landing(points.at(i)) is none
+      is_set(landings.marks, i) or @landing(points.point(i)) is none
     }
 
     first = 8 * group
@@ -267,8 +268,14 @@ pub inline fn Camera.project_group(
   for k in 0..16 { landings.columns[first + k] = whole_pixels(across[k]) }
   for k in 0..16 { landings.rows[first + k] = whole_pixels(below[k]) }
   for k in 0..16 { landings.depths[first + k] = depth_bits(depths[k]) }
-  for k in 0..16 {
-    landings.heights[first + k] = F32(points.zs[first + k]).ordered_bits()
+  if points.has_heights {
+    for k in 0..16 {
+      landings.heights[first + k] = points.heights[first + k].ordered_bits()
+    }
+  } else {
+    for k in 0..16 {
+      landings.heights[first + k] = F32(points.zs[first + k]).ordered_bits()
+    }
   }
 
   prove every i in first..first + 16 { @has_projected(points, landings, i) } by {

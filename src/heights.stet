@@ -11,12 +11,13 @@ import ./shading { Heights }
 const halves = 1 << 16
 const max_parts = 8
 
-// The range of the heights that are in view, or none if nothing is. It leaves out a hundredth of
-// the pixels at each end, so that a bird or a stray echo doesn't use up the ramp.
+// The range of the heights that are in view, or none if there are none. It leaves out a hundredth
+// of the pixels at each end, so that a bird or a stray echo doesn't use up the ramp.
 pub fn visible(image: Image) -> Heights? {
-  // Only an empty pixel's top half is 0, since no height is NaN.
+  // Empty pixels and gray ones each have a top half to themselves, since no height is NaN.
   var tops = histogram(image, halves, count_tops)
-  tops[0] = 0
+  tops[top_half(sample.empty)] = 0
+  tops[top_half(sample.of(0.0, sample.no_height))] = 0
   total = tops.sum(count => Int(count))
   if total == 0 { return none }
 

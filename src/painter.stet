@@ -6,7 +6,7 @@ import masks
 import ./camera { Camera }
 import ./image { Image }
 import ./sample { Sample }
-import ./shading { Heights, background, half_edge, min_light, ramp }
+import ./shading { Heights, background, gray, half_edge, min_light, ramp }
 
 const lanes = 16
 
@@ -162,21 +162,23 @@ simd fn estimate(
     add_edges(edit edges, own, far_above[x..], far_below[x..], 6.0, settings)
 
     var light = [F32(0); lanes], mix = [F32(0); lanes], step = [u32(0); lanes]
+    var heights = [F32(0); lanes]
     for k in 0..lanes {
       light[k] = F32(min_light) + F32(1.0 - min_light) / (1.0 + settings.half_strength * edges[k])
     }
 
     for k in 0..lanes {
-      above_low = sample.height(samples[first + k]) - settings.low - settings.low_rest
+      heights[k] = sample.height(samples[first + k])
+      above_low = heights[k] - settings.low - settings.low_rest
       place = at_least_zero(above_low * settings.colors_per_metre)
       step[k] = u32(place.to_int_clamped(0, 7))
       mix[k] = (if place < 8.0 { place } else { 8.0 }) - F32(i32.wrap(step[k]))
     }
 
     var colors = [u32(0); lanes], margin = [F32(0); lanes]
-    add_channel(edit colors, edit margin, 0, own, step, mix, light)
-    add_channel(edit colors, edit margin, 1, own, step, mix, light)
-    add_channel(edit colors, edit margin, 2, own, step, mix, light)
+    add_channel(edit colors, edit margin, 0, own, heights, step, mix, light)
+    add_channel(edit colors, edit margin, 1, own, heights, step, mix, light)
+    add_channel(edit colors, edit margin, 2, own, heights, step, mix, light)
     doubts[group] = masks.bitmask_x16(k => margin[k] > 0.5 - doubt)
 
     edit out = pixels[3 * first..3 * first + 3 * lanes + 1]
@@ -227,13 +229,15 @@ inline fn add_channel(
   edit margin: [F32; lanes],
   channel: Int,
   depths: [F32],
+  heights: [F32; lanes],
   step: [u32; lanes],
   mix: [F32; lanes],
   light: [F32; lanes],
 ) {
   (start, rise, empty) = (starts[channel], rises[channel], F32(background[channel]))
   for k in 0..lanes {
-    color = start[step[k] & 7] + rise[step[k] & 7] * mix[k]
+    on_ramp = start[step[k] & 7] + rise[step[k] & 7] * mix[k]
+    color = if heights[k].is_nan() { F32(gray[channel]) } else { on_ramp }
     lit = (if depths[k] == sky { empty } else { color }) * light[k]
     rounded = i32((lit + 0.5).to_int_clamped(0, 255))
     moved = (lit - F32(rounded)).abs()
@@ -242,7 +246,7 @@ inline fn add_channel(
   }
 }
 
-// An empty pixel's height is NaN, which this makes 0.
+// An empty or gray pixel's height is NaN, which this makes 0.
 inline fn at_least_zero(number: F32) -> F32 {
   if number > 0.0 { number } else { 0.0 }
 }

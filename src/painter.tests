@@ -4,13 +4,15 @@ import ./camera { Dots }
 import ./image { Frame }
 import ./images { banded }
 
-// Sky, a rough surface and scattered points, at a scale that may be far from the usual one.
+// Sky, a rough surface and scattered points, some of them gray, at a scale that may be far from the
+// usual one.
 fn scene(frame: Frame, scale: F64, heights: Heights, edit rng: random.Rng) -> Image {
   samples = List<Sample>.filled_by(frame.width * frame.height, _ => {
     height = F32(heights.low + (heights.high - heights.low) * (1.2 * rng.float() - 0.1))
     match rng.below(8) {
       0 => sample.empty
       1 => sample.of(F32(scale * 9.0 * rng.float()), height)
+      2 => sample.of(F32(scale * (1.0 + 0.1 * rng.float())), sample.no_height)
       else => sample.of(F32(scale * (1.0 + 0.1 * rng.float())), height)
     }
   })

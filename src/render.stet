@@ -23,14 +23,14 @@ pub data Style { limits: Limits, heights: Heights?, shade: F64 }
 // `held` points are in a section's slab, and are waiting to be drawn as one block.
 pub type Exposure {
   camera: Camera,
-  held: Points = Points {},
+  held: Points = Points { has_heights: true },
   landings: Landings = Landings {},
   sieve: Sieve?,
   bins: Bins,
   point_count: Int = 0,
   hit_count: Int = 0,
 }
-  claim @bins.width == @camera.buffer_width()
+  claim @bins.width == @camera.buffer_width(), @held.has_heights
   claim if @sieve is some(filter) { filter.fits(@camera) }
 
 // A picture that only has to be colored, which is done as it's saved.
@@ -75,14 +75,16 @@ pub fn Exposure.add(edit self, points: Points) {
 
 // Adds the marked points to `held`.
 inline fn hold(edit held: Points, points: Points, landings: Landings, camera: ProofOnly<Camera>) {
+  proved require held.has_heights
   proved require every i in 0..block_size {
     if is_set(landings.marks, i) {
       i < points.count
     } else {
-      i >= points.count or camera.landing(points.at(i)) is none
+      i >= points.count or camera.landing(points.point(i)) is none
     }
   }
 
+  claim held.has_heights
   claim every landing: Landing {
     camera.sees(held, landing) == (camera.sees(old held, landing) or camera.sees(points, landing))
   }
@@ -96,11 +98,11 @@ inline fn hold(edit held: Points, points: Points, landings: Landings, camera: Pr
     invariant every landing: Landing {
       camera.sees(held, landing)
         == (camera.sees(old held, landing) or any k in 0..points.count {
-          not cursor.has(landings.marks, k) and camera.landing(points.at(k)) == landing
+          not cursor.has(landings.marks, k) and camera.landing(points.point(k)) == landing
         })
     }
 
-    held.push(points.at(i))
+    held.push_point(points.point(i))
   }
 }
 

@@ -1,6 +1,5 @@
 import random
 import vectors { vec3 }
-import ./blocks { block_of }
 import ./camera { Dots }
 import ./points { block_size }
 import ./sample { Sample }
@@ -13,21 +12,23 @@ test "blocks of any size leave the nearest point in each cell" (seed: u64) {
   var expected = List<Sample>.filled(2 * band_rows * 4, sample.empty)
   with Buffer = depth_buffer.new(4, 40) {
     for _ in 0..24 {
-      var positions = List<points.Position>()
+      var block = Points { has_heights: rng.below(2) == 0 }
       (count, spread) =
         ([block_size, rng.below(block_size)][rng.below(2)], [12, 70, 90][rng.below(3)])
       for _ in 0..count {
         (column, row) = (rng.below(5), rng.below(41))
         (depth, height) = (F64(rng.below(spread) - 1), 39.75 - F64(row) - F64(rng.below(2)) / 2.0)
-        positions.push(vec3(F64(column) + 0.5, depth, height))
+        block.heights[block.count] = [F32(-1.0), 2.0, sample.no_height][rng.below(3)]
+        shown = if block.has_heights { block.heights[block.count] } else { F32(height) }
+        block.push(vec3(F64(column) + 0.5, depth, height))
         if column < 4 and row < 40 and 0.0 <= depth <= 8.0 {
           edit cell = expected[4 * row + column]
-          cell = min(cell, sample.of(F32(depth), F32(height)))
+          cell = min(cell, sample.of(F32(depth), shown))
           in_view += 1
         }
       }
 
-      exposure.add(block_of(positions))
+      exposure.add(block)
     }
 
     expect exposure.finish().1 == in_view

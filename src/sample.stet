@@ -9,6 +9,10 @@ pub type Sample = Int where 0 <= it <= empty
 // No point. Its depth is infinite, so every point is in front of it.
 pub const empty = 0x7f80_0000 << 32
 
+// Stands for the height of a point whose ground is unknown. Its bits are ordered after any
+// number's.
+pub const no_height = F32.nan()
+
 // `depth` has to be finite, and not negative.
 pub inline fn of(depth: F32, height: F32) -> Sample { of_bits(depth.bits(), height.ordered_bits()) }
 

@@ -14,3 +14,8 @@ test "the farthest point is still in front of nothing" {
   expect of(F32.max_value(), F32.infinity()) < empty
   expect depth(empty) == F32.infinity()
 }
+
+test "a point with no height counts as higher than any other, but no farther" {
+  expect of(1.0, F32.infinity()) < of(1.0, no_height) < of(1.0000001, -F32.infinity())
+  expect height(of(1.0, no_height)).is_nan()
+}

@@ -10,6 +10,9 @@ type Color = [F64; 3]
 
 pub const background: Color = [16.0, 20.0, 32.0]
 
+// The color of a point that has no height.
+pub const gray: Color = [128.0, 128.0, 128.0]
+
 // From bare earth, through shrubs and mid-story, to the canopy and the crowns that rise above it.
 pub const ramp: [Color; 9] = [
   [164.0, 120.0, 88.0],
@@ -69,6 +72,7 @@ pub fn shade(
 
 inline fn color_of(seen: Sample, heights: Heights) -> Color {
   if seen == sample.empty { return background }
+  if sample.height(seen).is_nan() { return gray }
   span = heights.high - heights.low
   share = if span > 0.0 { (F64(sample.height(seen)) - heights.low) / span } else { 0.5 }
   place = share.clamp(0.0, 1.0) * F64(ramp.size - 1)

@@ -49,3 +49,10 @@ test "a stray point doesn't stretch the ramp" {
   heights = List.filled_by(200, i => (F32(1.0), if i == 7 { F32(900.0) } else { F32(i % 4 - 1) }))
   expect visible(row_of(heights)) == Heights { low: -1.0, high: 2.0 }
 }
+
+test "a point with no height is gray, is shaded as usual and has no part in the range" {
+  unknown = row_of([(1.0, sample.no_height), (30.0, sample.no_height)])
+  expect painted(unknown) == [[128, 128, 128], [94, 94, 94]]
+  expect visible(unknown) is none
+  expect visible(row_of([(1.0, 2.0), (1.0, sample.no_height)])) == Heights { low: 2.0, high: 2.0 }
+}
