@@ -1,5 +1,5 @@
 // The ground's elevation, in square cells.
-import ./points { slack }
+import ./points { Position, slack }
 
 pub const max_cells = 100_000_000
 
@@ -49,4 +49,41 @@ inline fn Lattice.locate(self, x: F64, y: F64) -> (Int, Int)? {
 
 inline fn Lattice.number(self, column: Int, row: Int) -> Int {
   (@rows - 1 - row) * @columns + column
+}
+
+// How far a point is above the ground, or none if its ground is unknown. That's interpolated
+// between the center of its own cell and those of the three nearest others.
+pub inline fn Grid.height_of(self, position: Position) -> F64? {
+  (column, row) = try @lattice.locate(position.x, position.y)
+  own = @elevations[@lattice.number(column, row)]
+  if own == unknown { return none }
+
+  (next_column, across) = toward((position.x - @lattice.west) / @lattice.cell_size, column)
+  (next_row, up) = toward((position.y - @lattice.south) / @lattice.cell_size, row)
+  var mean = Mean {}
+  mean.add(own, (1.0 - across) * (1.0 - up))
+  mean.add(@at(next_column, row), across * (1.0 - up))
+  mean.add(@at(column, next_row), (1.0 - across) * up)
+  mean.add(@at(next_column, next_row), across * up)
+  position.z - mean.total / mean.weight
+}
+
+// For a place in a column or a row, returns the next nearest one, and the weight that it gets.
+inline fn toward(place: F64, own: Int) -> (Int, F64) {
+  offset = place - (F64(own) + 0.5)
+  (if offset < 0.0 { own - 1 } else { own + 1 }, offset.abs())
+}
+
+inline fn Grid.at(self, column: Int, row: Int) -> F64 {
+  is_inside = 0 <= column < @lattice.columns and 0 <= row < @lattice.rows
+  if is_inside { @elevations[@lattice.number(column, row)] } else { unknown }
+}
+
+// A weighted mean of the elevations that are known.
+type Mean { total: F64 = 0.0, weight: F64 = 0.0 }
+
+inline fn Mean.add(edit self, elevation: F64, weight: F64) {
+  if elevation == unknown { return }
+  @total += weight * elevation
+  @weight += weight
 }

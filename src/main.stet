@@ -8,6 +8,8 @@ import ./asc
 import ./camera { Camera }
 import ./depth_buffer { Buffer }
 import ./extent { Extent }
+import ./grid { Grid }
+import ./ground { Ground }
 import ./las
 import ./lowest { Batch, Floor, Levels }
 import ./options { Area, Command, Drawing, Scans }
@@ -19,7 +21,7 @@ import ./xyz
 
 type Failure { exit_code: u8, message: Text }
 
-const bad_scan: u8 = 1
+const bad_input: u8 = 1
 const bad_usage: u8 = 2
 const not_saved: u8 = 3
 
@@ -87,13 +89,28 @@ fn draw(scans: Scans, view: Camera, style: Style, drawing: Drawing) {
   }
 
   outputs.check(drawing.out.path(), drawing.mask.path())
+  terrain: Ground? = if drawing.ground is some(file) {
+    Ground { grid: read_grid(file) }
+  } else {
+    none
+  }
 
   // Points land all over the buffer, so with small pages most would miss the TLB.
   cores.use_huge_pages()
   bands = depth_buffer.new(view.buffer_width(), view.buffer_height())
   developed = with Buffer = take bands {
-    exposures =
-      fold_scans(scans, () => Exposure.new(view), (edit exposure, points) => exposure.add(points))
+    exposures = fold_scans(
+      scans,
+      () => Exposure.new(view),
+      (edit exposure, points) => {
+        if terrain is some(given) {
+          exposure.add_above(given, points)
+        } else {
+          exposure.add(points)
+        }
+      },
+    )
+
     render.develop(exposures, view, style)
   }
 
@@ -103,6 +120,18 @@ fn draw(scans: Scans, view: Camera, style: Style, drawing: Drawing) {
   })
 
   Console.print(developed.summary)
+  if terrain is not none { Console.print("no ground {developed.no_ground_count}") }
+}
+
+fn read_grid(file: cli.File) -> Grid {
+  asc.read_file(file.path()) catch e {
+    message = match e {
+      io.Error(error) => error.unquoted()
+      asc.Problem(problem) => "{file.text()}: {problem.message}"
+    }
+
+    fail Failure { exit_code: bad_input, message }
+  }
 }
 
 // Does what `scan.fold` does, for each scan in turn.
@@ -125,7 +154,7 @@ fn fold_scans<T: Copy + Owned>(
         xyz.BadLine(line) => "{file.text()}: line {line.number} doesn't start with x, y and z"
       }
 
-      fail Failure { exit_code: bad_scan, message }
+      fail Failure { exit_code: bad_input, message }
     }
   }
 

@@ -41,6 +41,7 @@ pub data Section {
 pub data Drawing {
   out: cli.File,            // where to save the picture
   mask: cli.File,           // where to save the mask, which is white where a pixel was filled in
+  ground: cli.File?,        // an ESRI ASCII grid, to show heights above the ground
   width: Side = 1920,       // of the picture
   dot: Amount = 0.05,       // a dot's diameter
   max_radius: Radius = 6,   // the largest that a dot gets
@@ -73,6 +74,7 @@ Section is cli.Cli {
 Drawing is cli.Cli {
   out as "-o --out PNG",
   mask as "-m --mask PNG",
+  ground as "--ground FILE",
   width as "--width PIXELS",
   dot as "--dot METRES",
   max_radius as "--max-radius PIXELS",
@@ -158,7 +160,9 @@ pub fn Section.camera(self, drawing: Drawing) -> Camera {
 
 pub fn View.style(self, drawing: Drawing) -> Style { drawing.style(@heights?.heights) }
 
-pub fn Section.style(self, drawing: Drawing) -> Style { drawing.style(@heights.heights) }
+pub fn Section.style(self, drawing: Drawing) -> Style {
+  drawing.style(if drawing.ground is none { @heights.heights } else { none })
+}
 
 fn Drawing.dots(self) -> Dots { Dots { diameter: @dot, max_radius: @max_radius } }
 

@@ -6,6 +6,7 @@ import ./deflate { Compressor }
 import ./depth_buffer { Bins, Buffer, Cursor, Landing, Landings, is_set, was_sent }
 import ./disks
 import ./fills { Limits }
+import ./ground { Ground }
 import ./heights { visible }
 import ./image { Pixel, band_rows }
 import ./painter
@@ -29,6 +30,7 @@ pub type Exposure {
   bins: Bins,
   point_count: Int = 0,
   hit_count: Int = 0,
+  no_ground_count: Int = 0,
 }
   claim @bins.width == @camera.buffer_width(), @held.has_heights
   claim if @sieve is some(filter) { filter.fits(@camera) }
@@ -40,6 +42,7 @@ pub type Developed {
   heights: Heights,
   shade: F64,
   pub readonly summary: Text,
+  pub readonly no_ground_count: Int,
 }
 
 pub fn Exposure.new(camera: Camera) -> Exposure {
@@ -71,6 +74,13 @@ pub fn Exposure.add(edit self, points: Points) {
   } else {
     @draw(points)
   }
+}
+
+// Adds the points with their heights above the ground.
+pub fn Exposure.add_above(edit self, ground: Ground, points: Points) {
+  (drawn, unknown_count) = ground.measure(points)
+  @no_ground_count += unknown_count
+  @add(drawn)
 }
 
 // Adds the marked points to `held`.
@@ -222,6 +232,7 @@ spec fn is_seen(camera: Camera, blocks: [Points], landing: Landing) -> Bool {
 }
 
 pub fn develop(take exposures: List<Exposure>, camera: Camera, style: Style) -> Developed {
+  no_ground_count = exposures.sum(exposure => exposure.no_ground_count)
   var point_count = 0, hit_count = 0
   for exposure in take exposures {
     (seen, in_view) = exposure.finish()
@@ -233,7 +244,7 @@ pub fn develop(take exposures: List<Exposure>, camera: Camera, style: Style) -> 
   centers = List.filled_by(camera.buffer_height().ceil_div(band_rows), band => Buffer.remove(band))
   closed = stamp_and_close(centers, camera, style.limits, 2 * cores.count())
 
-  // If nothing is in view, then no pixel takes a color from the ramp.
+  // If nothing in view has a height, then no pixel takes a color from the ramp.
   heights = style.heights else visible(closed.image) else Heights { low: 0.0, high: 0.0 }
   filled_count = closed.mask.sum(cells => cells.size)
   Developed {
@@ -242,6 +253,7 @@ pub fn develop(take exposures: List<Exposure>, camera: Camera, style: Style) -> 
     heights,
     shade: style.shade,
     summary: "{counts}\nfilled pixels {filled_count}",
+    no_ground_count,
   }
 }
 
