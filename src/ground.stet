@@ -1,9 +1,14 @@
-// Gives each point its height above the ground.
+// Gives each point its height above the ground, and leaves out those that aren't wanted.
+import vectors { vec3 }
 import ./grid { Grid }
-import ./points { Point, Points, Position }
+import ./points { Point, Points, Position, slack }
 import ./sample { no_height }
+import ./shading { Heights }
 
-pub data Ground { grid: Grid }
+// Only the heights in a `layer` are drawn. If it `is_flat`, each point is drawn at its height.
+pub data Layering { layer: Heights? = none, is_flat: Bool = false }
+
+pub data Ground { grid: Grid, layering: Layering = Layering {} }
 
 // Returns the points to draw, and how many of those that it was given have unknown ground.
 pub simd fn Ground.measure(self, points: Points) -> (Points, Int) {
@@ -12,15 +17,24 @@ pub simd fn Ground.measure(self, points: Points) -> (Points, Int) {
     position = points.at(i)
     height = @grid.height_of(position)
     if height is none { unknown_count += 1 }
-    drawn.push_point(place(position, height))
+    if @layering.place(position, height) is some(point) { drawn.push_point(point) }
   }
 
   (drawn, unknown_count)
 }
 
-inline fn place(position: Position, height: F64?) -> Point {
-  some(known) = height else return Point { position, height: no_height }
-  Point { position, height: to_micrometres(known) }
+// Returns none if the point is left out.
+inline fn Layering.place(self, position: Position, height: F64?) -> Point? {
+  some(known) = height else {
+    if @layer is not none or @is_flat { return none }
+    return Point { position, height: no_height }
+  }
+
+  if @layer is some(only) and not only.low - slack <= known < only.high - slack { return none }
+  Point {
+    position: if @is_flat { vec3(position.x, position.y, known) } else { position },
+    height: to_micrometres(known),
+  }
 }
 
 // Interpolation leaves noise in the last digits. Near 0 even an F32 would keep it, and then it

@@ -93,3 +93,37 @@ test "a point with known ground has a height, however wild the numbers are" {
   (drawn, unknown_count) = Ground { grid: wild }.measure(block_of(scan))
   expect unknown_count == 0 and not drawn.heights.any(height => height.is_nan())
 }
+
+test "a layer and a flattened section have just the points that the plain version has" (
+  seed: u64,
+  has_layer: Bool,
+  is_flat: Bool,
+) {
+  var rng = random.new(seed)
+  (cells, scan) = (any_grid(edit rng), any_scan(edit rng))
+  layer: Heights? = if has_layer { Heights { low: -1.0, high: 2.5 } } else { none }
+  expected = scan.filter_map(position => {
+    height = plain_height(cells, position)
+      else return if has_layer or is_flat { none } else { some(position) }
+    if has_layer and not -1.0 <= height < 2.5 { return none }
+    vec3(position.x, position.y, if is_flat { height } else { position.z })
+  })
+
+  (drawn, unknown_count) =
+    Ground { grid: cells, layering: Layering { layer, is_flat } }.measure(block_of(scan))
+  expect unknown_count == scan.count(position => plain_height(cells, position) is none)
+  expect drawn.count == expected.size
+  for i, position in expected { expect (drawn.at(i) - position).length() < 1e-9 }
+}
+
+fn count_in_layer(scan: [Position], low: F64, high: F64) -> Int {
+  layering = Layering { layer: Heights { low, high } }
+  Ground { grid: hill(), layering }.measure(block_of(scan)).0.count
+}
+
+test "points that are just where two layers meet are all in the upper one" (centimetres: i16) {
+  scan = List.filled_by(200, i => on_hill(15 + i % 91, 15 + 7 * i % 91, centimetres))
+  line = F64(centimetres) / 100.0
+  expect (count_in_layer(scan, -999.0, line), count_in_layer(scan, line, 999.0)) == (0, 200)
+  expect count_in_layer(scan, line + 0.9e-6, line + 1.1e-6) == 200
+}

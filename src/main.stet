@@ -8,8 +8,7 @@ import ./asc
 import ./camera { Camera }
 import ./depth_buffer { Buffer }
 import ./extent { Extent }
-import ./grid { Grid }
-import ./ground { Ground }
+import ./ground { Ground, Layering }
 import ./las
 import ./lowest { Batch, Floor, Levels }
 import ./options { Area, Command, Drawing, Scans }
@@ -56,9 +55,15 @@ fn run(command: Command) {
       Console.print(extent.report())
     }
     :ground(scans, area) => print_grid(scans, area)
-    :view(scans, view, drawing) => draw(scans, view.camera(drawing), view.style(drawing), drawing)
-    :section(scans, section, drawing) =>
-      draw(scans, section.camera(drawing), section.style(drawing), drawing)
+    :view(scans, view, drawing) =>
+      draw(scans, view.camera(drawing), view.style(drawing), drawing.layering(false), drawing)
+    :section(scans, section, drawing) => draw(
+      scans,
+      section.camera(drawing),
+      section.style(drawing),
+      drawing.layering(section.flatten),
+      drawing,
+    )
   }
 }
 
@@ -79,7 +84,7 @@ fn print_grid(scans: Scans, area: Area) {
   io.with_stdout(add => asc.write(made, add))
 }
 
-fn draw(scans: Scans, view: Camera, style: Style, drawing: Drawing) {
+fn draw(scans: Scans, view: Camera, style: Style, layering: Layering, drawing: Drawing) {
   // Nothing is saved until both outputs have been found safe to replace, and every scan has been
   // read.
   claim before outputs.save(picture, mask, _) {
@@ -88,12 +93,12 @@ fn draw(scans: Scans, view: Camera, style: Style, drawing: Drawing) {
       and scan.fold never failed
   }
 
-  outputs.check(drawing.out.path(), drawing.mask.path())
-  terrain: Ground? = if drawing.ground is some(file) {
-    Ground { grid: read_grid(file) }
-  } else {
-    none
+  if drawing.ground is none and layering != Layering {} {
+    fail Failure { exit_code: bad_usage, message: "--layer and --flatten need --ground" }
   }
+
+  outputs.check(drawing.out.path(), drawing.mask.path())
+  terrain = read_ground(drawing.ground, layering)
 
   // Points land all over the buffer, so with small pages most would miss the TLB.
   cores.use_huge_pages()
@@ -123,8 +128,9 @@ fn draw(scans: Scans, view: Camera, style: Style, drawing: Drawing) {
   if terrain is not none { Console.print("no ground {developed.no_ground_count}") }
 }
 
-fn read_grid(file: cli.File) -> Grid {
-  asc.read_file(file.path()) catch e {
+fn read_ground(named: cli.File?, layering: Layering) -> Ground? {
+  file = try named
+  grid = asc.read_file(file.path()) catch e {
     message = match e {
       io.Error(error) => error.unquoted()
       asc.Problem(problem) => "{file.text()}: {problem.message}"
@@ -132,6 +138,8 @@ fn read_grid(file: cli.File) -> Grid {
 
     fail Failure { exit_code: bad_input, message }
   }
+
+  Ground { grid, layering }
 }
 
 // Does what `scan.fold` does, for each scan in turn.

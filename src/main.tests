@@ -635,3 +635,80 @@ test "a bad grid is named, and nothing is printed or saved" with scenarios {
     expect read_file_bytes("p.png") is none and read_file_bytes("m.png") is none
   })
 }
+
+test "a layer has its bottom, and not its top" with scenarios {
+  section = "--from 0,2 --to 10,2 --heights 100,110 --width 10 {plain_dots}"
+  with_tool(() => {
+    write_scan(
+      "scan.txt",
+      "1 2 101.3; 3 2 102.3; 3 2 102.29; 5 2 108; 5 2 107.99; 7 2 105.3; 7 2 104; 8.5 2 107;",
+    )
+    write_file("ground.asc", grid_text(2, ["100.000 104.000"], "4"))
+    expect run_command("section scan.txt --ground ground.asc --layer 1.3,5 {section}")
+      == counts(8, 4, 0, 1)
+  })
+}
+
+test "a flattened section has its pinholes where the points are drawn" with scenarios {
+  section = "--from 0,0.5 --to 5,0.5 --heights 0,5 --width 5 {plain_dots}"
+  with_tool(() => {
+    write_scan(
+      "scan.txt",
+      "1.5 0.5 104.5; 1.5 0.5 105.5; 1.5 0.5 106.5; 2.5 0.5 107.5; 2.5 0.5 109.5; 3.5 0.5 110.5;"
+        + "3.5 0.5 111.5; 3.5 0.5 112.5; 4.5 0.5 2.5; 4.5 0.5 114.5; 0.5 0.5 99.5; 0.5 0.5 100;",
+    )
+    write_file("ground.asc", grid_text(5, ["100.000 103.000 106.000 109.000 -9999"]))
+    expect run_command("section scan.txt --ground ground.asc --flatten {section}")
+      == counts(12, 9, 1, 2)
+  })
+}
+
+test "a point that's left out hides nothing, and closes no gap" with scenarios {
+  section = "--from 0,1 --to 8,1 --heights 100,103 --width 8 {plain_dots}"
+  with_tool(() => {
+    write_scan(
+      "scan.txt",
+      "0.5 1.5 100.5; 0.5 1.5 101.5; 0.5 1.5 102.5; 1.5 1.5 100.5; 1.5 1.5 102.5; 2.5 1.5 100.5;"
+        + "2.5 1.5 101.5; 2.5 1.5 102.5; 1.5 0.5 101.5; 4.5 1.5 100.5; 4.5 1.5 101.5;"
+        + "4.5 1.5 102.5; 5.5 1.5 100.5; 6.5 1.5 100.5; 6.5 1.5 102.5; 7.5 1.5 100.5;"
+        + "7.5 1.5 101.5; 7.5 1.5 102.5; 5.5 0.5 102.5;",
+    )
+    write_file("ground.asc", grid_text(8, ["100.000 ".repeat(8), "90.000 ".repeat(8)]))
+    expect run_command("section scan.txt --ground ground.asc --layer 0,5 {section}")
+      == counts(19, 17, 1, 0)
+    expect mask_rows() == ["........", ".#......", "........"]
+  })
+}
+
+test "flattening levels the ground, and then --heights set the colors" with scenarios {
+  with_tool(() => {
+    expect drawn_on_slope("{slope_section} --flatten --heights 0,4", slope_points)
+      == ["....", "m...", ".?..", "b.b."]
+  })
+}
+
+test "a view of one layer shows what's under the layer above" with scenarios {
+  view = "view --eye 2,0.5,302 --target 2,0.5,0 --fov 1.15 --width 4 --height 1"
+  with_tool(() => {
+    expect drawn_on_slope("{view} --layer -1,2", slope_points) == ["btb."]
+  })
+}
+
+test "a layer or flattening is refused without a grid, as is an empty layer" with scenarios {
+  view = "view a.xyz --eye 0,-10,1 --target 0,0,1 -o p.png -m m.png"
+  section = "{slope_section} a.xyz --heights 0,4 -o p.png -m m.png"
+  with_tool(() => {
+    for command in ["{view} --layer 0,5", "{section} --layer 0,5", "{section} --flatten"] {
+      expect run_command(command) == refusal(2, "--layer and --flatten need --ground")
+    }
+
+    write_file("ground.asc", grid_text(1, ["0"]))
+    for bad in ["--layer 5,5", "--layer 5,0", "--flatten"] {
+      result = run_command("{view} --ground ground.asc {bad}")
+      expect result.exit_code == 2 and result.stdout == ""
+      expect result.stderr.contains(bad.cut(' ').0)
+    }
+
+    expect read_file_bytes("p.png") is none and read_file_bytes("m.png") is none
+  })
+}

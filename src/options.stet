@@ -4,6 +4,7 @@ import vectors { vec3 }
 import ./camera { Camera, Dots, Radius, Thickness }
 import ./fills { Gap, Limits }
 import ./grid { Lattice }
+import ./ground { Layering }
 import ./image { Frame, Side }
 import ./points { Position }
 import ./render { Style }
@@ -32,16 +33,18 @@ pub data View {
 }
 
 pub data Section {
-  from: Spot,                  // the slice's left end
-  to: Spot,                    // its right end
-  heights: Span,               // its bottom and top
+  from: Spot,  // the slice's left end
+  to: Spot,  // its right end
+  heights: Span,  // its bottom and top
   thickness: Thickness = 2.0,  // half of it is on each side of the line
+  flatten: Bool,  // draw each point at its height above the ground, which --heights then are too
 }
 
 pub data Drawing {
   out: cli.File,            // where to save the picture
   mask: cli.File,           // where to save the mask, which is white where a pixel was filled in
   ground: cli.File?,        // an ESRI ASCII grid, to show heights above the ground
+  layer: Span?,             // draw only these heights above the ground
   width: Side = 1920,       // of the picture
   dot: Amount = 0.05,       // a dot's diameter
   max_radius: Radius = 6,   // the largest that a dot gets
@@ -75,6 +78,7 @@ Drawing is cli.Cli {
   out as "-o --out PNG",
   mask as "-m --mask PNG",
   ground as "--ground FILE",
+  layer as "--layer LOW,HIGH",
   width as "--width PIXELS",
   dot as "--dot METRES",
   max_radius as "--max-radius PIXELS",
@@ -161,7 +165,11 @@ pub fn Section.camera(self, drawing: Drawing) -> Camera {
 pub fn View.style(self, drawing: Drawing) -> Style { drawing.style(@heights?.heights) }
 
 pub fn Section.style(self, drawing: Drawing) -> Style {
-  drawing.style(if drawing.ground is none { @heights.heights } else { none })
+  drawing.style(if drawing.ground is none or @flatten { @heights.heights } else { none })
+}
+
+pub fn Drawing.layering(self, is_flat: Bool) -> Layering {
+  Layering { layer: @layer?.heights, is_flat }
 }
 
 fn Drawing.dots(self) -> Dots { Dots { diameter: @dot, max_radius: @max_radius } }

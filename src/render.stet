@@ -76,10 +76,11 @@ pub fn Exposure.add(edit self, points: Points) {
   }
 }
 
-// Adds the points with their heights above the ground.
+// Adds the points with their heights above the ground. Those that are left out are only counted.
 pub fn Exposure.add_above(edit self, ground: Ground, points: Points) {
   (drawn, unknown_count) = ground.measure(points)
   @no_ground_count += unknown_count
+  @point_count += points.count - drawn.count
   @add(drawn)
 }
 
