@@ -51,9 +51,17 @@ inline fn Lattice.number(self, column: Int, row: Int) -> Int {
   (@rows - 1 - row) * @columns + column
 }
 
+// Whether a point is in a cell whose ground is known.
+pub spec fn Grid.knows(self, position: Position) -> Bool {
+  @lattice.cell_at(position.x, position.y) is some(cell)
+    and (@elevations.get(cell) else unknown) != unknown
+}
+
 // How far a point is above the ground, or none if its ground is unknown. That's interpolated
 // between the center of its own cell and those of the three nearest others.
 pub inline fn Grid.height_of(self, position: Position) -> F64? {
+  claim (result is not none) == @knows(position)
+
   (column, row) = try @lattice.locate(position.x, position.y)
   own = @elevations[@lattice.number(column, row)]
   if own == unknown { return none }

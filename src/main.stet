@@ -68,6 +68,11 @@ fn run(command: Command) {
 }
 
 fn print_grid(scans: Scans, area: Area) {
+  // Nothing is printed until every scan has been read.
+  claim before io.with_stdout(_) {
+    scan.fold.calls.size == scans.size and scan.fold never failed
+  }
+
   lattice = area.lattice() else fail Failure {
     exit_code: bad_usage,
     message: "the grid would have over 100 million cells, so raise --cell or bring --to closer",
@@ -85,12 +90,13 @@ fn print_grid(scans: Scans, area: Area) {
 }
 
 fn draw(scans: Scans, view: Camera, style: Style, layering: Layering, drawing: Drawing) {
-  // Nothing is saved until both outputs have been found safe to replace, and every scan has been
-  // read.
+  // Nothing is saved until both outputs have been found safe to replace, and every scan and any
+  // grid has been read.
   claim before outputs.save(picture, mask, _) {
     outputs.check(picture, mask) returned _
       and scan.fold.calls.size == scans.size
       and scan.fold never failed
+      and asc.read_file never failed
   }
 
   if drawing.ground is none and layering != Layering {} {
