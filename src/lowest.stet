@@ -34,13 +34,58 @@ pub Levels is Floor {
 
 // Leaves each cell with the lowest point that counts. Returns whether any so far has been ground.
 fn keep_lowest(edit cells: [F64], had_ground: Bool, candidates: [Candidate]) -> Bool {
+  claim result == (had_ground or any point in candidates { point.is_ground })
+  claim cells.size == old cells.size
+  claim every cell in 0..cells.size {
+    before = if result == had_ground { (old cells)[cell] } else { grid.unknown }
+    is_lowest(cells[cell], cell, before, result, candidates)
+  }
+
   has_ground = had_ground or candidates.any(point => point.is_ground)
   if has_ground != had_ground { cells.fill(grid.unknown) }
-  for point in candidates {
+  spec start = cells
+  for done, point in candidates {
+    invariant every cell in 0..cells.size {
+      is_lowest(cells[cell], cell, start[cell], has_ground, candidates[..done])
+    }
+
     if point.is_ground == has_ground and point.z < cells[point.cell] { cells[point.cell] = point.z }
   }
 
   has_ground
+}
+
+// Whether `z` is the lowest of what the cell held before and the points in it that count. That's
+// only asked if the cell held a number.
+spec fn is_lowest(z: F64, cell: Int, before: F64, has_ground: Bool, points: [Candidate]) -> Bool {
+  before.is_nan()
+    or z <= before
+      and every point in points {
+        if point.cell == cell and point.is_ground == has_ground { not point.z < z }
+      }
+      and (z == before or any point in points {
+        point.cell == cell and point.is_ground == has_ground and point.z == z
+      })
+}
+
+// The same points leave the same grid, in any order and however they're split into two batches.
+pub fn order_is_ignored(
+  start: [F64],
+  had_ground: Bool,
+  all: [Candidate],
+  first: [Candidate],
+  second: [Candidate],
+) -> Bool {
+  proved require every z in start { not z.is_nan() }
+  proved require every point in all { first.has(point) or second.has(point) }
+  proved require every point in first { all.has(point) }
+  proved require every point in second { all.has(point) }
+  claim result
+
+  var at_once = copy start, in_batches = copy start
+  has_ground = keep_lowest(edit at_once, had_ground, all)
+  halfway = keep_lowest(edit in_batches, had_ground, first)
+  keep_lowest(edit in_batches, halfway, second) == has_ground and at_once == in_batches
 }
 
 const batch_size = 1 << 13
