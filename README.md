@@ -29,8 +29,35 @@ between lines looks whole, and a last z of `30.5` that's cut to `3` is read as 3
 | `--min-jump` | 0.25 m | How far behind a surface a point has to be to count as its background. |
 | `--shade` | 1 | How much edges are darkened, or 0 for not at all. |
 
-`splat view --help` and `splat section --help` list the rest. The exit code is 1 for a scan that can't
-be read, 2 for a wrong command line, and 3 for an output that can't be saved.
+`splat view --help` and `splat section --help` list the rest. The exit code is 1 for a scan or a grid
+that can't be read, 2 for a wrong command line, and 3 for an output that can't be saved.
+
+## Heights above the ground
+
+By itself, color shows elevation, which on a hillside says little. So make a grid of the ground first:
+
+    ./splat ground plot.las --from 0,0 --to 100,60 > ground.asc
+    ./splat section plot.las --from 0,30 --to 100,30 --heights -1,20 --thickness 10 \
+      --ground ground.asc --flatten --layer -1,15 -o low.png -m low-mask.png
+
+`ground` prints an ESRI ASCII grid of up to 100 million cells, which are 1 m square unless you give
+`--cell`. Each holds the z of its lowest point, or -9999 if it has none. If any point in the grid has LAS
+class 2 (ground), only those count, even if the other scans are unclassified. Otherwise all count but
+noise (classes 7 and 18).
+
+**In an unclassified scan, a cell's lowest point may be a plant,** wherever the laser didn't reach the
+earth. Heights there come out too low. Larger cells make that rarer, but on a slope the lowest point is at
+a cell's downhill side, so they make heights too high: by 15 cm for cells of 1 m on a 30% slope.
+
+| Option | Meaning |
+|-|-|
+| `--ground FILE` | Color shows height above this grid, which may also come from a GIS. A point outside it, or in an unknown cell, is gray, and a fourth line counts those: `no ground N`. |
+| `--layer LOW,HIGH` | Draws only the heights from LOW up to but not including HIGH. |
+| `--flatten` | Draws each point of a section at its height, so that the ground is level. |
+
+The last two need `--ground`, and leave out the gray points. With `--ground`, a view's `--heights` are above
+the ground, and so are a flattened section's. Any other section's are still the elevations of its bottom
+and top, and its colors span the heights in the picture.
 
 ## Speed
 
@@ -48,11 +75,22 @@ times them.
 | 25 million of the points as text, at 1920 by 1080 | 0.4 | 40 |
 | The same as LAS through a pipe | 0.6 | 43 |
 
+These were timed by hand on the same plot, in a quiet spell:
+
+| With the ground | Seconds | MB |
+|-|-|-|
+| Making a grid of 1 m cells | 0.8 | 9 |
+| The whole plot above that grid | 1.9 | 42 |
+| Making a grid of 100 million cells | 7 | 770 |
+| The whole plot above that one | 8 | 810 |
+
 ## Memory
 
-Memory is bounded by the picture, however many points there are. These bounds are measured, and
-test/memory.py checks them on the worst pictures that we could make.
+Memory is bounded by the picture and the grid, however many points there are. These bounds are measured, and
+test/memory.py checks them on the worst pictures that we could make, as test/ground.py does on the largest
+grid.
 
+- A grid takes 8 bytes a cell, to make or to use. The cores share it.
 - The picture takes up to 10 bytes a pixel, counting a margin of `--max-radius` on each side.
 - Each core takes up to 8 MB, 512 bytes a column and 256 bytes a row. In a picture of up to 4 million
   pixels, it takes 2 bytes a pixel too.
@@ -75,7 +113,8 @@ and of two, the nearer comes first, or at the same depth the lower.
 
 - **No point is lost.** Each point in view that a core is given reaches the depth test, unless one that's
   no farther reaches the same cell. Nothing else reaches it. That covers the vector code that projects,
-  a section's slab pass and held points, the sieve and the bins (`render.no_point_is_lost`).
+  a section's slab pass and held points, the sieve and the bins (`render.no_point_is_lost`). With `--ground`,
+  this starts from the points that `ground.measure` passes on, below.
 - **The nearest point wins.** The depth test leaves each cell with the nearest of the points that reached
   it, and the same points leave the same result in any order (`depth_buffer.keep_nearest`).
 - **Each pixel that isn't filled shows the nearest dot that covers it,** or nothing if none does, whatever
@@ -88,8 +127,17 @@ and of two, the nearer comes first, or at the same depth the lower.
   the farthest pixel on that one's rim. It then takes that pixel's own depth and height.
 - **The mask is white for every pixel that filling changed, and black for every other,** in the rows that
   are handed to the PNG compressor (`render.add_mask_rows`).
+- **A point with unknown ground is never given a height.** If it's outside the grid or in an unknown cell,
+  it's passed on to be drawn with the mark for no height, or with a layer or flattening it's left out. Any
+  other point is passed on just if it's in the layer, and stays where it is unless it's flattened
+  (`ground.measure`).
+- **Layers that meet share no point, and lose none between them** (`ground.layers_meet`).
+- **A grid's cell keeps the lowest point that counts,** of those that reach it. That's only the ground
+  points once there has been one, and the same points leave the same grid in any order
+  (`lowest.keep_lowest`).
 - **Nothing is saved** until both outputs have passed their check, and the reader has run as many times
-  as there are scans, without failing (`main.draw`). Only that check and that save can write a file.
+  as there are scans, and neither that nor reading a grid has failed (`main.draw`). Nor is a grid printed
+  until the reader has (`main.print_grid`). Only that check and that save can write a file.
 - No LAS header can crash the code that parses it, or count points that run into its extended records or
   stop a point short of them (`las.parse_header`).
 
@@ -102,6 +150,13 @@ and of two, the nearer comes first, or at the same depth the lower.
   other in any order, format and number of cores.
 - The formulas for which points are in view, where they land and how large their dots are. The proofs
   take those as given. A section's landings are compared with exact ones.
+- Which cell a point is in, which is compared with whole centimetres, and the height that's interpolated
+  for it, which is compared with a plain version. The proofs take those as given too.
+- That the points with their heights are what's drawn, and that one with no height is gray, loses ties
+  and has no part in the colors' range.
+- That each point in the grid reaches its cell with its own class, unless it's noise. Whole grids are
+  compared with plain ones, in any order and on several cores.
+- Reading and writing a grid's text. The tests' grids imitate a GIS's, and none came from one.
 - Compressing the picture and the mask, and writing them as PNG. The files are compared with a plain
   encoder's, and read back by two decoders, one of which is zlib.
 - Reading LAS and text, colors and shading. The vector code for each is compared with a plain version,

@@ -33,11 +33,11 @@ pub data View {
 }
 
 pub data Section {
-  from: Spot,  // the slice's left end
-  to: Spot,  // its right end
-  heights: Span,  // its bottom and top
+  from: Spot,                  // the slice's left end
+  to: Spot,                    // its right end
+  heights: Span,               // its bottom and top
   thickness: Thickness = 2.0,  // half of it is on each side of the line
-  flatten: Bool,  // draw each point at its height above the ground, which --heights then are too
+  flatten: Bool,               // level the ground, and take --heights as above it
 }
 
 pub data Drawing {
