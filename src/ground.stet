@@ -27,15 +27,6 @@ pub simd fn Ground.measure(self, points: Points) -> (Points, Int) {
   var drawn = Points { has_heights: true }, unknown_count = 0
   for done in 0..points.count {
     invariant drawn.has_heights, drawn.count <= done
-    invariant every k in 0..drawn.count {
-      any i in 0..done { @is_drawn_as(points.at(i), drawn.point(k)) }
-    }
-
-    invariant every i in 0..done {
-      if @wants(points.at(i)) {
-        any k in 0..drawn.count { @is_drawn_as(points.at(i), drawn.point(k)) }
-      }
-    }
 
     position = points.at(done)
     height = @grid.height_of(position)

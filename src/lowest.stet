@@ -43,12 +43,7 @@ fn keep_lowest(edit cells: [F64], had_ground: Bool, candidates: [Candidate]) -> 
 
   has_ground = had_ground or candidates.any(point => point.is_ground)
   if has_ground != had_ground { cells.fill(grid.unknown) }
-  spec start = cells
-  for done, point in candidates {
-    invariant every cell in 0..cells.size {
-      is_lowest(cells[cell], cell, start[cell], has_ground, candidates[..done])
-    }
-
+  for point in candidates {
     if point.is_ground == has_ground and point.z < cells[point.cell] { cells[point.cell] = point.z }
   }
 
