@@ -1,7 +1,10 @@
 # Notes
 
 ## Open questions
-None.
+- Is a point that's exactly a micrometre short of a line, such as x = 0.999999, in the cell beyond it? With
+  `--from`, rounding decides, and differently for each corner. That has to stay, so a grid without corners
+  goes by it too. A scan whose least x is 0.999999 then starts with an empty column, since the grid that
+  starts at 1 would leave that point out.
 
 ## Rules that must always hold
 1. Each pixel shows the nearest point whose dot covers it, unless it's a closed pinhole.
@@ -16,6 +19,7 @@ None.
 8. My scans are never overwritten, and a picture never sits beside another picture's mask.
 9. A point with unknown ground is never given a height.
 10. Layers that meet share no point, and lose none between them.
+11. No point is outside the grid that was made to cover it, and that grid has no row or column to spare.
 
 ## Other rules
 - A point's height is its z, or with `--ground`, how far it is above the ground. "Lower" and "higher" go
@@ -58,6 +62,14 @@ None.
 ## Other rules of grids
 - A grid's cells start at `--from`, and there are as many as it takes to reach `--to`, up to 100 million.
   Each includes its west and south sides, to within a micrometre, or a quarter of a cell if that's less.
+- With neither `--from` nor `--to`, the lines are whole multiples of the cell size, and the grid is the
+  smallest that holds every point, even noise. Its cells are just as if I had given its corners, and each
+  scan is still read once, so it may be a pipe. One corner without the other is refused.
+- That grid's corner is printed as the exact multiple of the printed `cellsize`, however many digits it takes.
+- It's refused if there are no points, if it has over 100 million cells, or if any of its four sides is
+  beyond a billion metres. A scan that can't be read is reported before any of those.
+- It's also refused if its cells are finer than a coordinate's sixteen digits can tell apart. And to keep
+  rule 6, it's refused if the scans have over a million different places where rounding decides the cell.
 - A cell's z that rounds to zero is printed without a sign. One that rounds to -9999 reads back as unknown.
 - A grid's header is damaged if a name is missing, repeated or unknown (such as `dx`), or if it has both
   a corner and a center on one axis. Its counts have to be whole, and they and `cellsize` above 0.
