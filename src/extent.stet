@@ -1,7 +1,7 @@
 // How many points a scan has and where they lie, which is what it takes to choose a view.
 import ./points { Points }
 
-data Range { low: F64 = F64.infinity(), high: F64 = -F64.infinity() }
+pub data Range { low: F64 = F64.infinity(), high: F64 = -F64.infinity() }
 
 pub type Extent { count: Int, x: Range, y: Range, z: Range }
 

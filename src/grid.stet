@@ -31,6 +31,11 @@ pub fn cells_to_reach(length: F64, cell_size: F64) -> F64 {
 // However small a cell is, it holds its own center.
 inline fn slack_for(cell_size: F64) -> F64 { min(slack, cell_size / 4.0) }
 
+// How many cells east or north of a grid's side a coordinate is. The whole part is its own cell.
+pub inline fn cells_from(side: F64, coordinate: F64, cell_size: F64) -> F64 {
+  (coordinate - side + slack_for(cell_size)) / cell_size
+}
+
 pub inline fn Lattice.size(self) -> Int { @columns * @rows }
 
 // The number of the cell that holds a place, if one does.
@@ -41,8 +46,7 @@ pub inline fn Lattice.cell_at(self, x: F64, y: F64) -> Int? {
 
 // Its column and its row, counting from the southwest. A cell includes its west and south sides.
 inline fn Lattice.locate(self, x: F64, y: F64) -> (Int, Int)? {
-  margin = slack_for(@cell_size)
-  (across, up) = ((x - @west + margin) / @cell_size, (y - @south + margin) / @cell_size)
+  (across, up) = (cells_from(@west, x, @cell_size), cells_from(@south, y, @cell_size))
   if not (0.0 <= across < F64(@columns) and 0.0 <= up < F64(@rows)) { return none }
   (across.to_int_clamped(0, max_cells), up.to_int_clamped(0, max_cells))
 }

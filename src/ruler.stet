@@ -1,0 +1,66 @@
+// The lines at whole multiples of a cell size, and the smallest grid between them that holds a
+// scan.
+//
+// Line 0 is at 0, and each cell has the number of the line on its west or south side.
+import ./extent { Range }
+import ./grid { Lattice, cells_from }
+
+// No side is farther from 0 than `--from` and `--to` can be.
+const max_metres = 1e9
+
+// Beyond this line, a double can't tell one line from the next.
+const max_line = 1 << 53
+
+pub table Problem | message: LogLine {
+  too_large       | "the grid would have over 100 million cells"
+  too_far         | "the grid would have a corner beyond a billion metres"
+  too_fine        | "the cells are too small to tell apart"
+}
+
+pub data Ruler { cell_size: F64 } where 0.0 < cell_size <= max_metres
+
+// A grid whose southwest cell has the numbers `first_column` and `first_row`.
+pub data Cover { lattice: Lattice, first_column: Int, first_row: Int }
+
+// This goes by the same arithmetic as a grid with given corners, or one that's read back to draw
+// with. Any other could round a point at the edge the other way.
+pub fn Ruler.cover(self, xs: Range, ys: Range) -> Cover {
+  if max(max(-xs.low, xs.high), max(-ys.low, ys.high)) > 2.0 * max_metres { fail Problem.too_far }
+
+  (first_column, first_row) = (@last_line_before(xs.low), @last_line_before(ys.low))
+  (west, south) = (@metres(first_column), @metres(first_row))
+  columns = cells_from(west, xs.high, @cell_size).floor() + 1.0
+  rows = cells_from(south, ys.high, @cell_size).floor() + 1.0
+  lattice = Lattice.new(west, south, @cell_size, columns, rows) else fail Problem.too_large
+
+  (east, north) = (@metres(first_column + lattice.columns), @metres(first_row + lattice.rows))
+  if max(max(-west, east), max(-south, north)) > max_metres { fail Problem.too_far }
+  Cover { lattice, first_column, first_row }
+}
+
+// The last line at which a grid can start without leaving the coordinate out.
+fn Ruler.last_line_before(self, coordinate: F64) -> Int {
+  if @cell_size < F64.smallest_normal() { fail Problem.too_fine }
+  var line = (coordinate / @cell_size).to_int(-max_line, max_line) else fail Problem.too_fine
+  while cells_from(@metres(line), coordinate, @cell_size) < 0.0 { line -= 1 }
+  while cells_from(@metres(line + 1), coordinate, @cell_size) >= 0.0 { line += 1 }
+  line
+}
+
+// Where a line is, as if its decimals had been typed.
+fn Ruler.metres(self, line: Int) -> F64 {
+  @decimals(line).to_float() else panic("plain decimals are a number")
+}
+
+// Where a line is exactly, with no exponent and no zeros after the last decimal.
+pub fn Ruler.decimals(self, line: Int) -> Text {
+  if line == 0 { return "0" }
+  (digits, exponent) = @cell_size.decimal_digits() else panic("a cell's size is finite")
+  var product = (i128(line) * digits).abs(), places = -exponent
+  while places > 0 and product % 10 == 0 { (product, places) = (product / 10, places - 1) }
+
+  sign = if line < 0 { "-" } else { "" }
+  if places <= 0 { return "{sign}{product}{"0".repeat(-places)}" }
+  padded = "{product}".pad_start(places + 1, '0')
+  "{sign}{padded[..padded.size - places]}.{padded[padded.size - places..]}"
+}
