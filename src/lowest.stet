@@ -33,7 +33,7 @@ pub Levels is Floor {
 }
 
 // Leaves each cell with the lowest point that counts. Returns whether any so far has been ground.
-fn keep_lowest(edit cells: [F64], had_ground: Bool, candidates: [Candidate]) -> Bool {
+pub fn keep_lowest(edit cells: [F64], had_ground: Bool, candidates: [Candidate]) -> Bool {
   claim result == (had_ground or any point in candidates { point.is_ground })
   claim cells.size == old cells.size
   claim every cell in 0..cells.size {

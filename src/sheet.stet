@@ -1,0 +1,124 @@
+// The lowest point in each cell of a grid that grows, since its sides aren't known yet.
+import ./grid { max_cells }
+import ./lowest { Candidate, keep_lowest }
+
+// A point that isn't noise, and the numbers that a ruler gives its cell.
+pub data Mark { column: Int, row: Int, z: F64, is_ground: Bool }
+
+// The columns from `west` up to `east`, in the rows from `south` up to `north`.
+pub data Window { west: Int, east: Int, south: Int, north: Int }
+
+// The `cells` are those of the `room`, in a grid's order. Every mark so far has been in the part
+// that's `used`. If that's too large for a grid, they're no longer kept.
+pub type Sheet { cells: List<F64>, room: Window, used: Window, has_ground: Bool }
+
+const nowhere = Window { west: 0, east: 0, south: 0, north: 0 }
+
+pub fn Sheet.new() -> Sheet {
+  Sheet { cells: [], room: nowhere, used: nowhere, has_ground: false }
+}
+
+pub fn Sheet.add(edit self, marks: [Mark]) {
+  if marks.is_empty() { return }
+  @used = @used.union(Window.around(marks))
+  if not @used.fits_a_grid() { return }
+  if not @room.holds(@used) { @widen(@room.stretched_past(@used)) }
+
+  room = @room
+  candidates = marks.map(mark => Candidate {
+    z: mark.z,
+    cell: u32(room.number(mark.column, mark.row)),
+    is_ground: mark.is_ground,
+  })
+
+  @has_ground = keep_lowest(edit @cells, @has_ground, candidates)
+}
+
+// The cells of a grid that holds every mark.
+pub fn Sheet.cut(take self, window: Window) -> List<F64> {
+  require window.fits_a_grid(), window.holds(@used)
+
+  @widen(@room.union(window))
+  for row in reverse window.south..window.north {
+    @cells.copy_items(
+      @room.number(window.west, row),
+      window.number(window.west, row),
+      window.columns(),
+    )
+  }
+
+  @cells.truncate(window.size())
+  take @cells
+}
+
+// The rows move within the list, since a second one would double the memory. Each moves toward the
+// end, so the last goes first.
+fn Sheet.widen(edit self, wider: Window) {
+  require wider.holds(@room)
+
+  @cells.grow_to(wider.size(), grid.unknown)
+  columns = @room.columns()
+  for row in @room.south..@room.north {
+    (from, to) = (@room.number(@room.west, row), wider.number(@room.west, row))
+    if from == to { break }  // Those before it stay where they are too.
+    @cells.copy_items(from, to, columns)
+    @cells[from..min(from + columns, to)].fill(grid.unknown)
+  }
+
+  @room = wider
+}
+
+fn Window.around(marks: [Mark]) -> Window {
+  require not marks.is_empty()
+
+  var west = marks[0].column, east = west, south = marks[0].row, north = south
+  for mark in marks {
+    (west, east) = (min(west, mark.column), max(east, mark.column))
+    (south, north) = (min(south, mark.row), max(north, mark.row))
+  }
+
+  Window { west, east: east + 1, south, north: north + 1 }
+}
+
+// Each side that has to move goes an eighth farther. So the cells are seldom moved, even if a scan
+// sweeps across its plot, and there are at most 25 for each 16 that are used.
+fn Window.stretched_past(self, used: Window) -> Window {
+  if self == nowhere { return used }
+  (across, up) = (used.columns() / 8, used.rows() / 8)
+  Window {
+    west: if used.west < @west { used.west - across } else { @west },
+    east: if used.east > @east { used.east + across } else { @east },
+    south: if used.south < @south { used.south - up } else { @south },
+    north: if used.north > @north { used.north + up } else { @north },
+  }
+}
+
+fn Window.union(self, other: Window) -> Window {
+  if self == nowhere { return other }
+  Window {
+    west: min(@west, other.west),
+    east: max(@east, other.east),
+    south: min(@south, other.south),
+    north: max(@north, other.north),
+  }
+}
+
+fn Window.holds(self, other: Window) -> Bool {
+  other == nowhere
+    or @west <= other.west
+      and other.east <= @east
+      and @south <= other.south
+      and other.north <= @north
+}
+
+fn Window.fits_a_grid(self) -> Bool { i128(@columns()) * @rows() <= max_cells }
+
+inline fn Window.columns(self) -> Int { @east - @west }
+
+inline fn Window.rows(self) -> Int { @north - @south }
+
+fn Window.size(self) -> Int { @columns() * @rows() }
+
+inline fn Window.number(self, column: Int, row: Int) -> Int {
+  (@north - 1 - row) * @columns() + column - @west
+}
