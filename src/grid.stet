@@ -29,7 +29,7 @@ pub fn cells_to_reach(length: F64, cell_size: F64) -> F64 {
 }
 
 // However small a cell is, it holds its own center.
-inline fn slack_for(cell_size: F64) -> F64 { min(slack, cell_size / 4.0) }
+pub inline fn slack_for(cell_size: F64) -> F64 { min(slack, cell_size / 4.0) }
 
 // How many cells east or north of a grid's side a coordinate is. The whole part is its own cell.
 pub inline fn cells_from(side: F64, coordinate: F64, cell_size: F64) -> F64 {

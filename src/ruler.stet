@@ -3,7 +3,7 @@
 //
 // Line 0 is at 0, and each cell has the number of the line on its west or south side.
 import ./extent { Range }
-import ./grid { Lattice, cells_from }
+import ./grid { Lattice, cells_from, max_cells, slack_for }
 
 // No side is farther from 0 than `--from` and `--to` can be.
 const max_metres = 1e9
@@ -21,6 +21,45 @@ pub data Ruler { cell_size: F64 } where 0.0 < cell_size <= max_metres
 
 // A grid whose southwest cell has the numbers `first_column` and `first_row`.
 pub data Cover { lattice: Lattice, first_column: Int, first_row: Int }
+
+// Which cell a coordinate is in, whatever the grid's corner. If it's about a micrometre short of a
+// line, that's up to how the corner rounds, so it's `unsettled` and keeps its own bits.
+pub type Place = cell(Int) | unsettled(bits: u64)
+
+pub inline fn Ruler.place(self, coordinate: F64) -> Place {
+  // In cells, a grid's side is no farther from the coordinate than `reach` and its distance from 0.
+  // So the roundings here and in that grid add up to 2.5 epsilons of the first and 4 of the second.
+  (cells, reach) = (
+    (coordinate + slack_for(@cell_size)) / @cell_size,
+    min(F64(max_cells), max_metres / @cell_size),
+  )
+  doubt = F64.epsilon() * (3.0 * reach + 5.0 * cells.abs())
+  whole = cells.floor()
+  if doubt < cells - whole < 1.0 - doubt {
+    :cell(whole.to_int() else panic("a double with a fraction is an Int"))
+  } else {
+    :unsettled(coordinate.bits())
+  }
+}
+
+// The cell that a place is in, if the grid starts at the line `first`, which is at `side`.
+fn Place.settle(self, first: Int, side: F64, cell_size: F64) -> Int {
+  match self {
+    :cell(number) => number
+    :unsettled(bits) => {
+      cells = cells_from(side, F64.from_bits(bits), cell_size)
+      first + (cells.to_int(0, max_cells) else panic("a cover holds every point"))
+    }
+  }
+}
+
+pub fn Cover.column_of(self, place: Place) -> Int {
+  place.settle(@first_column, @lattice.west, @lattice.cell_size)
+}
+
+pub fn Cover.row_of(self, place: Place) -> Int {
+  place.settle(@first_row, @lattice.south, @lattice.cell_size)
+}
 
 // This goes by the same arithmetic as a grid with given corners, or one that's read back to draw
 // with. Any other could round a point at the edge the other way.

@@ -69,3 +69,29 @@ test "cells can be as small as a coordinate can tell apart" {
   expect Ruler { cell_size: 1e-12 }.cover(at(712000.5), at(0.0)) fails Problem.too_fine
   expect Ruler { cell_size: 1e-320 }.cover(at(0.0), at(0.0)) fails Problem.too_fine
 }
+
+test "a place is in the cell that a grid puts it in, however far away the corner is" (seed: u64) {
+  var rng = random.new(seed)
+  cell_size = F64.from_decimal(1 + rng.below(10.pow(rng.below(6))), rng.below(10) - 7)
+  ruler = Ruler { cell_size }
+  lines = min(1e9 / cell_size, 1e14).to_int_clamped() - 1
+  for _ in 0..100 {
+    line = (rng.below(2 * lines) - lines) / 10.pow(rng.below(3) * rng.below(7))
+    first = max(line - 2 - rng.below(10.pow(rng.below(9)) * 9 / 10 + 1), -lines)
+    nudge = (rng.float() - 0.5) * 0.1.powi(rng.below(14)) * min(cell_size, 1.0)
+    x = ruler.metres(line) - slack_for(cell_size) + nudge
+    if line <= first { continue }
+
+    range = Range { low: ruler.metres(first) + cell_size / 2.0, high: x }
+    across = ruler.cover(range, at(0.0))
+    expect across.column_of(ruler.place(x)) == first + (try across.lattice.cell_at(x, 0.0))
+    expect ruler.cover(at(0.0), range).row_of(ruler.place(x)) == across.column_of(ruler.place(x))
+  }
+}
+
+test "a survey's point that's on a line is settled at once" {
+  ruler = Ruler { cell_size: each(0.001, 0.3, 1.0, 25.0, 1e6) }
+  line = (each(0.0, -712e3, 9650e3) / ruler.cell_size).to_int_clamped()
+  expect ruler.place(ruler.metres(line)) == :cell(line)
+  expect ruler.place(ruler.metres(line) - 1e-6) is :unsettled(_)
+}
