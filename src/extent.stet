@@ -3,7 +3,7 @@ import ./points { Points }
 
 pub data Range { low: F64 = F64.infinity(), high: F64 = -F64.infinity() }
 
-pub type Extent { count: Int, x: Range, y: Range, z: Range }
+pub type Extent { pub readonly count: Int, pub readonly x: Range, pub readonly y: Range, z: Range }
 
 pub fn Extent.new() -> Extent { Extent { count: 0, x: Range {}, y: Range {}, z: Range {} } }
 

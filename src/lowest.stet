@@ -5,9 +5,11 @@
 import ./grid { Grid, Lattice }
 import ./points { Points }
 
-const ground_class = 2
+pub const ground_class = 2
 const low_noise_class = 7
 const high_noise_class = 18
+
+pub inline fn is_noise(class: u8) -> Bool { class == low_noise_class or class == high_noise_class }
 
 // A point that's in a cell, and isn't noise.
 pub data Candidate { z: F64, cell: u32, is_ground: Bool }
@@ -83,7 +85,7 @@ pub fn order_is_ignored(
   keep_lowest(edit in_batches, halfway, second) == has_ground and at_once == in_batches
 }
 
-const batch_size = 1 << 13
+pub const batch_size = 1 << 13
 
 // The points that one core has yet to add to the floor.
 pub type Batch { lattice: Lattice, candidates: List<Candidate> = [] }
@@ -93,7 +95,7 @@ pub fn Batch.new(lattice: Lattice) -> Batch { Batch { lattice } }
 pub fn Batch.add(edit self, points: Points) {
   for i in 0..points.count {
     class = points.classes[i]
-    if class == low_noise_class or class == high_noise_class { continue }
+    if is_noise(class) { continue }
     cell = @lattice.cell_at(points.xs[i], points.ys[i]) else continue
     @candidates.push(Candidate {
       z: points.zs[i],
