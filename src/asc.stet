@@ -8,10 +8,12 @@ const usual_no_data = -9999
 // This much text is handled at a time.
 const piece_bytes = 1 << 18
 
-pub fn write<E>(ground: Grid, add: fn([u8]) fails E) {
+// The `corner` is the southwest one's exact decimals, which may be more than a double holds.
+pub fn write<E>(ground: Grid, add: fn([u8]) fails E, corner: (Text, Text)? = none) {
   lattice = ground.lattice
+  (west, south) = corner else (plain(lattice.west), plain(lattice.south))
   var text = "ncols {lattice.columns}\nnrows {lattice.rows}\n"
-  text.add("xllcorner {plain(lattice.west)}\nyllcorner {plain(lattice.south)}\n")
+  text.add("xllcorner {west}\nyllcorner {south}\n")
   text.add("cellsize {plain(lattice.cell_size)}\nNODATA_value {usual_no_data}\n")
   for row in ground.elevations.chunks(lattice.columns) {
     for column, elevation in row {

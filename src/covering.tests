@@ -38,16 +38,8 @@ fn given_grid(scan: [Classed], lattice: Lattice) -> Grid {
 // Most are on a line, or about a micrometre short of one.
 fn awkward(first: Int, ruler: Ruler, edit rng: random.Rng) -> F64 {
   line = ruler.decimals(first + rng.below(5)).to_float() else panic("it's a number")
-  line
-    - [
-      0.0,
-      1e-6,
-      1e-6,
-      0.9e-6,
-      1.1e-6,
-      1e-6 + (rng.float() - 0.5) * 1e-10,
-      rng.float() * ruler.cell_size,
-    ][rng.below(7)]
+  (nearly, anywhere) = (1e-6 + (rng.float() - 0.5) * 1e-10, rng.float() * ruler.cell_size)
+  line - [0.0, 1e-6, 1e-6, 0.9e-6, 1.1e-6, nearly, anywhere][rng.below(7)]
 }
 
 test "a covering grid just holds every point, and is what its corners would give" (seed: u64) {

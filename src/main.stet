@@ -6,6 +6,7 @@ import io
 import system
 import ./asc
 import ./camera { Camera }
+import ./covering { Plot, Survey }
 import ./depth_buffer { Buffer }
 import ./extent { Extent }
 import ./ground { Ground, Layering }
@@ -15,6 +16,7 @@ import ./options { Area, Command, Drawing, Scans }
 import ./outputs
 import ./points { Points }
 import ./render { Exposure, Style }
+import ./ruler { Ruler }
 import ./scan
 import ./xyz
 
@@ -33,6 +35,13 @@ fn main() -> u8 {
     return match e {
       Failure(failure) => report(failure.exit_code, failure.message)
       camera.BadView(problem) => report(bad_usage, "{problem.message}")
+      covering.NoPoints(_) => report(bad_input, "the scans have no points")
+      covering.TooManyHeld(_) => report(
+        bad_usage,
+        "over a million points are a micrometre short of a cell's side, so give --from and --to",
+      )
+      ruler.Problem(problem) =>
+        report(bad_usage, "{problem.message}, so change --cell or give --from and --to")
       outputs.Refusal(:same_file) => report(bad_usage, "--out and --mask are the same file")
       outputs.Refusal(:not_a_picture(name)) =>
         report(bad_usage, "{name} isn't a PNG file, so it won't be replaced")
@@ -54,7 +63,11 @@ fn run(command: Command) {
       for part in fold_scans(scans, Extent.new, Extent.add_points) { extent.add(part) }
       Console.print(extent.report())
     }
-    :ground(scans, area) => print_grid(scans, area)
+    :ground(scans, area) => if area.from is none {
+      print_covering_grid(scans, Ruler { cell_size: area.cell })
+    } else {
+      print_grid(scans, area)
+    }
     :view(scans, view, drawing) =>
       draw(scans, view.camera(drawing), view.style(drawing), drawing.layering(false), drawing)
     :section(scans, section, drawing) => draw(
@@ -87,6 +100,22 @@ fn print_grid(scans: Scans, area: Area) {
   }
 
   io.with_stdout(add => asc.write(made, add))
+}
+
+fn print_covering_grid(scans: Scans, lines: Ruler) {
+  // Nothing is printed until every scan has been read.
+  claim before io.with_stdout(_) {
+    scan.fold.calls.size == scans.size and scan.fold never failed
+  }
+
+  cores.use_huge_pages()
+  (made, corner) = with Plot = Survey.new() {
+    batches =
+      fold_scans(scans, () => covering.Batch.new(lines), (edit batch, points) => batch.add(points))
+    covering.finish(batches, lines)
+  }
+
+  io.with_stdout(add => asc.write(made, add, corner))
 }
 
 fn draw(scans: Scans, view: Camera, style: Style, layering: Layering, drawing: Drawing) {

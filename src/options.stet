@@ -13,16 +13,26 @@ import ./xyz
 
 // Draws laser scans of forest. A SCAN is a LAS file or lines of x y z, and - is standard input.
 pub type Command =
-  | info(scans: Scans)                       // count the points, and print their bounds
-  | ground(scans: Scans, Area)               // print a grid of the ground's elevation
+  | info(scans: Scans)  // count the points, and print their bounds
+  // print a grid of the ground's elevation. To cover every point:
+  // splat ground SCANS... [--cell METRES]
+  | ground(scans: Scans, Area)
   | view(scans: Scans, View, Drawing)        // draw what an eye would see
   | section(scans: Scans, Section, Drawing)  // draw a thin upright slice, to scale
 
 pub data Area {
-  from: Spot,          // the grid's southwest corner
-  to: Spot,            // the northeast corner that it has to reach
+  from: Spot?,         // the grid's southwest corner (needs --to)
+  to: Spot?,           // the northeast corner that it has to reach (needs --from)
   cell: Length = 1.0,  // the side of a cell
-} where from.x < to.x and from.y < to.y, "--to has to be northeast of --from"
+}
+  where from is none or to is not none, "--to is needed",
+    to is none or from is not none, "--from is needed",
+    is_northeast(to, from), "--to has to be northeast of --from"
+
+fn is_northeast(to: Spot?, from: Spot?) -> Bool {
+  (some(far), some(near)) = (to, from) else return true
+  near.x < far.x and near.y < far.y
+}
 
 pub data View {
   eye: Place,           // where to look from
@@ -146,9 +156,10 @@ fn parse_numbers(text: Str) -> List<F64>? {
 
 // Returns none if that's too many cells.
 pub fn Area.lattice(self) -> Lattice? {
-  columns = grid.cells_to_reach(@to.x - @from.x, @cell)
-  rows = grid.cells_to_reach(@to.y - @from.y, @cell)
-  Lattice.new(@from.x, @from.y, @cell, columns, rows)
+  (some(from), some(to)) = (@from, @to) else panic("only an area with corners is asked")
+  columns = grid.cells_to_reach(to.x - from.x, @cell)
+  rows = grid.cells_to_reach(to.y - from.y, @cell)
+  Lattice.new(from.x, from.y, @cell, columns, rows)
 }
 
 pub fn View.camera(self, drawing: Drawing) -> Camera {
