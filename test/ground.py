@@ -109,3 +109,40 @@ user = start(f"{VIEW} ends.xyz --ground /dev/stdin", stdin=maker.stdout)
 maker.stdout.close()
 assert user.stdout.read() == b"points 3\nin view 1\nfilled pixels 0\nno ground 1\n"
 assert max(peak_of(maker), peak_of(user)) < 8 * 100_000_000 + 64 * MB
+
+# With no corners, the grid is the one from the corners of its cells: on any number of cores, for a scan
+# that sweeps across it either way or has no order, and from a pipe.
+for scan in [wood, wood + earth]:
+    Path("scan.las").write_bytes(b"".join(las(scan)))
+    given, _ = run("ground scan.las --from -1,-1 --to 41.5,31.5 --cell 0.5")
+    for cores, order in [(1, sorted(scan)), (4, sorted(scan, key=lambda point: -point[1])), (7, scan)]:
+        Path("scan.las").write_bytes(b"".join(las(order)))
+        grid, grid_peak = run("ground scan.las --cell 0.5", cores)
+        assert grid == given, cores
+grid, peak = run("ground - --cell 0.5", piped=las(scan, 200))
+assert grid == given and peak < grid_peak + 32 * MB, (grid_peak, peak)
+
+# The largest takes 12.5 bytes a cell, if it's almost all there and then has to grow on every side.
+Path("grows.xyz").write_text("1 1 110\n9998 9998 110\n" * 10_000 + "0 0 110\n9999 9999 110\n")
+maker = start("ground grows.xyz", cores=1, stdin=subprocess.DEVNULL)
+user = start(f"{VIEW} grows.xyz --ground /dev/stdin", stdin=maker.stdout)
+maker.stdout.close()
+assert user.stdout.read().endswith(b"no ground 0\n")
+assert peak_of(maker) < 12.5 * 100_000_000 + 64 * MB and peak_of(user)
+
+
+def unsettled(count):
+    """Points at different places, whose cells all depend on how the grid's corner rounds."""
+    return (b"%d.999999 %d.5 7\n" % (i % 1000, i // 1000) for i in range(count))
+
+
+# A million such places are held until the corner is known. More are refused, and take no more memory.
+grid, held_peak = run("ground -", piped=unsettled(1_000_000))
+assert grid == run("ground - --from 0,0 --to 1001,1000", piped=unsettled(1_000_000))[0]
+assert held_peak < 200 * MB, held_peak
+for count in [1_000_001, 4_000_000]:
+    process = start("ground -")
+    printed, report = process.communicate(b"".join(unsettled(count)))
+    *message, status, kilobytes = report.split()
+    assert printed == b"" and int(status) == 2 << 8 and b"--from" in message, report
+    assert int(kilobytes) * 1024 < 200 * MB, report
