@@ -29,13 +29,28 @@ pub fn Extent.report(self) -> Text {
   "points {@count}\nx {@x.text()}\ny {@y.text()}\nz {@z.text()}"
 }
 
+pub spec fn Range.has(self, value: F64) -> Bool { @low <= value <= @high }
+
 fn Range.of(values: [F64]) -> Range {
+  // It has every number, and its ends are among them.
+  claim every value in values { value.is_nan() or result.has(value) }
+  claim result.low == F64.infinity() or any value in values { value == result.low }
+  claim result.high == -F64.infinity() or any value in values { value == result.high }
+
   var range = Range {}
   for value in values { range = range.union(Range { low: value, high: value }) }
   range
 }
 
 fn Range.union(self, other: Range) -> Range {
+  spec is_number = not @low.is_nan() and not @high.is_nan()
+  claim every value: F64 {
+    if @has(value) or is_number and other.has(value) { result.has(value) }
+  }
+
+  claim identical(result.low, @low) or result.low == other.low
+  claim identical(result.high, @high) or result.high == other.high
+
   Range {
     low: if other.low < @low { other.low } else { @low },
     high: if other.high > @high { other.high } else { @high },

@@ -3,7 +3,7 @@
 //
 // Line 0 is at 0, and each cell has the number of the line on its west or south side.
 import ./extent { Range }
-import ./grid { Lattice, cells_from, max_cells, slack_for }
+import ./grid { Lattice, Span, cells_from, max_cells, slack_for }
 
 // No side is farther from 0 than `--from` and `--to` can be.
 const max_metres = 1e9
@@ -64,24 +64,80 @@ pub fn Cover.row_of(self, place: Place) -> Int {
 // This goes by the same arithmetic as a grid with given corners, or one that's read back to draw
 // with. Any other could round a point at the edge the other way.
 pub fn Ruler.cover(self, xs: Range, ys: Range) -> Cover {
-  if max(max(-xs.low, xs.high), max(-ys.low, ys.high)) > 2.0 * max_metres { fail Problem.too_far }
+  // No place in the ranges is outside it.
+  claim if succeeds {
+    every x: F64, y: F64 {
+      if xs.has(x) and ys.has(y) { result.lattice.cell_at(x, y) is not none }
+    }
+  }
 
-  (first_column, first_row) = (@last_line_before(xs.low), @last_line_before(ys.low))
-  (west, south) = (@metres(first_column), @metres(first_row))
-  columns = cells_from(west, xs.high, @cell_size).floor() + 1.0
-  rows = cells_from(south, ys.high, @cell_size).floor() + 1.0
-  lattice = Lattice.new(west, south, @cell_size, columns, rows) else fail Problem.too_large
+  // It starts on a line. From the next one, it would leave out the least coordinate, and with one
+  // column or row fewer, it would leave out the greatest.
+  claim if succeeds {
+    made = result.lattice
+    made.cell_size == @cell_size
+      and @is_tight(xs, result.first_column, made.west, made.columns)
+      and @is_tight(ys, result.first_row, made.south, made.rows)
+  }
 
-  (east, north) = (@metres(first_column + lattice.columns), @metres(first_row + lattice.rows))
-  if max(max(-west, east), max(-south, north)) > max_metres { fail Problem.too_far }
+  (first_column, west, columns) = @cells_over(xs)
+  (first_row, south, rows) = @cells_over(ys)
+  if columns * rows > max_cells { fail Problem.too_large }
+  lattice = Lattice { west, south, cell_size: @cell_size, columns, rows }
   Cover { lattice, first_column, first_row }
+}
+
+// Along one axis, returns the first line, where it is, and how many cells there are.
+fn Ruler.cells_over(self, range: Range) -> (Int, F64, Span) {
+  require range.low <= range.high
+
+  claim if succeeds { @is_tight(range, result.0, result.1, result.2) }
+  claim if succeeds {
+    every x: F64 {
+      if range.has(x) { 0.0 <= cells_from(result.1, x, @cell_size) < F64(result.2) }
+    }
+  }
+
+  if max(-range.low, range.high) > 2.0 * max_metres { fail Problem.too_far }
+  first = @last_line_before(range.low)
+  side = @metres(first)
+  last =
+    cells_from(side, range.high, @cell_size).to_int(0, max_cells - 1) else fail Problem.too_large
+  if max(-side, @metres(first + last + 1)) > max_metres { fail Problem.too_far }
+
+  prove every x: F64 {
+    if range.has(x) { 0.0 <= cells_from(side, x, @cell_size) < F64(last + 1) }
+  } by {
+    cells_keep_order(side, range.low, x, @cell_size)
+    cells_keep_order(side, x, range.high, @cell_size)
+  }
+
+  (first, side, last + 1)
+}
+
+// However it rounds, a greater coordinate is never in an earlier cell.
+proof fn cells_keep_order(side: F64, low: F64, high: F64, cell_size: F64) {
+  claim if side.is_finite() and 0.0 < cell_size <= max_metres and low <= high {
+    cells_from(side, low, cell_size) <= cells_from(side, high, cell_size)
+  }
+}
+
+spec fn Ruler.is_tight(self, range: Range, first: Int, side: F64, count: Int) -> Bool {
+  side == @metres(first)
+    and not cells_from(@metres(first + 1), range.low, @cell_size) >= 0.0
+    and cells_from(side, range.high, @cell_size) >= F64(count - 1)
 }
 
 // The last line at which a grid can start without leaving the coordinate out.
 fn Ruler.last_line_before(self, coordinate: F64) -> Int {
+  claim if succeeds {
+    cells_from(@metres(result), coordinate, @cell_size) >= 0.0
+      and not cells_from(@metres(result + 1), coordinate, @cell_size) >= 0.0
+  }
+
   if @cell_size < F64.smallest_normal() { fail Problem.too_fine }
   var line = (coordinate / @cell_size).to_int(-max_line, max_line) else fail Problem.too_fine
-  while cells_from(@metres(line), coordinate, @cell_size) < 0.0 { line -= 1 }
+  while not cells_from(@metres(line), coordinate, @cell_size) >= 0.0 { line -= 1 }
   while cells_from(@metres(line + 1), coordinate, @cell_size) >= 0.0 { line += 1 }
   line
 }
