@@ -60,8 +60,9 @@
 - A picture's sides are at most 65,535 pixels, and coordinates and lengths in options at most a billion.
 
 ## Other rules of grids
-- A grid's cells start at `--from`, and there are as many as it takes to reach `--to`, up to 100 million.
-  Each includes its west and south sides, to within a micrometre, or a quarter of a cell if that's less.
+- Given corners, a grid's cells start at `--from`, and there are as many as it takes to reach `--to`, up to
+  100 million. Any cell includes its west and south sides, to within a micrometre, or a quarter of a cell
+  if that's less.
 - With neither `--from` nor `--to`, the lines are whole multiples of the cell size, and the grid is the
   smallest that holds every point, even noise. Its cells are just as if I had given its corners, and each
   scan is still read once, so it may be a pipe. One corner without the other is refused.

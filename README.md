@@ -30,13 +30,14 @@ between lines looks whole, and a last z of `30.5` that's cut to `3` is read as 3
 | `--shade` | 1 | How much edges are darkened, or 0 for not at all. |
 
 `splat view --help` and `splat section --help` list the rest. The exit code is 1 for a scan or a grid
-that can't be read, 2 for a wrong command line, and 3 for an output that can't be saved.
+that can't be read, or for no points to make a grid around. It's 2 for a wrong command line or a grid that
+would be too large, and 3 for an output that can't be saved.
 
 ## Heights above the ground
 
 By itself, color shows elevation, which on a hillside says little. So make a grid of the ground first:
 
-    ./splat ground plot.las --from 0,0 --to 100,60 > ground.asc
+    ./splat ground plot.las > ground.asc
     ./splat section plot.las --from 0,30 --to 100,30 --heights -1,20 --thickness 10 \
       --ground ground.asc --flatten --layer -1,15 -o low.png -m low-mask.png
 
@@ -44,6 +45,15 @@ By itself, color shows elevation, which on a hillside says little. So make a gri
 `--cell`. Each holds the z of its lowest point, or -9999 if it has none. If any point in the grid has LAS
 class 2 (ground), only those count, even if the other scans are unclassified. Otherwise all count but
 noise (classes 7 and 18).
+
+The short form, `splat ground SCANS... [--cell METRES]`, makes the smallest grid that holds every point
+that `info` counts. Its lines are at whole multiples of the cell size, so the grids of neighboring plots
+line up. To choose the area yourself, give both its southwest and its northeast corner:
+
+    ./splat ground plot.las --from 0,0 --to 100,60 > ground.asc
+
+**The corners are still worth giving where crowns overhang the edge of an unclassified scan.** There's no
+earth in the cells under them, so they'd be taken for ground. Outside your corners, they're gray instead.
 
 **In an unclassified scan, a cell's lowest point may be a plant,** wherever the laser didn't reach the
 earth. Heights there come out too low. Larger cells make that rarer, but on a slope the lowest point is at
@@ -79,9 +89,11 @@ These were timed by hand on the same plot, in a quiet spell:
 
 | With the ground | Seconds | MB |
 |-|-|-|
-| Making a grid of 1 m cells | 0.8 | 9 |
+| Making a grid of 1 m cells | 0.8 | 4 |
+| The same without its corners | 1.6 | 6 |
 | The whole plot above that grid | 1.9 | 42 |
 | Making a grid of 100 million cells | 7 | 770 |
+| The same without its corners | 8 | 1170 |
 | The whole plot above that one | 8 | 810 |
 
 ## Memory
@@ -91,6 +103,9 @@ test/memory.py checks them on the worst pictures that we could make, as test/gro
 grid.
 
 - A grid takes 8 bytes a cell, to make or to use. The cores share it.
+- Without its corners, it takes up to 12.5 bytes a cell to make, since it grows as the scans are read.
+  Points that are a micrometre short of a cell's side, give or take rounding, wait for the corner. They're
+  rare, and add under 200 MB: a scan that has them at over a million places needs `--from` and `--to`.
 - The picture takes up to 10 bytes a pixel, counting a margin of `--max-radius` on each side.
 - Each core takes up to 8 MB, 512 bytes a column and 256 bytes a row. In a picture of up to 4 million
   pixels, it takes 2 bytes a pixel too.
@@ -135,9 +150,14 @@ and of two, the nearer comes first, or at the same depth the lower.
 - **A grid's cell keeps the lowest point that counts,** of those that reach it. That's only the ground
   points once there has been one, and the same points leave the same grid in any order
   (`lowest.keep_lowest`).
+- **A grid without corners holds every place from the least x and y to the greatest, with no row or column
+  to spare.** If it started a line later or ended a line sooner, it would leave one of those four out
+  (`ruler.Ruler.cover`). That's when it isn't refused, and for the bounds that it's given. Of those, it's
+  proved that each block's are right, and that joining two loses nothing (`extent.Range`).
 - **Nothing is saved** until both outputs have passed their check, and the reader has run as many times
   as there are scans, and neither that nor reading a grid has failed (`main.draw`). Nor is a grid printed
-  until the reader has (`main.print_grid`). Only that check and that save can write a file.
+  until the reader has (`main.print_grid`, `main.print_covering_grid`). Only that check and that save
+  can write a file.
 - No LAS header can crash the code that parses it, or count points that run into its extended records or
   stop a point short of them (`las.parse_header`).
 
@@ -156,6 +176,9 @@ and of two, the nearer comes first, or at the same depth the lower.
   and has no part in the colors' range.
 - That each point in the grid reaches its cell with its own class, unless it's noise. Whole grids are
   compared with plain ones, in any order and on several cores.
+- For a grid without corners: that every block's bounds are joined, that its corner is an exact multiple
+  of the cell size, when it's refused, and that its cells keep their points as it grows. Whole grids are
+  compared with those that their corners give.
 - Reading and writing a grid's text. The tests' grids imitate a GIS's, and none came from one.
 - Compressing the picture and the mask, and writing them as PNG. The files are compared with a plain
   encoder's, and read back by two decoders, one of which is zlib.
