@@ -123,51 +123,56 @@ grid.
 
 ## What's proved
 
-These hold of the code that runs, for every run that doesn't panic. A pixel holds a depth and a height,
-and of two, the nearer comes first, or at the same depth the lower.
+Each rule is proved of one step of the program, for every run that doesn't panic. That the steps are joined
+up rightly is only tested, as the next section says. Depths are compared to about seven digits, and of two
+points at the same depth, the lower counts as nearer.
 
-- **No point is lost.** Each point in view that a core is given reaches the depth test, unless one that's
-  no farther reaches the same cell. Nothing else reaches it. That covers the vector code that projects,
-  a section's slab pass and held points, the sieve and the bins (`render.no_point_is_lost`). With `--ground`,
-  this starts from the points that `ground.measure` passes on, below.
-- **The nearest point wins.** The depth test leaves each cell with the nearest of the points that reached
-  it, and the same points leave the same result in any order (`depth_buffer.keep_nearest`).
-- **Each pixel that isn't filled shows the nearest dot that covers it,** or nothing if none does, whatever
-  the stamping skipped. A dot never grows with depth, so no point that lost the depth test could have
-  shown (`render.stamp_and_close`).
-- **No part of a gap wider than `--max-gap` is brought forward to its rim,** whatever its shape
-  (`pinholes.close`, as are the next two).
-- **Every pinhole within the limit is closed,** where it's more than `--min-jump` behind its rim.
-- **Nothing else is filled.** A pixel only changes if it's in a pinhole and more than `--min-jump` behind
-  the farthest pixel on that one's rim. It then takes that pixel's own depth and height.
-- **The mask is white for every pixel that filling changed, and black for every other,** in the rows that
-  are handed to the PNG compressor (`render.add_mask_rows`).
-- **A point with unknown ground is never given a height.** If it's outside the grid or in an unknown cell,
-  it's passed on to be drawn with the mark for no height, or with a layer or flattening it's left out. Any
-  other point is passed on just if it's in the layer, and stays where it is unless it's flattened
-  (`ground.measure`).
+**Pictures**
+
+- **No point is lost or made up.** Each point in view competes for its pixel, unless one that's no farther
+  does. Nothing else competes (`render.no_point_is_lost`).
+- **The nearest point wins,** in any order (`depth_buffer.keep_nearest`).
+- **Each pixel that isn't filled shows the nearest dot that covers it,** or nothing if none does
+  (`render.stamp_and_close`).
+- **No part of a gap wider than `--max-gap` is brought forward to its rim,** whatever its shape. The rim is
+  the pixels around the gap (`pinholes.close`, as are the next two).
+- **Every pinhole is closed,** where it's more than `--min-jump` behind its rim. A pinhole is a gap that's
+  no wider than `--max-gap` and doesn't touch the picture's edge.
+- **Nothing else is filled.** A filled pixel takes the depth and height of the farthest pixel on the rim.
+- **The mask is white for every pixel that was filled, and black for every other,** before it's
+  compressed (`render.add_mask_rows`).
+
+**The ground**
+
+- **A point with unknown ground is never given a height.** That's one outside the grid or in an unknown
+  cell. It's kept without a height, or with `--layer` or `--flatten` it's left out (`ground.measure`, as
+  is the next).
+- **Any other point is kept unless it's outside `--layer`,** and only `--flatten` moves it.
 - **Layers that meet share no point, and lose none between them** (`ground.layers_meet`).
-- **A grid's cell keeps the lowest point that counts,** of those that reach it. That's only the ground
-  points once there has been one, and the same points leave the same grid in any order
-  (`lowest.keep_lowest`).
-- **A grid without corners holds every place from the least x and y to the greatest, with no row or column
-  to spare.** If it started a line later or ended a line sooner, it would leave one of those four out
-  (`ruler.Ruler.cover`). That's when it isn't refused, and for the bounds that it's given. Of those, it's
-  proved that each block's are right, and that joining two loses nothing (`extent.Range`).
-- **Nothing is saved** until both outputs have passed their check, and the reader has run as many times
-  as there are scans, and neither that nor reading a grid has failed (`main.draw`). Nor is a grid printed
-  until the reader has (`main.print_grid`, `main.print_covering_grid`). Only that check and that save
-  can write a file.
-- No LAS header can crash the code that parses it, or count points that run into its extended records or
-  stop a point short of them (`las.parse_header`).
+- **A cell keeps the lowest of the points that it's given,** in any order. If any point in the grid is
+  classed as ground, only those count (`lowest.keep_lowest`).
+- **A grid without corners holds every point, with no row or column to spare.** The proved part is that,
+  given the least and greatest x and y, the grid holds everything between them, and wouldn't if any side
+  moved in by a cell (`ruler.Ruler.cover`). Finding those four bounds in your scans is only tested. A point
+  that's exactly a micrometre short of a line can leave the first row or column empty, as NOTES.md explains.
+
+**Files**
+
+- **Nothing is saved if reading a scan or a grid failed,** and no grid is printed either (`main.draw`,
+  `main.print_grid`, `main.print_covering_grid`). Noticing that a file is damaged is only tested.
+- **Nothing is saved until both outputs have been checked,** and only that check and that save can write
+  a file (`main.draw`, `main.main`). That the check refuses to replace a scan is only tested. It's made
+  before the scans are read, so a file that arrives at an output's name during the run is overwritten.
+- **No LAS header can crash the code that parses it.** If that code finds extended records after the
+  points, it only accepts a header whose count is the number of points that fit before them
+  (`las.parse_header`).
 
 ## What's only tested
 
 - That the proved code is handed your own options, such as `--max-gap`, and each of your scans.
-- The steps between those proofs: that each block of points is given to a core, that every core is
-  finished, that each band's hits reach that band and come back to be stamped, and that the PNG encoder
-  asks for each band of the mask in turn. Whole runs are compared with a plain flood, and with each
-  other in any order, format and number of cores.
+- That each step hands all of its work to the next, on every core, from the points that are read to the
+  rows that are saved. Whole runs are compared with a plain way of filling gaps, and with each other in
+  any order, format and number of cores.
 - The formulas for which points are in view, where they land and how large their dots are. The proofs
   take those as given. A section's landings are compared with exact ones.
 - Which cell a point is in, which is compared with whole centimetres, and the height that's interpolated
@@ -176,10 +181,12 @@ and of two, the nearer comes first, or at the same depth the lower.
   and has no part in the colors' range.
 - That each point in the grid reaches its cell with its own class, unless it's noise. Whole grids are
   compared with plain ones, in any order and on several cores.
-- For a grid without corners: that every block's bounds are joined, that its corner is an exact multiple
-  of the cell size, when it's refused, and that its cells keep their points as it grows. Whole grids are
-  compared with those that their corners give.
-- Reading and writing a grid's text. The tests' grids imitate a GIS's, and none came from one.
+- For a grid without corners: that its lines are at multiples of the cell size, that the right corner is
+  printed, that it's only refused when it should be, and that its cells keep their points as it grows.
+  Whole grids are compared with those that their corners give.
+- Reading and writing a grid's text, including which cells are unknown. A grid that's cut inside its last
+  value goes unnoticed, so a last `-9999` that's cut to `-99` is read as ground. The tests' grids imitate
+  a GIS's, and none came from one.
 - Compressing the picture and the mask, and writing them as PNG. The files are compared with a plain
   encoder's, and read back by two decoders, one of which is zlib.
 - Reading LAS and text, colors and shading. The vector code for each is compared with a plain version,
@@ -187,9 +194,7 @@ and of two, the nearer comes first, or at the same depth the lower.
   none came from a real scanner.
 - The counts that are printed.
 - That memory doesn't grow with the scan, and keeps to the bounds above.
-- That the reader notices a damaged scan, that the check of the outputs refuses a scan, and that no crash,
-  failing disk or second run leaves a picture beside the wrong mask.
+- That no crash, failing disk or second run leaves a picture beside the wrong mask.
 - That a drawing ends, and doesn't panic.
 
-Indexes, arithmetic and the sizes of an image's bands are checked as the program runs, where they aren't
-proved safe.
+Indexes, arithmetic and sizes are checked as the program runs, where they aren't proved safe.
