@@ -1,5 +1,57 @@
 # Reviews
 
+## 2027-01-07, second review, at 65ecedc
+
+No new bug was found. The bug in the first review, below, is still there.
+
+### For the owner to decide
+
+Each of these was seen, with exit 0 and no warning. None breaks the words of NOTES.md or README.md.
+
+1. **A LAS file of the right size whose end was never written is accepted.** A download that reserves its
+   space first leaves one. With the second half of `forest 100000 --survey` set to zeros, `info` still says
+   `points 100000`, though half of them are gone. Each zero record is a point at the header's offset, so
+   `ground` gets a false cell of `0.000`. That's so even if the header's least z is above 0. Rule 7 is meant to
+   prevent a grid of part of a scan. Should points outside the header's bounds, or a run of zeros, be refused?
+2. **So is text with a block of zero bytes, if that starts in a column that's ignored.** In
+   `forest 100000 --text`, 54 of 213 blocks of 4 KB could be zeroed with no error. The last of those left
+   `points 99844`. Should a zero byte always be an error?
+3. **A no-data value that's printed to fewer digits in the cells is taken for ground.** Take a grid with
+   `NODATA_value -3.4028234663852886e+38` and cells of `-3.4028235e+38`, which are one number in single
+   precision. A point in such a cell gets a height, and `no ground` is 0. Points in the known cell beside it
+   get heights near 1e38 too, and drop out of `--layer 0,2`. With the demo's grid written that way, nearly the
+   whole forest is brown. This grid was made by hand. Should an elevation beyond a billion metres be damage?
+4. **Row numbers are read as x, even under a header of three names.** The line `X Y Z` and then
+   `1 712000.1 9650000.2 30` give the point (1, 712000.1, 9650000.2). A header of `//Y,X,Z` is skipped as a
+   comment, so its columns are swapped. Should rows with more columns than their header be refused?
+5. **In a very thick section, the farther point can win.** Give the points `0.5 -10 0.9` and `0.5 5 0.1` to
+   `section --from 0,0 --to 1,0 --heights 0,1 --width 1`. The first is 15 m nearer and shows, but with
+   `--thickness 1e9`, meant as "everything", the second does. The seven digits of a depth count from the front
+   face, which NOTES.md doesn't say. On the demo, `--thickness 9999999` visibly changes 2,902 of 550,000 pixels,
+   and 1e9 a quarter of them. Should the limit on `--thickness` be lower?
+6. **The largest dots are slow on a dense scan.** 20 million random points on 100 m by 100 m, seen from 1 km
+   above at 7680 by 4320 with `--fov 5.5 --dot 5 --max-radius 255`, took 79 s. With `--dot 1 --max-radius 50`
+   they took 4 s. Few would want such dots on such a scan.
+
+### What was tried
+
+- Shading, which the first review left out: 1,500 views and sections against a separate model of dots, gaps,
+  colors and light, with `--shade` from 0 to 1e9, `--fov` from 0.01 to 179 and depths up to 3,000 km. All masks
+  agreed, and all but seven pictures. Those were sections at survey coordinates, either 100 km thick or with
+  `--shade 1e9`, which magnifies rounding. They agreed when moved to the origin.
+- 60 drawings of the demo, built with and without AVX-512, on 1, 3, 4 and 48 cores: the same to the byte.
+- 6,000 odd lines of text, each read both by the quick reader and by the plain one: the same answers.
+- 400 rounds of one or three runs on one pair of outputs, most of them sent a signal, and a save that hit a
+  limit on file size. A picture was never beside another's mask, and the next run cleared what they left.
+- Outputs that were hard links, dangling links or /dev/stdout, or had very long or non-UTF-8 names, and closed
+  standard streams.
+- A grid of over a megabyte in 30 layouts, with other line ends, header orders and no-data values: the same
+  picture. Infinite and huge values in a grid, and extreme angles and lengths, caused no panic.
+- A LAS file of 86 GB and over 2^32 points, nearly all zeros, which was counted rightly in 13 MB. Covering grids
+  of over 90 million cells that grew in a spiral, as one row and as one column kept to README.md's bounds.
+
+Again, no file came from a real scanner or a GIS.
+
 ## 2027-01-07, at fff1d8b
 
 One bug was found. It loses data, but takes unlucky timing. No grid, picture or mask differed from a model's.
