@@ -1,8 +1,9 @@
 // These tests run the real main on a simulated machine.
 import random
 import server/scenarios {
-  CommandResult, check_concurrent, read_file_bytes, run_command, write_file,
+  CommandResult, check_concurrent, read_file_bytes, run_command, start_command, write_file,
 }
+import tasks
 import ./image { Frame }
 import ./images { banded }
 import ./las_writer { Record, las_file, with_grid, with_trailer }
@@ -443,6 +444,24 @@ test "a scan is never overwritten" with scenarios {
     }
 
     expect saved("a.xyz") == "1 2 3\n-4 5.5 6\n".bytes
+  })
+}
+
+test "a scan that arrives while another is read leaves both outputs alone" with scenarios {
+  (name, other) = each(("p.png", "m.png"), ("m.png", "p.png"))
+  was_empty = each(false, true)
+  with_tool(() => {
+    expect run_command("{small_view} a.xyz -o {other} -m /dev/null").exit_code == 0
+    old_picture = saved(other)
+    if was_empty { write_file(name, "") }
+    process = start_command("{small_view} - -o p.png -m m.png")
+    _ = tasks.sleep(1s)
+    write_file(name, "4 5 6\n")
+    process.type_text("1 2 3\n")
+    process.close_input()
+    expect process.wait_for_exit(1m) == 2
+    expect process.stderr() == "splat: {name} isn't a PNG file, so it won't be replaced\n"
+    expect (saved(name), saved(other)) == (copy "4 5 6\n".bytes, old_picture)
   })
 }
 
