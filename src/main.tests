@@ -3,10 +3,12 @@ import random
 import server/scenarios {
   CommandResult, check_concurrent, read_file_bytes, run_command, start_command, write_file,
 }
+import sim
 import tasks
 import ./image { Frame }
 import ./images { banded }
 import ./las_writer { Record, las_file, with_grid, with_trailer }
+import ./png
 import ./png_reader
 import ./sample { Sample }
 import ./whole_flood
@@ -462,6 +464,56 @@ test "a scan that arrives while another is read leaves both outputs alone" with 
     expect process.wait_for_exit(1m) == 2
     expect process.stderr() == "splat: {name} isn't a PNG file, so it won't be replaced\n"
     expect (saved(name), saved(other)) == (copy "4 5 6\n".bytes, old_picture)
+  })
+}
+
+// Runs a view whose outputs start as `before`, and saves a scan as one of them just before its
+// `step`th file operation. Returns none if it has fewer, and otherwise whether the scan survived.
+fn survives_at(step: Int, is_at_mask: Bool, before: List<u8>?) -> Bool? {
+  (picture, mask) = ("p{step}.png", "m{step}.png")
+  (name, other) = if is_at_mask { (mask, picture) } else { (picture, mask) }
+  if before is some(bytes) {
+    write_file(picture, bytes)
+    write_file(mask, bytes)
+  }
+
+  (result, arrival) = sim.pause_at_file_operation(
+    step,
+    1m,
+    () => run_command("{small_view} a.xyz -o {picture} -m {mask}"),
+    _ => {
+      write_file(name, "4 5 6")
+      read_file_bytes(other)
+    },
+  )
+
+  other_then = try arrival
+  if saved(name) != "4 5 6".bytes { return false }
+
+  // The scan came after that output was saved, or else the run was refused.
+  if result.exit_code != 0 {
+    expect result == refusal(2, "{name} isn't a PNG file, so it won't be replaced")
+    if not is_at_mask {
+      expect read_file_bytes(mask) == other_then or saved(mask).is_empty()
+    }
+  }
+
+  true
+}
+
+test "a scan survives at every step of a run, but for the renames that replace its name"
+    with scenarios {
+  is_at_mask = each(false, true)
+  before: List<u8>? = each(none, some([]), some(copy png.signature[..]))
+  with_tool(() => {
+    var step = 1, lost = List<Int>()
+    while survives_at(step, is_at_mask, before) is some(has_survived) {
+      if not has_survived { lost.push(step) }
+      step += 1
+    }
+
+    // An old mask is replaced twice, since it's emptied first.
+    expect lost.size <= if is_at_mask and before?.is_empty() == false { 2 } else { 1 }
   })
 }
 
