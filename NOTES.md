@@ -16,7 +16,8 @@
 6. Memory depends on the sizes of the picture and the grid, and not on the size of the scan.
 7. A scan that I can't read to its end gives an error, and never a picture or a grid of part of it. Cut
    text can go unnoticed, though, if what's left is still lines of points.
-8. My scans are never overwritten, and a picture never sits beside another picture's mask.
+8. My scans are never overwritten, even one that arrives during a run, and a picture never sits beside
+   another picture's mask. README.md gives the two cases that can't be guarded.
 9. A point with unknown ground is never given a height.
 10. Layers that meet share no point, and lose none between them.
 11. No point is outside the grid that was made to cover it, and that grid has no row or column to spare.
@@ -55,8 +56,8 @@
   line of the names x, y and z are skipped. Any other line that isn't a point is an error, as are a line
   of over 256 KB and an input with no bytes. The last line needs no line break, and a file that's still
   being written is read as far as it went when it was opened.
-- An output only replaces a PNG file or an empty one, and can't be a pipe. A run that stops while it's
-  saving may leave the mask empty. Runs that save the same mask take turns, by a lock on it.
+- An output can't be a pipe. A run that stops while it's saving may leave the mask empty. Runs that save
+  the same mask take turns, by a lock on it.
 - A picture's sides are at most 65,535 pixels, and coordinates and lengths in options at most a billion.
 
 ## Other rules of grids

@@ -33,6 +33,15 @@ between lines looks whole, and a last z of `30.5` that's cut to `3` is read as 3
 that can't be read, or for no points to make a grid around. It's 2 for a wrong command line or a grid that
 would be too large, and 3 for an output that can't be saved.
 
+An output only replaces a PNG file or an empty one. If anything else has its name, even a scan that arrived
+while splat was reading, the exit code is 2 and both outputs are left alone. One that arrives during the
+saving survives too, but the mask may be left empty, or if the scan took the mask's name, the picture may be
+new. Two cases can't be guarded:
+
+- A scan that arrives in the instant between splat's last look at the name and the rename that replaces it.
+  If the output is a symbolic link, that instant includes a wait for the disk.
+- A job that has an output open, but has written nothing by the time it's replaced. What it writes later is lost.
+
 ## Heights above the ground
 
 By itself, color shows elevation, which on a hillside says little. So make a grid of the ground first:
@@ -161,8 +170,8 @@ points at the same depth, the lower counts as nearer.
 - **Nothing is saved if reading a scan or a grid failed,** and no grid is printed either (`main.draw`,
   `main.print_grid`, `main.print_covering_grid`). Noticing that a file is damaged is only tested.
 - **Nothing is saved until both outputs have been checked,** and only that check and that save can write
-  a file (`main.draw`, `main.main`). That the check refuses to replace a scan is only tested. It's made
-  before the scans are read, so a file that arrives at an output's name during the run is overwritten.
+  a file (`main.draw`, `main.main`). That neither of them replaces a scan is only tested, with one that
+  arrives at each step of a run.
 - **No LAS header can crash the code that parses it.** If that code finds extended records after the
   points, it only accepts a header whose count is the number of points that fit before them
   (`las.parse_header`).

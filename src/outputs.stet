@@ -12,8 +12,12 @@ type TrialOver {}
 // Finds what would stop a save, so that it's reported before minutes are spent on a scan.
 pub fn check(picture: Path, mask: Path) {
   if "{picture}" == "{mask}" or is_same_file(picture, mask) { fail Refusal.same_file }
-  check_replaceable(picture)
-  check_replaceable(mask)
+  for path in [picture, mask] {
+    check_replaceable(path)
+
+    // A save that's abandoned changes nothing, but it does find a missing or read-only folder.
+    io.save_with(path, _ => fail TrialOver {}) catch TrialOver(_) {}
+  }
 }
 
 // It holds the picture open, or another run could replace that and reuse its inode for the mask.
@@ -32,19 +36,24 @@ fn check_replaceable(path: Path) {
       file.read_exact(0, png.signature.size) is some(start) and start[..] == png.signature[..]
     if not is_png and file.size() > 0 { fail Refusal.not_a_picture(file.name) }
   }
-
-  // A save that's abandoned changes nothing, but it does find a missing or read-only folder.
-  io.save_with(path, _ => fail TrialOver {}) catch TrialOver(_) {}
 }
 
 // Two files can't be replaced at once. So the mask is emptied first, and if the run stops partway,
 // an empty mask shows that, where an old one would vouch for the wrong picture.
 pub fn save(picture: Path, mask: Path, write: fn(Output, take Writer) -> Writer fails io.Error) {
+  // A scan may have arrived since `check`. If so, neither output is touched.
+  check_replaceable(picture)
+  check_replaceable(mask)
   _turn = hold_empty(mask)
 
   // Two spellings of a new file's name can only be found to be the same once it exists.
   if is_same_file(picture, mask) { fail Refusal.same_file }
-  save_one(picture, (take out) => write(:picture, out))
+  save_one(picture, (take out) => {
+    written = write(:picture, out)
+    check_replaceable(mask)  // A picture is no use without its mask.
+    written
+  })
+
   save_one(mask, (take out) => write(:mask, out))
 }
 
@@ -57,18 +66,26 @@ fn hold_empty(mask: Path) -> io.File? {
     file.lock()
     if io.stat(mask) is some(named) and named.is_same_file(file.stat()) {
       if named.size == 0 { return file }
-      io.save(mask, [])
+      save_one(mask, (take out) => out)
     }
   }
 }
 
-fn save_one(path: Path, write: fn(take Writer) -> Writer fails io.Error) {
+// Every replacement goes through here, and checks what it replaces as late as it can.
+fn save_one<E>(path: Path, write: fn(take Writer) -> Writer fails E) {
   // A Writer can't write to /dev/null, which is the only device that `save_with` accepts.
-  if is_device(path) {
-    return io.save_with(path, _ => {})
-  }
+  if is_device(path) { return io.save_with(path, _ => check_replaceable(path)) }
 
-  file_changes.save_by_writer(path, (edit out) => { out = write(out.take()) })
+  // A durable save would wait for the disk between the check and the rename, so this does its own
+  // syncs. Only a durable one can sync the folder that a link leads to, though.
+  is_link = io.stat_no_follow(path)?.kind == :link
+  file_changes.save_by_writer(path, durable: is_link, (edit out) => {
+    out = write(out.take())
+    out.sync()
+    check_replaceable(path)
+  })
+
+  if not is_link { io.sync_parent(path) }
 }
 
 fn is_device(path: Path) -> Bool { io.stat(path) is some(stat) and stat.kind is not :file }

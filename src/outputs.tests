@@ -2,10 +2,13 @@ import sim
 import system { FakeDisk }
 import tasks
 
+// Only a file that starts as a PNG does can be replaced.
+fn drawn_by(run: Str) -> List<u8> { concat([png.signature[..], run]) }
+
 fn disk_with_old_pair() -> FakeDisk {
   var disk = FakeDisk.new()
-  disk.files["picture"] = copy "old".bytes
-  disk.files["mask"] = copy "old".bytes
+  disk.files["picture"] = drawn_by("old")
+  disk.files["mask"] = drawn_by("old")
   disk
 }
 
@@ -16,7 +19,7 @@ fn mask_is_right_or_empty() -> Bool {
 }
 
 fn write_new(_output: Output, take out: Writer) -> Writer {
-  out.add("new")
+  out.add(drawn_by("new"))
   out
 }
 
@@ -24,7 +27,7 @@ test "whatever fails, a picture is never beside another picture's mask" {
   always(mask_is_right_or_empty, () => {
     simulate(() => sim.with_crashes(() => {
       save("picture", "mask", write_new) catch _ { return }
-      expect Fs.files.get("mask") == copy "new".bytes
+      expect Fs.files.get("mask") == drawn_by("new")
     }))
 
     Disk.restart(Sim.below(9))
@@ -35,7 +38,7 @@ test "whatever fails, a picture is never beside another picture's mask" {
 fn save_as(name: Str, mask_delay: Duration) {
   save("picture", "mask", (output, take out) => {
     if output is :mask { _ = tasks.sleep(mask_delay) }
-    out.add(name)
+    out.add(drawn_by(name))
     out
   })
 }
@@ -63,7 +66,7 @@ test "whatever fails while several runs save, a picture is never beside another'
 }
 
 test "a mask that another run empties during the check isn't taken for a scan" {
-  expect io.stat("mask")?.size == 3
+  expect io.stat("mask")?.size == drawn_by("old").size
   Fs.files["mask"] = []
   FileInfo.stat.answer_next(FileInfo.stat.calls[0].result else panic("the call returned"))
   check_replaceable("mask")
