@@ -131,6 +131,38 @@ test "a LAS file is only read if it's all that its header says, and no more" (
   })
 }
 
+const zeroed_records = "more than one of its points is all zero bytes, as in an unfinished download"
+
+// Records of 20 bytes with a scale of 2 m and no offset, in which all but x, y and z is 0.
+fn bare_las(places: [(i32, i32, i32)]) -> List<u8> {
+  var file = with_grid(las_file(places.map(((x, y, z)) => Record { x, y, z })), 2.0, 0.0)
+  for i in 0..places.size { file[file.size - 20 * i - 8..][..8].fill(0) }
+  file
+}
+
+test "one LAS record of zeros is a point, and two are damage" with scenarios {
+  with_tool(() => {
+    write_file("half.las", bare_las([(1, 1, 50), (2, 1, 51), (0, 0, 0), (0, 0, 0)]))
+    expect run_command("ground half.las") == refusal(1, "half.las: {zeroed_records}")
+
+    // The last is at the origin too, but it has an intensity.
+    var file = bare_las([(1, 1, 50), (0, 0, 0), (2, 1, 51), (0, 0, 0)])
+    file[file.size - 8] = 1
+    expect info_of(file).stdout
+      == "points 4\nx 0.000 to 4.000\ny 0.000 to 2.000\nz 0.000 to 102.000\n"
+
+    // Each scan may have one.
+    expect run_command("info scan scan").stdout.starts_with("points 8\n")
+  })
+}
+
+test "zero bytes in an ignored column are damage" with scenarios {
+  with_tool(() => {
+    expect info_of("1 2 3 700\n4 5 6 7{"\u{0}".repeat(12)}00\n7 8 9 700\n")
+      == refusal(1, "scan: line 2 has a zero byte, as in an unfinished download")
+  })
+}
+
 // A section of 9 by 5 pixels, in which each point has one pixel.
 const wall_section =
   "--from 0,0 --to 9,0 --heights 0,5 --thickness 20 --width 9 --max-radius 0 -o p.png -m m.png"
