@@ -163,6 +163,71 @@ test "zero bytes in an ignored column are damage" with scenarios {
   })
 }
 
+// Every command has to refuse the scan, as a file and as a pipe, and print and save nothing.
+fn expect_refused(scan: [u8], message: Str) {
+  write_file("scan", scan)
+  for command in [
+    "info",
+    "ground",
+    "ground --from 0,0 --to 2,2",
+    "{small_view} -o p.png -m m.png",
+    "section {wall_section}",
+  ] {
+    expect run_command("{command} scan") == refusal(1, "scan: {message}")
+    expect run_command("{command} -", input: scan) == refusal(1, "-: {message}")
+  }
+
+  expect read_file_bytes("p.png") is none and read_file_bytes("m.png") is none
+}
+
+test "a LAS scan is refused just if two of its records are zeros, wherever they lie" (seed: u64)
+    with scenarios {
+  var rng = random.new(seed)
+
+  // The longest records are read a few at a time, so even these scans have many pieces.
+  (count, size) = [(5, 20), (16, 21), (300, 34), (12, 40_000)][rng.below(4)]
+  var file = las_file(List.filled(count, Record { x: 1, y: 2, z: 3 }), 2, 0, u16(size))
+  edit records = file[file.size - count * size..]
+  for _ in 0..rng.below(5) {
+    edit record = records[rng.below(count) * size..][..size]
+    record.fill(0)
+    if rng.below(3) == 0 { record[[rng.below(20), size - 1][rng.below(2)]] = 1 }
+  }
+
+  zeroed = records.chunks(size).filter(record => record.all(byte => byte == 0)).size
+  with_tool(() => {
+    if zeroed > 1 {
+      expect_refused(file, zeroed_records)
+    } else {
+      expect info_of(file).stdout.starts_with("points {count}\n")
+    }
+  })
+}
+
+test "text is refused at the line of its first zero byte, wherever that is" (seed: u64)
+    with scenarios {
+  var rng = random.new(seed), text = List<u8>()
+  lines = [
+    "1 2 3\n",
+    "1.5,2,3,{"7".repeat(90)}\r\n",
+    "1 2 3 leaf\n",
+    "# a\n",
+    "//\n",
+    "x y z i\n",
+    "\n",
+  ]
+  for _ in 0..1 + rng.below(30) { text.extend(lines[rng.below(lines.size)]) }
+
+  // The longest run would pass for a line that's too long.
+  (start, size) = (rng.below(text.size + 1), [1, 1, 1, 9, 9, 4096, 300_000][rng.below(7)])
+  text.grow_to(start + size, 0)
+  text[start..start + size].fill(0)
+  line = 1 + text[..start].count(byte => byte == '\n')
+  with_tool(() => {
+    expect_refused(text, "line {line} has a zero byte, as in an unfinished download")
+  })
+}
+
 // A section of 9 by 5 pixels, in which each point has one pixel.
 const wall_section =
   "--from 0,0 --to 9,0 --heights 0,5 --thickness 20 --width 9 --max-radius 0 -o p.png -m m.png"

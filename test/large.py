@@ -95,6 +95,28 @@ for count in [0, 140_000, 174_000]:
     assert info(lines[: 6 * count] + "#" * 262_143 + "\n" + lines) == f"points {count + 500_000}"
     assert info(lines[: 6 * count] + "#" * 262_144 + "\n" + lines).endswith("a line of over 256 KB")
 
+
+def expect_damage(scan, message):
+    """Whichever cores meet the damage, in a file or a pipe, it's named and nothing is printed."""
+    Path("damaged").write_bytes(scan)
+    for cores in ["1", "4", "7"]:
+        for name, piped in [("damaged", b""), ("-", scan)]:
+            command, env = [os.environ["PROGRAM"], "info", name], {**os.environ, "STET_CORES": cores}
+            result = subprocess.run(command, input=piped, capture_output=True, env=env)
+            assert (result.returncode, result.stdout) == (1, b""), result
+            assert result.stderr.decode().startswith(f"splat: {name}: {message}"), result
+
+
+# Zeros are found in any span, even two records that are far apart, or a run that's longer than a line can be.
+for zeroed in [{0, 199_999}, {70_000, 140_000}, range(100_000, 200_000)]:
+    damaged = b"".join(bytes(20) if i in zeroed else record for i, record in enumerate(records))
+    expect_damage(las_header(len(records)) + damaged, "more than one of its points is all zero bytes")
+commented = b"1 2 3 #\n" * 500_000
+for start in [6, (1 << 18) - 2, (1 << 20) - 2, (1 << 20) + 6, len(commented) - 2]:
+    for size in [1, 4096, 2_000_000]:
+        damaged = commented[:start] + bytes(size) + commented[start + size :]
+        expect_damage(damaged, f"line {start // 8 + 1} has a zero byte")
+
 # The same files come from 500 times as many points, which is 2 GB, and those take no more memory
 # than a few buffers do.
 files, large_peak = draw(["-"], piped=[las_header(500 * len(records))] + [b"".join(records)] * 500)
