@@ -15,7 +15,8 @@
 5. The mask marks every pixel that was filled in, and no other.
 6. Memory depends on the sizes of the picture and the grid, and not on the size of the scan.
 7. A scan that I can't read to its end gives an error, and never a picture or a grid of part of it. Cut
-   text can go unnoticed, though, if what's left is still lines of points.
+   text can go unnoticed, though, if what's left is still lines of points. A scan that README.md calls
+   damaged or refused never gives a count, a grid or a picture, from a file or a pipe, on any number of cores.
 8. My scans are never overwritten, even one that arrives during a run, and a picture never sits beside
    another picture's mask. README.md gives the two cases that can't be guarded.
 9. A point with unknown ground is never given a height.
@@ -52,6 +53,7 @@
   classes, so it adds nothing to a grid that has a LAS ground point in it.
 - A LAS file has to hold just the points and the extended records that its header counts, apart from
   padding that's shorter than a point. So two that are joined end to end are refused.
+- Records of zero bytes are counted for each LAS scan by itself, so each may have one.
 - In text, blanks or commas separate the columns. Blank lines, lines that start with `#` or `//` and a
   line of the names x, y and z are skipped. Any other line that isn't a point is an error, as are a line
   of over 256 KB and an input with no bytes. The last line needs no line break, and a file that's still

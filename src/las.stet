@@ -16,6 +16,7 @@ pub table Problem | message: LogLine {
   uncounted       | "it has more points than its header counts"
   overcounted     | "it has fewer points than its header counts"
   cut_in_trailer  | "it ends before the last extended record that its header counts"
+  zeroed          | "more than one of its points is all zero bytes, as in an unfinished download"
   compressed      | "it's compressed (LAZ), so decompress it to LAS first, as through a pipe"
   unknown_version | "its LAS version isn't one of 1.0 to 1.4"
   unknown_format  | "its point format isn't one of 0 to 10"
@@ -166,27 +167,31 @@ inline fn Axis.metres(self, stored: u32) -> F64 {
 
 inline fn Layout.class_in(self, flags: u32) -> u8 { u8.wrap(flags >> @class_shift) & @class_mask }
 
-// Passes on the points of whole records, without those that are withheld.
-pub fn Layout.decode(self, records: [u8], use: fn(Points)) {
+// Passes on the points of whole records, without those that are withheld. Returns how many of the
+// records are nothing but zero bytes.
+pub fn Layout.decode(self, records: [u8], use: fn(Points)) -> Int {
   require records.size % @record_size == 0
 
-  var points = Points {}
+  var points = Points {}, zero_count = 0
   for block in records.chunks(block_size * @record_size) {
     count = block.size / @record_size
     if not (count % 8 == 0 and @decode_groups(block, count / 8, edit points)) {
-      @decode_each(block, edit points)
+      zero_count += @decode_each(block, edit points)
     }
 
     use(points)
   }
+
+  zero_count
 }
 
-// Decodes groups of eight records with vectors. Returns false if any should have been left out.
+// Decodes groups of eight records with vectors. Returns false if any should have been left out, or
+// may be all zeros.
 simd fn Layout.decode_groups(self, block: [u8], groups: Int, edit points: Points) -> Bool {
   require 0 <= groups <= block_size / 8, block.size == 8 * groups * @record_size
 
   (size, x, y, z) = (@record_size, @x, @y, @z)
-  var all_flags = [u32(0); 8]
+  var all_flags = [u32(0); 8], least_bits = [u32.max_value(); 8]
   for group in 0..groups {
     first = 8 * group
     var xs = [u32(0); 8], ys = [u32(0); 8], zs = [u32(0); 8], flags = [u32(0); 8]
@@ -203,17 +208,21 @@ simd fn Layout.decode_groups(self, block: [u8], groups: Int, edit points: Points
     for k in 0..8 { points.zs[first + k] = z.metres(zs[k]) }
     for k in 0..8 { points.classes[first + k] = @class_in(flags[k]) }
     for k in 0..8 { all_flags[k] |= flags[k] }
+    for k in 0..8 { least_bits[k] = min(least_bits[k], xs[k] | ys[k] | zs[k]) }
   }
 
   points.count = 8 * groups
   var any_flags: u32 = 0
   for k in 0..8 { any_flags |= all_flags[k] }
-  ((any_flags >> 16) & @withheld_bit) == 0
+  ((any_flags >> 16) & @withheld_bit) == 0 and not least_bits.has(0)
 }
 
-fn Layout.decode_each(self, block: [u8], edit points: Points) {
+// Returns how many of the records are all zeros.
+fn Layout.decode_each(self, block: [u8], edit points: Points) -> Int {
+  var zero_count = 0
   points.count = 0
   for at in 0..block.size by @record_size {
+    if block[at..at + @record_size].all(byte => byte == 0) { zero_count += 1 }
     record = block[at..at + flags_at + 4]
     if (record[15] & @withheld_bit) != 0 { continue }
     points.classes[points.count] = @class_in(record.load_le32(flags_at))
@@ -225,4 +234,6 @@ fn Layout.decode_each(self, block: [u8], edit points: Points) {
       )
     )
   }
+
+  zero_count
 }

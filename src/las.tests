@@ -7,7 +7,7 @@ fn points_in(file: [u8]) -> List<Position> {
   header = parse_header(file)
   var found = List<Position>()
   records = file[header.points_at..][..header.count * header.layout.record_size]
-  header.layout.decode(records, points => found.append(positions_in(points)))
+  _ = header.layout.decode(records, points => found.append(positions_in(points)))
   found
 }
 
@@ -94,7 +94,7 @@ test "a withheld point is left out wherever it is in a block" {
 fn classes_in(file: [u8]) -> List<u8> {
   header = parse_header(file)
   var found = List<u8>()
-  header.layout.decode(file[header.points_at..], points => {
+  _ = header.layout.decode(file[header.points_at..], points => {
     found.extend(points.classes[..points.count])
   })
 

@@ -35,8 +35,11 @@ type Piece =
 // The lines that start from `at` up to `until`, in a text that runs from `start` up to `end`.
 data LineSpan { at: Size, until: Size, start: Size, end: Size }
 
+// How many lines of text some pieces had, and how many LAS records that are all zero bytes.
+data Counts { lines: Int = 0, zero_records: Int = 0 }
+
 // A piece doesn't know how many lines came before it, so it numbers its own from 1.
-type Outcome = finished(line_count: Int) | bad_line(number: Int)
+type Outcome = finished(Counts) | bad_line(xyz.BadLine)
 
 // Holds each tally between one piece and the next.
 port Idle<T: Owned> {
@@ -69,26 +72,32 @@ pub fn fold<T: Copy + Owned>(
   can_seek = file is not none and reader.size() is not none
   source = Source.open(reader, can_seek)
   with Idle<T> = Shelf { tallies } {
-    _ = cores.fold_stream(source, Source.next, :in_order, 0, piece => {
+    _ = cores.fold_stream(source, Source.next, :in_order, Counts {}, piece => {
       var tally = Idle<T>.pop() else start()
       outcome = Outcome.finished(
         piece.decode(file, points => add(edit tally, points))
       ) catch xyz.BadLine(line) {
-        Outcome.bad_line(line.number)
+        Outcome.bad_line(line)
       }
 
       Idle<T>.push(tally)
       outcome
-    }, count_lines)
+    }, add_outcome)
 
     Idle<T>.remove_all()
   }
 }
 
-fn count_lines(edit total: Int, outcome: Outcome) {
+fn add_outcome(edit total: Counts, outcome: Outcome) {
   match outcome {
-    :finished(line_count) => total += line_count
-    :bad_line(number) => fail xyz.BadLine { number: total + number }
+    :finished(counts) => {
+      total.lines += counts.lines
+      total.zero_records += counts.zero_records
+
+      // One may be a real point at the header's offset.
+      if total.zero_records > 1 { fail las.Problem.zeroed }
+    }
+    :bad_line(line) => fail xyz.BadLine { ..line, number: total.lines + line.number }
   }
 }
 
@@ -189,22 +198,19 @@ fn records_per_read(record_size: Int) -> Int {
 // Spans shrink toward the end of a file, so that the cores finish together.
 fn span_bytes(left: Int) -> Int { (left / 8).clamp(4 * piece_bytes, max_span_bytes) }
 
-// Returns how many lines of text it had.
-fn Piece.decode(self, file: io.File?, use: fn(Points)) -> Int {
+fn Piece.decode(self, file: io.File?, use: fn(Points)) -> Counts {
   match self {
-    :lines(bytes) => return xyz.parse(bytes, 1, use) - 1
+    :lines(bytes) => Counts { lines: xyz.parse(bytes, 1, use) - 1 }
     :unread_lines(span) => {
       some(opened) = file else panic("only a file's pieces are left unread")
-      return read_lines(opened, span, use)
+      Counts { lines: read_lines(opened, span, use) }
     }
-    :records(bytes, layout) => layout.decode(bytes, use)
+    :records(bytes, layout) => Counts { zero_records: layout.decode(bytes, use) }
     :unread_records(at, size, layout) => {
       some(opened) = file else panic("only a file's pieces are left unread")
-      read_records(opened, at, size, layout, use)
+      Counts { zero_records: read_records(opened, at, size, layout, use) }
     }
   }
-
-  0
 }
 
 fn read_lines(file: io.File, span: LineSpan, use: fn(Points)) -> Int {
@@ -232,12 +238,15 @@ fn whole_lines(bytes: [u8]) -> [u8] {
   bytes[..1 + (bytes.find_last('\n') else fail Problem.long_line)]
 }
 
-fn read_records(file: io.File, at: Int, size: Int, layout: las.Layout, use: fn(Points)) {
+// Returns how many of them are all zeros.
+fn read_records(file: io.File, at: Int, size: Int, layout: las.Layout, use: fn(Points)) -> Int {
   step = records_per_read(layout.record_size) * layout.record_size
-  var buffer = List<u8>.filled(min(step, size), 0)
+  var buffer = List<u8>.filled(min(step, size), 0), zero_count = 0
   for done in 0..size by step {
     edit records = buffer[..min(step, size - done)]
     if file.read_at(at + done, edit records) < records.size { fail las.Problem.cut_short }
-    layout.decode(records, use)
+    zero_count += layout.decode(records, use)
   }
+
+  zero_count
 }
