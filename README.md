@@ -24,7 +24,8 @@ between lines looks whole, and a last z of `30.5` that's cut to `3` is read as 3
 An unfinished download may have the right size, but zero bytes where nothing arrived. So a LAS scan is
 refused if more than one of its point records is nothing but zero bytes. **That also refuses a scan with two
 real points that are stored that way:** exactly at the header's offset, with every other field 0. Zeros that
-cover fewer than two whole records go unnoticed.
+cover fewer than two whole records go unnoticed. A text scan is refused if it has a zero byte anywhere, even
+in a comment or an ignored column.
 
 | Option | Default | Meaning |
 |-|-|-|

@@ -194,7 +194,7 @@ fn fold_scans<T: Copy + Owned>(
         io.Error(error) => error.unquoted()
         scan.Problem(problem) => "{file.text()}: {problem.message}"
         las.Problem(problem) => "{file.text()}: {problem.message}"
-        xyz.BadLine(line) => "{file.text()}: line {line.number} doesn't start with x, y and z"
+        xyz.BadLine(line) => "{file.text()}: {line.message()}"
       }
 
       fail Failure { exit_code: bad_input, message }

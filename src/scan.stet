@@ -235,7 +235,10 @@ fn read_lines(file: io.File, span: LineSpan, use: fn(Points)) -> Int {
 // `bytes` is a full piece, or else the end of the text.
 fn whole_lines(bytes: [u8]) -> [u8] {
   if bytes.size < piece_bytes { return bytes }
-  bytes[..1 + (bytes.find_last('\n') else fail Problem.long_line)]
+  if bytes.find_last('\n') is some(end) { return bytes[..end + 1] }
+
+  // A run of zeros is left to the parser, which can name its line.
+  if bytes.has(0) { bytes } else { fail Problem.long_line }
 }
 
 // Returns how many of them are all zeros.

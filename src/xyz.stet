@@ -1,16 +1,33 @@
 // Scans as text: a line of x, y and z for each point, separated by blanks or by commas. Further
-// columns are ignored, as are blank lines, comments and a line that names the columns.
+// columns are ignored, as are blank lines, comments and a line that names the columns. A zero byte
+// is damage, even in those.
 import vectors { vec3 }
 import ./decimals
 import ./points { Points, Position, block_size }
 
-pub data BadLine { number: Int }
+pub data BadLine { number: Int, has_zero: Bool = false }
+
+pub fn BadLine.message(self) -> Text {
+  if @has_zero {
+    return "line {@number} has a zero byte, as in an unfinished download"
+  }
+
+  "line {@number} doesn't start with x, y and z"
+}
 
 const blanks = ascii_set(" \t\r")
 const separators = ascii_set(" \t\r,")
 
 // `text` is whole lines, of which the first has the number `first_line`. Returns the next one's.
 pub fn parse(text: [u8], first_line: Int, use: fn(Points)) -> Int {
+  zero_at = text.find(0) else return parse_lines(text, first_line, use)
+
+  // The lines before that one are still read, so that it's the first bad line that's named.
+  start = text[..zero_at].find_last('\n').map(end => end + 1) else 0
+  fail BadLine { number: parse_lines(text[..start], first_line, use), has_zero: true }
+}
+
+fn parse_lines(text: [u8], first_line: Int, use: fn(Points)) -> Int {
   var points = Points {}, usual = decimals.Reader.new(), number = first_line, at: Size = 0
   while at < text.size {
     before = points.count

@@ -32,7 +32,7 @@ test "a line that isn't a point is refused by its number" {
     "z y x",
     "12",
   )
-  expect parsed("0 0 0\n\n{line}\n", 10) fails BadLine { number: 12 }
+  expect parsed("0 0 0\n\n{line}\n", 10) fails BadLine { number: 12, has_zero: false }
 }
 
 test "printed points read back" (millimetres: List<(i32, i32, i32)>) {
@@ -43,7 +43,10 @@ test "printed points read back" (millimetres: List<(i32, i32, i32)>) {
 }
 
 test "lines that end with CR alone are refused, and not taken for one point" {
-  expect parsed(each("1 2 3\r4 5 6\r", "# plot 7\r1 2 3\r"), 1) fails BadLine { number: 1 }
+  expect parsed(each("1 2 3\r4 5 6\r", "# plot 7\r1 2 3\r"), 1) fails BadLine {
+    number: 1,
+    has_zero: false,
+  }
 }
 
 fn any_digits(most: Int, edit rng: random.Rng) -> Text {
@@ -82,7 +85,7 @@ const long_comment = "#".repeat(100)
 fn expect_plain_reading(line: [u8]) {
   text = concat([line, "\n", long_comment])
   expected = parse_line(line, 1) catch bad {
-    expect parsed(text, 1) fails BadLine { number: 1 }
+    expect parsed(text, 1) fails BadLine { number: 1, has_zero: false }
     return
   }
 
@@ -132,7 +135,7 @@ test "usual lines are read quickly, and still counted" {
   expect usual.read(text, 0, edit points) == text.size * block_size / 300
   expect parsed(text, 1)
     == [vec3(712_345.678, 9_650_012.345, -3.25), vec3(1.0, 2.0, 3.0)].repeat(150)
-  expect parsed("{text}\n{text}oops", 1) fails BadLine { number: 602 }
+  expect parsed("{text}\n{text}oops", 1) fails BadLine { number: 602, has_zero: false }
 }
 
 test "a line isn't taken for one that has other marks in the same places" {
@@ -146,7 +149,7 @@ test "a line isn't taken for one that has other marks in the same places" {
   expect parsed(
     "1.2 3 4\n{each("1x2 3 4", "1.2,3 4", "1.2 3 4,5")}\n{long_comment}",
     1,
-  ) fails BadLine { number: 2 }
+  ) fails BadLine { number: 2, has_zero: false }
 }
 
 test "a number doesn't depend on the line before it" {
