@@ -830,6 +830,20 @@ test "a view takes a GIS's grid, and counts the points that have no ground" with
   })
 }
 
+test "a value beyond a billion metres isn't ground, whatever the header says" with scenarios {
+  section = "--from 0,0.5 --to 4,0.5 --heights 100,102 --width 4 {plain_dots}"
+  with_tool(() => {
+    write_scan("scan.txt", "0.75 0.5 101; 1.5 0.5 101; 2.5 0.5 101; 3.5 0.5 101;")
+    write_file(
+      "ground.asc",
+      grid_text(4, ["100 -3.4028235e+38 1000000000 1000000001"])
+        .replace("-9999", "-3.4028234663852886e+38"),
+    )
+    expect run_command("section scan.txt --ground ground.asc --layer 0,2 {section}")
+      == counts(4, 1, 0, 2)
+  })
+}
+
 // Draws the points over ground that rises from 100 m by 1 m a metre, and is unknown from x = 3. A
 // pixel is b for the ramp's bottom, m for its middle, t for its top, g for gray or a dot for none.
 fn drawn_on_slope(command: Str, points: Str) -> List<Text> {
