@@ -60,7 +60,18 @@ type Parser =
 
 const white_space = ascii_set(" \t\n\r\u{b}\u{c}")
 
+// No ground is over a billion metres up or down.
+spec fn are_possible(elevations: [F64]) -> Bool {
+  every elevation in elevations { elevation == grid.unknown or -1e9 <= elevation <= 1e9 }
+}
+
+spec fn Parser.has_possible_values(self) -> Bool {
+  if self is :values(_, _, elevations) { are_possible(elevations) } else { true }
+}
+
 pub fn read_file(path: Path) -> Grid {
+  claim if succeeds { are_possible(result.elevations) }
+
   var reader = io.reader(path), parser = Parser.new()
   _ = reader.fill(byte_order_mark.size)
   if reader.buffered().starts_with(byte_order_mark) { reader.skip(byte_order_mark.size) }
@@ -82,6 +93,9 @@ fn whole_words_size(bytes: [u8]) -> Int {
 fn Parser.new() -> Parser { :header(Map(), none) }
 
 fn Parser.add(edit self, text: [u8]) {
+  proved require @has_possible_values()
+  claim @has_possible_values()
+
   var start = text.skip(0, white_space)
   while start < text.size {
     end = start + text[start..].find_in_or_end(white_space)

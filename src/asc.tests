@@ -62,6 +62,23 @@ test "no data is -9999 unless the header says otherwise" {
   expect parsed("{pair} {rest}").elevations == [grid.unknown, 5.0]
 }
 
+test "a value is ground just if it's within a billion metres and isn't the header's" (seed: u64) {
+  var rng = random.new(seed)
+  no_data = [-9999.0, -3.4028234663852886e38, 1e9, F64.nan()][rng.below(4)]
+  size = [
+    1e9,
+    1e9 + 1e-6,
+    1e9 - 1e-6,
+    F64.max_value(),
+    rng.float() * 10.0.powi(rng.below(40)),
+  ][rng.below(5)]
+  for value in [size, -size] {
+    is_ground = size <= 1e9 and value != no_data
+    expect parsed("{pair} NODATA_value {no_data} {value} 5").elevations
+      == [if is_ground { value } else { grid.unknown }, 5.0]
+  }
+}
+
 // What's wrong with a grid of two cells, once `from` has been changed to `to`.
 fn problem_with(from: Str, to: Str) -> Problem? {
   _ = parsed("{pair} 7 8".replace(from, to)) catch problem { return problem }
