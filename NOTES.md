@@ -74,11 +74,13 @@
   beyond a billion metres. A scan that can't be read is reported before any of those.
 - It's also refused if its cells are finer than a coordinate's sixteen digits can tell apart. And to keep
   rule 6, it's refused if the scans have over a million different places where rounding decides the cell.
-- A cell's z that rounds to zero is printed without a sign. One that rounds to -9999 reads back as unknown.
+- A cell's z that rounds to zero is printed without a sign. One that rounds to -9999, or that's beyond a
+  billion metres, reads back as unknown.
 - A grid's header is damaged if a name is missing, repeated or unknown (such as `dx`), or if it has both
   a corner and a center on one axis. Its counts have to be whole, and they and `cellsize` above 0.
-- A cell is unknown if it's the same number as `NODATA_value`, however that's spelled. `nan` is only
-  accepted where it's the `NODATA_value`. Any other word that isn't a finite number is damage.
+- A cell is unknown if it's the same number as `NODATA_value`, however that's spelled, or if it's beyond a
+  billion metres, up or down. Exactly a billion is known. `nan` is only accepted where it's the
+  `NODATA_value`. Any other word that isn't a finite number is damage.
 - A point's ground is interpolated between the centers of the four cells around it, with the weights of
   those that are known scaled to add up to 1. It's unknown if the point's own cell is.
 - Colors, ties and gaps take a height above the ground to the nearest micrometre.

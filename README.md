@@ -80,9 +80,12 @@ a cell's downhill side, so they make heights too high: by 15 cm for cells of 1 m
 | `--layer LOW,HIGH` | Draws only the heights from LOW up to but not including HIGH. |
 | `--flatten` | Draws each point of a section at its height, so that the ground is level. |
 
-The last two need `--ground`, and leave out the gray points. With `--ground`, a view's `--heights` are above
-the ground, and so are a flattened section's. Any other section's are still the elevations of its bottom
-and top, and its colors span the heights in the picture.
+A cell is unknown if it holds the grid's `NODATA_value`, or whatever the header says, a value beyond a billion
+metres, up or down.
+
+`--layer` and `--flatten` need `--ground`, and leave out the gray points. With `--ground`, a view's
+`--heights` are above the ground, and so are a flattened section's. Any other section's are still the
+elevations of its bottom and top, and its colors span the heights in the picture.
 
 ## Speed
 
@@ -163,6 +166,8 @@ points at the same depth, the lower counts as nearer.
   cell. It's kept without a height, or with `--layer` or `--flatten` it's left out (`ground.measure`, as
   is the next).
 - **Any other point is kept unless it's outside `--layer`,** and only `--flatten` moves it.
+- **No cell that's read is taken for ground beyond a billion metres,** up or down (`asc.read_file`). That the
+  other cells keep their values is only tested.
 - **Layers that meet share no point, and lose none between them** (`ground.layers_meet`).
 - **A cell keeps the lowest of the points that it's given,** in any order. If any point in the grid is
   classed as ground, only those count (`lowest.keep_lowest`).
@@ -199,7 +204,7 @@ points at the same depth, the lower counts as nearer.
 - For a grid without corners: that its lines are at multiples of the cell size, that the right corner is
   printed, that it's only refused when it should be, and that its cells keep their points as it grows.
   Whole grids are compared with those that their corners give.
-- Reading and writing a grid's text, including which cells are unknown. A grid that's cut inside its last
+- Reading and writing a grid's text, including which cells are `NODATA_value`. A grid that's cut inside its last
   value goes unnoticed, so a last `-9999` that's cut to `-99` is read as ground. The tests' grids imitate
   a GIS's, and none came from one.
 - Compressing the picture and the mask, and writing them as PNG. The files are compared with a plain

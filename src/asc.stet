@@ -5,6 +5,9 @@ import ./scan { byte_order_mark }
 
 const usual_no_data = -9999
 
+// A value beyond this stands for no data, even if the header spells that with other digits.
+const max_elevation = 1e9
+
 // This much text is handled at a time.
 const piece_bytes = 1 << 18
 
@@ -145,7 +148,8 @@ fn number_in(word: [u8]) -> F64? {
 fn elevation_in(word: [u8], no_data: F64) -> F64? {
   number = try number_in(word)
   if number == no_data or number.is_nan() and no_data.is_nan() { return grid.unknown }
-  if number.is_nan() { none } else { number }
+  if not number.is_finite() { return none }
+  if number.abs() > max_elevation { grid.unknown } else { number }
 }
 
 fn lattice_of(header: Map<Name, F64>) -> Lattice {
