@@ -42,6 +42,15 @@ test "a scan that can't be read is an error" with scenarios {
   })
 }
 
+test "an empty field between tabs is refused before z, and ignored after it" with scenarios {
+  with_tool(() => {
+    expect info_of("1\t2\t3\t3900\n5\t6\t\t4000\n")
+      == refusal(1, "scan: line 2 doesn't start with x, y and z")
+    expect info_of("x\ty\tz\n\t\t\n\t# a note\n1\t2\t3\t\t3900\n4 \t 5\t6\t\n  7,\t8,\t9\n").stdout
+      == "points 3\nx 1.000 to 7.000\ny 2.000 to 8.000\nz 3.000 to 9.000\n"
+  })
+}
+
 test "no line is lost or miscounted between pieces" with scenarios {
   lines = "1 2 3 {"0".repeat(90)}\n".repeat(6000)
   with_tool(() => {
