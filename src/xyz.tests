@@ -35,6 +35,38 @@ test "a line that isn't a point is refused by its number" {
   expect parsed("0 0 0\n\n{line}\n", 10) fails BadLine { number: 12, has_zero: false }
 }
 
+test "a row is read just if its first three fields are filled, whatever separates them" (
+  are_filled: [Bool; 6],
+  is_names: Bool,
+  seed: u64,
+) {
+  var rng = random.new(seed), fields = List<Text>()
+  words = if is_names { ["x", "\"Y\"", "z", "i", "j", "k"] } else { ["1", "2", "3", "4", "5", "6"] }
+  for i, is_filled in are_filled {
+    word = if is_filled { words[are_filled[..i].count(was_filled => was_filled)] } else { "" }
+    fields.push("{["", "", " ", "  "][rng.below(4)]}{word}{["", "", " "][rng.below(3)]}")
+  }
+
+  separator = each("\t", ",")
+  text = "{fields.join(separator)}{each("", "\r")}\n{long_comment}"
+  if are_filled[..3].all(is_filled => is_filled) {
+    expect parsed(text, 1) == (if is_names { [] } else { [vec3(1.0, 2.0, 3.0)] })
+  } else if separator == "\t" and not are_filled.has(true) {
+    expect parsed(text, 1) == []
+  } else {
+    expect parsed(text, 1) fails BadLine { number: 1, has_zero: false }
+  }
+}
+
+test "tabs that only line up the columns can't be told from empty fields" {
+  line = each("1 2\t\t3", " \t1 2 3", "1,\t\t2,3", "1,2\t \t,3", "\tx y z", "\"\"\tx\ty\tz")
+  expect parsed(line, 1) fails BadLine { number: 1, has_zero: false }
+}
+
+test "a tab on each side of a comma is no empty field" {
+  expect parsed("1\t,\t2\t,\t3", 1) == [vec3(1.0, 2.0, 3.0)]
+}
+
 test "printed points read back" (millimetres: List<(i32, i32, i32)>) {
   positions =
     millimetres.map(((x, y, z)) => vec3(F64(x) / 1000.0, F64(y) / 1000.0, F64(z) / 1000.0))
