@@ -58,6 +58,7 @@
   line of the names x, y and z are skipped. Any other line that isn't a point is an error, as are a line
   of over 256 KB and an input with no bytes. The last line needs no line break, and a file that's still
   being written is read as far as it went when it was opened.
+- Quotes in the line of names are ignored, so a name of `""` before z is an empty field.
 - An output can't be a pipe. A run that stops while it's saving may leave the mask empty. Runs that save
   the same mask take turns, by a lock on it.
 - A picture's sides are at most 65,535 pixels, and coordinates and lengths in options at most a billion.

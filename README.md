@@ -21,6 +21,10 @@ start with x, y and z. Decompress LAZ first, or pipe it in. Coordinates are in m
 Text needn't end with a line break, so a text scan that's cut short can go unnoticed: one that's cut
 between lines looks whole, and a last z of `30.5` that's cut to `3` is read as 3.
 
+A tab ends a field, and an empty field before z would shift the columns. So a line is refused if it has a tab
+before its first column, or before its third, two tabs with only spaces or nothing between them. That goes
+for the line of names too, and **for columns that were only lined up with tabs,** so line them up with spaces.
+
 An unfinished download may have the right size, but zero bytes where nothing arrived. So a LAS scan is
 refused if more than one of its point records is nothing but zero bytes. **That also refuses a scan with two
 real points that are stored that way:** exactly at the header's offset, with every other field 0. Zeros that

@@ -67,27 +67,37 @@ pub fn parse_number(word: [u8]) -> F64? {
 }
 
 // Commas have to separate all three or none, or decimal commas, as in `1,5 2,5 3,5`, would be
-// misread.
+// misread. A tab too many makes a column empty, just as a comma does.
 inline fn first_columns(line: [u8]) -> ([u8], [u8], [u8])? {
-  (x, x_has_comma, after_x) = next_column(line)
+  (x, x_has_comma, after_x) = next_column(line[line.skip(0, " ")..])
   (y, y_has_comma, after_y) = next_column(after_x)
-  (z, z_has_comma, rest) = next_column(after_y)
-  is_consistent = x_has_comma == y_has_comma and (z_has_comma == y_has_comma or rest.is_empty())
+  z = after_y[..after_y.find_in_or_end(separators)]
+  next = after_y.skip(z.size, blanks)
+  z_has_comma = after_y.get(next) == ','
+  is_last = next + Int(z_has_comma) == after_y.size
+  is_consistent = x_has_comma == y_has_comma and (z_has_comma == y_has_comma or is_last)
   if is_consistent { (x, y, z) } else { none }
 }
 
-// Returns the first column, whether a comma follows it, and the rest of the line.
+// Returns the first column, whether a comma follows it, and the line from the next column on.
 inline fn next_column(line: [u8]) -> ([u8], Bool, [u8]) {
-  start = line.skip(0, blanks)
-  end = start + line[start..].find_in_or_end(separators)
-  next = line.skip(end, blanks)
-  has_comma = line.get(next) == ','
-  (line[start..end], has_comma, line[next + Int(has_comma)..])
+  column = line[..line.find_in_or_end(separators)]
+  rest = after_gap(line[column.size..])
+  has_comma = rest.first() == ','
+  (column, has_comma, if has_comma { after_gap(rest[1..]) } else { rest })
+}
+
+// Skips spaces, and at most one tab among them.
+inline fn after_gap(text: [u8]) -> [u8] {
+  end = text.skip(0, " ")
+  text[if text.get(end) == '\t' { text.skip(end + 1, " ") } else { end }..]
 }
 
 fn is_ignored(line: [u8]) -> Bool {
   text = line.trim()
   if text.is_empty() or text.starts_with("#") or text.starts_with("//") { return true }
+  indent = line[..line.size - line.trim_start().size]
+  if indent.has('\t') { return false }
   names = text.lower_ascii().replace("\"", "")
   first_columns(names) is some((x, y, z)) and x == "x" and y == "y" and z == "z"
 }
