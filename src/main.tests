@@ -515,6 +515,25 @@ test "a wall that has a point for each pixel has no empty columns" with scenario
   })
 }
 
+test "the thickest section shows the nearer point, and a thicker one is refused" with scenarios {
+  section = "section scan.txt --from 0,0 --to 1,0 --heights 0,1 --width 1 {plain_dots}"
+  with_tool(() => {
+    write_scan("scan.txt", "0.5 -10 0.9; 0.5 5 0.1; 0.5 5001 0.5;")
+    for thickness in ["1e9", "10000.5"] {
+      expect run_command("{section} --thickness {thickness}")
+        == refusal(2, "--thickness has to be above 0, and at most 10000 (see --help)")
+    }
+
+    expect read_file_bytes("p.png") is none
+    expect run_command("{section} --thickness 100").exit_code == 0
+    nearer = saved("p.png")
+    expect run_command("{section} --thickness 10000")
+      == CommandResult { stdout: "points 3\nin view 2\nfilled pixels 0\n" }
+    expect saved("p.png") == nearer
+    expect run_command("section --help").stdout.contains("at most 10000")
+  })
+}
+
 test "a view shows the nearer of two points, in its height's color" with scenarios {
   with_tool(() => {
     options = "--eye 0,0,50 --target 0,0,0 --width 1 --height 1 --heights 0,40 -o p.png -m m.png"
