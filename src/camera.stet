@@ -300,6 +300,32 @@ inline fn depth_bits(depth: F64) -> u32 {
   (if rounded > 0.0 { rounded } else { 0.0 }).bits()
 }
 
+// In any section, a point whose depth is 1.5 mm less wins, whatever their heights. That leaves
+// the rest of the 2 mm that are promised for rounding in `depth_of`.
+pub proof fn nearer_wins_in_a_section(camera: Camera, near: Point, far: Point) {
+  require camera.lens is :slab(_)
+  require camera.depth_of(far.position) - camera.depth_of(near.position) >= 0.0015
+  claim if camera.landing(near) is some(front) and camera.landing(far) is some(back) {
+    front.sample < back.sample
+  }
+
+  unfold camera.landing(near)
+  unfold camera.landing(far)
+  if camera.landing(near) is not none and camera.landing(far) is not none {
+    millimetres_are_kept(camera.depth_of(near.position), camera.depth_of(far.position))
+  }
+}
+
+proof fn millimetres_are_kept(near: F64, far: F64) {
+  require -slack <= near <= 10_001.0, -slack <= far <= 10_001.0, far - near >= 0.0015
+  claim depth_bits(near) < depth_bits(far)
+
+  prove (F64(F32(near)) - near).abs() <= 0.0007
+  prove (F64(F32(far)) - far).abs() <= 0.0007
+  prove F32(near) < F32(far)
+  prove F32(far) > 0.0
+}
+
 // How wide a pixel is at that depth, in metres.
 pub fn Camera.pixel_size(self, depth: F64) -> F64 {
   (if @lens is :perspective { depth } else { 1.0 }) / @pixels_per_metre

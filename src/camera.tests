@@ -1,3 +1,4 @@
+import arrays
 import random
 import ./blocks { block_of }
 import ./depth_buffer { Cursor, Hit }
@@ -116,6 +117,21 @@ test "a point lands in the pixel of a section that its decimals put it in" (seed
     } else {
       expect found is none
     }
+  }
+}
+
+test "a point that's 2 mm nearer has less depth, in any section that's allowed" (seed: u64) {
+  var rng = random.new(seed)
+  thickness = Thickness.of(10.0.powi(rng.below(10))) else return
+  (x, y) = (F64(rng.below(1_000_000_000)), -F64(rng.below(1_000_000_000)))
+  camera = Camera.section(vec3(x, y, 1.0), vec3(x - 6.0, y + 8.0, 0.0), thickness, 1, no_margin)
+  for _ in 0..100 {
+    behind = (rng.float() - 0.5) * (thickness - 0.004)
+    [near, far] = arrays.map([behind, behind + 0.002], away => {
+      landing(camera, x - 3.0 - 0.8 * away, y + 4.0 - 0.6 * away, 0.5) else panic("it's in view")
+    })
+
+    expect near.2 < far.2
   }
 }
 
