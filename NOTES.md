@@ -26,8 +26,8 @@
 ## Other rules
 - A point's height is its z, or with `--ground`, how far it is above the ground. "Lower" and "higher" go
   by that, and a point with unknown ground is higher than any other.
-- Depth is measured along the direction of view, and compared to about seven digits. Of two points at
-  the same depth, the lower wins.
+- Depth is measured along the direction of view, from the eye or a section's front face, and compared to
+  about seven digits. Of two points at the same depth, the lower wins.
 - A dot is centered on the pixel that its point lands in, and always covers that pixel. All of it counts
   as measured, so the mask marks only closed pinholes.
 - A section is seen with `--from` on the left, and its dots shrink to half their size at the back. Its
@@ -61,7 +61,8 @@
 - Quotes in the line of names are ignored, so a name of `""` before z is an empty field.
 - An output can't be a pipe. A run that stops while it's saving may leave the mask empty. Runs that save
   the same mask take turns, by a lock on it.
-- A picture's sides are at most 65,535 pixels, and coordinates and lengths in options at most a billion.
+- A picture's sides are at most 65,535 pixels, and coordinates and lengths in options at most a billion,
+  apart from `--thickness`.
 
 ## Other rules of grids
 - Given corners, a grid's cells start at `--from`, and there are as many as it takes to reach `--to`, up to

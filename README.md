@@ -38,6 +38,7 @@ in a comment or an ignored column.
 | `--max-gap` | 5 pixels | The widest gap that's filled, or 0 for none. Each gap is judged whole. |
 | `--min-jump` | 0.25 m | How far behind a surface a point has to be to count as its background. |
 | `--shade` | 1 | How much edges are darkened, or 0 for not at all. |
+| `--thickness` | 2 m | How thick a section is, up to 10000 m. Within that limit, a point that's 2 mm nearer always wins. |
 
 `splat view --help` and `splat section --help` list the rest. The exit code is 1 for a scan or a grid
 that can't be read, or for no points to make a grid around. It's 2 for a wrong command line or a grid that
@@ -154,6 +155,9 @@ points at the same depth, the lower counts as nearer.
 - **No point is lost or made up.** Each point in view competes for its pixel, unless one that's no farther
   does. Nothing else competes (`render.no_point_is_lost`).
 - **The nearest point wins,** in any order (`depth_buffer.keep_nearest`).
+- **In a section of any allowed thickness, a point that's 1.5 mm nearer counts as nearer,** going by the depths that
+  are worked out for them (`camera.nearer_wins_in_a_section`). That 2 mm in the scan always makes that
+  much is only tested.
 - **Each pixel that isn't filled shows the nearest dot that covers it,** or nothing if none does
   (`render.stamp_and_close`).
 - **No part of a gap wider than `--max-gap` is brought forward to its rim,** whatever its shape. The rim is

@@ -11,7 +11,9 @@ pub type Radius = Int where 0 <= it <= 255
 // center.
 pub data Dots { diameter: F64 where it >= 0.0, max_radius: Radius }
 
-pub type Thickness = F64 where 0.0 < it <= 1e9, "has to be above 0, and at most a billion"
+// A depth counts from the front face, and beyond this an F32 would soon stop telling millimetres
+// apart.
+pub type Thickness = F64 where 0.0 < it <= 10_000.0, "has to be above 0, and at most 10000"
 
 type Lens = perspective | slab(thickness: Thickness)
 

@@ -521,7 +521,7 @@ test "the thickest section shows the nearer point, and a thicker one is refused"
     write_scan("scan.txt", "0.5 -10 0.9; 0.5 5 0.1; 0.5 5001 0.5;")
     for thickness in ["1e9", "10000.5"] {
       expect run_command("{section} --thickness {thickness}")
-        == refusal(2, "--thickness has to be above 0, and at most 10000 (see --help)")
+        == refusal(2, "--thickness: has to be above 0, and at most 10000 (see --help)")
     }
 
     expect read_file_bytes("p.png") is none

@@ -46,7 +46,7 @@ pub data Section {
   from: Spot,                  // the slice's left end
   to: Spot,                    // its right end
   heights: Span,               // its bottom and top
-  thickness: Thickness = 2.0,  // half of it is on each side of the line
+  thickness: Thickness = 2.0,  // half of it is on each side of the line (at most 10000 in all)
   flatten: Bool,               // level the ground, and take --heights as above it
 }
 

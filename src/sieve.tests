@@ -6,7 +6,7 @@ import ./camera { Dots }
 fn passing(drawn: [(u32, F32)]) -> List<Bool> {
   // There are 2 by 2 cells, each a metre square, and the slab starts at y = 0.
   dots = Dots { diameter: 0.1, max_radius: 0 }
-  camera = Camera.section(vec3(0.0, 8192.0, 2.0), vec3(2.0, 8192.0, 0.0), 16_384.0, 2, dots)
+  camera = Camera.section(vec3(0.0, 5000.0, 2.0), vec3(2.0, 5000.0, 0.0), 10_000.0, 2, dots)
   var filter = Sieve.new(camera) else panic("the picture is small")
   drawn.map(((cell, depth)) => {
     var landings = Landings {}, positions = List.filled(77, vec3(9.0, 9.0, 9.0))
@@ -25,7 +25,7 @@ type Cell = u32 where it < 4
 type DepthBits = u32 where it < 0x7f80_0000
 
 test "no point is dropped unless a nearer one has passed" (drawn: List<(Cell, u16)>) {
-  points = drawn.map(((cell, depth)) => (u32(cell), F32(depth) / 5.0))
+  points = drawn.map(((cell, depth)) => (u32(cell), F32(depth) / 6.6))
   for i, has_passed in passing(points) {
     (cell, depth) = points[i]
     expect has_passed or points[..i].any(other => other.0 == cell and other.1 < depth)

@@ -9,6 +9,9 @@ from pathlib import Path
 
 MB = 1 << 20
 
+# In metres. The thickest section holds millions of these, and tells them all apart.
+DEPTH_STEP = 1 / 512
+
 # A child's peak memory starts at its parent's, so the program is run by a process that's still small.
 MEASURE = """
 import os, sys
@@ -28,13 +31,13 @@ def write_wall(width, height, depth_at):
     header = bytearray(b"LASF".ljust(227, b"\0"))
     struct.pack_into("<BB", header, 24, 1, 2)
     struct.pack_into("<HIIBHI", header, 94, 227, 227, 0, 0, 20, len(records) // 5)
-    struct.pack_into("<3d", header, 131, 0.5, 1, 0.5)
+    struct.pack_into("<3d", header, 131, 0.5, DEPTH_STEP, 0.5)
     Path("wall.las").write_bytes(header + records.tobytes())
 
 
 def draw(width, height, max_gap, cores):
     """Returns the number of filled pixels, and the peak memory in bytes."""
-    command = f"section wall.las --from 0,4000000 --to {width},4000000 --thickness 8000000"
+    command = f"section wall.las --from 0,5000 --to {width},5000 --thickness 10000 --min-jump {DEPTH_STEP / 4}"
     command += f" --heights 0,{height} --width {width} --max-radius 0 --max-gap {max_gap} -o p.png -m m.png"
     printed = subprocess.check_output(
         [sys.executable, "-S", "-c", MEASURE, os.environ["PROGRAM"], *command.split()],
