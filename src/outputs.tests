@@ -71,3 +71,15 @@ test "a mask that another run empties during the check isn't taken for a scan" {
   FileInfo.stat.answer_next(FileInfo.stat.calls[0].result else panic("the call returned"))
   check_replaceable("mask")
 }
+
+test "a scan that's moved in while the picture is written leaves the old picture" {
+  is_at_mask = each(false, true)
+  name: Path = if is_at_mask { "mask" } else { "picture" }
+  expect save("picture", "mask", (output, take out) => {
+    if output is :picture { io.save(name, "1 2 3") }
+    write_new(output, out)
+  }) fails Refusal.not_a_picture(_)
+
+  expect io.read(name) == "1 2 3".bytes
+  expect if is_at_mask { io.read("picture") == drawn_by("old") } else { io.read("mask") == [] }
+}
