@@ -1,10 +1,7 @@
 # Notes
 
 ## Open questions
-- Is a point that's exactly a micrometre short of a line, such as x = 0.999999, in the cell beyond it? With
-  `--from`, rounding decides, and differently for each corner. That has to stay, so a grid without corners
-  goes by it too. A scan whose least x is 0.999999 then starts with an empty column, since the grid that
-  starts at 1 would leave that point out.
+None.
 
 ## Rules that must always hold
 1. Each pixel shows the nearest point whose dot covers it, unless it's a closed pinhole.
@@ -71,7 +68,10 @@
 - With neither `--from` nor `--to`, the lines are whole multiples of the cell size, and the grid is the
   smallest that holds every point, even noise. Its cells are just as if I had given its corners, and each
   scan is still read once, so it may be a pipe. One corner without the other is refused.
-- That grid's corner is printed as the exact multiple of the printed `cellsize`, however many digits it takes.
+- For a point that's exactly a micrometre short of a line, such as x = 0.999999, rounding decides the cell,
+  and differently for each corner. A grid without corners goes by that too. So a scan whose least x is
+  0.999999 starts with an empty column, since the grid that starts at 1 would leave that point out.
+- Such a grid's corner is printed as the exact multiple of the printed `cellsize`, however many digits it takes.
 - It's refused if there are no points, if it has over 100 million cells, or if any of its four sides is
   beyond a billion metres. A scan that can't be read is reported before any of those.
 - It's also refused if its cells are finer than a coordinate's sixteen digits can tell apart. And to keep

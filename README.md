@@ -220,6 +220,8 @@ points at the same depth, the lower counts as nearer.
 - Reading LAS and text, colors and shading. The vector code for each is compared with a plain version,
   and LAS coordinates with the same decimals as text. The LAS files were all made by the tests, and
   none came from a real scanner.
+- That a scan with zero bytes or an empty field is refused. Zeros are tried with every command, from files
+  and pipes, and on several cores.
 - The counts that are printed.
 - That memory doesn't grow with the scan, and keeps to the bounds above.
 - That no crash, failing disk or second run leaves a picture beside the wrong mask.
