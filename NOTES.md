@@ -12,8 +12,9 @@ None.
 5. The mask marks every pixel that was filled in, and no other.
 6. Memory depends on the sizes of the picture and the grid, and not on the size of the scan.
 7. A scan that I can't read to its end gives an error, and never a picture or a grid of part of it. Cut
-   text can go unnoticed, though, if what's left is still lines of points. A scan that README.md calls
-   damaged or refused never gives a count, a grid or a picture, from a file or a pipe, on any number of cores.
+   text can go unnoticed, though, if what's left is still lines of points. A scan that's damaged by zero
+   bytes or an empty field, as README.md describes, never gives a count, a grid or a picture, from a file or
+   a pipe, on any number of cores.
 8. My scans are never overwritten, even one that arrives during a run, and a picture never sits beside
    another picture's mask. README.md gives the two cases that can't be guarded.
 9. A point with unknown ground is never given a height.

@@ -155,9 +155,9 @@ points at the same depth, the lower counts as nearer.
 - **No point is lost or made up.** Each point in view competes for its pixel, unless one that's no farther
   does. Nothing else competes (`render.no_point_is_lost`).
 - **The nearest point wins,** in any order (`depth_buffer.keep_nearest`).
-- **In a section of any allowed thickness, a point that's 1.5 mm nearer counts as nearer,** going by the depths that
-  are worked out for them (`camera.nearer_wins_in_a_section`). That 2 mm in the scan always makes that
-  much is only tested.
+- **In a section of any allowed thickness, a point that's 1.5 mm nearer counts as nearer,** going by the
+  depths that are worked out for them (`camera.nearer_wins_in_a_section`). That rounding in those depths never
+  loses a lead of 2 mm is only tested.
 - **Each pixel that isn't filled shows the nearest dot that covers it,** or nothing if none does
   (`render.stamp_and_close`).
 - **No part of a gap wider than `--max-gap` is brought forward to its rim,** whatever its shape. The rim is

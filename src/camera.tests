@@ -1,4 +1,3 @@
-import arrays
 import random
 import ./blocks { block_of }
 import ./depth_buffer { Cursor, Hit }
@@ -127,11 +126,11 @@ test "a point that's 2 mm nearer has less depth, in any section that's allowed" 
   camera = Camera.section(vec3(x, y, 1.0), vec3(x - 6.0, y + 8.0, 0.0), thickness, 1, no_margin)
   for _ in 0..100 {
     behind = (rng.float() - 0.5) * (thickness - 0.004)
-    [near, far] = arrays.map([behind, behind + 0.002], away => {
+    landings = [behind, behind + 0.002].map(away => {
       landing(camera, x - 3.0 - 0.8 * away, y + 4.0 - 0.6 * away, 0.5) else panic("it's in view")
     })
 
-    expect near.2 < far.2
+    expect landings[0].2 < landings[1].2
   }
 }
 
