@@ -5,13 +5,9 @@ import server/scenarios {
 }
 import sim
 import tasks
-import ./image { Frame }
-import ./images { banded }
 import ./las_writer { Record, las_file, with_grid, with_trailer }
 import ./png
 import ./png_reader
-import ./sample { Sample }
-import ./whole_flood
 
 // The machine starts with one scan, a.xyz.
 pub fn with_tool(scene: fn()) {
@@ -27,27 +23,8 @@ pub fn write_scan(path: Str, points: Str) { write_file(path, points.replace(";",
 
 pub fn saved(path: Str) -> List<u8> { read_file_bytes(path) else panic("the file was saved") }
 
-pub const small_view = "view --eye 0,0,50 --target 0,0,0 --width 2 --height 2"
-
-pub const plain_dots = "--max-radius 0 -o p.png -m m.png"
-
-// A section of 9 by 5 pixels, in which each point has one pixel.
-const wall_section =
-  "--from 0,0 --to 9,0 --heights 0,5 --thickness 20 --width 9 --max-radius 0 -o p.png -m m.png"
-
-// A digit is a point at that y, and a dot is no point.
-fn wall_lines() -> List<Text> {
-  var lines = List<Text>()
-  for row, marks in ["111111111", "191119991", "11111.9.1", "1.1119991", "111111111"] {
-    for column, mark in marks.bytes {
-      if mark != '.' { lines.push("{column}.5 {Char(mark)} {4 - row}.5\n") }
-    }
-  }
-
-  lines
-}
-
-fn mask_rows() -> List<Text> {
+// The rows of m.png, with # for a pixel that was filled.
+pub fn mask_rows() -> List<Text> {
   mask = png_reader.decode(saved("m.png"))
   mask.pixels.chunks(mask.width).map(
     row => row
@@ -60,169 +37,9 @@ fn mask_rows() -> List<Text> {
   )
 }
 
-test "the mask marks exactly the pixels that filling changed" with scenarios {
-  with_tool(() => {
-    write_file("wall.xyz", wall_lines().join(""))
-    expect run_command("section wall.xyz {wall_section} --shade 0 --max-gap 0").stdout
-      .ends_with("filled pixels 0\n")
-    measured = png_reader.decode(saved("p.png")).pixels
+pub const small_view = "view --eye 0,0,50 --target 0,0,0 --width 2 --height 2"
 
-    // The window on the right is too wide, but the wall that's seen through it has two pinholes.
-    expect run_command("section wall.xyz {wall_section} --shade 0 --max-gap 2")
-      == CommandResult { stdout: "points 42\nin view 42\nfilled pixels 4\n" }
-    expect mask_rows() == [".........", ".#.......", ".....#.#.", ".#.......", "........."]
-    filled = png_reader.decode(saved("p.png")).pixels
-    expect List.filled_by(45, i => i).filter(i => filled.chunk(i, 3) != measured.chunk(i, 3))
-      == [10, 23, 25, 28]
-
-    _ = run_command("section wall.xyz {wall_section} --max-gap 3")
-    expect mask_rows() == [".........", ".#...###.", ".....###.", ".#...###.", "........."]
-  })
-}
-
-test "a mask of several bands and strips marks just the pinholes" (seed: u64) with scenarios {
-  var rng = random.new(seed), scan = "", samples = List<Sample>()
-  frame = Frame { width: 5 + rng.below(4), height: 65 + rng.below(40) }
-  for i in 0..frame.width * frame.height {
-    (depth, height) =
-      ([0, 0, 0, 0, 0, 2, 5, 9][rng.below(8)], F64(frame.height - frame.row(i)) - 0.5)
-    samples.push(if depth == 9 { sample.empty } else { sample.of(F32(depth), F32(height)) })
-    if depth != 9 { scan.add("{frame.column(i)}.5 {depth} {height}\n") }
-  }
-
-  var expected = List<u8>()
-  for i, rim in whole_flood.rims(banded(frame, samples), 3) {
-    expected.push(if sample.depth(samples[i]) > sample.depth(rim) { 255 } else { 0 })
-  }
-
-  slab = "--from 0,4 --to {frame.width},4 --heights 0,{frame.height} --thickness 8"
-  options = "--width {frame.width} --max-radius 0 --max-gap 3 -o p.png -m m.png"
-  with_tool(() => {
-    expect run_command("section - {slab} {options}", input: scan).stdout
-      .ends_with("filled pixels {expected.count(gray => gray == 255)}\n")
-    expect png_reader.decode(saved("m.png")).pixels == expected
-  })
-}
-
-// Returns what's printed for a wall. A digit is a point that many quarters of a metre back, and a
-// dot is no point.
-fn summary_of_wall(rows: [Str], max_gap: Int) -> Text {
-  var scan = ""
-  for row, marks in rows {
-    for column, mark in marks.bytes {
-      quarters = mark.to_digit(10) else continue
-      scan.add("{column}.5 {F64(quarters) / 4.0} {rows.size - 1 - row}.5\n")
-    }
-  }
-
-  write_file("wall.txt", scan)
-  frame = "--from 0,0 --to {rows[0].size},0 --heights 0,{rows.size} --width {rows[0].size}"
-  result =
-    run_command("section wall.txt {frame} --max-radius 0 --max-gap {max_gap} -o p.png -m m.png")
-  expect result.exit_code == 0
-  result.stdout
-}
-
-test "a round gap is left whole or filled whole" with scenarios {
-  rows = [
-    "000000000",
-    "0000.0000",
-    "00.....00",
-    "00.....00",
-    "0.......0",
-    "00.....00",
-    "00.....00",
-    "0000.0000",
-    "000000000",
-  ]
-
-  with_tool(() => {
-    expect summary_of_wall(rows, 5) == "points 52\nin view 52\nfilled pixels 0\n"
-    expect summary_of_wall(rows, 7) == "points 52\nin view 52\nfilled pixels 29\n"
-  })
-}
-
-test "a leaning slit that's longer than the limit stays open" with scenarios {
-  rows = [
-    "000000",
-    "0.0000",
-    "0.0000",
-    "00.000",
-    "00.000",
-    "000.00",
-    "000.00",
-    "0000.0",
-    "000000",
-  ]
-
-  with_tool(() => {
-    expect summary_of_wall(rows, 5) == "points 47\nin view 47\nfilled pixels 0\n"
-  })
-}
-
-test "holes that touch at a corner are one gap" with scenarios {
-  rows = [
-    "000000000",
-    "0...00.00",
-    "0...00000",
-    "0...00000",
-    "0000...00",
-    "0000...00",
-    "000000000",
-  ]
-
-  with_tool(() => {
-    expect summary_of_wall(rows, 5) == "points 47\nin view 47\nfilled pixels 1\n"
-  })
-}
-
-test "a pinhole in a far trunk is closed, though it's seen through a wide gap" with scenarios {
-  rows = [
-    "000000000",
-    "000030000",
-    "003333300",
-    "003333300",
-    "0333.3330",
-    "003333300",
-    "003333300",
-    "000030000",
-    "000000000",
-  ]
-
-  with_tool(() => {
-    expect summary_of_wall(rows, 5) == "points 80\nin view 80\nfilled pixels 1\n"
-  })
-}
-
-test "a narrow gap is filled along with the gap inside it" with scenarios {
-  rows = [
-    "0000000",
-    "0333330",
-    "0333330",
-    "033.330",
-    "0333330",
-    "0333330",
-    "0000000",
-  ]
-
-  with_tool(() => {
-    expect summary_of_wall(rows, 5) == "points 48\nin view 48\nfilled pixels 25\n"
-  })
-}
-
-test "a gap that winds to the picture's edge stays open" with scenarios {
-  rows = [
-    "000000",
-    "..0000",
-    "00.000",
-    "00.000",
-    "000000",
-  ]
-
-  with_tool(() => {
-    expect summary_of_wall(rows, 5) == "points 26\nin view 26\nfilled pixels 0\n"
-  })
-}
+pub const plain_dots = "--max-radius 0 -o p.png -m m.png"
 
 type Cell = Int where 0 <= it <= 3
 
