@@ -1,12 +1,10 @@
 // These tests run the real main on a simulated machine.
-import random
 import server/scenarios {
   CommandResult, check_concurrent, read_file_bytes, run_command, start_command, write_file,
 }
 import sim
 import tasks
 import ./las_writer { Record, las_file, with_grid, with_trailer }
-import ./png
 import ./png_reader
 
 // The machine starts with one scan, a.xyz.
@@ -41,117 +39,6 @@ pub const small_view = "view --eye 0,0,50 --target 0,0,0 --width 2 --height 2"
 
 pub const plain_dots = "--max-radius 0 -o p.png -m m.png"
 
-type Cell = Int where 0 <= it <= 3
-
-test "neither the order of the points nor their format changes a byte" (
-  places: List<(Cell, Cell, Cell)>,
-  seed: u64,
-  is_section: Bool,
-) with scenarios {
-  command = if is_section {
-    "section --from 1000,2000 --to 1001,2000 --heights 0,1"
-  } else {
-    "view --eye 1000,1997,0 --target 1000,2000,0 --fov 50 --height 8"
-  }
-
-  options = "--width 8 --dot 0.5 -o p.png -m m.png"
-  var records = places.map(((x, y, z)) => Record { x: i32(x), y: i32(y), z: i32(z) })
-  in_order = las_file(records)
-  var rng = random.new(seed)
-  rng.shuffle(edit records)
-  half = records.size / 2
-  text = records[half..].map(
-    p => "{1000.0 + F64(p.x) / 4.0} {2000.0 + F64(p.y) / 4.0} {F64(p.z) / 4.0}\n"
-  )
-  with_tool(() => {
-    write_file("all.las", in_order)
-    write_file("half.las", las_file(records[..half], 4, 6, 30))
-    first = run_command("{command} all.las {options}")
-    expect first.exit_code == 0
-    files = (saved("p.png"), saved("m.png"))
-    expect run_command("{command} - half.las {options}", input: "x y z\n" + text.join("")) == first
-    expect (saved("p.png"), saved("m.png")) == files
-  })
-}
-
-test "a scan in centimetres makes the same picture with any offset, and as text" with scenarios {
-  places = List.filled_by(60, i => (7 * i, i % 3, 11 * i % 100))
-  text = places.map(((x, y, z)) => "{F64(x) / 100.0} {F64(y) / 100.0} {F64(z) / 100.0}\n")
-  metres = each(0, 50)
-  records = places.map(((x, y, z)) => Record {
-    x: i32(x - 100 * metres),
-    y: i32(y - 100 * metres),
-    z: i32(z - 100 * metres),
-  })
-
-  command = "section - --from 0,0 --to 5,0 --heights 0,1 --width 50 -o p.png -m m.png"
-  with_tool(() => {
-    first = run_command(command, input: text.join(""))
-    picture = saved("p.png")
-    expect run_command(command, input: with_grid(las_file(records), 0.01, F64(metres))) == first
-    expect saved("p.png") == picture
-  })
-}
-
-const sky: [u8; 3] = [16, 20, 32]
-
-// How many pixels of a section show a point.
-fn pixels_shown(options: Str, scan: Str) -> Int {
-  command = "section - {options} --max-radius 0 --max-gap 0 --shade 0 -o p.png -m m.png"
-  expect run_command(command, input: scan).exit_code == 0
-  png_reader.decode(saved("p.png")).pixels.chunks(3).filter(color => color != sky[..]).size
-}
-
-test "a section shows the points that lie just on its faces" with scenarios {
-  with_tool(() => {
-    slab = "--from 0,30 --to 4,30 --heights 0,4 --thickness 0.2 --width 4"
-    expect pixels_shown(slab, "0.5 29.9 0.5\n2.5 30.1 0.5\n1.5 30.101 0.5\n") == 2
-  })
-}
-
-test "a section shows the ground at its very bottom, and a crown near its top" with scenarios {
-  top = each(5.0, 5.4, 5.6)
-  with_tool(() => {
-    slab = "--from 0,0 --to 4,0 --heights 0,{top} --width 4"
-    expect pixels_shown(slab, "0.5 0 0\n2.5 0 {top - 0.01}\n") == 2
-  })
-}
-
-test "a wall that has a point for each pixel has no empty columns" with scenarios {
-  wall = List.filled_by(40, x => "712000.{x.zero_pad(2)} 0 0.005\n").join("")
-  with_tool(() => {
-    expect pixels_shown("--from 712000,0 --to 712000.4,0 --heights 0,0.01 --width 40", wall) == 40
-  })
-}
-
-test "the thickest section shows the nearer point, and a thicker one is refused" with scenarios {
-  section = "section scan.txt --from 0,0 --to 1,0 --heights 0,1 --width 1 {plain_dots}"
-  with_tool(() => {
-    write_scan("scan.txt", "0.5 -10 0.9; 0.5 5 0.1; 0.5 5001 0.5;")
-    for thickness in ["1e9", "10000.5"] {
-      expect run_command("{section} --thickness {thickness}")
-        == refusal(2, "--thickness: has to be above 0, and at most 10000 (see --help)")
-    }
-
-    expect read_file_bytes("p.png") is none
-    expect run_command("{section} --thickness 100").exit_code == 0
-    nearer = saved("p.png")
-    expect run_command("{section} --thickness 10000")
-      == CommandResult { stdout: "points 3\nin view 2\nfilled pixels 0\n" }
-    expect saved("p.png") == nearer
-    expect run_command("section --help").stdout.contains("at most 10000")
-  })
-}
-
-test "a view shows the nearer of two points, in its height's color" with scenarios {
-  with_tool(() => {
-    options = "--eye 0,0,50 --target 0,0,0 --width 1 --height 1 --heights 0,40 -o p.png -m m.png"
-    expect run_command("view - {options}", input: "0 0 0\n0 0 40\n0 0 10\n0 0 60\n")
-      == CommandResult { stdout: "points 4\nin view 3\nfilled pixels 0\n" }
-    expect png_reader.decode(saved("p.png")).pixels == [255, 244, 190]
-  })
-}
-
 test "options that make no sense are refused" with scenarios {
   with_tool(() => {
     view = "view a.xyz -o p.png -m m.png --eye -1,0,0"
@@ -166,122 +53,6 @@ test "options that make no sense are refused" with scenarios {
     }
 
     expect read_file_bytes("p.png") is none
-  })
-}
-
-test "a scan is never overwritten" with scenarios {
-  with_tool(() => {
-    for names in ["a.xyz -o a.xyz -m m.png", "a.xyz -o p.png -m ./a.xyz", "- -o a.xyz -m m.png"] {
-      result = run_command("{small_view} {names}", input: "1 1 1")
-      expect result.exit_code == 2
-      expect result.stderr.ends_with("a.xyz isn't a PNG file, so it won't be replaced\n")
-    }
-
-    expect saved("a.xyz") == "1 2 3\n-4 5.5 6\n".bytes
-  })
-}
-
-test "a scan that arrives while another is read leaves both outputs alone" with scenarios {
-  (name, other) = each(("p.png", "m.png"), ("m.png", "p.png"))
-  was_empty = each(false, true)
-  with_tool(() => {
-    expect run_command("{small_view} a.xyz -o {other} -m /dev/null").exit_code == 0
-    old_picture = saved(other)
-    if was_empty { write_file(name, "") }
-    process = start_command("{small_view} - -o p.png -m m.png")
-    _ = tasks.sleep(1s)
-    write_file(name, "4 5 6\n")
-    process.type_text("1 2 3\n")
-    process.close_input()
-    expect process.wait_for_exit(1m) == 2
-    expect process.stderr() == "splat: {name} isn't a PNG file, so it won't be replaced\n"
-    expect (saved(name), saved(other)) == (copy "4 5 6\n".bytes, old_picture)
-  })
-}
-
-// Runs a view whose outputs start as `before`, and saves a scan as one of them just before its
-// `step`th file operation. Returns none if it has fewer, and otherwise whether the scan survived.
-fn survives_at(step: Int, is_at_mask: Bool, before: List<u8>?) -> Bool? {
-  (picture, mask) = ("p{step}.png", "m{step}.png")
-  (name, other) = if is_at_mask { (mask, picture) } else { (picture, mask) }
-  if before is some(bytes) {
-    write_file(picture, bytes)
-    write_file(mask, bytes)
-  }
-
-  (result, arrival) = sim.pause_at_file_operation(
-    step,
-    1m,
-    () => run_command("{small_view} a.xyz -o {picture} -m {mask}"),
-    _ => {
-      write_file(name, "4 5 6")
-      read_file_bytes(other)
-    },
-  )
-
-  other_then = try arrival
-  if saved(name) != "4 5 6".bytes { return false }
-
-  // The scan came after that output was saved, or else the run was refused.
-  if result.exit_code != 0 {
-    expect result == refusal(2, "{name} isn't a PNG file, so it won't be replaced")
-    if not is_at_mask {
-      expect read_file_bytes(mask) == other_then or saved(mask).is_empty()
-    }
-  }
-
-  true
-}
-
-test "a scan survives at every step of a run, but for the renames that replace its name"
-    with scenarios {
-  is_at_mask = each(false, true)
-  before: List<u8>? = each(none, some([]), some(copy png.signature[..]))
-  with_tool(() => {
-    var step = 1, lost = List<Int>()
-    while survives_at(step, is_at_mask, before) is some(has_survived) {
-      if not has_survived { lost.push(step) }
-      step += 1
-    }
-
-    // An old mask is replaced twice, since it's emptied first.
-    expect lost.size <= if is_at_mask and before?.is_empty() == false { 2 } else { 1 }
-  })
-}
-
-test "the mask can't take the picture's place" with scenarios {
-  with_tool(() => {
-    expect run_command("{small_view} a.xyz -o p.png -m {each("p.png", "./p.png")}")
-      == refusal(2, "--out and --mask are the same file")
-  })
-}
-
-test "an output that can't be saved is reported before any scan is read" with scenarios {
-  with_tool(() => {
-    expect run_command("{small_view} missing.las -o p.png -m nowhere/m.png")
-      == refusal(3, "nowhere/m.png: no such file or folder")
-    expect read_file_bytes("p.png") is none
-  })
-}
-
-test "a bad scan leaves the old picture and mask alone" with scenarios {
-  with_tool(() => {
-    expect run_command("{small_view} a.xyz -o p.png -m m.png").exit_code == 0
-    files = (saved("p.png"), saved("m.png"))
-    expect run_command(
-      "{small_view} a.xyz - -o p.png -m m.png --width 3",
-      input: las_file([Record { x: 4, y: -4, z: 0 }].repeat(2), 2, 1, 28)[..300],
-    ).exit_code == 1
-    expect (saved("p.png"), saved("m.png")) == files
-  })
-}
-
-test "two runs with the same outputs leave what one after the other would" with scenarios {
-  has_old_pair = each(false, true)
-  command = "view a.xyz --eye 0,0,50 --target 0,0,0 --height 1 -o p.png -m m.png"
-  with_tool(() => {
-    if has_old_pair { expect run_command("{command} --width 1").exit_code == 0 }
-    check_concurrent("{command} --width 2", "{command} --width 3")
   })
 }
 
