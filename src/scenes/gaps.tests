@@ -75,6 +75,14 @@ test "a mask of several bands and strips marks just the pinholes" (seed: u64) wi
   })
 }
 
+test "a point is only background if it's more than --min-jump behind" with scenarios {
+  with_tool(() => {
+    expect draw_wall(["00000", "02030", "00000"], "--min-jump 0.5")
+      == "points 15\nin view 15\nfilled pixels 1\n"
+    expect mask_rows() == [".....", "...#.", "....."]
+  })
+}
+
 test "a round gap is left whole or filled whole" with scenarios {
   rows = [
     "000000000",

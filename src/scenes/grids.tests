@@ -1,6 +1,6 @@
 // Making a grid with `splat ground`: with its corners first, and then without.
 import server/scenarios { CommandResult, run_command, write_file }
-import ../las_writer { Record, las_file }
+import ../las_writer { Record, las_file, with_grid }
 import ../main { grid_text, refusal, with_tool, write_scan }
 
 test "a grid has the lowest point in each cell, with the north first" with scenarios {
@@ -115,6 +115,30 @@ test "a grid covers standard input, and every class but not what's withheld" wit
       == CommandResult { stdout: grid_text(4, ["-9999 2.000 -9999 -9999"], "1", corner) }
     expect run_command("ground -", input: las_file(records[..1]))
       == CommandResult { stdout: grid_text(1, ["-9999"], "1", corner) }
+  })
+}
+
+test "a covering grid takes only the ground of a classed scan, and only if that's whole"
+    with scenarios {
+  // The last two are withheld.
+  records = [(0, 60, 5), (1, 50, 2), (1, 40, 7), (1, 45, 1), (2, 51, 2), (2, 30, 2), (5, 1, 2)].map(
+    ((x, z, class)) => Record {
+      x: i32(x),
+      y: 0,
+      z: i32(z),
+      flags: if z <= 30 { 4 } else { 0 },
+      byte_16: u8(class),
+    }
+  )
+
+  classed = with_grid(las_file(records, 4, 6, 30), 2.0, 0.0)
+  with_tool(() => {
+    write_file("classed.las", classed)
+    write_file("more.txt", "7 1 99\n")
+    expect run_command("ground classed.las more.txt --cell 2")
+      == CommandResult { stdout: grid_text(4, ["-9999 100.000 102.000 -9999"], "2") }
+    expect run_command("ground more.txt - --cell 2", input: classed[..classed.size - 1])
+      == refusal(1, "-: it ends before the last point that its header counts")
   })
 }
 

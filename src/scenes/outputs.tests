@@ -44,13 +44,20 @@ fn survives_at(step: Int, is_at_mask: Bool, before: List<u8>?) -> Bool? {
 
 test "a scan is never overwritten" with scenarios {
   with_tool(() => {
-    for names in ["a.xyz -o a.xyz -m m.png", "a.xyz -o p.png -m ./a.xyz", "- -o a.xyz -m m.png"] {
+    write_file("b.xyz", "4 5 6\n")
+    for names in [
+      "a.xyz -o a.xyz -m m.png",
+      "a.xyz -o p.png -m ./a.xyz",
+      "b.xyz -o a.xyz -m m.png",
+      "- -o a.xyz -m m.png",
+    ] {
       result = run_command("{small_view} {names}", input: "1 1 1")
       expect result.exit_code == 2
       expect result.stderr.ends_with("a.xyz isn't a PNG file, so it won't be replaced\n")
     }
 
     expect saved("a.xyz") == "1 2 3\n-4 5.5 6\n".bytes
+    expect read_file_bytes("p.png") is none and read_file_bytes("m.png") is none
   })
 }
 
@@ -97,7 +104,8 @@ test "the mask can't take the picture's place" with scenarios {
 
 test "an output that can't be saved is reported before any scan is read" with scenarios {
   with_tool(() => {
-    expect run_command("{small_view} missing.las -o p.png -m nowhere/m.png")
+    write_file("bad.xyz", "1 2\n")
+    expect run_command("{small_view} {each("missing.las", "bad.xyz")} -o p.png -m nowhere/m.png")
       == refusal(3, "nowhere/m.png: no such file or folder")
     expect read_file_bytes("p.png") is none
   })

@@ -25,10 +25,25 @@ test "a view shows the nearer of two points, in its height's color" with scenari
   })
 }
 
+test "a point is in view just if it's ahead of the eye, and in the frame or its margin"
+    with scenarios {
+  view = "--eye 0,0,0 --target 0,1,0 --fov 90 --width 10 --height 10 --max-radius 2"
+  with_tool(() => {
+    write_scan("scan.txt", "0 10 0; 13 10 0; 15 10 0; -13 10 0; 0 10 -15; 0 -10 0; 0 0 0;")
+    expect run_command("view scan.txt {view} -o p.png -m m.png")
+      == CommandResult { stdout: "points 7\nin view 3\nfilled pixels 0\n" }
+  })
+}
+
 test "a section shows the points that lie just on its faces" with scenarios {
   with_tool(() => {
     slab = "--from 0,30 --to 4,30 --heights 0,4 --thickness 0.2 --width 4"
     expect pixels_shown(slab, "0.5 29.9 0.5\n2.5 30.1 0.5\n1.5 30.101 0.5\n") == 2
+
+    // Its left side and its bottom are in it too, but not its right side or its top.
+    write_scan("scan.txt", "0.5 29.9 0.5; 2.5 30.1 0.5; 1.5 30.101 0.5; 0 30 0; 4 30 1; 1.5 30 4;")
+    expect run_command("section scan.txt {slab} {plain_dots}")
+      == CommandResult { stdout: "points 6\nin view 3\nfilled pixels 0\n" }
   })
 }
 

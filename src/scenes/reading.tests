@@ -56,6 +56,30 @@ test "info adds up files and standard input" with scenarios {
   })
 }
 
+test "a spreadsheet's export is read, with its names, comments and line ends" with scenarios {
+  with_tool(() => {
+    write_file(
+      "a.csv",
+      "\u{feff}\"X\",\"Y\",\"Z\",\"Intensity\"\r\n712000.125,9650000.5,30,900\r\n\r\n// plot 7\r\n"
+        + "712003,9649999.25,-1.5,12\r\n",
+    )
+    expect run_command("info a.csv -", input: "# more\n712001 9650002 45.75 leaf")
+      == CommandResult {
+        stdout: "points 3\nx 712000.125 to 712003.000\ny 9649999.250 to 9650002.000\n"
+          + "z -1.500 to 45.750\n",
+      }
+  })
+}
+
+test "the first three columns are x, y and z, whatever they were meant to be" with scenarios {
+  scan = each("X Y Z\n1 5 2 30\n", "//Y,X,Z\n1,5,2\n", "1,5,2,5,3,5\n")
+  with_tool(() => {
+    expect info_of(scan) == CommandResult {
+      stdout: "points 1\nx 1.000 to 1.000\ny 5.000 to 5.000\nz 2.000 to 2.000\n",
+    }
+  })
+}
+
 test "a scan that can't be read is an error" with scenarios {
   with_tool(() => {
     expect run_command("info a.xyz b.xyz") == refusal(1, "b.xyz: no such file or folder")
