@@ -1,26 +1,15 @@
 import random
 import vectors { vec3 }
+import ./blocks { Classed, classed_block_of }
 import ./grid { Lattice }
-import ./points { Position, block_size }
-
-data Classed { position: Position, class: u8 }
-
-fn block_of(scan: [Classed]) -> Points {
-  var points = Points {}
-  for i, point in scan {
-    points.push(point.position)
-    points.classes[i] = point.class
-  }
-
-  points
-}
+import ./points { block_size }
 
 // Shares the points between two cores at random.
 fn covering_grid(scan: [Classed], ruler: Ruler, edit rng: random.Rng) -> (Grid, (Text, Text)) {
   var batches = List.filled(2, Batch.new(ruler))
   with Plot = Survey.new() {
     for block in scan.chunks(block_size - rng.below(block_size)) {
-      batches[rng.below(2)].add(block_of(block))
+      batches[rng.below(2)].add(classed_block_of(block))
     }
 
     finish(batches, ruler)
@@ -30,7 +19,7 @@ fn covering_grid(scan: [Classed], ruler: Ruler, edit rng: random.Rng) -> (Grid, 
 fn given_grid(scan: [Classed], lattice: Lattice) -> Grid {
   var batch = lowest.Batch.new(lattice)
   with lowest.Floor = lowest.Levels.new(lattice) {
-    for block in scan.chunks(block_size) { batch.add(block_of(block)) }
+    for block in scan.chunks(block_size) { batch.add(classed_block_of(block)) }
     lowest.finish([batch], lattice)
   }
 }
@@ -84,7 +73,7 @@ test "points that are unsettled along the same side of a cell are held as one" {
   scan =
     List.filled_by(200, i => Classed { position: vec3(0.999999, F64(i) / 200.0, 0.0), class: 0 })
   with Plot = Survey.new() {
-    batch.add(block_of(scan))
+    batch.add(classed_block_of(scan))
     Plot.add(batch.marks, batch.unsettled)
     expect Plot.remove().1.size == 1
   }

@@ -1,6 +1,6 @@
 import random
+import ./centimetres { metres }
 
-// Whole centimetres say exactly where a point is, with no rounding to share with the code.
 test "a point is in the cell that its decimals put it in" (seed: u64) {
   var rng = random.new(seed)
   (west, south) = (rng.below(10.pow(rng.below(11))), -rng.below(10.pow(10)))
@@ -26,8 +26,6 @@ test "a point is in the cell that its decimals put it in" (seed: u64) {
     }
   }
 }
-
-fn metres(centimetres: Int) -> F64 { F64(centimetres) / 100.0 }
 
 test "a cell's sides give by a micrometre and no more, however large it is" {
   size = each(0.001, 1.0, 5000.0)

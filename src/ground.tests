@@ -3,7 +3,8 @@ import vectors { vec3 }
 import ./blocks { block_of }
 import ./grid { Lattice, unknown }
 
-// The ticket's rule. Each center's weight falls from 1 at that center to 0 a cell away.
+// The ground is a weighted mean of the known cells, and is unknown if the point's own cell is. Each
+// center's weight falls from 1 at that center to 0 a cell away.
 fn plain_height(ground: Grid, position: Position) -> F64? {
   lattice = ground.lattice
   var total = 0.0, weights = 0.0, is_known = false

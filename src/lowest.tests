@@ -1,12 +1,12 @@
 import random
 import vectors { vec3 }
+import ./blocks { Classed, classed_block_of }
 import ./points { block_size }
 
-data Classed { cell: Int, z: F64, class: u8 }
-
-// The ticket's rule, for a row of three cells.
+// The lowest z in each of a row of three cells. If any point in the row is ground (class 2), only
+// those count. Otherwise all count but noise (classes 7 and 18).
 fn plain_grid(scan: [Classed]) -> List<F64?> {
-  inside = scan.filter(point => 0 <= point.cell < 3)
+  inside = scan.filter(point => 0.0 <= point.position.x < 3.0)
   ground = inside.filter(point => point.class == 2)
   counted = if ground.is_empty() {
     inside.filter(point => point.class is not 7 | 18)
@@ -14,14 +14,15 @@ fn plain_grid(scan: [Classed]) -> List<F64?> {
     ground
   }
 
-  List.filled_by(3, cell => counted.filter(point => point.cell == cell).min_by(point => point.z)?.z)
+  places = counted.map(point => point.position)
+  List.filled_by(3, cell => places.filter(p => p.x.floor() == F64(cell)).min_by(p => p.z)?.z)
 }
 
 test "each cell has the lowest point that counts, however the cores share them" (seed: u64) {
   var rng = random.new(seed), scan = List<Classed>()
   for _ in 0..[3, 20, 20, 20, 3 * batch_size][rng.below(5)] {
     class = u8([0, 1, 5, 7, 18][rng.below(5)])
-    scan.push(Classed { cell: rng.below(5) - 1, z: rng.float() - 0.5, class })
+    scan.push(Classed { position: vec3(F64(rng.below(5)) - 0.5, 0.5, rng.float() - 0.5), class })
   }
 
   for _ in 0..rng.below(4) { scan[rng.below(scan.size)].class = 2 }
@@ -29,13 +30,7 @@ test "each cell has the lowest point that counts, however the cores share them" 
   var batches = List.filled(2, Batch.new(lattice))
   made = with Floor = Levels.new(lattice) {
     for block in scan.chunks(block_size - rng.below(block_size)) {
-      var points = Points {}
-      for i, point in block {
-        points.push(vec3(F64(point.cell) + 0.5, 0.5, point.z))
-        points.classes[i] = point.class
-      }
-
-      batches[rng.below(2)].add(points)
+      batches[rng.below(2)].add(classed_block_of(block))
     }
 
     finish(batches, lattice)

@@ -1,4 +1,5 @@
 import random
+import ./centimetres { metres }
 
 fn at(coordinate: F64) -> Range { Range { low: coordinate, high: coordinate } }
 
@@ -11,7 +12,6 @@ test "a line's decimals are exact, however many there are" {
   expect Ruler { cell_size: 0.3333333333333333 }.decimals(2_136_001) == "712000.3333333332621333"
 }
 
-// Whole centimetres say exactly where a point is, with no rounding to share with the code.
 test "a cover runs from the cell of the least coordinate to that of the greatest" (seed: u64) {
   var rng = random.new(seed)
   cell = 1 + rng.below(10.pow(1 + rng.below(4)))
@@ -35,8 +35,6 @@ test "a cover runs from the cell of the least coordinate to that of the greatest
     first_row,
   }
 }
-
-fn metres(centimetres: Int) -> F64 { F64(centimetres) / 100.0 }
 
 test "a cover holds a point that's a micrometre short of a line, and a smaller one doesn't" {
   ruler = Ruler { cell_size: each(1.0, 0.1, 0.3, 5000.0) }
