@@ -1,23 +1,12 @@
 #!/usr/bin/env python3
 """Checks README.md's bounds on memory, on the pictures that come closest to them."""
-import os
-import struct
-import subprocess
-import sys
 from array import array
 from pathlib import Path
 
-MB = 1 << 20
+from harness import MB, las_header, run
 
 # In metres. The thickest section holds millions of these, and tells them all apart.
 DEPTH_STEP = 1 / 512
-
-# A child's peak memory starts at its parent's, so the program is run by a process that's still small.
-MEASURE = """
-import os, sys
-_, status, usage = os.wait4(os.spawnv(os.P_NOWAIT, sys.argv[1], sys.argv[1:]), 0)
-print(status, usage.ru_maxrss)
-"""
 
 
 def write_wall(width, height, depth_at):
@@ -28,10 +17,7 @@ def write_wall(width, height, depth_at):
             depth = depth_at(x, y) if 0 < x < width - 1 and 0 < y < height - 1 else 0
             if depth is not None:
                 records.extend((2 * x + 1, depth, 2 * (height - y) - 1, 0, 0))
-    header = bytearray(b"LASF".ljust(227, b"\0"))
-    struct.pack_into("<BB", header, 24, 1, 2)
-    struct.pack_into("<HIIBHI", header, 94, 227, 227, 0, 0, 20, len(records) // 5)
-    struct.pack_into("<3d", header, 131, 0.5, DEPTH_STEP, 0.5)
+    header = las_header(len(records) // 5, scales=(0.5, DEPTH_STEP, 0.5))
     Path("wall.las").write_bytes(header + records.tobytes())
 
 
@@ -39,13 +25,8 @@ def draw(width, height, max_gap, cores):
     """Returns the number of filled pixels, and the peak memory in bytes."""
     command = f"section wall.las --from 0,5000 --to {width},5000 --thickness 10000 --min-jump {DEPTH_STEP / 4}"
     command += f" --heights 0,{height} --width {width} --max-radius 0 --max-gap {max_gap} -o p.png -m m.png"
-    printed = subprocess.check_output(
-        [sys.executable, "-S", "-c", MEASURE, os.environ["PROGRAM"], *command.split()],
-        env={**os.environ, "STET_CORES": str(cores)},
-    )
-    filled, status, peak = map(int, printed.split()[-3:])
-    assert status == 0, status
-    return filled, peak * 1024
+    result = run(command, cores)
+    return int(result.stdout.split()[-1]), result.peak_bytes
 
 
 def check(width, height, depth_at, max_gap, expected_filled, bytes_a_pixel):
