@@ -1,7 +1,7 @@
 // Grids as ESRI ASCII text: a header of names and numbers, and then the rows from north to south.
 import io
+import ./byte_order_mark
 import ./grid { Grid, Lattice }
-import ./scan { byte_order_mark }
 
 const usual_no_data = -9999
 
@@ -76,8 +76,7 @@ pub fn read_file(path: Path) -> Grid {
   claim if succeeds { are_possible(result.elevations) }
 
   var reader = io.reader(path), parser = Parser.new()
-  _ = reader.fill(byte_order_mark.size)
-  if reader.buffered().starts_with(byte_order_mark) { reader.skip(byte_order_mark.size) }
+  byte_order_mark.skip(edit reader)
   while reader.fill(piece_bytes) > 0 {
     size = whole_words_size(reader.buffered().first_items(piece_bytes))
     parser.add(reader.buffered()[..size])

@@ -1,6 +1,7 @@
 // Streams a scan a piece at a time, so that only a few pieces for each core are ever in memory.
 import cores
 import io
+import ./byte_order_mark
 import ./las
 import ./points { Points, block_size }
 import ./xyz
@@ -16,8 +17,6 @@ pub table Problem | message: LogLine {
   empty           | "it's empty"
   long_line       | "it isn't a scan, since it has a line of over 256 KB"
 }
-
-pub const byte_order_mark: [u8; 3] = [0xef, 0xbb, 0xbf]
 
 // If `can_seek`, the cores read their own pieces of the file, and the reader only steps over them.
 type Source { reader: io.Reader, can_seek: Bool, rest: Rest }
@@ -110,7 +109,7 @@ fn Source.open(take reader: io.Reader, can_seek: Bool) -> Source {
     return Source { reader, can_seek, rest: :records(header.count, header) }
   }
 
-  if reader.buffered().starts_with(byte_order_mark) { reader.skip(byte_order_mark.size) }
+  byte_order_mark.skip(edit reader)
   rest: Rest = if can_seek and reader.size() is some(size) and size > piece_bytes {
     :unread_lines(reader.position(), size)
   } else {
