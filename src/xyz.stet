@@ -18,6 +18,9 @@ pub fn BadLine.message(self) -> Text {
 const blanks = ascii_set(" \t\r")
 const separators = ascii_set(" \t\r,")
 
+// The white space that may come before the names. It has no tab, since a tab ends a field.
+const indent = ascii_set(" \u{c}")
+
 // `text` is whole lines, of which the first has the number `first_line`. Returns the next one's.
 pub fn parse(text: [u8], first_line: Int, use: fn(Points)) -> Int {
   zero_at = text.find(0) else return parse_lines(text, first_line, use)
@@ -66,8 +69,9 @@ pub fn parse_number(word: [u8]) -> F64? {
   if number.is_finite() { number } else { none }
 }
 
-// Commas have to separate all three or none, or decimal commas, as in `1,5 2,5 3,5`, would be
-// misread. A tab too many makes a column empty, just as a comma does.
+// Splits a line of numbers or of names. Commas have to separate all three columns or none, or
+// decimal commas, as in `1,5 2,5 3,5`, would be misread. A tab too many, even at the line's start,
+// makes a column empty, just as a comma does, and an empty column is neither a number nor a name.
 inline fn first_columns(line: [u8]) -> ([u8], [u8], [u8])? {
   (x, x_has_comma, after_x) = next_column(line[line.skip(0, " ")..])
   (y, y_has_comma, after_y) = next_column(after_x)
@@ -95,9 +99,10 @@ inline fn after_gap(text: [u8]) -> [u8] {
 
 fn is_ignored(line: [u8]) -> Bool {
   text = line.trim()
-  if text.is_empty() or text.starts_with("#") or text.starts_with("//") { return true }
-  indent = line[..line.size - line.trim_start().size]
-  if indent.has('\t') { return false }
-  names = text.lower_ascii().replace("\"", "")
+  text.is_empty() or text.starts_with("#") or text.starts_with("//") or is_line_of_names(line)
+}
+
+fn is_line_of_names(line: [u8]) -> Bool {
+  names = line[line.skip(0, indent)..].trim_end().lower_ascii().replace("\"", "")
   first_columns(names) is some((x, y, z)) and x == "x" and y == "y" and z == "z"
 }

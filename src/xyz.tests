@@ -63,6 +63,11 @@ test "tabs that only line up the columns can't be told from empty fields" {
   expect parsed(line, 1) fails BadLine { number: 1, has_zero: false }
 }
 
+test "the names may be indented by any white space but a tab" {
+  expect parsed(each("  x y z", "\u{c} x y z\u{c}"), 1) == []
+  expect parsed(each(" \tx y z", "\u{c}\tx y z"), 1) fails BadLine { number: 1, has_zero: false }
+}
+
 test "a tab on each side of a comma is no empty field" {
   expect parsed("1\t,\t2\t,\t3", 1) == [vec3(1.0, 2.0, 3.0)]
 }
