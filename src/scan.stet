@@ -7,7 +7,7 @@ import ./points { Points, block_size }
 import ./xyz
 
 // This much text is read at a time, or this much of a LAS file. Each fits in a core's cache.
-const piece_bytes = 1 << 18
+const piece_bytes = xyz.max_line_bytes
 const las_piece_bytes = 1 << 17
 
 // A core reads up to this much of a file before it asks for more.
@@ -15,7 +15,6 @@ const max_span_bytes = 1 << 25
 
 pub table Problem | message: LogLine {
   empty           | "it's empty"
-  long_line       | "it isn't a scan, since it has a line of over 256 KB"
 }
 
 // If `can_seek`, the cores read their own pieces of the file, and the reader only steps over them.
@@ -231,13 +230,11 @@ fn read_lines(file: io.File, span: LineSpan, use: fn(Points)) -> Int {
   number - 1
 }
 
-// `bytes` is a full piece, or else the end of the text.
+// `bytes` is a full piece, or else the end of the text. If one line fills the whole piece, that's
+// passed on for the parser to refuse.
 fn whole_lines(bytes: [u8]) -> [u8] {
   if bytes.size < piece_bytes { return bytes }
-  if bytes.find_last('\n') is some(end) { return bytes[..end + 1] }
-
-  // A run of zeros is left to the parser, which can name its line.
-  if bytes.has(0) { bytes } else { fail Problem.long_line }
+  if bytes.find_last('\n') is some(end) { bytes[..end + 1] } else { bytes }
 }
 
 // Returns how many of them are all zeros.

@@ -5,14 +5,19 @@ import vectors { vec3 }
 import ./decimals
 import ./points { Points, Position, block_size }
 
-pub data BadLine { number: Int, has_zero: Bool = false }
+// With its line break, a line has to fit in this many bytes.
+pub const max_line_bytes = 1 << 18
+
+pub type Flaw = not_a_point | zero_byte | too_long
+
+pub data BadLine { number: Int, flaw: Flaw = :not_a_point }
 
 pub fn BadLine.message(self) -> Text {
-  if @has_zero {
-    return "line {@number} has a zero byte, as in an unfinished download"
+  match @flaw {
+    :not_a_point => "line {@number} doesn't start with x, y and z"
+    :zero_byte => "line {@number} has a zero byte, as in an unfinished download"
+    :too_long => "it isn't a scan, since it has a line of over 256 KB"
   }
-
-  "line {@number} doesn't start with x, y and z"
 }
 
 const blanks = ascii_set(" \t\r")
@@ -21,13 +26,21 @@ const separators = ascii_set(" \t\r,")
 // The white space that may come before the names. It has no tab, since a tab ends a field.
 const indent = ascii_set(" \u{c}")
 
-// `text` is whole lines, of which the first has the number `first_line`. Returns the next one's.
+// `text` is whole lines, or else the first `max_line_bytes` of a line that's too long. Its first
+// line has the number `first_line`. Returns the next one's.
 pub fn parse(text: [u8], first_line: Int, use: fn(Points)) -> Int {
-  zero_at = text.find(0) else return parse_lines(text, first_line, use)
+  // Zeros come first, since a long run of them would pass for a line that's too long.
+  if text.find(0) is some(zero_at) {
+    // The lines before that one are still read, so that it's the first bad line that's named.
+    start = text[..zero_at].find_last('\n').map(end => end + 1) else 0
+    fail BadLine { number: parse_lines(text[..start], first_line, use), flaw: :zero_byte }
+  }
 
-  // The lines before that one are still read, so that it's the first bad line that's named.
-  start = text[..zero_at].find_last('\n').map(end => end + 1) else 0
-  fail BadLine { number: parse_lines(text[..start], first_line, use), has_zero: true }
+  if text.size >= max_line_bytes and not text.has('\n') {
+    fail BadLine { number: first_line, flaw: :too_long }
+  }
+
+  parse_lines(text, first_line, use)
 }
 
 fn parse_lines(text: [u8], first_line: Int, use: fn(Points)) -> Int {

@@ -32,7 +32,7 @@ test "a line that isn't a point is refused by its number" {
     "z y x",
     "12",
   )
-  expect parsed("0 0 0\n\n{line}\n", 10) fails BadLine { number: 12, has_zero: false }
+  expect parsed("0 0 0\n\n{line}\n", 10) fails BadLine { number: 12, flaw: :not_a_point }
 }
 
 test "a row is read just if its first three fields are filled, whatever separates them" (
@@ -54,18 +54,18 @@ test "a row is read just if its first three fields are filled, whatever separate
   } else if separator == "\t" and not are_filled.has(true) {
     expect parsed(text, 1) == []
   } else {
-    expect parsed(text, 1) fails BadLine { number: 1, has_zero: false }
+    expect parsed(text, 1) fails BadLine { number: 1, flaw: :not_a_point }
   }
 }
 
 test "tabs that only line up the columns can't be told from empty fields" {
   line = each("1 2\t\t3", " \t1 2 3", "1,\t\t2,3", "1,2\t \t,3", "\tx y z", "\"\"\tx\ty\tz")
-  expect parsed(line, 1) fails BadLine { number: 1, has_zero: false }
+  expect parsed(line, 1) fails BadLine { number: 1, flaw: :not_a_point }
 }
 
 test "the names may be indented by any white space but a tab" {
   expect parsed(each("  x y z", "\u{c} x y z\u{c}"), 1) == []
-  expect parsed(each(" \tx y z", "\u{c}\tx y z"), 1) fails BadLine { number: 1, has_zero: false }
+  expect parsed(each(" \tx y z", "\u{c}\tx y z"), 1) fails BadLine { number: 1, flaw: :not_a_point }
 }
 
 test "a tab on each side of a comma is no empty field" {
@@ -82,7 +82,7 @@ test "printed points read back" (millimetres: List<(i32, i32, i32)>) {
 test "lines that end with CR alone are refused, and not taken for one point" {
   expect parsed(each("1 2 3\r4 5 6\r", "# plot 7\r1 2 3\r"), 1) fails BadLine {
     number: 1,
-    has_zero: false,
+    flaw: :not_a_point,
   }
 }
 
@@ -122,7 +122,7 @@ const long_comment = "#".repeat(100)
 fn expect_plain_reading(line: [u8]) {
   text = concat([line, "\n", long_comment])
   expected = parse_line(line, 1) catch bad {
-    expect parsed(text, 1) fails BadLine { number: 1, has_zero: false }
+    expect parsed(text, 1) fails BadLine { number: 1, flaw: :not_a_point }
     return
   }
 
@@ -172,7 +172,7 @@ test "usual lines are read quickly, and still counted" {
   expect usual.read(text, 0, edit points) == text.size * block_size / 300
   expect parsed(text, 1)
     == [vec3(712_345.678, 9_650_012.345, -3.25), vec3(1.0, 2.0, 3.0)].repeat(150)
-  expect parsed("{text}\n{text}oops", 1) fails BadLine { number: 602, has_zero: false }
+  expect parsed("{text}\n{text}oops", 1) fails BadLine { number: 602, flaw: :not_a_point }
 }
 
 test "a line isn't taken for one that has other marks in the same places" {
@@ -186,11 +186,18 @@ test "a line isn't taken for one that has other marks in the same places" {
   expect parsed(
     "1.2 3 4\n{each("1x2 3 4", "1.2,3 4", "1.2 3 4,5")}\n{long_comment}",
     1,
-  ) fails BadLine { number: 2, has_zero: false }
+  ) fails BadLine { number: 2, flaw: :not_a_point }
 }
 
 test "a number doesn't depend on the line before it" {
   first = each("99999999.99999999", "10000000.00000000")
   expect parsed("{first} 0 0\n99999999.99999999 0 0\n{long_comment}", 1)[1].x
     == 99_999_999.999_999_99
+}
+
+test "a line that fills a whole piece is too long, unless it has a zero byte" {
+  longest = "#".repeat(max_line_bytes - 1)
+  expect parsed("{longest}{each("", "\n")}", 7) == []
+  expect parsed("{longest}#", 7) fails BadLine { number: 7, flaw: :too_long }
+  expect parsed("{longest}\u{0}", 7) fails BadLine { number: 7, flaw: :zero_byte }
 }
