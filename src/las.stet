@@ -167,9 +167,19 @@ inline fn Axis.metres(self, stored: u32) -> F64 {
 
 inline fn Layout.class_in(self, flags: u32) -> u8 { u8.wrap(flags >> @class_shift) & @class_mask }
 
-// Passes on the points of whole records, without those that are withheld. Returns how many of the
-// records are nothing but zero bytes.
-pub fn Layout.decode(self, records: [u8], use: fn(Points)) -> Int {
+// How many records are nothing but zero bytes, as an unfinished download has where nothing arrived.
+pub type ZeroRecords { count: Int }
+
+pub fn ZeroRecords.new() -> ZeroRecords { ZeroRecords { count: 0 } }
+
+// Adds up those of one scan. That may have one, which could be a real point at the header's offset.
+pub fn ZeroRecords.add(edit self, more: ZeroRecords) {
+  @count += more.count
+  if @count > 1 { fail Problem.zeroed }
+}
+
+// Passes on the points of whole records, without those that are withheld.
+pub fn Layout.decode(self, records: [u8], use: fn(Points)) -> ZeroRecords {
   require records.size % @record_size == 0
 
   var points = Points {}, zero_count = 0
@@ -182,7 +192,7 @@ pub fn Layout.decode(self, records: [u8], use: fn(Points)) -> Int {
     use(points)
   }
 
-  zero_count
+  ZeroRecords { count: zero_count }
 }
 
 // Decodes groups of eight records with vectors. Returns false if any should have been left out, or
