@@ -345,7 +345,7 @@ pub fn Camera.dot_radius(self, depth: F64) -> F64 {
   radius.min_ignoring_nan(F64(@dots.max_radius))
 }
 
-// The search for layers also asks far behind the slab, where the ratio may be infinite.
+// The search for size brackets also asks far behind the slab, where the ratio may be infinite.
 inline fn shrinkage(depth: F64, thickness: Thickness) -> F64 {
   1.0 - (depth / thickness).min_ignoring_nan(2.0) / 2.0
 }

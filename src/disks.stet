@@ -4,15 +4,16 @@
 // others completely. Stamping only that one, once the scan has ended, makes the same picture as
 // stamping every point would, and the work no longer depends on how many points there were.
 //
-// The picture is stamped a tile at a time, in layers from the largest dots to the smallest. Each
-// layer is behind those before it, so it can skip the dots that touch no pixel that's still empty.
-// A tile skips the whole layer if all the centers within its reach are behind it.
+// The picture is stamped a tile at a time, in brackets of size from the largest dots to the
+// smallest. Each bracket is behind those before it, so it can skip the dots that touch no pixel
+// that's still empty. A tile skips the whole bracket if all the centers within its reach are behind
+// it.
 part proofs/disks
 
 import parallel
 import ./camera { Camera }
 import ./image { Image, Pixel, band_rows }
-import ./layers { Layer, are_layers, is_within_reach }
+import ./dot_sizes { Bracket, are_brackets, is_within_reach }
 import ./sample { Sample }
 import ./tiles { Open, Tile, at, is_open, patch_rows, stored_rows, tile_width }
 
@@ -100,7 +101,7 @@ pub fn stamp(take centers: List<List<Sample>>, camera: Camera, at_once: Size) ->
   }
 
   spec buffer = centers
-  all_layers = layers.of(camera)
+  all_brackets = dot_sizes.brackets_of(camera)
   fronts = parallel.map(centers, band => fronts_of(band, camera.buffer_width()))
   count = camera.frame.height.ceil_div(band_rows)
   var bands = List<List<Sample>>(), spares = List<List<Sample>>()
@@ -136,7 +137,7 @@ pub fn stamp(take centers: List<List<Sample>>, camera: Camera, at_once: Size) ->
       }
 
       if not band.is_empty() {
-        stamp_band(edit band, first + index, centers, fronts, camera, all_layers)
+        stamp_band(edit band, first + index, centers, fronts, camera, all_brackets)
       }
     })
 
@@ -235,9 +236,10 @@ simd fn stamp_band(
   centers: [List<Sample>],
   fronts: [List<Sample>],
   camera: Camera,
-  all_layers: [Layer],
+  all_brackets: [Bracket],
 ) {
-  proved require are_layers(camera, all_layers), are_fronts(centers, camera.buffer_width(), fronts)
+  proved require are_brackets(camera, all_brackets),
+    are_fronts(centers, camera.buffer_width(), fronts)
   claim is_stamped(centers, camera, number, band)
 
   (width, top) = (camera.frame.width, number * band_rows)
@@ -252,7 +254,7 @@ simd fn stamp_band(
 
     left = count * tile_width
     area = Area { left, top, columns: min(tile_width, width - left), rows }
-    stamp_tile(edit tile, area, centers, fronts, camera, all_layers)
+    stamp_tile(edit tile, area, centers, fronts, camera, all_brackets)
     copy_tile(tile, area, width, edit band)
   }
 }
@@ -289,64 +291,66 @@ inline fn stamp_tile(
   centers: [List<Sample>],
   fronts: [List<Sample>],
   camera: Camera,
-  all_layers: [Layer],
+  all_brackets: [Bracket],
 ) {
-  proved require are_layers(camera, all_layers), are_fronts(centers, camera.buffer_width(), fronts)
+  proved require are_brackets(camera, all_brackets),
+    are_fronts(centers, camera.buffer_width(), fronts)
   claim is_finished(tile, area, centers, camera)
 
   tile.fill(sample.empty)
   var open: Open = [~u64(0) >> (tile_width - area.columns); band_rows / patch_rows]
-  for index, layer in all_layers {
+  for index, bracket in all_brackets {
     invariant is_stamped_up_to(
       tile,
       open,
       area,
       centers,
       camera,
-      layers.start_of(all_layers, index),
+      dot_sizes.start_of(all_brackets, index),
     )
 
-    reach = layer.reach
+    reach = bracket.reach
     (left, top) =
       (area.left + camera.dots.max_radius - reach, area.top + camera.dots.max_radius - reach)
-    if front_of(fronts, left, top, area.columns + 2 * reach, area.rows + 2 * reach) >= layer.end {
-      proof skips_a_layer(tile, open, area, centers, fronts, camera, layer)
+    if front_of(fronts, left, top, area.columns + 2 * reach, area.rows + 2 * reach) >= bracket.end {
+      proof skips_a_bracket(tile, open, area, centers, fronts, camera, bracket)
       continue
     }
 
-    if not stamp_layer(edit tile, open, area, centers, camera, layer) { continue }
+    if not stamp_bracket(edit tile, open, area, centers, camera, bracket) { continue }
     has_open = tiles.find_open(tile, edit open)
 
     if not has_open {
-      proof finishes(tile, open, area, centers, camera, layer.end)
+      proof finishes(tile, open, area, centers, camera, bracket.end)
       return
     }
   }
 }
 
 // Returns whether it stamped anything.
-inline fn stamp_layer(
+inline fn stamp_bracket(
   edit tile: Tile,
   open: Open,
   area: Area,
   centers: [List<Sample>],
   camera: Camera,
-  layer: Layer,
+  bracket: Bracket,
 ) -> Bool {
-  proved require is_within_reach(camera, layer.nearest, layer.reach), layer.nearest < layer.end
-  proved require is_stamped_up_to(tile, open, area, centers, camera, layer.nearest)
-  claim is_stamped_up_to(tile, open, area, centers, camera, layer.end)
+  proved require is_within_reach(camera, bracket.nearest, bracket.reach),
+    bracket.nearest < bracket.end
+  proved require is_stamped_up_to(tile, open, area, centers, camera, bracket.nearest)
+  claim is_stamped_up_to(tile, open, area, centers, camera, bracket.end)
 
-  (margin, reach) = (camera.dots.max_radius, layer.reach)
+  (margin, reach) = (camera.dots.max_radius, bracket.reach)
   var has_changed = false
   for y in -reach..area.rows + reach {
-    invariant is_stamped_above(tile, open, area, centers, camera, layer, y)
+    invariant is_stamped_above(tile, open, area, centers, camera, bracket, y)
 
     wanted = open_near(open, max(y - reach, 0), min(y + reach + 1, area.rows))
     buffer_row: Size = area.top + y + margin
     cells = centers[buffer_row / band_rows][..]
     if wanted == 0 or cells.is_empty() {
-      proof skips_a_row(tile, open, area, centers, camera, layer, y)
+      proof skips_a_row(tile, open, area, centers, camera, bracket, y)
       continue
     }
 
@@ -354,11 +358,11 @@ inline fn stamp_layer(
     left = area.left + margin - reach
     row = cells.chunk(buffer_row % band_rows, camera.buffer_width())[left..]
 
-    has_changed |= tiles.stamp_row(edit tile, row, y, wanted, layer, camera)
-    proof stamps_a_row(before, tile, open, area, centers, camera, layer, y, row, wanted)
+    has_changed |= tiles.stamp_row(edit tile, row, y, wanted, bracket, camera)
+    proof stamps_a_row(before, tile, open, area, centers, camera, bracket, y, row, wanted)
   }
 
-  proof ends_a_layer(tile, open, area, centers, camera, layer)
+  proof ends_a_bracket(tile, open, area, centers, camera, bracket)
   has_changed
 }
 

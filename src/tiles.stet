@@ -4,7 +4,7 @@ part proofs/tiles
 import masks
 import ./camera { Camera }
 import ./image { band_rows }
-import ./layers { Layer, is_within_reach }
+import ./dot_sizes { Bracket, is_within_reach }
 import ./sample { Sample }
 
 // Dots are stamped in patches of `lanes` columns by `patch_rows` rows, which may hang over a tile's
@@ -26,51 +26,52 @@ pub spec fn at(tile: Tile, column: Int, row: Int) -> Sample {
   tile[(column / lanes * stored_rows + row) * lanes + column % lanes]
 }
 
-// Stamps the layer's dots that reach any of the `wanted` columns, and returns whether there were
+// Stamps the bracket's dots that reach any of the `wanted` columns, and returns whether there were
 // any. `centers` is on row `y`, and starts as far to the left of the tile as those reach.
 pub inline fn stamp_row(
   edit tile: Tile,
   centers: [Sample],
   y: Int,
   wanted: u64,
-  layer: Layer,
+  bracket: Bracket,
   camera: Camera,
 ) -> Bool {
-  proved require is_within_reach(camera, layer.nearest, layer.reach), layer.nearest < layer.end
-  claim is_from_row(old tile, tile, centers, y, layer, camera)
+  proved require is_within_reach(camera, bracket.nearest, bracket.reach),
+    bracket.nearest < bracket.end
+  claim is_from_row(old tile, tile, centers, y, bracket, camera)
   claim every index in 0..centers.size {
-    has_stamped(tile, centers, index, y, wanted, layer, camera)
+    has_stamped(tile, centers, index, y, wanted, bracket, camera)
   }
 
-  reach = layer.reach
+  reach = bracket.reach
   var has_changed = false, start = wanted.trailing_zeros()
   end = wanted.bit_width() + 2 * reach
   proof bits_are_between(wanted)
   prove every index in 0..centers.size {
-    start <= index < end or has_stamped(tile, centers, index, y, wanted, layer, camera)
+    start <= index < end or has_stamped(tile, centers, index, y, wanted, bracket, camera)
   }
 
   while start < end {
     invariant every index in 0..centers.size {
-      start <= index < end or has_stamped(tile, centers, index, y, wanted, layer, camera)
+      start <= index < end or has_stamped(tile, centers, index, y, wanted, bracket, camera)
     }
 
-    var found = u64(in_layer(centers[start..], layer))
+    var found = u64(in_bracket(centers[start..], bracket))
 
     while found != 0 {
-      invariant is_from_row(old tile, tile, centers, y, layer, camera)
+      invariant is_from_row(old tile, tile, centers, y, bracket, camera)
       invariant every k in 0..64 {
         if has_bit(found, k) {
           start + k < centers.size
-            and centers[start + k] < layer.end
-            and centers[start + k] >= layer.nearest
+            and centers[start + k] < bracket.end
+            and centers[start + k] >= bracket.nearest
         }
       }
 
       invariant every index in 0..centers.size {
         start + 32 <= index < end
           or has_bit(found, index - start)
-          or has_stamped(tile, centers, index, y, wanted, layer, camera)
+          or has_stamped(tile, centers, index, y, wanted, bracket, camera)
       }
 
       // The dot's last column is at `index`.
@@ -80,7 +81,7 @@ pub inline fn stamp_row(
       found = masks.clear_first_set_bit(found)
       touched = columns_between(wanted, max(index - 2 * reach, 0), index)
       if touched == 0 {
-        proof misses(tile, centers, index, y, wanted, layer, camera)
+        proof misses(tile, centers, index, y, wanted, bracket, camera)
         continue
       }
 
@@ -103,7 +104,7 @@ pub inline fn stamp_row(
         y,
         wanted,
         touched,
-        layer,
+        bracket,
         camera,
       )
       has_changed = true
@@ -124,20 +125,21 @@ inline fn columns_between(wanted: u64, first: Int, last: Int) -> u64 {
   wanted & (~u64(0) <<% first) & (~u64(0) >> max(63 - last, 0))
 }
 
-// A bit for each of the first 32 centers that's in the layer.
-inline fn in_layer(centers: [Sample], layer: Layer) -> u32 {
-  proved require layer.nearest < layer.end
+// A bit for each of the first 32 centers that's in the bracket.
+inline fn in_bracket(centers: [Sample], bracket: Bracket) -> u32 {
+  proved require bracket.nearest < bracket.end
   claim every k in 0..64 {
-    has_bit(result, k) == (k < min(32, centers.size) and layer.nearest <= centers[k] < layer.end)
+    has_bit(result, k)
+      == (k < min(32, centers.size) and bracket.nearest <= centers[k] < bracket.end)
   }
 
   if centers.size >= 32 {
-    span = u64.wrap(layer.end - layer.nearest)
-    return masks.bitmask_x32(k => u64.wrap(centers[k] - layer.nearest) < span)
+    span = u64.wrap(bracket.end - bracket.nearest)
+    return masks.bitmask_x32(k => u64.wrap(centers[k] - bracket.nearest) < span)
   }
 
   var found: u32 = 0
-  for k, center in centers { found |= u32(layer.nearest <= center < layer.end) << k }
+  for k, center in centers { found |= u32(bracket.nearest <= center < bracket.end) << k }
 
   found
 }

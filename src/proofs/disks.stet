@@ -79,12 +79,12 @@ spec fn is_stamped_up_to(
   }
 }
 
-// Whether no dot of this layer that's centered above the buffer's row `next`, nor any of an earlier
-// layer, covers the pixel and is nearer than `shown`.
+// Whether no dot of this bracket that's centered above the buffer's row `next`, nor any of an
+// earlier bracket, covers the pixel and is nearer than `shown`.
 spec fn hides_above(
   centers: [List<Sample>],
   camera: Camera,
-  layer: Layer,
+  bracket: Bracket,
   next: Int,
   x: Int,
   y: Int,
@@ -94,30 +94,31 @@ spec fn hides_above(
   every column: Int, row: Int {
     if is_covering(centers, camera, column, row, x, y) {
       center_at(centers, camera.buffer_width(), column, row)
-        >= min(shown, if row < next { layer.end } else { layer.nearest })
+        >= min(shown, if row < next { bracket.end } else { bracket.nearest })
     }
   }
 }
 
-// The same for the tile, partway through a layer. A pixel that isn't open is in front of all of it.
+// The same for the tile, partway through a bracket. A pixel that isn't open is in front of all of
+// it.
 spec fn is_stamped_above(
   tile: Tile,
   open: Open,
   area: Area,
   centers: [List<Sample>],
   camera: Camera,
-  layer: Layer,
+  bracket: Bracket,
   next: Int,
 ) -> Bool {
   opaque
   every x in 0..area.columns {
     every y in 0..area.rows {
-      is_sound(tile, open, area, centers, camera, layer.end, x, y)
-        and (is_open(open, x, y) or at(tile, x, y) < layer.nearest)
+      is_sound(tile, open, area, centers, camera, bracket.end, x, y)
+        and (is_open(open, x, y) or at(tile, x, y) < bracket.nearest)
         and hides_above(
           centers,
           camera,
-          layer,
+          bracket,
           area.top + camera.dots.max_radius + next,
           area.left + x,
           area.top + y,
@@ -135,27 +136,27 @@ spec fn is_finished(tile: Tile, area: Area, centers: [List<Sample>], camera: Cam
   }
 }
 
-proof fn skips_a_layer(
+proof fn skips_a_bracket(
   tile: Tile,
   open: Open,
   area: Area,
   centers: [List<Sample>],
   fronts: [List<Sample>],
   camera: Camera,
-  layer: Layer,
+  bracket: Bracket,
 ) {
-  spec (margin, reach) = (camera.dots.max_radius, layer.reach)
+  spec (margin, reach) = (camera.dots.max_radius, bracket.reach)
 
-  require is_within_reach(camera, layer.nearest, reach), layer.nearest < layer.end
-  require is_stamped_up_to(tile, open, area, centers, camera, layer.nearest),
+  require is_within_reach(camera, bracket.nearest, reach), bracket.nearest < bracket.end
+  require is_stamped_up_to(tile, open, area, centers, camera, bracket.nearest),
     are_fronts(centers, camera.buffer_width(), fronts)
   require every row in area.top + margin - reach..area.top + margin + area.rows + reach {
     every column in area.left + margin - reach..area.left + margin + area.columns + reach {
-      layer.end <= front_at(fronts, row / band_rows, column / tile_width)
+      bracket.end <= front_at(fronts, row / band_rows, column / tile_width)
     }
   }
 
-  claim is_stamped_up_to(tile, open, area, centers, camera, layer.end)
+  claim is_stamped_up_to(tile, open, area, centers, camera, bracket.end)
 
   prove every column: Int, row: Int {
     front_at(fronts, row / band_rows, column / tile_width)
@@ -171,18 +172,18 @@ proof fn skips_a_row(
   area: Area,
   centers: [List<Sample>],
   camera: Camera,
-  layer: Layer,
+  bracket: Bracket,
   next: Int,
 ) {
-  spec (row, reach) = (area.top + camera.dots.max_radius + next, layer.reach)
+  spec (row, reach) = (area.top + camera.dots.max_radius + next, bracket.reach)
 
-  require is_within_reach(camera, layer.nearest, reach), 0 <= row < centers.size * band_rows
-  require is_stamped_above(tile, open, area, centers, camera, layer, next)
+  require is_within_reach(camera, bracket.nearest, reach), 0 <= row < centers.size * band_rows
+  require is_stamped_above(tile, open, area, centers, camera, bracket, next)
   require centers[row / band_rows].is_empty() or every x in 0..area.columns {
     every y in max(next - reach, 0)..min(next + reach + 1, area.rows) { not is_open(open, x, y) }
   }
 
-  claim is_stamped_above(tile, open, area, centers, camera, layer, next + 1)
+  claim is_stamped_above(tile, open, area, centers, camera, bracket, next + 1)
 }
 
 proof fn stamps_a_row(
@@ -192,16 +193,16 @@ proof fn stamps_a_row(
   area: Area,
   centers: [List<Sample>],
   camera: Camera,
-  layer: Layer,
+  bracket: Bracket,
   next: Int,
   dots: [Sample],
   wanted: u64,
 ) {
-  spec (margin, reach, stride) = (camera.dots.max_radius, layer.reach, camera.buffer_width())
+  spec (margin, reach, stride) = (camera.dots.max_radius, bracket.reach, camera.buffer_width())
   spec (left, row) = (area.left + margin - reach, area.top + margin + next)
 
-  require is_within_reach(camera, layer.nearest, reach), -256 < next < 512
-  require is_stamped_above(before, open, area, centers, camera, layer, next)
+  require is_within_reach(camera, bracket.nearest, reach), -256 < next < 512
+  require is_stamped_above(before, open, area, centers, camera, bracket, next)
   require dots.size == stride - left,
     every index in 0..dots.size { dots[index] == center_at(centers, stride, left + index, row) }
   require every x in 0..area.columns {
@@ -210,14 +211,14 @@ proof fn stamps_a_row(
     }
   }
 
-  require tiles.is_from_row(before, after, dots, next, layer, camera)
+  require tiles.is_from_row(before, after, dots, next, bracket, camera)
   require every index in 0..dots.size {
-    tiles.has_stamped(after, dots, index, next, wanted, layer, camera)
+    tiles.has_stamped(after, dots, index, next, wanted, bracket, camera)
   }
 
-  claim is_stamped_above(after, open, area, centers, camera, layer, next + 1)
+  claim is_stamped_above(after, open, area, centers, camera, bracket, next + 1)
 
-  unfold is_stamped_above(before, open, area, centers, camera, layer, next)
+  unfold is_stamped_above(before, open, area, centers, camera, bracket, next)
   prove every x: Int, y: Int {
     if 0 <= x < area.columns and 0 <= y < area.rows {
       is_real(centers, camera, area.left + x, area.top + y, at(after, x, y))
@@ -226,38 +227,38 @@ proof fn stamps_a_row(
 
   prove every x: Int, y: Int {
     if 0 <= x < area.columns and 0 <= y < area.rows {
-      hides_above(centers, camera, layer, row + 1, area.left + x, area.top + y, at(after, x, y))
+      hides_above(centers, camera, bracket, row + 1, area.left + x, area.top + y, at(after, x, y))
     }
   } by {
     prove every column: Int {
       dot = center_at(centers, stride, column, row)
       if is_covering(centers, camera, column, row, area.left + x, area.top + y)
-          and layer.nearest <= dot < layer.end {
+          and bracket.nearest <= dot < bracket.end {
         at(after, x, y) <= dot
       }
     } by {
-      unfold tiles.has_stamped(after, dots, column - left, next, wanted, layer, camera)
+      unfold tiles.has_stamped(after, dots, column - left, next, wanted, bracket, camera)
     }
   }
 }
 
-proof fn ends_a_layer(
+proof fn ends_a_bracket(
   tile: Tile,
   open: Open,
   area: Area,
   centers: [List<Sample>],
   camera: Camera,
-  layer: Layer,
+  bracket: Bracket,
 ) {
-  spec next = area.rows + layer.reach
+  spec next = area.rows + bracket.reach
 
-  require is_within_reach(camera, layer.nearest, layer.reach), layer.nearest < layer.end
-  require is_stamped_above(tile, open, area, centers, camera, layer, next)
+  require is_within_reach(camera, bracket.nearest, bracket.reach), bracket.nearest < bracket.end
+  require is_stamped_above(tile, open, area, centers, camera, bracket, next)
 
-  claim is_stamped_up_to(tile, open, area, centers, camera, layer.end)
+  claim is_stamped_up_to(tile, open, area, centers, camera, bracket.end)
 }
 
-// No later layer can show on a tile that has no empty pixel.
+// No later bracket can show on a tile that has no empty pixel.
 proof fn finishes(
   tile: Tile,
   open: Open,
@@ -281,7 +282,7 @@ proof fn stays_blank(centers: [List<Sample>], camera: Camera, band: Size) {
 
   claim is_stamped(centers, camera, band, [])
 
-  layers.all_are_within_limit(camera)
+  dot_sizes.all_are_within_limit(camera)
 }
 
 // The buffer's margin puts every center that can reach a band in the same band or a later one.
@@ -295,7 +296,7 @@ proof fn only_needs_later_bands(
   require is_intact(buffer, centers, number), is_stamped(centers, camera, number, band)
   claim is_stamped(buffer, camera, number, band)
 
-  layers.all_are_within_limit(camera)
+  dot_sizes.all_are_within_limit(camera)
   stride = camera.buffer_width()
   prove every pixel: Pixel, shown: Sample {
     if pixel.y / band_rows == number and is_in_front(centers, camera, pixel.x, pixel.y, shown) {

@@ -22,14 +22,14 @@ spec fn is_whole(tile: Tile, column: Int, disk: Disk) -> Bool {
   }
 }
 
-// Whether the only change is that pixels have been brought forward to the layer's dots that cover
+// Whether the only change is that pixels have been brought forward to the bracket's dots that cover
 // them.
 pub spec fn is_from_row(
   before: Tile,
   after: Tile,
   centers: [Sample],
   y: Int,
-  layer: Layer,
+  bracket: Bracket,
   camera: Camera,
 ) -> Bool {
   opaque
@@ -37,28 +37,30 @@ pub spec fn is_from_row(
     every row in 0..band_rows {
       shown = at(after, column, row)
       shown == at(before, column, row)
-        or shown < min(at(before, column, row), layer.end) and any index in 0..centers.size {
-          centers[index] == shown and camera.covers(shown, column - (index - layer.reach), row - y)
+        or shown < min(at(before, column, row), bracket.end) and any index in 0..centers.size {
+          centers[index] == shown
+            and camera.covers(shown, column - (index - bracket.reach), row - y)
         }
     }
   }
 }
 
-// Whether one center's dot has been stamped on the `wanted` columns, if it's in the layer.
+// Whether one center's dot has been stamped on the `wanted` columns, if it's in the bracket.
 pub spec fn has_stamped(
   tile: Tile,
   centers: [Sample],
   index: Int,
   y: Int,
   wanted: u64,
-  layer: Layer,
+  bracket: Bracket,
   camera: Camera,
 ) -> Bool {
   opaque
-  if centers.get(index) is some(dot) and layer.nearest <= dot < layer.end {
+  if centers.get(index) is some(dot) and bracket.nearest <= dot < bracket.end {
     every column in 0..tile_width {
       every row in 0..band_rows {
-        if has_bit(wanted, column) and camera.covers(dot, column - (index - layer.reach), row - y) {
+        if has_bit(wanted, column)
+            and camera.covers(dot, column - (index - bracket.reach), row - y) {
           at(tile, column, row) <= dot
         }
       }
@@ -78,15 +80,15 @@ proof fn misses(
   index: Int,
   y: Int,
   wanted: u64,
-  layer: Layer,
+  bracket: Bracket,
   camera: Camera,
 ) {
-  require is_within_reach(camera, layer.nearest, layer.reach)
+  require is_within_reach(camera, bracket.nearest, bracket.reach)
   require every column in 0..tile_width {
-    not (has_bit(wanted, column) and index - 2 * layer.reach <= column <= index)
+    not (has_bit(wanted, column) and index - 2 * bracket.reach <= column <= index)
   }
 
-  claim has_stamped(tile, centers, index, y, wanted, layer, camera)
+  claim has_stamped(tile, centers, index, y, wanted, bracket, camera)
 }
 
 proof fn stamps_one_more(
@@ -98,42 +100,42 @@ proof fn stamps_one_more(
   y: Int,
   wanted: u64,
   touched: u64,
-  layer: Layer,
+  bracket: Bracket,
   camera: Camera,
 ) {
-  require 0 <= index < centers.size, layer.nearest <= centers[index] < layer.end
-  require is_within_reach(camera, layer.nearest, layer.reach),
-    is_from_row(start, before, centers, y, layer, camera)
-  require is_stamp(before, after, disk_of(centers[index], index, y, layer, camera))
+  require 0 <= index < centers.size, bracket.nearest <= centers[index] < bracket.end
+  require is_within_reach(camera, bracket.nearest, bracket.reach),
+    is_from_row(start, before, centers, y, bracket, camera)
+  require is_stamp(before, after, disk_of(centers[index], index, y, bracket, camera))
   require every column in 0..tile_width {
-    if has_bit(wanted, column) and index - 2 * layer.reach <= column <= index {
-      is_whole(after, column, disk_of(centers[index], index, y, layer, camera))
+    if has_bit(wanted, column) and index - 2 * bracket.reach <= column <= index {
+      is_whole(after, column, disk_of(centers[index], index, y, bracket, camera))
     }
   }
 
-  claim is_from_row(start, after, centers, y, layer, camera)
+  claim is_from_row(start, after, centers, y, bracket, camera)
   claim every other in 0..centers.size {
-    if other == index or has_stamped(before, centers, other, y, wanted, layer, camera) {
-      has_stamped(after, centers, other, y, wanted, layer, camera)
+    if other == index or has_stamped(before, centers, other, y, wanted, bracket, camera) {
+      has_stamped(after, centers, other, y, wanted, bracket, camera)
     }
   }
 
-  disk = disk_of(centers[index], index, y, layer, camera)
+  disk = disk_of(centers[index], index, y, bracket, camera)
   prove every column in 0..tile_width {
     every row in 0..band_rows {
       is_inside(disk, column, row)
-        == camera.covers(disk.dot, column - (index - layer.reach), row - y)
+        == camera.covers(disk.dot, column - (index - bracket.reach), row - y)
     }
   }
 
-  prove has_stamped(after, centers, index, y, wanted, layer, camera)
+  prove has_stamped(after, centers, index, y, wanted, bracket, camera)
 }
 
-spec fn disk_of(dot: Sample, index: Int, y: Int, layer: Layer, camera: Camera) -> Disk {
+spec fn disk_of(dot: Sample, index: Int, y: Int, bracket: Bracket, camera: Camera) -> Disk {
   Disk {
-    x: index - layer.reach,
+    x: index - bracket.reach,
     y,
-    reach: layer.reach,
+    reach: bracket.reach,
     squared_radius: camera.squared_radius_of(dot),
     dot,
   }

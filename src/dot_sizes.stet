@@ -1,9 +1,9 @@
-// Sorts the dots into layers by their size, which also puts them in order of depth.
+// Sorts the dots into brackets by their size, which also puts them in order of depth.
 import ./camera { Camera, Radius }
 import ./sample { Sample }
 
 // The dots from `nearest` up to just before `end`, none of which reaches more than `reach` pixels.
-pub data Layer { nearest: Sample, end: Sample, reach: Radius }
+pub data Bracket { nearest: Sample, end: Sample, reach: Radius }
 
 pub spec fn is_within_reach(camera: Camera, nearest: Int, reach: Int) -> Bool {
   opaque
@@ -14,31 +14,31 @@ pub spec fn is_within_reach(camera: Camera, nearest: Int, reach: Int) -> Bool {
   }
 }
 
-// Where a layer starts, which is where the one before it ends.
-pub spec fn start_of(layers: [Layer], index: Int) -> Int {
-  if 0 < index <= layers.size { layers[index - 1].end } else { 0 }
+// Where a bracket starts, which is where the one before it ends.
+pub spec fn start_of(brackets: [Bracket], index: Int) -> Int {
+  if 0 < index <= brackets.size { brackets[index - 1].end } else { 0 }
 }
 
-spec fn are_in_order(camera: Camera, layers: [Layer]) -> Bool {
-  every index, layer in layers {
-    start_of(layers, index) == layer.nearest < layer.end
-      and layer.reach <= camera.dots.max_radius
-      and is_within_reach(camera, layer.nearest, layer.reach)
+spec fn are_in_order(camera: Camera, brackets: [Bracket]) -> Bool {
+  every index, bracket in brackets {
+    start_of(brackets, index) == bracket.nearest < bracket.end
+      and bracket.reach <= camera.dots.max_radius
+      and is_within_reach(camera, bracket.nearest, bracket.reach)
   }
 }
 
-// Whether every dot is in one of the layers, and is within its reach.
-pub spec fn are_layers(camera: Camera, layers: [Layer]) -> Bool {
-  are_in_order(camera, layers) and start_of(layers, layers.size) == sample.empty
+// Whether every dot is in one of the brackets, and is within its reach.
+pub spec fn are_brackets(camera: Camera, brackets: [Bracket]) -> Bool {
+  are_in_order(camera, brackets) and start_of(brackets, brackets.size) == sample.empty
 }
 
-// A layer's largest dot is at most a third wider than its smallest.
-pub fn of(camera: Camera) -> List<Layer> {
-  claim are_layers(camera, result)
+// A bracket's largest dot is at most a third wider than its smallest.
+pub fn brackets_of(camera: Camera) -> List<Bracket> {
+  claim are_brackets(camera, result)
 
-  var layers = List<Layer>(), nearest: Sample = 0, reach: Int = camera.dots.max_radius
+  var brackets = List<Bracket>(), nearest: Sample = 0, reach: Int = camera.dots.max_radius
   while reach >= 0 {
-    invariant are_in_order(camera, layers), nearest == start_of(layers, layers.size)
+    invariant are_in_order(camera, brackets), nearest == start_of(brackets, brackets.size)
     invariant if reach >= 0 {
       is_within_reach(camera, nearest, reach)
     } else {
@@ -47,11 +47,11 @@ pub fn of(camera: Camera) -> List<Layer> {
 
     smallest = reach - reach / 4
     end = if reach == 0 { Sample(sample.empty) } else { nearest_below(smallest, nearest, camera) }
-    if nearest < end { layers.push(Layer { nearest, end, reach }) }
+    if nearest < end { brackets.push(Bracket { nearest, end, reach }) }
     (nearest, reach) = (end, smallest - 1)
   }
 
-  layers
+  brackets
 }
 
 // The nearest sample from `start` on whose dot is smaller than `radius`, by a binary search of the
