@@ -1,9 +1,9 @@
 // Gives each point its height above the ground, and leaves out those that aren't wanted.
 import vectors { vec3 }
 import ./grid { Grid }
+import ./heights { Heights }
 import ./points { Point, Points, Position, slack }
 import ./sample { no_height }
-import ./shading { Heights }
 
 // Only the heights in a `layer` are drawn. If it `is_flat`, each point is drawn at its height.
 pub data Layering { layer: Heights? = none, is_flat: Bool = false }

@@ -6,7 +6,9 @@ import masks
 import parallel
 import ./image { Image }
 import ./sample { Sample }
-import ./shading { Heights }
+
+// A range of heights in metres, such as the color ramp's or a layer's.
+pub data Heights { low: F64, high: F64 }
 
 const halves = 1 << 16
 const max_parts = 8

@@ -5,10 +5,10 @@ import ./camera { Camera, Dots, Radius, Thickness }
 import ./fills { Gap, Limits }
 import ./grid { Lattice }
 import ./ground { Layering }
+import ./heights { Heights }
 import ./image { Frame, Side }
 import ./points { Position }
 import ./render { Style }
-import ./shading { Heights }
 import ./xyz
 
 // Draws laser scans of forest. A SCAN is a LAS file or lines of x y z, and - is standard input.

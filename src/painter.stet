@@ -4,9 +4,10 @@
 // to round it, unless it's close to a half, and those few pixels are left to `shading.shade`.
 import masks
 import ./camera { Camera }
+import ./heights { Heights }
 import ./image { Image }
 import ./sample { Sample }
-import ./shading { Heights, background, gray, half_edge, min_light, ramp }
+import ./shading { background, gray, half_edge, min_light, ramp }
 
 const lanes = 16
 

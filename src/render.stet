@@ -7,14 +7,13 @@ import ./depth_buffer { Bins, Buffer, Cursor, Landing, Landings, is_set, was_sen
 import ./disks
 import ./fills { Limits }
 import ./ground { Ground }
-import ./heights { visible }
+import ./heights { Heights, visible }
 import ./image { Pixel, band_rows }
 import ./painter
 import ./pinholes { Closed }
 import ./png
 import ./points { Points, block_size }
 import ./sample { Sample }
-import ./shading { Heights }
 import ./sieve { Sieve }
 
 // With no `heights`, the color ramp spans those that are in view.

@@ -1,10 +1,8 @@
 // Colors an image by height, and darkens the far side of each sudden change in depth.
 import ./camera { Camera }
+import ./heights { Heights }
 import ./image { Image }
 import ./sample { Sample }
-
-// The heights at the two ends of the color ramp, in metres.
-pub data Heights { low: F64, high: F64 }
 
 type Color = [F64; 3]
 
