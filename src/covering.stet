@@ -7,7 +7,7 @@ import ./grid { Grid }
 import ./lowest { batch_size, ground_class, is_noise }
 import ./points { Points }
 import ./ruler { Place, Ruler }
-import ./sheet { Mark, Sheet, Window }
+import ./sheet { Mark, Rectangle, Sheet }
 
 // Without a limit, a scan that's made of unsettled places could fill the memory. About two points
 // in a million are at one, if they have six decimals or more.
@@ -92,6 +92,6 @@ pub fn finish(batches: [Batch], ruler: Ruler) -> (Grid, (Text, Text)) {
   }))
 
   (lattice, west, south) = (cover.lattice, cover.first_column, cover.first_row)
-  window = Window { west, east: west + lattice.columns, south, north: south + lattice.rows }
-  (Grid { lattice, elevations: cells.cut(window) }, (ruler.decimals(west), ruler.decimals(south)))
+  wanted = Rectangle { west, east: west + lattice.columns, south, north: south + lattice.rows }
+  (Grid { lattice, elevations: cells.cut(wanted) }, (ruler.decimals(west), ruler.decimals(south)))
 }

@@ -3,10 +3,10 @@ import ./points { Position, slack }
 
 pub const max_cells = 100_000_000
 
-pub type Span = Int where 1 <= it <= max_cells
+pub type CellCount = Int where 1 <= it <= max_cells
 
 // Where a grid's cells are. They're numbered row by row from the northwest, as they're printed.
-pub data Lattice { west: F64, south: F64, cell_size: F64, columns: Span, rows: Span }
+pub data Lattice { west: F64, south: F64, cell_size: F64, columns: CellCount, rows: CellCount }
   where cell_size > 0.0 and columns * rows <= max_cells
 
 // What a cell holds if its ground is unknown. It's above every point, since those are finite.

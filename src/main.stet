@@ -12,7 +12,7 @@ import ./extent { Extent }
 import ./ground { Ground, Layering }
 import ./las
 import ./lowest { Batch, Floor, Levels }
-import ./options { Area, Command, Drawing, Scans }
+import ./options { Gridding, Command, Drawing, Scans }
 import ./outputs
 import ./points { Points }
 import ./render { Exposure, Style }
@@ -63,10 +63,10 @@ fn run(command: Command) {
       for part in fold_scans(scans, Extent.new, Extent.add_points) { extent.add(part) }
       Console.print(extent.report())
     }
-    :ground(scans, area) => if area.from is none {
-      print_covering_grid(scans, Ruler { cell_size: area.cell })
+    :ground(scans, gridding) => if gridding.from is none {
+      print_covering_grid(scans, Ruler { cell_size: gridding.cell })
     } else {
-      print_grid(scans, area)
+      print_grid(scans, gridding)
     }
     :view(scans, view, drawing) =>
       draw(scans, view.camera(drawing), view.style(drawing), drawing.layering(false), drawing)
@@ -80,13 +80,13 @@ fn run(command: Command) {
   }
 }
 
-fn print_grid(scans: Scans, area: Area) {
+fn print_grid(scans: Scans, gridding: Gridding) {
   // Nothing is printed until every scan has been read.
   claim before io.with_stdout(_) {
     scan.fold.calls.size == scans.size and scan.fold never failed
   }
 
-  lattice = area.lattice() else fail Failure {
+  lattice = gridding.lattice() else fail Failure {
     exit_code: bad_usage,
     message: "the grid would have over 100 million cells, so raise --cell or bring --to closer",
   }

@@ -16,36 +16,36 @@ pub type Command =
   | info(scans: Scans)  // count the points, and print their bounds
   // print a grid of the ground's elevation. To cover every point:
   // splat ground SCANS... [--cell METRES]
-  | ground(scans: Scans, Area)
+  | ground(scans: Scans, Gridding)
   | view(scans: Scans, View, Drawing)        // draw what an eye would see
   | section(scans: Scans, Section, Drawing)  // draw a thin upright slice, to scale
 
-pub data Area {
-  from: Spot?,         // the grid's southwest corner (needs --to)
-  to: Spot?,           // the northeast corner that it has to reach (needs --from)
+pub data Gridding {
+  from: PointXy?,      // the grid's southwest corner (needs --to)
+  to: PointXy?,        // the northeast corner that it has to reach (needs --from)
   cell: Length = 1.0,  // the side of a cell
 }
   where from is none or to is not none, "--to is needed",
     to is none or from is not none, "--from is needed",
     is_northeast(to, from), "--to has to be northeast of --from"
 
-fn is_northeast(to: Spot?, from: Spot?) -> Bool {
+fn is_northeast(to: PointXy?, from: PointXy?) -> Bool {
   (some(far), some(near)) = (to, from) else return true
   near.x < far.x and near.y < far.y
 }
 
 pub data View {
-  eye: Place,           // where to look from
-  target: Place,        // what's in the middle of the picture
+  eye: PointXyz,        // where to look from
+  target: PointXyz,     // what's in the middle of the picture
   fov: Degrees = 60.0,  // the angle from the left edge to the right
   height: Side = 1080,  // of the picture
-  heights: Span?,       // the heights at the ends of the color ramp (those in view by default)
+  heights: LowHigh?,    // the heights at the ends of the color ramp (those in view by default)
 }
 
 pub data Section {
-  from: Spot,                  // the slice's left end
-  to: Spot,                    // its right end
-  heights: Span,               // its bottom and top
+  from: PointXy,               // the slice's left end
+  to: PointXy,                 // its right end
+  heights: LowHigh,            // its bottom and top
   thickness: Thickness = 2.0,  // half of it is on each side of the line (at most 10000 in all)
   flatten: Bool,               // level the ground, and take --heights as above it
 }
@@ -54,7 +54,7 @@ pub data Drawing {
   out: cli.File,            // where to save the picture
   mask: cli.File,           // where to save the mask, which is white where a pixel was filled in
   ground: cli.File?,        // an ESRI ASCII grid, to show heights above the ground
-  layer: Span?,             // draw only these heights above the ground
+  layer: LowHigh?,          // draw only these heights above the ground
   width: Side = 1920,       // of the picture
   dot: Amount = 0.05,       // a dot's diameter
   max_radius: Radius = 6,   // the largest that a dot gets
@@ -65,7 +65,7 @@ pub data Drawing {
 
 pub Command is cli.Cli
 
-Area is cli.Cli {
+Gridding is cli.Cli {
   from as "--from X,Y", to as "--to X,Y", cell as "--cell METRES"
 }
 
@@ -105,46 +105,46 @@ type Degrees = F64 where 0.0 < it < 180.0, "has to be between 0 and 180"
 type Amount = F64 where 0.0 <= it <= max_number, "has to be from 0 to a billion"
 type Length = F64 where 0.0 < it <= max_number, "has to be above 0, and at most a billion"
 
-type Place { position: Position }
-type Spot { x: F64, y: F64 }
-type Span { heights: Heights }
+type PointXyz { position: Position }
+type PointXy { x: F64, y: F64 }
+type LowHigh { heights: Heights }
 
-pub Place is Shown {
+pub PointXyz is Shown {
   fn text(self) -> Text { "{@position.x},{@position.y},{@position.z}" }
 }
 
-pub Spot is Shown {
+pub PointXy is Shown {
   fn text(self) -> Text { "{@x},{@y}" }
 }
 
-pub Span is Shown {
+pub LowHigh is Shown {
   fn text(self) -> Text { "{@heights.low},{@heights.high}" }
 }
 
-pub Place is FromText {
+pub PointXyz is FromText {
   misfit = "has to be three numbers, as in 10,-4.5,1.6"
 
-  fn read(text: Str) -> Place? {
+  fn read(text: Str) -> PointXyz? {
     [x, y, z] = try parse_numbers(text) else return none
-    Place { position: vec3(x, y, z) }
+    PointXyz { position: vec3(x, y, z) }
   }
 }
 
-pub Spot is FromText {
+pub PointXy is FromText {
   misfit = "has to be two numbers, as in 10,-4.5"
 
-  fn read(text: Str) -> Spot? {
+  fn read(text: Str) -> PointXy? {
     [x, y] = try parse_numbers(text) else return none
-    Spot { x, y }
+    PointXy { x, y }
   }
 }
 
-pub Span is FromText {
+pub LowHigh is FromText {
   misfit = "has to be two numbers with the lower first, as in 0,45"
 
-  fn read(text: Str) -> Span? {
+  fn read(text: Str) -> LowHigh? {
     [low, high] = try parse_numbers(text) else return none
-    if low < high { Span { heights: Heights { low, high } } } else { none }
+    if low < high { LowHigh { heights: Heights { low, high } } } else { none }
   }
 }
 
@@ -155,7 +155,7 @@ fn parse_numbers(text: Str) -> List<F64>? {
 }
 
 // Returns none if that's too many cells.
-pub fn Area.lattice(self) -> Lattice? {
+pub fn Gridding.lattice(self) -> Lattice? {
   (some(from), some(to)) = (@from, @to) else panic("only an area with corners is asked")
   columns = grid.cells_to_reach(to.x - from.x, @cell)
   rows = grid.cells_to_reach(to.y - from.y, @cell)

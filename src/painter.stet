@@ -16,7 +16,7 @@ const doubt: F32 = 0.0005
 
 // How far away the farthest neighbor is, and so how many rows one row's light depends on.
 const reach = 6
-const window_rows = 2 * reach + 1
+const kept_rows = 2 * reach + 1
 
 // While depths and settings are in this range, nothing here overflows or loses digits near 0.
 const small = 1e-4
@@ -37,7 +37,7 @@ data Settings {
 }
 
 // The depths of the latest rows that were read, each with `lanes` empty pixels at both ends.
-type Window { stride: Size, min_depth: F32, depths: List<F32>, last_unusual_row: Int }
+type RecentRows { stride: Size, min_depth: F32, depths: List<F32>, last_unusual_row: Int }
 
 // Passes on red, green and blue bytes for each of the rows `top..end`.
 pub fn paint(
@@ -55,22 +55,22 @@ pub fn paint(
 
   // In perspective, the step that makes an edge shrinks to nothing at the eye.
   min_depth = if camera.pixel_size(0.0) > 0.0 { 0.0 } else { F32(small) }
-  var window = Window {
+  var recent = RecentRows {
     stride,
     min_depth,
-    depths: List.filled(window_rows * stride, sky),
-    last_unusual_row: top - window_rows,
+    depths: List.filled(kept_rows * stride, sky),
+    last_unusual_row: top - kept_rows,
   }
 
-  for y in top - reach..top + reach { window.read(image, y) }
+  for y in top - reach..top + reach { recent.read(image, y) }
 
   var pixels = List<u8>.filled(3 * width + 1, 0)
   var doubts = List<u16>.filled(width.ceil_div(lanes), 0)
   for y in top..end {
-    window.read(image, y + reach)
+    recent.read(image, y + reach)
     doubts.fill(0xffff)
-    if settings is some(usual) and window.last_unusual_row < y - reach {
-      estimate(image.row(y), y, window, usual, edit pixels, edit doubts)
+    if settings is some(usual) and recent.last_unusual_row < y - reach {
+      estimate(image.row(y), y, recent, usual, edit pixels, edit doubts)
     }
 
     for group, bits in doubts {
@@ -107,11 +107,11 @@ fn Settings.of(camera: Camera, heights: Heights, strength: F64) -> Settings? {
   }
 }
 
-inline fn Window.row(self, y: Int) -> edit [F32] {
-  @depths.chunk(y.floor_mod(window_rows), @stride)
+inline fn RecentRows.row(self, y: Int) -> edit [F32] {
+  @depths.chunk(y.floor_mod(kept_rows), @stride)
 }
 
-fn Window.read(edit self, image: Image, y: Int) {
+fn RecentRows.read(edit self, image: Image, y: Int) {
   if not 0 <= y < image.frame.height {
     @row(y).fill(sky)
   } else if not read_depths(
@@ -143,14 +143,14 @@ simd fn read_depths(samples: [Sample], min_depth: F32, edit depths: [F32]) -> Bo
 simd fn estimate(
   samples: [Sample],
   y: Int,
-  window: Window,
+  recent: RecentRows,
   settings: Settings,
   edit pixels: [u8],
   edit doubts: [u16],
 ) {
-  (far_above, above, just_above) = (window.row(y - 6), window.row(y - 2), window.row(y - 1))
-  (far_below, below, just_below) = (window.row(y + 6), window.row(y + 2), window.row(y + 1))
-  level = window.row(y)
+  (far_above, above, just_above) = (recent.row(y - 6), recent.row(y - 2), recent.row(y - 1))
+  (far_below, below, just_below) = (recent.row(y + 6), recent.row(y + 2), recent.row(y + 1))
+  level = recent.row(y)
   for group in 0..samples.size / lanes {
     (first, x) = (lanes * group, lanes * group + lanes)
     own = level[x..x + lanes]

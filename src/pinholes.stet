@@ -10,7 +10,7 @@ import ./flood { Flood }
 import ./gaps
 import ./image { Image, Pixel, band_rows }
 import ./sample { Sample }
-import ./suspects { Search, tile_width }
+import ./suspects { Search, panel_width }
 
 // For each band, `mask` lists the cells that don't show a measurement. Only proofs have `measured`,
 // which is the image before it was closed.
@@ -179,14 +179,14 @@ fn fills_in_strip(measured: Image, strip: Strip) -> List<List<Hit>> {
 
   var water = Flood.new(measured, strip), search = Search.new(strip)
   var found = List.filled((strip.end - strip.top).ceil_div(band_rows), List<Hit>())
-  for tile in 0..measured.frame.width.ceil_div(tile_width) {
+  for panel in 0..measured.frame.width.ceil_div(panel_width) {
     invariant water.is_ready(measured, strip, found), strip.are_due(measured, found)
 
-    suspects = search.find(measured, strip, tile * tile_width)
+    suspects = search.find(measured, strip, panel * panel_width)
     for done, suspect in suspects {
       invariant water.is_ready(measured, strip, found), strip.are_due(measured, found)
       invariant every pixel: Pixel {
-        if pixel.x < tile * tile_width or suspects[..done].has(pixel) {
+        if pixel.x < panel * panel_width or suspects[..done].has(pixel) {
           strip.is_served(measured, pixel, found)
         }
       }

@@ -165,7 +165,7 @@ fn expect_whole_flood_result(measured: Image, limits: Limits) {
   expect samples_of(close(measured, limits).image) == expected
 }
 
-test "gaps are judged whole across strips and tiles" (
+test "gaps are judged whole across strips and panels" (
   seed: u64,
   is_tall: Bool,
   min_jump: SmallJump,

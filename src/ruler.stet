@@ -3,7 +3,7 @@
 //
 // Line 0 is at 0, and each cell has the number of the line on its west or south side.
 import ./extent { Range }
-import ./grid { Lattice, Span, cells_from, max_cells, slack_for }
+import ./grid { Lattice, CellCount, cells_from, max_cells, slack_for }
 
 // No side is farther from 0 than `--from` and `--to` can be.
 const max_metres = 1e9
@@ -88,7 +88,7 @@ pub fn Ruler.cover(self, xs: Range, ys: Range) -> Cover {
 }
 
 // Along one axis, returns the first line, where it is, and how many cells there are.
-fn Ruler.cells_over(self, range: Range) -> (Int, F64, Span) {
+fn Ruler.cells_over(self, range: Range) -> (Int, F64, CellCount) {
   require range.low <= range.high
 
   claim if succeeds { @is_tight(range, result.0, result.1, result.2) }

@@ -6,13 +6,13 @@ import ./lowest { Candidate, keep_lowest }
 pub data Mark { column: Int, row: Int, z: F64, is_ground: Bool }
 
 // The columns from `west` up to `east`, in the rows from `south` up to `north`.
-pub data Window { west: Int, east: Int, south: Int, north: Int }
+pub data Rectangle { west: Int, east: Int, south: Int, north: Int }
 
 // The `cells` are those of the `room`, in a grid's order. Every mark so far has been in the part
 // that's `used`. If that's too large for a grid, they're no longer kept.
-pub type Sheet { cells: List<F64>, room: Window, used: Window, has_ground: Bool }
+pub type Sheet { cells: List<F64>, room: Rectangle, used: Rectangle, has_ground: Bool }
 
-const nowhere = Window { west: 0, east: 0, south: 0, north: 0 }
+const nowhere = Rectangle { west: 0, east: 0, south: 0, north: 0 }
 
 pub fn Sheet.new() -> Sheet {
   Sheet { cells: [], room: nowhere, used: nowhere, has_ground: false }
@@ -20,7 +20,7 @@ pub fn Sheet.new() -> Sheet {
 
 pub fn Sheet.add(edit self, marks: [Mark]) {
   if marks.is_empty() { return }
-  @used = @used.union(Window.around(marks))
+  @used = @used.union(Rectangle.around(marks))
   if not @used.fits_a_grid() { return }
   if not @room.holds(@used) { @widen(@room.stretched_past(@used)) }
 
@@ -35,25 +35,25 @@ pub fn Sheet.add(edit self, marks: [Mark]) {
 }
 
 // The cells of a grid that holds every mark.
-pub fn Sheet.cut(take self, window: Window) -> List<F64> {
-  require window.fits_a_grid(), window.holds(@used)
+pub fn Sheet.cut(take self, wanted: Rectangle) -> List<F64> {
+  require wanted.fits_a_grid(), wanted.holds(@used)
 
-  @widen(@room.union(window))
-  for row in reverse window.south..window.north {
+  @widen(@room.union(wanted))
+  for row in reverse wanted.south..wanted.north {
     @cells.copy_items(
-      @room.number(window.west, row),
-      window.number(window.west, row),
-      window.columns(),
+      @room.number(wanted.west, row),
+      wanted.number(wanted.west, row),
+      wanted.columns(),
     )
   }
 
-  @cells.truncate(window.size())
+  @cells.truncate(wanted.size())
   take @cells
 }
 
 // The rows move within the list, since a second one would double the memory. Each moves toward the
 // end, so the last goes first.
-fn Sheet.widen(edit self, wider: Window) {
+fn Sheet.widen(edit self, wider: Rectangle) {
   require wider.holds(@room)
 
   @cells.grow_to(wider.size(), grid.unknown)
@@ -68,7 +68,7 @@ fn Sheet.widen(edit self, wider: Window) {
   @room = wider
 }
 
-fn Window.around(marks: [Mark]) -> Window {
+fn Rectangle.around(marks: [Mark]) -> Rectangle {
   require not marks.is_empty()
 
   var west = marks[0].column, east = west, south = marks[0].row, north = south
@@ -77,15 +77,15 @@ fn Window.around(marks: [Mark]) -> Window {
     (south, north) = (min(south, mark.row), max(north, mark.row))
   }
 
-  Window { west, east: east + 1, south, north: north + 1 }
+  Rectangle { west, east: east + 1, south, north: north + 1 }
 }
 
 // Each side that has to move goes an eighth farther. So the cells are seldom moved, even if a scan
 // sweeps across its plot, and there are at most 25 for each 16 that are used.
-fn Window.stretched_past(self, used: Window) -> Window {
+fn Rectangle.stretched_past(self, used: Rectangle) -> Rectangle {
   if self == nowhere { return used }
   (across, up) = (used.columns() / 8, used.rows() / 8)
-  Window {
+  Rectangle {
     west: if used.west < @west { used.west - across } else { @west },
     east: if used.east > @east { used.east + across } else { @east },
     south: if used.south < @south { used.south - up } else { @south },
@@ -93,9 +93,9 @@ fn Window.stretched_past(self, used: Window) -> Window {
   }
 }
 
-fn Window.union(self, other: Window) -> Window {
+fn Rectangle.union(self, other: Rectangle) -> Rectangle {
   if self == nowhere { return other }
-  Window {
+  Rectangle {
     west: min(@west, other.west),
     east: max(@east, other.east),
     south: min(@south, other.south),
@@ -103,7 +103,7 @@ fn Window.union(self, other: Window) -> Window {
   }
 }
 
-fn Window.holds(self, other: Window) -> Bool {
+fn Rectangle.holds(self, other: Rectangle) -> Bool {
   other == nowhere
     or @west <= other.west
       and other.east <= @east
@@ -111,14 +111,14 @@ fn Window.holds(self, other: Window) -> Bool {
       and other.north <= @north
 }
 
-fn Window.fits_a_grid(self) -> Bool { i128(@columns()) * @rows() <= max_cells }
+fn Rectangle.fits_a_grid(self) -> Bool { i128(@columns()) * @rows() <= max_cells }
 
-inline fn Window.columns(self) -> Int { @east - @west }
+inline fn Rectangle.columns(self) -> Int { @east - @west }
 
-inline fn Window.rows(self) -> Int { @north - @south }
+inline fn Rectangle.rows(self) -> Int { @north - @south }
 
-fn Window.size(self) -> Int { @columns() * @rows() }
+fn Rectangle.size(self) -> Int { @columns() * @rows() }
 
-inline fn Window.number(self, column: Int, row: Int) -> Int {
+inline fn Rectangle.number(self, column: Int, row: Int) -> Int {
   (@north - 1 - row) * @columns() + column - @west
 }

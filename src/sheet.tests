@@ -1,11 +1,11 @@
 import random
 
 // Looks through all of the marks for each cell.
-fn plain_cells(marks: [Mark], window: Window) -> List<F64> {
+fn plain_cells(marks: [Mark], wanted: Rectangle) -> List<F64> {
   has_ground = marks.any(mark => mark.is_ground)
   var cells = List<F64>()
-  for row in reverse window.south..window.north {
-    for column in window.west..window.east {
+  for row in reverse wanted.south..wanted.north {
+    for column in wanted.west..wanted.east {
       inside = marks.filter(
         mark => mark.column == column and mark.row == row and mark.is_ground == has_ground
       )
@@ -19,12 +19,18 @@ fn plain_cells(marks: [Mark], window: Window) -> List<F64> {
 test "each cell keeps its lowest mark, whichever way the sheet grows" (seed: u64) {
   var rng = random.new(seed), marks = List<Mark>()
   (west, south) = (rng.below(60) - 40, [0, -7, 1 << 52][rng.below(3)])
-  window = Window { west, east: west + 1 + rng.below(30), south, north: south + 1 + rng.below(30) }
+  wanted = Rectangle {
+    west,
+    east: west + 1 + rng.below(30),
+    south,
+    north: south + 1 + rng.below(30),
+  }
+
   ground_odds = [1, 10, 1000][rng.below(3)]
   for _ in 0..rng.below(40) {
     marks.push(Mark {
-      column: west + rng.below(window.columns()),
-      row: south + rng.below(window.rows()),
+      column: west + rng.below(wanted.columns()),
+      row: south + rng.below(wanted.rows()),
       z: rng.float() - 0.5,
       is_ground: rng.below(ground_odds) == 0,
     })
@@ -36,7 +42,7 @@ test "each cell keeps its lowest mark, whichever way the sheet grows" (seed: u64
     expect 16 * sheet.cells.size <= 25 * sheet.used.size()
   }
 
-  expect sheet.cut(window) == plain_cells(marks, window)
+  expect sheet.cut(wanted) == plain_cells(marks, wanted)
 }
 
 test "a sweep across a plot seldom moves the cells" {

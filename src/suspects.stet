@@ -10,54 +10,54 @@ import ./fills { Jump, Strip, needs_fill }
 import ./image { Image, Pixel }
 import ./sample
 
-// This many columns are examined at a time, which stay in the cache.
-pub const tile_width = 256
+// A strip is examined in panels of this many columns, which stay in the cache.
+pub const panel_width = 256
 
-type Depths = [F32; tile_width]
+type Depths = [F32; panel_width]
 
 // These have an extra column at each end, where nothing is known.
-type Floors = [F32; tile_width + 2]
+type Floors = [F32; panel_width + 2]
 
-// Room for one tile of a strip.
+// Room for one panel of a strip.
 pub type Search { depths: List<Depths>, floors: List<Floors> }
 
 pub fn Search.new(strip: Strip) -> Search {
   rows = strip.end - strip.top
   Search {
-    depths: List<Depths>.filled(rows, [0.0; tile_width]),
-    floors: List<Floors>.filled(rows, [0.0; tile_width + 2]),
+    depths: List<Depths>.filled(rows, [0.0; panel_width]),
+    floors: List<Floors>.filled(rows, [0.0; panel_width + 2]),
   }
 }
 
-// Returns the pixels of the tile at `left` that may be more than `min_jump` behind their floors.
+// Returns the pixels of the panel at `left` that may be more than `min_jump` behind their floors.
 pub fn Search.find(edit self, measured: Image, strip: Strip, left: Size) -> List<Pixel> {
   require strip.top <= strip.end <= measured.frame.height
   require @depths.size == @floors.size == strip.end - strip.top
   claim every pixel: Pixel {
     if strip.top <= pixel.y < strip.end
-        and left <= pixel.x < left + tile_width
+        and left <= pixel.x < left + panel_width
         and needs_fill(measured, strip.limits, pixel) {
       result.has(pixel)
     }
   }
 
-  tile = Tile { left, top: strip.top, max_gap: strip.limits.max_gap }
+  panel = Panel { left, top: strip.top, max_gap: strip.limits.max_gap }
   edit depths = @depths[..]
   edit floors = @floors[..]
   var done = 0
   while done < depths.size {
-    done = read_run(measured, tile, done, edit depths, edit floors)
+    done = read_run(measured, panel, done, edit depths, edit floors)
   }
 
-  for y in 1..floors.size { raise_row(measured, tile, depths, edit floors, y, y - 1) }
+  for y in 1..floors.size { raise_row(measured, panel, depths, edit floors, y, y - 1) }
 
-  for y in reverse 1..floors.size { raise_row(measured, tile, depths, edit floors, y - 1, y) }
+  for y in reverse 1..floors.size { raise_row(measured, panel, depths, edit floors, y - 1, y) }
 
   var found = List<Pixel>()
   for row in 0..depths.size {
     invariant every pixel: Pixel {
       if strip.top <= pixel.y < strip.top + row
-          and left <= pixel.x < left + tile_width
+          and left <= pixel.x < left + panel_width
           and needs_fill(measured, strip.limits, pixel) {
         found.has(pixel)
       }
@@ -66,12 +66,12 @@ pub fn Search.find(edit self, measured: Image, strip: Strip, left: Size) -> List
     words = far_behind(depths[row], floors[row], short_of(strip.limits.min_jump))
     prove every pixel: Pixel {
       if pixel.y == strip.top + row
-          and left <= pixel.x < left + tile_width
+          and left <= pixel.x < left + panel_width
           and needs_fill(measured, strip.limits, pixel) {
         has_column(words, pixel.x - left)
       }
     } by {
-      is_suspected(measured, strip.limits, tile, row, depths[row], floors[row], pixel)
+      is_suspected(measured, strip.limits, panel, row, depths[row], floors[row], pixel)
     }
 
     list_pixels(words, left, strip.top + row, edit found)
@@ -80,40 +80,41 @@ pub fn Search.find(edit self, measured: Image, strip: Strip, left: Size) -> List
   found
 }
 
-data Tile { left: Size, top: Size, max_gap: fills.Gap }
+data Panel { left: Size, top: Size, max_gap: fills.Gap }
 
 // Reads the run of rows that starts at `first`, and returns where the next one does.
 inline fn read_run(
   measured: Image,
-  tile: Tile,
+  panel: Panel,
   first: Size,
   edit depths: [Depths],
   edit floors: [Floors],
 ) -> Size {
-  proved require first < depths.size, depths.size == floors.size <= measured.frame.height - tile.top
-  proved require are_known(measured, tile, depths, floors, first)
+  proved require first < depths.size,
+    depths.size == floors.size <= measured.frame.height - panel.top
+  proved require are_known(measured, panel, depths, floors, first)
   claim first < result <= depths.size, depths.size == floors.size == old depths.size
-  claim are_known(measured, tile, depths, floors, result)
+  claim are_known(measured, panel, depths, floors, result)
 
   // A run that reaches the picture's edge is too wide however short it is.
-  run_end = min(first + tile.max_gap + 1, measured.frame.height - tile.top)
-  var nearest = [F32.infinity(); tile_width], spare = [F32(0); tile_width]
+  run_end = min(first + panel.max_gap + 1, measured.frame.height - panel.top)
+  var nearest = [F32.infinity(); panel_width], spare = [F32(0); panel_width]
   for row in first..run_end {
-    invariant every k in 0..min(row, depths.size) { are_depths(measured, tile, k, depths[k]) }
+    invariant every k in 0..min(row, depths.size) { are_depths(measured, panel, k, depths[k]) }
 
-    samples = measured.row(tile.top + row)[tile.left..].first_items(tile_width)
+    samples = measured.row(panel.top + row)[panel.left..].first_items(panel_width)
     edit read = if row < depths.size { depths[row] } else { spare }
     read_depths(samples, edit read, edit nearest)
   }
 
   end = min(run_end, depths.size)
-  var floor: Floors = [0.0; tile_width + 2]
-  floor[1..=tile_width].copy_from(nearest)
+  var floor: Floors = [0.0; panel_width + 2]
+  floor[1..=panel_width].copy_from(nearest)
   for row in first..end {
     invariant floors.size == depths.size,
-      every k in 0..row { are_floors(measured, tile, k, floors[k]) }
+      every k in 0..row { are_floors(measured, panel, k, floors[k]) }
 
-    proof run_is_a_floor(measured, tile, first, run_end, nearest, row, floor)
+    proof run_is_a_floor(measured, panel, first, run_end, nearest, row, floor)
     floors[row] = floor
   }
 
@@ -122,18 +123,18 @@ inline fn read_run(
 
 // Columns beyond the picture get a depth of 0, which is behind nothing.
 simd fn read_depths(samples: [sample.Sample], edit depths: Depths, edit nearest: Depths) {
-  require samples.size <= tile_width
-  claim every x in 0..tile_width { identical(depths[x], depth_in(samples, x)) }
-  claim every x in 0..tile_width { identical(nearest[x], nearer((old nearest)[x], depths[x])) }
+  require samples.size <= panel_width
+  claim every x in 0..panel_width { identical(depths[x], depth_in(samples, x)) }
+  claim every x in 0..panel_width { identical(nearest[x], nearer((old nearest)[x], depths[x])) }
 
   for x, seen in samples { depths[x] = sample.depth(seen) }
   depths[samples.size..].fill(0.0)
-  for x in 0..tile_width { nearest[x] = nearer(nearest[x], depths[x]) }
+  for x in 0..panel_width { nearest[x] = nearer(nearest[x], depths[x]) }
 }
 
 inline fn raise_row(
   measured: Image,
-  tile: Tile,
+  panel: Panel,
   depths: [Depths],
   edit floors: [Floors],
   row: Size,
@@ -141,13 +142,13 @@ inline fn raise_row(
 ) {
   require row != beside
   proved require row < depths.size == floors.size, beside < depths.size, -1 <= row - beside <= 1
-  proved require are_known(measured, tile, depths, floors, depths.size)
-  claim floors.size == depths.size, are_known(measured, tile, depths, floors, depths.size)
+  proved require are_known(measured, panel, depths, floors, depths.size)
+  claim floors.size == depths.size, are_known(measured, panel, depths, floors, depths.size)
 
   raise(edit floors[row], floors[beside], depths[row])
   proof stay_floors(
     measured,
-    tile,
+    panel,
     row,
     beside,
     depths[row],
@@ -158,9 +159,9 @@ inline fn raise_row(
 }
 
 simd fn raise(edit floors: Floors, beside: Floors, depths: Depths) {
-  claim is_raised(old floors, beside, depths, floors, tile_width)
+  claim is_raised(old floors, beside, depths, floors, panel_width)
 
-  for group in 0..tile_width / 16 {
+  for group in 0..panel_width / 16 {
     first = 16 * group
     var best = [F32(0); 16]
     for k in 0..16 { best[k] = farther(beside[first + k], beside[first + k + 1]) }
@@ -179,11 +180,11 @@ inline fn short_of(min_jump: Jump) -> F32 {
   if min_jump > 1e-30 { F32(min_jump * 0.999) } else { 0.0 }
 }
 
-simd fn far_behind(depths: Depths, floors: Floors, jump: F32) -> [u64; tile_width / 64] {
-  claim every x in 0..tile_width { has_column(result, x) == (depths[x] - floors[x + 1] > jump) }
+simd fn far_behind(depths: Depths, floors: Floors, jump: F32) -> [u64; panel_width / 64] {
+  claim every x in 0..panel_width { has_column(result, x) == (depths[x] - floors[x + 1] > jump) }
 
-  var found = [u64(0); tile_width / 64]
-  for word in 0..tile_width / 64 {
+  var found = [u64(0); panel_width / 64]
+  for word in 0..panel_width / 64 {
     invariant every x in 0..64 * word { has_column(found, x) == (depths[x] - floors[x + 1] > jump) }
 
     found[word] = masks.bitmask_x64(k => depths[64 * word + k] - floors[64 * word + k + 1] > jump)
@@ -192,7 +193,12 @@ simd fn far_behind(depths: Depths, floors: Floors, jump: F32) -> [u64; tile_widt
   found
 }
 
-inline fn list_pixels(words: [u64; tile_width / 64], left: Size, y: Size, edit found: List<Pixel>) {
+inline fn list_pixels(
+  words: [u64; panel_width / 64],
+  left: Size,
+  y: Size,
+  edit found: List<Pixel>,
+) {
   claim every pixel: Pixel {
     if (old found).has(pixel) or pixel.y == y and has_column(words, pixel.x - left) {
       found.has(pixel)

@@ -30,44 +30,44 @@ spec fn is_floor(measured: Image, max_gap: Int, x: Int, y: Int, floor: F32) -> B
   }
 }
 
-spec fn are_depths(measured: Image, tile: Tile, row: Int, depths: Depths) -> Bool {
+spec fn are_depths(measured: Image, panel: Panel, row: Int, depths: Depths) -> Bool {
   opaque
-  every x in 0..tile_width {
-    identical(depths[x], depth_at(measured, tile.left + x, tile.top + row))
+  every x in 0..panel_width {
+    identical(depths[x], depth_at(measured, panel.left + x, panel.top + row))
   }
 }
 
-spec fn are_floors(measured: Image, tile: Tile, row: Int, floors: Floors) -> Bool {
+spec fn are_floors(measured: Image, panel: Panel, row: Int, floors: Floors) -> Bool {
   opaque
-  every x in 0..tile_width + 2 {
-    is_floor(measured, tile.max_gap, tile.left + x - 1, tile.top + row, floors[x])
+  every x in 0..panel_width + 2 {
+    is_floor(measured, panel.max_gap, panel.left + x - 1, panel.top + row, floors[x])
   }
 }
 
-// Whether the tile's first `rows` rows have their depths and floors.
+// Whether the panel's first `rows` rows have their depths and floors.
 spec fn are_known(
   measured: Image,
-  tile: Tile,
+  panel: Panel,
   depths: [Depths],
   floors: [Floors],
   rows: Int,
 ) -> Bool {
   rows <= depths.size and rows <= floors.size and every row in 0..rows {
-    are_depths(measured, tile, row, depths[row]) and are_floors(measured, tile, row, floors[row])
+    are_depths(measured, panel, row, depths[row]) and are_floors(measured, panel, row, floors[row])
   }
 }
 
-spec fn are_nearest(measured: Image, tile: Tile, first: Int, end: Int, nearest: Depths) -> Bool {
+spec fn are_nearest(measured: Image, panel: Panel, first: Int, end: Int, nearest: Depths) -> Bool {
   opaque
-  every x in 0..tile_width {
+  every x in 0..panel_width {
     nearest[x] >= 0.0 and every row in first..end {
-      nearest[x] <= depth_at(measured, tile.left + x, tile.top + row)
+      nearest[x] <= depth_at(measured, panel.left + x, panel.top + row)
     }
   }
 }
 
 spec fn from_beside(beside: Floors, depths: Depths, x: Int) -> F32 {
-  if not 0 <= x < tile_width { return 0.0 }
+  if not 0 <= x < panel_width { return 0.0 }
   nearer(farther(farther(beside[x], beside[x + 1]), beside[x + 2]), depths[x])
 }
 
@@ -79,7 +79,7 @@ spec fn is_raised(
   after: Floors,
   count: Int,
 ) -> Bool {
-  every x in 0..tile_width + 2 {
+  every x in 0..panel_width + 2 {
     identical(
       after[x],
       if 1 <= x <= count {
@@ -91,8 +91,8 @@ spec fn is_raised(
   }
 }
 
-spec fn has_column(words: [u64; tile_width / 64], x: Int) -> Bool {
-  0 <= x < tile_width and has_bit(words[x / 64], x % 64)
+spec fn has_column(words: [u64; panel_width / 64], x: Int) -> Bool {
+  0 <= x < panel_width and has_bit(words[x / 64], x % 64)
 }
 
 // A run that's too long for a pinhole, and has a pixel in it, has one on its rim.
@@ -143,33 +143,33 @@ proof fn follows_column(
 
 proof fn run_is_a_floor(
   measured: Image,
-  tile: Tile,
+  panel: Panel,
   first: Int,
   end: Int,
   nearest: Depths,
   row: Int,
   floors: Floors,
 ) {
-  require are_nearest(measured, tile, first, end, nearest), 0 <= first <= row < end
-  require end == min(first + tile.max_gap + 1, measured.frame.height - tile.top)
-  require identical(floors[0], 0.0), identical(floors[tile_width + 1], 0.0)
-  require every x in 1..tile_width + 1 { identical(floors[x], nearest[x - 1]) }
-  claim are_floors(measured, tile, row, floors)
+  require are_nearest(measured, panel, first, end, nearest), 0 <= first <= row < end
+  require end == min(first + panel.max_gap + 1, measured.frame.height - panel.top)
+  require identical(floors[0], 0.0), identical(floors[panel_width + 1], 0.0)
+  require every x in 1..panel_width + 1 { identical(floors[x], nearest[x - 1]) }
+  claim are_floors(measured, panel, row, floors)
 
-  prove every x in 0..tile_width {
-    is_floor(measured, tile.max_gap, tile.left + x, tile.top + row, nearest[x])
+  prove every x in 0..panel_width {
+    is_floor(measured, panel.max_gap, panel.left + x, panel.top + row, nearest[x])
   } by {
     prove every hole: List<Pixel>, rim: Sample {
-      if is_pinhole(measured, hole, rim, tile.max_gap) {
+      if is_pinhole(measured, hole, rim, panel.max_gap) {
         every pixel in hole {
-          if pixel.x == tile.left + x and pixel.y == tile.top + row {
+          if pixel.x == panel.left + x and pixel.y == panel.top + row {
             nearest[x] <= sample.depth(rim)
           }
         }
       }
     } by {
       prove every pixel in hole {
-        if pixel.x == tile.left + x and pixel.y == tile.top + row {
+        if pixel.x == panel.left + x and pixel.y == panel.top + row {
           nearest[x] <= sample.depth(rim)
         }
       } by {
@@ -177,10 +177,10 @@ proof fn run_is_a_floor(
           measured,
           hole,
           rim,
-          tile.max_gap,
+          panel.max_gap,
           pixel,
-          tile.top + first,
-          tile.top + end,
+          panel.top + first,
+          panel.top + end,
           nearest[x],
         )
       }
@@ -209,7 +209,7 @@ proof fn floor_spreads(
 
 proof fn stay_floors(
   measured: Image,
-  tile: Tile,
+  panel: Panel,
   row: Int,
   other: Int,
   depths: Depths,
@@ -217,23 +217,29 @@ proof fn stay_floors(
   beside: Floors,
   after: Floors,
 ) {
-  require are_depths(measured, tile, row, depths), are_floors(measured, tile, row, before)
-  require are_floors(measured, tile, other, beside), -1 <= row - other <= 1
-  require is_raised(before, beside, depths, after, tile_width)
-  claim are_floors(measured, tile, row, after)
+  require are_depths(measured, panel, row, depths), are_floors(measured, panel, row, before)
+  require are_floors(measured, panel, other, beside), -1 <= row - other <= 1
+  require is_raised(before, beside, depths, after, panel_width)
+  claim are_floors(measured, panel, row, after)
 
-  prove every x in 0..tile_width {
-    is_floor(measured, tile.max_gap, tile.left + x, tile.top + row, from_beside(beside, depths, x))
+  prove every x in 0..panel_width {
+    is_floor(
+      measured,
+      panel.max_gap,
+      panel.left + x,
+      panel.top + row,
+      from_beside(beside, depths, x),
+    )
   } by {
     pair = if beside[x] > beside[x + 1] { x } else { x + 1 }
     best = if beside[pair] > beside[x + 2] { pair } else { x + 2 }
     floor_spreads(
       measured,
-      tile.max_gap,
-      tile.left + best - 1,
-      tile.top + other,
-      tile.left + x,
-      tile.top + row,
+      panel.max_gap,
+      panel.left + best - 1,
+      panel.top + other,
+      panel.left + x,
+      panel.top + row,
       beside[best],
     )
   }
@@ -242,16 +248,16 @@ proof fn stay_floors(
 proof fn is_suspected(
   measured: Image,
   limits: Limits,
-  tile: Tile,
+  panel: Panel,
   row: Int,
   depths: Depths,
   floors: Floors,
   pixel: Pixel,
 ) {
-  spec x = pixel.x - tile.left
+  spec x = pixel.x - panel.left
 
-  require are_depths(measured, tile, row, depths), are_floors(measured, tile, row, floors)
-  require tile.max_gap == limits.max_gap, 0 <= x < tile_width, pixel.y == tile.top + row
+  require are_depths(measured, panel, row, depths), are_floors(measured, panel, row, floors)
+  require panel.max_gap == limits.max_gap, 0 <= x < panel_width, pixel.y == panel.top + row
   require needs_fill(measured, limits, pixel)
 
   claim depths[x] - floors[x + 1] > short_of(limits.min_jump)
