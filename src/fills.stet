@@ -1,6 +1,6 @@
 // What's to be filled in on a strip of the picture, as its pixels are settled.
 import ./depth_buffer { Hit }
-import ./flooding { Window, is_level, is_open }
+import ./flood_theory { Window, is_level, is_open }
 import ./gaps { is_in_pinhole, is_pinhole }
 import ./image { Image, Pixel, band_rows }
 import ./sample { Sample }

@@ -4,11 +4,13 @@
 // It stops once a pool is too wide, and the level that it has then fallen to is the farthest sample
 // on the rim of the last narrow one. That settles every pixel that it has reached, and a later
 // flood stops when it runs into one, so no pixel is flooded twice.
-part proofs/flood
+part proofs/flood_marks
 
 import ./depth_buffer { Hit }
 import ./fills { Strip }
-import ./flooding { Spill, Window, is_explored, is_flood, is_level, is_open, level_of, spill_at }
+import ./flood_theory {
+  Spill, Window, is_explored, is_flood, is_level, is_open, level_of, spill_at,
+}
 import ./gaps { touches }
 import ./image { Image, Pixel }
 import ./pools { Pool, are_level, are_nested, start_of }
@@ -137,7 +139,7 @@ fn Flood.spread(edit self, measured: Image, start: Spill) {
 
   // The proof is a step ahead of the code: the pools follow `trail`, and the rim already has `next`
   // at its head.
-  proof flooding.starts(measured, @window.max_gap, start.pixel)
+  proof flood_theory.starts(measured, @window.max_gap, start.pixel)
   loop {
     invariant is_flood(measured, @window.max_gap, trail + [next.pixel], next.pixel, @rim.items())
 
@@ -210,13 +212,20 @@ fn Flood.spread(edit self, measured: Image, start: Spill) {
     )
     if found is some(farther) {
       add_to_rim(edit @rim, next)  // The flood comes back for its other neighbors.
-      proof flooding.rim_grows(measured, @window.max_gap, trail, pixel, looked, @rim.items())
-      proof flooding.deepens(measured, @window.max_gap, trail, pixel, @rim.items(), farther.pixel)
+      proof flood_theory.rim_grows(measured, @window.max_gap, trail, pixel, looked, @rim.items())
+      proof flood_theory.deepens(
+        measured,
+        @window.max_gap,
+        trail,
+        pixel,
+        @rim.items(),
+        farther.pixel,
+      )
       next = farther
     } else {
       next = pop_farthest(edit @rim)
       proof pool_is_narrow(measured, @window, pool.bounds, @reached[pool.first..])
-      proof flooding.spills(
+      proof flood_theory.spills(
         measured,
         @window.max_gap,
         trail,
@@ -287,7 +296,8 @@ inline fn add_to_rim(edit rim: Heap<Spill>, spill: Spill) {
 
 inline fn pop_farthest(edit rim: Heap<Spill>) -> Spill {
   proved require is_heap(rim.items(), is_farther)
-  claim is_heap(rim.items(), is_farther), flooding.is_popped((old rim).items(), result, rim.items())
+  claim is_heap(rim.items(), is_farther),
+    flood_theory.is_popped((old rim).items(), result, rim.items())
 
   rim.pop(is_farther) else panic("an enclosed pool has a rim")
 }

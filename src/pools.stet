@@ -1,5 +1,5 @@
 // The pools of one flood, each of which is inside the one before.
-import ./flooding { Spill, is_step, level_of }
+import ./flood_theory { Spill, is_step, level_of }
 import ./image { Image, Pixel }
 import ./sample { Sample }
 

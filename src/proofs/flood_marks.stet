@@ -1,7 +1,7 @@
 // How the marks on the pixels follow a flood, and why it may stop where it does.
 part of flood
 
-import ../flooding { is_connected, is_thorough, is_touched }
+import ../flood_theory { is_connected, is_thorough, is_touched }
 import ../pools { Bounds, is_bounds }
 
 spec fn is_wet(states: States, pixel: Pixel) -> Bool { states.of(pixel) is :pooled | :settled }
@@ -170,7 +170,7 @@ proof fn looked_around(
     none => is_explored(measured, trail, grown, head)
   }
 
-  flooding.rim_grows(measured, max_gap, trail, head, rim, grown)
+  flood_theory.rim_grows(measured, max_gap, trail, head, rim, grown)
 }
 
 proof fn innermost_is_at_head(
