@@ -1,13 +1,13 @@
 // Makes the grid that covers every point. It reads them only once, since a scan may be a pipe.
 //
-// As in `lowest`, the cores share the cells, and each collects a batch of points for them. The few
-// points whose cell depends on the grid's corner are held until that's known.
+// So unlike in `cornered`, the cells are on a sheet that grows, and the few points whose cell
+// depends on the grid's corner are held until that's known.
 import ./extent { Extent }
 import ./grid { Grid }
-import ./lowest { batch_size, ground_class, is_noise }
+import ./lowest { Candidate, batch_size, each_candidate }
 import ./points { Points }
 import ./ruler { Place, Ruler }
-import ./sheet { Mark, Rectangle, Sheet }
+import ./sheet { Address, Rectangle, Sheet }
 
 // Without a limit, a scan that's made of unsettled places could fill the memory. About two points
 // in a million are at one, if they have six decimals or more.
@@ -19,19 +19,19 @@ pub type TooManyHeld {}
 // Points that have the same spot end up in the same cell, and either all count or none do.
 pub data Spot { x: Place, y: Place, is_ground: Bool }
 
-pub port Plot {
-  add(marks: [Mark], unsettled: [(Spot, F64)])
+pub port Cells {
+  add(candidates: [Candidate<Address>], unsettled: [(Spot, F64)])
   remove() -> (Sheet, Map<Spot, F64>)
 }
 
 // What's `held` is the lowest z at each spot that's unsettled.
-pub locked type Survey { sheet: Sheet, held: Map<Spot, F64> }
+pub locked type SharedCells { sheet: Sheet, held: Map<Spot, F64> }
 
-pub fn Survey.new() -> Survey { Survey { sheet: Sheet.new(), held: Map() } }
+pub fn SharedCells.new() -> SharedCells { SharedCells { sheet: Sheet.new(), held: Map() } }
 
-pub Survey is Plot {
-  fn add(edit self, marks: [Mark], unsettled: [(Spot, F64)]) {
-    @sheet.add(marks)
+pub SharedCells is Cells {
+  fn add(edit self, candidates: [Candidate<Address>], unsettled: [(Spot, F64)]) {
+    @sheet.add(candidates)
     for (spot, z) in unsettled {
       if @held.size > max_held { return }
       edit lowest_z = @held.get_or_insert(spot, z)
@@ -48,7 +48,7 @@ pub Survey is Plot {
 pub type Batch {
   ruler: Ruler,
   extent: Extent,
-  marks: List<Mark> = [],
+  candidates: List<Candidate<Address>> = [],
   unsettled: List<(Spot, F64)> = [],
 }
 
@@ -56,18 +56,15 @@ pub fn Batch.new(ruler: Ruler) -> Batch { Batch { ruler, extent: Extent.new() } 
 
 pub fn Batch.add(edit self, points: Points) {
   @extent.add_points(points)
-  for i in 0..points.count {
-    if is_noise(points.classes[i]) { continue }
-    (z, is_ground) = (points.zs[i], points.classes[i] == ground_class)
-    match (@ruler.place(points.xs[i]), @ruler.place(points.ys[i])) {
-      (:cell(column), :cell(row)) => @marks.push(Mark { column, row, z, is_ground })
-      (x, y) => @unsettled.push((Spot { x, y, is_ground }, z))
-    }
-  }
+  each_candidate(points, (x, y, z, is_ground) => match (@ruler.place(x), @ruler.place(y)) {
+    (:cell(column), :cell(row)) =>
+      @candidates.push(Candidate { z, cell: Address { column, row }, is_ground })
+    (across, up) => @unsettled.push((Spot { x: across, y: up, is_ground }, z))
+  })
 
-  if @marks.size + @unsettled.size >= batch_size {
-    Plot.add(@marks, @unsettled)
-    @marks.clear()
+  if @candidates.size + @unsettled.size >= batch_size {
+    Cells.add(@candidates, @unsettled)
+    @candidates.clear()
     @unsettled.clear()
   }
 }
@@ -77,21 +74,20 @@ pub fn finish(batches: [Batch], ruler: Ruler) -> (Grid, (Text, Text)) {
   var extent = Extent.new()
   for batch in batches {
     extent.add(batch.extent)
-    Plot.add(batch.marks, batch.unsettled)
+    Cells.add(batch.candidates, batch.unsettled)
   }
 
   if extent.count == 0 { fail NoPoints {} }
   cover = ruler.cover(extent.x, extent.y)
-  var (cells, held) = Plot.remove()
+  var (kept, held) = Cells.remove()
   if held.size > max_held { fail TooManyHeld {} }
-  cells.add(held.map((spot, z) => Mark {
-    column: cover.column_of(spot.x),
-    row: cover.row_of(spot.y),
+  kept.add(held.map((spot, z) => Candidate {
     z,
+    cell: Address { column: cover.column_of(spot.x), row: cover.row_of(spot.y) },
     is_ground: spot.is_ground,
   }))
 
   (lattice, west, south) = (cover.lattice, cover.first_column, cover.first_row)
   wanted = Rectangle { west, east: west + lattice.columns, south, north: south + lattice.rows }
-  (Grid { lattice, elevations: cells.cut(wanted) }, (ruler.decimals(west), ruler.decimals(south)))
+  (Grid { lattice, elevations: kept.cut(wanted) }, (ruler.decimals(west), ruler.decimals(south)))
 }

@@ -1,13 +1,14 @@
 import random
 import vectors { vec3 }
 import ./blocks { Classed, classed_block_of }
+import ./cornered
 import ./grid { Lattice }
 import ./points { block_size }
 
 // Shares the points between two cores at random.
 fn covering_grid(scan: [Classed], ruler: Ruler, edit rng: random.Rng) -> (Grid, (Text, Text)) {
   var batches = List.filled(2, Batch.new(ruler))
-  with Plot = Survey.new() {
+  with Cells = SharedCells.new() {
     for block in scan.chunks(block_size - rng.below(block_size)) {
       batches[rng.below(2)].add(classed_block_of(block))
     }
@@ -16,11 +17,11 @@ fn covering_grid(scan: [Classed], ruler: Ruler, edit rng: random.Rng) -> (Grid, 
   }
 }
 
-fn given_grid(scan: [Classed], lattice: Lattice) -> Grid {
-  var batch = lowest.Batch.new(lattice)
-  with lowest.Floor = lowest.Levels.new(lattice) {
+fn cornered_grid(scan: [Classed], lattice: Lattice) -> Grid {
+  var batch = cornered.Batch.new(lattice)
+  with cornered.Cells = cornered.SharedCells.new(lattice) {
     for block in scan.chunks(block_size) { batch.add(classed_block_of(block)) }
-    lowest.finish([batch], lattice)
+    cornered.finish([batch], lattice)
   }
 }
 
@@ -44,7 +45,7 @@ test "a covering grid just holds every point, and is what its corners would give
   (made, (west_text, south_text)) = covering_grid(scan, ruler, edit rng)
   lattice = made.lattice
   expect (west_text.to_float(), south_text.to_float()) == (lattice.west, lattice.south)
-  expect made == given_grid(scan, lattice)
+  expect made == cornered_grid(scan, lattice)
 
   expect holds(lattice, scan)
   if lattice.columns > 1 {
@@ -72,9 +73,9 @@ test "points that are unsettled along the same side of a cell are held as one" {
   var batch = Batch.new(Ruler { cell_size: 1.0 })
   scan =
     List.filled_by(200, i => Classed { position: vec3(0.999999, F64(i) / 200.0, 0.0), class: 0 })
-  with Plot = Survey.new() {
+  with Cells = SharedCells.new() {
     batch.add(classed_block_of(scan))
-    Plot.add(batch.marks, batch.unsettled)
-    expect Plot.remove().1.size == 1
+    Cells.add(batch.candidates, batch.unsettled)
+    expect Cells.remove().1.size == 1
   }
 }

@@ -1,41 +1,31 @@
-// Makes a grid from the lowest point in each cell, as the scans stream past.
+// What the two ways to make a grid share: which points count, and that a cell keeps the lowest.
 //
-// The cores share one grid, since it may be too large for each to have its own. A core collects a
-// batch of points, and only takes the grid's lock when that's full.
-import ./grid { Grid, Lattice }
+// `cornered` knows its cells from the start, while `covering` has to find them as it reads. In
+// both, the cores share one port of `Cells`, since a grid may be too large for each to have its
+// own. A core collects a `Batch` of candidates, and only takes the cells' lock when that's full.
+import ./grid
 import ./points { Points }
 
-pub const ground_class = 2
+const ground_class = 2
 const low_noise_class = 7
 const high_noise_class = 18
 
-pub inline fn is_noise(class: u8) -> Bool { class == low_noise_class or class == high_noise_class }
+pub const batch_size = 1 << 13
 
-// A point that's in a cell, and isn't noise.
-pub data Candidate { z: F64, cell: u32, is_ground: Bool }
+// A point that may be the lowest in its cell. `Cell` is the way that cells are told apart.
+pub data Candidate<Cell> { z: F64, cell: Cell, is_ground: Bool }
 
-pub port Floor {
-  add(candidates: [Candidate])
-  remove() -> List<F64>
-}
-
-// Once it `has_ground`, only the points that are classed as ground count.
-pub locked type Levels { cells: List<F64>, has_ground: Bool = false }
-
-pub fn Levels.new(lattice: Lattice) -> Levels {
-  Levels { cells: List.filled(lattice.size(), grid.unknown) }
-}
-
-pub Levels is Floor {
-  fn add(edit self, candidates: [Candidate]) {
-    @has_ground = keep_lowest(edit @cells, @has_ground, candidates)
+// Passes on each point that isn't noise: its x, y and z, and whether it's classed as ground.
+pub inline fn each_candidate(points: Points, use: fn(F64, F64, F64, Bool)) {
+  for i in 0..points.count {
+    class = points.classes[i]
+    if class == low_noise_class or class == high_noise_class { continue }
+    use(points.xs[i], points.ys[i], points.zs[i], class == ground_class)
   }
-
-  fn remove(edit self) -> List<F64> { @cells.take() }
 }
 
 // Leaves each cell with the lowest point that counts. Returns whether any so far has been ground.
-pub fn keep_lowest(edit cells: [F64], had_ground: Bool, candidates: [Candidate]) -> Bool {
+pub fn keep_lowest(edit cells: [F64], had_ground: Bool, candidates: [Candidate<u32>]) -> Bool {
   claim result == (had_ground or any point in candidates { point.is_ground })
   claim cells.size == old cells.size
   claim every cell in 0..cells.size {
@@ -54,7 +44,13 @@ pub fn keep_lowest(edit cells: [F64], had_ground: Bool, candidates: [Candidate])
 
 // Whether `z` is the lowest of what the cell held before and the points in it that count. That's
 // only asked if the cell held a number.
-spec fn is_lowest(z: F64, cell: Int, before: F64, has_ground: Bool, points: [Candidate]) -> Bool {
+spec fn is_lowest(
+  z: F64,
+  cell: Int,
+  before: F64,
+  has_ground: Bool,
+  points: [Candidate<u32>],
+) -> Bool {
   before.is_nan()
     or z <= before
       and every point in points {
@@ -69,9 +65,9 @@ spec fn is_lowest(z: F64, cell: Int, before: F64, has_ground: Bool, points: [Can
 pub fn order_is_ignored(
   start: [F64],
   had_ground: Bool,
-  all: [Candidate],
-  first: [Candidate],
-  second: [Candidate],
+  all: [Candidate<u32>],
+  first: [Candidate<u32>],
+  second: [Candidate<u32>],
 ) -> Bool {
   proved require every z in start { not z.is_nan() }
   proved require every point in all { first.has(point) or second.has(point) }
@@ -83,34 +79,4 @@ pub fn order_is_ignored(
   has_ground = keep_lowest(edit at_once, had_ground, all)
   halfway = keep_lowest(edit in_batches, had_ground, first)
   keep_lowest(edit in_batches, halfway, second) == has_ground and at_once == in_batches
-}
-
-pub const batch_size = 1 << 13
-
-// The points that one core has yet to add to the floor.
-pub type Batch { lattice: Lattice, candidates: List<Candidate> = [] }
-
-pub fn Batch.new(lattice: Lattice) -> Batch { Batch { lattice } }
-
-pub fn Batch.add(edit self, points: Points) {
-  for i in 0..points.count {
-    class = points.classes[i]
-    if is_noise(class) { continue }
-    cell = @lattice.cell_at(points.xs[i], points.ys[i]) else continue
-    @candidates.push(Candidate {
-      z: points.zs[i],
-      cell: u32(cell),
-      is_ground: class == ground_class,
-    })
-  }
-
-  if @candidates.size >= batch_size {
-    Floor.add(@candidates)
-    @candidates.clear()
-  }
-}
-
-pub fn finish(batches: [Batch], lattice: Lattice) -> Grid {
-  for batch in batches { Floor.add(batch.candidates) }
-  Grid { lattice, elevations: Floor.remove() }
 }

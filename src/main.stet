@@ -6,12 +6,12 @@ import io
 import system
 import ./asc
 import ./camera { Camera }
-import ./covering { Plot, Survey }
+import ./cornered
+import ./covering
 import ./depth_buffer { Buffer }
 import ./extent { Extent }
 import ./ground { Ground, Layering }
 import ./las
-import ./lowest { Batch, Floor, Levels }
 import ./options { Gridding, Command, Drawing, Scans }
 import ./outputs
 import ./points { Points }
@@ -92,9 +92,13 @@ fn print_grid(scans: Scans, gridding: Gridding) {
   }
 
   cores.use_huge_pages()
-  made = with Floor = Levels.new(lattice) {
-    lowest.finish(
-      fold_scans(scans, () => Batch.new(lattice), (edit batch, points) => batch.add(points)),
+  made = with cornered.Cells = cornered.SharedCells.new(lattice) {
+    cornered.finish(
+      fold_scans(
+        scans,
+        () => cornered.Batch.new(lattice),
+        (edit batch, points) => batch.add(points),
+      ),
       lattice,
     )
   }
@@ -109,7 +113,7 @@ fn print_covering_grid(scans: Scans, lines: Ruler) {
   }
 
   cores.use_huge_pages()
-  (made, corner) = with Plot = Survey.new() {
+  (made, corner) = with covering.Cells = covering.SharedCells.new() {
     batches =
       fold_scans(scans, () => covering.Batch.new(lines), (edit batch, points) => batch.add(points))
     covering.finish(batches, lines)

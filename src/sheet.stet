@@ -2,14 +2,14 @@
 import ./grid { max_cells }
 import ./lowest { Candidate, keep_lowest }
 
-// A point that isn't noise, and the numbers that a ruler gives its cell.
-pub data Mark { column: Int, row: Int, z: F64, is_ground: Bool }
+// The numbers that a ruler gives a cell.
+pub data Address { column: Int, row: Int }
 
 // The columns from `west` up to `east`, in the rows from `south` up to `north`.
 pub data Rectangle { west: Int, east: Int, south: Int, north: Int }
 
-// The `cells` are those of the `room`, in a grid's order. Every mark so far has been in the part
-// that's `used`. If that's too large for a grid, they're no longer kept.
+// The `cells` are those of the `room`, in a grid's order. Every candidate so far has been in the
+// part that's `used`. If that's too large for a grid, they're no longer kept.
 pub type Sheet { cells: List<F64>, room: Rectangle, used: Rectangle, has_ground: Bool }
 
 const nowhere = Rectangle { west: 0, east: 0, south: 0, north: 0 }
@@ -18,23 +18,23 @@ pub fn Sheet.new() -> Sheet {
   Sheet { cells: [], room: nowhere, used: nowhere, has_ground: false }
 }
 
-pub fn Sheet.add(edit self, marks: [Mark]) {
-  if marks.is_empty() { return }
-  @used = @used.union(Rectangle.around(marks))
+pub fn Sheet.add(edit self, candidates: [Candidate<Address>]) {
+  if candidates.is_empty() { return }
+  @used = @used.union(Rectangle.around(candidates))
   if not @used.fits_a_grid() { return }
   if not @room.holds(@used) { @widen(@room.stretched_past(@used)) }
 
   room = @room
-  candidates = marks.map(mark => Candidate {
-    z: mark.z,
-    cell: u32(room.number(mark.column, mark.row)),
-    is_ground: mark.is_ground,
+  numbered = candidates.map(point => Candidate {
+    z: point.z,
+    cell: u32(room.number(point.cell.column, point.cell.row)),
+    is_ground: point.is_ground,
   })
 
-  @has_ground = keep_lowest(edit @cells, @has_ground, candidates)
+  @has_ground = keep_lowest(edit @cells, @has_ground, numbered)
 }
 
-// The cells of a grid that holds every mark.
+// The cells of a grid that holds every candidate.
 pub fn Sheet.cut(take self, wanted: Rectangle) -> List<F64> {
   require wanted.fits_a_grid(), wanted.holds(@used)
 
@@ -68,13 +68,14 @@ fn Sheet.widen(edit self, wider: Rectangle) {
   @room = wider
 }
 
-fn Rectangle.around(marks: [Mark]) -> Rectangle {
-  require not marks.is_empty()
+fn Rectangle.around(candidates: [Candidate<Address>]) -> Rectangle {
+  require not candidates.is_empty()
 
-  var west = marks[0].column, east = west, south = marks[0].row, north = south
-  for mark in marks {
-    (west, east) = (min(west, mark.column), max(east, mark.column))
-    (south, north) = (min(south, mark.row), max(north, mark.row))
+  var west = candidates[0].cell.column, east = west, south = candidates[0].cell.row, north = south
+  for point in candidates {
+    cell = point.cell
+    (west, east) = (min(west, cell.column), max(east, cell.column))
+    (south, north) = (min(south, cell.row), max(north, cell.row))
   }
 
   Rectangle { west, east: east + 1, south, north: north + 1 }

@@ -28,7 +28,7 @@ test "each cell has the lowest point that counts, however the cores share them" 
   for _ in 0..rng.below(4) { scan[rng.below(scan.size)].class = 2 }
   lattice = Lattice { west: 0.0, south: 0.0, cell_size: 1.0, columns: 3, rows: 1 }
   var batches = List.filled(2, Batch.new(lattice))
-  made = with Floor = Levels.new(lattice) {
+  made = with Cells = SharedCells.new(lattice) {
     for block in scan.chunks(block_size - rng.below(block_size)) {
       batches[rng.below(2)].add(classed_block_of(block))
     }
