@@ -1,7 +1,7 @@
 // Grids as ESRI ASCII text: a header of names and numbers, and then the rows from north to south.
 import io
 import ./byte_order_mark
-import ./grid { Grid, Lattice }
+import ./grid { CellCount, Grid, Lattice }
 
 const usual_no_data = -9999
 
@@ -11,14 +11,32 @@ const max_elevation = 1e9
 // This much text is handled at a time.
 const piece_bytes = 1 << 18
 
-// The `corner` is the southwest one's exact decimals, which may be more than a double holds.
-pub fn write<E>(ground: Grid, add: fn([u8]) fails E, corner: (Text, Text)? = none) {
-  lattice = ground.lattice
-  (west, south) = corner else (plain(lattice.west), plain(lattice.south))
-  var text = "ncols {lattice.columns}\nnrows {lattice.rows}\n"
-  text.add("xllcorner {west}\nyllcorner {south}\n")
-  text.add("cellsize {plain(lattice.cell_size)}\nNODATA_value {usual_no_data}\n")
-  for row in ground.elevations.chunks(lattice.columns) {
+// A grid as it's written. Its southwest corner is in decimals, since an exact one may have more
+// digits than a double holds.
+pub data Printout {
+  west: Text,
+  south: Text,
+  cell_size: F64,
+  columns: CellCount,
+  elevations: List<F64>,
+} where elevations.size % columns == 0
+
+pub fn Printout.of(take ground: Grid) -> Printout {
+  Grid { lattice, elevations } = take ground
+  Printout {
+    west: plain(lattice.west),
+    south: plain(lattice.south),
+    cell_size: lattice.cell_size,
+    columns: lattice.columns,
+    elevations,
+  }
+}
+
+pub fn write<E>(ground: Printout, add: fn([u8]) fails E) {
+  var text = "ncols {ground.columns}\nnrows {ground.elevations.size / ground.columns}\n"
+  text.add("xllcorner {ground.west}\nyllcorner {ground.south}\n")
+  text.add("cellsize {plain(ground.cell_size)}\nNODATA_value {usual_no_data}\n")
+  for row in ground.elevations.chunks(ground.columns) {
     for column, elevation in row {
       if elevation == grid.unknown {
         text.add_int(usual_no_data)

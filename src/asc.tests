@@ -3,7 +3,7 @@ import system { FakeDisk }
 
 fn written(ground: Grid) -> Text {
   var text = List<u8>()
-  write(ground, piece => text.extend(piece))
+  write(Printout.of(ground), piece => text.extend(piece))
   text.into_text() else panic("a grid is ASCII")
 }
 

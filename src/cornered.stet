@@ -1,5 +1,6 @@
 // Makes a grid whose corners are given. A point's cell is known at once, and a point that's outside
 // the grid is left out.
+import ./asc { Printout }
 import ./grid { Grid, Lattice }
 import ./lowest { Candidate, batch_size, each_candidate, keep_lowest }
 import ./points { Points }
@@ -42,7 +43,7 @@ pub fn Batch.add(edit self, points: Points) {
   }
 }
 
-pub fn finish(batches: [Batch], lattice: Lattice) -> Grid {
+pub fn finish(batches: [Batch], lattice: Lattice) -> Printout {
   for batch in batches { Cells.add(batch.candidates) }
-  Grid { lattice, elevations: Cells.remove() }
+  Printout.of(Grid { lattice, elevations: Cells.remove() })
 }

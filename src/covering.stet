@@ -2,8 +2,8 @@
 //
 // So unlike in `cornered`, the cells are on a sheet that grows, and the few points whose cell
 // depends on the grid's corner are held until that's known.
+import ./asc { Printout }
 import ./extent { Extent }
-import ./grid { Grid }
 import ./lowest { Candidate, batch_size, each_candidate }
 import ./points { Points }
 import ./ruler { Place, Ruler }
@@ -69,8 +69,7 @@ pub fn Batch.add(edit self, points: Points) {
   }
 }
 
-// Returns the grid, and the exact decimals of its southwest corner.
-pub fn finish(batches: [Batch], ruler: Ruler) -> (Grid, (Text, Text)) {
+pub fn finish(batches: [Batch], ruler: Ruler) -> Printout {
   var extent = Extent.new()
   for batch in batches {
     extent.add(batch.extent)
@@ -89,5 +88,11 @@ pub fn finish(batches: [Batch], ruler: Ruler) -> (Grid, (Text, Text)) {
 
   (lattice, west, south) = (cover.lattice, cover.first_column, cover.first_row)
   wanted = Rectangle { west, east: west + lattice.columns, south, north: south + lattice.rows }
-  (Grid { lattice, elevations: kept.cut(wanted) }, (ruler.decimals(west), ruler.decimals(south)))
+  Printout {
+    west: ruler.decimals(west),
+    south: ruler.decimals(south),
+    cell_size: ruler.cell_size,
+    columns: lattice.columns,
+    elevations: kept.cut(wanted),
+  }
 }

@@ -6,7 +6,7 @@ import ./grid { Lattice }
 import ./points { block_size }
 
 // Shares the points between two cores at random.
-fn covering_grid(scan: [Classed], ruler: Ruler, edit rng: random.Rng) -> (Grid, (Text, Text)) {
+fn covering_grid(scan: [Classed], ruler: Ruler, edit rng: random.Rng) -> Printout {
   var batches = List.filled(2, Batch.new(ruler))
   with Cells = SharedCells.new() {
     for block in scan.chunks(block_size - rng.below(block_size)) {
@@ -17,11 +17,22 @@ fn covering_grid(scan: [Classed], ruler: Ruler, edit rng: random.Rng) -> (Grid, 
   }
 }
 
-fn cornered_grid(scan: [Classed], lattice: Lattice) -> Grid {
+fn cornered_grid(scan: [Classed], lattice: Lattice) -> Printout {
   var batch = cornered.Batch.new(lattice)
   with cornered.Cells = cornered.SharedCells.new(lattice) {
     for block in scan.chunks(block_size) { batch.add(classed_block_of(block)) }
     cornered.finish([batch], lattice)
+  }
+}
+
+// Where the cells are for someone who reads the printed corner.
+fn lattice_of(made: Printout) -> Lattice {
+  Lattice {
+    west: made.west.to_float() else panic("it's a number"),
+    south: made.south.to_float() else panic("it's a number"),
+    cell_size: made.cell_size,
+    columns: made.columns,
+    rows: made.elevations.size / made.columns,
   }
 }
 
@@ -42,10 +53,10 @@ test "a covering grid just holds every point, and is what its corners would give
   }
 
   for _ in 0..rng.below(3) { scan[rng.below(scan.size)].class = 2 }
-  (made, (west_text, south_text)) = covering_grid(scan, ruler, edit rng)
-  lattice = made.lattice
-  expect (west_text.to_float(), south_text.to_float()) == (lattice.west, lattice.south)
-  expect made == cornered_grid(scan, lattice)
+  made = covering_grid(scan, ruler, edit rng)
+  lattice = lattice_of(made)
+  expect lattice.cell_size == ruler.cell_size
+  expect made.elevations == cornered_grid(scan, lattice).elevations
 
   expect holds(lattice, scan)
   if lattice.columns > 1 {

@@ -113,13 +113,13 @@ fn print_covering_grid(scans: Scans, lines: Ruler) {
   }
 
   cores.use_huge_pages()
-  (made, corner) = with covering.Cells = covering.SharedCells.new() {
+  made = with covering.Cells = covering.SharedCells.new() {
     batches =
       fold_scans(scans, () => covering.Batch.new(lines), (edit batch, points) => batch.add(points))
     covering.finish(batches, lines)
   }
 
-  io.with_stdout(add => asc.write(made, add, corner))
+  io.with_stdout(add => asc.write(made, add))
 }
 
 fn draw(scans: Scans, view: Camera, style: Style, layering: Layering, drawing: Drawing) {
