@@ -12,11 +12,11 @@ import ./depth_buffer { Buffer }
 import ./extent { Extent }
 import ./ground { Ground, Layering }
 import ./las
-import ./options { Gridding, Command, Drawing, Scans }
+import ./options { Command, Drawing, GridPlan, Scans }
 import ./outputs
 import ./points { Points }
 import ./render { Exposure, Style }
-import ./ruler { Ruler }
+import ./ruler
 import ./scan
 import ./xyz
 
@@ -34,6 +34,7 @@ fn main() -> u8 {
   run(command) catch e {
     return match e {
       Failure(failure) => report(failure.exit_code, failure.message)
+      options.Problem(problem) => report(bad_usage, "{problem.message}")
       camera.BadView(problem) => report(bad_usage, "{problem.message}")
       covering.NoPoints(_) => report(bad_input, "the scans have no points")
       covering.TooManyHeld(_) => report(
@@ -63,11 +64,7 @@ fn run(command: Command) {
       for part in fold_scans(scans, Extent.new, Extent.add_points) { extent.add(part) }
       Console.print(extent.report())
     }
-    :ground(scans, gridding) => if gridding.from is none {
-      print_covering_grid(scans, Ruler { cell_size: gridding.cell })
-    } else {
-      print_grid(scans, gridding)
-    }
+    :ground(scans, gridding) => print_grid(scans, gridding.plan())
     :view(scans, view, drawing) =>
       draw(scans, view.camera(drawing), view.style(drawing), drawing.layering(false), drawing)
     :section(scans, section, drawing) => draw(
@@ -80,43 +77,30 @@ fn run(command: Command) {
   }
 }
 
-fn print_grid(scans: Scans, gridding: Gridding) {
+fn print_grid(scans: Scans, plan: GridPlan) {
   // Nothing is printed until every scan has been read.
   claim before io.with_stdout(_) {
     scan.fold.calls.size == scans.size and scan.fold never failed
   }
 
-  lattice = gridding.lattice() else fail Failure {
-    exit_code: bad_usage,
-    message: "the grid would have over 100 million cells, so raise --cell or bring --to closer",
-  }
-
   cores.use_huge_pages()
-  made = with cornered.Cells = cornered.SharedCells.new(lattice) {
-    cornered.finish(
-      fold_scans(
+  made = match plan {
+    :cornered(lattice) => with cornered.Cells = cornered.SharedCells.new(lattice) {
+      batches = fold_scans(
         scans,
         () => cornered.Batch.new(lattice),
         (edit batch, points) => batch.add(points),
-      ),
-      lattice,
-    )
-  }
-
-  io.with_stdout(add => asc.write(made, add))
-}
-
-fn print_covering_grid(scans: Scans, lines: Ruler) {
-  // Nothing is printed until every scan has been read.
-  claim before io.with_stdout(_) {
-    scan.fold.calls.size == scans.size and scan.fold never failed
-  }
-
-  cores.use_huge_pages()
-  made = with covering.Cells = covering.SharedCells.new() {
-    batches =
-      fold_scans(scans, () => covering.Batch.new(lines), (edit batch, points) => batch.add(points))
-    covering.finish(batches, lines)
+      )
+      cornered.finish(batches, lattice)
+    }
+    :covering(lines) => with covering.Cells = covering.SharedCells.new() {
+      batches = fold_scans(
+        scans,
+        () => covering.Batch.new(lines),
+        (edit batch, points) => batch.add(points),
+      )
+      covering.finish(batches, lines)
+    }
   }
 
   io.with_stdout(add => asc.write(made, add))

@@ -9,6 +9,7 @@ import ./heights { Heights }
 import ./image { Frame, Side }
 import ./points { Position }
 import ./render { Style }
+import ./ruler { Ruler }
 import ./xyz
 
 // Draws laser scans of forest. A SCAN is a LAS file or lines of x y z, and - is standard input.
@@ -20,6 +21,7 @@ pub type Command =
   | view(scans: Scans, View, Drawing)        // draw what an eye would see
   | section(scans: Scans, Section, Drawing)  // draw a thin upright slice, to scale
 
+// The corners are separate, since a group of options can't be optional. Only `plan` reads them.
 pub data Gridding {
   from: PointXy?,      // the grid's southwest corner (needs --to)
   to: PointXy?,        // the northeast corner that it has to reach (needs --from)
@@ -154,12 +156,19 @@ fn parse_numbers(text: Str) -> List<F64>? {
   if numbers.all(number => number.abs() <= max_number) { numbers } else { none }
 }
 
-// Returns none if that's too many cells.
-pub fn Gridding.lattice(self) -> Lattice? {
-  (some(from), some(to)) = (@from, @to) else panic("only an area with corners is asked")
+// What's wrong with options that are each fine by themselves.
+pub table Problem | message: LogLine {
+  too_many_cells  | "the grid would have over 100 million cells, so raise --cell or bring --to closer"
+}
+
+// The two ways to make a grid.
+pub type GridPlan = cornered(Lattice) | covering(Ruler)
+
+pub fn Gridding.plan(self) -> GridPlan {
+  (some(from), some(to)) = (@from, @to) else return :covering(Ruler { cell_size: @cell })
   columns = grid.cells_to_reach(to.x - from.x, @cell)
   rows = grid.cells_to_reach(to.y - from.y, @cell)
-  Lattice.new(from.x, from.y, @cell, columns, rows)
+  :cornered(Lattice.new(from.x, from.y, @cell, columns, rows) else fail Problem.too_many_cells)
 }
 
 pub fn View.camera(self, drawing: Drawing) -> Camera {
