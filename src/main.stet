@@ -147,8 +147,7 @@ fn draw(scans: Scans, view: Camera, style: Style, layering: Layering, drawing: D
     :mask => developed.write_mask(out)
   })
 
-  Console.print(developed.summary)
-  if terrain is not none { Console.print("no ground {developed.no_ground_count}") }
+  Console.print(developed.counts.report(has_grid: terrain is not none))
 }
 
 fn read_ground(named: cli.File?, layering: Layering) -> Ground? {

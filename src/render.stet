@@ -2,6 +2,7 @@
 import cores
 import file_changes { Writer }
 import ./camera { Camera, nearer_dots_cover_more }
+import ./counts { Counts }
 import ./deflate { Compressor }
 import ./depth_buffer { Bins, Buffer, Cursor, Landing, Landings, is_set, was_sent }
 import ./disks
@@ -27,9 +28,7 @@ pub type Exposure {
   landings: Landings = Landings {},
   sieve: Sieve?,
   bins: Bins,
-  point_count: Int = 0,
-  hit_count: Int = 0,
-  no_ground_count: Int = 0,
+  counts: Counts = Counts {},
 }
   claim @bins.width == @camera.buffer_width(), @held.has_heights
   claim if @sieve is some(filter) { filter.fits(@camera) }
@@ -40,8 +39,7 @@ pub type Developed {
   camera: Camera,
   heights: Heights,
   shade: F64,
-  pub readonly summary: Text,
-  pub readonly no_ground_count: Int,
+  pub readonly counts: Counts,
 }
 
 pub fn Exposure.new(camera: Camera) -> Exposure {
@@ -66,7 +64,7 @@ pub fn Exposure.add(edit self, points: Points) {
       and @has_taken(old self, landing, is_given, is_given and not @is_holding(landing))
   }
 
-  @point_count += points.count
+  @counts.points += points.count
   if @camera.mark_slab(points, edit @landings) and @landings.count() <= max_picked {
     hold(edit @held, points, @landings, proof_only(@camera))
     if @held.count > block_size - max_picked { @draw_held() }
@@ -78,8 +76,8 @@ pub fn Exposure.add(edit self, points: Points) {
 // Adds the points with their heights above the ground. Those that are left out are only counted.
 pub fn Exposure.add_above(edit self, ground: Ground, points: Points) {
   (drawn, unknown_count) = ground.measure(points)
-  @no_ground_count += unknown_count
-  @point_count += points.count - drawn.count
+  @counts.no_ground += unknown_count
+  @counts.points += points.count - drawn.count
   @add(drawn)
 }
 
@@ -116,9 +114,8 @@ inline fn hold(edit held: Points, points: Points, landings: Landings, camera: Pr
   }
 }
 
-// Sends all that it still has to the buffer. Returns how many points it had, and how many of those
-// were in view.
-fn Exposure.finish(take self) -> (Int, Int) {
+// Sends all that it still has to the buffer.
+fn Exposure.finish(take self) -> Counts {
   claim every landing: Landing {
     before = old self
     (if was_sent(landing) { before.bins.holds(landing) or before.is_holding(landing) })
@@ -128,7 +125,7 @@ fn Exposure.finish(take self) -> (Int, Int) {
 
   @draw_held()
   @bins.flush()
-  (@point_count, @hit_count)
+  @counts
 }
 
 fn Exposure.draw_held(edit self) {
@@ -157,7 +154,7 @@ fn Exposure.draw(edit self, points: Points) {
   }
 
   if in_view == 0 { return }
-  @hit_count += in_view
+  @counts.in_view += in_view
   @bins.add(@landings)
 }
 
@@ -232,29 +229,16 @@ spec fn is_seen(camera: Camera, blocks: [Points], landing: Landing) -> Bool {
 }
 
 pub fn develop(take exposures: List<Exposure>, camera: Camera, style: Style) -> Developed {
-  no_ground_count = exposures.sum(exposure => exposure.no_ground_count)
-  var point_count = 0, hit_count = 0
-  for exposure in take exposures {
-    (seen, in_view) = exposure.finish()
-    point_count += seen
-    hit_count += in_view
-  }
+  var total = Counts {}
+  for exposure in take exposures { total.add(exposure.finish()) }
 
-  counts = "points {point_count}\nin view {hit_count}"
   centers = List.filled_by(camera.buffer_height().ceil_div(band_rows), band => Buffer.remove(band))
   closed = stamp_and_close(centers, camera, style.limits, 2 * cores.count())
 
   // If nothing in view has a height, then no pixel takes a color from the ramp.
   heights = style.heights else visible(closed.image) else Heights { low: 0.0, high: 0.0 }
-  filled_count = closed.mask.sum(cells => cells.size)
-  Developed {
-    closed,
-    camera,
-    heights,
-    shade: style.shade,
-    summary: "{counts}\nfilled pixels {filled_count}",
-    no_ground_count,
-  }
+  total.filled_pixels = closed.mask.sum(cells => cells.size)
+  Developed { closed, camera, heights, shade: style.shade, counts: total }
 }
 
 fn stamp_and_close(

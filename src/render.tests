@@ -31,7 +31,7 @@ test "blocks of any size leave the nearest point in each cell" (seed: u64) {
       exposure.add(block)
     }
 
-    expect exposure.finish().1 == in_view
+    expect exposure.finish().in_view == in_view
     for band in 0..2 {
       var cells = Buffer.remove(band)
       cells.grow_to(band_rows * 4, sample.empty)
