@@ -13,8 +13,10 @@ import ./sheet { Address, Rectangle, Sheet }
 // in a million are at one, if they have six decimals or more.
 const max_held = 1_000_000
 
-pub type NoPoints {}
-pub type TooManyHeld {}
+pub table Problem | message: LogLine {
+  no_points       | "the scans have no points"
+  too_many_held   | "over a million points are a micrometre short of a cell's side, so give --from and --to"
+}
 
 // Points that have the same spot end up in the same cell, and either all count or none do.
 pub data Spot { x: Place, y: Place, is_ground: Bool }
@@ -76,10 +78,10 @@ pub fn finish(batches: [Batch], ruler: Ruler) -> Printout {
     Cells.add(batch.candidates, batch.unsettled)
   }
 
-  if extent.count == 0 { fail NoPoints {} }
+  if extent.count == 0 { fail Problem.no_points }
   cover = ruler.cover(extent.x, extent.y)
   var (kept, held) = Cells.remove()
-  if held.size > max_held { fail TooManyHeld {} }
+  if held.size > max_held { fail Problem.too_many_held }
   kept.add(held.map((spot, z) => Candidate {
     z,
     cell: Address { column: cover.column_of(spot.x), row: cover.row_of(spot.y) },

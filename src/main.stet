@@ -20,7 +20,8 @@ import ./ruler
 import ./scan
 import ./xyz
 
-type Failure { exit_code: u8, message: Text }
+// A scan or a grid that can't be read. The message starts with its name.
+type Unreadable { message: Text }
 
 const bad_input: u8 = 1
 const bad_usage: u8 = 2
@@ -31,21 +32,17 @@ fn main() -> u8 {
   claim never uses outputs.save except [draw]
 
   command = cli.read<Command>("splat") catch e { return cli.report(e) }
+
+  // Each failure has its own message, and this is the only place that gives one an exit code.
   run(command) catch e {
     return match e {
-      Failure(failure) => report(failure.exit_code, failure.message)
+      Unreadable(input) => report(bad_input, input.message)
+      covering.Problem(problem) if problem is :no_points => report(bad_input, "{problem.message}")
+      covering.Problem(problem) => report(bad_usage, "{problem.message}")
       options.Problem(problem) => report(bad_usage, "{problem.message}")
       camera.BadView(problem) => report(bad_usage, "{problem.message}")
-      covering.NoPoints(_) => report(bad_input, "the scans have no points")
-      covering.TooManyHeld(_) => report(
-        bad_usage,
-        "over a million points are a micrometre short of a cell's side, so give --from and --to",
-      )
-      ruler.Problem(problem) =>
-        report(bad_usage, "{problem.message}, so change --cell or give --from and --to")
-      outputs.Refusal(:same_file) => report(bad_usage, "--out and --mask are the same file")
-      outputs.Refusal(:not_a_picture(name)) =>
-        report(bad_usage, "{name} isn't a PNG file, so it won't be replaced")
+      ruler.Problem(problem) => report(bad_usage, problem.message())
+      outputs.Refusal(refusal) => report(bad_usage, refusal.message())
       io.Error(error) => report(not_saved, error.unquoted())
     }
   }
@@ -116,10 +113,6 @@ fn draw(scans: Scans, view: Camera, style: Style, layering: Layering, drawing: D
       and asc.read_file never failed
   }
 
-  if drawing.ground is none and layering != Layering {} {
-    fail Failure { exit_code: bad_usage, message: "--layer and --flatten need --ground" }
-  }
-
   outputs.check(drawing.out.path(), drawing.mask.path())
   terrain = read_ground(drawing.ground, layering)
 
@@ -158,7 +151,7 @@ fn read_ground(named: cli.File?, layering: Layering) -> Ground? {
       asc.Problem(problem) => "{file.text()}: {problem.message}"
     }
 
-    fail Failure { exit_code: bad_input, message }
+    fail Unreadable { message }
   }
 
   Ground { grid, layering }
@@ -184,7 +177,7 @@ fn fold_scans<T: Copy + Owned>(
         xyz.BadLine(line) => "{file.text()}: {line.message()}"
       }
 
-      fail Failure { exit_code: bad_input, message }
+      fail Unreadable { message }
     }
   }
 

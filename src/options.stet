@@ -99,6 +99,12 @@ Drawing is cli.Cli {
   shade as "--shade STRENGTH"
 }
 
+// What's wrong with options that are each fine by themselves.
+pub table Problem | message: LogLine {
+  no_grid         | "--layer and --flatten need --ground"
+  too_many_cells  | "the grid would have over 100 million cells, so raise --cell or bring --to closer"
+}
+
 // Far beyond any survey, and small enough that nothing computed from an option overflows.
 const max_number = 1e9
 
@@ -156,11 +162,6 @@ fn parse_numbers(text: Str) -> List<F64>? {
   if numbers.all(number => number.abs() <= max_number) { numbers } else { none }
 }
 
-// What's wrong with options that are each fine by themselves.
-pub table Problem | message: LogLine {
-  too_many_cells  | "the grid would have over 100 million cells, so raise --cell or bring --to closer"
-}
-
 // The two ways to make a grid.
 pub type GridPlan = cornered(Lattice) | covering(Ruler)
 
@@ -189,6 +190,7 @@ pub fn Section.style(self, drawing: Drawing) -> Style {
 }
 
 pub fn Drawing.layering(self, is_flat: Bool) -> Layering {
+  if @ground is none and (@layer is not none or is_flat) { fail Problem.no_grid }
   Layering { layer: @layer?.heights, is_flat }
 }
 

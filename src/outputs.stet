@@ -7,6 +7,13 @@ pub type Output = picture | mask
 
 pub type Refusal = same_file | not_a_picture(name: Text)
 
+pub fn Refusal.message(self) -> Text {
+  match self {
+    :same_file => "--out and --mask are the same file"
+    :not_a_picture(name) => "{name} isn't a PNG file, so it won't be replaced"
+  }
+}
+
 type TrialOver {}
 
 // Finds what would stop a save, so that it's reported before minutes are spent on a scan.

@@ -11,11 +11,13 @@ const max_metres = 1e9
 // Beyond this line, a double can't tell one line from the next.
 const max_line = 1 << 53
 
-pub table Problem | message: LogLine {
+pub table Problem | reason: LogLine {
   too_large       | "the grid would have over 100 million cells"
   too_far         | "the grid would have a corner beyond a billion metres"
   too_fine        | "the cells are too small to tell apart"
 }
+
+pub fn Problem.message(self) -> Text { "{@reason}, so change --cell or give --from and --to" }
 
 pub data Ruler { cell_size: F64 } where 0.0 < cell_size <= max_metres
 
