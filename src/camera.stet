@@ -322,8 +322,10 @@ proof fn millimetres_are_kept(near: F64, far: F64) {
   require -slack <= near <= 10_001.0, -slack <= far <= 10_001.0, far - near >= 0.0015
   claim depth_bits(near) < depth_bits(far)
 
-  // Rounding moves each by less than half of what's between them.
+  // Rounding moves the nearer one by less than half of what's between them.
   prove (F64(F32(near)) - near).abs() <= 0.0007
+
+  // It moves the farther one no more, so they can't meet.
   prove (F64(F32(far)) - far).abs() <= 0.0007
   prove F32(near) < F32(far)
 }

@@ -145,9 +145,4 @@ pub proof fn nearer_surface(own: Sample, surface: Sample, nearer: Sample, min_ju
 
   sample.smaller_is_no_deeper(nearer, surface)
   prove sample.depth(surface) <= F32.max_value()
-  if own <= surface {
-    prove F64(sample.depth(own))
-      <= F64(sample.depth(surface))
-      <= F64(sample.depth(surface)) + min_jump
-  }
 }

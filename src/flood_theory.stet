@@ -228,25 +228,6 @@ pub spec fn is_popped(rim: [Spill], next: Spill, rest: [Spill]) -> Bool {
     and every spill in rest { rim.has(spill) }
 }
 
-// Whatever touches the innermost pool is in it, or is no farther than the rim's farthest.
-proof fn pool_is_closed(
-  measured: Image,
-  max_gap: Int,
-  trail: [Pixel],
-  head: Pixel,
-  rim: [Spill],
-  level: Int,
-  pixel: Pixel,
-  other: Pixel,
-) {
-  require is_flood(measured, max_gap, trail, head, rim), is_explored(measured, trail, rim, head)
-  require level >= 0, every spill in rim { spill.level <= level }
-  require level_of(measured, trail, pixel) > level, touches(pixel, other)
-  claim level_of(measured, trail, pixel) == measured.sample_at(head)
-  claim measured.sample_at(other) <= level
-    or level_of(measured, trail, other) == measured.sample_at(head)
-}
-
 // The flood steps to the farthest pixel on its rim. `pool` is its innermost one, which is narrow.
 pub proof fn spills(
   measured: Image,
@@ -302,8 +283,6 @@ proof fn stays_thorough(
     if level_of(measured, trail, pixel) > next.level and touches(pixel, other) {
       pool.has(pixel) and (measured.sample_at(other) <= next.level or pool.has(other))
     }
-  } by {
-    pool_is_closed(measured, max_gap, trail, head, rim, next.level, pixel, other)
   }
 
   prove if next.level < measured.sample_at(head) { is_pinhole(measured, pool, next.level, max_gap) }

@@ -184,7 +184,6 @@ fn fills_in_strip(measured: Image, strip: Strip) -> List<List<Hit>> {
 
     suspects = search.find(measured, strip, panel * panel_width)
     for done, suspect in suspects {
-      invariant water.is_ready(measured, strip, found), strip.are_due(measured, found)
       invariant every pixel: Pixel {
         if pixel.x < panel * panel_width or suspects[..done].has(pixel) {
           strip.is_served(measured, pixel, found)

@@ -30,7 +30,6 @@ pub inline fn join(edit pools: List<Pool>, spill: Spill, reached: [Pixel]) -> Po
   var first: Size = reached.size, bounds = Bounds { left: x, right: x, top: y, bottom: y }
   spec before = pools
   while pools.last() is some(inner) and inner.level >= spill.level {
-    invariant pools.size <= before.size and pools == before[..pools.size]
     invariant first == start_of(before, pools.size, reached.size) and first <= reached.size
     invariant is_bounds(bounds, reached[first..] + [spill.pixel])
 
@@ -118,12 +117,4 @@ pub proof fn follow_step(
 
   claim are_nested(after, grown), are_level(measured, longer, after, grown)
   claim every pixel: Pixel { grown.has(pixel) == (level_of(measured, longer, pixel) >= 0) }
-
-  kept = after.size - 1
-
-  prove every j in 0..kept {
-    start_of(after, j + 1, grown.size) == start_of(before, j + 1, reached.size)
-      and grown[before[j].first..start_of(before, j + 1, reached.size)]
-        == reached[before[j].first..start_of(before, j + 1, reached.size)]
-  }
 }

@@ -218,7 +218,6 @@ proof fn stamps_a_row(
 
   claim is_stamped_above(after, open, area, centers, camera, bracket, next + 1)
 
-  unfold is_stamped_above(before, open, area, centers, camera, bracket, next)
   prove every x: Int, y: Int {
     if 0 <= x < area.columns and 0 <= y < area.rows {
       is_real(centers, camera, area.left + x, area.top + y, at(after, x, y))
@@ -236,8 +235,6 @@ proof fn stamps_a_row(
           and bracket.nearest <= dot < bracket.end {
         at(after, x, y) <= dot
       }
-    } by {
-      unfold tiles.has_stamped(after, dots, column - left, next, wanted, bracket, camera)
     }
   }
 }

@@ -284,10 +284,4 @@ proof fn finishes(
     level = level_of(measured, trail, pixel)
     if states.of(pixel) is :pooled { level >= 0 and is_level(measured, window, pixel, level) }
   }
-
-  prove every wet: Pixel, dry: Pixel {
-    if is_wet(states, wet) and not is_wet(states, dry) and touches(dry, wet) {
-      is_open(measured, window, wet, min(measured.sample_at(wet), measured.sample_at(dry)))
-    }
-  }
 }
